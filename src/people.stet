@@ -1,0 +1,35 @@
+// Sets of apprentices, each held in one word.
+
+pub const max_people = 64  // This limit comes from the spec.
+
+// An apprentice's position on the term's list.
+pub type Person = Int where 0 <= it < max_people
+
+// Person n is bit n.
+pub type People = u64
+
+pub inline fn only(person: Person) -> People { u64(1) << person }
+
+pub inline fn has(group: People, person: Person) -> Bool {
+  claim result == has_bit(group, person)
+
+  (group >> person) & 1 == 1
+}
+
+// Calls visit with each member, in order.
+pub inline fn each_member(group: People, visit: fn(Person)) {
+  var rest = group
+  while rest != 0 {
+    visit(rest.trailing_zeros())
+    rest &= rest - 1  // This clears the lowest bit that's set.
+  }
+}
+
+pub fn members(group: People) -> List<Person> {
+  var listed = List<Person>()
+  each_member(group, person => listed.push(person))
+  listed
+}
+
+expect members(0).is_empty()
+expect members(only(63) | only(0) | only(5)) == [0, 5, 63]
