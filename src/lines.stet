@@ -1,0 +1,51 @@
+// What term files and plan files have in common: comments, names and lists.
+import unicode
+import ./people { People, Person, has, only }
+import ./term { Term }
+
+// Something that's wrong with the line that's being read.
+pub data Mistake { message: Text }
+
+// Something that's wrong with a file, on the given line if it's on any one.
+pub data FileError { line: Int?, message: Text }
+
+// Returns the line without its comment, or any space around it.
+pub fn content(line: Str) -> Str { unicode.trim(line.cut('#').0) }
+
+// Splits a list at its commas. It may end with one.
+pub fn items(list: Str) -> List<Str> {
+  var found = list.split(',').map(item => unicode.trim(item))
+  if found.last() == "" { _ = found.pop() }
+  found
+}
+
+pub fn read_number(text: Str) -> Size {
+  digits = unicode.trim(text)
+  if digits.is_empty() or not digits.bytes.all(byte => byte.is_digit()) {
+    fail Mistake { message: "expected a number, but found \"{digits}\"" }
+  }
+
+  if digits.parse_digits(10) is some(number) and Size.of(number) is some(size) { return size }
+  fail Mistake { message: "{digits} is too large" }
+}
+
+pub fn read_person(term: Term, name: Str) -> Person {
+  term.find_apprentice(name)
+    else fail Mistake { message: "\"{name}\" isn't one of the term's apprentices" }
+}
+
+pub fn read_people(term: Term, list: Str) -> People {
+  var group: People = 0
+  for name in items(list) {
+    person = read_person(term, name)
+    if has(group, person) { fail Mistake { message: "{name} is listed twice" } }
+    group |= only(person)
+  }
+
+  group
+}
+
+pub fn read_workshop(term: Term, name: Str) -> Size {
+  term.find_workshop(name)
+    else fail Mistake { message: "\"{name}\" isn't one of the term's workshops" }
+}

@@ -1,0 +1,39 @@
+// What the coordinator asks for. Weeks are counted from 0 here, and from 1 in files and messages.
+import unicode
+import ./people { People, Person, max_people }
+
+// A workshop's room for one crew of up to `size`.
+pub data Bay { workshop: Size, size: Size }
+
+// The weeks from `start` up to, but not including, `end`.
+pub data Weeks { start: Size, end: Size } where start < end
+
+// The person has to work in the workshop in at least one of the weeks.
+pub data Requirement { person: Person, workshop: Size, weeks: Weeks }
+
+pub data Term {
+  apprentices: List<Text> = [],
+  workshops: List<Text> = [],
+  bays: List<Bay> = [],
+  present: List<People> = [],                     // who is in school, for each week of the term
+  apart: [People; max_people] = [0; max_people],  // who each person has to be kept from
+  requirements: List<Requirement> = [],
+}
+
+pub fn Term.week_count(self) -> Size { @present.size }
+
+pub fn Term.everyone(self) -> People {
+  var group: People = 0
+  for person in 0..@apprentices.size { group |= people.only(person) }
+  group
+}
+
+pub fn Term.find_apprentice(self, name: Str) -> Person? { try find_name(@apprentices, name) }
+
+pub fn Term.find_workshop(self, name: Str) -> Size? { find_name(@workshops, name) }
+
+// Names match whatever their case, and however their accents were typed.
+fn find_name(names: [Text], name: Str) -> Size? {
+  key = unicode.name_key(name)
+  names.find_where(known => unicode.name_key(known) == key)
+}

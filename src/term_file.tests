@@ -1,0 +1,88 @@
+const base = "weeks: 4\napprentices: Ada, Ben, Zoë Li\nworkshop Forge: 2, 1\n"
+
+// Returns what's wrong with one more line.
+fn mistake_in(line: Str) -> Text {
+  _ = parse(base + line) catch error { return "{error.line else 0}: {error.message}" }
+  "nothing"
+}
+
+test "every kind of line is read, in any order" {
+  term = parse("""
+    required Lathe, weeks 2-3: everyone except Ben  # a comment
+    Apart: ada, ZOË LI
+    absent Ben: 1, 3-4
+
+    required forge, week 4: Ben
+    workshop Forge: 2, 1
+    workshop Lathe: 3
+    apprentices: Ada, Ben,
+    weeks: 4
+    apprentices: Zoë Li
+    """)
+
+  expect term.apprentices == ["Ada", "Ben", "Zoë Li"] and term.workshops == ["Forge", "Lathe"]
+  expect term.bays.map(bay => (bay.workshop, bay.size)) == [(0, 2), (0, 1), (1, 3)]
+  expect term.present == [0b101, 0b111, 0b101, 0b101]
+  expect term.apart[..3] == [0b100, 0, 0b001]
+  expect term.requirements.map(
+    each => (each.person, each.workshop, each.weeks.start, each.weeks.end)
+  ) == [(0, 1, 1, 3), (2, 1, 1, 3), (1, 0, 3, 4)]
+}
+
+test "a leaver is away from then on, and keeps only the stations that were due before" {
+  term = parse(
+    base + "required Forge: everyone\nrequired Forge, weeks 1-2: Ben\nleaves Ben: after week 2"
+  )
+
+  expect term.present == [0b111, 0b111, 0b101, 0b101]
+  expect term.requirements.map(each => (each.person, each.weeks.end)) == [(0, 4), (2, 4), (1, 2)]
+}
+
+test "a file from Windows reads the same" {
+  expect parse("\u{feff}" + base.replace("\n", "\r\n")) == parse(base)
+}
+
+test "there can be 64 apprentices, but not 65" {
+  more = List.filled_by(61, n => "P{n}").join(", ")
+  expect parse("{base}apprentices: {more}").present[0] == u64.max_value()
+  expect mistake_in("apprentices: {more}, Extra") == "4: a term can have at most 64 apprentices"
+}
+
+test "a mistake is reported with its line" {
+  expect mistake_in("week: 3").starts_with("4: a line has to start with one of: weeks, ")
+  expect mistake_in("weeks: 3") == "4: the number of weeks is given twice"
+  expect mistake_in("apprentices: ADA") == "4: ADA is listed twice"
+  expect mistake_in("apprentices: Cy,, Di") == "4: a name is missing"
+  expect mistake_in("apprentices: Everyone") == `4: an apprentice can't be called "Everyone"`
+  expect mistake_in("apprentices: A\u{1b}[2J").starts_with("4: a name can't have")
+  expect mistake_in("workshop A, B: 2").starts_with("4: a name can't have")
+  expect mistake_in("workshop forge: 2") == "4: forge is listed twice"
+  expect mistake_in("workshop Lathe: -2") == `4: expected a number, but found "-2"`
+  expect mistake_in("workshop Lathe: 99999999999999999999").ends_with("is too large")
+  expect mistake_in("workshop: 2") == `4: expected a line like "workshop Welding: 4, 4"`
+  expect mistake_in("apart: Ada") == `4: expected a line like "apart: Ada, Ben"`
+  expect mistake_in("apart: Ada, ada") == "4: ada is listed twice"
+  expect mistake_in("absent Cy: 1") == `4: "Cy" isn't one of the term's apprentices`
+  expect mistake_in("absent Ada: 0") == "4: there's no week 0 in a term of 4 weeks"
+  expect mistake_in("absent Ada: 3-5") == "4: there's no week 5 in a term of 4 weeks"
+  expect mistake_in("absent Ada: 3-2") == "4: weeks 3-2 run backward"
+  expect mistake_in("leaves Ada: 2") == `4: expected a line like "leaves Ada: after week 4"`
+  expect mistake_in("leaves Ada: after week 5") == "4: there's no week 5 in a term of 4 weeks"
+  expect mistake_in("leaves Ada: after week 1\nleaves Ada: after week 2") == "5: Ada leaves twice"
+  expect mistake_in("required Mill: Ada") == `4: "Mill" isn't one of the term's workshops`
+  expect mistake_in("required Forge, day 1: Ada").starts_with("4: expected a line like")
+}
+
+test "a term needs weeks, apprentices and a workshop" {
+  expect parse("") fails FileError { line: none, .. }
+  expect parse(base.replace("workshop", "# workshop")) fails FileError { line: none, .. }
+  expect parse(base.replace("weeks: 4", "weeks: 0")) fails FileError { line: some(1), .. }
+}
+
+test "a damaged file is read or refused, without a panic" (position: u8, new_byte: u8?) {
+  rules = "apart: Ada, Ben\nabsent Ben: 1-2\nleaves Ada: after week 3\n"
+  var input = concat([base, rules, "required Forge, weeks 1-2: everyone except Ben\n"])
+  index = Int(position) % input.size
+  if new_byte is some(byte) { input[index] = byte } else { input.truncate(index) }
+  _ = parse(input.utf8_lossy()) catch _ { return }
+}
