@@ -1,0 +1,56 @@
+// A plan, and the rules that it has to keep. They share nothing with the search, so that a slip in
+// its scoring can't get past them.
+import ./people { People, has, max_people }
+import ./term { Requirement, Term }
+
+pub data Crew { workshop: Size, members: People }
+
+// A newly planned week has one crew for each of the term's bays, in order. A past week may have any
+// crews, since the workshops may have changed.
+pub type Week = List<Crew>
+
+// Returns true if `plan` covers the term, starts with `past`, and keeps every rule from then on.
+pub fn is_valid(term: Term, past: [Week], plan: [Week]) -> Bool {
+  plan.size == term.week_count()
+    and past.size <= plan.size
+    and plan[..past.size] == past
+    and every week in past.size..plan.size {
+      places_everyone_once(term.present[week], plan[week])
+        and fits_workshops(term, plan[week])
+        and keeps_pairs_apart(term, plan[week])
+    }
+    and term.requirements.all(requirement => {
+      requirement.weeks.end <= past.size or is_met(requirement, plan)
+    })
+}
+
+pub fn places_everyone_once(present: People, crews: [Crew]) -> Bool {
+  every person in 0..max_people {
+    crews.count(crew => has(crew.members, person)) == Int(has(present, person))
+  }
+}
+
+pub fn fits_workshops(term: Term, crews: [Crew]) -> Bool {
+  crews.size == term.bays.size and every at, bay in term.bays {
+    crews[at].workshop == bay.workshop and crews[at].members.count_ones() <= bay.size
+  }
+}
+
+pub fn keeps_pairs_apart(term: Term, crews: [Crew]) -> Bool {
+  crews.all(crew => {
+    every person in 0..max_people {
+      not has(crew.members, person) or every other in 0..max_people {
+        not (has(crew.members, other) and has(term.apart[person], other))
+      }
+    }
+  })
+}
+
+// `weeks` starts at the start of the term, but needn't reach its end.
+pub fn is_met(requirement: Requirement, weeks: [Week]) -> Bool {
+  any week in requirement.weeks.start..min(requirement.weeks.end, weeks.size) {
+    weeks[week].any(crew => {
+      crew.workshop == requirement.workshop and has(crew.members, requirement.person)
+    })
+  }
+}

@@ -1,0 +1,59 @@
+import ./term_file
+
+// Ada is bit 0 and Di is bit 3.
+const term_text = """
+  weeks: 2
+  apprentices: Ada, Ben, Cy, Di
+  workshop Forge: 2
+  workshop Lathe: 3
+  apart: Ada, Ben
+  absent Di: 2
+  required Forge, week 1: Di
+  required Forge: Cy
+  """
+
+fn week(forge: People, lathe: People) -> Week {
+  [Crew { workshop: 0, members: forge }, Crew { workshop: 1, members: lathe }]
+}
+
+const first = week(0b1001, 0b0110)
+const second = week(0b0101, 0b0010)
+
+fn accepts(past: List<Week>, plan: List<Week>) -> Bool {
+  is_valid(term_file.parse(term_text), past, plan)
+}
+
+test "a plan that keeps the rules is accepted" {
+  expect accepts([], [first, second]) and accepts([first], [first, second])
+}
+
+test "nobody may be left out, placed twice, or placed while they're away" {
+  expect not accepts([], [first, week(0b0101, 0)])
+  expect not accepts([], [first, week(0b0101, 0b0110)])
+  expect not accepts([], [first, week(0b0101, 0b1010)])
+}
+
+test "a workshop may not be overfull, or have an extra crew" {
+  expect not accepts([], [week(0b1101, 0b0010), second])
+  expect not accepts([], [first, second + [Crew { workshop: 0, members: 0 }]])
+}
+
+test "a pair that's marked apart may not share a crew" {
+  expect not accepts([], [first, week(0b0100, 0b0011)])
+}
+
+test "a station has to be done, and within its weeks" {
+  expect not accepts([], [first, week(0b0001, 0b0110)])
+  expect not accepts([], [week(0b0101, 0b1010), second])
+}
+
+test "the past may break the rules, but may not change" {
+  bad = week(0, 0b1111)
+  expect accepts([bad], [bad, second])
+  expect not accepts([bad], [first, second])
+}
+
+test "a plan has to cover the whole term" {
+  expect not accepts([], [week(0b1100, 0b0011)]) and not accepts([first], [first])
+  expect not accepts([], [first, second, second])
+}
