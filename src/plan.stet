@@ -1,5 +1,6 @@
 // A plan, and the rules that it has to keep. They share nothing with the search, so that a slip in
 // its scoring can't get past them.
+import ./meetings { Meetings }
 import ./people { People, has, max_people }
 import ./term { Requirement, Term }
 
@@ -53,4 +54,18 @@ pub fn is_met(requirement: Requirement, weeks: [Week]) -> Bool {
       crew.workshop == requirement.workshop and has(crew.members, requirement.person)
     })
   }
+}
+
+// Returns the requirements that the past didn't meet, and that there's still time for.
+pub fn outstanding(term: Term, past: [Week]) -> List<Requirement> {
+  term.requirements.filter(each => each.weeks.end > past.size and not is_met(each, past))
+}
+
+pub fn count_meetings(weeks: [Week]) -> Meetings {
+  var meetings = Meetings.new()
+  for week in weeks {
+    for crew in week { meetings.record(crew.members) }
+  }
+
+  meetings
 }

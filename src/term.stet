@@ -8,6 +8,8 @@ pub data Bay { workshop: Size, size: Size }
 // The weeks from `start` up to, but not including, `end`.
 pub data Weeks { start: Size, end: Size } where start < end
 
+pub inline fn Weeks.has(self, week: Size) -> Bool { @start <= week < @end }
+
 // The person has to work in the workshop in at least one of the weeks.
 pub data Requirement { person: Person, workshop: Size, weeks: Weeks }
 

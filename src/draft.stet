@@ -1,0 +1,167 @@
+// A plan that's being worked on, with all that's needed to score a swap without making it.
+//
+// A draft always has everyone who's present in one crew, and no crew too large. It may have pairs
+// together who should be apart, and stations that are missed.
+import random { Rng }
+import ./meetings { Meetings }
+import ./people { People, Person, has, max_people, only }
+import ./plan { Crew, Week }
+import ./stations { Stations }
+import ./term { Bay, Term }
+
+// The search lowers a cost. A pair's first meeting takes this off it, and each later one adds the
+// number of times that they'd met before, which spreads out the repeats that can't be avoided.
+pub const first_meeting_reward = 4
+
+// This is added for each crew of one.
+const alone_cost = 16
+
+// The person goes to another bay. Their partner, if they have one, comes back from it.
+pub data Swap { week: Size, person: Person, to: Size, partner: Person? }
+
+// One week's crews by bay, and the bay of each person who's present.
+pub data Seating { present: People, crews: List<People>, bay_of: [Size; max_people] }
+
+// `weeks` covers the whole term, but those before `first_week` are past, and are left empty.
+pub type Draft {
+  pub readonly bays: List<Bay>,
+  pub readonly first_week: Size,
+  pub readonly weeks: List<Seating>,
+  pub readonly stations: Stations,
+  apart: [People; max_people],
+  meetings: Meetings,
+}
+
+// Deals everyone into crews at random. Each week after the past needs a place for all who are
+// there.
+pub fn Draft.new(term: Term, past: [Week], edit rng: Rng) -> Draft {
+  var draft = Draft {
+    bays: term.bays,
+    first_week: past.size,
+    weeks: term.present.map(present => Seating { present, crews: [], bay_of: [0; max_people] }),
+    stations: Stations.new(term.workshops.size, plan.outstanding(term, past)),
+    apart: term.apart,
+    meetings: plan.count_meetings(past),
+  }
+
+  for week in past.size..term.week_count() { draft.deal(week, edit rng) }
+  draft
+}
+
+fn Draft.deal(edit self, week: Size, edit rng: Rng) {
+  var waiting = people.members(@weeks[week].present)
+  rng.shuffle(edit waiting)
+  @weeks[week].crews = List.filled(@bays.size, u64(0))
+  var bay = 0
+  for person in waiting {
+    while not @has_room(week, bay) { bay += 1 }
+    @seat(week, person, bay)
+  }
+}
+
+pub inline fn Draft.has_room(self, week: Size, bay: Size) -> Bool {
+  @weeks[week].crews[bay].count_ones() < @bays[bay].size
+}
+
+pub inline fn Draft.workshop_of(self, week: Size, person: Person) -> Size {
+  @bays[@weeks[week].bay_of[person]].workshop
+}
+
+// Returns the person's crewmates who should be apart from them.
+pub fn Draft.clashes(self, week: Size, person: Person) -> People {
+  seating = @weeks[week]
+  seating.crews[seating.bay_of[person]] & @apart[person]
+}
+
+// Returns the swap in which two people trade places, unless they're in the same crew.
+pub inline fn Draft.trade(self, week: Size, person: Person, partner: Person) -> Swap? {
+  seating = @weeks[week]
+  to = seating.bay_of[partner]
+  if to == seating.bay_of[person] { none } else { Swap { week, person, to, partner } }
+}
+
+// Returns the swap that takes the person to a free place in another bay, if there's one there.
+pub inline fn Draft.transfer(self, week: Size, person: Person, to: Size) -> Swap? {
+  if to == @weeks[week].bay_of[person] or not @has_room(week, to) { return none }
+  Swap { week, person, to, partner: none }
+}
+
+// Returns how much the swap would add to the cost.
+pub inline fn Draft.cost_of(self, swap: Swap) -> Int {
+  (left, joined) = @bystanders(swap)
+  cost = @cost_of_moving(swap.person, left, joined)
+  if swap.partner is some(partner) { return cost + @cost_of_moving(partner, joined, left) }
+  cost + alone_cost * (alone_after_joining(joined) - alone_after_joining(left))
+}
+
+// Returns how many more rules would be broken after the swap, which is negative if it mends some.
+pub inline fn Draft.rules_broken_by(self, swap: Swap) -> Int {
+  (left, joined) = @bystanders(swap)
+  from = @workshop_of(swap.week, swap.person)
+  to = @bays[swap.to].workshop
+  broken = @clashes_of_moving(swap.person, left, joined)
+    + @stations.score(swap.week, swap.person, from, to)
+  partner = swap.partner else return broken
+  broken + @clashes_of_moving(partner, joined, left) + @stations.score(swap.week, partner, to, from)
+}
+
+// Returns who stays put in the crew that the person leaves, and in the one that they join.
+inline fn Draft.bystanders(self, swap: Swap) -> (People, People) {
+  seating = @weeks[swap.week]
+  left = seating.crews[seating.bay_of[swap.person]] & ~only(swap.person)
+  joined = seating.crews[swap.to]
+  (left, if swap.partner is some(partner) { joined & ~only(partner) } else { joined })
+}
+
+inline fn Draft.cost_of_moving(self, person: Person, left: People, joined: People) -> Int {
+  lost = @meetings.overlap(person, left)
+  gained = @meetings.overlap(person, joined)
+  first_meetings = joined.count_ones() - gained.met - lost.met_once
+  gained.met + gained.repeats - lost.repeats - first_meeting_reward * first_meetings
+}
+
+inline fn Draft.clashes_of_moving(self, person: Person, left: People, joined: People) -> Int {
+  (@apart[person] & joined).count_ones() - (@apart[person] & left).count_ones()
+}
+
+// Returns how many more people are alone once someone has joined these.
+inline fn alone_after_joining(others: People) -> Int {
+  Int(others == 0) - Int(others.count_ones() == 1)
+}
+
+pub fn Draft.apply(edit self, swap: Swap) {
+  from = @weeks[swap.week].bay_of[swap.person]
+  @unseat(swap.week, swap.person)
+  if swap.partner is some(partner) {
+    @unseat(swap.week, partner)
+    @seat(swap.week, partner, from)
+  }
+
+  @seat(swap.week, swap.person, swap.to)
+}
+
+fn Draft.seat(edit self, week: Size, person: Person, bay: Size) {
+  edit seating = @weeks[week]
+  @meetings.join(person, seating.crews[bay])
+  seating.crews[bay] |= only(person)
+  seating.bay_of[person] = bay
+  @stations.add(week, person, @bays[bay].workshop, 1)
+}
+
+fn Draft.unseat(edit self, week: Size, person: Person) {
+  edit seating = @weeks[week]
+  bay = seating.bay_of[person]
+  seating.crews[bay] &= ~only(person)
+  @meetings.leave(person, seating.crews[bay])
+  @stations.add(week, person, @bays[bay].workshop, -1)
+}
+
+// Returns the weeks that follow the past.
+pub fn Draft.new_weeks(self) -> List<Week> {
+  @weeks[@first_week..].map(seating => {
+    List.filled_by(@bays.size, bay => Crew {
+      workshop: @bays[bay].workshop,
+      members: seating.crews[bay],
+    })
+  })
+}

@@ -1,0 +1,76 @@
+import ./term_file
+
+const term_text = """
+  weeks: 6
+  apprentices: A, B, C, D, E, F, G, H
+  workshop Forge: 3, 2
+  workshop Lathe: 4
+  workshop Mill: 1
+  apart: A, B, C
+  apart: D, H
+  absent E: 2-3
+  required Forge: everyone
+  required Mill, weeks 2-4: A, B
+  required Mill, weeks 4-5: A
+  """
+
+const past: List<Week> = [
+  [Crew { workshop: 0, members: 0x0f }, Crew { workshop: 1, members: 0xf0 }],
+]
+
+// The plain versions start from nothing, and look at one pair at a time.
+fn plain_cost(weeks: [Week]) -> Int {
+  crews = weeks.flat_map(week => week.map(crew => crew.members))
+  var cost = alone_cost * crews.count(crew => crew.count_ones() == 1)
+  for a in 0..8 {
+    for b in 0..a {
+      for earlier in 0..crews.count(crew => has(crew, a) and has(crew, b)) {
+        cost += if earlier == 0 { -first_meeting_reward } else { earlier }
+      }
+    }
+  }
+
+  cost
+}
+
+fn plain_broken(term: Term, weeks: [Week]) -> Int {
+  var broken = term.requirements.count(each => not plan.is_met(each, weeks))
+  for a in 0..8 {
+    for b in 0..a {
+      if not has(term.apart[a], b) { continue }
+      for week in weeks {
+        broken += week.count(crew => has(crew.members, a) and has(crew.members, b))
+      }
+    }
+  }
+
+  broken
+}
+
+test "a swap's score is just what making it changes" (seed: u16) {
+  term = term_file.parse(term_text)
+  var rng = random.new(seed), draft = Draft.new(term, past, edit rng)
+  for _ in 0..40 {
+    week = rng.between(1, 5)
+    here = people.members(term.present[week])
+    person = here[rng.below(here.size)]
+    proposed = if rng.chance(0.5) {
+      draft.trade(week, person, here[rng.below(here.size)])
+    } else {
+      draft.transfer(week, person, rng.below(term.bays.size))
+    }
+
+    swap = proposed else continue
+    before = past + draft.new_weeks()
+    cost = draft.cost_of(swap)
+    broken = draft.rules_broken_by(swap)
+    draft.apply(swap)
+    after = past + draft.new_weeks()
+    expect cost == plain_cost(after) - plain_cost(before)
+    expect broken == plain_broken(term, after) - plain_broken(term, before)
+    expect plan.places_everyone_once(term.present[week], after[week])
+    expect plan.fits_workshops(term, after[week])
+    expect Set.of(draft.stations.missed())
+      == Set.of(plan.outstanding(term, after[..1]).filter(each => not plan.is_met(each, after)))
+  }
+}
