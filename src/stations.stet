@@ -29,6 +29,13 @@ pub inline fn Stations.score(self, week: Size, person: Person, from: Size, to: S
   @count_with(week, person, from, visits: 1) - @count_with(week, person, to, visits: 0)
 }
 
+pub fn Stations.is_missed(self, requirement: Requirement) -> Bool {
+  @tallies[slot(requirement.workshop, requirement.person)].has(Tally {
+    weeks: requirement.weeks,
+    visits: 0,
+  })
+}
+
 pub fn Stations.missed(self) -> List<Requirement> {
   var found = List<Requirement>()
   for at, tallies in @tallies {

@@ -16,7 +16,7 @@ pub data Requirement { person: Person, workshop: Size, weeks: Weeks }
 pub data Term {
   apprentices: List<Text> = [],
   workshops: List<Text> = [],
-  bays: List<Bay> = [],
+  bays: List<Bay> = [],                           // in order of workshop
   present: List<People> = [],                     // who is in school, for each week of the term
   apart: [People; max_people] = [0; max_people],  // who each person has to be kept from
   requirements: List<Requirement> = [],

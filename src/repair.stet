@@ -1,0 +1,93 @@
+// The first half of the search, which makes a draft keep the rules and pays no heed to repeats.
+//
+// It takes each broken rule in turn, samples some swaps that would mend it, and makes the best.
+// That often just passes the trouble to someone else, who passes it on until it meets some slack.
+import random { Rng }
+import ./draft { Draft, Swap }
+import ./people { Person, has }
+import ./term { Requirement }
+
+const samples_per_fault = 32
+
+// How often a swap is made though it breaks more rules than it mends, to get out of a dead end.
+const setback_chance = 0.03
+
+pub data Clash { week: Size, person: Person, other: Person }
+pub type Fault = together(Clash) | missed(Requirement)
+
+// Returns nothing if the draft now keeps every rule. If the tries run out first, it returns what
+// was wrong with the best draft that it saw.
+pub fn repair(edit draft: Draft, tries: Int, edit rng: Rng) -> List<Fault> {
+  var faults = find_faults(draft), fewest = copy faults, tries_left = tries
+  while not faults.is_empty() and tries_left > 0 {
+    for fault in faults { mend(edit draft, fault, edit rng) }
+
+    // Looking over a week for faults takes about as long as a try.
+    tries_left -= faults.size * samples_per_fault + draft.weeks.size - draft.first_week
+    faults = find_faults(draft)
+    if faults.size < fewest.size { fewest = faults }
+  }
+
+  fewest
+}
+
+fn find_faults(draft: Draft) -> List<Fault> {
+  var faults = draft.stations.missed().map(requirement => Fault.missed(requirement))
+  for week in draft.first_week..draft.weeks.size {
+    people.each_member(draft.weeks[week].present, person => {
+      people.each_member(draft.clashes(week, person), other => {
+        if person < other { faults.push(:together(Clash { week, person, other })) }
+      })
+    })
+  }
+
+  faults
+}
+
+fn mend(edit draft: Draft, fault: Fault, edit rng: Rng) {
+  // A swap that was made for an earlier fault may have mended this one too.
+  is_mended = match fault {
+    :together(clash) => not has(draft.clashes(clash.week, clash.person), clash.other)
+    :missed(requirement) => not draft.stations.is_missed(requirement)
+  }
+
+  if is_mended { return }
+  var best: Swap? = none, least_broken = Int.max_value()
+  for _ in 0..samples_per_fault {
+    swap = propose(draft, fault, edit rng) else continue
+    broken = draft.rules_broken_by(swap)
+    if broken < least_broken { (best, least_broken) = (swap, broken) }
+  }
+
+  if best is some(swap) and (least_broken <= 0 or rng.chance(setback_chance)) { draft.apply(swap) }
+}
+
+fn propose(draft: Draft, fault: Fault, edit rng: Rng) -> Swap? {
+  match fault {
+    :together(clash) => {
+      person = if rng.chance(0.5) { clash.person } else { clash.other }
+      send(draft, clash.week, person, rng.below(draft.bays.size), edit rng)
+    }
+    :missed(requirement) => {
+      week = rng.between(max(requirement.weeks.start, draft.first_week), requirement.weeks.end - 1)
+      if not has(draft.weeks[week].present, requirement.person) { return none }
+
+      // Each workshop's bays are next to each other.
+      first = draft.bays.partition_point(bay => bay.workshop < requirement.workshop)
+      end = draft.bays.partition_point(bay => bay.workshop <= requirement.workshop)
+      send(draft, week, requirement.person, rng.between(first, end - 1), edit rng)
+    }
+  }
+}
+
+// Returns a swap that takes the person to the bay, in place of any of its crew or to a free place.
+fn send(draft: Draft, week: Size, person: Person, bay: Size, edit rng: Rng) -> Swap? {
+  var crew = draft.weeks[week].crews[bay]
+  if crew != 0 {
+    choices = crew.count_ones() + Int(draft.has_room(week, bay))
+    for _ in 0..rng.below(choices) { crew &= crew - 1 }
+  }
+
+  if crew == 0 { return draft.transfer(week, person, bay) }
+  draft.trade(week, person, crew.trailing_zeros())
+}

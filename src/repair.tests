@@ -1,0 +1,33 @@
+import ./plan
+import ./samples { full_rotation, school }
+import ./term { Term }
+
+fn faults_left(term: Term, seed: Int, tries: Int) -> List<Fault> {
+  var rng = random.new(seed), working = Draft.new(term, [], edit rng)
+  faults = repair(edit working, tries, edit rng)
+  expect faults.is_empty() == plan.is_valid(term, [], working.new_weeks())
+  faults
+}
+
+test "everyone gets to every workshop, with no week or place to spare" {
+  expect faults_left(school(16, 64, 16, "4", full_rotation(16)), each(0..3), 4_000_000).is_empty()
+}
+
+test "groups are split up, when each needs every crew" {
+  var rules = ""
+  for group in 0..4 {
+    rules.add("apart: {List.filled_by(16, n => "P{16 * group + n}").join(", ")}\n")
+  }
+
+  term = school(4, 64, 4, "4, 4, 4, 4", rules + full_rotation(4))
+  expect faults_left(term, each(0..3), 4_000_000).is_empty()
+}
+
+test "an empty workshop is opened for someone who needs it" {
+  expect faults_left(school(1, 2, 3, "2", "required W2: P1"), each(0..5), 1000).is_empty()
+}
+
+test "it gives up on a ring of five who can't be split in two, and names one pair" {
+  ring = List.filled_by(5, n => "apart: P{n}, P{(n + 1) % 5}\n").join("")
+  expect faults_left(school(1, 5, 2, "3", ring), 1, 10_000) is [:together(_)]
+}
