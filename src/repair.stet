@@ -17,13 +17,15 @@ pub type Fault = together(Clash) | missed(Requirement)
 
 // Returns nothing if the draft now keeps every rule. If the tries run out first, it returns what
 // was wrong with the best draft that it saw.
-pub fn repair(edit draft: Draft, tries: Int, edit rng: Rng) -> List<Fault> {
-  var faults = find_faults(draft), fewest = copy faults, tries_left = tries
+pub fn repair(edit draft: Draft, tries_per_week: Size, edit rng: Rng) -> List<Fault> {
+  week_count = draft.weeks.size - draft.first_week
+  var tries_left = i128(tries_per_week) * week_count
+  var faults = find_faults(draft), fewest = copy faults
   while not faults.is_empty() and tries_left > 0 {
     for fault in faults { mend(edit draft, fault, edit rng) }
 
     // Looking over a week for faults takes about as long as a try.
-    tries_left -= faults.size * samples_per_fault + draft.weeks.size - draft.first_week
+    tries_left -= faults.size * samples_per_fault + week_count
     faults = find_faults(draft)
     if faults.size < fewest.size { fewest = faults }
   }

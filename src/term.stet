@@ -10,6 +10,10 @@ pub data Weeks { start: Size, end: Size } where start < end
 
 pub inline fn Weeks.has(self, week: Size) -> Bool { @start <= week < @end }
 
+pub fn Weeks.label(self) -> Text {
+  if @end == @start + 1 { "week {@end}" } else { "weeks {@start + 1}-{@end}" }
+}
+
 // The person has to work in the workshop in at least one of the weeks.
 pub data Requirement { person: Person, workshop: Size, weeks: Weeks }
 
@@ -28,6 +32,15 @@ pub fn Term.everyone(self) -> People {
   var group: People = 0
   for person in 0..@apprentices.size { group |= people.only(person) }
   group
+}
+
+pub fn Term.names(self, group: People) -> Text {
+  people.members(group).map(person => @apprentices[person]).join(", ")
+}
+
+pub fn Term.describe(self, requirement: Requirement) -> Text {
+  Requirement { person, workshop, weeks } = requirement
+  "{@apprentices[person]} at {@workshops[workshop]} in {weeks.label()}"
 }
 
 pub fn Term.find_apprentice(self, name: Str) -> Person? { try find_name(@apprentices, name) }

@@ -1,0 +1,86 @@
+import ./people { has, only }
+import ./plan { Crew }
+import ./samples { full_rotation, school }
+
+const brief = Effort { swaps_per_week: 5000, seed: 1 }
+
+fn obstacle(term: Term, past: List<Week> = []) -> Text {
+  _ = make_plan(term, past, brief) catch :impossible(reason) { return reason }
+  "nothing"
+}
+
+test "what counting rules out is explained" {
+  expect obstacle(school(2, 5, 2, "2", "absent P0: 1"))
+    == "week 2 has 5 apprentices, but only 4 places"
+  expect obstacle(school(3, 2, 3, "2", full_rotation(3) + "absent P1: 2"))
+    == "P1 needs W0, W1, W2 in weeks 1-3, but is there for 2 weeks"
+  expect obstacle(school(3, 5, 3, "2", "required W1, weeks 2-3: everyone"))
+    == "W1 has 4 places in weeks 2-3, but is required for 5 apprentices"
+}
+
+test "past weeks use up time, and their visits count" {
+  past: List<Week> = [[Crew { workshop: 0, members: 0b11 }]]
+  expect obstacle(school(2, 2, 3, "2", "required W0: P0\nrequired W1: P0"), past) == "nothing"
+  expect obstacle(school(2, 2, 3, "2", "required W2: P0\nrequired W1: P0"), past)
+    == "P0 needs W2, W1 in week 2, but is there for 1 week"
+  expect obstacle(school(2, 2, 3, "2", "required W2, week 1: P0"), past) == "nothing"
+}
+
+test "a search that fails says what it couldn't arrange" {
+  expect make_plan(school(1, 2, 1, "2", "apart: P0, P1"), [], brief) fails :not_found([
+    "P0 and P1 apart in week 1",
+  ])
+}
+
+type Apprentice = Int where 0 <= it < 4
+type Workshop = Int where 0 <= it < 2
+type Room = Int where 0 <= it <= 4
+type WeekNumber = Int where 1 <= it <= 2
+
+type Rule =
+  | apart(Apprentice, Apprentice)
+  | absent(Apprentice, WeekNumber)
+  | required(Apprentice, Workshop)
+  | pinned(Apprentice, Workshop, WeekNumber)
+
+fn rule_line(rule: Rule) -> Text {
+  match rule {
+    :apart(a, b) => if a == b { "" } else { "apart: P{a}, P{b}" }
+    :absent(a, week) => "absent P{a}: {week}"
+    :required(a, workshop) => "required W{workshop}: P{a}"
+    :pinned(a, workshop, week) => "required W{workshop}, week {week}: P{a}"
+  }
+}
+
+// Tries every way to split two weeks between two workshops.
+fn has_any_plan(term: Term) -> Bool {
+  for choice in 0..256 {
+    weeks: List<Week> = List.filled_by(2, week => {
+      second = u64(choice >> (4 * week)) & term.present[week]
+      [
+        Crew { workshop: 0, members: term.present[week] & ~second },
+        Crew { workshop: 1, members: second },
+      ]
+    })
+
+    if plan.is_valid(term, [], weeks) { return true }
+  }
+
+  false
+}
+
+test "a small term is planned exactly when it has a plan" (
+  rules: List<Rule>,
+  a: Room,
+  b: Room,
+  seed: u8,
+) {
+  lines = rules.map(rule_line).join("\n")
+  term = school(2, 4, 0, "", "workshop W0: {a}\nworkshop W1: {b}\n{lines}")
+  _ = make_plan(term, [], Effort { ..brief, seed }) catch _ {
+    expect not has_any_plan(term)
+    return
+  }
+
+  expect has_any_plan(term)
+}
