@@ -7,7 +7,7 @@ import ./plan { Week }
 import ./repair { Fault }
 import ./term { Term }
 
-pub data Effort { swaps_per_week: Size, seed: Int }
+pub data Effort { swaps_per_week: Int, seed: Int }
 
 pub type NoPlan =
   | impossible(Text)       // why no plan can exist

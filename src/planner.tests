@@ -1,4 +1,3 @@
-import ./people { has, only }
 import ./plan { Crew }
 import ./samples { full_rotation, school }
 

@@ -17,7 +17,7 @@ pub type Fault = together(Clash) | missed(Requirement)
 
 // Returns nothing if the draft now keeps every rule. If the tries run out first, it returns what
 // was wrong with the best draft that it saw.
-pub fn repair(edit draft: Draft, tries_per_week: Size, edit rng: Rng) -> List<Fault> {
+pub fn repair(edit draft: Draft, tries_per_week: Int, edit rng: Rng) -> List<Fault> {
   week_count = draft.weeks.size - draft.first_week
   var tries_left = i128(tries_per_week) * week_count
   var faults = find_faults(draft), fewest = copy faults

@@ -2,7 +2,7 @@ import ./plan
 import ./samples { full_rotation, school }
 import ./term { Term }
 
-fn faults_left(term: Term, seed: Int, tries: Size) -> List<Fault> {
+fn faults_left(term: Term, seed: Int, tries: Int) -> List<Fault> {
   var rng = random.new(seed), working = Draft.new(term, [], edit rng)
   faults = repair(edit working, tries, edit rng)
   expect faults.is_empty() == plan.is_valid(term, [], working.new_weeks())
