@@ -1,6 +1,7 @@
 // Plans the weeks that follow the past. A search proposes them, and a plain check has the last
 // word.
 import random
+import ./anneal
 import ./draft { Draft }
 import ./obstacles
 import ./plan { Week }
@@ -31,7 +32,7 @@ fn search(term: Term, past: [Week], effort: Effort) -> List<Week> {
     fail NoPlan.not_found(faults.map(fault => describe(term, fault)))
   }
 
-  working.new_weeks()
+  anneal.improve(edit working, effort.swaps_per_week, edit rng)
 }
 
 fn describe(term: Term, fault: Fault) -> Text {

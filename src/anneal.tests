@@ -1,0 +1,51 @@
+import ./repair
+import ./samples { school }
+import ./term { Term }
+
+fn improved(term: Term, past: List<Week> = [], swaps: Int = 100_000, seed: Int = 1) -> List<Week> {
+  var rng = random.new(seed), working = Draft.new(term, past, edit rng)
+  expect repair.repair(edit working, swaps, edit rng).is_empty()
+  weeks = past + improve(edit working, swaps, edit rng)
+  expect plan.is_valid(term, past, weeks)
+  weeks
+}
+
+// Returns how often each pair met, leaving out those who never did.
+fn pair_counts(weeks: [Week]) -> List<Int> {
+  var counts = Map<(Int, Int), Int>()
+  for week in weeks {
+    for crew in week {
+      members = people.members(crew.members)
+      for at, a in members {
+        for b in members[..at] { counts.increment((a, b)) }
+      }
+    }
+  }
+
+  counts.values()
+}
+
+test "sixteen in crews of four all meet exactly once in five weeks" {
+  expect pair_counts(improved(school(5, 16, 4, "4"), seed: each(1..4))) == List.filled(120, 1)
+}
+
+test "repeats that can't be avoided are shared out evenly" {
+  expect pair_counts(improved(school(12, 9, 3, "3"))) == List.filled(36, 3)
+}
+
+test "new weeks avoid the pairs that met in the past" {
+  term = school(4, 9, 3, "3")
+  past = copy improved(term, seed: 7)[..2]
+  expect pair_counts(improved(term, past)) == List.filled(36, 1)
+}
+
+test "an odd one out isn't left to work alone" {
+  for week in improved(school(4, 13, 4, "4")) {
+    expect week.all(crew => crew.members.count_ones() >= 2)
+  }
+}
+
+test "a week with nobody there, or one person, is planned too" {
+  weeks = improved(school(2, 2, 1, "2", "absent P0: 1-2\nabsent P1: 1"), swaps: 1000)
+  expect weeks.map(week => week[0].members) == [0, 0b10]
+}
