@@ -1,6 +1,7 @@
 // The second half of the search, which lowers a draft's cost by simulated annealing. It starts from
 // a draft that keeps the rules, and never keeps a swap that breaks one.
 import random { Rng }
+import ./combinations
 import ./draft { Draft, Swap }
 import ./people { Person }
 import ./plan { Week }
@@ -62,7 +63,7 @@ simd fn try_swaps(
   edit rng: Rng,
 ) -> Int {
   if present.is_empty() { return 0 }
-  var added = 0
+  var added = 0, links = List<Swap>()
   for attempt in 0..tries {
     // One random word makes all of a try's choices.
     bits = rng.next()
@@ -80,6 +81,8 @@ simd fn try_swaps(
     if draft.rules_broken_by(swap) == 0 {
       draft.apply(swap)
       added += cost
+    } else {
+      added += combinations.try_chain(edit draft, swap, allowance, edit links, edit rng)
     }
   }
 

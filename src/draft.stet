@@ -86,6 +86,11 @@ pub inline fn Draft.transfer(self, week: Size, person: Person, to: Size) -> Swap
   Swap { week, person, to, partner: none }
 }
 
+// Returns the swap that will undo this one, once it's been made.
+pub fn Draft.opposite(self, swap: Swap) -> Swap {
+  Swap { ..swap, to: @weeks[swap.week].bay_of[swap.person] }
+}
+
 // Returns how much the swap would add to the cost.
 pub inline fn Draft.cost_of(self, swap: Swap) -> Int {
   (left, joined) = @bystanders(swap)
