@@ -17,6 +17,9 @@ const batch_size = 250
 // One try in this many is of a move to a free place, and the rest are of trades.
 const transfer_odds = 8
 
+// One try in this many may go on to move a second person. That's slow to score, and seldom needed.
+const pair_odds = 8 * transfer_odds
+
 const allowance_count = 1024
 
 // Returns the weeks of the cheapest draft that any stage ended with.
@@ -77,8 +80,12 @@ simd fn try_swaps(
     swap = proposed else continue
     allowance = allowances[Int(bits % allowance_count)]
     cost = draft.cost_of(swap)
-    if cost > allowance { continue }
-    if draft.rules_broken_by(swap) == 0 {
+    if cost > allowance {
+      if swap.partner is none and attempt % pair_odds == pair_odds - 1 {
+        companion = present[rng.below(present.size)]
+        added += combinations.try_move_of_two(edit draft, swap, companion, allowance, edit rng)
+      }
+    } else if draft.rules_broken_by(swap) == 0 {
       draft.apply(swap)
       added += cost
     } else {

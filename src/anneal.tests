@@ -61,3 +61,7 @@ test "chains keep to absences, pinned weeks and pairs kept apart" (seed: u8) {
   rules = "absent P0: 2\nabsent P1: 5\napart: P2, P3, P4\nrequired W0, weeks 1-2: P0, P5\n"
   _ = improved(school(5, 10, 4, "3", full_rotation(4) + rules), swaps: 5000, seed: seed)
 }
+
+test "with workshops to spare, crews are filled so that more people meet" {
+  expect pair_counts(improved(school(3, 18, 12, "3"), seed: each(1..4))) == List.filled(54, 1)
+}

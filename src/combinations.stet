@@ -1,7 +1,7 @@
 // Changes that take several swaps, for when a single one can't get anywhere.
 import random { Rng }
 import ./draft { Draft, Swap }
-import ./people { has }
+import ./people { Person, has, only }
 
 // A chain looks for its links among this many weeks around its first.
 const chain_reach = 64
@@ -52,6 +52,34 @@ pub simd fn try_chain(
 
   if estimate > allowance { return 0 }
   try_all(edit draft, edit links, allowance)
+}
+
+// Makes a move to a free place that would leave someone alone, along with a second that mends that.
+// Either the one who's left behind goes too, or `companion` joins the mover in an empty bay. This
+// is how a crew is closed or opened. Returns what `try_chain` does.
+pub simd fn try_move_of_two(
+  edit draft: Draft,
+  first: Swap,
+  companion: Person,
+  allowance: Int,
+  edit rng: Rng,
+) -> Int {
+  seating = draft.weeks[first.week]
+  left = seating.crews[seating.bay_of[first.person]] & ~only(first.person)
+  joined = seating.crews[first.to]
+  fits_both = joined.count_ones() + 2 <= draft.bays[first.to].size
+  var proposed: Swap? = none
+  if left.count_ones() == 1 {
+    to = if fits_both { first.to } else { rng.below(draft.bays.size) }
+    if fits_both or to != first.to {
+      proposed = draft.transfer(first.week, left.trailing_zeros(), to)
+    }
+  } else if joined == 0 and fits_both and companion != first.person {
+    proposed = draft.transfer(first.week, companion, first.to)
+  }
+
+  var swaps = [first, proposed else return 0]
+  try_all(edit draft, edit swaps, allowance)
 }
 
 // Makes all of the swaps, or none if together they cost too much or break a rule. Returns what that
