@@ -7,6 +7,7 @@ import system
 import ./lines { FileError }
 import ./plan_file
 import ./planner { Effort, NoPlan }
+import ./summary
 import ./term_file
 
 // Rotates apprentices through crews and workshops, so that they work with as many classmates as
@@ -55,7 +56,7 @@ fn run(options: Options) -> Text {
   weeks = planner.make_plan(term, [], Effort { swaps_per_week: options.swaps, seed: options.seed })
   var output = ""
   for week, crews in weeks { output.add(plan_file.write_week(term, week, crews)) }
-  output
+  output + summary.write(term, weeks)
 }
 
 fn read_file<T: Owned>(file: cli.File, parse: fn(Str) -> T fails FileError) -> T {

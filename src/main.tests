@@ -14,7 +14,7 @@ const forced_term = """
 
   """
 
-const forced_weeks = """
+const forced_plan = """
   Week 1
     Forge: Ada, Cy
     Lathe, crew 2: Ben
@@ -23,6 +23,11 @@ const forced_weeks = """
     Lathe, crew 2: Ada, Cy
     # Away: Ben
 
+  Summary
+    Pairs who work together: 1 of 3
+    Classmates each works with: 0 to 1 of 2
+    Repeated pairings: 1
+      Ada with Cy (2 weeks)
 
   """
 
@@ -36,7 +41,7 @@ fn refusal(exit_code: u8, message: Str) -> CommandResult {
 
 test "a plan is printed week by week" with scenarios {
   with_term(forced_term, () => {
-    expect run_command("plan term --swaps 1000") == CommandResult { stdout: forced_weeks }
+    expect run_command("plan term --swaps 1000") == CommandResult { stdout: forced_plan }
   })
 }
 
