@@ -1,0 +1,62 @@
+import ./plan_file
+import ./planner { Effort }
+import ./samples { school }
+import ./term_file
+
+const two_weeks = "Week 1\n  W0: P0, P1\n  W1: P2\n\nWeek 2\n  W1, crew 2: P0, P1, P2\n\n"
+
+fn mistake_in(text: Str, rules: Str = "") -> Text {
+  _ = read(school(3, 3, 2, "2", rules), text, 2) catch error {
+    return "{error.line else 0}: {error.message}"
+  }
+
+  "nothing"
+}
+
+test "a printed plan reads back as itself" (seed: u8) {
+  term = term_file.parse("""
+    weeks: 3
+    apprentices: Zoë Li, Summary, Week 2, O'Neil, Away
+    workshop Week 2: 2, 1
+    workshop Summary: 2, 2
+    absent Away: 2
+    """)
+
+  weeks = planner.make_plan(term, [], Effort { swaps_per_week: 100, seed })
+  printed = List.filled_by(3, week => plan_file.write_week(term, week, weeks[week]))
+  count = each(0..4)
+  expect read(term, printed.join("") + summary.write(term, weeks), count) == Past {
+    text: printed[..count].join(""),
+    weeks: weeks[..count].map(week => week.filter(crew => crew.members != 0)),
+  }
+}
+
+test "comments, spacing and line endings are kept, and later weeks aren't read" {
+  edited = "\u{feff}# Autumn\r\nWeek 1 # rain\r\nw1:p2,P0 ,  P1\r\n"
+  expect read(school(3, 3, 2, "2"), edited + "Week 2\r\nnonsense", 1)
+    == Past { text: edited, weeks: [[Crew { workshop: 1, members: 0b111 }]] }
+}
+
+test "a past that can't be counted exactly is refused" {
+  expect mistake_in(two_weeks) == "nothing"
+  expect mistake_in("") == "0: it has no week 1"
+  expect mistake_in(two_weeks.replace("Week 2", "Summary")) == "0: it has no week 2"
+  expect mistake_in(two_weeks.replace("Week 2", "Week 3")) == `5: expected "Week 2"`
+  expect mistake_in("W0: P0") == `1: expected "Week 1"`
+  expect mistake_in(two_weeks.replace("W0:", "W0")).starts_with("2: expected a line like")
+  expect mistake_in(two_weeks.replace("W0", "W9")) == `2: "W9" isn't one of the term's workshops`
+  expect mistake_in(two_weeks.replace("P1", "P9")) == `2: "P9" isn't one of the term's apprentices`
+  expect mistake_in(two_weeks.replace("W1: P2", "W1: P2, P0"))
+    == "3: already in a crew this week: P0"
+  expect mistake_in(two_weeks.replace("P1, P2", "P1"))
+    == "0: week 2 has no crew for P2, whom the term file has present"
+  expect mistake_in(two_weeks, "leaves P1: after week 1")
+    == "0: week 2 has a crew for P1, whom the term file has away"
+}
+
+test "a damaged plan is read or refused, without a panic" (position: u8, new_byte: u8?) {
+  var input = copy two_weeks.bytes
+  index = Int(position) % input.size
+  if new_byte is some(byte) { input[index] = byte } else { input.truncate(index) }
+  _ = mistake_in(input.utf8_lossy())
+}
