@@ -1,37 +1,47 @@
 // partners plan TERM
+// partners replan TERM PLAN --from WEEK
 //
 // Reads the files, and prints the plan or what went wrong. Nothing is written but the output.
 import cli
 import io
 import system
 import ./lines { FileError }
+import ./past { Past }
 import ./plan_file
 import ./planner { Effort, NoPlan }
-import ./summary
+import ./term { Term }
 import ./term_file
 
 // Rotates apprentices through crews and workshops, so that they work with as many classmates as
 // possible.
 data Options {
   command: Command,
-  swaps: Swaps = 2_000_000,  // how many swaps to try for each week
-  seed: Int = 1,             // another seed gives another plan
+  swaps: Positive = 2_000_000,  // how many swaps to try for each week
+  seed: Int = 1,                // another seed gives another plan
 }
 
 type Command =
   | plan(term: cli.File)  // print the crews for a whole term
+  // keep a plan's past weeks, and plan the rest again
+  | replan(term: cli.File, plan: cli.File, Replan)
 
-type Swaps = Int where it >= 1
+data Replan {
+  from: Positive,  // the first week to plan again
+}
+
+type Positive = Int where it >= 1
 
 Options is cli.Cli {
   command as "COMMAND", swaps as "--swaps N", seed as "--seed N"
 }
 
+Replan is cli.Cli { from as "--from WEEK" }
+
 const no_plan_code = 1
 const bad_input_code = 2
 const lost_output_code = 3
 
-// The message for a file that can't be read or understood.
+// The message for a file that can't be read or understood, or an option that doesn't suit it.
 data BadInput { message: Text }
 
 fn main() -> u8 {
@@ -51,13 +61,28 @@ fn main() -> u8 {
 }
 
 fn run(options: Options) -> Text {
-  :plan(file) = options.command
-  term = read_file(file, text => term_file.parse(text))
-  weeks = planner.make_plan(term, [], Effort { swaps_per_week: options.swaps, seed: options.seed })
-  var output = ""
-  for week, crews in weeks { output.add(plan_file.write_week(term, week, crews)) }
-  output + summary.write(term, weeks)
+  effort = Effort { swaps_per_week: options.swaps, seed: options.seed }
+  match options.command {
+    :plan(term_path) => plan_rest(read_term(term_path), Past {}, effort)
+    :replan(term_path, plan_path, replan) => {
+      term = read_term(term_path)
+      kept = replan.from - 1
+      if kept > term.week_count() {
+        fail BadInput {
+          message: "--from {replan.from} is past the term's {term.week_count().with_noun("week")}",
+        }
+      }
+
+      plan_rest(term, read_file(plan_path, text => past.read(term, text, kept)), effort)
+    }
+  }
 }
+
+fn plan_rest(term: Term, so_far: Past, effort: Effort) -> Text {
+  plan_file.write(term, so_far, planner.make_plan(term, so_far.weeks, effort))
+}
+
+fn read_term(file: cli.File) -> Term { read_file(file, text => term_file.parse(text)) }
 
 fn read_file<T: Owned>(file: cli.File, parse: fn(Str) -> T fails FileError) -> T {
   text = io.read_text(file.path()) catch error { fail BadInput { message: error.unquoted() } }

@@ -79,3 +79,42 @@ test "a reader that goes away ends the tool with 141" with scenarios {
     expect process.wait_for_exit(1m) == 141
   })
 }
+
+// In week 1 all three worked in the Forge, though that broke the rules.
+const edited_week = "# As it happened\nWeek 1\n  forge: Cy, Ben, Ada  # the Lathe was broken"
+
+test "a replan keeps the past as it was written, and counts it" with scenarios {
+  with_term(forced_term + "leaves Ben: after week 1\n", () => {
+    write_file("old", edited_week + each("", "\n", "\nWeek 2\n  Forge: Ben\nSummary\n"))
+    expect run_command("replan term old --from 2 --swaps 1000") == CommandResult {
+      stdout: edited_week + """
+
+        Week 2
+          Lathe, crew 2: Ada, Cy
+          # Away: Ben
+
+        Summary
+          Pairs who work together: 3 of 3
+          Classmates each works with: 2 of 2
+          Repeated pairings: 1
+            Ada with Cy (2 weeks)
+
+        """,
+    }
+  })
+}
+
+test "a replan can start anywhere from week 1 to just after the last" with scenarios {
+  with_term(forced_term, () => {
+    write_file("old", forced_plan)
+    for from in 1..=3 {
+      expect run_command("replan term old --from {from} --swaps 1000")
+        == CommandResult { stdout: forced_plan }
+    }
+
+    expect run_command("replan term old --from 0").exit_code == 2
+    expect run_command("replan term old --from 4")
+      == refusal(2, "--from 4 is past the term's 2 weeks")
+    expect run_command("replan term term --from 2") == refusal(2, `term:1: expected "Week 1"`)
+  })
+}

@@ -23,12 +23,13 @@ test "a printed plan reads back as itself" (seed: u8) {
     """)
 
   weeks = planner.make_plan(term, [], Effort { swaps_per_week: 100, seed })
-  printed = List.filled_by(3, week => plan_file.write_week(term, week, weeks[week]))
+  printed = plan_file.write(term, Past {}, weeks)
   count = each(0..4)
-  expect read(term, printed.join("") + summary.write(term, weeks), count) == Past {
-    text: printed[..count].join(""),
-    weeks: weeks[..count].map(week => week.filter(crew => crew.members != 0)),
-  }
+  past = read(term, printed, count)
+  expect past.weeks == weeks[..count].map(week => week.filter(crew => crew.members != 0))
+  expect printed.starts_with(
+    past.text + if count == 3 { "Summary\n" } else { "Week {count + 1}\n" }
+  )
 }
 
 test "comments, spacing and line endings are kept, and later weeks aren't read" {
