@@ -1,7 +1,7 @@
 // A plan, and the rules that it has to keep. They share nothing with the search, so that a slip in
 // its scoring can't get past them.
 import ./meetings { Meetings }
-import ./people { People, has, max_people }
+import ./people { People, Person, has, max_people }
 import ./term { Requirement, Term }
 
 pub data Crew { workshop: Size, members: People }
@@ -62,10 +62,35 @@ pub fn outstanding(term: Term, past: [Week]) -> List<Requirement> {
 }
 
 pub fn count_meetings(weeks: [Week]) -> Meetings {
+  claim every a: Person, b: Person {
+    if a != b {
+      result.times(a, b) == weeks.sum(week => crews_with_both(week, a, b))
+    }
+  }
+
   var meetings = Meetings.new()
-  for week in weeks {
-    for crew in week { meetings.record(crew.members) }
+  for at, week in weeks {
+    invariant every a: Person, b: Person {
+      if a != b {
+        meetings.times(a, b) == weeks[..at].sum(each => crews_with_both(each, a, b))
+      }
+    }
+
+    spec before = meetings
+    for done, crew in week {
+      invariant every a: Person, b: Person {
+        if a != b {
+          meetings.times(a, b) == before.times(a, b) + crews_with_both(week[..done], a, b)
+        }
+      }
+
+      meetings.record(crew.members)
+    }
   }
 
   meetings
+}
+
+spec fn crews_with_both(crews: [Crew], a: Person, b: Person) -> Int {
+  crews.count(crew => has_bit(crew.members, a) and has_bit(crew.members, b))
 }
