@@ -38,13 +38,25 @@ pub fn fits_workshops(term: Term, crews: [Crew]) -> Bool {
 }
 
 pub fn keeps_pairs_apart(term: Term, crews: [Crew]) -> Bool {
-  crews.all(crew => {
-    every person in 0..max_people {
-      not has(crew.members, person) or every other in 0..max_people {
-        not (has(crew.members, other) and has(term.apart[person], other))
-      }
+  crews.all(crew => is_free_of_clashes(term, crew.members))
+}
+
+fn is_free_of_clashes(term: Term, crew: People) -> Bool {
+  claim if result {
+    every a: Person, b: Person {
+      not (has_bit(crew, a) and has_bit(crew, b) and has_bit(term.apart[a], b))
     }
-  })
+  }
+
+  for person in 0..max_people {
+    invariant every a: Person, b: Person {
+      not (a < person and has_bit(crew, a) and has_bit(crew, b) and has_bit(term.apart[a], b))
+    }
+
+    if has(crew, person) and (crew & term.apart[person]) != 0 { return false }
+  }
+
+  true
 }
 
 // `weeks` starts at the start of the term, but needn't reach its end.

@@ -4,7 +4,8 @@ import random
 import ./anneal
 import ./draft { Draft }
 import ./obstacles
-import ./plan { Week }
+import ./people { People, Person }
+import ./plan { Crew, Week }
 import ./repair { Fault }
 import ./term { Term }
 
@@ -19,9 +20,26 @@ pub fn make_plan(term: Term, past: [Week], effort: Effort) -> List<Week> {
   require past.size <= term.week_count()
   claim if succeeds { plan.is_valid(term, past, result) }
 
+  // These say what must never happen in other words than the check's, in case it has a slip.
+  claim if succeeds {
+    every week in 0..past.size { result[week] == past[week] }
+  }
+
+  claim if succeeds {
+    every week in past.size..term.week_count() {
+      is_harmless(term, term.present[week], result[week])
+    }
+  }
+
   if obstacles.find(term, past) is some(reason) { fail NoPlan.impossible(reason) }
   proposed = past + search(term, past, effort)
   if not plan.is_valid(term, past, proposed) { panic("the search's plan breaks a rule") }
+  prove every week in past.size..term.week_count() {
+    is_harmless(term, term.present[week], proposed[week])
+  } by {
+    checks_rule_out_harm(term, term.present[week], proposed[week])
+  }
+
   proposed
 }
 
@@ -42,5 +60,37 @@ fn describe(term: Term, fault: Fault) -> Text {
       "{pair} apart in week {clash.week + 1}"
     }
     :missed(requirement) => term.describe(requirement)
+  }
+}
+
+// Nobody has nowhere to go, is expected while away or in two places, or works with someone whom
+// they should be kept from. No crew has more people than its bay has room for.
+spec fn is_harmless(term: Term, present: People, crews: [Crew]) -> Bool {
+  crews.size == term.bays.size
+    and every at, crew in crews { crew.members.count_ones() <= term.bays[at].size }
+    and every person: Person {
+      has_bit(present, person) == any crew in crews { has_bit(crew.members, person) }
+    }
+    and every person: Person { crews.count(crew => has_bit(crew.members, person)) <= 1 }
+    and every crew in crews {
+      every a: Person, b: Person {
+        if has_bit(term.apart[a], b) { not (has_bit(crew.members, a) and has_bit(crew.members, b)) }
+      }
+    }
+}
+
+proof fn checks_rule_out_harm(term: Term, present: People, crews: [Crew]) {
+  require plan.places_everyone_once(present, crews)
+  require plan.fits_workshops(term, crews), plan.keeps_pairs_apart(term, crews)
+  claim is_harmless(term, present, crews)
+
+  prove every person: Person {
+    crews.count(crew => has_bit(crew.members, person)) == Int(has_bit(present, person))
+  } by {
+    count_same(
+      crews,
+      crew => has_bit(crew.members, person),
+      crew => people.has(crew.members, person),
+    )
   }
 }
