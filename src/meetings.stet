@@ -28,11 +28,7 @@ pub fn Meetings.count(self, person: Person, other: Person) -> Int {
   claim result == @times(person, other)
 
   var repeats = 0
-  for at, layer in reverse @repeats {
-    invariant repeats == binary_value(@repeats[at..], person, other)
-
-    repeats = 2 * repeats + Int(has(layer[person], other))
-  }
+  for layer in reverse @repeats { repeats = 2 * repeats + Int(has(layer[person], other)) }
 
   Int(has(@met[person], other)) + repeats
 }
@@ -165,9 +161,6 @@ proof fn changing_a_layer(layers: [Layer], at: Int, changed: Layer, person: Pers
 
   if at > 0 {
     changing_a_layer(layers[1..], at - 1, changed, person, other)
-    prove layers.with_item_at(at, changed)[1..] == layers[1..].with_item_at(at - 1, changed)
-  } else {
-    prove layers.with_item_at(at, changed)[1..] == layers[1..]
   }
 }
 
@@ -176,8 +169,5 @@ proof fn adding_a_layer(layers: [Layer], top: Layer, person: Person, other: Pers
     == binary_value(layers, person, other)
       + (if has_bit(top[person], other) { place_value(layers.size) } else { 0 })
 
-  if layers.size > 0 {
-    adding_a_layer(layers[1..], top, person, other)
-    prove (layers + [top])[1..] == layers[1..] + [top]
-  }
+  if layers.size > 0 { adding_a_layer(layers[1..], top, person, other) }
 }

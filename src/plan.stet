@@ -49,10 +49,6 @@ fn is_free_of_clashes(term: Term, crew: People) -> Bool {
   }
 
   for person in 0..max_people {
-    invariant every a: Person, b: Person {
-      not (a < person and has_bit(crew, a) and has_bit(crew, b) and has_bit(term.apart[a], b))
-    }
-
     if has(crew, person) and (crew & term.apart[person]) != 0 { return false }
   }
 
@@ -81,13 +77,7 @@ pub fn count_meetings(weeks: [Week]) -> Meetings {
   }
 
   var meetings = Meetings.new()
-  for at, week in weeks {
-    invariant every a: Person, b: Person {
-      if a != b {
-        meetings.times(a, b) == weeks[..at].sum(each => crews_with_both(each, a, b))
-      }
-    }
-
+  for week in weeks {
     spec before = meetings
     for done, crew in week {
       invariant every a: Person, b: Person {
