@@ -66,12 +66,14 @@ simd fn try_swaps(
   edit rng: Rng,
 ) -> Int {
   if present.is_empty() { return 0 }
-  var added = 0, links = List<Swap>()
-  for attempt in 0..tries {
+  var added = 0, links = List<Swap>(), attempt = 0
+  while attempt < tries {
+    attempt += 1
+
     // One random word makes all of a try's choices.
     bits = rng.next()
     person = present[scale(bits, present.size)]
-    proposed = if attempt % transfer_odds == transfer_odds - 1 {
+    proposed = if attempt % transfer_odds == 0 {
       draft.transfer(week, person, scale(bits <<% 24, draft.bays.size))
     } else {
       draft.trade(week, person, present[scale(bits <<% 24, present.size)])
@@ -81,7 +83,7 @@ simd fn try_swaps(
     allowance = allowances[Int(bits % allowance_count)]
     cost = draft.cost_of(swap)
     if cost > allowance {
-      if swap.partner is none and attempt % pair_odds == pair_odds - 1 {
+      if swap.partner is none and attempt % pair_odds == 0 {
         companion = present[rng.below(present.size)]
         added += combinations.try_move_of_two(edit draft, swap, companion, allowance, edit rng)
       }
@@ -90,6 +92,7 @@ simd fn try_swaps(
       added += cost
     } else {
       added += combinations.try_chain(edit draft, swap, allowance, edit links, edit rng)
+      attempt += links.size  // Otherwise a term that's all long chains would take minutes.
     }
   }
 

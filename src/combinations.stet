@@ -13,7 +13,7 @@ const chain_reach = 64
 // that she gives up is Plumbing. Each then has the same workshops as before, in a different order.
 //
 // Returns what that added to the cost. It changes nothing if that would be more than the allowance,
-// or would break a rule. `links` is scratch space.
+// or would break a rule. `links` is left with one item for each swap that it scored.
 pub simd fn try_chain(
   edit draft: Draft,
   first: Swap,
@@ -21,17 +21,17 @@ pub simd fn try_chain(
   edit links: List<Swap>,
   edit rng: Rng,
 ) -> Int {
+  links.clear()
   partner = first.partner else return 0
   gained = draft.workshop_of(first.week, partner)
   var lost = draft.workshop_of(first.week, first.person)
-  if lost == gained { return 0 }
+  if lost == gained or draft.causes_clash(first) { return 0 }
 
   start = max(draft.first_week, first.week - chain_reach / 2)
   end = min(draft.weeks.size, start + chain_reach)
 
   // The links' costs only add up exactly if no classmate is in two of them, so this is an estimate.
   var estimate = draft.cost_of(first), week = rng.between(start, end - 1), misses = 0
-  links.clear()
   links.push(first)
   while lost != gained {
     if misses == end - start { return 0 }
@@ -45,6 +45,7 @@ pub simd fn try_chain(
     }
 
     link = draft.trade(week, first.person, partner) else panic("they're in different workshops")
+    if draft.causes_clash(link) { return 0 }
     links.push(link)
     estimate += draft.cost_of(link)
     (lost, misses) = (draft.workshop_of(week, first.person), 0)

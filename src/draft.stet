@@ -110,6 +110,13 @@ pub inline fn Draft.rules_broken_by(self, swap: Swap) -> Int {
   broken + @clashes_of_moving(partner, joined, left) + @stations.score(swap.week, partner, to, from)
 }
 
+// Returns true if the swap would put a pair together who should be apart.
+pub inline fn Draft.causes_clash(self, swap: Swap) -> Bool {
+  (left, joined) = @bystanders(swap)
+  (@apart[swap.person] & joined) != 0
+    or (swap.partner is some(partner) and (@apart[partner] & left) != 0)
+}
+
 // Returns who stays put in the crew that the person leaves, and in the one that they join.
 inline fn Draft.bystanders(self, swap: Swap) -> (People, People) {
   seating = @weeks[swap.week]
