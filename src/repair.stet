@@ -10,7 +10,9 @@ import ./term { Requirement }
 const samples_per_fault = 32
 
 // How often a swap is made though it breaks more rules than it mends, to get out of a dead end.
-const setback_chance = 0.03
+// No one rate suits every term, so each is used in turn for a spell of rounds.
+const setback_chances = [0.03, 0.3, 0.2, 0.1]
+const rounds_per_spell = 500
 
 pub data Clash { week: Size, person: Person, other: Person }
 pub type Fault = together(Clash) | missed(Requirement)
@@ -20,9 +22,11 @@ pub type Fault = together(Clash) | missed(Requirement)
 pub fn repair(edit draft: Draft, tries_per_week: Int, edit rng: Rng) -> List<Fault> {
   week_count = draft.weeks.size - draft.first_week
   var tries_left = i128(tries_per_week) * week_count
-  var faults = find_faults(draft), fewest = copy faults
+  var faults = find_faults(draft), fewest = copy faults, round = 0
   while not faults.is_empty() and tries_left > 0 {
-    for fault in faults { mend(edit draft, fault, edit rng) }
+    setback_chance = setback_chances[round / rounds_per_spell % setback_chances.size]
+    for fault in faults { mend(edit draft, fault, setback_chance, edit rng) }
+    round += 1
 
     // Looking over a week for faults takes about as long as a try.
     tries_left -= faults.size * samples_per_fault + week_count
@@ -46,7 +50,7 @@ fn find_faults(draft: Draft) -> List<Fault> {
   faults
 }
 
-fn mend(edit draft: Draft, fault: Fault, edit rng: Rng) {
+fn mend(edit draft: Draft, fault: Fault, setback_chance: F64, edit rng: Rng) {
   // A swap that was made for an earlier fault may have mended this one too.
   is_mended = match fault {
     :together(clash) => not has(draft.clashes(clash.week, clash.person), clash.other)

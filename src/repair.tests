@@ -31,3 +31,14 @@ test "it gives up on a ring of five who can't be split in two, and names one pai
   ring = List.filled_by(5, n => "apart: P{n}, P{(n + 1) % 5}\n").join("")
   expect faults_left(school(1, 5, 2, "3", ring), 1, 10_000) is [:together(_)]
 }
+
+// A plan exists: split them by their numbers modulo 4, and move each crew on a workshop a week.
+test "a full rotation is found among many pairs kept apart" {
+  var rng = random.new(each(0..8)), rules = full_rotation(4)
+  for _ in 0..40 {
+    (a, b) = (rng.below(16), rng.below(16))
+    if a % 4 != b % 4 { rules.add("apart: P{a}, P{b}\n") }
+  }
+
+  expect faults_left(school(4, 16, 4, "4", rules), 1, 2_000_000).is_empty()
+}
