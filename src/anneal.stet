@@ -72,8 +72,9 @@ simd fn try_swaps(
 
     // One random word makes all of a try's choices.
     bits = rng.next()
+    kind = (bits / allowance_count) % pair_odds
     person = present[scale(bits, present.size)]
-    proposed = if attempt % transfer_odds == 0 {
+    proposed = if kind % transfer_odds == 0 {
       draft.transfer(week, person, scale(bits <<% 24, draft.bays.size))
     } else {
       draft.trade(week, person, present[scale(bits <<% 24, present.size)])
@@ -83,7 +84,7 @@ simd fn try_swaps(
     allowance = allowances[Int(bits % allowance_count)]
     cost = draft.cost_of(swap)
     if cost > allowance {
-      if swap.partner is none and attempt % pair_odds == 0 {
+      if kind == 0 {
         companion = present[rng.below(present.size)]
         added += combinations.try_move_of_two(edit draft, swap, companion, allowance, edit rng)
       }

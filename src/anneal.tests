@@ -65,3 +65,7 @@ test "chains keep to absences, pinned weeks and pairs kept apart" (seed: u8) {
 test "with workshops to spare, crews are filled so that more people meet" {
   expect pair_counts(improved(school(3, 18, 12, "3"), seed: each(1..4))) == List.filled(54, 1)
 }
+
+test "even a very short search moves people to free places" {
+  expect pair_counts(improved(school(1, 4, 2, "3"), swaps: 500)).size == 2
+}

@@ -1,5 +1,5 @@
-// A plan, and the rules that it has to keep. They share nothing with the search, so that a slip in
-// its scoring can't get past them.
+// A plan, and the rules that it has to keep. The check looks only at the finished crews, so a slip
+// in the search's scoring can't get past it.
 import ./meetings { Meetings }
 import ./people { People, Person, has, max_people }
 import ./term { Requirement, Term }
