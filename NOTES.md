@@ -19,3 +19,19 @@
 5. Replanning leaves past weeks untouched.
 6. Pairings are counted exactly, in past weeks and in new ones.
 7. If no plan is found that keeps these rules, none is printed, and the coordinator is told why.
+
+## Other rules that a user would notice
+- The search weighs three wishes: new pairs count most, each repeat counts for more the more often
+  that pair has met, and leaving someone alone in a crew counts as losing four new pairs. So with
+  places to spare, crews are full while there are classmates to meet, and smaller after that.
+- Empty crews aren't printed. Those who are away, leavers included, are listed in a comment.
+- "Repeated pairings" counts every meeting after a pair's first. The summary covers the whole term,
+  and everyone on the list, including leavers and pairs kept apart.
+- A station whose weeks had all passed before a replan, and that wasn't done, is listed as "Missed"
+  in the summary. One that still has weeks to run but can't be done stops the replan.
+- `--from` may be one more than the last week, which plans nothing and counts the plan afresh.
+- Someone who joins late is marked absent for the weeks before. A workshop that closes stays in the
+  term file with a size of 0, so that past weeks can still name it.
+- Names match whatever their case. They can't have a comma, a colon, a `#` or a control character,
+  and no apprentice can be called "everyone".
+- Only memory limits the number of weeks and workshops, and the time grows with the weeks.
