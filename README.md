@@ -64,14 +64,14 @@ tightly ruled term. It only says "no plan is possible" when counting weeks or pl
 
 **Checked on every run.** In each newly planned week, everyone present is in exactly one crew, nobody
 who is away is in any, no crew is over its size, and no pair marked apart shares a crew. Every
-required station whose weeks haven't all passed is done. It's proved that a plan is only printed
-after it has passed this check.
+required station whose weeks haven't all passed is done. It's proved that no plan is turned into text
+unless it has passed this check.
 
-**Proved.** A replan's output starts with the past text that was kept, which is the start of the old
-plan's file, byte for byte. The layered masks that are built from a list of weeks give each pair's
-exact number of shared crews, however many weeks there are.
+**Proved.** The past text that's kept is the start of the old plan's file, and the new plan's text
+starts with it, byte for byte. The layered masks that are built from a list of weeks give each
+pair's exact number of shared crews, however many weeks there are.
 
-**Only tested.** Reading the two files, including where the past ends; turning crews and counts into
-text; the scoring of swaps; the reasons given for having no plan; and that the search finds a plan,
-and a good one. Scores are compared with a plain recount, and small terms with trying every plan.
-test/full_size.py checks a year for 64 apprentices, and its replan, from the printed text.
+**Only tested.** Reading the two files, including where the past ends; wording and printing the crews
+and the summary; the scoring of swaps; the reasons given for having no plan; and that the search
+finds a plan, and a good one. Scores are compared with a plain recount, and small terms with trying
+every plan. test/full_size.py checks a year for 64 apprentices, and its replan, from the printed text.
