@@ -1,3 +1,5 @@
+import sim
+import ./plain_anneal
 import ./repair
 import ./samples { full_rotation, school }
 import ./term { Term }
@@ -68,4 +70,33 @@ test "with workshops to spare, crews are filled so that more people meet" {
 
 test "even a very short search moves people to free places" {
   expect pair_counts(improved(school(1, 4, 2, "3"), swaps: 500)).size == 2
+}
+
+// Returns false if there was no plan to improve. The first `kept` weeks of one are its past.
+fn matches_plain(term: Term, kept: Size, swaps: Int, seed: Int) -> Bool {
+  var rng = random.new(seed), earlier = Draft.new(term, [], edit rng)
+  if not repair.repair(edit earlier, 2000, edit rng).is_empty() { return false }
+  past = copy earlier.new_weeks()[..kept]
+  var working = Draft.new(term, past, edit rng)
+  if not repair.repair(edit working, 2000, edit rng).is_empty() { return false }
+  expected = plain_anneal.improve(working, past, swaps, rng)
+  expect improve(edit working, swaps, edit rng) == expected
+  true
+}
+
+test "real terms get the plain search's plan" {
+  rules = "absent P0: 2\nabsent P1: 2-3\nabsent P9: 3\napart: P2, P3, P4\napart: P5, P23\n"
+  term = match each(0..3) {
+    0 => school(20, 64, 8, "4, 4", full_rotation(8) + rules)
+    1 => school(9, 64, 8, "4, 4", full_rotation(6) + rules)
+    else => school(12, 24, 3, "3, 8", full_rotation(2) + rules)
+  }
+
+  expect matches_plain(term, each(0, 4), 30_000, seed: 1)
+}
+
+test "generated terms get the plain search's plan" (seed: u16) {
+  term = samples.any_term()
+  swaps = 1 + Sim.below(60_000 / term.week_count())
+  _ = matches_plain(term, sim.one_of([0, Sim.below(term.week_count() + 1)]), swaps, seed)
 }

@@ -28,7 +28,7 @@ pub type Draft {
   pub readonly first_week: Size,
   pub readonly weeks: List<Seating>,
   pub readonly stations: Stations,
-  apart: [People; max_people],
+  pub readonly apart: [People; max_people],
   meetings: Meetings,
 }
 

@@ -1,4 +1,5 @@
 // Terms for the tests.
+import sim
 import ./term { Term }
 import ./term_file
 
@@ -24,4 +25,38 @@ pub fn school(
 // Returns the lines that send everyone to every workshop.
 pub fn full_rotation(workshops: Size) -> Text {
   List.filled_by(workshops, n => "required W{n}: everyone\n").join("")
+}
+
+// Returns a term of any shape: with one person or 64, tiny crews or huge ones, more than 64 weeks
+// or bays, and every kind of rule. It has enough places, but may have no plan.
+pub fn any_term() -> Term {
+  weeks = sim.one_of([1, 2, 3, 5, 8, 12, 20, 70])
+  size = sim.one_of([1 + Sim.below(8), 1 + Sim.below(24), 1 + Sim.below(64), 64])
+  largest = sim.one_of([1, 2, 3, 4, 4, 8, 20, 100])
+  wanted = size + sim.one_of([0, 0, 1, 4, size, 2 * size])
+  var rules = "", places = 0, workshops = 0
+  while places < wanted {
+    sizes = List.filled_by(1 + Sim.below(3), _ => sim.one_of([largest, Sim.below(largest + 1)]))
+    rules.add("workshop W{workshops}: {sizes.map(each => "{each}").join(", ")}\n")
+    if sizes.sum() * weeks >= size and workshops < weeks - 1 and Sim.below(3) > 0 {
+      rules.add("required W{workshops}: everyone\n")
+    }
+
+    places += sizes.sum()
+    workshops += 1
+  }
+
+  for _ in 0..Sim.below(1 + size) {
+    (person, other) = (Sim.below(size), Sim.below(size))
+    first = 1 + Sim.below(weeks)
+    last = first + Sim.below(weeks - first + 1)
+    rules.add(match Sim.below(4) {
+      0 => "absent P{person}: {first}\n"
+      1 if last > first => "required W{Sim.below(workshops)}, weeks {first}-{last}: P{person}\n"
+      2 if person != other => "apart: P{person}, P{other}\n"
+      else => ""
+    })
+  }
+
+  school(weeks, size, 0, "", rules)
 }
