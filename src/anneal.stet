@@ -1,10 +1,11 @@
 // The second half of the search, which lowers a draft's cost by simulated annealing. It starts from
 // a draft that keeps the rules, and never keeps a swap that breaks one.
 import random { Rng }
+import ./board { Board }
 import ./combinations
-import ./draft { Draft, Swap }
-import ./people { Person }
+import ./draft { Draft }
 import ./plan { Week }
+import ./term { Term }
 
 // The temperature is about how much a swap may add to the cost, and still be made.
 const hottest = 4.0
@@ -23,22 +24,29 @@ const pair_odds = 8 * transfer_odds
 const allowance_count = 1024
 
 // Returns the weeks of the cheapest draft that any stage ended with.
-pub fn improve(edit draft: Draft, swaps_per_week: Int, edit rng: Rng) -> List<Week> {
-  attendance = draft.weeks.map(seating => people.members(seating.present))
-  var best = draft.new_weeks(), cost = 0, lowest_cost = 0
+pub fn improve(
+  term: Term,
+  past: [Week],
+  draft: Draft,
+  swaps_per_week: Int,
+  edit rng: Rng,
+) -> List<Week> {
+  if past.size == term.week_count() { return [] }
+  var board = Board.new(term, past, draft), best = board.new_weeks(), cost = 0, lowest_cost = 0
   for stage in 0..stage_count {
     allowances = allowances_at(hottest * (coldest / hottest).pow(F64(stage) / F64(stage_count - 1)))
     var left = swaps_per_week.ceil_div(stage_count)
     while left > 0 {
       tries = min(left, batch_size)
-      for week in draft.first_week..draft.weeks.size {
-        cost += try_swaps(edit draft, week, attendance[week], tries, allowances, edit rng)
+      for week in past.size..term.week_count() {
+        board.open(week)
+        cost += try_swaps(edit board, tries, allowances, edit rng)
       }
 
       left -= tries
     }
 
-    if cost < lowest_cost { (best, lowest_cost) = (draft.new_weeks(), cost) }
+    if cost < lowest_cost { (best, lowest_cost) = (board.new_weeks(), cost) }
   }
 
   best
@@ -58,42 +66,55 @@ fn allowances_at(temperature: F64) -> [Int; allowance_count] {
 
 // The hot loop. Returns how much its swaps added to the cost.
 simd fn try_swaps(
-  edit draft: Draft,
-  week: Size,
-  present: [Person],
+  edit board: Board,
   tries: Int,
   allowances: [Int; allowance_count],
   edit rng: Rng,
 ) -> Int {
-  if present.is_empty() { return 0 }
-  var added = 0, links = List<Swap>(), attempt = 0
+  count = board.weeks[board.week].attendance.size
+  if count == 0 { return 0 }
+  var added = 0, attempt = 0
   while attempt < tries {
     attempt += 1
 
     // One random word makes all of a try's choices.
     bits = rng.next()
     kind = (bits / allowance_count) % pair_odds
-    person = present[scale(bits, present.size)]
-    proposed = if kind % transfer_odds == 0 {
-      draft.transfer(week, person, scale(bits <<% 24, draft.bays.size))
-    } else {
-      draft.trade(week, person, present[scale(bits <<% 24, present.size)])
-    }
-
-    swap = proposed else continue
+    person = board.weeks[board.week].attendance[scale(bits, count)]
     allowance = allowances[Int(bits % allowance_count)]
-    cost = draft.cost_of(swap)
-    if cost > allowance {
-      if kind == 0 {
-        companion = present[rng.below(present.size)]
-        added += combinations.try_move_of_two(edit draft, swap, companion, allowance, edit rng)
+    if kind % transfer_odds == 0 {
+      to = scale(bits <<% 24, board.bays.size)
+      if not board.has_room_for(person, to) { continue }
+      cost = board.cost_of_transfer(person, to)
+      if cost > allowance {
+        if kind == 0 {
+          companion = board.weeks[board.week].attendance[rng.below(count)]
+          added += combinations.try_move_of_two(
+            edit board,
+            person,
+            to,
+            companion,
+            allowance,
+            edit rng,
+          )
+        }
+      } else if board.allows_transfer(person, to) {
+        board.transfer(person, to)
+        added += cost
       }
-    } else if draft.rules_broken_by(swap) == 0 {
-      draft.apply(swap)
-      added += cost
     } else {
-      added += combinations.try_chain(edit draft, swap, allowance, edit links, edit rng)
-      attempt += links.size  // Otherwise a term that's all long chains would take minutes.
+      partner = board.weeks[board.week].attendance[scale(bits <<% 24, count)]
+      if board.bay_of(person) == board.bay_of(partner) { continue }
+      cost = board.cost_of_trade(person, partner)
+      if cost > allowance { continue }
+      if board.allows_trade(person, partner) {
+        board.trade(person, partner)
+        added += cost
+      } else {
+        chain = combinations.try_chain(edit board, person, partner, allowance, edit rng)
+        added += chain.added
+        attempt += chain.links  // Otherwise a term that's all long chains would take minutes.
+      }
     }
   }
 

@@ -2,12 +2,12 @@ import sim
 import ./plain_anneal
 import ./repair
 import ./samples { full_rotation, school }
-import ./term { Term }
+import ./people
 
 fn improved(term: Term, past: List<Week> = [], swaps: Int = 100_000, seed: Int = 1) -> List<Week> {
   var rng = random.new(seed), working = Draft.new(term, past, edit rng)
   expect repair.repair(edit working, swaps, edit rng).is_empty()
-  weeks = past + improve(edit working, swaps, edit rng)
+  weeks = past + improve(term, past, working, swaps, edit rng)
   expect plan.is_valid(term, past, weeks)
   weeks
 }
@@ -80,7 +80,7 @@ fn matches_plain(term: Term, kept: Size, swaps: Int, seed: Int) -> Bool {
   var working = Draft.new(term, past, edit rng)
   if not repair.repair(edit working, 2000, edit rng).is_empty() { return false }
   expected = plain_anneal.improve(working, past, swaps, rng)
-  expect improve(edit working, swaps, edit rng) == expected
+  expect improve(term, past, working, swaps, edit rng) == expected
   true
 }
 

@@ -1,10 +1,13 @@
 // Changes that take several swaps, for when a single one can't get anywhere.
 import random { Rng }
-import ./draft { Draft, Swap }
-import ./people { Person, has, only }
+import ./board { Board, first_meeting_reward }
+import ./people { People, Person, has, only }
 
 // A chain looks for its links among this many weeks around its first.
 const chain_reach = 64
+
+// `added` is what a chain added to the cost, and `links` is how many trades it lined up.
+pub data Outcome { added: Int = 0, links: Int = 0 }
 
 // Makes a trade that would cost someone a required station, and makes up for it in other weeks.
 //
@@ -12,90 +15,152 @@ const chain_reach = 64
 // in another week when he has Welding, which costs her some other workshop, and so on until the one
 // that she gives up is Plumbing. Each then has the same workshops as before, in a different order.
 //
-// Returns what that added to the cost. It changes nothing if that would be more than the allowance,
-// or would break a rule. `links` is left with one item for each swap that it scored.
+// It changes nothing if that would add more than the allowance to the cost, or would break a rule.
 pub simd fn try_chain(
-  edit draft: Draft,
-  first: Swap,
+  edit board: Board,
+  person: Person,
+  partner: Person,
   allowance: Int,
-  edit links: List<Swap>,
   edit rng: Rng,
-) -> Int {
-  links.clear()
-  partner = first.partner else return 0
-  gained = draft.workshop_of(first.week, partner)
-  var lost = draft.workshop_of(first.week, first.person)
-  if lost == gained or draft.causes_clash(first) { return 0 }
+) -> Outcome {
+  gained = workshop_of(board, board.week, partner)
+  var lost = workshop_of(board, board.week, person)
+  if lost == gained or causes_clash(board, board.week, person, partner) { return Outcome {} }
 
-  start = max(draft.first_week, first.week - chain_reach / 2)
-  end = min(draft.weeks.size, start + chain_reach)
+  start = max(board.first_week, board.week - chain_reach / 2)
+  end = min(board.weeks.size, start + chain_reach)
+  both = only(person) | only(partner)
 
-  // The links' costs only add up exactly if no classmate is in two of them, so this is an estimate.
-  var estimate = draft.cost_of(first), week = rng.between(start, end - 1), misses = 0
-  links.push(first)
+  // `links` has a bit for each week that's in the chain, counting from `start`.
+  var links = u64(1) << (board.week - start), week = rng.between(start, end - 1), misses = 0
   while lost != gained {
-    if misses == end - start { return 0 }
+    if misses == end - start { return Outcome { links: links.count_ones() } }
     week = if week + 1 == end { start } else { week + 1 }
     misses += 1
-    present = draft.weeks[week].present
-    if not has(present, first.person) or not has(present, partner) { continue }
-    if draft.workshop_of(week, partner) != lost { continue }
-    if draft.workshop_of(week, first.person) == lost or links.any(link => link.week == week) {
-      continue
-    }
-
-    link = draft.trade(week, first.person, partner) else panic("they're in different workshops")
-    if draft.causes_clash(link) { return 0 }
-    links.push(link)
-    estimate += draft.cost_of(link)
-    (lost, misses) = (draft.workshop_of(week, first.person), 0)
+    if (board.weeks[week].present & both) != both { continue }
+    if workshop_of(board, week, partner) != lost { continue }
+    if workshop_of(board, week, person) == lost or has(links, week - start) { continue }
+    if causes_clash(board, week, person, partner) { return Outcome { links: links.count_ones() } }
+    links |= u64(1) << (week - start)
+    (lost, misses) = (workshop_of(board, week, person), 0)
   }
 
-  if estimate > allowance { return 0 }
-  try_all(edit draft, edit links, allowance)
+  // The links' costs only add up exactly if no classmate is in two of them, so this is an estimate.
+  var estimate = 0
+  people.each_member(links, link => {
+    left = crewmates(board, start + link, person)
+    joined = crewmates(board, start + link, partner)
+    estimate += cost_of_moving(board, person, left, joined)
+      + cost_of_moving(board, partner, joined, left)
+  })
+
+  if estimate > allowance { return Outcome { links: links.count_ones() } }
+  added = try_all(edit board, person, partner, start, links, allowance)
+  Outcome { added, links: links.count_ones() }
+}
+
+inline fn workshop_of(board: Board, week: Size, person: Person) -> Size {
+  board.bays[board.weeks[week].bay_of[person]].workshop
+}
+
+inline fn crewmates(board: Board, week: Size, person: Person) -> People {
+  seating = board.weeks[week]
+  seating.crews[seating.bay_of[person]] & ~only(person)
+}
+
+inline fn causes_clash(board: Board, week: Size, person: Person, partner: Person) -> Bool {
+  ((board.apart[person] & crewmates(board, week, partner))
+      | (board.apart[partner] & crewmates(board, week, person)))
+    != 0
+}
+
+// Returns one person's share of the cost of a trade in any week. It counts the whole term's
+// meetings, so the open week's are added to those in the layers.
+inline fn cost_of_moving(board: Board, person: Person, left: People, joined: People) -> Int {
+  met = board.meetings.met[person]
+  now = board.crewmates(person)
+  var repeats = 0, repeated = met & now
+  for layer in reverse board.meetings.repeats {
+    repeats = 2 * repeats + surplus(layer[person], joined, left)
+    repeated |= layer[person]
+  }
+
+  // A meeting that's taken back only cost anything if it was a repeat.
+  repeats
+    + surplus(met & now, joined, left)
+    + (1 + first_meeting_reward) * ((met | now) & joined).count_ones()
+    - first_meeting_reward * (repeated & left).count_ones()
+}
+
+inline fn surplus(group: People, joined: People, left: People) -> Int {
+  (group & joined).count_ones() - (group & left).count_ones()
+}
+
+// Makes all of a chain's trades, or none if together they cost too much or miss a station. Returns
+// what that added to the cost.
+simd fn try_all(
+  edit board: Board,
+  person: Person,
+  partner: Person,
+  start: Size,
+  links: u64,
+  allowance: Int,
+) -> Int {
+  home = board.week
+  var cost = 0
+  people.each_member(links, link => {
+    board.open(start + link)
+    cost += board.cost_of_trade(person, partner)
+    board.trade(person, partner)
+  })
+
+  board.open(home)
+  if cost <= allowance and board.meets_every_station() { return cost }
+  people.each_member(links, link => {
+    board.open(start + link)
+    board.trade(person, partner)
+  })
+
+  board.open(home)
+  0
 }
 
 // Makes a move to a free place that would leave someone alone, along with a second that mends that.
 // Either the one who's left behind goes too, or `companion` joins the mover in an empty bay. This
-// is how a crew is closed or opened. Returns what `try_chain` does.
+// is how a crew is closed or opened. Returns what that added to the cost, and changes nothing if it
+// would be more than the allowance, or would break a rule.
 pub simd fn try_move_of_two(
-  edit draft: Draft,
-  first: Swap,
+  edit board: Board,
+  person: Person,
+  to: Size,
   companion: Person,
   allowance: Int,
   edit rng: Rng,
 ) -> Int {
-  seating = draft.weeks[first.week]
-  left = seating.crews[seating.bay_of[first.person]] & ~only(first.person)
-  joined = seating.crews[first.to]
-  fits_both = joined.count_ones() + 2 <= draft.bays[first.to].size
-  var proposed: Swap? = none
+  left = board.crewmates(person)
+  joined = board.crew(to)
+  fits_both = joined.count_ones() + 2 <= board.bays[to].size
+  var second = companion, second_to = to
   if left.count_ones() == 1 {
-    to = if fits_both { first.to } else { rng.below(draft.bays.size) }
-    if fits_both or to != first.to {
-      proposed = draft.transfer(first.week, left.trailing_zeros(), to)
+    second = left.trailing_zeros()
+    if not fits_both {
+      second_to = rng.below(board.bays.size)
+      if second_to == to { return 0 }
     }
-  } else if joined == 0 and fits_both and companion != first.person {
-    proposed = draft.transfer(first.week, companion, first.to)
+  } else if joined != 0 or not fits_both or companion == person {
+    return 0
   }
 
-  var swaps = [first, proposed else return 0]
-  try_all(edit draft, edit swaps, allowance)
-}
-
-// Makes all of the swaps, or none if together they cost too much or break a rule. Returns what that
-// added to the cost, and leaves in `swaps` the ones that would undo them.
-inline fn try_all(edit draft: Draft, edit swaps: [Swap], allowance: Int) -> Int {
-  var cost = 0, broken = 0
-  for edit swap in swaps {
-    cost += draft.cost_of(swap)
-    broken += draft.rules_broken_by(swap)
-    undo = draft.opposite(swap)
-    draft.apply(swap)
-    swap = undo
+  if not board.has_room_for(second, second_to) or not board.allows_transfer(person, to) { return 0 }
+  from = board.bay_of(person)
+  var cost = board.cost_of_transfer(person, to)
+  board.transfer(person, to)
+  cost += board.cost_of_transfer(second, second_to)
+  if cost <= allowance and board.allows_transfer(second, second_to) {
+    board.transfer(second, second_to)
+    return cost
   }
 
-  if cost <= allowance and broken == 0 { return cost }
-  for undo in reverse swaps { draft.apply(undo) }
+  board.transfer(person, from)
   0
 }

@@ -1,20 +1,12 @@
-// A plan that's being worked on, with all that's needed to score a swap without making it.
+// A plan that's being repaired, with all that's needed to tell which rules a swap would break.
 //
 // A draft always has everyone who's present in one crew, and no crew too large. It may have pairs
 // together who should be apart, and stations that are missed.
 import random { Rng }
-import ./meetings { Meetings }
 import ./people { People, Person, has, max_people, only }
 import ./plan { Crew, Week }
 import ./stations { Stations }
 import ./term { Bay, Term }
-
-// The search lowers a cost. A pair's first meeting takes this off it, and each later one adds the
-// number of times that they'd met before, which spreads out the repeats that can't be avoided.
-pub const first_meeting_reward = 4
-
-// This is added for each crew of one.
-const alone_cost = 16
 
 // The person goes to another bay. Their partner, if they have one, comes back from it.
 pub data Swap { week: Size, person: Person, to: Size, partner: Person? }
@@ -29,7 +21,6 @@ pub type Draft {
   pub readonly weeks: List<Seating>,
   pub readonly stations: Stations,
   pub readonly apart: [People; max_people],
-  meetings: Meetings,
 }
 
 // Deals everyone into crews at random. Each week after the past needs a place for all who are
@@ -41,7 +32,6 @@ pub fn Draft.new(term: Term, past: [Week], edit rng: Rng) -> Draft {
     weeks: term.present.map(present => Seating { present, crews: [], bay_of: [0; max_people] }),
     stations: Stations.new(term.workshops.size, plan.outstanding(term, past)),
     apart: term.apart,
-    meetings: plan.count_meetings(past),
   }
 
   for week in past.size..term.week_count() { draft.deal(week, edit rng) }
@@ -86,19 +76,6 @@ pub inline fn Draft.transfer(self, week: Size, person: Person, to: Size) -> Swap
   Swap { week, person, to, partner: none }
 }
 
-// Returns the swap that will undo this one, once it's been made.
-pub fn Draft.opposite(self, swap: Swap) -> Swap {
-  Swap { ..swap, to: @weeks[swap.week].bay_of[swap.person] }
-}
-
-// Returns how much the swap would add to the cost.
-pub inline fn Draft.cost_of(self, swap: Swap) -> Int {
-  (left, joined) = @bystanders(swap)
-  cost = @cost_of_moving(swap.person, left, joined)
-  if swap.partner is some(partner) { return cost + @cost_of_moving(partner, joined, left) }
-  cost + alone_cost * (alone_after_joining(joined) - alone_after_joining(left))
-}
-
 // Returns how many more rules would be broken after the swap, which is negative if it mends some.
 pub inline fn Draft.rules_broken_by(self, swap: Swap) -> Int {
   (left, joined) = @bystanders(swap)
@@ -110,13 +87,6 @@ pub inline fn Draft.rules_broken_by(self, swap: Swap) -> Int {
   broken + @clashes_of_moving(partner, joined, left) + @stations.score(swap.week, partner, to, from)
 }
 
-// Returns true if the swap would put a pair together who should be apart.
-pub inline fn Draft.causes_clash(self, swap: Swap) -> Bool {
-  (left, joined) = @bystanders(swap)
-  (@apart[swap.person] & joined) != 0
-    or (swap.partner is some(partner) and (@apart[partner] & left) != 0)
-}
-
 // Returns who stays put in the crew that the person leaves, and in the one that they join.
 inline fn Draft.bystanders(self, swap: Swap) -> (People, People) {
   seating = @weeks[swap.week]
@@ -125,20 +95,8 @@ inline fn Draft.bystanders(self, swap: Swap) -> (People, People) {
   (left, if swap.partner is some(partner) { joined & ~only(partner) } else { joined })
 }
 
-inline fn Draft.cost_of_moving(self, person: Person, left: People, joined: People) -> Int {
-  lost = @meetings.overlap(person, left)
-  gained = @meetings.overlap(person, joined)
-  first_meetings = joined.count_ones() - gained.met - lost.met_once
-  gained.met + gained.repeats - lost.repeats - first_meeting_reward * first_meetings
-}
-
 inline fn Draft.clashes_of_moving(self, person: Person, left: People, joined: People) -> Int {
   (@apart[person] & joined).count_ones() - (@apart[person] & left).count_ones()
-}
-
-// Returns how many more people are alone once someone has joined these.
-inline fn alone_after_joining(others: People) -> Int {
-  Int(others == 0) - Int(others.count_ones() == 1)
 }
 
 pub fn Draft.apply(edit self, swap: Swap) {
@@ -154,7 +112,6 @@ pub fn Draft.apply(edit self, swap: Swap) {
 
 fn Draft.seat(edit self, week: Size, person: Person, bay: Size) {
   edit seating = @weeks[week]
-  @meetings.join(person, seating.crews[bay])
   seating.crews[bay] |= only(person)
   seating.bay_of[person] = bay
   @stations.add(week, person, @bays[bay].workshop, 1)
@@ -164,7 +121,6 @@ fn Draft.unseat(edit self, week: Size, person: Person) {
   edit seating = @weeks[week]
   bay = seating.bay_of[person]
   seating.crews[bay] &= ~only(person)
-  @meetings.leave(person, seating.crews[bay])
   @stations.add(week, person, @bays[bay].workshop, -1)
 }
 

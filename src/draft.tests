@@ -18,21 +18,7 @@ const past: List<Week> = [
   [Crew { workshop: 0, members: 0x0f }, Crew { workshop: 1, members: 0xf0 }],
 ]
 
-// The plain versions start from nothing, and look at one pair at a time.
-fn plain_cost(weeks: [Week]) -> Int {
-  crews = weeks.flat_map(week => week.map(crew => crew.members))
-  var cost = alone_cost * crews.count(crew => crew.count_ones() == 1)
-  for a in 0..8 {
-    for b in 0..a {
-      for earlier in 0..crews.count(crew => has(crew, a) and has(crew, b)) {
-        cost += if earlier == 0 { -first_meeting_reward } else { earlier }
-      }
-    }
-  }
-
-  cost
-}
-
+// The plain version starts from nothing, and looks at one pair at a time.
 fn plain_broken(term: Term, weeks: [Week]) -> Int {
   var broken = term.requirements.count(each => not plan.is_met(each, weeks))
   for a in 0..8 {
@@ -62,11 +48,9 @@ test "a swap's score is just what making it changes" (seed: u16) {
 
     swap = proposed else continue
     before = past + draft.new_weeks()
-    cost = draft.cost_of(swap)
     broken = draft.rules_broken_by(swap)
     draft.apply(swap)
     after = past + draft.new_weeks()
-    expect cost == plain_cost(after) - plain_cost(before)
     expect broken == plain_broken(term, after) - plain_broken(term, before)
     expect plan.places_everyone_once(term.present[week], after[week])
     expect plan.fits_workshops(term, after[week])

@@ -1,19 +1,15 @@
 // How often each pair has shared a crew, held as layers of bit masks.
-import ./people { People, Person, each_member, has, max_people, only }
+import ./people { People, Person, has, max_people, only }
 
 // One word for each person, with a bit for each classmate.
-type Layer = [People; max_people]
+pub type Layer = [People; max_people]
 
 // `met` says who has met whom at all. Any further meetings are counted in binary, with bit k of
 // every pair's count in repeats[k]. So one AND and one bit count for each layer add up a person's
-// repeats with a whole crew. A layer is added only when some count needs it.
-pub type Meetings { met: Layer = [0; max_people], repeats: List<Layer> = [] }
-
-// What one person has in common with a group.
-pub data Overlap {
-  met: Int,       // how many of them the person has met
-  met_once: Int,  // how many of those they've met just once
-  repeats: Int,   // how many of their meetings weren't first meetings
+// repeats with a whole crew. There are only as many layers as some count needs.
+pub type Meetings {
+  pub readonly met: Layer = [0; max_people],
+  pub readonly repeats: List<Layer> = [],
 }
 
 pub fn Meetings.new() -> Meetings {
@@ -33,17 +29,6 @@ pub fn Meetings.count(self, person: Person, other: Person) -> Int {
   Int(has(@met[person], other)) + repeats
 }
 
-pub inline fn Meetings.overlap(self, person: Person, group: People) -> Overlap {
-  var repeats = 0, repeated: People = 0
-  for layer in reverse @repeats {
-    repeats = 2 * repeats + (layer[person] & group).count_ones()
-    repeated |= layer[person]
-  }
-
-  met = @met[person] & group
-  Overlap { met: met.count_ones(), met_once: (met & ~repeated).count_ones(), repeats }
-}
-
 // Counts one meeting for each pair in the crew.
 pub fn Meetings.record(edit self, crew: People) {
   claim every a: Person, b: Person {
@@ -61,18 +46,51 @@ pub fn Meetings.record(edit self, crew: People) {
   }
 }
 
-// Counts a meeting between the person and each of the others.
-pub fn Meetings.join(edit self, person: Person, others: People) {
-  require not has(others, person)
+// Counts a meeting between each person and each of their crewmates.
+pub inline fn Meetings.add_week(edit self, crewmates: Layer) {
+  var carries: Layer = [0; max_people]
+  for person in 0..max_people {
+    carries[person] = @met[person] & crewmates[person]
+    @met[person] |= crewmates[person]
+  }
 
-  @increment(person, others)
-  each_member(others, other => @increment(other, only(person)))
+  for edit layer in @repeats {
+    for person in 0..max_people {
+      (layer[person], carries[person]) =
+        (layer[person] ^ carries[person], layer[person] & carries[person])
+    }
+  }
+
+  if not is_empty(carries) { @repeats.push(carries) }
 }
 
-// Takes back a meeting between the person and each of the others.
-pub fn Meetings.leave(edit self, person: Person, others: People) {
-  @decrement(person, others)
-  each_member(others, other => @decrement(other, only(person)))
+// Takes back meetings that `add_week` counted.
+pub inline fn Meetings.remove_week(edit self, crewmates: Layer) {
+  var repeated: Layer = [0; max_people]
+  for layer in @repeats {
+    for person in 0..max_people { repeated[person] |= layer[person] }
+  }
+
+  var borrows: Layer = [0; max_people]
+  for person in 0..max_people {
+    borrows[person] = crewmates[person] & repeated[person]
+    @met[person] &= repeated[person] | ~crewmates[person]
+  }
+
+  for edit layer in @repeats {
+    for person in 0..max_people {
+      (layer[person], borrows[person]) =
+        (layer[person] ^ borrows[person], ~layer[person] & borrows[person])
+    }
+  }
+
+  if @repeats.size > 0 and is_empty(@repeats[@repeats.size - 1]) { _ = @repeats.pop() }
+}
+
+inline fn is_empty(layer: Layer) -> Bool {
+  var anyone: People = 0
+  for word in layer { anyone |= word }
+  anyone == 0
 }
 
 // Adds 1 to up to 64 of a person's counts at once, by rippling a word of carries up the layers.
@@ -120,19 +138,6 @@ fn Meetings.increment(edit self, person: Person, others: People) {
     }
 
     @repeats.push(top)
-  }
-}
-
-fn Meetings.decrement(edit self, person: Person, others: People) {
-  require (others & ~@met[person]) == 0
-
-  var repeated: People = 0
-  for layer in @repeats { repeated |= layer[person] }
-
-  @met[person] &= repeated | ~others
-  var borrows = others & repeated
-  for edit layer in @repeats {
-    (layer[person], borrows) = (layer[person] ^ borrows, ~layer[person] & borrows)
   }
 }
 

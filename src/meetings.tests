@@ -9,25 +9,22 @@ fn meetings_of(crews: [People]) -> Meetings {
   meetings
 }
 
-test "an overlap adds up the counts with a group" (crews: List<u64>, person: Person, group: u64) {
-  counts = people.members(group).map(other => plain_count(crews, person, other))
-  expect meetings_of(crews).overlap(person, group) == Overlap {
-    met: counts.count(n => n > 0),
-    met_once: counts.count(n => n == 1),
-    repeats: counts.sum(n => max(n - 1, 0)),
-  }
+fn crewmates_in(crew: People) -> Layer {
+  var crewmates: Layer = [0; max_people]
+  for person in people.members(crew) { crewmates[person] = crew & ~only(person) }
+  crewmates
 }
 
 test "counts follow people in and out of crews" (moves: List<(Bool, u8)>, earlier: List<u8>) {
   var crews = earlier.map(crew => u64(crew)) + [0, 0], meetings = meetings_of(crews)
   for (is_first, number) in moves {
-    person: Person = number % 8
     edit crew = crews[earlier.size + Int(is_first)]
-    others = crew & ~only(person)
-    if has(crew, person) { meetings.leave(person, others) } else { meetings.join(person, others) }
-    crew ^= only(person)
+    meetings.remove_week(crewmates_in(crew))
+    crew ^= only(number % 8)
+    meetings.add_week(crewmates_in(crew))
   }
 
+  expect meetings == meetings_of(crews)
   for a in 0..8 {
     for b in 0..8 { expect meetings.count(a, b) == plain_count(crews, a, b) }
   }
@@ -35,15 +32,16 @@ test "counts follow people in and out of crews" (moves: List<(Bool, u8)>, earlie
 
 test "a count climbs through many layers and back, in the top bit" {
   var meetings = Meetings.new()
+  pair = crewmates_in(only(0) | only(63))
   for n in 1..=1100 {
-    meetings.join(0, only(63))
+    meetings.add_week(pair)
     expect meetings.count(0, 63) == n and meetings.count(63, 0) == n
   }
 
   for n in reverse 0..1100 {
-    meetings.leave(63, only(0))
+    meetings.remove_week(pair)
     expect meetings.count(0, 63) == n and meetings.count(63, 0) == n
   }
 
-  expect meetings.met_by(0) == 0
+  expect meetings == Meetings.new()
 }

@@ -50,7 +50,7 @@ fn search(term: Term, past: [Week], effort: Effort) -> List<Week> {
     fail NoPlan.not_found(faults.map(fault => describe(term, fault)))
   }
 
-  anneal.improve(edit working, effort.swaps_per_week, edit rng)
+  anneal.improve(term, past, working, effort.swaps_per_week, edit rng)
 }
 
 fn describe(term: Term, fault: Fault) -> Text {

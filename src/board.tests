@@ -1,0 +1,61 @@
+import random
+import ./repair
+import ./samples { school }
+
+const past: List<Week> = [
+  [Crew { workshop: 0, members: 0x0f }, Crew { workshop: 1, members: 0xf0 }],
+]
+
+const rules = """
+  workshop Forge: 3, 2
+  workshop Lathe: 4
+  workshop Mill: 1
+  apart: P0, P1, P2
+  apart: P3, P7
+  absent P4: 2-3
+  required Forge: everyone
+  required Mill, weeks 2-4: P0, P1
+  required Mill, weeks 4-5: P0
+  """
+
+// The plain version starts from nothing, and looks at one pair at a time.
+fn plain_cost(weeks: [Week]) -> Int {
+  crews = weeks.flat_map(week => week.map(crew => crew.members))
+  var cost = alone_cost * crews.count(crew => crew.count_ones() == 1)
+  for a in 0..8 {
+    for b in 0..a {
+      for earlier in 0..crews.count(crew => has(crew, a) and has(crew, b)) {
+        cost += if earlier == 0 { -first_meeting_reward } else { earlier }
+      }
+    }
+  }
+
+  cost
+}
+
+test "a swap's score is just what making it changes" (seed: u16) {
+  term = school(each(6, 12), 8, 0, "", rules)
+  var rng = random.new(seed), working = Draft.new(term, past, edit rng)
+  expect repair.repair(edit working, 100_000, edit rng).is_empty()
+  var board = Board.new(term, past, working)
+  for _ in 0..40 {
+    if rng.chance(0.3) { board.open(rng.between(1, term.week_count() - 1)) }
+    here = people.members(term.present[board.week])
+    (person, partner) = (here[rng.below(here.size)], here[rng.below(here.size)])
+    to = rng.below(term.bays.size)
+    var changed = copy board, cost = 0, is_allowed = true
+    if rng.chance(0.5) and board.has_room_for(person, to) {
+      (cost, is_allowed) = (board.cost_of_transfer(person, to), board.allows_transfer(person, to))
+      changed.transfer(person, to)
+    } else if board.bay_of(person) != board.bay_of(partner) {
+      cost = board.cost_of_trade(person, partner)
+      is_allowed = board.allows_trade(person, partner)
+      changed.trade(person, partner)
+    }
+
+    after = past + changed.new_weeks()
+    expect cost == plain_cost(after) - plain_cost(past + board.new_weeks())
+    expect is_allowed == plan.is_valid(term, past, after)
+    if is_allowed { board = changed }
+  }
+}
