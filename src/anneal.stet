@@ -1,11 +1,21 @@
 // The second half of the search, which lowers a draft's cost by simulated annealing. It starts from
 // a draft that keeps the rules, and never keeps a swap that breaks one.
+//
+// `try_one` says what a try does. With wide vectors, a sweep passes over most tries 64 at a time,
+// and the plan comes out just the same.
+import hint
 import random { Rng }
 import ./board { Board }
 import ./combinations
 import ./draft { Draft }
+import ./draws { Draws }
+import ./people { Person }
 import ./plan { Week }
+import ./rows { lane_count, lanes_before }
+import ./scores { Scores }
+import ./sweep { Sweep }
 import ./term { Term }
+import ./tries { Allowances, Tries, first_choice, second_choice }
 
 // The temperature is about how much a swap may add to the cost, and still be made.
 const hottest = 4.0
@@ -15,13 +25,20 @@ const stage_count = 100
 // This many swaps are tried in one week before going on to the next.
 const batch_size = 250
 
-// One try in this many is of a move to a free place, and the rest are of trades.
-const transfer_odds = 8
+type Search {
+  board: Board,
+  draws: Draws,
+  scores: Scores,
+  tries: Tries = Tries {},
+  sweep: Sweep = Sweep.new(),
+  allowances: Allowances = Allowances(hottest),
+  cost: Int = 0,
+}
 
-// One try in this many may go on to move a second person. That's slow to score, and seldom needed.
-const pair_odds = 8 * transfer_odds
+// How many tries something counts as, and what it has changed since the scores were last right.
+data Outcome { tries: Int = 1, change: Change = :nothing }
 
-const allowance_count = 1024
+type Change = nothing | two_crews(Size, Size) | more
 
 // Returns the weeks of the cheapest draft that any stage ended with.
 pub fn improve(
@@ -29,97 +46,158 @@ pub fn improve(
   past: [Week],
   draft: Draft,
   swaps_per_week: Int,
-  edit rng: Rng,
+  rng: Rng,
+  has_wide_vectors: Bool,
 ) -> List<Week> {
   if past.size == term.week_count() { return [] }
-  var board = Board.new(term, past, draft), best = board.new_weeks(), cost = 0, lowest_cost = 0
+  board = Board.new(term, past, draft)
+  var best = board.new_weeks(), lowest_cost = 0
+  var search = Search { scores: Scores.new(board, term.apprentices.size), board, draws: Draws(rng) }
   for stage in 0..stage_count {
-    allowances = allowances_at(hottest * (coldest / hottest).pow(F64(stage) / F64(stage_count - 1)))
+    temperature = hottest * (coldest / hottest).pow(F64(stage) / F64(stage_count - 1))
+    search.allowances = Allowances(temperature)
     var left = swaps_per_week.ceil_div(stage_count)
     while left > 0 {
-      tries = min(left, batch_size)
+      count = min(left, batch_size)
       for week in past.size..term.week_count() {
-        board.open(week)
-        cost += try_swaps(edit board, tries, allowances, edit rng)
+        if term.present[week] != 0 { search.try_swaps(week, count, has_wide_vectors) }
       }
 
-      left -= tries
+      left -= count
     }
 
-    if cost < lowest_cost { (best, lowest_cost) = (board.new_weeks(), cost) }
+    if search.cost < lowest_cost {
+      (best, lowest_cost) = (search.board.new_weeks(), search.cost)
+    }
   }
 
   best
 }
 
-// Each try may add an amount to the cost that's drawn from this table. They fall off exponentially,
-// which gives the usual rule for accepting a swap, with no floats in the hot loop.
-fn allowances_at(temperature: F64) -> [Int; allowance_count] {
-  var allowances = [0; allowance_count]
-  for at, edit allowance in allowances {
-    chance = (F64(at) + 0.5) / F64(allowance_count)
-    allowance = (-temperature * chance.ln()).floor().to_int() else panic("a chance is above 0")
-  }
-
-  allowances
-}
-
-// The hot loop. Returns how much its swaps added to the cost.
-simd fn try_swaps(
-  edit board: Board,
-  tries: Int,
-  allowances: [Int; allowance_count],
-  edit rng: Rng,
-) -> Int {
-  count = board.weeks[board.week].attendance.size
-  if count == 0 { return 0 }
-  var added = 0, attempt = 0
-  while attempt < tries {
-    attempt += 1
-
-    // One random word makes all of a try's choices.
-    bits = rng.next()
-    kind = (bits / allowance_count) % pair_odds
-    person = board.weeks[board.week].attendance[scale(bits, count)]
-    allowance = allowances[Int(bits % allowance_count)]
-    if kind % transfer_odds == 0 {
-      to = scale(bits <<% 24, board.bays.size)
-      if not board.has_room_for(person, to) { continue }
-      cost = board.cost_of_transfer(person, to)
-      if cost > allowance {
-        if kind == 0 {
-          companion = board.weeks[board.week].attendance[rng.below(count)]
-          added += combinations.try_move_of_two(
-            edit board,
-            person,
-            to,
-            companion,
-            allowance,
-            edit rng,
-          )
-        }
-      } else if board.allows_transfer(person, to) {
-        board.transfer(person, to)
-        added += cost
-      }
-    } else {
-      partner = board.weeks[board.week].attendance[scale(bits <<% 24, count)]
-      if board.bay_of(person) == board.bay_of(partner) { continue }
-      cost = board.cost_of_trade(person, partner)
-      if cost > allowance { continue }
-      if board.allows_trade(person, partner) {
-        board.trade(person, partner)
-        added += cost
-      } else {
-        chain = combinations.try_chain(edit board, person, partner, allowance, edit rng)
-        added += chain.added
-        attempt += chain.links  // Otherwise a term that's all long chains would take minutes.
-      }
+simd fn Search.try_swaps(edit self, week: Size, count: Int, has_wide_vectors: Bool) {
+  @board.open(week)
+  var left = count
+  while left > 0 and has_wide_vectors and @scores.can_hold(@board) {
+    left -= match @board.meetings.repeats.size {
+      0 => @try_blocks<1>(left)
+      1 => @try_blocks<2>(left)
+      2 => @try_blocks<3>(left)
+      3 => @try_blocks<4>(left)
+      else => @try_blocks<5>(left)
     }
   }
 
-  added
+  while left > 0 { left -= @try_one().tries }
 }
 
-// Turns the top bits of a random word into a number below `limit`.
-inline fn scale(bits: u64, limit: Size) -> Int { Int(bits.mul_high(u64(limit))) }
+// Makes up to `limit` tries, and returns how many. It stops early if the scores must be reloaded.
+simd fn Search.try_blocks<depth>(edit self, limit: Int) -> Int {
+  hint.no_inline()
+  @scores.load<depth>(@board)
+  var done = 0
+  while done < limit {
+    outcome = @try_block<depth>(limit - done)
+    done += outcome.tries
+    match outcome.change {
+      :nothing => {}
+      :two_crews(from, to) => for bay in [from, to] { @scores.reload<depth>(@board, bay) }
+      :more => break
+    }
+  }
+
+  done
+}
+
+// Makes the tries of the next 64 words, or fewer if one of them changes more than a sweep can.
+inline fn Search.try_block<depth>(edit self, limit: Int) -> Outcome {
+  seating = @board.weeks[@board.week]
+  @tries.words = @draws.upcoming()
+  @tries.decode(seating.roll, seating.present.count_ones(), @board.bays.size)
+  @sweep.start<depth>(@scores, @board.bays.size, @tries, @allowances)
+  start = @draws.position()
+  var next = 0, done = 0
+  while next < lane_count and done < limit {
+    end = min(lane_count, next + limit - done)
+    lanes = lanes_before(end) & ~lanes_before(next)
+    stop = @sweep.make_trades<depth>(edit @scores, edit @board, @tries, @allowances, lanes)
+    reached = stop.lane else end
+    @cost += stop.added
+    @draws.skip_to(start + reached)
+    done += reached - next
+    if reached == end { break }
+
+    // This may draw more words, whose lanes then aren't tries.
+    outcome = @try_apart()
+    done += outcome.tries
+    if outcome.change is not :nothing { return Outcome { ..outcome, tries: done } }
+    next = @draws.position() - start
+  }
+
+  Outcome { tries: done }
+}
+
+// One copy of `try_one` serves every depth.
+simd fn Search.try_apart(edit self) -> Outcome {
+  hint.no_inline()
+  @try_one()
+}
+
+inline fn Search.try_one(edit self) -> Outcome {
+  word = @draws.next()
+  person = @board.attendee(first_choice(word, @board.attendance()))
+  allowance = @allowances.of(word)
+  if tries.is_transfer(word) {
+    @try_transfer(
+      person,
+      second_choice(word, @board.bays.size),
+      allowance,
+      tries.may_move_two(word),
+    )
+  } else {
+    @try_trade(person, @board.attendee(second_choice(word, @board.attendance())), allowance)
+  }
+}
+
+inline fn Search.try_transfer(
+  edit self,
+  person: Person,
+  to: Size,
+  allowance: Int,
+  may_move_two: Bool,
+) -> Outcome {
+  if not @board.has_room_for(person, to) { return Outcome {} }
+  from = @board.bay_of(person)
+  cost = @board.cost_of_transfer(person, to)
+  if cost <= allowance and @board.allows_transfer(person, to) {
+    @board.transfer(person, to)
+    @cost += cost
+    return Outcome { change: :two_crews(from, to) }
+  }
+
+  if cost <= allowance or not may_move_two { return Outcome {} }
+  companion = @board.attendee(@draws.below(@board.attendance()))
+  @cost += combinations.try_move_of_two(edit @board, person, to, companion, allowance, edit @draws)
+  Outcome { change: if @board.bay_of(person) == from { :nothing } else { :more } }
+}
+
+inline fn Search.try_trade(edit self, person: Person, partner: Person, allowance: Int) -> Outcome {
+  (from, to) = (@board.bay_of(person), @board.bay_of(partner))
+  cost = @board.cost_of_trade(person, partner)
+  if (from == to) | (cost > allowance) or @board.trade_clashes(person, partner) {
+    return Outcome {}
+  }
+
+  if not @board.trade_misses_station(person, partner) {
+    @board.trade(person, partner)
+    @cost += cost
+    return Outcome { change: :two_crews(from, to) }
+  }
+
+  // Each link counts as a try. Otherwise a term that's all long chains would take minutes.
+  chain = combinations.try_chain(edit @board, person, partner, allowance, edit @draws)
+  @cost += chain.added
+  Outcome {
+    tries: 1 + chain.links,
+    change: if @board.bay_of(person) == from { :nothing } else { :more },
+  }
+}

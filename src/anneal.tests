@@ -7,7 +7,7 @@ import ./people
 fn improved(term: Term, past: List<Week> = [], swaps: Int = 100_000, seed: Int = 1) -> List<Week> {
   var rng = random.new(seed), working = Draft.new(term, past, edit rng)
   expect repair.repair(edit working, swaps, edit rng).is_empty()
-  weeks = past + improve(term, past, working, swaps, edit rng)
+  weeks = past + improve(term, past, working, swaps, rng, true)
   expect plan.is_valid(term, past, weeks)
   weeks
 }
@@ -80,7 +80,10 @@ fn matches_plain(term: Term, kept: Size, swaps: Int, seed: Int) -> Bool {
   var working = Draft.new(term, past, edit rng)
   if not repair.repair(edit working, 2000, edit rng).is_empty() { return false }
   expected = plain_anneal.improve(working, past, swaps, rng)
-  expect improve(term, past, working, swaps, edit rng) == expected
+  for has_wide_vectors in [false, true] {
+    expect improve(term, past, working, swaps, rng, has_wide_vectors) == expected
+  }
+
   true
 }
 
@@ -99,4 +102,22 @@ test "generated terms get the plain search's plan" (seed: u16) {
   term = samples.any_term()
   swaps = 1 + Sim.below(60_000 / term.week_count())
   _ = matches_plain(term, sim.one_of([0, Sim.below(term.week_count() + 1)]), swaps, seed)
+}
+
+// Crews that always meet drive their scores to the top of a byte, and then past what a sweep takes.
+test "terms at the limits of a sweep get the plain search's plan" {
+  (weeks, size, workshops, sizes) = each(
+    (1, 43, 3, "21"),
+    (2, 43, 3, "21"),
+    (3, 35, 3, "17"),
+    (5, 27, 2, "13, 1"),
+    (9, 10, 2, "8"),
+    (10, 10, 2, "8"),
+    (17, 6, 2, "5"),
+    (18, 6, 2, "5"),
+    (2, 64, 64, "2"),
+    (2, 64, 65, "2"),
+  )
+
+  expect matches_plain(school(weeks, size, workshops, sizes), 0, 20_000, seed: 1)
 }

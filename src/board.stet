@@ -19,7 +19,7 @@ pub const alone_cost = 16
 
 pub data Seating {
   present: People,
-  attendance: List<Person>,    // the same people, in order
+  roll: [u8; max_people],      // the same people, in order
   crews: List<People>,         // by bay
   bay_of: [Size; max_people],  // for those who are present
   crewmates: Layer,            // as they were when the week was last closed
@@ -48,7 +48,7 @@ pub fn Board.new(term: Term, past: [Week], draft: Draft) -> Board {
     first_week: past.size,
     weeks: draft.weeks.map(seating => Seating {
       present: seating.present,
-      attendance: people.members(seating.present),
+      roll: roll(seating.present),
       crews: seating.crews,
       bay_of: seating.bay_of,
       crewmates: [0; max_people],
@@ -77,9 +77,9 @@ pub simd fn Board.open(edit self, week: Size) {
 inline fn Board.close(edit self) {
   edit seating = @weeks[@week]
   if @has_changed {
-    for person in seating.attendance {
+    people.each_member(seating.present, person => {
       seating.crewmates[person] = seating.crews[seating.bay_of[person]] & ~only(person)
-    }
+    })
 
     @visits.recount(@week, seating.crews)
   }
@@ -91,6 +91,10 @@ inline fn Board.lift(edit self, week: Size) {
   @meetings.remove_week(@weeks[week].crewmates)
   (@week, @pinned, @has_changed) = (week, @visits.pinned(week), false)
 }
+
+pub inline fn Board.attendance(self) -> Size { @weeks[@week].present.count_ones() }
+
+pub inline fn Board.attendee(self, at: Size) -> Person { @weeks[@week].roll[at] }
 
 pub inline fn Board.bay_of(self, person: Person) -> Size { @weeks[@week].bay_of[person] }
 
@@ -107,30 +111,43 @@ pub inline fn Board.has_room_for(self, person: Person, bay: Size) -> Bool {
 
 // Returns how much it would add to the cost if two people in different crews traded places.
 pub inline fn Board.cost_of_trade(self, person: Person, partner: Person) -> Int {
-  left = @crewmates(person)
-  joined = @crewmates(partner)
-  @cost_of_moving(person, left, joined) + @cost_of_moving(partner, joined, left)
+  left = @crew(@bay_of(person))
+  both = left ^ @crew(@bay_of(partner)) ^ only(person) ^ only(partner)
+  @weigh(layer => balance(layer[person], both, left) - balance(layer[partner], both, left))
 }
 
 // Returns how much it would add to the cost if the person went to a free place.
 pub inline fn Board.cost_of_transfer(self, person: Person, to: Size) -> Int {
   left = @crewmates(person)
   joined = @crew(to)
-  @cost_of_moving(person, left, joined)
+  @weigh(layer => balance(layer[person], left | joined, left) - left.count_ones())
     - first_meeting_reward * (joined.count_ones() - left.count_ones())
     + alone_cost * (alone_after_joining(joined) - alone_after_joining(left))
 }
 
-// This takes every meeting to earn the reward, and charges it back to pairs who've met before.
-inline fn Board.cost_of_moving(self, person: Person, left: People, joined: People) -> Int {
-  var repeats = 0
-  for layer in reverse @meetings.repeats {
-    repeats =
-      2 * repeats + (layer[person] & joined).count_ones() - (layer[person] & left).count_ones()
+// Returns how many more of the group are in the crew that's joined than in the one that's left,
+// plus the size of the one that's left. That takes one bit count, where the plain way takes two.
+inline fn balance(group: People, both: People, left: People) -> Int {
+  ((group & both) ^ left).count_ones()
+}
+
+// Adds up some count in each layer, by what a bit there costs. This takes every meeting to earn the
+// reward, and charges it back to pairs who've met before.
+inline fn Board.weigh(self, count: fn(Layer) -> Int) -> Int {
+  repeats = @meetings.repeats
+  var total = (1 + first_meeting_reward) * count(@meetings.met)
+
+  // Most terms need no more than these three, which are quicker outside a loop.
+  if repeats.size > 0 { total += count(repeats[0]) }
+  if repeats.size > 1 { total += 2 * count(repeats[1]) }
+  if repeats.size > 2 { total += 4 * count(repeats[2]) }
+  var weight = 8
+  for at in 3..repeats.size {
+    total += weight * count(repeats[at])
+    weight *= 2
   }
 
-  met = @meetings.met[person]
-  repeats + (1 + first_meeting_reward) * ((met & joined).count_ones() - (met & left).count_ones())
+  total
 }
 
 // Returns how many more people are alone once someone has joined these.
@@ -138,27 +155,34 @@ inline fn alone_after_joining(others: People) -> Int {
   Int(others == 0) - Int(others.count_ones() == 1)
 }
 
-pub inline fn Board.allows_trade(self, person: Person, partner: Person) -> Bool {
-  @allows_move(person, @bay_of(partner), @crewmates(partner))
-    and @allows_move(partner, @bay_of(person), @crewmates(person))
+// Returns true if a trade would put a pair together who should be apart.
+pub inline fn Board.trade_clashes(self, person: Person, partner: Person) -> Bool {
+  ((@apart[person] & @crewmates(partner)) | (@apart[partner] & @crewmates(person))) != 0
+}
+
+pub inline fn Board.trade_misses_station(self, person: Person, partner: Person) -> Bool {
+  @misses_station(only(person) | only(partner), @bay_of(person), @bay_of(partner))
 }
 
 pub inline fn Board.allows_transfer(self, person: Person, to: Size) -> Bool {
-  @allows_move(person, to, @crew(to))
+  (@apart[person] & @crew(to)) == 0 and not @misses_station(only(person), @bay_of(person), to)
 }
 
-inline fn Board.allows_move(self, person: Person, to: Size, joined: People) -> Bool {
-  (@apart[person] & joined) == 0
-    and (not has(@pinned, person) or @bays[@bay_of(person)].workshop == @bays[to].workshop)
+inline fn Board.misses_station(self, movers: People, bay: Size, other: Size) -> Bool {
+  (@pinned & movers) != 0 and @bays[bay].workshop != @bays[other].workshop
 }
 
 // Swaps that were made since the week was opened aren't counted yet.
 pub fn Board.meets_every_station(self) -> Bool { @visits.are_all_made() }
 
 pub inline fn Board.trade(edit self, person: Person, partner: Person) {
-  from = @bay_of(person)
-  @transfer(person, @bay_of(partner))
-  @transfer(partner, from)
+  edit seating = @weeks[@week]
+  (from, to) = (seating.bay_of[person], seating.bay_of[partner])
+  seating.crews[from] ^= only(person) ^ only(partner)
+  seating.crews[to] ^= only(person) ^ only(partner)
+  seating.bay_of[person] = to
+  seating.bay_of[partner] = from
+  @has_changed = true
 }
 
 pub inline fn Board.transfer(edit self, person: Person, to: Size) {
@@ -177,4 +201,10 @@ pub fn Board.new_weeks(self) -> List<Week> {
       members: seating.crews[bay],
     })
   })
+}
+
+fn roll(present: People) -> [u8; max_people] {
+  var listed = [u8(0); max_people]
+  for at, person in people.members(present) { listed[at] = u8(person) }
+  listed
 }

@@ -49,7 +49,8 @@ test "a swap's score is just what making it changes" (seed: u16) {
       changed.transfer(person, to)
     } else if board.bay_of(person) != board.bay_of(partner) {
       cost = board.cost_of_trade(person, partner)
-      is_allowed = board.allows_trade(person, partner)
+      is_allowed =
+        not board.trade_clashes(person, partner) and not board.trade_misses_station(person, partner)
       changed.trade(person, partner)
     }
 

@@ -1,6 +1,6 @@
 // Changes that take several swaps, for when a single one can't get anywhere.
-import random { Rng }
 import ./board { Board, first_meeting_reward }
+import ./draws { Draws }
 import ./people { People, Person, has, only }
 
 // A chain looks for its links among this many weeks around its first.
@@ -15,24 +15,24 @@ pub data Outcome { added: Int = 0, links: Int = 0 }
 // in another week when he has Welding, which costs her some other workshop, and so on until the one
 // that she gives up is Plumbing. Each then has the same workshops as before, in a different order.
 //
-// It changes nothing if that would add more than the allowance to the cost, or would break a rule.
+// The first trade is in the open week, and mustn't put a pair together who should be apart. It
+// changes nothing if the chain would add more than the allowance to the cost, or would break a
+// rule.
 pub simd fn try_chain(
   edit board: Board,
   person: Person,
   partner: Person,
   allowance: Int,
-  edit rng: Rng,
+  edit draws: Draws,
 ) -> Outcome {
   gained = workshop_of(board, board.week, partner)
   var lost = workshop_of(board, board.week, person)
-  if lost == gained or causes_clash(board, board.week, person, partner) { return Outcome {} }
-
   start = max(board.first_week, board.week - chain_reach / 2)
   end = min(board.weeks.size, start + chain_reach)
   both = only(person) | only(partner)
 
   // `links` has a bit for each week that's in the chain, counting from `start`.
-  var links = u64(1) << (board.week - start), week = rng.between(start, end - 1), misses = 0
+  var links = u64(1) << (board.week - start), week = start + draws.below(end - start), misses = 0
   while lost != gained {
     if misses == end - start { return Outcome { links: links.count_ones() } }
     week = if week + 1 == end { start } else { week + 1 }
@@ -135,7 +135,7 @@ pub simd fn try_move_of_two(
   to: Size,
   companion: Person,
   allowance: Int,
-  edit rng: Rng,
+  edit draws: Draws,
 ) -> Int {
   left = board.crewmates(person)
   joined = board.crew(to)
@@ -144,7 +144,7 @@ pub simd fn try_move_of_two(
   if left.count_ones() == 1 {
     second = left.trailing_zeros()
     if not fits_both {
-      second_to = rng.below(board.bays.size)
+      second_to = draws.below(board.bays.size)
       if second_to == to { return 0 }
     }
   } else if joined != 0 or not fits_both or companion == person {

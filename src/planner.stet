@@ -9,7 +9,8 @@ import ./plan { Crew, Week }
 import ./repair { Fault }
 import ./term { Term }
 
-pub data Effort { swaps_per_week: Int, seed: Int }
+// `has_wide_vectors` only says which way is quicker. The plan is the same either way.
+pub data Effort { swaps_per_week: Int, seed: Int, has_wide_vectors: Bool = true }
 
 pub type NoPlan =
   | impossible(Text)       // why no plan can exist
@@ -50,7 +51,7 @@ fn search(term: Term, past: [Week], effort: Effort) -> List<Week> {
     fail NoPlan.not_found(faults.map(fault => describe(term, fault)))
   }
 
-  anneal.improve(term, past, working, effort.swaps_per_week, edit rng)
+  anneal.improve(term, past, working, effort.swaps_per_week, rng, effort.has_wide_vectors)
 }
 
 fn describe(term: Term, fault: Fault) -> Text {
