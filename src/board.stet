@@ -35,7 +35,7 @@ pub type Board {
   pub readonly meetings: Meetings,  // in all the others
   pub readonly pinned: People = 0,  // who would miss a station if they changed workshop this week
   has_changed: Bool = false,
-  visits: Visits,
+  pub readonly visits: Visits,  // as they were when each week was last closed
 }
 
 // The draft has to keep every rule.
@@ -55,7 +55,7 @@ pub fn Board.new(term: Term, past: [Week], draft: Draft) -> Board {
     }),
     week: past.size,
     meetings: plan.count_meetings(past),
-    visits: Visits.new(term.bays, term.week_count(), plan.outstanding(term, past)),
+    visits: Visits.new(term, plan.outstanding(term, past)),
   }
 
   // Closing a week counts it, and the last one stays open.
@@ -77,11 +77,16 @@ pub simd fn Board.open(edit self, week: Size) {
 inline fn Board.close(edit self) {
   edit seating = @weeks[@week]
   if @has_changed {
-    people.each_member(seating.present, person => {
-      seating.crewmates[person] = seating.crews[seating.bay_of[person]] & ~only(person)
-    })
+    for person in 0..seating.present.bit_width() {
+      seating.crewmates[person] = seating.crews[seating.bay_of[person]]
+    }
 
-    @visits.recount(@week, seating.crews)
+    for person in 0..max_people {
+      others = seating.crewmates[person] & ~only(person)
+      seating.crewmates[person] = if has(seating.present, person) { others } else { 0 }
+    }
+
+    @visits.recount(@week, @bays, seating.crews)
   }
 
   @meetings.add_week(seating.crewmates)
@@ -171,9 +176,6 @@ pub inline fn Board.allows_transfer(self, person: Person, to: Size) -> Bool {
 inline fn Board.misses_station(self, movers: People, bay: Size, other: Size) -> Bool {
   (@pinned & movers) != 0 and @bays[bay].workshop != @bays[other].workshop
 }
-
-// Swaps that were made since the week was opened aren't counted yet.
-pub fn Board.meets_every_station(self) -> Bool { @visits.are_all_made() }
 
 pub inline fn Board.trade(edit self, person: Person, partner: Person) {
   edit seating = @weeks[@week]

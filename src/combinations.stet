@@ -1,7 +1,8 @@
 // Changes that take several swaps, for when a single one can't get anywhere.
 import ./board { Board, first_meeting_reward }
 import ./draws { Draws }
-import ./people { People, Person, has, only }
+import ./people { People, Person, only }
+import ./rows { lanes_before }
 
 // A chain looks for its links among this many weeks around its first.
 const chain_reach = 64
@@ -28,21 +29,26 @@ pub simd fn try_chain(
   gained = workshop_of(board, board.week, partner)
   var lost = workshop_of(board, board.week, person)
   start = max(board.first_week, board.week - chain_reach / 2)
-  end = min(board.weeks.size, start + chain_reach)
+  count = min(board.weeks.size - start, chain_reach)
   both = only(person) | only(partner)
 
-  // `links` has a bit for each week that's in the chain, counting from `start`.
-  var links = u64(1) << (board.week - start), week = start + draws.below(end - start), misses = 0
+  // Weeks count from `start` here, and a set of them is a word.
+  var links = only(board.week - start), unused = lanes_before(count) & ~links
+  var week = draws.below(count)
   while lost != gained {
-    if misses == end - start { return Outcome { links: links.count_ones() } }
-    week = if week + 1 == end { start } else { week + 1 }
-    misses += 1
-    if (board.weeks[week].present & both) != both { continue }
-    if workshop_of(board, week, partner) != lost { continue }
-    if workshop_of(board, week, person) == lost or has(links, week - start) { continue }
-    if causes_clash(board, week, person, partner) { return Outcome { links: links.count_ones() } }
-    links |= u64(1) << (week - start)
-    (lost, misses) = (workshop_of(board, week, person), 0)
+    // The next link is the first that will do after this week, going round.
+    found = unused & board.visits.weeks_with(lost, partner, person, start, count)
+    if found == 0 { return Outcome { links: links.count_ones() } }
+    later = found & (~u64(1) <<% week)
+    week = (if later != 0 { later } else { found }).trailing_zeros()
+    unused &= ~only(week)
+    if (board.weeks[start + week].present & both) != both { continue }
+    if causes_clash(board, start + week, person, partner) {
+      return Outcome { links: links.count_ones() }
+    }
+
+    links |= only(week)
+    lost = workshop_of(board, start + week, person)
   }
 
   // The links' costs only add up exactly if no classmate is in two of them, so this is an estimate.
@@ -115,7 +121,7 @@ simd fn try_all(
   })
 
   board.open(home)
-  if cost <= allowance and board.meets_every_station() { return cost }
+  if cost <= allowance and board.visits.are_all_made() { return cost }
   people.each_member(links, link => {
     board.open(start + link)
     board.trade(person, partner)
