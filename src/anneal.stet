@@ -9,6 +9,7 @@ import ./board { Board }
 import ./combinations
 import ./draft { Draft }
 import ./draws { Draws }
+import ./ideal { Ideal }
 import ./people { Person }
 import ./plan { Week }
 import ./rows { lane_count, lanes_before }
@@ -53,7 +54,9 @@ pub fn improve(
   board = Board.new(term, past, draft)
   var best = board.new_weeks(), lowest_cost = 0
   var search = Search { scores: Scores.new(board, term.apprentices.size), board, draws: Draws(rng) }
+  ideal = Ideal(term, past)
   for stage in 0..stage_count {
+    if ideal.is_reached_by(best) { break }
     temperature = hottest * (coldest / hottest).pow(F64(stage) / F64(stage_count - 1))
     search.allowances = Allowances(temperature)
     var left = swaps_per_week.ceil_div(stage_count)

@@ -1,0 +1,25 @@
+import ./plan { Crew }
+import ./samples { school }
+
+fn weeks_of(weeks: [[u64; 3]]) -> List<Week> {
+  weeks.map(crews => List.filled_by(3, workshop => Crew { workshop, members: crews[workshop] }))
+}
+
+test "an ideal plan has crews of the best sizes" {
+  ideal = Ideal(school(1, 6, 3, "4"), [])
+  expect ideal.is_reached_by(weeks_of([[0b001111, 0, 0b110000]]))
+  expect not ideal.is_reached_by(weeks_of([[0b000111, 0, 0b111000]]))
+
+  // With one away, a crew of four would leave someone alone.
+  expect ideal.is_reached_by(weeks_of([[0b00111, 0b11000, 0]]))
+  expect not ideal.is_reached_by(weeks_of([[0b01111, 0b10000, 0]]))
+}
+
+test "an ideal plan repeats no pair, from its own weeks or the past" {
+  term = school(2, 4, 3, "2")
+  (first, second) = (weeks_of([[0b0011, 0b1100, 0]]), weeks_of([[0b0101, 0, 0b1010]]))
+  expect Ideal(term, []).is_reached_by(first + second)
+  expect not Ideal(term, []).is_reached_by(first + first)
+  expect Ideal(term, first).is_reached_by(second)
+  expect not Ideal(term, first).is_reached_by(first)
+}
