@@ -1,13 +1,16 @@
 // Goes through 64 tries at once, stopping only at those that might be made.
 //
-// A try is within its allowance if what it gains in scores is no more than what it gives up, plus
-// its margin. Each of those is a row with a byte for every try, and is kept exact as trades are
+// A try's *lead* in a crew is its person's score there, less their partner's. What it adds to the
+// cost is its lead in the crew that the person joins, less its lead in the one that they leave, and
+// a correction. Each of those is a row with a byte for every try, and is kept exact as trades are
 // made.
 import hint
 import masks
 import ./board { Board, alone_cost, first_meeting_reward }
-import ./people { has }
-import ./rows { Lane, Lanes, Row, add, blend, blend_where, each_lane, lane_count, pick, zeros }
+import ./people { has, only }
+import ./rows {
+  Lane, Lanes, Row, add, blend, blend_where, each_lane, lane_count, pick, subtract, zeros,
+}
 import ./scores { Scores, change_of_crewmate, max_score, weights }
 import ./tries { Allowances, Tries }
 
@@ -27,11 +30,15 @@ const size_costs: Row = each_lane(size => {
 
 const bit_in_byte: Row = each_lane(person => u8(1) << (person % 8))
 
+// A try may be within its allowance if `lead_joined + handicap <= lead_left + margin`. For a trade,
+// both sides are raised by `max_score`, so that neither is negative.
 pub type Sweep {
-  person_gains: Row = zeros,   // the person's score with the crew that they'd join
-  partner_gains: Row = zeros,  // likewise, or for a transfer, the cost of that crew's size
+  lead_joined: Row = zeros,
+  lead_left: Row = zeros,
+  handicaps: Row = zeros,
+  // for a transfer, this still needs the cost of the size of the crew that's left
   margins: Row = zeros,
-  allowed: Row = zeros,  // at least the try's allowance, and seldom more
+  allowed: Row = zeros,  // the part of the margin that's the try's allowance, or seldom a bit more
   possible: Lanes = 0,   // all but the transfers to full bays
 }
 
@@ -50,47 +57,64 @@ pub simd fn Sweep.start<depth>(
   require bay_count <= lane_count
 
   (from, to) = bays_of(tries, scores.bay_of)
-  var person_gains = zeros, partner_gains = zeros
-  for bay in 0..bay_count {
-    with_crew = scores.with_crew[bay]
-    person_gains = blend_where(to, u8(bay), pick(with_crew, tries.people), person_gains)
-    partner_gains = blend_where(from, u8(bay), pick(with_crew, tries.partners), partner_gains)
-  }
+  with_joined = look_up(scores.with_crew, bay_count, to, tries.people)
+  partner_with_left = look_up(scores.with_crew, bay_count, from, tries.partners)
+  partner_with_own = pick(scores.with_own_crew, tries.partners)
+  @lead_joined = lead(tries, with_joined, partner_with_own)
+  @lead_left = lead(tries, pick(scores.with_own_crew, tries.people), partner_with_left)
 
-  (sizes, limits) = (pick(scores.crew_sizes, to), pick(scores.bay_sizes, to))
-  allowed = pick(allowances.largest, tries.luck)
+  // Each trader's score with the other's crew counts the other, who won't be there.
   pairs = pair_scores<depth>(scores, tries)
-  @person_gains = person_gains
-  @partner_gains = blend(tries.transfers, pick(size_costs, sizes), partner_gains)
+  raised = [u8(max_score); lane_count]
+  allowed = pick(allowances.largest, tries.luck)
+  (sizes, limits) = (pick(scores.crew_sizes, to), pick(scores.bay_sizes, to))
+  @handicaps = tries.by_kind(raised, pick(size_costs, sizes))
+  @margins = add(allowed, tries.by_kind(add(raised, add(pairs, pairs)), zeros))
   @allowed = allowed
   @possible = ~tries.transfers | masks.bitmask_x64(lane => sizes[lane] < limits[lane])
+}
 
-  // Each trader's gain counts the other, who won't be there.
-  @margins = blend(tries.transfers, allowed, add(allowed, add(pairs, pairs)))
+inline fn lead(tries: Tries, person_scores: Row, partner_scores: Row) -> Row {
+  subtract(person_scores, tries.by_kind(partner_scores, zeros))
+}
+
+inline fn lead_in(tries: Tries, with_crew: Row) -> Row {
+  lead(tries, pick(with_crew, tries.people), pick(with_crew, tries.partners))
+}
+
+// Returns source[keys[lane]][places[lane]] for each lane. The keys are less than `count`.
+inline fn look_up<n>(source: [Row; n], count: Size, keys: Row, places: Row) -> Row {
+  require count <= n
+
+  // Four rows at a time, since their keys' low bits need only be tested once.
+  odd = masks.bitmask_x64(lane => (keys[lane] & 1) != 0)
+  upper = masks.bitmask_x64(lane => (keys[lane] & 2) != 0)
+  var found = zeros, rest = each_lane(lane => keys[lane] & ~3)
+  for group in 0..count.ceil_div(4) {
+    first = blend(odd, pick(source[4 * group + 1], places), pick(source[4 * group], places))
+    second = blend(odd, pick(source[4 * group + 3], places), pick(source[4 * group + 2], places))
+    found = blend_where(rest, 0, blend(upper, second, first), found)
+    rest = subtract(rest, [4; lane_count])
+  }
+
+  found
 }
 
 // Returns the bay that each try's person would leave, and the one that they'd join.
 inline fn bays_of(tries: Tries, bay_of: Row) -> (Row, Row) {
-  (pick(bay_of, tries.people), blend(tries.transfers, tries.bays, pick(bay_of, tries.partners)))
+  (pick(bay_of, tries.people), tries.by_kind(pick(bay_of, tries.partners), tries.bays))
 }
 
 // Returns each person's score with their partner.
 inline fn pair_scores<depth>(scores: Scores, tries: Tries) -> Row {
   partner_bytes = each_lane(lane => tries.partners[lane] / 8)
-  var found = [zeros; depth]
-  for byte in 0..scores.width {
-    for at in 0..depth {
-      bytes = pick(scores.layers[at][byte], tries.people)
-      found[at] = blend_where(partner_bytes, u8(byte), bytes, found[at])
-    }
-  }
-
   bits = pick(bit_in_byte, tries.partners)
   var total = zeros
   for at in 0..depth {
+    found = look_up(scores.layers[at], scores.width, partner_bytes, tries.people)
     more = add(total, [weights[at]; lane_count])
     total =
-      each_lane(lane => if (found[at][lane] & bits[lane]) != 0 { more[lane] } else { total[lane] })
+      each_lane(lane => if (found[lane] & bits[lane]) != 0 { more[lane] } else { total[lane] })
   }
 
   total
@@ -110,21 +134,19 @@ pub simd fn Sweep.make_trades<depth>(
   require board.meetings.repeats.size == depth - 1
 
   hint.no_inline()
-  leaving_costs = pick(size_costs, rows.subtract(scores.crew_sizes, [1; lane_count]))
-  var person_gains = @person_gains, partner_gains = @partner_gains
+  leaving_costs = pick(size_costs, subtract(scores.crew_sizes, [1; lane_count]))
+  var lead_joined = @lead_joined, lead_left = @lead_left
   var with_own_crew = scores.with_own_crew, bay_of = scores.bay_of
   var (from, to) = bays_of(tries, bay_of)
   var ahead = lanes & @possible, added = 0, stop: Lane? = none
   loop {
-    partner_losses =
-      blend(tries.transfers, pick(leaving_costs, from), pick(with_own_crew, tries.partners))
-    gains = add(person_gains, partner_gains)
-    limits = add(add(pick(with_own_crew, tries.people), @margins), partner_losses)
+    gains = add(lead_joined, @handicaps)
+    limits = add(lead_left, add(@margins, tries.by_kind(zeros, pick(leaving_costs, from))))
     var todo = ahead
       & masks.bitmask_x64(lane => from[lane] != to[lane])
       & (masks.bitmask_x64(lane => gains[lane] <= limits[lane]) | tries.pairs)
 
-    slack = rows.subtract(limits, gains)
+    slack = subtract(limits, gains)
     var cost = 0
     while todo != 0 {
       lane = todo.trailing_zeros()
@@ -154,24 +176,22 @@ pub simd fn Sweep.make_trades<depth>(
     // Only two crews have changed, and so only the scores with those.
     change = change_of_crewmate<depth>(board, person, partner)
     with_left = add(scores.with_crew[left], change)
-    with_joined = rows.subtract(scores.with_crew[joined], change)
+    with_joined = subtract(scores.with_crew[joined], change)
     scores.with_crew[left] = with_left
     scores.with_crew[joined] = with_joined
-    bay_of = blend(board.crew(left), [u8(left); lane_count], bay_of)
-    bay_of = blend(board.crew(joined), [u8(joined); lane_count], bay_of)
-    with_own_crew = blend(board.crew(left), with_left, with_own_crew)
-    with_own_crew = blend(board.crew(joined), with_joined, with_own_crew)
+    swapped = each_lane(at => bay_of[at] ^ u8(left ^ joined))
+    bay_of = blend(only(person) | only(partner), swapped, bay_of)
+    with_own_crew = blend_where(bay_of, u8(left), with_left, with_own_crew)
+    with_own_crew = blend_where(bay_of, u8(joined), with_joined, with_own_crew)
     (from, to) = bays_of(tries, bay_of)
-    person_gains = blend_where(to, u8(left), pick(with_left, tries.people), person_gains)
-    person_gains = blend_where(to, u8(joined), pick(with_joined, tries.people), person_gains)
-    partner_to = blend(tries.transfers, [u8.max_value(); lane_count], from)
-    partner_gains =
-      blend_where(partner_to, u8(left), pick(with_left, tries.partners), partner_gains)
-    partner_gains =
-      blend_where(partner_to, u8(joined), pick(with_joined, tries.partners), partner_gains)
+    (in_left, in_joined) = (lead_in(tries, with_left), lead_in(tries, with_joined))
+    lead_joined =
+      blend_where(to, u8(left), in_left, blend_where(to, u8(joined), in_joined, lead_joined))
+    lead_left =
+      blend_where(from, u8(left), in_left, blend_where(from, u8(joined), in_joined, lead_left))
   }
 
-  (@person_gains, @partner_gains) = (person_gains, partner_gains)
+  (@lead_joined, @lead_left) = (lead_joined, lead_left)
   (scores.with_own_crew, scores.bay_of) = (with_own_crew, bay_of)
   Stop { added, lane: stop }
 }

@@ -51,6 +51,7 @@ pub data Tries {
   people: Row = zeros,
   partners: Row = zeros,  // for trades
   bays: Row = zeros,      // for transfers
+  trades: Row = zeros,    // all ones for a trade, and 0 for a transfer
   luck: Row = zeros,      // which 64th of the allowances each draws from
   transfers: Lanes = 0,
   pairs: Lanes = 0,  // the transfers that may move a second person
@@ -70,16 +71,18 @@ pub inline fn Tries.decode(edit self, roll: Row, count: Size, bay_count: Size) {
   kinds = each_lane(lane => u8(low[lane] / allowance_count))
   @luck = each_lane(lane => u8(low[lane] % allowance_count / (allowance_count / lane_count)))
   @transfers = masks.bitmask_x64(lane => kinds[lane] % transfer_odds == 0)
+  @trades = each_lane(lane => if kinds[lane] % transfer_odds == 0 { 0 } else { 0xff })
   @pairs = masks.bitmask_x64(lane => kinds[lane] % pair_odds == 0)
 
   // Sixteen bits nearly always settle a choice. The rest matter only if they could carry into it.
+  counts = [u16(count); lane_count]
   var firsts = zeros, seconds = zeros, fractions = [u16(0); lane_count]
   for lane in 0..lane_count {
     is_for_bay = (low[lane] / allowance_count) % transfer_odds == 0
     limit = if is_for_bay { u16(bay_count) } else { u16(count) }
-    firsts[lane] = u8.wrap((u32(first[lane]) * u32(u16(count))) >> 16)
+    firsts[lane] = u8.wrap((u32(first[lane]) * u32(counts[lane])) >> 16)
     seconds[lane] = u8.wrap((u32(second[lane]) * u32(limit)) >> 16)
-    fractions[lane] = max(first[lane] *% u16(count), second[lane] *% limit)
+    fractions[lane] = max(first[lane] *% counts[lane], second[lane] *% limit)
   }
 
   (@people, @partners, @bays) = (pick(roll, firsts), pick(roll, seconds), seconds)
@@ -89,6 +92,11 @@ pub inline fn Tries.decode(edit self, roll: Row, count: Size, bay_count: Size) {
     @partners[lane] = roll[second_choice(@words[lane], count)]
     @bays[lane] = u8(second_choice(@words[lane], bay_count))
   })
+}
+
+// Returns the first row's bytes for trades, and the second's for transfers.
+pub inline fn Tries.by_kind(self, trades: Row, transfers: Row) -> Row {
+  each_lane(lane => ((trades[lane] ^ transfers[lane]) & @trades[lane]) ^ transfers[lane])
 }
 
 pub inline fn Tries.person(self, lane: Lane) -> Person { @people[lane] }
