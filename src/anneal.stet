@@ -1,9 +1,8 @@
 // The second half of the search, which lowers a draft's cost by simulated annealing. It starts from
 // a draft that keeps the rules, and never keeps a swap that breaks one.
 //
-// `try_one` says what a try does. With wide vectors, a sweep passes over most tries 64 at a time,
-// and the plan comes out just the same.
-import hint
+// `try_one` says what a try does. For most terms, a sweep goes through the tries 64 at a time, and
+// the plan comes out just the same.
 import random { Rng }
 import ./board { Board }
 import ./combinations
@@ -48,7 +47,6 @@ pub fn improve(
   draft: Draft,
   swaps_per_week: Int,
   rng: Rng,
-  has_wide_vectors: Bool,
 ) -> List<Week> {
   if past.size == term.week_count() { return [] }
   board = Board.new(term, past, draft)
@@ -63,7 +61,7 @@ pub fn improve(
     while left > 0 {
       count = min(left, batch_size)
       for week in past.size..term.week_count() {
-        if term.present[week] != 0 { search.try_swaps(week, count, has_wide_vectors) }
+        if term.present[week] != 0 { search.try_swaps(week, count) }
       }
 
       left -= count
@@ -77,10 +75,10 @@ pub fn improve(
   best
 }
 
-simd fn Search.try_swaps(edit self, week: Size, count: Int, has_wide_vectors: Bool) {
+simd fn Search.try_swaps(edit self, week: Size, count: Int) {
   @board.open(week)
   var left = count
-  while left > 0 and has_wide_vectors and @scores.can_hold(@board) {
+  while left > 0 and @scores.can_hold(@board) {
     left -= match @board.meetings.repeats.size {
       0 => @try_blocks<1>(left)
       1 => @try_blocks<2>(left)
@@ -95,7 +93,6 @@ simd fn Search.try_swaps(edit self, week: Size, count: Int, has_wide_vectors: Bo
 
 // Makes up to `limit` tries, and returns how many. It stops early if the scores must be reloaded.
 simd fn Search.try_blocks<depth>(edit self, limit: Int) -> Int {
-  hint.no_inline()
   @scores.load<depth>(@board)
   var done = 0
   while done < limit {
@@ -140,10 +137,7 @@ inline fn Search.try_block<depth>(edit self, limit: Int) -> Outcome {
 }
 
 // One copy of `try_one` serves every depth.
-simd fn Search.try_apart(edit self) -> Outcome {
-  hint.no_inline()
-  @try_one()
-}
+simd fn Search.try_apart(edit self) -> Outcome { @try_one() }
 
 inline fn Search.try_one(edit self) -> Outcome {
   word = @draws.next()

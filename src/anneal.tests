@@ -7,7 +7,7 @@ import ./people
 fn improved(term: Term, past: List<Week> = [], swaps: Int = 100_000, seed: Int = 1) -> List<Week> {
   var rng = random.new(seed), working = Draft.new(term, past, edit rng)
   expect repair.repair(edit working, swaps, edit rng).is_empty()
-  weeks = past + improve(term, past, working, swaps, rng, true)
+  weeks = past + improve(term, past, working, swaps, rng)
   expect plan.is_valid(term, past, weeks)
   weeks
 }
@@ -80,10 +80,7 @@ fn matches_plain(term: Term, kept: Size, swaps: Int, seed: Int) -> Bool {
   var working = Draft.new(term, past, edit rng)
   if not repair.repair(edit working, 2000, edit rng).is_empty() { return false }
   expected = plain_anneal.improve(working, past, swaps, rng)
-  for has_wide_vectors in [false, true] {
-    expect improve(term, past, working, swaps, rng, has_wide_vectors) == expected
-  }
-
+  expect improve(term, past, working, swaps, rng) == expected
   true
 }
 
@@ -115,6 +112,8 @@ test "terms at the limits of a sweep get the plain search's plan" {
     (10, 10, 2, "8"),
     (17, 6, 2, "5"),
     (18, 6, 2, "5"),
+    (2, 64, 32, "2"),
+    (2, 64, 33, "2"),
     (2, 64, 64, "2"),
     (2, 64, 65, "2"),
   )

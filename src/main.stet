@@ -2,7 +2,6 @@
 // partners replan TERM PLAN --from WEEK
 //
 // Reads the files, and prints the plan or what went wrong. Nothing is written but the output.
-import chip { Chip }
 import cli
 import io
 import system
@@ -62,11 +61,7 @@ fn main() -> u8 {
 }
 
 fn run(options: Options) -> Text {
-  effort = Effort {
-    swaps_per_week: options.swaps,
-    seed: options.seed,
-    has_wide_vectors: Chip.vector_width() is :bytes64,
-  }
+  effort = Effort { swaps_per_week: options.swaps, seed: options.seed }
 
   match options.command {
     :plan(term_path) => plan_rest(read_term(term_path), Past {}, effort)

@@ -9,8 +9,7 @@ import ./plan { Crew, Week }
 import ./repair { Fault }
 import ./term { Term }
 
-// `has_wide_vectors` only says which way is quicker. The plan is the same either way.
-pub data Effort { swaps_per_week: Int, seed: Int, has_wide_vectors: Bool = true }
+pub data Effort { swaps_per_week: Int, seed: Int }
 
 pub type NoPlan =
   | impossible(Text)       // why no plan can exist
@@ -51,7 +50,7 @@ fn search(term: Term, past: [Week], effort: Effort) -> List<Week> {
     fail NoPlan.not_found(faults.map(fault => describe(term, fault)))
   }
 
-  anneal.improve(term, past, working, effort.swaps_per_week, rng, effort.has_wide_vectors)
+  anneal.improve(term, past, working, effort.swaps_per_week, rng)
 }
 
 fn describe(term: Term, fault: Fault) -> Text {

@@ -15,9 +15,12 @@ pub const weights: [u8; max_layers] = [1 + first_meeting_reward, 1, 2, 4, 8]
 // No score is higher than this, which leaves room in a byte for two of them and an allowance.
 pub const max_score = 105
 
+// With more bays than this, it's about as quick to score each try by itself.
+const max_bays = 32
+
 pub data Scores {
   layers: [Sliced; max_layers] = [[zeros; 8]; max_layers],  // who has met, and then the repeats
-  with_crew: [Row; lane_count] = [zeros; lane_count],       // by bay, and then by person
+  with_crew: [Row; max_bays] = [zeros; max_bays],           // by bay, and then by person
   with_own_crew: Row = zeros,                               // by person
   bay_of: Row = zeros,                                      // by person
   crew_sizes: Row = zeros,                                  // by bay
@@ -35,16 +38,16 @@ pub fn Scores.new(board: Board, class_size: Size) -> Scores {
   }
 }
 
-// Returns false if the board has too many bays for a row, or its scores might not fit in bytes.
+// Returns false if the board has too many bays, or its scores might not fit in bytes.
 pub inline fn Scores.can_hold(self, board: Board) -> Bool {
   repeats = board.meetings.repeats.size
-  board.bays.size <= lane_count
+  board.bays.size <= max_bays
     and repeats < max_layers
     and (first_meeting_reward + (1 << repeats)) * @largest_crew <= max_score
 }
 
 pub simd fn Scores.load<depth>(edit self, board: Board) {
-  require board.meetings.repeats.size == depth - 1, board.bays.size <= lane_count
+  require board.meetings.repeats.size == depth - 1, board.bays.size <= max_bays
 
   @layers[0] = rows.slice(board.meetings.met)
   for at in 1..depth { @layers[at] = rows.slice(board.meetings.repeats[at - 1]) }

@@ -4,7 +4,6 @@
 // cost is its lead in the crew that the person joins, less its lead in the one that they leave, and
 // a correction. Each of those is a row with a byte for every try, and is kept exact as trades are
 // made.
-import hint
 import masks
 import ./board { Board, alone_cost, first_meeting_reward }
 import ./people { has, only }
@@ -133,7 +132,6 @@ pub simd fn Sweep.make_trades<depth>(
 ) -> Stop {
   require board.meetings.repeats.size == depth - 1
 
-  hint.no_inline()
   leaving_costs = pick(size_costs, subtract(scores.crew_sizes, [1; lane_count]))
   var lead_joined = @lead_joined, lead_left = @lead_left
   var with_own_crew = scores.with_own_crew, bay_of = scores.bay_of
