@@ -44,7 +44,7 @@ type Change = nothing | two_crews(Size, Size) | more
 pub fn improve(
   term: Term,
   past: [Week],
-  draft: Draft,
+  take draft: Draft,
   swaps_per_week: Int,
   rng: Rng,
 ) -> List<Week> {

@@ -39,7 +39,7 @@ pub type Board {
 }
 
 // The draft has to keep every rule.
-pub fn Board.new(term: Term, past: [Week], draft: Draft) -> Board {
+pub fn Board.new(term: Term, past: [Week], take draft: Draft) -> Board {
   require past.size < term.week_count()
 
   var board = Board {
