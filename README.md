@@ -21,8 +21,9 @@ plan.txt then looks like this:
       Repeated pairings: 0
 
 The same input gives the same plan, and `--seed N` gives another. `--swaps N` sets how many swaps
-are tried for each week, which is two million by default. Sixteen weeks for 64 apprentices take
-about a second. The exit code is 1 if there's no plan, 2 for bad input, and 3 if output was lost.
+are tried for each week, which is two million by default. Forty weeks for 64 apprentices take
+about 0.7 seconds and 1.2 MB on a processor with AVX-512, and three or four times as long with only
+AVX2. The exit code is 1 if there's no plan, 2 for bad input, and 3 if output was lost.
 
 ## The term file
 
@@ -56,9 +57,14 @@ differently, edit them first. They have to agree with the term file on who was a
 
 Each apprentice has one word with a bit for everyone they've met. Repeats are counted in binary, in
 further layers of words (src/meetings.stet), so a swap is scored with a few ANDs and bit counts
-(src/draft.stet). The search first mends broken rules (src/repair.stet), and then reduces repeats by
+(src/board.stet). The search first mends broken rules (src/repair.stet), and then reduces repeats by
 simulated annealing (src/anneal.stet). It may miss the best plan, or fail to find one for a very
 tightly ruled term. It only says "no plan is possible" when counting weeks or places shows that.
+
+For speed, the ANDs and bit counts are done for the whole class at once (src/scores.stet), and tries
+are looked at 64 at a time (src/sweep.stet). A term with over 32 crews, very large crews or very
+many repeats has its tries scored one by one instead, which gives the same plan. The search stops
+early if it reaches a plan with no new repeats that can't be beaten (src/ideal.stet).
 
 ## What's proved, checked and tested
 
@@ -71,7 +77,10 @@ unless it has passed this check.
 starts with it, byte for byte. The layered masks that are built from a list of weeks give each
 pair's exact number of shared crews, however many weeks there are.
 
-**Only tested.** Reading the two files, including where the past ends; wording and printing the crews
-and the summary; the scoring of swaps; the reasons given for having no plan; and that the search
-finds a plan, and a good one. Scores are compared with a plain recount, and small terms with trying
-every plan. test/full_size.py checks a year for 64 apprentices, and its replan, from the printed text.
+**Only tested.** Reading the two files, including where the past ends; wording and printing the
+crews and the summary; the scoring of swaps, and the counts that the search keeps for it; the
+reasons given for having no plan; and that the search finds a plan, and a good one. Scores are
+compared with a plain recount, and small terms with trying every plan. The annealing has to give
+just the same plan as a plain version of it (src/plain_anneal.tests), on real and generated terms.
+test/full_size.py checks a year for 64 apprentices, and its replan, from the printed text, and
+test/load.py times some terms and checks that their plans haven't changed.

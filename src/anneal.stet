@@ -127,7 +127,7 @@ inline fn Search.try_block<depth>(edit self, limit: Int) -> Outcome {
     if reached == end { break }
 
     // This may draw more words, whose lanes then aren't tries.
-    outcome = @try_apart()
+    outcome = @try_at_stop()
     done += outcome.tries
     if outcome.change is not :nothing { return Outcome { ..outcome, tries: done } }
     next = @draws.position() - start
@@ -136,8 +136,8 @@ inline fn Search.try_block<depth>(edit self, limit: Int) -> Outcome {
   Outcome { tries: done }
 }
 
-// One copy of `try_one` serves every depth.
-simd fn Search.try_apart(edit self) -> Outcome { @try_one() }
+// Makes the try that a sweep stopped at. It isn't inline, so that one copy serves every depth.
+simd fn Search.try_at_stop(edit self) -> Outcome { @try_one() }
 
 inline fn Search.try_one(edit self) -> Outcome {
   word = @draws.next()

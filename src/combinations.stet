@@ -16,8 +16,8 @@ pub data Outcome { added: Int = 0, links: Int = 0 }
 // in another week when he has Welding, which costs her some other workshop, and so on until the one
 // that she gives up is Plumbing. Each then has the same workshops as before, in a different order.
 //
-// The first trade is in the open week, and mustn't put a pair together who should be apart. It
-// changes nothing if the chain would add more than the allowance to the cost, or would break a
+// The first trade is in the open week. It has to be between workshops, and keep pairs apart.
+// Nothing changes if the chain would add more than the allowance to the cost, or would break a
 // rule.
 pub simd fn try_chain(
   edit board: Board,

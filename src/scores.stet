@@ -12,7 +12,8 @@ pub const max_layers = 5
 // What a bit in each layer costs, as in `Board.weigh`.
 pub const weights: [u8; max_layers] = [1 + first_meeting_reward, 1, 2, 4, 8]
 
-// No score is higher than this, which leaves room in a byte for two of them and an allowance.
+// No score is higher than this. It leaves room in a byte for two of them and an allowance, which is
+// at most 30, or for one with an allowance and the cost of a crew's size.
 pub const max_score = 105
 
 // With more bays than this, it's about as quick to score each try by itself.

@@ -30,12 +30,13 @@ const size_costs: Row = each_lane(size => {
 const bit_in_byte: Row = each_lane(person => u8(1) << (person % 8))
 
 // A try may be within its allowance if `lead_joined + handicap <= lead_left + margin`. For a trade,
-// both sides are raised by `max_score`, so that neither is negative.
+// both sides are raised by `max_score`, so that neither is negative. For a transfer, the handicap
+// is the cost of the size of the crew that's joined, and `make_trades` adds that of the one that's
+// left to the margin. A lead may wrap, but neither side's sum does.
 pub type Sweep {
   lead_joined: Row = zeros,
   lead_left: Row = zeros,
   handicaps: Row = zeros,
-  // for a transfer, this still needs the cost of the size of the crew that's left
   margins: Row = zeros,
   allowed: Row = zeros,  // the part of the margin that's the try's allowance, or seldom a bit more
   possible: Lanes = 0,   // all but the transfers to full bays
@@ -46,6 +47,7 @@ pub data Stop { added: Int, lane: Lane? }
 
 pub fn Sweep.new() -> Sweep { Sweep {} }
 
+// Scores a new block of tries.
 pub simd fn Sweep.start<depth>(
   edit self,
   scores: Scores,
@@ -144,6 +146,7 @@ pub simd fn Sweep.make_trades<depth>(
       & masks.bitmask_x64(lane => from[lane] != to[lane])
       & (masks.bitmask_x64(lane => gains[lane] <= limits[lane]) | tries.pairs)
 
+    // Find the first that really is within its allowance, and keeps pairs apart.
     slack = subtract(limits, gains)
     var cost = 0
     while todo != 0 {
@@ -177,10 +180,14 @@ pub simd fn Sweep.make_trades<depth>(
     with_joined = subtract(scores.with_crew[joined], change)
     scores.with_crew[left] = with_left
     scores.with_crew[joined] = with_joined
+
+    // Two people have new bays, and everyone in those bays has a new score with their own crew.
     swapped = each_lane(at => bay_of[at] ^ u8(left ^ joined))
     bay_of = blend(only(person) | only(partner), swapped, bay_of)
     with_own_crew = blend_where(bay_of, u8(left), with_left, with_own_crew)
     with_own_crew = blend_where(bay_of, u8(joined), with_joined, with_own_crew)
+
+    // So any try into or out of either bay has a new lead there.
     (from, to) = bays_of(tries, bay_of)
     (in_left, in_joined) = (lead_in(tries, with_left), lead_in(tries, with_joined))
     lead_joined =
