@@ -101,7 +101,8 @@ test "generated terms get the plain search's plan" (seed: u16) {
   _ = matches_plain(term, sim.one_of([0, Sim.below(term.week_count() + 1)]), swaps, seed)
 }
 
-// Crews that always meet drive their scores to the top of a byte, and then past what a sweep takes.
+// These are on both sides of the most layers, the largest crews and the most bays that a sweep
+// takes.
 test "terms at the limits of a sweep get the plain search's plan" {
   (weeks, size, workshops, sizes) = each(
     (1, 43, 3, "21"),
@@ -119,4 +120,20 @@ test "terms at the limits of a sweep get the plain search's plan" {
   )
 
   expect matches_plain(school(weeks, size, workshops, sizes), 0, 20_000, seed: 1)
+}
+
+// Two crews are held together, so each person's score is as high as it can be with one, and 0 with
+// the other. The sizes are on both sides of what a sweep takes. Ten others then have four weeks to
+// themselves, whose plan shows up any change in the random words that were used before.
+test "the highest scores don't overflow a byte" {
+  (size, meetings) = each((21, 1), (27, 1), (17, 2), (22, 2), (13, 4), (17, 4), (8, 8), (11, 8))
+  (held, weeks) = (meetings + 1, meetings + 5)
+  var rules = ""
+  for n in 0..10 { rules.add("absent P{2 * size + n}: 1-{held}\n") }
+  for n in 0..2 * size {
+    rules.add("absent P{n}: {held + 1}-{weeks}\n")
+    for week in 1..=held { rules.add("required W{n % 2}, week {week}: P{n}\n") }
+  }
+
+  expect matches_plain(school(weeks, 2 * size + 10, 2, "{size}", rules), meetings, 2000, seed: 1)
 }
