@@ -95,10 +95,21 @@ test "real terms get the plain search's plan" {
   expect matches_plain(term, each(0, 4), 30_000, seed: 1)
 }
 
+// Some terms have no plan, so this draws until it has compared one, with a week or more to plan.
 test "generated terms get the plain search's plan" (seed: u16) {
-  term = samples.any_term()
-  swaps = 1 + Sim.below(60_000 / term.week_count())
-  _ = matches_plain(term, sim.one_of([0, Sim.below(term.week_count() + 1)]), swaps, seed)
+  var has_compared = false
+  for _ in 0..30 {
+    term = samples.any_term()
+    swaps = 1 + Sim.below(60_000 / term.week_count())
+    has_compared = matches_plain(term, sim.one_of([0, Sim.below(term.week_count())]), swaps, seed)
+    if has_compared { break }
+  }
+
+  expect has_compared
+}
+
+test "a term that's all in the past gets the plain search's plan" {
+  expect matches_plain(school(3, 6, 2, "3", full_rotation(2)), 3, 1000, seed: 1)
 }
 
 // These are on both sides of the most layers, the largest crews and the most bays that a sweep
