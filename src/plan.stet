@@ -57,6 +57,8 @@ fn is_free_of_clashes(term: Term, crew: People) -> Bool {
 
 // `weeks` starts at the start of the term, but needn't reach its end.
 pub fn is_met(requirement: Requirement, weeks: [Week]) -> Bool {
+  claim result == is_done(requirement, weeks)
+
   any week in requirement.weeks.start..min(requirement.weeks.end, weeks.size) {
     weeks[week].any(crew => {
       crew.workshop == requirement.workshop and has(crew.members, requirement.person)
@@ -66,7 +68,27 @@ pub fn is_met(requirement: Requirement, weeks: [Week]) -> Bool {
 
 // Returns the requirements that the past didn't meet, and that there's still time for.
 pub fn outstanding(term: Term, past: [Week]) -> List<Requirement> {
+  claim every each in result {
+    term.requirements.has(each) and each.weeks.end > past.size and not is_done(each, past)
+  }
+
+  claim every each in term.requirements {
+    result.has(each) or each.weeks.end <= past.size or is_done(each, past)
+  }
+
   term.requirements.filter(each => each.weeks.end > past.size and not is_met(each, past))
+}
+
+// The rule for a station, as NOTES.md words it: the apprentice works there in one of its weeks.
+pub spec fn is_done(requirement: Requirement, weeks: [Week]) -> Bool {
+  any week, crews in weeks {
+    requirement.weeks.start <= week < requirement.weeks.end
+      and works_in(crews, requirement.person, requirement.workshop)
+  }
+}
+
+pub spec fn works_in(crews: [Crew], person: Int, workshop: Int) -> Bool {
+  any crew in crews { crew.workshop == workshop and has_bit(crew.members, person) }
 }
 
 pub fn count_meetings(weeks: [Week]) -> Meetings {

@@ -57,3 +57,17 @@ test "a plan has to cover the whole term" {
   expect not accepts([], [week(0b1100, 0b0011)]) and not accepts([first], [first])
   expect not accepts([], [first, second, second])
 }
+
+test "a visit counts from a station's first week to its last, and only in its workshop" {
+  (visit, workshop) = (each(0..5), each(0..2))
+  weeks = List.filled_by(5, at => if at == visit { week(1, 0) } else { week(0, 0) })
+  station = Requirement { person: 0, workshop, weeks: term.Weeks { start: 1, end: 4 } }
+  expect is_met(station, weeks) == (workshop == 0 and visit is 1..=3)
+}
+
+test "a station is owed until it's done or its weeks have passed" {
+  asked = term_file.parse(term_text)
+  expect outstanding(asked, []) == asked.requirements
+  expect outstanding(asked, [week(0, 0b1111)]) == asked.requirements[1..]
+  expect outstanding(asked, [week(0b0100, 0b1011)]).is_empty()
+}

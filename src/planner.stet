@@ -31,6 +31,11 @@ pub fn make_plan(term: Term, past: [Week], effort: Effort) -> List<Week> {
     }
   }
 
+  // Nobody goes without a station that there was still time for.
+  claim if succeeds {
+    every each in term.requirements { each.weeks.end <= past.size or plan.is_done(each, result) }
+  }
+
   if obstacles.find(term, past) is some(reason) { fail NoPlan.impossible(reason) }
   proposed = past + search(term, past, effort)
   if not plan.is_valid(term, past, proposed) { panic("the search's plan breaks a rule") }
