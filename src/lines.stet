@@ -35,6 +35,13 @@ pub fn read_person(term: Term, name: Str) -> Person {
 }
 
 pub fn read_people(term: Term, list: Str) -> People {
+  // The group has everyone who's named, and nobody else.
+  claim if succeeds {
+    every person: Person {
+      has_bit(result, person) == any name in items(list) { term.find_apprentice(name) == person }
+    }
+  }
+
   var group: People = 0
   for name in items(list) {
     person = read_person(term, name)

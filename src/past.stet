@@ -1,8 +1,10 @@
 // The weeks that have already happened, read from a plan that was printed earlier. The coordinator
 // may have edited them to say what really took place.
+part proofs/past
+
 import unicode
 import ./lines { FileError, Mistake }
-import ./people { People }
+import ./people { People, Person }
 import ./plan { Crew, Week }
 import ./summary
 import ./term { Term }
@@ -14,17 +16,29 @@ pub data Past { text: Text = "", weeks: List<Week> = [] }
 pub fn read(term: Term, text: Str, count: Size) -> Past {
   require count <= term.week_count()
   claim if succeeds { result.weeks.size == count and text.starts_with(result.text) }
+  claim if succeeds { result.is_read_from(term, text, count) }
 
-  var weeks = List<Week>(), line_number = 0, used = 0
-  for line in text.split('\n') {
-    line_number += 1
-    content = lines.content(line.trim_prefix("\u{feff}"))
+  // Those who were present are each counted in one crew, and those who were away in none.
+  claim if succeeds {
+    every week, crews in result.weeks { plan.is_one_place_each(term.present[week], crews) }
+  }
+
+  file_lines = text.split_inclusive('\n')
+  var weeks = List<Week>(), kept = 0
+  while kept < file_lines.size {
+    invariant kept <= file_lines.size and weeks.size <= count
+    invariant weeks.size == headings_in(file_lines[..kept])
+    invariant every at in 0..kept { not ends_past(file_lines, at, count) }
+    invariant weeks_in(term, file_lines[..kept]) == some(weeks)
+    invariant every crews in weeks { has_nobody_twice(crews) }
+
+    content = content_of(file_lines[kept])
     if content == summary.heading or (is_week_heading(content) and weeks.size == count) { break }
     add_line(term, edit weeks, content) catch mistake {
-      fail FileError { line: line_number, message: mistake.message }
+      fail FileError { line: kept + 1, message: mistake.message }
     }
 
-    used += line.size + 1
+    kept += 1
   }
 
   if weeks.size < count {
@@ -32,41 +46,104 @@ pub fn read(term: Term, text: Str, count: Size) -> Past {
   }
 
   for week, crews in weeks { check_attendance(term, week, crews) }
-  Past { text: text.first_bytes(used), weeks }
+  prove ends_past(file_lines, kept, count)
+  proof first_lines_start_text(text, kept)
+  Past { text: file_lines[..kept].join(""), weeks }
 }
+
+// The text is all of the file's lines up to the end of its past, and the weeks are just what those
+// same lines say.
+pub spec fn Past.is_read_from(self, term: Term, file: Str, count: Int) -> Bool {
+  file_lines = file.split_inclusive('\n')
+  any end in 0..=file_lines.size {
+    ends_past(file_lines, end, count)
+      and (every at in 0..end { not ends_past(file_lines, at, count) })
+      and @text == file_lines[..end].join("")
+      and weeks_in(term, file_lines[..end]) == some(@weeks)
+  }
+}
+
+// The past runs up to the end of the file, its summary, or the heading that follows `count` others.
+spec fn ends_past(file_lines: [Str], at: Int, count: Int) -> Bool {
+  line = file_lines.get(at) else return true
+  content = content_of(line)
+  content == "Summary" or (is_week_heading(content) and headings_in(file_lines[..at]) == count)
+}
+
+spec fn headings_in(file_lines: [Str]) -> Int {
+  file_lines.count(line => is_week_heading(content_of(line)))
+}
+
+// Each heading starts a week, and every other line that says anything is a crew of that week.
+spec fn weeks_in(term: Term, file_lines: [Str]) -> [[Crew]]? {
+  last = file_lines.last() else return some([])
+  with_line(term, try weeks_in(term, file_lines[..file_lines.size - 1]), content_of(last))
+}
+
+spec fn with_line(term: Term, weeks: [[Crew]], content: Str) -> [[Crew]]? {
+  if content.is_empty() { return weeks }
+  if is_week_heading(content) { return weeks + [[]] }
+  latest = try weeks.last()
+  weeks.with_item_at(weeks.size - 1, latest + [try crew_on(term, content)])
+}
+
+// This is for the claims, which can't call code that may fail.
+fn crew_on(term: Term, content: Str) -> Crew? {
+  read_crew(term, content) catch _ { return none }
+}
+
+fn content_of(line: Str) -> Str { lines.content(line.trim_prefix("\u{feff}")) }
 
 // A crew's line has a colon, even if its workshop is called "Week 2".
 fn is_week_heading(content: Str) -> Bool { content.starts_with("Week ") and not content.has(':') }
 
 fn add_line(term: Term, edit weeks: List<Week>, content: Str) {
+  claim if succeeds { with_line(term, old weeks, content) == some(weeks) }
+  claim if succeeds and (every crews in old weeks { has_nobody_twice(crews) }) {
+    every crews in weeks { has_nobody_twice(crews) }
+  }
+
   if content.is_empty() { return }
-  next_heading = "Week {weeks.size + 1}"
-  if content == next_heading {
+  if is_week_heading(content) or weeks.is_empty() {
+    next_heading = "Week {weeks.size + 1}"
+    if content != next_heading { fail Mistake { message: "expected \"{next_heading}\"" } }
     weeks.push([])
-  } else if is_week_heading(content) or weeks.is_empty() {
-    fail Mistake { message: "expected \"{next_heading}\"" }
   } else {
-    add_crew(term, edit weeks[weeks.size - 1], content)
+    add_crew(term, edit weeks[weeks.size - 1], read_crew(term, content))
   }
 }
 
 // A crew's number is only there for the reader, so a workshop can gain or lose crews in mid-term.
-fn add_crew(term: Term, edit crews: Week, content: Str) {
+fn read_crew(term: Term, content: Str) -> Crew {
   (label, some(names)) = content.cut(':')
     else fail Mistake { message: `expected a line like "Welding: Ada, Ben"` }
 
   workshop = lines.read_workshop(term, unicode.trim(label.cut(',').0))
-  members = lines.read_people(term, names)
-  twice = members & attendance(crews)
+  Crew { workshop, members: lines.read_people(term, names) }
+}
+
+fn add_crew(term: Term, edit crews: Week, crew: Crew) {
+  claim if succeeds { crews == old crews + [crew] }
+  claim if succeeds and has_nobody_twice(old crews) { has_nobody_twice(crews) }
+
+  twice = crew.members & attendance(crews)
   if twice != 0 {
     fail Mistake { message: "already in a crew this week: {term.names(twice)}" }
   }
 
-  crews.push(Crew { workshop, members })
+  crews.push(crew)
+}
+
+spec fn has_nobody_twice(crews: [Crew]) -> Bool {
+  every person: Person { plan.crews_with(crews, person) <= 1 }
 }
 
 // If the two files disagree on who was there, then nobody knows who met, so neither is believed.
 fn check_attendance(term: Term, week: Size, crews: Week) {
+  claim if succeeds and has_nobody_twice(crews) {
+    plan.is_one_place_each(term.present[week], crews)
+  }
+
   placed = attendance(crews)
   unexpected = placed & ~term.present[week]
   if unexpected != 0 {
@@ -83,6 +160,10 @@ fn check_attendance(term: Term, week: Size, crews: Week) {
 }
 
 fn attendance(crews: Week) -> People {
+  claim every person: Person {
+    has_bit(result, person) == (plan.crews_with(crews, person) > 0)
+  }
+
   var placed: People = 0
   for crew in crews { placed |= crew.members }
   placed

@@ -38,6 +38,15 @@ test "comments, spacing and line endings are kept, and later weeks aren't read" 
     == Past { text: edited, weeks: [[Crew { workshop: 1, members: 0b111 }]] }
 }
 
+test "the past ends at the next week, the summary or the end of the file" {
+  term = school(3, 3, 2, "2")
+  first = "# Week 7\nWeek 1\n  W0: P0, P1, P2\n\n  # Summary\n"
+  expect read(term, first + each("", "Summary", "  Week 2 # next\n", "Week 9\n"), 1).text == first
+  expect read(term, first.trim_end(), 1).text == first.trim_end()
+  expect read(term, first, 0) == Past { text: "# Week 7\n" }
+  expect read(term, "", 0) == Past {}
+}
+
 test "a past that can't be counted exactly is refused" {
   expect mistake_in(two_weeks) == "nothing"
   expect mistake_in("") == "0: it has no week 1"

@@ -79,6 +79,14 @@ pub fn outstanding(term: Term, past: [Week]) -> List<Requirement> {
   term.requirements.filter(each => each.weeks.end > past.size and not is_met(each, past))
 }
 
+pub spec fn is_one_place_each(present: People, crews: [Crew]) -> Bool {
+  every person: Person { crews_with(crews, person) == Int(has_bit(present, person)) }
+}
+
+pub spec fn crews_with(crews: [Crew], person: Int) -> Int {
+  crews.count(crew => has_bit(crew.members, person))
+}
+
 // The rule for a station, as NOTES.md words it: the apprentice works there in one of its weeks.
 pub spec fn is_done(requirement: Requirement, weeks: [Week]) -> Bool {
   any week, crews in weeks {
