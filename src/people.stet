@@ -26,9 +26,20 @@ pub inline fn each_member(group: People, visit: fn(Person)) {
 }
 
 pub fn members(group: People) -> List<Person> {
+  claim result == members_of(group)
+
   var listed = List<Person>()
-  each_member(group, person => listed.push(person))
+  for person in 0..max_people {
+    invariant listed == range_list(0, person).filter(each => has_bit(group, each))
+
+    if has(group, person) { listed.push(person) }
+  }
+
   listed
+}
+
+pub spec fn members_of(group: People) -> [Int] {
+  range_list(0, max_people).filter(person => has_bit(group, person))
 }
 
 expect members(0).is_empty()

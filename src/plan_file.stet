@@ -1,6 +1,6 @@
 // A plan as it's printed.
 import ./past { Past }
-import ./plan { Week }
+import ./plan { Crew, Week }
 import ./summary
 import ./term { Term }
 
@@ -8,16 +8,23 @@ import ./term { Term }
 pub fn write(term: Term, past: Past, weeks: [Week]) -> Text {
   proved require plan.is_valid(term, past.weeks, weeks)
   claim result.starts_with(past.text)
+  claim result
+    == past.text
+      + (if past.text.is_empty() or past.text.ends_with("\n") { "" } else { "\n" })
+      + range_list(past.weeks.size, weeks.size).flat_map(week => week_text(term, weeks, week))
+      + summary.write(term, weeks)
 
   var rest = if past.text.is_empty() or past.text.ends_with("\n") { "" } else { "\n" }
-  for week in past.weeks.size..weeks.size { rest.add(write_week(term, week, weeks[week])) }
+  for week in past.weeks.size..weeks.size { rest.add(write_week(term, week, weeks)) }
   past.text + rest + summary.write(term, weeks)
 }
 
 // Empty crews are left out.
-fn write_week(term: Term, week: Size, crews: Week) -> Text {
+fn write_week(term: Term, week: Size, weeks: [Week]) -> Text {
+  claim result == week_text(term, weeks, week)
+
   var text = "Week {week + 1}\n"
-  for bay, crew in crews {
+  for bay, crew in weeks[week] {
     if crew.members != 0 {
       text.add("  {bay_label(term, bay)}: {term.names(crew.members)}\n")
     }
@@ -29,8 +36,35 @@ fn write_week(term: Term, week: Size, crews: Week) -> Text {
 }
 
 fn bay_label(term: Term, bay: Size) -> Text {
+  claim result == label_text(term, bay)
+
   workshop = term.bays[bay].workshop
   name = term.workshops[workshop]
   if term.bays.count(each => each.workshop == workshop) == 1 { return name }
   "{name}, crew {term.bays[..=bay].count(each => each.workshop == workshop)}"
+}
+
+// A week is its heading, a line for each crew that has anyone, those who are away and a blank line.
+spec fn week_text(term: Term, weeks: [Week], week: Int) -> [u8] {
+  crews = weeks.get(week) else []
+  away = term.everyone() & ~(term.present.get(week) else 0)
+  "Week {week + 1}\n"
+    + range_list(0, crews.size).flat_map(bay => crew_line(term, crews, bay))
+    + (if away == 0 { "" } else { "  # Away: " + term.listing(away) + "\n" })
+    + "\n"
+}
+
+spec fn crew_line(term: Term, crews: [Crew], bay: Int) -> [u8] {
+  crew = crews.get(bay) else return ""
+  if crew.members == 0 { return "" }
+  "  " + label_text(term, bay) + ": " + term.listing(crew.members) + "\n"
+}
+
+// A workshop's crews are numbered from 1, if it has room for several.
+spec fn label_text(term: Term, at: Int) -> [u8] {
+  bay = term.bays.get(at) else return ""
+  name = term.workshops.get(bay.workshop) else ""
+  before = term.bays[..at].count(other => other.workshop == bay.workshop)
+  after = term.bays[at + 1..].count(other => other.workshop == bay.workshop)
+  if before + after == 0 { name } else { name + ", crew {before + 1}" }
 }

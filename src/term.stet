@@ -29,14 +29,25 @@ pub data Term {
 pub fn Term.week_count(self) -> Size { @present.size }
 
 pub fn Term.everyone(self) -> People {
+  claim every person: Person { has_bit(result, person) == (person < @apprentices.size) }
+
   var group: People = 0
   for person in 0..@apprentices.size { group |= people.only(person) }
   group
 }
 
 pub fn Term.names(self, group: People) -> Text {
+  claim result == @listing(group)
+
   people.members(group).map(person => @apprentices[person]).join(", ")
 }
+
+// Each member's name once, and no other, in the order of the term's list.
+pub spec fn Term.listing(self, group: People) -> [u8] {
+  people.members_of(group).map(person => @name_of(person)).join(", ")
+}
+
+pub spec fn Term.name_of(self, person: Int) -> [u8] { @apprentices.get(person) else "" }
 
 pub fn Term.describe(self, requirement: Requirement) -> Text {
   Requirement { person, workshop, weeks } = requirement
