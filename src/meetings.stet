@@ -18,8 +18,6 @@ pub fn Meetings.new() -> Meetings {
   Meetings {}
 }
 
-pub fn Meetings.met_by(self, person: Person) -> People { @met[person] }
-
 pub fn Meetings.count(self, person: Person, other: Person) -> Int {
   claim result == @times(person, other)
 

@@ -100,20 +100,14 @@ pub spec fn works_in(crews: [Crew], person: Int, workshop: Int) -> Bool {
 }
 
 pub fn count_meetings(weeks: [Week]) -> Meetings {
-  claim every a: Person, b: Person {
-    if a != b {
-      result.times(a, b) == weeks.sum(week => crews_with_both(week, a, b))
-    }
-  }
+  claim every a: Person, b: Person { result.times(a, b) == times_together(weeks, a, b) }
 
   var meetings = Meetings.new()
   for week in weeks {
     spec before = meetings
     for done, crew in week {
       invariant every a: Person, b: Person {
-        if a != b {
-          meetings.times(a, b) == before.times(a, b) + crews_with_both(week[..done], a, b)
-        }
+        meetings.times(a, b) == before.times(a, b) + crews_with_both(week[..done], a, b)
       }
 
       meetings.record(crew.members)
@@ -123,6 +117,11 @@ pub fn count_meetings(weeks: [Week]) -> Meetings {
   meetings
 }
 
-spec fn crews_with_both(crews: [Crew], a: Person, b: Person) -> Int {
-  crews.count(crew => has_bit(crew.members, a) and has_bit(crew.members, b))
+pub spec fn times_together(weeks: [Week], a: Int, b: Int) -> Int {
+  weeks.sum(week => crews_with_both(week, a, b))
+}
+
+// Nobody is their own crewmate.
+pub spec fn crews_with_both(crews: [Crew], a: Int, b: Int) -> Int {
+  crews.count(crew => a != b and has_bit(crew.members, a) and has_bit(crew.members, b))
 }

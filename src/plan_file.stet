@@ -12,7 +12,7 @@ pub fn write(term: Term, past: Past, weeks: [Week]) -> Text {
     == past.text
       + (if past.text.is_empty() or past.text.ends_with("\n") { "" } else { "\n" })
       + range_list(past.weeks.size, weeks.size).flat_map(week => week_text(term, weeks, week))
-      + summary.write(term, weeks)
+      + summary.summary_text(term, weeks)
 
   var rest = if past.text.is_empty() or past.text.ends_with("\n") { "" } else { "\n" }
   for week in past.weeks.size..weeks.size { rest.add(write_week(term, week, weeks)) }

@@ -50,8 +50,18 @@ pub spec fn Term.listing(self, group: People) -> [u8] {
 pub spec fn Term.name_of(self, person: Int) -> [u8] { @apprentices.get(person) else "" }
 
 pub fn Term.describe(self, requirement: Requirement) -> Text {
+  claim result == @description(requirement)
+
   Requirement { person, workshop, weeks } = requirement
   "{@apprentices[person]} at {@workshops[workshop]} in {weeks.label()}"
+}
+
+pub spec fn Term.description(self, requirement: Requirement) -> [u8] {
+  (first, last) = (requirement.weeks.start + 1, requirement.weeks.end)
+  @name_of(requirement.person)
+    + " at "
+    + (@workshops.get(requirement.workshop) else "")
+    + (if first == last { " in week {first}" } else { " in weeks {first}-{last}" })
 }
 
 pub fn Term.find_apprentice(self, name: Str) -> Person? { try find_name(@apprentices, name) }
