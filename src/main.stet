@@ -44,7 +44,30 @@ const lost_output_code = 3
 // The message for a file that can't be read or understood, or an option that doesn't suit it.
 data BadInput { message: Text }
 
+// A plan is written for the term that was read, and for the past that was read, or else for none.
+claim before plan_file.write(term, so_far, _) {
+  (last term_file.parse returned parsed and parsed == term)
+    and ((last past.read returned kept and kept == so_far)
+      or (not past.read called and so_far == Past {}))
+}
+
+// The past is the whole of the old plan's weeks before --from.
+claim before past.read(term, text, count) {
+  (last term_file.parse returned parsed and parsed == term)
+    and (last io.read_text returned contents and contents == text)
+    and any cli.read<Options>(_, _, _, _, _) returned options {
+      options.command is :replan(_, _, replan) and count == replan.from - 1
+    }
+}
+
+claim never uses Stdout except [print_plan, cli.read, cli.report]
+
 fn main() -> u8 {
+  // Apart from --help, all that's printed is one plan, just as it was written.
+  claim before print_plan(output) { last plan_file.write returned written and written == output }
+  claim print_plan.calls.size <= 1
+  claim if result == 0 { not run called or print_plan returned _ }
+
   options = cli.read<Options>("partners") catch error { return cli.report(error) }
   output = run(options) catch error {
     return match error {
@@ -53,14 +76,22 @@ fn main() -> u8 {
     }
   }
 
-  io.with_stdout(add => add(output)) catch error {
+  print_plan(output) catch error {
     return report(lost_output_code, "the output is incomplete: {error}")
   }
 
   0
 }
 
+fn print_plan(output: Str) {
+  claim if succeeds { io.printed() == output }
+
+  io.with_stdout(add => add(output))
+}
+
 fn run(options: Options) -> Text {
+  claim if succeeds and options.command is :replan(..) { past.read returned _ }
+
   effort = Effort { swaps_per_week: options.swaps, seed: options.seed }
 
   match options.command {
