@@ -1,14 +1,24 @@
 // Reasons that no plan can exist, which counting shows without any search.
+part proofs/obstacles
+
 import ./people { People, Person, has, max_people, only }
-import ./plan { Week }
-import ./term { Requirement, Term, Weeks }
+import ./plan { Crew, Week }
+import ./term { Bay, Requirement, Term, Weeks }
 
 // Returns the first reason that it finds. A term may still be impossible if there's none.
 pub fn find(term: Term, past: [Week]) -> Text? {
+  claim if result is not none {
+    every planned: List<Week> { not plan.keeps_rules(term, past, planned) }
+  }
+
   places = term.bays.sum(bay => min(bay.size, max_people))
   for week in past.size..term.week_count() {
     present = term.present[week].count_ones()
     if present > places {
+      prove every planned: List<Week> { not plan.keeps_rules(term, past, planned) } by {
+        week_needs_places(term, term.present[week], planned[week])
+      }
+
       return "week {week + 1} has {present.with_noun("apprentice")}, but only {places.with_noun("place")}"
     }
   }
@@ -19,6 +29,12 @@ pub fn find(term: Term, past: [Week]) -> Text? {
     due = outstanding.filter(each => {
       weeks.start <= max(each.weeks.start, past.size) and each.weeks.end <= weeks.end
     })
+
+    prove every planned: List<Week> {
+      if plan.keeps_rules(term, past, planned) { does_within(term, planned, due, weeks) }
+    } by {
+      due_stations_are_done(term, past, planned, due, weeks)
+    }
 
     for person in 0..term.apprentices.size {
       if too_few_weeks(term, person, due, weeks) is some(reason) { return reason }
@@ -33,20 +49,44 @@ pub fn find(term: Term, past: [Week]) -> Text? {
 }
 
 fn too_few_weeks(term: Term, person: Person, due: [Requirement], weeks: Weeks) -> Text? {
-  var needed = List<Text>()
+  claim if result is not none {
+    every planned: List<Week> { not does_within(term, planned, due, weeks) }
+  }
+
+  var needed = List<Size>()
   for each in due {
-    if each.person == person { needed.push_unique(term.workshops[each.workshop]) }
+    invariant needed.all_distinct(workshop => Int(workshop))
+    invariant every workshop in needed {
+      any asked in due { asked.person == person and asked.workshop == workshop }
+    }
+
+    if each.person == person { needed.push_unique(each.workshop) }
   }
 
   available = term.present[weeks.start..weeks.end].count(present => has(present, person))
   if needed.size <= available { return none }
-  need = "{term.apprentices[person]} needs {needed.join(", ")} in {weeks.label()}"
+  prove every planned: List<Week> { not does_within(term, planned, due, weeks) } by {
+    stations_need_weeks(term, planned, person, needed, weeks)
+  }
+
+  stations = needed.map(workshop => term.workshops[workshop]).join(", ")
+  need = "{term.apprentices[person]} needs {stations} in {weeks.label()}"
   "{need}, but is there for {available.with_noun("week")}"
 }
 
 fn too_few_places(term: Term, workshop: Size, due: [Requirement], weeks: Weeks) -> Text? {
+  claim if result is not none {
+    every planned: List<Week> { not does_within(term, planned, due, weeks) }
+  }
+
   var visitors: People = 0
   for each in due {
+    invariant every person: Person {
+      if has_bit(visitors, person) {
+        any asked in due { asked.person == person and asked.workshop == workshop }
+      }
+    }
+
     if each.workshop == workshop { visitors |= only(each.person) }
   }
 
@@ -54,6 +94,35 @@ fn too_few_places(term: Term, workshop: Size, due: [Requirement], weeks: Weeks) 
     term.bays.sum(bay => if bay.workshop == workshop { min(bay.size, max_people) } else { 0 })
   places = each_week * (weeks.end - weeks.start)
   if visitors.count_ones() <= places { return none }
+  prove every planned: List<Week> { not does_within(term, planned, due, weeks) } by {
+    visitors_need_places(term, planned, workshop, visitors, weeks.start, weeks.end)
+  }
+
   supply = "{term.workshops[workshop]} has {places.with_noun("place")} in {weeks.label()}"
   "{supply}, but is required for {visitors.count_ones().with_noun("apprentice")}"
+}
+
+// In those weeks, the plan has a place for everyone, and sees to every station that's due.
+spec fn does_within(term: Term, planned: [Week], due: [Requirement], weeks: Weeks) -> Bool {
+  is_seated_within(term, planned, weeks.start, weeks.end) and every each in due {
+    visits_within(planned, each.person, each.workshop, weeks.start, weeks.end)
+  }
+}
+
+spec fn is_seated_within(term: Term, planned: [Week], start: Int, end: Int) -> Bool {
+  planned.size == term.present.size and every week, crews in planned {
+    if start <= week < end { plan.is_seated(term.bays, term.present[week], crews) }
+  }
+}
+
+spec fn visits_within(planned: [Week], person: Int, workshop: Int, start: Int, end: Int) -> Bool {
+  any week, crews in planned {
+    start <= week < end and plan.works_in(crews, person, workshop)
+  }
+}
+
+spec fn places_in(bays: [Bay], workshop: Int) -> Int {
+  claim result >= 0
+
+  bays.sum(bay => if bay.workshop == workshop { min(bay.size, max_people) } else { 0 })
 }

@@ -42,5 +42,15 @@ pub spec fn members_of(group: People) -> [Int] {
   range_list(0, max_people).filter(person => has_bit(group, person))
 }
 
+pub proof fn size_counts_members(group: People) {
+  claim group.count_ones() == range_list(0, max_people).count(person => has_bit(group, person))
+}
+
+pub proof fn sizes_of_overlap(a: People, b: People) {
+  claim (a & b).count_ones() <= min(a.count_ones(), b.count_ones())
+  claim (a & ~b).count_ones() == a.count_ones() - (a & b).count_ones()
+  claim (a | b).count_ones() == a.count_ones() + b.count_ones() - (a & b).count_ones()
+}
+
 expect members(0).is_empty()
 expect members(only(63) | only(0) | only(5)) == [0, 5, 63]

@@ -2,7 +2,7 @@
 // in the search's scoring can't get past it.
 import ./meetings { Meetings }
 import ./people { People, Person, has, max_people }
-import ./term { Requirement, Term }
+import ./term { Bay, Requirement, Term }
 
 pub data Crew { workshop: Size, members: People }
 
@@ -12,6 +12,8 @@ pub type Week = List<Crew>
 
 // Returns true if `plan` covers the term, starts with `past`, and keeps every rule from then on.
 pub fn is_valid(term: Term, past: [Week], plan: [Week]) -> Bool {
+  claim result == keeps_rules(term, past, plan)
+
   plan.size == term.week_count()
     and past.size <= plan.size
     and plan[..past.size] == past
@@ -26,6 +28,14 @@ pub fn is_valid(term: Term, past: [Week], plan: [Week]) -> Bool {
 }
 
 pub fn places_everyone_once(present: People, crews: [Crew]) -> Bool {
+  claim result == is_one_place_each(present, crews)
+
+  prove every person: Person {
+    crews_with(crews, person) == crews.count(crew => has(crew.members, person))
+  } by {
+    count_same(crews, crew => has_bit(crew.members, person), crew => has(crew.members, person))
+  }
+
   every person in 0..max_people {
     crews.count(crew => has(crew.members, person)) == Int(has(present, person))
   }
@@ -42,14 +52,13 @@ pub fn keeps_pairs_apart(term: Term, crews: [Crew]) -> Bool {
 }
 
 fn is_free_of_clashes(term: Term, crew: People) -> Bool {
-  claim if result {
-    every a: Person, b: Person {
-      not (has_bit(crew, a) and has_bit(crew, b) and has_bit(term.apart[a], b))
-    }
-  }
+  claim result == has_no_clash(term, crew)
 
   for person in 0..max_people {
-    if has(crew, person) and (crew & term.apart[person]) != 0 { return false }
+    if has(crew, person) and (crew & term.apart[person]) != 0 {
+      prove has_bit(crew & term.apart[person], (crew & term.apart[person]).trailing_zeros())
+      return false
+    }
   }
 
   true
@@ -77,6 +86,54 @@ pub fn outstanding(term: Term, past: [Week]) -> List<Requirement> {
   }
 
   term.requirements.filter(each => each.weeks.end > past.size and not is_met(each, past))
+}
+
+// What the check accepts, and all that it accepts.
+pub spec fn keeps_rules(term: Term, past: [Week], plan: [Week]) -> Bool {
+  plan.size == term.present.size
+    and past.is_prefix_of(plan)
+    and every week in past.size..plan.size {
+      is_seated(term.bays, term.present[week], plan[week])
+        and every crew in plan[week] { has_no_clash(term, crew.members) }
+    }
+    and every each in term.requirements { each.weeks.end <= past.size or is_done(each, plan) }
+}
+
+pub spec fn is_seated(bays: [Bay], present: People, crews: [Crew]) -> Bool {
+  is_one_place_each(present, crews) and fits_bays(bays, crews)
+}
+
+pub spec fn fits_bays(bays: [Bay], crews: [Crew]) -> Bool {
+  crews.size == bays.size and every at, crew in crews {
+    crew.workshop == bays[at].workshop and crew.members.count_ones() <= bays[at].size
+  }
+}
+
+spec fn has_no_clash(term: Term, crew: People) -> Bool {
+  every a: Person, b: Person {
+    not (has_bit(crew, a) and has_bit(crew, b) and has_bit(term.apart[a], b))
+  }
+}
+
+pub proof fn crews_add_up(present: People, crews: [Crew]) {
+  require is_one_place_each(present, crews)
+  claim crews.sum(crew => crew.members.count_ones()) == present.count_ones()
+
+  prove every crew in crews {
+    crew.members.count_ones()
+      == range_list(0, max_people).sum(person => Int(has_bit(crew.members, person)))
+  } by {
+    people.size_counts_members(crew.members)
+  }
+
+  people.size_counts_members(present)
+  sum_by_rows_or_columns(
+    crews,
+    range_list(0, max_people),
+    (crew, person) => Int(has_bit(crew.members, person)),
+    crew => crew.members.count_ones(),
+    person => Int(has_bit(present, person)),
+  )
 }
 
 pub spec fn is_one_place_each(present: People, crews: [Crew]) -> Bool {

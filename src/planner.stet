@@ -36,6 +36,11 @@ pub fn make_plan(term: Term, past: [Week], effort: Effort) -> List<Week> {
     every each in term.requirements { each.weeks.end <= past.size or plan.is_done(each, result) }
   }
 
+  // The coordinator is never told that no plan is possible when there is one.
+  claim if fails NoPlan.impossible(_) {
+    every weeks: List<Week> { not plan.keeps_rules(term, past, weeks) }
+  }
+
   if obstacles.find(term, past) is some(reason) { fail NoPlan.impossible(reason) }
   proposed = past + search(term, past, effort)
   if not plan.is_valid(term, past, proposed) { panic("the search's plan breaks a rule") }
