@@ -1,4 +1,6 @@
 // How often each pair has shared a crew, held as layers of bit masks.
+part proofs/meetings
+
 import ./people { People, Person, has, max_people, only }
 
 // One word for each person, with a bit for each classmate.
@@ -11,6 +13,7 @@ pub type Meetings {
   pub readonly met: Layer = [0; max_people],
   pub readonly repeats: List<Layer> = [],
 }
+  claim every a: Person, b: Person { has_bit(@met[a], b) or binary_value(@repeats, a, b) == 0 }
 
 pub fn Meetings.new() -> Meetings {
   claim every a: Person, b: Person { result.times(a, b) == 0 }
@@ -46,46 +49,127 @@ pub fn Meetings.record(edit self, crew: People) {
 
 // Counts a meeting between each person and each of their crewmates.
 pub inline fn Meetings.add_week(edit self, crewmates: Layer) {
+  claim every a: Person, b: Person {
+    @times(a, b) == (old self).times(a, b) + Int(has_bit(crewmates[a], b))
+  }
+
   var carries: Layer = [0; max_people]
   for person in 0..max_people {
     carries[person] = @met[person] & crewmates[person]
     @met[person] |= crewmates[person]
   }
 
-  for edit layer in @repeats {
-    for person in 0..max_people {
-      (layer[person], carries[person]) =
-        (layer[person] ^ carries[person], layer[person] & carries[person])
+  prove every a: Person { carries[a] == (old @met)[a] & crewmates[a] }
+  prove every a: Person { @met[a] == (old @met)[a] | crewmates[a] }
+  spec first_carries = carries
+  for at in 0..@repeats.size {
+    invariant @repeats.size == (old @repeats).size
+    invariant every a: Person, b: Person {
+      binary_value(@repeats, a, b) + worth(carries, at, a, b)
+        == binary_value(old @repeats, a, b) + Int(has_bit(first_carries[a], b))
     }
+
+    spec before = @repeats
+    carry_through(edit @repeats[at], edit carries)
+    proof replacing_a_layer(before, at, @repeats[at])
   }
 
+  proof pushing_a_layer(@repeats, carries)
   if not is_empty(carries) { @repeats.push(carries) }
+}
+
+inline fn carry_through(edit layer: Layer, edit carries: Layer) {
+  claim every person: Person {
+    layer[person] == (old layer)[person] ^ (old carries)[person]
+      and carries[person] == (old layer)[person] & (old carries)[person]
+  }
+
+  for person in 0..max_people {
+    (layer[person], carries[person]) =
+      (layer[person] ^ carries[person], layer[person] & carries[person])
+  }
 }
 
 // Takes back meetings that `add_week` counted.
 pub inline fn Meetings.remove_week(edit self, crewmates: Layer) {
-  var repeated: Layer = [0; max_people]
-  for layer in @repeats {
-    for person in 0..max_people { repeated[person] |= layer[person] }
+  claim every a: Person, b: Person {
+    @times(a, b) == max((old self).times(a, b) - Int(has_bit(crewmates[a], b)), 0)
   }
 
+  repeated = union(@repeats)
   var borrows: Layer = [0; max_people]
   for person in 0..max_people {
     borrows[person] = crewmates[person] & repeated[person]
     @met[person] &= repeated[person] | ~crewmates[person]
   }
 
-  for edit layer in @repeats {
-    for person in 0..max_people {
-      (layer[person], borrows[person]) =
-        (layer[person] ^ borrows[person], ~layer[person] & borrows[person])
+  spec first_borrows = borrows
+  for at in 0..@repeats.size {
+    invariant @repeats.size == (old @repeats).size
+    invariant every a: Person, b: Person {
+      binary_value(@repeats, a, b) - worth(borrows, at, a, b)
+        == binary_value(old @repeats, a, b) - Int(has_bit(first_borrows[a], b))
     }
+
+    spec before = @repeats
+    borrow_from(edit @repeats[at], edit borrows)
+    proof replacing_a_layer(before, at, @repeats[at])
   }
 
-  if @repeats.size > 0 and is_empty(@repeats[@repeats.size - 1]) { _ = @repeats.pop() }
+  // No borrow is left over, since only counts above 0 were lowered.
+  prove every a: Person, b: Person {
+    binary_value(@repeats, a, b)
+      == binary_value(old @repeats, a, b) - Int(has_bit(first_borrows[a], b))
+  } by {
+    reading_the_layers(@repeats, a, b)
+  }
+
+  drop_empty_top(edit @repeats)
+}
+
+inline fn borrow_from(edit layer: Layer, edit borrows: Layer) {
+  claim every person: Person {
+    layer[person] == (old layer)[person] ^ (old borrows)[person]
+      and borrows[person] == ~(old layer)[person] & (old borrows)[person]
+  }
+
+  for person in 0..max_people {
+    (layer[person], borrows[person]) =
+      (layer[person] ^ borrows[person], ~layer[person] & borrows[person])
+  }
+}
+
+inline fn union(layers: [Layer]) -> Layer {
+  claim every a: Person, b: Person {
+    has_bit(result[a], b) == (binary_value(layers, a, b) > 0)
+  } by {
+    reading_the_layers(layers, a, b)
+  }
+
+  var found: Layer = [0; max_people]
+  for at, layer in layers {
+    invariant every a: Person, b: Person {
+      has_bit(found[a], b) == any done in 0..at { has_bit(layers[done][a], b) }
+    }
+
+    for person in 0..max_people { found[person] |= layer[person] }
+  }
+
+  found
+}
+
+inline fn drop_empty_top(edit layers: List<Layer>) {
+  claim every a: Person, b: Person { binary_value(layers, a, b) == binary_value(old layers, a, b) }
+
+  if layers.size > 0 and is_empty(layers[layers.size - 1]) {
+    proof pushing_a_layer(layers[..layers.size - 1], layers[layers.size - 1])
+    _ = layers.pop()
+  }
 }
 
 inline fn is_empty(layer: Layer) -> Bool {
+  claim result == every word in layer { word == 0 }
+
   var anyone: People = 0
   for word in layer { anyone |= word }
   anyone == 0
@@ -112,29 +196,14 @@ fn Meetings.increment(edit self, person: Person, others: People) {
     spec before = @repeats
     word = @repeats[at][person]
     @repeats[at][person] = word ^ carries
-    prove every a: Person, b: Person {
-      binary_value(@repeats, a, b)
-        == binary_value(before, a, b)
-          + (if has_bit(@repeats[at][a], b) { place_value(at) } else { 0 })
-          - (if has_bit(before[at][a], b) { place_value(at) } else { 0 })
-    } by {
-      changing_a_layer(before, at, @repeats[at], a, b)
-    }
-
+    proof replacing_a_layer(before, at, @repeats[at])
     carries &= word
   }
 
   if carries != 0 {
     var top: Layer = [0; max_people]
     top[person] = carries
-    prove every a: Person, b: Person {
-      binary_value(@repeats + [top], a, b)
-        == binary_value(@repeats, a, b)
-          + (if has_bit(top[a], b) { place_value(@repeats.size) } else { 0 })
-    } by {
-      adding_a_layer(@repeats, top, a, b)
-    }
-
+    proof pushing_a_layer(@repeats, top)
     @repeats.push(top)
   }
 }
@@ -155,22 +224,7 @@ spec fn place_value(layer: Int) -> Int {
   if layer <= 0 { 1 } else { 2 * place_value(layer - 1) }
 }
 
-proof fn changing_a_layer(layers: [Layer], at: Int, changed: Layer, person: Person, other: Person) {
-  require 0 <= at < layers.size
-  claim binary_value(layers.with_item_at(at, changed), person, other)
-    == binary_value(layers, person, other)
-      + (if has_bit(changed[person], other) { place_value(at) } else { 0 })
-      - (if has_bit(layers[at][person], other) { place_value(at) } else { 0 })
-
-  if at > 0 {
-    changing_a_layer(layers[1..], at - 1, changed, person, other)
-  }
-}
-
-proof fn adding_a_layer(layers: [Layer], top: Layer, person: Person, other: Person) {
-  claim binary_value(layers + [top], person, other)
-    == binary_value(layers, person, other)
-      + (if has_bit(top[person], other) { place_value(layers.size) } else { 0 })
-
-  if layers.size > 0 { adding_a_layer(layers[1..], top, person, other) }
+// What a pair's bit in this layer would add to their count, if it were layer number `at`.
+spec fn worth(layer: Layer, at: Int, person: Person, other: Person) -> Int {
+  if has_bit(layer[person], other) { place_value(at) } else { 0 }
 }
