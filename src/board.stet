@@ -3,19 +3,13 @@
 // One week is open at a time, and its meetings are left out of the counts. What a pair costs in
 // that week then doesn't depend on its other crews, and neither does who is tied to a workshop. So
 // a swap changes just two words, and the counts catch up when another week is opened.
+import ./costs { alone_cost, first_meeting_reward }
 import ./draft { Draft }
 import ./meetings { Layer, Meetings }
 import ./people { People, Person, has, max_people, only }
 import ./plan { Crew, Week }
 import ./term { Bay, Term }
 import ./visits { Visits }
-
-// The search lowers a cost. A pair's first meeting takes this off it, and each later one adds the
-// number of times that they'd met before, which spreads out the repeats that can't be avoided.
-pub const first_meeting_reward = 4
-
-// This is added for each crew of one.
-pub const alone_cost = 16
 
 pub data Seating {
   present: People,

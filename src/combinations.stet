@@ -1,5 +1,6 @@
 // Changes that take several swaps, for when a single one can't get anywhere.
-import ./board { Board, first_meeting_reward }
+import ./board { Board }
+import ./costs { first_meeting_reward }
 import ./draws { Draws }
 import ./people { People, Person, only }
 import ./rows { lanes_before }

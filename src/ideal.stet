@@ -2,60 +2,171 @@
 //
 // No meeting costs less than a first one. So nothing is cheaper than weeks that have only first
 // meetings, in crews of the best sizes for the number of people there.
-import ./board { alone_cost, first_meeting_reward }
+part proofs/ideal
+
+import ./costs { alone_cost, first_meeting_reward }
 import ./meetings { Layer }
-import ./people { each_member, max_people, only }
-import ./plan { Week }
-import ./term { Term }
+import ./people { People, Person, has, max_people, only }
+import ./plan { Crew, Week, times_together }
+import ./term { Bay, Term }
+
+// The least that a week can cost, by how many are there.
+type WeekCosts = [Int; max_people + 1]
 
 pub type Ideal {
+  pub readonly term: ProofOnly<Term>,
+  pub readonly past: ProofOnly<List<Week>>,
   met_before: Layer,
-  week_costs: [Int; max_people + 1],  // the least that a week can cost, by how many are there
+  week_costs: WeekCosts,
 }
+  claim says_who_met(@met_before, @past)
+  claim are_least(@week_costs, @term.bays)
 
 // This is the cost of a week that doesn't have enough places.
 const no_way = Int.max_value()
 
 pub fn Ideal.new(term: Term, past: [Week]) -> Ideal {
+  claim result.term == term and result.past == past
+
   var week_costs = [no_way; max_people + 1]
   week_costs[0] = 0
+  for at, bay in term.bays {
+    invariant are_least(week_costs, term.bays[..at])
 
-  // Take in one bay at a time. A week has no use for more bays than people, or for the smallest.
-  for size in term.bays.map(bay => bay.size).sorted().last_items(max_people) {
-    for count in reverse 1..=max_people {
-      for here in 1..=min(size, count) {
-        rest = week_costs[count - here]
-        if rest != no_way {
-          week_costs[count] = min(week_costs[count], rest + crew_cost(here))
-        }
-      }
-    }
+    lowered = with_bay(week_costs, bay.size)
+    proof one_more_bay(week_costs, lowered, term.bays[..=at])
+    week_costs = lowered
   }
 
-  Ideal { met_before: plan.count_meetings(past).met, week_costs }
+  Ideal {
+    term: proof_only(term),
+    past: proof_only(past),
+    met_before: plan.count_meetings(past).met,
+    week_costs,
+  }
 }
 
-fn crew_cost(size: Int) -> Int {
+fn with_bay(week_costs: WeekCosts, size: Size) -> WeekCosts {
+  claim every count in 0..=max_people { allows_for_bay(week_costs, size, count, result[count]) }
+
+  var lowered = copy week_costs
+  for count in 0..max_people + 1 { lowered[count] = least_with_bay(week_costs, size, count) }
+  lowered
+}
+
+fn least_with_bay(week_costs: WeekCosts, size: Size, count: Size) -> Int {
+  require count <= max_people
+  claim allows_for_bay(week_costs, size, count, result)
+
+  var least = no_way
+  for here in 0..min(size, count) + 1 {
+    invariant allows_for_bay(week_costs, here - 1, count, least)
+
+    rest = week_costs[count - here]
+    if rest != no_way { least = min(least, rest + crew_cost(here)) }
+  }
+
+  least
+}
+
+fn crew_cost(size: Size) -> Int {
+  claim result == costs.of_strangers(size)
+
   if size == 1 { alone_cost } else { -first_meeting_reward * (size * (size - 1) / 2) }
 }
 
 // `weeks` are those that follow the past.
 pub fn Ideal.is_reached_by(self, weeks: [Week]) -> Bool {
-  var met = copy @met_before, has_repeat = false
-  for week in weeks {
-    var count = 0, cost = 0
-    for crew in week {
-      count += crew.members.count_ones()
-      cost += crew_cost(crew.members.count_ones())
-      each_member(crew.members, person => {
-        others = crew.members & ~only(person)
-        if (met[person] & others) != 0 { has_repeat = true }
-        met[person] |= others
-      })
+  // The search never stops early at a plan if there's a cheaper one.
+  claim if result and plan.keeps_rules(@term, @past, @past + weeks) {
+    every other: List<Week> {
+      if plan.keeps_rules(@term, @past, other) {
+        costs.of_plan(@past + weeks) <= costs.of_plan(other)
+      }
     }
+  }
 
-    if has_repeat or cost > @week_costs[count] { return false }
+  var met = copy @met_before
+  for at, week in weeks {
+    invariant says_who_met(met, @past + weeks[..at])
+    invariant costs.of_plan(@past + weeks[..at])
+      <= costs.of_plan(@past) + least_for(@week_costs, weeks[..at])
+
+    cost = cost_without_repeats(edit met, week, proof_only(@past + weeks[..at])) else return false
+    prove @past + weeks[..at] + [week] == @past + weeks[..=at]
+    if cost > @week_costs[week.sum(crew => crew.members.count_ones())] { return false }
+  }
+
+  prove every other: List<Week> {
+    if plan.keeps_rules(@term, @past, @past + weeks) and plan.keeps_rules(@term, @past, other) {
+      costs.of_plan(@past) + least_for(@week_costs, weeks) <= costs.of_plan(other)
+    }
+  } by {
+    no_plan_costs_less(self, weeks, other, weeks.size)
   }
 
   true
+}
+
+// Notes the week's meetings, and returns its cost if they're all first ones.
+fn cost_without_repeats(edit met: Layer, week: Week, earlier: ProofOnly<List<Week>>) -> Int? {
+  proved require says_who_met(met, earlier)
+  claim if result is some(cost) {
+    says_who_met(met, earlier + [week])
+      and costs.of_plan(earlier + [week]) == costs.of_plan(earlier) + cost
+  }
+
+  var total = 0
+  proof costs.adding_an_empty_week(earlier)
+  for at, crew in week {
+    spec so_far = earlier + [week[..at]]
+
+    invariant says_who_met(met, so_far)
+    invariant costs.of_plan(so_far) == costs.of_plan(earlier) + total
+
+    if not introduce(edit met, crew.members) { return none }
+    prove week[..=at] == week[..at] + [crew]
+    prove costs.are_strangers(so_far, crew.members)
+    proof costs.adding_a_crew(earlier, week[..at], crew)
+    proof costs.strangers_cost_least(so_far, crew.members)
+    total += crew_cost(crew.members.count_ones())
+  }
+
+  total
+}
+
+// Notes that the crew have all met. Returns false if any of them had met already.
+fn introduce(edit met: Layer, crew: People) -> Bool {
+  claim if result { introduces(old met, met, crew, max_people) }
+
+  if crew & (crew -% 1) == 0 { return true }  // It takes two to meet.
+  for person in 0..max_people {
+    invariant introduces(old met, met, crew, person)
+
+    if not has(crew, person) { continue }
+    others = crew & ~only(person)
+    if (met[person] & others) != 0 { return false }
+    met[person] |= others
+  }
+
+  true
+}
+
+spec fn says_who_met(met: Layer, weeks: [Week]) -> Bool {
+  every a: Person, b: Person { has_bit(met[a], b) == (times_together(weeks, a, b) > 0) }
+}
+
+// No way to fill the bays costs less than the table says.
+spec fn are_least(week_costs: WeekCosts, bays: [Bay]) -> Bool {
+  every crews: List<Crew> {
+    if plan.fits_bays(bays, crews) and week_costs.get(head_count(crews)) is some(least) {
+      least <= as_strangers(crews)
+    }
+  }
+}
+
+spec fn head_count(crews: [Crew]) -> Int { crews.sum(crew => crew.members.count_ones()) }
+
+spec fn as_strangers(crews: [Crew]) -> Int {
+  crews.sum(crew => costs.of_strangers(crew.members.count_ones()))
 }

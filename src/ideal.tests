@@ -23,3 +23,12 @@ test "an ideal plan repeats no pair, from its own weeks or the past" {
   expect Ideal(term, first).is_reached_by(second)
   expect not Ideal(term, first).is_reached_by(first)
 }
+
+test "the best sizes are found among more bays than there can be people" {
+  sizes = List.filled_by(70, bay => if bay is 0 | 69 { "3" } else { "2" })
+  ideal = Ideal(school(1, 6, 1, sizes.join(", ")), [])
+  var threes = List.filled(70, Crew { workshop: 0, members: 0 }), twos = copy threes
+  (threes[0].members, threes[69].members) = (0b000111, 0b111000)
+  for bay in 0..3 { twos[bay].members = u64(0b11) << (2 * bay) }
+  expect ideal.is_reached_by([threes]) and not ideal.is_reached_by([twos])
+}

@@ -3,7 +3,8 @@
 // These are the board's ANDs and bit counts, done for the whole class at once. The layers are
 // sliced into rows of bytes for that, so that one instruction covers all 64 people. `depth` is how
 // many layers there are, and is a constant so that the loops over them are unrolled.
-import ./board { Board, first_meeting_reward }
+import ./board { Board }
+import ./costs { first_meeting_reward }
 import ./people { People, Person }
 import ./rows { Lane, Row, Sliced, add, blend, each_lane, lane_count, zeros }
 

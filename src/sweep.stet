@@ -5,7 +5,8 @@
 // a correction. Each of those is a row with a byte for every try, and is kept exact as trades are
 // made.
 import masks
-import ./board { Board, alone_cost, first_meeting_reward }
+import ./board { Board }
+import ./costs { alone_cost, first_meeting_reward }
 import ./people { has, only }
 import ./rows {
   Lane, Lanes, Row, add, blend, blend_where, each_lane, lane_count, pick, subtract, zeros,

@@ -1,0 +1,87 @@
+// Why no plan costs less than the table of weeks says.
+part of ideal
+
+spec fn introduces(before: Layer, after: Layer, crew: People, count: Int) -> Bool {
+  every a: Person, b: Person {
+    if a < count and a != b and has_bit(crew, a) and has_bit(crew, b) {
+      has_bit(after[a], b) and not has_bit(before[a], b)
+    } else {
+      has_bit(after[a], b) == has_bit(before[a], b)
+    }
+  }
+}
+
+// However many of `count` people work in one more bay of this size, they cost `least` or more.
+spec fn allows_for_bay(week_costs: WeekCosts, size: Int, count: Int, least: Int) -> Bool {
+  every rest, cost in week_costs {
+    if 0 <= count - rest <= size and cost != no_way {
+      least <= cost + costs.of_strangers(count - rest)
+    }
+  }
+}
+
+spec fn least_for(week_costs: WeekCosts, weeks: [Week]) -> Int {
+  weeks.sum(week => week_costs.get(head_count(week)) else 0)
+}
+
+proof fn one_more_bay(before: WeekCosts, after: WeekCosts, bays: [Bay]) {
+  spec last = bays.size - 1
+
+  require last >= 0 and are_least(before, bays[..last])
+  require every count in 0..=max_people {
+    allows_for_bay(before, bays[last].size, count, after[count])
+  }
+
+  claim are_least(after, bays)
+
+  prove every crews: List<Crew> {
+    if plan.fits_bays(bays, crews) and 0 <= head_count(crews) <= max_people {
+      after[head_count(crews)] <= as_strangers(crews)
+    }
+  } by {
+    others = crews[..last]
+    here = crews[last].members.count_ones()
+    prove crews == others + [crews[last]]
+    prove head_count(crews) == head_count(others) + here and head_count(others) >= 0
+    prove as_strangers(crews) == as_strangers(others) + costs.of_strangers(here)
+    prove as_strangers(others) <= alone_cost * head_count(others)
+    prove plan.fits_bays(bays[..last], others)
+    prove before[head_count(others)] <= as_strangers(others)
+    prove allows_for_bay(before, bays[last].size, head_count(crews), after[head_count(crews)])
+  }
+}
+
+proof fn no_week_costs_less(earlier: [Week], crews: [Crew]) {
+  claim costs.of_plan(earlier + [crews]) >= costs.of_plan(earlier) + as_strangers(crews)
+
+  if crews.last() is some(last) {
+    others = crews[..crews.size - 1]
+    prove crews == others + [last]
+    no_week_costs_less(earlier, others)
+    costs.adding_a_crew(earlier, others, last)
+    costs.strangers_cost_least(earlier + [others], last.members)
+  } else {
+    costs.adding_an_empty_week(earlier)
+  }
+}
+
+// This is about the other plan's first `count` new weeks.
+proof fn no_plan_costs_less(ideal: Ideal, weeks: [Week], other: [Week], count: Int) {
+  require plan.keeps_rules(ideal.term, ideal.past, ideal.past + weeks)
+  require plan.keeps_rules(ideal.term, ideal.past, other), 0 <= count <= weeks.size
+  claim costs.of_plan(other[..ideal.past.size + count])
+    >= costs.of_plan(ideal.past) + least_for(ideal.week_costs, weeks[..count])
+
+  if count == 0 {
+    prove other[..ideal.past.size] == ideal.past
+  } else {
+    week = ideal.past.size + count - 1
+    no_plan_costs_less(ideal, weeks, other, count - 1)
+    prove other[..=week] == other[..week] + [other[week]]
+    prove (ideal.past + weeks)[week] == weeks[count - 1]
+    no_week_costs_less(other[..week], other[week])
+    plan.crews_add_up(ideal.term.present[week], other[week])
+    plan.crews_add_up(ideal.term.present[week], weeks[count - 1])
+    prove ideal.week_costs[head_count(other[week])] <= as_strangers(other[week])
+  }
+}
