@@ -61,7 +61,7 @@ pub fn improve(
     while left > 0 {
       count = min(left, batch_size)
       for week in past.size..term.week_count() {
-        if term.present[week] != 0 { search.try_swaps(week, count) }
+        if search.board.weeks[week].present != 0 { search.try_swaps(week, count) }
       }
 
       left -= count
@@ -76,9 +76,13 @@ pub fn improve(
 }
 
 simd fn Search.try_swaps(edit self, week: Size, count: Int) {
+  proved require week < @board.weeks.size and @board.weeks[week].present != 0
+
   @board.open(week)
   var left = count
   while left > 0 and @scores.can_hold(@board) {
+    invariant @board.attendance() > 0
+
     left -= match @board.meetings.repeats.size {
       0 => @try_blocks<1>(left)
       1 => @try_blocks<2>(left)
@@ -88,14 +92,23 @@ simd fn Search.try_swaps(edit self, week: Size, count: Int) {
     }
   }
 
-  while left > 0 { left -= @try_one().tries }
+  while left > 0 {
+    invariant @board.attendance() > 0
+
+    left -= @try_one().tries
+  }
 }
 
 // Makes up to `limit` tries, and returns how many. It stops early if the scores must be reloaded.
 simd fn Search.try_blocks<depth>(edit self, limit: Int) -> Int {
+  proved require @board.attendance() > 0
+  claim @board.is_same_week(old @board)
+
   @scores.load<depth>(@board)
   var done = 0
   while done < limit {
+    invariant @board.is_same_week(old @board)
+
     outcome = @try_block<depth>(limit - done)
     done += outcome.tries
     match outcome.change {
@@ -110,13 +123,18 @@ simd fn Search.try_blocks<depth>(edit self, limit: Int) -> Int {
 
 // Makes the tries of the next 64 words, or fewer if one of them changes more than a sweep can.
 inline fn Search.try_block<depth>(edit self, limit: Int) -> Outcome {
+  proved require @board.attendance() > 0
+  claim @board.is_same_week(old @board)
+
   seating = @board.weeks[@board.week]
   @tries.words = @draws.upcoming()
-  @tries.decode(seating.roll, seating.present.count_ones(), @board.bays.size)
+  @tries.decode(seating.roll, seating.present, @board.bays.size)
   @sweep.start<depth>(@scores, @board.bays.size, @tries, @allowances)
   start = @draws.position()
   var next = 0, done = 0
   while next < lane_count and done < limit {
+    invariant @board.is_same_week(old @board)
+
     end = min(lane_count, next + limit - done)
     lanes = lanes_before(end) & ~lanes_before(next)
     stop = @sweep.make_trades<depth>(edit @scores, edit @board, @tries, @allowances, lanes)
@@ -137,9 +155,17 @@ inline fn Search.try_block<depth>(edit self, limit: Int) -> Outcome {
 }
 
 // Makes the try that a sweep stopped at. It isn't inline, so that one copy serves every depth.
-simd fn Search.try_at_stop(edit self) -> Outcome { @try_one() }
+simd fn Search.try_at_stop(edit self) -> Outcome {
+  proved require @board.attendance() > 0
+  claim @board.is_same_week(old @board)
+
+  @try_one()
+}
 
 inline fn Search.try_one(edit self) -> Outcome {
+  proved require @board.attendance() > 0
+  claim @board.is_same_week(old @board)
+
   word = @draws.next()
   person = @board.attendee(first_choice(word, @board.attendance()))
   allowance = @allowances.of(word)
@@ -162,6 +188,9 @@ inline fn Search.try_transfer(
   allowance: Int,
   may_move_two: Bool,
 ) -> Outcome {
+  proved require @board.is_present(person)
+  claim @board.is_same_week(old @board)
+
   if not @board.has_room_for(person, to) { return Outcome {} }
   from = @board.bay_of(person)
   cost = @board.cost_of_transfer(person, to)
@@ -178,6 +207,9 @@ inline fn Search.try_transfer(
 }
 
 inline fn Search.try_trade(edit self, person: Person, partner: Person, allowance: Int) -> Outcome {
+  proved require @board.is_present(person), @board.is_present(partner)
+  claim @board.is_same_week(old @board)
+
   (from, to) = (@board.bay_of(person), @board.bay_of(partner))
   cost = @board.cost_of_trade(person, partner)
   if (from == to) | (cost > allowance) or @board.trade_clashes(person, partner) {

@@ -3,97 +3,134 @@
 // One week is open at a time, and its meetings are left out of the counts. What a pair costs in
 // that week then doesn't depend on its other crews, and neither does who is tied to a workshop. So
 // a swap changes just two words, and the counts catch up when another week is opened.
+part proofs/board
+
 import ./costs { alone_cost, first_meeting_reward }
 import ./draft { Draft }
 import ./meetings { Layer, Meetings }
-import ./people { People, Person, has, max_people, only }
-import ./plan { Crew, Week }
+import ./people { People, Person, max_people, only }
+import ./plan { Crew, Week, are_counted }
+import ./seating { Seating, are_crewmates, traded, transferred }
 import ./term { Bay, Term }
 import ./visits { Visits }
 
-pub data Seating {
-  present: People,
-  roll: [u8; max_people],      // the same people, in order
-  crews: List<People>,         // by bay
-  bay_of: [Size; max_people],  // for those who are present
-  crewmates: Layer,            // as they were when the week was last closed
-}
-
 // `weeks` covers the whole term, but those before `first_week` are past, and are left empty.
 pub type Board {
+  pub readonly past: ProofOnly<List<Week>>,
+  pub readonly everyone: People,
   pub readonly bays: List<Bay>,
   pub readonly apart: Layer,
   pub readonly first_week: Size,
   pub readonly weeks: List<Seating>,
   pub readonly week: Size,          // the one that's open
   pub readonly meetings: Meetings,  // in all the others
-  pub readonly pinned: People = 0,  // who would miss a station if they changed workshop this week
+  pub readonly pinned: People,      // who would miss a station if they changed workshop this week
   has_changed: Bool = false,
-  pub readonly visits: Visits,  // as they were when each week was last closed
+  crewmates: List<Layer>,       // as they were when each week was last closed
+  pub readonly visits: Visits,  // likewise
 }
+  claim @past.size == @first_week and @first_week <= @week < @weeks.size
+  claim @crewmates.size == @weeks.size
+  claim every at in @first_week..@weeks.size {
+    has_room(@bays, @weeks[at].crews) and @weeks[at].present & ~@everyone == 0
+  }
+  claim every at in @first_week..@weeks.size {
+    are_crewmates(@crewmates[at], @weeks[at].crews) or (at == @week and @has_changed)
+  }
+  // The counts are always exact, for the past and for every week but the open one.
+  claim are_counted(@meetings, laid_out(@past, @bays, crews_of(@weeks)).without(@week))
 
-// The draft has to keep every rule.
+// The draft has to keep every rule. Its last week is left open.
 pub fn Board.new(term: Term, past: [Week], take draft: Draft) -> Board {
-  require past.size < term.week_count()
+  require past.size < draft.weeks.size
+  claim result.past == past
 
-  var board = Board {
+  (everyone, last) = (term.everyone(), draft.weeks.size - 1)
+  var weeks = List.filled_by(past.size, _ => Seating(0, [], [0; max_people]))
+  for drafted in draft.weeks[past.size..] {
+    invariant every at in past.size..weeks.size {
+      has_room(term.bays, weeks[at].crews) and weeks[at].present & ~everyone == 0
+    }
+
+    if not fits(term.bays, drafted.crews) or drafted.present & ~everyone != 0 {
+      panic("a draft fits its term")
+    }
+
+    weeks.push(Seating(drafted.present, drafted.crews, drafted.bay_of))
+  }
+
+  var crewmates = List.filled(weeks.size, [People(0); max_people])
+  var meetings = plan.count_meetings(past), visits = Visits.new(term, plan.outstanding(term, past))
+  spec planned = laid_out(past, term.bays, crews_of(weeks))
+  prove planned[..past.size] == past
+  for week in past.size..weeks.size {
+    invariant every at in past.size..week { are_crewmates(crewmates[at], weeks[at].crews) }
+    invariant are_counted(meetings, planned[..week])
+
+    weeks[week].find_crewmates(edit crewmates[week])
+    prove planned[..=week].without(week) == planned[..week]
+    proof crewmates_are_one_week(
+      planned[..=week],
+      week,
+      term.bays,
+      weeks[week].crews,
+      crewmates[week],
+    )
+    meetings.add_week(crewmates[week])
+    visits.recount(week, term.bays, weeks[week].crews)
+  }
+
+  proof crewmates_are_one_week(planned, last, term.bays, weeks[last].crews, crewmates[last])
+  meetings.remove_week(crewmates[last])
+  Board {
+    past: proof_only(past),
+    everyone,
     bays: term.bays,
     apart: term.apart,
     first_week: past.size,
-    weeks: draft.weeks.map(seating => Seating {
-      present: seating.present,
-      roll: roll(seating.present),
-      crews: seating.crews,
-      bay_of: seating.bay_of,
-      crewmates: [0; max_people],
-    }),
-    week: past.size,
-    meetings: plan.count_meetings(past),
-    visits: Visits.new(term, plan.outstanding(term, past)),
+    weeks,
+    week: last,
+    meetings,
+    pinned: visits.pinned(last),
+    crewmates,
+    visits,
   }
+}
 
-  // Closing a week counts it, and the last one stays open.
-  for week in past.size..term.week_count() {
-    (board.week, board.has_changed) = (week, true)
-    board.close()
-  }
+fn fits(bays: [Bay], crews: [People]) -> Bool {
+  claim result == has_room(bays, crews)
 
-  board.lift(board.week)
-  board
+  crews.size == bays.size and every at, crew in crews { crew.count_ones() <= bays[at].size }
 }
 
 // Closes the week that's open, and opens this one.
 pub simd fn Board.open(edit self, week: Size) {
-  @close()
-  @lift(week)
-}
+  require @first_week <= week < @weeks.size
+  claim @week == week and @crews() == (old self).crews() and @is_same_term(old self)
 
-inline fn Board.close(edit self) {
-  edit seating = @weeks[@week]
   if @has_changed {
-    for person in 0..seating.present.bit_width() {
-      seating.crewmates[person] = seating.crews[seating.bay_of[person]]
-    }
-
-    for person in 0..max_people {
-      others = seating.crewmates[person] & ~only(person)
-      seating.crewmates[person] = if has(seating.present, person) { others } else { 0 }
-    }
-
-    @visits.recount(@week, @bays, seating.crews)
+    @weeks[@week].find_crewmates(edit @crewmates[@week])
+    @visits.recount(@week, @bays, @weeks[@week].crews)
   }
 
-  @meetings.add_week(seating.crewmates)
-}
+  spec planned = (old self).planned()
+  proof crewmates_are_one_week(planned, @week, @bays, @weeks[@week].crews, @crewmates[@week])
+  @meetings.add_week(@crewmates[@week])
+  prove are_counted(@meetings, planned)
 
-inline fn Board.lift(edit self, week: Size) {
-  @meetings.remove_week(@weeks[week].crewmates)
+  proof crewmates_are_one_week(planned, week, @bays, @weeks[week].crews, @crewmates[week])
+  @meetings.remove_week(@crewmates[week])
   (@week, @pinned, @has_changed) = (week, @visits.pinned(week), false)
 }
 
 pub inline fn Board.attendance(self) -> Size { @weeks[@week].present.count_ones() }
 
-pub inline fn Board.attendee(self, at: Size) -> Person { @weeks[@week].roll[at] }
+pub inline fn Board.attendee(self, at: Size) -> Person {
+  proved require at < @attendance()
+  claim @is_present(result)
+
+  @weeks[@week].roll[at]
+}
 
 pub inline fn Board.bay_of(self, person: Person) -> Size { @weeks[@week].bay_of[person] }
 
@@ -172,35 +209,97 @@ inline fn Board.misses_station(self, movers: People, bay: Size, other: Size) -> 
 }
 
 pub inline fn Board.trade(edit self, person: Person, partner: Person) {
-  edit seating = @weeks[@week]
-  (from, to) = (seating.bay_of[person], seating.bay_of[partner])
-  seating.crews[from] ^= only(person) ^ only(partner)
-  seating.crews[to] ^= only(person) ^ only(partner)
-  seating.bay_of[person] = to
-  seating.bay_of[partner] = from
+  proved require @is_present(person), @is_present(partner)
+  claim @crews()
+    == (old self).crews().with_item_at(@week, traded((old self).open_crews(), person, partner))
+  claim @is_same_week(old self) and @other_weeks() == (old self).other_weeks()
+
+  @weeks[@week].trade(person, partner)
   @has_changed = true
+  prove has_room(@bays, @weeks[@week].crews)
+  proof editing_a_week(@past, @bays, old @weeks, @week, @weeks[@week])
 }
 
 pub inline fn Board.transfer(edit self, person: Person, to: Size) {
-  edit seating = @weeks[@week]
-  seating.crews[seating.bay_of[person]] ^= only(person)
-  seating.crews[to] ^= only(person)
-  seating.bay_of[person] = to
+  proved require @is_present(person), to < @bays.size and @has_room_for(person, to)
+  claim @crews()
+    == (old self).crews().with_item_at(@week, transferred((old self).open_crews(), person, to))
+  claim @is_same_week(old self) and @other_weeks() == (old self).other_weeks()
+  claim every other: Person {
+    @bay_of(other) == if other == person { to } else { (old self).bay_of(other) }
+  }
+
+  claim every bay, crew in (old self).open_crews() {
+    @open_crews()[bay].count_ones()
+      == crew.count_ones() + Int(bay == to) - Int(bay == (old self).bay_of(person))
+  }
+
+  proof sizes_after_transfer(@weeks[@week], person, to)
+  @weeks[@week].transfer(person, to)
   @has_changed = true
+  proof editing_a_week(@past, @bays, old @weeks, @week, @weeks[@week])
 }
 
 // Returns the weeks that follow the past.
 pub fn Board.new_weeks(self) -> List<Week> {
-  @weeks[@first_week..].map(seating => {
-    List.filled_by(@bays.size, bay => Crew {
-      workshop: @bays[bay].workshop,
-      members: seating.crews[bay],
-    })
+  claim @past + result == @planned()
+
+  @weeks[@first_week..].map(each => in_workshops(@bays, each.crews))
+}
+
+fn in_workshops(bays: [Bay], crews: [People]) -> Week {
+  claim result == as_week(bays, crews)
+
+  List.filled_by(crews.size, bay => Crew { workshop: bays[bay].workshop, members: crews[bay] })
+}
+
+// The plan that the board stands for, past included.
+pub spec fn Board.planned(self) -> [Week] { laid_out(@past, @bays, @crews()) }
+
+pub spec fn Board.other_weeks(self) -> [Week] { @planned().without(@week) }
+
+// These are by week, and then by bay.
+pub spec fn Board.crews(self) -> [[People]] { crews_of(@weeks) }
+
+pub spec fn Board.open_crews(self) -> [People] { @weeks[@week].crews }
+
+pub spec fn Board.is_present(self, person: Int) -> Bool { has_bit(@weeks[@week].present, person) }
+
+// The two boards can differ only in who works where.
+pub spec fn Board.is_same_term(self, other: Board) -> Bool {
+  @past == other.past
+    and @bays == other.bays
+    and @everyone == other.everyone
+    and @weeks.size == other.weeks.size
+    and every at, each in @weeks { each.present == other.weeks[at].present }
+}
+
+// They have the same week open too.
+pub spec fn Board.is_same_week(self, other: Board) -> Bool {
+  @is_same_term(other) and @week == other.week
+}
+
+spec fn crews_of(weeks: [Seating]) -> [[People]] { weeks.map(each => each.crews) }
+
+spec fn laid_out(past: [Week], bays: [Bay], crews: [[People]]) -> [Week] {
+  opaque
+
+  claim result.size == crews.size
+
+  List.filled_by(crews.size, week => if week < past.size {
+    past[week]
+  } else {
+    as_week(bays, crews[week])
   })
 }
 
-fn roll(present: People) -> [u8; max_people] {
-  var listed = [u8(0); max_people]
-  for at, person in people.members(present) { listed[at] = u8(person) }
-  listed
+spec fn as_week(bays: [Bay], crews: [People]) -> [Crew] {
+  List.filled_by(crews.size, bay => Crew {
+    workshop: bays.get(bay)?.workshop else 0,
+    members: crews[bay],
+  })
+}
+
+spec fn has_room(bays: [Bay], crews: [People]) -> Bool {
+  crews.size == bays.size and every at, bay in bays { crews[at].count_ones() <= bay.size }
 }

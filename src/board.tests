@@ -24,7 +24,7 @@ fn plain_cost(weeks: [Week]) -> Int {
   var cost = alone_cost * crews.count(crew => crew.count_ones() == 1)
   for a in 0..8 {
     for b in 0..a {
-      for earlier in 0..crews.count(crew => has(crew, a) and has(crew, b)) {
+      for earlier in 0..crews.count(crew => people.has(crew, a) and people.has(crew, b)) {
         cost += if earlier == 0 { -first_meeting_reward } else { earlier }
       }
     }

@@ -27,6 +27,9 @@ pub simd fn try_chain(
   allowance: Int,
   edit draws: Draws,
 ) -> Outcome {
+  proved require board.is_present(person), board.is_present(partner)
+  claim board.is_same_week(old board)
+
   gained = workshop_of(board, board.week, partner)
   var lost = workshop_of(board, board.week, person)
   start = max(board.first_week, board.week - chain_reach / 2)
@@ -37,6 +40,8 @@ pub simd fn try_chain(
   var links = only(board.week - start), unused = lanes_before(count) & ~links
   var week = draws.below(count)
   while lost != gained {
+    invariant are_both_there(board, person, partner, start, links)
+
     // The next link is the first that will do after this week, going round.
     found = unused & board.visits.weeks_with(lost, partner, person, start, count)
     if found == 0 { return Outcome { links: links.count_ones() } }
@@ -113,23 +118,55 @@ simd fn try_all(
   links: u64,
   allowance: Int,
 ) -> Int {
+  proved require are_both_there(board, person, partner, start, links)
+  claim board.is_same_week(old board)
+
+  cost = trade_in_each(edit board, person, partner, start, links)
+  if cost <= allowance and board.visits.are_all_made() { return cost }
+  _ = trade_in_each(edit board, person, partner, start, links)
+  0
+}
+
+// Returns what the trades added to the cost, with the same week open as before.
+inline fn trade_in_each(
+  edit board: Board,
+  person: Person,
+  partner: Person,
+  start: Size,
+  links: u64,
+) -> Int {
+  proved require are_both_there(board, person, partner, start, links)
+  claim board.is_same_week(old board)
+
   home = board.week
-  var cost = 0
-  people.each_member(links, link => {
+  var cost = 0, rest = links
+  while rest != 0 {
+    invariant board.is_same_term(old board) and rest & ~links == 0
+
+    link = rest.trailing_zeros()
+    prove has_bit(rest, link) and has_bit(links, link)
     board.open(start + link)
     cost += board.cost_of_trade(person, partner)
     board.trade(person, partner)
-  })
+    rest &= ~only(link)
+  }
 
   board.open(home)
-  if cost <= allowance and board.visits.are_all_made() { return cost }
-  people.each_member(links, link => {
-    board.open(start + link)
-    board.trade(person, partner)
-  })
+  cost
+}
 
-  board.open(home)
-  0
+spec fn are_both_there(
+  board: Board,
+  person: Person,
+  partner: Person,
+  start: Int,
+  links: u64,
+) -> Bool {
+  every week, seating in board.weeks {
+    if has_bit(links, week - start) {
+      has_bit(seating.present, person) and has_bit(seating.present, partner)
+    }
+  }
 }
 
 // Makes a move to a free place that would leave someone alone, along with a second that mends that.
@@ -144,6 +181,10 @@ pub simd fn try_move_of_two(
   allowance: Int,
   edit draws: Draws,
 ) -> Int {
+  proved require board.is_present(person), board.is_present(companion)
+  proved require to < board.bays.size and board.has_room_for(person, to)
+  claim board.is_same_week(old board)
+
   left = board.crewmates(person)
   joined = board.crew(to)
   fits_both = joined.count_ones() + 2 <= board.bays[to].size

@@ -60,6 +60,7 @@ pub inline fn Draws.next(edit self) -> u64 {
 // Returns what `Rng.below` would.
 pub inline fn Draws.below(edit self, limit: Size) -> Size {
   require limit >= 1
+  claim result < limit
 
   loop {
     word = @next()
@@ -71,7 +72,11 @@ pub inline fn Draws.below(edit self, limit: Size) -> Size {
 }
 
 // Turns the top bits of a random word into a number below `limit`.
-pub inline fn scale(word: u64, limit: Size) -> Size { Int(word.mul_high(u64(limit))) }
+pub inline fn scale(word: u64, limit: Size) -> Size {
+  claim result < max(limit, 1)
+
+  Int(word.mul_high(u64(limit)))
+}
 
 // Keeps the last `lookahead` words, and makes new ones in place of the rest.
 simd fn Draws.refill(edit self) {

@@ -52,5 +52,17 @@ pub proof fn sizes_of_overlap(a: People, b: People) {
   claim (a | b).count_ones() == a.count_ones() + b.count_ones() - (a & b).count_ones()
 }
 
+pub proof fn sizes_with_and_without(group: People, person: Person) {
+  spec others = group.count_ones() - Int(has_bit(group, person))
+  claim (group & ~only(person)).count_ones() == others
+  claim (group | only(person)).count_ones() == others + 1
+  claim group ^ only(person)
+    == if has_bit(group, person) { group & ~only(person) } else { group | only(person) }
+
+  sizes_of_overlap(group, only(person))
+  prove only(person).count_ones() == 1
+  prove group & only(person) == if has_bit(group, person) { only(person) } else { 0 }
+}
+
 expect members(0).is_empty()
 expect members(only(63) | only(0) | only(5)) == [0, 5, 63]

@@ -157,7 +157,7 @@ pub spec fn works_in(crews: [Crew], person: Int, workshop: Int) -> Bool {
 }
 
 pub fn count_meetings(weeks: [Week]) -> Meetings {
-  claim every a: Person, b: Person { result.times(a, b) == times_together(weeks, a, b) }
+  claim are_counted(result, weeks)
 
   var meetings = Meetings.new()
   for week in weeks {
@@ -174,7 +174,13 @@ pub fn count_meetings(weeks: [Week]) -> Meetings {
   meetings
 }
 
+pub spec fn are_counted(meetings: Meetings, weeks: [Week]) -> Bool {
+  every a: Person, b: Person { meetings.times(a, b) == times_together(weeks, a, b) }
+}
+
 pub spec fn times_together(weeks: [Week], a: Int, b: Int) -> Int {
+  claim result >= 0
+
   weeks.sum(week => crews_with_both(week, a, b))
 }
 

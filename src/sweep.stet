@@ -134,6 +134,8 @@ pub simd fn Sweep.make_trades<depth>(
   lanes: Lanes,
 ) -> Stop {
   require board.meetings.repeats.size == depth - 1
+  proved require tries.are_among(board.weeks[board.week].present, board.bays.size)
+  claim board.is_same_week(old board)
 
   leaving_costs = pick(size_costs, subtract(scores.crew_sizes, [1; lane_count]))
   var lead_joined = @lead_joined, lead_left = @lead_left
@@ -141,6 +143,8 @@ pub simd fn Sweep.make_trades<depth>(
   var (from, to) = bays_of(tries, bay_of)
   var ahead = lanes & @possible, added = 0, stop: Lane? = none
   loop {
+    invariant board.is_same_week(old board)
+
     gains = add(lead_joined, @handicaps)
     limits = add(lead_left, add(@margins, tries.by_kind(zeros, pick(leaving_costs, from))))
     var todo = ahead

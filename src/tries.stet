@@ -1,7 +1,7 @@
 // What a try is. One random word makes all of its choices.
 import masks
 import ./draws { scale }
-import ./people { Person }
+import ./people { People, Person }
 import ./rows { Lane, Lanes, Row, each_lane, lane_count, pick, zeros }
 
 // A word's lowest bits choose one of this many allowances, and the next few choose its kind.
@@ -57,10 +57,13 @@ pub data Tries {
   pairs: Lanes = 0,  // the transfers that may move a second person
 }
 
-// Works out the choices that `words` make. The first `count` items of `roll` are who's present.
-pub inline fn Tries.decode(edit self, roll: Row, count: Size, bay_count: Size) {
-  require 1 <= count <= lane_count, 1 <= bay_count <= lane_count
+// Works out the choices that `words` make. `roll` starts with those who are present.
+pub inline fn Tries.decode(edit self, roll: Row, present: People, bay_count: Size) {
+  require present != 0, 1 <= bay_count <= lane_count
+  proved require every at in 0..present.count_ones() { has_bit(present, roll[at]) }
+  claim @are_among(present, bay_count)
 
+  count = present.count_ones()
   var first = [u16(0); lane_count], second = [u16(0); lane_count], low = [u16(0); lane_count]
   for lane in 0..lane_count {
     first[lane] = u16.wrap(@words[lane] >> 48)
@@ -78,6 +81,12 @@ pub inline fn Tries.decode(edit self, roll: Row, count: Size, bay_count: Size) {
   counts = [u16(count); lane_count]
   var firsts = zeros, seconds = zeros, fractions = [u16(0); lane_count]
   for lane in 0..lane_count {
+    invariant every done in 0..lane {
+      firsts[done] < count and (has_bit(@transfers, done) or seconds[done] < count)
+    }
+
+    invariant every done in 0..lane { seconds[done] < bay_count or not has_bit(@transfers, done) }
+
     is_for_bay = (low[lane] / allowance_count) % transfer_odds == 0
     limit = if is_for_bay { u16(bay_count) } else { u16(count) }
     firsts[lane] = u8.wrap((u32(first[lane]) * u32(counts[lane])) >> 16)
@@ -88,6 +97,8 @@ pub inline fn Tries.decode(edit self, roll: Row, count: Size, bay_count: Size) {
   (@people, @partners, @bays) = (pick(roll, firsts), pick(roll, seconds), seconds)
   unsettled = masks.bitmask_x64(lane => fractions[lane] > 0x1_0000 - lane_count)
   people.each_member(unsettled, lane => {
+    invariant @are_among(present, bay_count)
+
     @people[lane] = roll[first_choice(@words[lane], count)]
     @partners[lane] = roll[second_choice(@words[lane], count)]
     @bays[lane] = u8(second_choice(@words[lane], bay_count))
@@ -102,3 +113,15 @@ pub inline fn Tries.by_kind(self, trades: Row, transfers: Row) -> Row {
 pub inline fn Tries.person(self, lane: Lane) -> Person { @people[lane] }
 
 pub inline fn Tries.partner(self, lane: Lane) -> Person { @partners[lane] }
+
+// Every try is of people who are there, and of bays that exist.
+pub spec fn Tries.are_among(self, present: People, bay_count: Int) -> Bool {
+  every lane: Lane {
+    has_bit(present, @people[lane])
+      and if has_bit(@transfers, lane) {
+        @trades[lane] == 0 and @bays[lane] < bay_count
+      } else {
+        @trades[lane] == 0xff and has_bit(present, @partners[lane]) and not has_bit(@pairs, lane)
+      }
+  }
+}

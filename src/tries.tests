@@ -14,7 +14,7 @@ test "decoding 64 words gives each one's own choices" (seed: u16) {
     }
   }
 
-  block.decode(each_lane(at => u8(63 - at)), count, bay_count)
+  block.decode(each_lane(at => u8(63 - at)), ~rows.lanes_before(64 - count), bay_count)
   allowances = Allowances(4.0)
   for lane, word in block.words {
     expect block.person(lane) == 63 - first_choice(word, count)
