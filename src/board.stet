@@ -3,9 +3,9 @@
 // One week is open at a time, and its meetings are left out of the counts. What a pair costs in
 // that week then doesn't depend on its other crews, and neither does who is tied to a workshop. So
 // a swap changes just two words, and the counts catch up when another week is opened.
-part proofs/board
+part proofs/board, proofs/swaps
 
-import ./costs { alone_cost, first_meeting_reward }
+import ./costs { alone_cost, first_meeting_reward, of_crew, score }
 import ./draft { Draft }
 import ./meetings { Layer, Meetings }
 import ./people { People, Person, max_people, only }
@@ -147,16 +147,36 @@ pub inline fn Board.has_room_for(self, person: Person, bay: Size) -> Bool {
 
 // Returns how much it would add to the cost if two people in different crews traded places.
 pub inline fn Board.cost_of_trade(self, person: Person, partner: Person) -> Int {
-  left = @crew(@bay_of(person))
-  both = left ^ @crew(@bay_of(partner)) ^ only(person) ^ only(partner)
-  @weigh(layer => balance(layer[person], both, left) - balance(layer[partner], both, left))
+  proved require @is_present(person), @is_present(partner)
+  claim if @bay_of(person) != @bay_of(partner) {
+    result == @cost_with(traded(@open_crews(), person, partner)) - @cost()
+  }
+
+  (left, joined) = (@crew(@bay_of(person)), @crew(@bay_of(partner)))
+  both = left ^ joined ^ only(person) ^ only(partner)
+  proof if @bay_of(person) != @bay_of(partner) { @weighing_a_trade(person, partner) }
+  @weigh(
+    layer => balance(layer[person], both, left) - balance(layer[partner], both, left),
+    proof_only(Move { person, left: both & left, joined: both & ~left }),
+    proof_only(Move { person: partner, left: both & ~left, joined: both & left }),
+  )
 }
 
 // Returns how much it would add to the cost if the person went to a free place.
 pub inline fn Board.cost_of_transfer(self, person: Person, to: Size) -> Int {
+  proved require @is_present(person), to != @bay_of(person)
+  claim result == @cost_with(transferred(@open_crews(), person, to)) - @cost()
+
   left = @crewmates(person)
   joined = @crew(to)
-  @weigh(layer => balance(layer[person], left | joined, left) - left.count_ones())
+  proof @weighing_a_transfer(person, to)
+  scores = @weigh(
+    layer => balance(layer[person], left | joined, left) - left.count_ones(),
+    proof_only(Move { person, left, joined }),
+    proof_only(Move { person, left: 0, joined: 0 }),
+  )
+
+  scores
     - first_meeting_reward * (joined.count_ones() - left.count_ones())
     + alone_cost * (alone_after_joining(joined) - alone_after_joining(left))
 }
@@ -164,21 +184,43 @@ pub inline fn Board.cost_of_transfer(self, person: Person, to: Size) -> Int {
 // Returns how many more of the group are in the crew that's joined than in the one that's left,
 // plus the size of the one that's left. That takes one bit count, where the plain way takes two.
 inline fn balance(group: People, both: People, left: People) -> Int {
+  claim result
+    == (group & (both & ~left)).count_ones()
+      - (group & (both & left)).count_ones()
+      + left.count_ones()
+
+  proof one_count_for_two(group, both, left)
   ((group & both) ^ left).count_ones()
 }
 
 // Adds up some count in each layer, by what a bit there costs. This takes every meeting to earn the
 // reward, and charges it back to pairs who've met before.
-inline fn Board.weigh(self, count: fn(Layer) -> Int) -> Int {
+inline fn Board.weigh(
+  self,
+  count: fn(Layer) -> Int,
+  first: ProofOnly<Move>,
+  second: ProofOnly<Move>,
+) -> Int {
+  proved require every layer: Layer { count(layer) == first.gain_in(layer) + second.gain_in(layer) }
+  claim result == first.score(@other_weeks()) + second.score(@other_weeks())
+
   repeats = @meetings.repeats
   var total = (1 + first_meeting_reward) * count(@meetings.met)
+  spec whole = first.score(@other_weeks()) + second.score(@other_weeks())
+  proof first.weighing(@meetings, @other_weeks())
+  proof second.weighing(@meetings, @other_weeks())
 
   // Most terms need no more than these three, which are quicker outside a loop.
   if repeats.size > 0 { total += count(repeats[0]) }
+  prove whole == total + 2 * (first.gain_from(repeats, 1) + second.gain_from(repeats, 1))
   if repeats.size > 1 { total += 2 * count(repeats[1]) }
+  prove whole == total + 4 * (first.gain_from(repeats, 2) + second.gain_from(repeats, 2))
   if repeats.size > 2 { total += 4 * count(repeats[2]) }
   var weight = 8
   for at in 3..repeats.size {
+    invariant whole
+      == total + weight * (first.gain_from(repeats, at) + second.gain_from(repeats, at))
+
     total += weight * count(repeats[at])
     weight *= 2
   }
@@ -257,6 +299,13 @@ fn in_workshops(bays: [Bay], crews: [People]) -> Week {
 pub spec fn Board.planned(self) -> [Week] { laid_out(@past, @bays, @crews()) }
 
 pub spec fn Board.other_weeks(self) -> [Week] { @planned().without(@week) }
+
+pub spec fn Board.cost(self) -> Int { costs.of_plan(@planned()) }
+
+// What the whole plan would cost with these crews in the open week.
+pub spec fn Board.cost_with(self, crews: [People]) -> Int {
+  costs.of_plan(laid_out(@past, @bays, @crews().with_item_at(@week, crews)))
+}
 
 // These are by week, and then by bay.
 pub spec fn Board.crews(self) -> [[People]] { crews_of(@weeks) }

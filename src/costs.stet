@@ -1,6 +1,7 @@
 // What the search tries to lower, written plainly for the claims on its scores.
 part proofs/costs
 
+import ./meetings { Meetings }
 import ./people { People, Person, max_people, only }
 import ./plan { Crew, Week, times_together }
 
@@ -67,4 +68,49 @@ pub spec fn are_strangers(weeks: [Week], crew: People) -> Bool {
   every a: Person, b: Person {
     if has_bit(crew, a) and has_bit(crew, b) { times_together(weeks, a, b) == 0 }
   }
+}
+
+// A score is what meetings would cost after these weeks, beyond what first meetings would. So it's
+// never negative.
+pub spec fn pair_score(weeks: [Week], person: Int, other: Int) -> Int {
+  of_meeting(times_together(weeks, person, other)) + first_meeting_reward
+}
+
+pub spec fn score(weeks: [Week], person: Int, crew: People) -> Int {
+  opaque
+
+  score_among(weeks, person, crew, max_people)
+}
+
+spec fn score_among(weeks: [Week], person: Int, crew: People, count: Int) -> Int {
+  range_list(0, count)
+    .sum(other => if has_bit(crew, other) { pair_score(weeks, person, other) } else { 0 })
+}
+
+// What it costs to join a crew of this size, apart from one's score with it.
+pub spec fn of_joining(size: Int) -> Int {
+  alone_cost * (Int(size == 0) - Int(size == 1)) - first_meeting_reward * size
+}
+
+// What it adds if the person, who's in `left`, trades places with their partner, who's in `joined`.
+pub spec fn of_trade(
+  weeks: [Week],
+  person: Int,
+  left: People,
+  partner: Int,
+  joined: People,
+) -> Int {
+  score(weeks, person, joined)
+    - score(weeks, person, left)
+    + score(weeks, partner, left)
+    - score(weeks, partner, joined)
+    - 2 * pair_score(weeks, person, partner)
+}
+
+// What it adds if the person, who's in `left`, goes to `joined`.
+pub spec fn of_transfer(weeks: [Week], person: Int, left: People, joined: People) -> Int {
+  score(weeks, person, joined)
+    + of_joining(joined.count_ones())
+    - score(weeks, person, left)
+    - of_joining(left.count_ones() - 1)
 }

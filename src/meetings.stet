@@ -228,3 +228,9 @@ spec fn place_value(layer: Int) -> Int {
 spec fn worth(layer: Layer, at: Int, person: Person, other: Person) -> Int {
   if has_bit(layer[person], other) { place_value(at) } else { 0 }
 }
+
+// A person's meetings with a whole crew, as some layers of repeats hold them.
+pub spec fn repeats_with(layers: [Layer], person: Person, crew: People) -> Int {
+  if layers.size == 0 { return 0 }
+  (layers[0][person] & crew).count_ones() + 2 * repeats_with(layers[1..], person, crew)
+}

@@ -5,7 +5,7 @@ part proofs/past
 import unicode
 import ./lines { FileError, Mistake }
 import ./people { People, Person }
-import ./plan { Crew, Week }
+import ./plan { Crew, Week, has_nobody_twice }
 import ./summary
 import ./term { Term }
 
@@ -132,10 +132,6 @@ fn add_crew(term: Term, edit crews: Week, crew: Crew) {
   }
 
   crews.push(crew)
-}
-
-spec fn has_nobody_twice(crews: [Crew]) -> Bool {
-  every person: Person { plan.crews_with(crews, person) <= 1 }
 }
 
 // If the two files disagree on who was there, then nobody knows who met, so neither is believed.

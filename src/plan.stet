@@ -140,6 +140,10 @@ pub spec fn is_one_place_each(present: People, crews: [Crew]) -> Bool {
   every person: Person { crews_with(crews, person) == Int(has_bit(present, person)) }
 }
 
+pub spec fn has_nobody_twice(crews: [Crew]) -> Bool {
+  every person: Person { crews_with(crews, person) <= 1 }
+}
+
 pub spec fn crews_with(crews: [Crew], person: Int) -> Int {
   crews.count(crew => has_bit(crew.members, person))
 }
@@ -187,4 +191,9 @@ pub spec fn times_together(weeks: [Week], a: Int, b: Int) -> Int {
 // Nobody is their own crewmate.
 pub spec fn crews_with_both(crews: [Crew], a: Int, b: Int) -> Int {
   crews.count(crew => a != b and has_bit(crew.members, a) and has_bit(crew.members, b))
+}
+
+pub proof fn meetings_are_mutual(weeks: [Week], a: Int, b: Int) {
+  claim times_together(weeks, a, b) == times_together(weeks, b, a)
+  claim times_together(weeks, a, a) == 0
 }

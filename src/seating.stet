@@ -111,6 +111,17 @@ spec fn is_placed(present: People, crews: [People], person: Int, own_bay: Int) -
   }
 }
 
+// Nobody is in two of the crews.
+pub spec fn are_disjoint(crews: [People]) -> Bool {
+  every bay, crew in crews {
+    every other in 0..bay {
+      every person: Person {
+        not (has_bit(crew, person) and has_bit(crews[other], person))
+      }
+    }
+  }
+}
+
 pub spec fn are_crewmates(crewmates: Layer, crews: [People]) -> Bool {
   opaque
 

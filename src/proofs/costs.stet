@@ -85,3 +85,181 @@ proof fn one_more_person(weeks: [Week], crew: People, last: Int) {
 
   unfold pairs(last + 1)
 }
+
+// Any one week adds just its crews' costs to that of the others.
+pub proof fn taking_out_a_week(weeks: [Week], at: Int) {
+  spec others = weeks.without(at)
+
+  require 0 <= at < weeks.size and plan.has_nobody_twice(weeks[at])
+
+  claim of_plan(weeks) == of_plan(others) + weeks[at].sum(crew => of_crew(others, crew.members))
+
+  unfold of_plan(weeks)
+  unfold of_plan(others + [weeks[at]])
+  sum_same(
+    pairs(max_people),
+    pair => of_pair(times_together(weeks, pair.0, pair.1)),
+    pair => of_pair(times_together(others + [weeks[at]], pair.0, pair.1)),
+  )
+  adding_a_week(others, weeks[at])
+}
+
+proof fn adding_a_week(weeks: [Week], crews: [Crew]) {
+  require plan.has_nobody_twice(crews)
+  claim of_plan(weeks + [crews]) == of_plan(weeks) + crews.sum(crew => of_crew(weeks, crew.members))
+
+  if crews.last() is some(last) {
+    others = crews[..crews.size - 1]
+    prove crews == others + [last]
+    adding_a_week(weeks, others)
+    adding_a_crew(weeks, others, last)
+    unfold of_crew(weeks + [others], last.members)
+    unfold of_crew(weeks, last.members)
+    prove every a: Person, b: Person {
+      if has_bit(last.members, a) { plan.crews_with_both(others, a, b) == 0 }
+    } by {
+      prove plan.crews_with(crews, a) == plan.crews_with(others, a) + 1
+    }
+
+    sum_same(
+      pairs(max_people),
+      pair => of_crewmates(weeks + [others], last.members, pair.0, pair.1),
+      pair => of_crewmates(weeks, last.members, pair.0, pair.1),
+    )
+  } else {
+    adding_an_empty_week(weeks)
+  }
+}
+
+pub proof fn joining_a_crew(weeks: [Week], crew: People, person: Person) {
+  require not has_bit(crew, person)
+  claim of_crew(weeks, crew | only(person))
+    == of_crew(weeks, crew) + score(weeks, person, crew) + of_joining(crew.count_ones())
+
+  unfold of_crew(weeks, crew | only(person))
+  unfold of_crew(weeks, crew)
+  unfold score(weeks, person, crew)
+  people.size_counts_members(crew)
+  people.sizes_with_and_without(crew, person)
+  joining_among(weeks, crew, crew | only(person), person, max_people)
+  scores_are_raised(weeks, person, crew, max_people)
+}
+
+spec fn of_meeting_crew(weeks: [Week], person: Int, crew: People, count: Int) -> Int {
+  range_list(0, count).sum(other => if has_bit(crew, other) {
+    of_meeting(times_together(weeks, person, other))
+  } else {
+    0
+  })
+}
+
+proof fn scores_are_raised(weeks: [Week], person: Int, crew: People, count: Int) {
+  require count >= 0
+  claim score_among(weeks, person, crew, count)
+    == of_meeting_crew(weeks, person, crew, count)
+      + first_meeting_reward * range_list(0, count).count(other => has_bit(crew, other))
+
+  if count > 0 { scores_are_raised(weeks, person, crew, count - 1) }
+}
+
+proof fn joining_among(weeks: [Week], crew: People, larger: People, person: Person, count: Int) {
+  require 0 <= count <= max_people, not has_bit(crew, person)
+  require every other: Person {
+    has_bit(larger, other) == (other == person or has_bit(crew, other))
+  }
+
+  claim of_pairs_in(weeks, larger, count)
+    == of_pairs_in(weeks, crew, count)
+      + if person < count { of_meeting_crew(weeks, person, crew, count) } else { 0 }
+
+  if count == 0 {
+    unfold pairs(count)
+    return
+  }
+
+  last = count - 1
+  joining_among(weeks, crew, larger, person, last)
+  one_more_person(weeks, crew, last)
+  one_more_person(weeks, larger, last)
+  plan.meetings_are_mutual(weeks, person, last)
+  before = range_list(0, last).sum(other => of_crewmates(weeks, crew, last, other))
+  after = range_list(0, last).sum(other => of_crewmates(weeks, larger, last, other))
+  if last == person {
+    prove before == 0
+    prove after == of_meeting_crew(weeks, person, crew, last)
+  } else if last < person {
+    prove after == before
+  } else {
+    sum_differs_at(
+      range_list(0, last),
+      person,
+      other => of_crewmates(weeks, crew, last, other),
+      other => of_crewmates(weeks, larger, last, other),
+    )
+  }
+}
+
+pub proof fn scoring_one_more(weeks: [Week], person: Int, crew: People, comer: Person) {
+  require not has_bit(crew, comer)
+  claim score(weeks, person, crew | only(comer))
+    == score(weeks, person, crew) + pair_score(weeks, person, comer)
+
+  unfold score(weeks, person, crew | only(comer))
+  unfold score(weeks, person, crew)
+  sum_differs_at(
+    range_list(0, max_people),
+    comer,
+    other => if has_bit(crew | only(comer), other) { pair_score(weeks, person, other) } else { 0 },
+    other => if has_bit(crew, other) { pair_score(weeks, person, other) } else { 0 },
+  )
+}
+
+// One member goes, and someone else comes in their place.
+pub proof fn replacing_a_member(weeks: [Week], crew: People, goer: Person, comer: Person) {
+  spec after = crew ^ only(goer) ^ only(comer)
+
+  require has_bit(crew, goer), not has_bit(crew, comer)
+
+  claim of_crew(weeks, after)
+    == of_crew(weeks, crew)
+      + score(weeks, comer, crew)
+      - score(weeks, goer, crew)
+      - pair_score(weeks, comer, goer)
+  claim every other: Person {
+    score(weeks, other, after)
+      == score(weeks, other, crew)
+        + pair_score(weeks, other, comer)
+        - pair_score(weeks, other, goer)
+  }
+
+  stayers = crew & ~only(goer)
+  prove crew == stayers | only(goer) and after == stayers | only(comer)
+  prove not has_bit(stayers, goer) and not has_bit(stayers, comer)
+  joining_a_crew(weeks, stayers, goer)
+  joining_a_crew(weeks, stayers, comer)
+  plan.meetings_are_mutual(weeks, goer, comer)
+  prove every other: Person {
+    score(weeks, other, crew) == score(weeks, other, stayers) + pair_score(weeks, other, goer)
+      and score(weeks, other, after)
+        == score(weeks, other, stayers) + pair_score(weeks, other, comer)
+  } by {
+    scoring_one_more(weeks, other, stayers, goer)
+    scoring_one_more(weeks, other, stayers, comer)
+  }
+}
+
+pub proof fn layers_give_score(counts: Meetings, weeks: [Week], person: Person, crew: People) {
+  require plan.are_counted(counts, weeks)
+  claim score(weeks, person, crew)
+    == (1 + first_meeting_reward) * (counts.met[person] & crew).count_ones()
+      + meetings.repeats_with(counts.repeats, person, crew)
+
+  unfold score(weeks, person, crew)
+  counts.adding_up_a_crew(person, crew)
+  sum_same(
+    range_list(0, max_people),
+    other => if has_bit(crew, other) { pair_score(weeks, person, other) } else { 0 },
+    other => first_meeting_reward * Int(has_bit(crew, other) and counts.times(person, other) > 0)
+      + if has_bit(crew, other) { counts.times(person, other) } else { 0 },
+  )
+}

@@ -46,3 +46,43 @@ proof fn reading_the_layers(layers: [Layer], person: Person, other: Person) {
 
   if layers.size > 0 { reading_the_layers(layers[1..], person, other) }
 }
+
+// One AND and one bit count for each layer add up a person's meetings with a whole crew.
+pub proof fn Meetings.adding_up_a_crew(self, person: Person, crew: People) {
+  spec class = range_list(0, max_people)
+  claim (@met[person] & crew).count_ones()
+    == class.sum(other => Int(has_bit(crew, other) and @times(person, other) > 0))
+  claim (@met[person] & crew).count_ones() + repeats_with(@repeats, person, crew)
+    == class.sum(other => if has_bit(crew, other) { @times(person, other) } else { 0 })
+
+  counting_an_overlap(@met[person], crew)
+  adding_up_layers(@repeats, person, crew)
+  sum_same(
+    class,
+    other => Int(has_bit(crew, other) and @times(person, other) > 0),
+    other => Int(has_bit(crew, other) and has_bit(@met[person], other)),
+  )
+}
+
+proof fn adding_up_layers(layers: [Layer], person: Person, crew: People) {
+  claim repeats_with(layers, person, crew)
+    == range_list(0, max_people)
+      .sum(other => if has_bit(crew, other) { binary_value(layers, person, other) } else { 0 })
+
+  if layers.size > 0 {
+    adding_up_layers(layers[1..], person, crew)
+    counting_an_overlap(layers[0][person], crew)
+  }
+}
+
+proof fn counting_an_overlap(word: People, crew: People) {
+  claim (word & crew).count_ones()
+    == range_list(0, max_people).sum(other => Int(has_bit(crew, other) and has_bit(word, other)))
+
+  people.size_counts_members(word & crew)
+  count_same(
+    range_list(0, max_people),
+    other => has_bit(word & crew, other),
+    other => has_bit(crew, other) and has_bit(word, other),
+  )
+}

@@ -95,3 +95,45 @@ proof fn two_xors_transfer(seating: Seating, person: Person, to: Size) {
     cases has_bit(crew, person), bay == to
   }
 }
+
+pub proof fn Seating.crews_are_disjoint(self, bay: Size, other: Size) {
+  require bay < @crews.size, other < @crews.size, bay != other
+  claim @crews[bay] & @crews[other] == 0
+
+  shared = @crews[bay] & @crews[other]
+  if shared != 0 {
+    prove has_bit(@crews[bay], shared.trailing_zeros())
+      and has_bit(@crews[other], shared.trailing_zeros())
+    prove is_placed(@present, @crews, shared.trailing_zeros(), @bay_of[shared.trailing_zeros()])
+  }
+}
+
+pub proof fn Seating.trading(self, person: Person, partner: Person) {
+  spec after = traded(@crews, person, partner)
+  spec from = @bay_of[person]
+  spec to = @bay_of[partner]
+
+  require has_bit(@present, person), has_bit(@present, partner), from != to
+
+  claim after[from] == @crews[from] ^ only(person) ^ only(partner)
+  claim after[to] == @crews[to] ^ only(partner) ^ only(person)
+  claim every bay, crew in after { bay == from or bay == to or crew == @crews[bay] }
+  claim are_disjoint(after)
+
+  trading_keeps_agreement(self, person, partner)
+  prove has_bit(@crews[to], partner) and not has_bit(@crews[to], person)
+  prove @crews[to] ^ only(partner) ^ only(person)
+    == @crews[to] ^ only(person) ^ only(partner) by bits
+}
+
+pub proof fn Seating.transferring(self, person: Person, to: Size) {
+  spec after = transferred(@crews, person, to)
+
+  require has_bit(@present, person), to < @crews.size
+
+  claim every bay, crew in after { bay == @bay_of[person] or bay == to or crew == @crews[bay] }
+  claim are_disjoint(after)
+
+  two_xors_transfer(self, person, to)
+  transferring_keeps_agreement(self, person, to)
+}
