@@ -157,14 +157,14 @@ inline fn Search.try_block<depth>(edit self, limit: Int) -> Outcome {
 // Makes the try that a sweep stopped at. It isn't inline, so that one copy serves every depth.
 simd fn Search.try_at_stop(edit self) -> Outcome {
   proved require @board.attendance() > 0
-  claim @board.is_same_week(old @board)
+  claim @carries_on(old self) and result.change.covers(old @board, @board)
 
   @try_one()
 }
 
 inline fn Search.try_one(edit self) -> Outcome {
   proved require @board.attendance() > 0
-  claim @board.is_same_week(old @board)
+  claim @carries_on(old self) and result.change.covers(old @board, @board)
 
   word = @draws.next()
   person = @board.attendee(first_choice(word, @board.attendance()))
@@ -189,12 +189,13 @@ inline fn Search.try_transfer(
   may_move_two: Bool,
 ) -> Outcome {
   proved require @board.is_present(person)
-  claim @board.is_same_week(old @board)
+  claim @carries_on(old self) and result.change.covers(old @board, @board)
 
   if not @board.has_room_for(person, to) { return Outcome {} }
   from = @board.bay_of(person)
   cost = @board.cost_of_transfer(person, to)
   if cost <= allowance and @board.allows_transfer(person, to) {
+    proof @board.weeks[@board.week].transferring(person, to)
     @board.transfer(person, to)
     @cost += cost
     return Outcome { change: :two_crews(from, to) }
@@ -208,7 +209,7 @@ inline fn Search.try_transfer(
 
 inline fn Search.try_trade(edit self, person: Person, partner: Person, allowance: Int) -> Outcome {
   proved require @board.is_present(person), @board.is_present(partner)
-  claim @board.is_same_week(old @board)
+  claim @carries_on(old self) and result.change.covers(old @board, @board)
 
   (from, to) = (@board.bay_of(person), @board.bay_of(partner))
   cost = @board.cost_of_trade(person, partner)
@@ -217,6 +218,7 @@ inline fn Search.try_trade(edit self, person: Person, partner: Person, allowance
   }
 
   if not @board.trade_misses_station(person, partner) {
+    proof @board.weeks[@board.week].trading(person, partner)
     @board.trade(person, partner)
     @cost += cost
     return Outcome { change: :two_crews(from, to) }
@@ -228,5 +230,21 @@ inline fn Search.try_trade(edit self, person: Person, partner: Person, allowance
   Outcome {
     tries: 1 + chain.links,
     change: if @board.bay_of(person) == from { :nothing } else { :more },
+  }
+}
+
+// The same week is open, and the running cost has kept up with the plan's.
+spec fn Search.carries_on(self, before: Search) -> Bool {
+  @board.is_same_week(before.board) and @cost - before.cost == @board.cost() - before.board.cost()
+}
+
+spec fn Change.covers(self, before: Board, after: Board) -> Bool {
+  match self {
+    :nothing => after.crews() == before.crews()
+    :two_crews(from, to) => after.other_weeks() == before.other_weeks()
+      and every bay, crew in after.open_crews() {
+        bay == from or bay == to or before.open_crews().get(bay) == crew
+      }
+    :more => true
   }
 }

@@ -1,9 +1,12 @@
 // Changes that take several swaps, for when a single one can't get anywhere.
+part proofs/combinations
+
 import ./board { Board }
 import ./costs { first_meeting_reward }
 import ./draws { Draws }
 import ./people { People, Person, only }
 import ./rows { lanes_before }
+import ./seating { traded }
 
 // A chain looks for its links among this many weeks around its first.
 const chain_reach = 64
@@ -28,7 +31,8 @@ pub simd fn try_chain(
   edit draws: Draws,
 ) -> Outcome {
   proved require board.is_present(person), board.is_present(partner)
-  claim board.is_same_week(old board)
+  proved require board.bay_of(person) != board.bay_of(partner)
+  claim moves_or_undoes(old board, board, person, result.added)
 
   gained = workshop_of(board, board.week, partner)
   var lost = workshop_of(board, board.week, person)
@@ -41,6 +45,7 @@ pub simd fn try_chain(
   var week = draws.below(count)
   while lost != gained {
     invariant are_both_there(board, person, partner, start, links)
+    invariant has_bit(links, board.week - start)
 
     // The next link is the first that will do after this week, going round.
     found = unused & board.visits.weeks_with(lost, partner, person, start, count)
@@ -119,11 +124,15 @@ simd fn try_all(
   allowance: Int,
 ) -> Int {
   proved require are_both_there(board, person, partner, start, links)
-  claim board.is_same_week(old board)
+  proved require has_bit(links, board.week - start), board.bay_of(person) != board.bay_of(partner)
+  claim moves_or_undoes(old board, board, person, result)
 
   cost = trade_in_each(edit board, person, partner, start, links)
+  prove board.open_crews() == traded((old board).open_crews(), person, partner)
+  prove has_bit(board.open_crews()[(old board).bay_of(partner)], person)
   if cost <= allowance and board.visits.are_all_made() { return cost }
   _ = trade_in_each(edit board, person, partner, start, links)
+  proof trading_back((old board).crews(), person, partner, start, links)
   0
 }
 
@@ -136,16 +145,21 @@ inline fn trade_in_each(
   links: u64,
 ) -> Int {
   proved require are_both_there(board, person, partner, start, links)
-  claim board.is_same_week(old board)
+  claim board.is_same_week(old board) and result == board.cost() - (old board).cost()
+  claim board.crews() == traded_in((old board).crews(), person, partner, start, links)
 
   home = board.week
   var cost = 0, rest = links
   while rest != 0 {
     invariant board.is_same_term(old board) and rest & ~links == 0
+    invariant cost == board.cost() - (old board).cost()
+    invariant board.crews() == traded_in((old board).crews(), person, partner, start, links & ~rest)
 
     link = rest.trailing_zeros()
     prove has_bit(rest, link) and has_bit(links, link)
+    proof one_more_link((old board).crews(), person, partner, start, links, rest, link)
     board.open(start + link)
+    if board.bay_of(person) == board.bay_of(partner) { panic("a link is between two workshops") }
     cost += board.cost_of_trade(person, partner)
     board.trade(person, partner)
     rest &= ~only(link)
@@ -183,7 +197,7 @@ pub simd fn try_move_of_two(
 ) -> Int {
   proved require board.is_present(person), board.is_present(companion)
   proved require to < board.bays.size and board.has_room_for(person, to)
-  claim board.is_same_week(old board)
+  claim moves_or_undoes(old board, board, person, result)
 
   left = board.crewmates(person)
   joined = board.crew(to)
@@ -201,6 +215,7 @@ pub simd fn try_move_of_two(
 
   if not board.has_room_for(second, second_to) or not board.allows_transfer(person, to) { return 0 }
   from = board.bay_of(person)
+  prove board.is_present(second) and second != person
   var cost = board.cost_of_transfer(person, to)
   board.transfer(person, to)
   cost += board.cost_of_transfer(second, second_to)
@@ -210,5 +225,13 @@ pub simd fn try_move_of_two(
   }
 
   board.transfer(person, from)
+  proof { (old board).weeks[board.week].transferring_back(person, to) }
   0
+}
+
+// The cost that's reported is exact, and if the person hasn't moved, then nobody has.
+spec fn moves_or_undoes(before: Board, after: Board, person: Person, added: Int) -> Bool {
+  after.is_same_week(before)
+    and added == after.cost() - before.cost()
+    and (after.bay_of(person) != before.bay_of(person) or after.crews() == before.crews())
 }

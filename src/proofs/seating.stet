@@ -137,3 +137,24 @@ pub proof fn Seating.transferring(self, person: Person, to: Size) {
   two_xors_transfer(self, person, to)
   transferring_keeps_agreement(self, person, to)
 }
+
+pub proof fn trading_twice(crews: [People], person: Person, partner: Person) {
+  claim traded(traded(crews, person, partner), person, partner) == crews
+
+  prove every crew in crews {
+    exchanged(exchanged(crew, person, partner), person, partner) == crew
+  }
+}
+
+pub proof fn Seating.transferring_back(self, person: Person, to: Size) {
+  spec back = transferred(transferred(@crews, person, to), person, @bay_of[person])
+
+  require has_bit(@present, person)
+
+  claim back == @crews
+
+  prove every bay, crew in @crews { back[bay] == crew } by {
+    prove has_bit(crew, person) == (bay == @bay_of[person])
+    cases has_bit(crew, person), bay == to
+  }
+}
