@@ -51,7 +51,7 @@ pub fn improve(
   if past.size == term.week_count() { return [] }
   board = Board.new(term, past, draft)
   var best = board.new_weeks(), lowest_cost = 0
-  var search = Search { scores: Scores.new(board, term.apprentices.size), board, draws: Draws(rng) }
+  var search = Search { scores: Scores.new(board), board, draws: Draws(rng) }
   ideal = Ideal(term, past)
   for stage in 0..stage_count {
     if ideal.is_reached_by(best) { break }
@@ -77,11 +77,13 @@ pub fn improve(
 
 simd fn Search.try_swaps(edit self, week: Size, count: Int) {
   proved require week < @board.weeks.size and @board.weeks[week].present != 0
+  proved require @scores.suit(@board)
+  claim @scores.suit(@board)
 
   @board.open(week)
   var left = count
   while left > 0 and @scores.can_hold(@board) {
-    invariant @board.attendance() > 0
+    invariant @is_ready()
 
     left -= match @board.meetings.repeats.size {
       0 => @try_blocks<1>(left)
@@ -93,7 +95,7 @@ simd fn Search.try_swaps(edit self, week: Size, count: Int) {
   }
 
   while left > 0 {
-    invariant @board.attendance() > 0
+    invariant @is_ready()
 
     left -= @try_one().tries
   }
@@ -101,19 +103,23 @@ simd fn Search.try_swaps(edit self, week: Size, count: Int) {
 
 // Makes up to `limit` tries, and returns how many. It stops early if the scores must be reloaded.
 simd fn Search.try_blocks<depth>(edit self, limit: Int) -> Int {
-  proved require @board.attendance() > 0
-  claim @board.is_same_week(old @board)
+  proved require @is_ready(), scores.are_small(@board.other_weeks(), @scores.largest_crew)
+  claim @is_ready()
 
   @scores.load<depth>(@board)
   var done = 0
   while done < limit {
-    invariant @board.is_same_week(old @board)
+    invariant @is_ready() and @scores.are_loaded(depth, @board)
 
     outcome = @try_block<depth>(limit - done)
     done += outcome.tries
     match outcome.change {
       :nothing => {}
-      :two_crews(from, to) => for bay in [from, to] { @scores.reload<depth>(@board, bay) }
+      :two_crews(from, to) => for bay in [from, to] {
+        invariant @scores.are_loaded(depth, @board)
+
+        @scores.reload<depth>(@board, bay)
+      }
       :more => break
     }
   }
@@ -123,8 +129,8 @@ simd fn Search.try_blocks<depth>(edit self, limit: Int) -> Int {
 
 // Makes the tries of the next 64 words, or fewer if one of them changes more than a sweep can.
 inline fn Search.try_block<depth>(edit self, limit: Int) -> Outcome {
-  proved require @board.attendance() > 0
-  claim @board.is_same_week(old @board)
+  proved require @is_ready(), @scores.are_loaded(depth, @board)
+  claim @is_ready() and (result.change is :more or @scores.are_loaded(depth, @board))
 
   seating = @board.weeks[@board.week]
   @tries.words = @draws.upcoming()
@@ -133,7 +139,7 @@ inline fn Search.try_block<depth>(edit self, limit: Int) -> Outcome {
   start = @draws.position()
   var next = 0, done = 0
   while next < lane_count and done < limit {
-    invariant @board.is_same_week(old @board)
+    invariant @is_ready() and @scores.are_loaded(depth, @board)
 
     end = min(lane_count, next + limit - done)
     lanes = lanes_before(end) & ~lanes_before(next)
@@ -232,6 +238,8 @@ inline fn Search.try_trade(edit self, person: Person, partner: Person, allowance
     change: if @board.bay_of(person) == from { :nothing } else { :more },
   }
 }
+
+spec fn Search.is_ready(self) -> Bool { @board.attendance() > 0 and @scores.suit(@board) }
 
 // The same week is open, and the running cost has kept up with the plan's.
 spec fn Search.carries_on(self, before: Search) -> Bool {

@@ -64,5 +64,16 @@ pub proof fn sizes_with_and_without(group: People, person: Person) {
   prove group & only(person) == if has_bit(group, person) { only(person) } else { 0 }
 }
 
+pub proof fn a_part_is_no_larger(part: People, whole: People) {
+  require every person: Person {
+    if has_bit(part, person) { has_bit(whole, person) }
+  }
+
+  claim part.count_ones() <= whole.count_ones()
+
+  size_counts_members(part)
+  size_counts_members(whole)
+}
+
 expect members(0).is_empty()
 expect members(only(63) | only(0) | only(5)) == [0, 5, 63]

@@ -11,11 +11,8 @@ import ./people { has, only }
 import ./rows {
   Lane, Lanes, Row, add, blend, blend_where, each_lane, lane_count, pick, subtract, zeros,
 }
-import ./scores { Scores, change_of_crewmate, max_score, weights }
+import ./scores { Scores, change_of_crewmate, max_crew, max_score, weights }
 import ./tries { Allowances, Tries }
-
-// No crew that Scores can hold is larger than this.
-const max_crew = max_score / (1 + first_meeting_reward)
 
 // What it costs to join a crew of each size, apart from who's in it. They're all raised by the same
 // amount, so that none is negative.
@@ -135,7 +132,8 @@ pub simd fn Sweep.make_trades<depth>(
 ) -> Stop {
   require board.meetings.repeats.size == depth - 1
   proved require tries.are_among(board.weeks[board.week].present, board.bays.size)
-  claim board.is_same_week(old board)
+  proved require scores.are_loaded(depth, board)
+  claim board.is_same_week(old board) and scores.are_loaded(depth, board)
 
   leaving_costs = pick(size_costs, subtract(scores.crew_sizes, [1; lane_count]))
   var lead_joined = @lead_joined, lead_left = @lead_left
@@ -143,7 +141,7 @@ pub simd fn Sweep.make_trades<depth>(
   var (from, to) = bays_of(tries, bay_of)
   var ahead = lanes & @possible, added = 0, stop: Lane? = none
   loop {
-    invariant board.is_same_week(old board)
+    invariant board.is_same_week(old board) and scores.are_loaded(depth, board)
 
     gains = add(lead_joined, @handicaps)
     limits = add(lead_left, add(@margins, tries.by_kind(zeros, pick(leaving_costs, from))))

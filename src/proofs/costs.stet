@@ -263,3 +263,19 @@ pub proof fn layers_give_score(counts: Meetings, weeks: [Week], person: Person, 
       + if has_bit(crew, other) { counts.times(person, other) } else { 0 },
   )
 }
+
+pub proof fn bounding_a_score(weeks: [Week], person: Int, crew: People, most: Int) {
+  require every other: Person {
+    if has_bit(crew, other) { pair_score(weeks, person, other) <= most }
+  }
+
+  claim 0 <= score(weeks, person, crew) <= most * crew.count_ones()
+
+  unfold score(weeks, person, crew)
+  people.size_counts_members(crew)
+  prove every count in 0..=max_people {
+    0
+      <= score_among(weeks, person, crew, count)
+      <= most * range_list(0, count).count(other => has_bit(crew, other))
+  }
+}

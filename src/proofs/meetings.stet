@@ -86,3 +86,10 @@ proof fn counting_an_overlap(word: People, crew: People) {
     other => has_bit(crew, other) and has_bit(word, other),
   )
 }
+
+pub proof fn Meetings.layers_limit_counts(self) {
+  claim every a: Person, b: Person { @times(a, b) <= 1 << @repeats.size } by {
+    reading_the_layers(@repeats, a, b)
+    prove every layer in 0..=@repeats.size { place_value(layer) == 1 << layer }
+  }
+}
