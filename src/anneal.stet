@@ -109,14 +109,14 @@ simd fn Search.try_blocks<depth>(edit self, limit: Int) -> Int {
   @scores.load<depth>(@board)
   var done = 0
   while done < limit {
-    invariant @is_ready() and @scores.are_loaded(depth, @board)
+    invariant @is_ready() and @scores.are_right(depth, @board)
 
     outcome = @try_block<depth>(limit - done)
     done += outcome.tries
     match outcome.change {
       :nothing => {}
-      :two_crews(from, to) => for bay in [from, to] {
-        invariant @scores.are_loaded(depth, @board)
+      :two_crews(from, to) => for at, bay in [from, to] {
+        invariant @scores.are_right_except(depth, @board, [from, to][at..])
 
         @scores.reload<depth>(@board, bay)
       }
@@ -129,17 +129,23 @@ simd fn Search.try_blocks<depth>(edit self, limit: Int) -> Int {
 
 // Makes the tries of the next 64 words, or fewer if one of them changes more than a sweep can.
 inline fn Search.try_block<depth>(edit self, limit: Int) -> Outcome {
-  proved require @is_ready(), @scores.are_loaded(depth, @board)
-  claim @is_ready() and (result.change is :more or @scores.are_loaded(depth, @board))
+  proved require @is_ready(), @scores.are_right(depth, @board)
+  claim @is_ready()
+  claim match result.change {
+    :nothing => @scores.are_right(depth, @board)
+    :two_crews(from, to) => @scores.are_right_except(depth, @board, [from, to])
+    :more => true
+  }
 
   seating = @board.weeks[@board.week]
   @tries.words = @draws.upcoming()
   @tries.decode(seating.roll, seating.present, @board.bays.size)
-  @sweep.start<depth>(@scores, @board.bays.size, @tries, @allowances)
+  @sweep.start<depth>(@scores, @board, @tries, @allowances)
   start = @draws.position()
   var next = 0, done = 0
   while next < lane_count and done < limit {
-    invariant @is_ready() and @scores.are_loaded(depth, @board)
+    invariant @is_ready() and @scores.are_right(depth, @board)
+    invariant sweep.are_on(@tries, @board) and @sweep.follows(@scores, @tries, @board.other_weeks())
 
     end = min(lane_count, next + limit - done)
     lanes = lanes_before(end) & ~lanes_before(next)

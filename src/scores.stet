@@ -233,6 +233,11 @@ pub spec fn Scores.are_right(self, depth: Int, board: Board) -> Bool {
   @are_loaded(depth, board) and every bay in 0..board.bays.size { @know_crew(board, bay) }
 }
 
+pub spec fn Scores.are_right_except(self, depth: Int, board: Board, stale: [Int]) -> Bool {
+  @are_loaded(depth, board)
+    and every bay in 0..board.bays.size { stale.has(bay) or @know_crew(board, bay) }
+}
+
 pub spec fn Scores.know_crew(self, board: Board, bay: Int) -> Bool {
   board.open_crews().get(bay) is some(crew) and @know(board.other_weeks(), bay, crew)
 }

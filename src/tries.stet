@@ -26,12 +26,16 @@ pub inline fn second_choice(word: u64, limit: Size) -> Size {
   scale(word <<% second_choice_at, limit)
 }
 
+// A sweep adds an allowance to scores in a byte, and has room for this much.
+pub const max_allowance = 30
+
 // Each try may add an amount to the cost that's drawn from this table. They fall off exponentially,
 // which gives the usual rule for accepting a swap, with no floats in the hot loop.
 pub type Allowances {
   amounts: [u8; allowance_count],
   pub readonly largest: Row,  // the first of each 64th of them
 }
+  claim every amount in @largest { amount <= max_allowance }
 
 pub fn Allowances.new(temperature: F64) -> Allowances {
   var amounts = [u8(0); allowance_count]
@@ -40,7 +44,9 @@ pub fn Allowances.new(temperature: F64) -> Allowances {
     amount = u8((-temperature * chance.ln()).floor().to_int() else panic("a chance is above 0"))
   }
 
-  Allowances { amounts, largest: each_lane(at => amounts[at * (allowance_count / lane_count)]) }
+  largest = each_lane(at => amounts[at * (allowance_count / lane_count)])
+  if largest.any(amount => amount > max_allowance) { panic("the search is too hot for a sweep") }
+  Allowances { amounts, largest }
 }
 
 pub inline fn Allowances.of(self, word: u64) -> Int { @amounts[Int(word % allowance_count)] }
@@ -107,6 +113,14 @@ pub inline fn Tries.decode(edit self, roll: Row, present: People, bay_count: Siz
 
 // Returns the first row's bytes for trades, and the second's for transfers.
 pub inline fn Tries.by_kind(self, trades: Row, transfers: Row) -> Row {
+  claim every lane: Lane {
+    if @trades[lane] == 0xff { result[lane] == trades[lane] }
+  }
+
+  claim every lane: Lane {
+    if @trades[lane] == 0 { result[lane] == transfers[lane] }
+  }
+
   each_lane(lane => ((trades[lane] ^ transfers[lane]) & @trades[lane]) ^ transfers[lane])
 }
 
