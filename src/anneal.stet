@@ -6,6 +6,7 @@
 import random { Rng }
 import ./board { Board }
 import ./combinations
+import ./costs
 import ./draft { Draft }
 import ./draws { Draws }
 import ./ideal { Ideal }
@@ -48,19 +49,30 @@ pub fn improve(
   swaps_per_week: Int,
   rng: Rng,
 ) -> List<Week> {
+  require draft.first_week == past.size, draft.weeks.size == term.week_count()
+  claim costs.of_plan(past + result) <= costs.of_plan(past + draft.proposal())
+
   if past.size == term.week_count() { return [] }
   board = Board.new(term, past, draft)
+  spec first_cost = board.cost()
   var best = board.new_weeks(), lowest_cost = 0
   var search = Search { scores: Scores.new(board), board, draws: Draws(rng) }
   ideal = Ideal(term, past)
   for stage in 0..stage_count {
+    invariant search.has_exact_cost(past, first_cost)
+    invariant lowest_cost <= 0 and costs.of_plan(past + best) == first_cost + lowest_cost
+
     if ideal.is_reached_by(best) { break }
     temperature = hottest * (coldest / hottest).pow(F64(stage) / F64(stage_count - 1))
     search.allowances = Allowances(temperature)
     var left = swaps_per_week.ceil_div(stage_count)
     while left > 0 {
+      invariant search.has_exact_cost(past, first_cost)
+
       count = min(left, batch_size)
       for week in past.size..term.week_count() {
+        invariant search.has_exact_cost(past, first_cost)
+
         if search.board.weeks[week].present != 0 { search.try_swaps(week, count) }
       }
 
@@ -78,12 +90,12 @@ pub fn improve(
 simd fn Search.try_swaps(edit self, week: Size, count: Int) {
   proved require week < @board.weeks.size and @board.weeks[week].present != 0
   proved require @scores.suit(@board)
-  claim @scores.suit(@board)
+  claim @scores.suit(@board) and @keeps_count(old self)
 
   @board.open(week)
   var left = count
   while left > 0 and @scores.can_hold(@board) {
-    invariant @is_ready()
+    invariant @is_ready() and @keeps_count(old self)
 
     left -= match @board.meetings.repeats.size {
       0 => @try_blocks<1>(left)
@@ -95,7 +107,7 @@ simd fn Search.try_swaps(edit self, week: Size, count: Int) {
   }
 
   while left > 0 {
-    invariant @is_ready()
+    invariant @is_ready() and @keeps_count(old self)
 
     left -= @try_one().tries
   }
@@ -104,12 +116,12 @@ simd fn Search.try_swaps(edit self, week: Size, count: Int) {
 // Makes up to `limit` tries, and returns how many. It stops early if the scores must be reloaded.
 simd fn Search.try_blocks<depth>(edit self, limit: Int) -> Int {
   proved require @is_ready(), scores.are_small(@board.other_weeks(), @scores.largest_crew)
-  claim @is_ready()
+  claim @is_ready() and @keeps_count(old self)
 
   @scores.load<depth>(@board)
   var done = 0
   while done < limit {
-    invariant @is_ready() and @scores.are_right(depth, @board)
+    invariant @is_ready() and @keeps_count(old self) and @scores.are_right(depth, @board)
 
     outcome = @try_block<depth>(limit - done)
     done += outcome.tries
@@ -130,7 +142,7 @@ simd fn Search.try_blocks<depth>(edit self, limit: Int) -> Int {
 // Makes the tries of the next 64 words, or fewer if one of them changes more than a sweep can.
 inline fn Search.try_block<depth>(edit self, limit: Int) -> Outcome {
   proved require @is_ready(), @scores.are_right(depth, @board)
-  claim @is_ready()
+  claim @is_ready() and @keeps_count(old self)
   claim match result.change {
     :nothing => @scores.are_right(depth, @board)
     :two_crews(from, to) => @scores.are_right_except(depth, @board, [from, to])
@@ -144,7 +156,7 @@ inline fn Search.try_block<depth>(edit self, limit: Int) -> Outcome {
   start = @draws.position()
   var next = 0, done = 0
   while next < lane_count and done < limit {
-    invariant @is_ready() and @scores.are_right(depth, @board)
+    invariant @is_ready() and @keeps_count(old self) and @scores.are_right(depth, @board)
     invariant sweep.are_on(@tries, @board) and @sweep.follows(@scores, @tries, @board.other_weeks())
 
     end = min(lane_count, next + limit - done)
@@ -247,9 +259,17 @@ inline fn Search.try_trade(edit self, person: Person, partner: Person, allowance
 
 spec fn Search.is_ready(self) -> Bool { @board.attendance() > 0 and @scores.suit(@board) }
 
-// The same week is open, and the running cost has kept up with the plan's.
+// The running cost is how much more the plan costs now than it did at first.
+spec fn Search.has_exact_cost(self, past: [Week], first_cost: Int) -> Bool {
+  @board.past == past and @scores.suit(@board) and @cost == @board.cost() - first_cost
+}
+
+spec fn Search.keeps_count(self, before: Search) -> Bool {
+  @board.past == before.board.past and @cost - before.cost == @board.cost() - before.board.cost()
+}
+
 spec fn Search.carries_on(self, before: Search) -> Bool {
-  @board.is_same_week(before.board) and @cost - before.cost == @board.cost() - before.board.cost()
+  @board.is_same_week(before.board) and @keeps_count(before)
 }
 
 spec fn Change.covers(self, before: Board, after: Board) -> Bool {

@@ -9,7 +9,7 @@ import ./costs { alone_cost, first_meeting_reward, of_crew, score }
 import ./draft { Draft }
 import ./meetings { Layer, Meetings }
 import ./people { People, Person, max_people, only }
-import ./plan { Crew, Week, are_counted }
+import ./plan { Week, are_counted, as_week }
 import ./seating { Seating, are_crewmates, traded, transferred }
 import ./term { Bay, Term }
 import ./visits { Visits }
@@ -42,17 +42,20 @@ pub type Board {
 
 // The draft has to keep every rule. Its last week is left open.
 pub fn Board.new(term: Term, past: [Week], take draft: Draft) -> Board {
-  require past.size < draft.weeks.size
-  claim result.past == past
+  require draft.first_week == past.size, past.size < draft.weeks.size
+  claim result.past == past and result.planned() == past + draft.proposal()
 
   (everyone, last) = (term.everyone(), draft.weeks.size - 1)
   var weeks = List.filled_by(past.size, _ => Seating(0, [], [0; max_people]))
-  for drafted in draft.weeks[past.size..] {
-    invariant every at in past.size..weeks.size {
-      has_room(term.bays, weeks[at].crews) and weeks[at].present & ~everyone == 0
+  for week in past.size..draft.weeks.size {
+    invariant weeks.size == week
+    invariant every at in past.size..week { weeks[at].crews == draft.weeks[at].crews }
+    invariant every at in past.size..week {
+      has_room(draft.bays, weeks[at].crews) and weeks[at].present & ~everyone == 0
     }
 
-    if not fits(term.bays, drafted.crews) or drafted.present & ~everyone != 0 {
+    drafted = draft.weeks[week]
+    if not fits(draft.bays, drafted.crews) or drafted.present & ~everyone != 0 {
       panic("a draft fits its term")
     }
 
@@ -61,8 +64,9 @@ pub fn Board.new(term: Term, past: [Week], take draft: Draft) -> Board {
 
   var crewmates = List.filled(weeks.size, [People(0); max_people])
   var meetings = plan.count_meetings(past), visits = Visits.new(term, plan.outstanding(term, past))
-  spec planned = laid_out(past, term.bays, crews_of(weeks))
+  spec planned = laid_out(past, draft.bays, crews_of(weeks))
   prove planned[..past.size] == past
+  proof laying_out_a_draft(past, draft, weeks)
   for week in past.size..weeks.size {
     invariant every at in past.size..week { are_crewmates(crewmates[at], weeks[at].crews) }
     invariant are_counted(meetings, planned[..week])
@@ -72,20 +76,20 @@ pub fn Board.new(term: Term, past: [Week], take draft: Draft) -> Board {
     proof crewmates_are_one_week(
       planned[..=week],
       week,
-      term.bays,
+      draft.bays,
       weeks[week].crews,
       crewmates[week],
     )
     meetings.add_week(crewmates[week])
-    visits.recount(week, term.bays, weeks[week].crews)
+    visits.recount(week, draft.bays, weeks[week].crews)
   }
 
-  proof crewmates_are_one_week(planned, last, term.bays, weeks[last].crews, crewmates[last])
+  proof crewmates_are_one_week(planned, last, draft.bays, weeks[last].crews, crewmates[last])
   meetings.remove_week(crewmates[last])
   Board {
     past: proof_only(past),
     everyone,
-    bays: term.bays,
+    bays: draft.bays,
     apart: term.apart,
     first_week: past.size,
     weeks,
@@ -286,13 +290,7 @@ pub inline fn Board.transfer(edit self, person: Person, to: Size) {
 pub fn Board.new_weeks(self) -> List<Week> {
   claim @past + result == @planned()
 
-  @weeks[@first_week..].map(each => in_workshops(@bays, each.crews))
-}
-
-fn in_workshops(bays: [Bay], crews: [People]) -> Week {
-  claim result == as_week(bays, crews)
-
-  List.filled_by(crews.size, bay => Crew { workshop: bays[bay].workshop, members: crews[bay] })
+  @weeks[@first_week..].map(each => plan.in_workshops(@bays, each.crews))
 }
 
 // The plan that the board stands for, past included.
@@ -339,13 +337,6 @@ spec fn laid_out(past: [Week], bays: [Bay], crews: [[People]]) -> [Week] {
     past[week]
   } else {
     as_week(bays, crews[week])
-  })
-}
-
-spec fn as_week(bays: [Bay], crews: [People]) -> [Crew] {
-  List.filled_by(crews.size, bay => Crew {
-    workshop: bays.get(bay)?.workshop else 0,
-    members: crews[bay],
   })
 }
 

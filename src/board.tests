@@ -1,4 +1,5 @@
 import random
+import ./plan { Crew }
 import ./repair
 import ./samples { school }
 

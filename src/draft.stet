@@ -4,7 +4,7 @@
 // together who should be apart, and stations that are missed.
 import random { Rng }
 import ./people { People, Person, has, max_people, only }
-import ./plan { Crew, Week }
+import ./plan { Week }
 import ./stations { Stations }
 import ./term { Bay, Term }
 
@@ -126,10 +126,11 @@ fn Draft.unseat(edit self, week: Size, person: Person) {
 
 // Returns the weeks that follow the past.
 pub fn Draft.new_weeks(self) -> List<Week> {
-  @weeks[@first_week..].map(seating => {
-    List.filled_by(@bays.size, bay => Crew {
-      workshop: @bays[bay].workshop,
-      members: seating.crews[bay],
-    })
-  })
+  claim result == @proposal()
+
+  @weeks[@first_week..].map(seating => plan.in_workshops(@bays, seating.crews))
+}
+
+pub spec fn Draft.proposal(self) -> [Week] {
+  @weeks[min(@first_week, @weeks.size)..].map(seating => plan.as_week(@bays, seating.crews))
 }

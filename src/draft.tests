@@ -1,3 +1,4 @@
+import ./plan { Crew }
 import ./term_file
 
 const term_text = """

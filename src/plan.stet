@@ -10,6 +10,20 @@ pub data Crew { workshop: Size, members: People }
 // crews, since the workshops may have changed.
 pub type Week = List<Crew>
 
+// Returns the week that has one of these crews in each bay.
+pub fn in_workshops(bays: [Bay], crews: [People]) -> Week {
+  claim result == as_week(bays, crews)
+
+  List.filled_by(crews.size, bay => Crew { workshop: bays[bay].workshop, members: crews[bay] })
+}
+
+pub spec fn as_week(bays: [Bay], crews: [People]) -> [Crew] {
+  List.filled_by(crews.size, bay => Crew {
+    workshop: bays.get(bay)?.workshop else 0,
+    members: crews[bay],
+  })
+}
+
 // Returns true if `plan` covers the term, starts with `past`, and keeps every rule from then on.
 pub fn is_valid(term: Term, past: [Week], plan: [Week]) -> Bool {
   claim result == keeps_rules(term, past, plan)

@@ -47,3 +47,15 @@ proof fn sizes_after_transfer(before: Seating, person: Person, to: Size) {
     people.sizes_with_and_without(crew, person)
   }
 }
+
+proof fn laying_out_a_draft(past: [Week], draft: Draft, weeks: [Seating]) {
+  spec planned = laid_out(past, draft.bays, crews_of(weeks))
+
+  require draft.first_week == past.size, past.size <= weeks.size, weeks.size == draft.weeks.size
+  require every at in past.size..weeks.size { weeks[at].crews == draft.weeks[at].crews }
+
+  claim planned == past + draft.proposal()
+
+  unfold laid_out(past, draft.bays, crews_of(weeks))
+  prove every at, week in planned { week == (past + draft.proposal())[at] }
+}
