@@ -1,5 +1,7 @@
 // These tests run the real main on a simulated machine.
+import sim
 import server/scenarios { CommandResult, run_command, start_command, write_file }
+import ./coordinator { Course }
 
 // Its rules leave just one plan.
 const forced_term = """
@@ -116,5 +118,40 @@ test "a replan can start anywhere from week 1 to just after the last" with scena
     expect run_command("replan term old --from 4")
       == refusal(2, "--from 4 is past the term's 2 weeks")
     expect run_command("replan term term --from 2") == refusal(2, `term:1: expected "Week 1"`)
+  })
+}
+
+// Returns none if the search gave up, as it may on a tight term.
+fn checked_plan(course: Course, command: Str) -> Text? {
+  write_file("term", course.file())
+  result = run_command("{command} --swaps 5000")
+  if result.exit_code != 0 {
+    expect result.exit_code == 1 and result.stdout == ""
+    expect result.stderr.starts_with("partners: no plan was found.")
+    return none
+  }
+
+  course.check(result.stdout)
+  result.stdout
+}
+
+test "generated terms are planned and replanned by the coordinator's own rules" (seed: u8)
+    with scenarios {
+  with_term("", () => {
+    var has_replanned = false
+    for _ in 0..10 {
+      var course = coordinator.any_course()
+      first = checked_plan(course, "plan term --seed {seed}") else continue
+      write_file("old", first)
+      from = 1 + Sim.below(course.weeks)
+      course.add_leaver(sim.one_of(course.names), from - 1)
+      second = checked_plan(course, "replan term old --from {from}") else continue
+      expect second.split_text("\n\n").list()[..from - 1]
+        == first.split_text("\n\n").list()[..from - 1]
+      has_replanned = true
+      break
+    }
+
+    expect has_replanned
   })
 }

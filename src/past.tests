@@ -1,3 +1,4 @@
+import sim
 import ./plan_file
 import ./planner { Effort }
 import ./samples { school }
@@ -69,4 +70,29 @@ test "a damaged plan is read or refused, without a panic" (position: u8, new_byt
   index = Int(position) % input.size
   if new_byte is some(byte) { input[index] = byte } else { input.truncate(index) }
   _ = mistake_in(input.utf8_lossy())
+}
+
+test "any name that a term accepts reads back from its plan as itself" (extra: Text) {
+  pieces: List<Text> = [
+    "Week 2",
+    "Summary",
+    "#",
+    ":",
+    ",",
+    " ",
+    "\r",
+    "\u{a0}",
+    "\u{feff}",
+    "é",
+    extra,
+  ]
+  name = List.filled_by(1 + Sim.below(3), _ => sim.one_of(pieces)).join("")
+  text = sim.one_of([
+    "weeks: 1\nworkshop W: 64\napprentices: A, {name}",
+    "weeks: 1\napprentices: A\nworkshop {name}: 64",
+  ])
+
+  term = term_file.parse(text) catch _ { return }
+  weeks = planner.make_plan(term, [], Effort { swaps_per_week: 1, seed: 1 })
+  expect read(term, plan_file.write(term, Past {}, weeks), 1).weeks == weeks
 }

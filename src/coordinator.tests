@@ -1,0 +1,177 @@
+// A coordinator who makes up a term, writes its file, and checks a printed plan by hand. She uses
+// none of the program's code, so this covers what the proofs take on trust: reading the term file.
+import sim
+
+// Weeks count from 1 here, as they do in the files.
+data Station { name: Text, workshop: Text, first: Int, last: Int }
+data Room { label: Text, workshop: Text, size: Int }
+data Placement { week: Int, name: Text, room: Room }
+
+pub type Course {
+  pub readonly weeks: Int,
+  pub readonly names: List<Text>,
+  rooms: List<Room> = [],
+  away: Set<(Text, Int)> = Set(),
+  apart: Set<(Text, Text)> = Set(),
+  stations: List<Station> = [],
+  lines: List<Text> = [],
+}
+
+const odd_names: List<Text> = ["Zoë Li", "Summary", "Week 2", "O'Neil", "crew 1", "Ann", "Anna"]
+
+// The rules are made to suit a random plan, so there's always one that keeps them.
+pub fn any_course() -> Course {
+  size = sim.one_of([1 + Sim.below(8), 1 + Sim.below(20), 64])
+  var course = Course {
+    weeks: 1 + Sim.below(6),
+    names: List.filled_by(size, n => odd_names.get(n) else "P{n}"),
+  }
+
+  course.write("weeks: {course.weeks}")
+  course.write("apprentices: {course.names.join(", ")}")
+  places = size + Sim.below(4)
+  while course.rooms.sum(room => room.size) < places { course.add_workshop() }
+  for _ in 0..Sim.below(size + 1) { course.add_absence() }
+  hidden = course.any_plan()
+  for _ in 0..Sim.below(hidden.size + 1) { course.add_station(sim.one_of(hidden)) }
+  for _ in 0..Sim.below(size + 1) { course.add_apart(hidden) }
+  course
+}
+
+pub fn Course.file(self) -> Text { @lines.join("\n") }
+
+fn Course.write(edit self, line: Str) { @lines.insert(Sim.below(@lines.size + 1), line) }
+
+fn Course.add_workshop(edit self) {
+  workshop: Text = odd_names.get(@rooms.size) else "W{@rooms.size}"
+  sizes = List.filled_by(Sim.below(3), _ => Sim.below(6)) + [1 + Sim.below(5)]
+  for at, size in sizes {
+    label = if sizes.size == 1 { workshop } else { "{workshop}, crew {at + 1}" }
+    @rooms.push(Room { label, workshop, size })
+  }
+
+  @write("workshop {workshop}: {sizes.map(size => "{size}").join(", ")}")
+}
+
+fn Course.add_absence(edit self) {
+  (name, first) = (sim.one_of(@names), 1 + Sim.below(@weeks))
+  last = min(first + Sim.below(2), @weeks)
+  for week in first..=last { @away.add((name, week)) }
+  @write("absent {name.upper_ascii()}: {first}" + if last > first { "-{last}" } else { "" })
+}
+
+fn Course.any_plan(self) -> List<Placement> {
+  var plan = List<Placement>()
+  for week in 1..=@weeks {
+    var free = @rooms.flat_map(room => List.filled_by(room.size, _ => room))
+    for name in @present(week) {
+      plan.push(Placement { week, name, room: free.swap_remove(Sim.below(free.size)) })
+    }
+  }
+
+  plan
+}
+
+fn Course.present(self, week: Int) -> List<Text> {
+  @names.filter(name => not @away.has((name, week)))
+}
+
+fn Course.add_station(edit self, visit: Placement) {
+  (first, last) = (1 + Sim.below(visit.week), visit.week + Sim.below(@weeks - visit.week + 1))
+  @stations.push_unique(Station { name: visit.name, workshop: visit.room.workshop, first, last })
+  when = if first == 1 and last == @weeks { "" } else { ", {weeks_label(first, last)}" }
+  @write("required {visit.room.workshop}{when}: {visit.name}")
+}
+
+fn weeks_label(first: Int, last: Int) -> Text {
+  if first == last { "week {first}" } else { "weeks {first}-{last}" }
+}
+
+fn Course.add_apart(edit self, hidden: [Placement]) {
+  group = Set.of(List.filled_by(2 + Sim.below(2), _ => sim.one_of(@names))).keys()
+  if group.size < 2 or meetings(hidden.filter(each => group.has(each.name))).size > 0 { return }
+  for a in group {
+    for b in group { @apart.add((a, b)) }
+  }
+
+  @write("apart: {group.join(", ")}")
+}
+
+pub fn Course.add_leaver(edit self, name: Text, last_week: Int) {
+  for week in last_week + 1..=@weeks { @away.add((name, week)) }
+  @stations.retain(station => station.name != name or station.last <= last_week)
+  @write("leaves {name}: after week {last_week}")
+}
+
+// Returns how often each pair shared a crew, both ways round.
+fn meetings(plan: [Placement]) -> Map<(Text, Text), Int> {
+  var counts = Map<(Text, Text), Int>()
+  for _, crew in plan.group_by(each => (each.week, each.room.label)) {
+    for a in crew {
+      for b in crew {
+        if a != b { counts.increment((a.name, b.name)) }
+      }
+    }
+  }
+
+  counts
+}
+
+pub fn Course.check(self, printed: Str) {
+  blocks = printed.split_text("\n\n").list()
+  expect blocks.size == @weeks + 1
+  plan = List.filled_by(@weeks, at => @check_week(at + 1, blocks[at].lines())).flatten()
+  counts = meetings(plan)
+  expect counts.all((pair, _) => not @apart.has(pair))
+  for station in @stations {
+    expect plan.any(each => {
+      each.name == station.name
+        and each.room.workshop == station.workshop
+        and station.first <= each.week <= station.last
+    })
+  }
+
+  expect blocks[@weeks] == @summary(counts)
+}
+
+fn Course.check_week(self, week: Int, lines: [Str]) -> List<Placement> {
+  expect lines[0] == "Week {week}"
+  var placed = List<Placement>(), away = ""
+  for line in lines[1..] {
+    (label, some(names)) = line.trim().cut_text(": ") else panic("a crew's line has a colon")
+    if label == "# Away" {
+      away = names
+      continue
+    }
+
+    room = @rooms.first_where(each => each.label == label) else panic("there's no such crew")
+    for name in names.split_text(", ") { placed.push(Placement { week, name, room }) }
+    expect placed.count(each => each.room == room) <= room.size
+  }
+
+  expect placed.map(each => each.name).sorted() == @present(week).sorted()
+  expect away == @names.filter(name => @away.has((name, week))).join(", ")
+  placed
+}
+
+fn Course.summary(self, counts: Map<(Text, Text), Int>) -> Text {
+  classmates = @names.map(name => counts.count((pair, _) => pair.0 == name)).sorted()
+  (low, high) = (classmates[0], classmates[@names.size - 1])
+  range = if low == high { "{low}" } else { "{low} to {high}" }
+  var text = "Summary\n"
+  text.add(
+    "  Pairs who work together: {counts.size / 2} of {@names.size * (@names.size - 1) / 2}\n"
+  )
+  text.add("  Classmates each works with: {range} of {@names.size - 1}\n")
+  text.add("  Repeated pairings: {(counts.values().sum() - counts.size) / 2}\n")
+  for at, name in @names {
+    repeated = @names[at + 1..].filter_map(other => {
+      count = counts.get((name, other)) else 0
+      if count > 1 { some("{other} ({count} weeks)") } else { none }
+    })
+
+    if not repeated.is_empty() { text.add("    {name} with {repeated.join(", ")}\n") }
+  }
+
+  text
+}
