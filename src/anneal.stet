@@ -67,8 +67,6 @@ pub fn improve(
     search.allowances = Allowances(temperature)
     var left = swaps_per_week.ceil_div(stage_count)
     while left > 0 {
-      invariant search.has_exact_cost(past, first_cost)
-
       count = min(left, batch_size)
       for week in past.size..term.week_count() {
         invariant search.has_exact_cost(past, first_cost)
@@ -106,11 +104,7 @@ simd fn Search.try_swaps(edit self, week: Size, count: Int) {
     }
   }
 
-  while left > 0 {
-    invariant @is_ready() and @keeps_count(old self)
-
-    left -= @try_one().tries
-  }
+  while left > 0 { left -= @try_one().tries }
 }
 
 // Makes up to `limit` tries, and returns how many. It stops early if the scores must be reloaded.

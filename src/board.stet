@@ -65,14 +65,12 @@ pub fn Board.new(term: Term, past: [Week], take draft: Draft) -> Board {
   var crewmates = List.filled(weeks.size, [People(0); max_people])
   var meetings = plan.count_meetings(past), visits = Visits.new(term, plan.outstanding(term, past))
   spec planned = laid_out(past, draft.bays, crews_of(weeks))
-  prove planned[..past.size] == past
   proof laying_out_a_draft(past, draft, weeks)
   for week in past.size..weeks.size {
     invariant every at in past.size..week { are_crewmates(crewmates[at], weeks[at].crews) }
     invariant are_counted(meetings, planned[..week])
 
     weeks[week].find_crewmates(edit crewmates[week])
-    prove planned[..=week].without(week) == planned[..week]
     proof crewmates_are_one_week(
       planned[..=week],
       week,
@@ -193,7 +191,6 @@ inline fn balance(group: People, both: People, left: People) -> Int {
       - (group & (both & left)).count_ones()
       + left.count_ones()
 
-  proof one_count_for_two(group, both, left)
   ((group & both) ^ left).count_ones()
 }
 
@@ -262,7 +259,6 @@ pub inline fn Board.trade(edit self, person: Person, partner: Person) {
 
   @weeks[@week].trade(person, partner)
   @has_changed = true
-  prove has_room(@bays, @weeks[@week].crews)
   proof editing_a_week(@past, @bays, old @weeks, @week, @weeks[@week])
 }
 

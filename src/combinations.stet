@@ -45,7 +45,6 @@ pub simd fn try_chain(
   var week = draws.below(count)
   while lost != gained {
     invariant are_both_there(board, person, partner, start, links)
-    invariant has_bit(links, board.week - start)
 
     // The next link is the first that will do after this week, going round.
     found = unused & board.visits.weeks_with(lost, partner, person, start, count)
@@ -152,11 +151,9 @@ inline fn trade_in_each(
   var cost = 0, rest = links
   while rest != 0 {
     invariant board.is_same_term(old board) and rest & ~links == 0
-    invariant cost == board.cost() - (old board).cost()
     invariant board.crews() == traded_in((old board).crews(), person, partner, start, links & ~rest)
 
     link = rest.trailing_zeros()
-    prove has_bit(rest, link) and has_bit(links, link)
     proof one_more_link((old board).crews(), person, partner, start, links, rest, link)
     board.open(start + link)
     if board.bay_of(person) == board.bay_of(partner) { panic("a link is between two workshops") }

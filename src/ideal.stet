@@ -31,6 +31,7 @@ pub fn Ideal.new(term: Term, past: [Week]) -> Ideal {
   var week_costs = [no_way; max_people + 1]
   week_costs[0] = 0
   for at, bay in term.bays {
+    // The table is right for the bays that it has taken in so far.
     invariant are_least(week_costs, term.bays[..at])
 
     lowered = with_bay(week_costs, bay.size)
@@ -60,8 +61,6 @@ fn least_with_bay(week_costs: WeekCosts, size: Size, count: Size) -> Int {
 
   var least = no_way
   for here in 0..min(size, count) + 1 {
-    invariant allows_for_bay(week_costs, here - 1, count, least)
-
     rest = week_costs[count - here]
     if rest != no_way { least = min(least, rest + crew_cost(here)) }
   }
@@ -88,12 +87,10 @@ pub fn Ideal.is_reached_by(self, weeks: [Week]) -> Bool {
 
   var met = copy @met_before
   for at, week in weeks {
-    invariant says_who_met(met, @past + weeks[..at])
     invariant costs.of_plan(@past + weeks[..at])
       <= costs.of_plan(@past) + least_for(@week_costs, weeks[..at])
 
     cost = cost_without_repeats(edit met, week, proof_only(@past + weeks[..at])) else return false
-    prove @past + weeks[..at] + [week] == @past + weeks[..=at]
     if cost > @week_costs[week.sum(crew => crew.members.count_ones())] { return false }
   }
 
@@ -141,8 +138,6 @@ fn introduce(edit met: Layer, crew: People) -> Bool {
 
   if crew & (crew -% 1) == 0 { return true }  // It takes two to meet.
   for person in 0..max_people {
-    invariant introduces(old met, met, crew, person)
-
     if not has(crew, person) { continue }
     others = crew & ~only(person)
     if (met[person] & others) != 0 { return false }

@@ -63,7 +63,6 @@ pub inline fn Meetings.add_week(edit self, crewmates: Layer) {
   prove every a: Person { @met[a] == (old @met)[a] | crewmates[a] }
   spec first_carries = carries
   for at in 0..@repeats.size {
-    invariant @repeats.size == (old @repeats).size
     invariant every a: Person, b: Person {
       binary_value(@repeats, a, b) + worth(carries, at, a, b)
         == binary_value(old @repeats, a, b) + Int(has_bit(first_carries[a], b))
@@ -105,7 +104,6 @@ pub inline fn Meetings.remove_week(edit self, crewmates: Layer) {
 
   spec first_borrows = borrows
   for at in 0..@repeats.size {
-    invariant @repeats.size == (old @repeats).size
     invariant every a: Person, b: Person {
       binary_value(@repeats, a, b) - worth(borrows, at, a, b)
         == binary_value(old @repeats, a, b) - Int(has_bit(first_borrows[a], b))

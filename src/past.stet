@@ -26,7 +26,6 @@ pub fn read(term: Term, text: Str, count: Size) -> Past {
   file_lines = text.split_inclusive('\n')
   var weeks = List<Week>(), kept = 0
   while kept < file_lines.size {
-    invariant kept <= file_lines.size and weeks.size <= count
     invariant weeks.size == headings_in(file_lines[..kept])
     invariant every at in 0..kept { not ends_past(file_lines, at, count) }
     invariant weeks_in(term, file_lines[..kept]) == some(weeks)
@@ -46,7 +45,6 @@ pub fn read(term: Term, text: Str, count: Size) -> Past {
   }
 
   for week, crews in weeks { check_attendance(term, week, crews) }
-  prove ends_past(file_lines, kept, count)
   proof first_lines_start_text(text, kept)
   Past { text: file_lines[..kept].join(""), weeks }
 }

@@ -30,8 +30,6 @@ pub fn members(group: People) -> List<Person> {
 
   var listed = List<Person>()
   for person in 0..max_people {
-    invariant listed == range_list(0, person).filter(each => has_bit(group, each))
-
     if has(group, person) { listed.push(person) }
   }
 
@@ -58,10 +56,6 @@ pub proof fn sizes_with_and_without(group: People, person: Person) {
   claim (group | only(person)).count_ones() == others + 1
   claim group ^ only(person)
     == if has_bit(group, person) { group & ~only(person) } else { group | only(person) }
-
-  sizes_of_overlap(group, only(person))
-  prove only(person).count_ones() == 1
-  prove group & only(person) == if has_bit(group, person) { only(person) } else { 0 }
 }
 
 pub proof fn a_part_is_no_larger(part: People, whole: People) {

@@ -44,12 +44,6 @@ pub fn is_valid(term: Term, past: [Week], plan: [Week]) -> Bool {
 pub fn places_everyone_once(present: People, crews: [Crew]) -> Bool {
   claim result == is_one_place_each(present, crews)
 
-  prove every person: Person {
-    crews_with(crews, person) == crews.count(crew => has(crew.members, person))
-  } by {
-    count_same(crews, crew => has_bit(crew.members, person), crew => has(crew.members, person))
-  }
-
   every person in 0..max_people {
     crews.count(crew => has(crew.members, person)) == Int(has(present, person))
   }
@@ -69,10 +63,7 @@ fn is_free_of_clashes(term: Term, crew: People) -> Bool {
   claim result == has_no_clash(term, crew)
 
   for person in 0..max_people {
-    if has(crew, person) and (crew & term.apart[person]) != 0 {
-      prove has_bit(crew & term.apart[person], (crew & term.apart[person]).trailing_zeros())
-      return false
-    }
+    if has(crew, person) and (crew & term.apart[person]) != 0 { return false }
   }
 
   true
@@ -140,7 +131,6 @@ pub proof fn crews_add_up(present: People, crews: [Crew]) {
     people.size_counts_members(crew.members)
   }
 
-  people.size_counts_members(present)
   sum_by_rows_or_columns(
     crews,
     range_list(0, max_people),

@@ -73,20 +73,9 @@ pub inline fn slice(words: [u64; lane_count]) -> Sliced {
     invariant every at in 0..8 * lane { bytes[at] == byte_of(words[at / 8], at % 8) }
 
     bytes.store_le64(8 * lane, words[lane])
-    prove every at in 8 * lane..8 * lane + 8 {
-      bytes[at] == byte_of(words[lane], at - 8 * lane)
-    } by {
-      cases at - 8 * lane
-    }
   }
 
-  for byte in 0..8 {
-    invariant every done in 0..byte {
-      every lane: Lane { sliced[done][lane] == byte_of(words[lane], done) }
-    }
-
-    sliced[byte] = each_lane(lane => bytes[8 * lane + byte])
-  }
+  for byte in 0..8 { sliced[byte] = each_lane(lane => bytes[8 * lane + byte]) }
 
   sliced
 }

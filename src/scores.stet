@@ -111,7 +111,6 @@ inline fn Scores.score_crew<depth>(edit self, board: Board, bay: Lane) {
   total = @scores_with<depth>(crew)
   prove every person: Person { total[person] == score(board.other_weeks(), person, crew) } by {
     weighing_a_crew(@loaded, board.other_weeks(), person, crew)
-    prove 0 <= score(board.other_weeks(), person, crew) <= max_score
   }
 
   @with_crew[bay] = total
@@ -129,6 +128,7 @@ inline fn Scores.scores_with<depth>(self, crew: People) -> Row {
   // predictable, and any that aren't needed add nothing.
   var counts = [zeros; depth], rest = crew
   for step in 0..min(@largest_crew, @width) {
+    // Each step takes at least one member and one byte, so either limit gives enough steps.
     invariant is_done_in(rest, @largest_crew - step, step, @width)
     invariant every at in 0..depth { are_overlaps(counts[at], layer(@loaded, at), crew, rest) }
 
@@ -138,15 +138,6 @@ inline fn Scores.scores_with<depth>(self, crew: People) -> Row {
     rest &= ~u64(0xff) <<% shift
     proof taking_a_byte(before, shift, rest, @largest_crew - step, step, @width)
     for at in 0..depth {
-      invariant every each in 0..depth {
-        are_overlaps(
-          counts[each],
-          layer(@loaded, each),
-          crew,
-          if each < at { rest } else { before },
-        )
-      }
-
       more = with_overlaps(counts[at], @layers[at][shift / 8], members)
       proof counting_a_byte(
         counts[at],

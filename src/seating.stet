@@ -38,11 +38,7 @@ fn roll(present: People) -> [u8; max_people] {
   claim every at in 0..present.count_ones() { has_bit(present, result[at]) }
 
   var listed = [u8(0); max_people]
-  for at, person in people.members(present) {
-    invariant every earlier in 0..at { has_bit(present, listed[earlier]) }
-
-    listed[at] = u8(person)
-  }
+  for at, person in people.members(present) { listed[at] = u8(person) }
 
   proof people.size_counts_members(present)
   listed
@@ -51,11 +47,7 @@ fn roll(present: People) -> [u8; max_people] {
 pub inline fn Seating.find_crewmates(self, edit crewmates: Layer) {
   claim are_crewmates(crewmates, @crews)
 
-  for person in 0..@present.bit_width() {
-    invariant every earlier in 0..person { @crews.get(@bay_of[earlier]) == crewmates[earlier] }
-
-    crewmates[person] = @crews[@bay_of[person]]
-  }
+  for person in 0..@present.bit_width() { crewmates[person] = @crews[@bay_of[person]] }
 
   prove every a: Person {
     if has_bit(@present, a) { a < @present.bit_width() }
@@ -66,10 +58,6 @@ pub inline fn Seating.find_crewmates(self, edit crewmates: Layer) {
     crewmates[person] = if has(@present, person) { others } else { 0 }
   }
 
-  prove every a: Person {
-    crewmates[a] == if has_bit(@present, a) { @crews[@bay_of[a]] & ~only(a) } else { 0 }
-  }
-
   proof own_crews_give_crewmates(self, crewmates)
 }
 
@@ -78,7 +66,6 @@ pub inline fn Seating.trade(edit self, person: Person, partner: Person) {
   claim @crews == traded(old @crews, person, partner)
 
   (from, to) = (@bay_of[person], @bay_of[partner])
-  proof trading_keeps_agreement(self, person, partner)
   @crews[from] ^= only(person) ^ only(partner)
   @crews[to] ^= only(person) ^ only(partner)
   @bay_of[person] = to
@@ -93,7 +80,6 @@ pub inline fn Seating.transfer(edit self, person: Person, to: Size) {
     @bay_of[other] == if other == person { to } else { (old @bay_of)[other] }
   }
 
-  proof transferring_keeps_agreement(self, person, to)
   @crews[@bay_of[person]] ^= only(person)
   @crews[to] ^= only(person)
   @bay_of[person] = to

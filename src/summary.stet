@@ -50,8 +50,6 @@ fn share_of(term: Term, meetings: Meetings, person: Person, weeks: ProofOnly<Lis
 
   var classmates = 0
   for other in 0..term.apprentices.size {
-    invariant classmates == partners_among(weeks, person, 0, other)
-
     if meetings.count(person, other) > 0 { classmates += 1 }
   }
 

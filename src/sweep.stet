@@ -296,8 +296,6 @@ inline fn Sweep.first_to_make(
   slack = subtract(limits, gains)
   var todo = candidates
   while todo != 0 {
-    invariant todo & ~candidates == 0
-
     lane = todo.trailing_zeros()
     prove has_bit(todo, lane) and has_bit(candidates, lane)
     cost = Int(@allowed[lane]) - Int(slack[lane])
@@ -328,7 +326,6 @@ inline fn with_bays_swapped(
   swapped = each_lane(at => bay_of[at] ^ u8(left ^ joined))
   prove u8(left) ^ u8(left ^ joined) == u8(joined)
     and u8(joined) ^ u8(left ^ joined) == u8(left) by bits
-  prove swapped[person] == joined and swapped[partner] == left
   blend(only(person) | only(partner), swapped, bay_of)
 }
 

@@ -14,11 +14,9 @@ proof fn crewmates_are_one_week(
     plan.times_together(planned, a, b)
       == plan.times_together(planned.without(week), a, b) + Int(has_bit(crewmates[a], b))
   } by {
-    unfold are_crewmates(crewmates, crews)
     prove as_week(bays, crews).map(crew => crew.members) == crews
     prove plan.crews_with_both(planned[week], a, b)
       == crews.count(crew => a != b and has_bit(crew, a) and has_bit(crew, b))
-    sum_without(planned, week, each => plan.crews_with_both(each, a, b))
   }
 }
 
@@ -31,8 +29,6 @@ proof fn editing_a_week(past: [Week], bays: [Bay], weeks: [Seating], week: Int, 
   claim laid_out(past, bays, after).without(week)
     == laid_out(past, bays, crews_of(weeks)).without(week)
 
-  unfold laid_out(past, bays, after)
-  unfold laid_out(past, bays, crews_of(weeks))
   prove every at in 0..weeks.size {
     at == week or laid_out(past, bays, after)[at] == laid_out(past, bays, crews_of(weeks))[at]
   }
@@ -55,7 +51,4 @@ proof fn laying_out_a_draft(past: [Week], draft: Draft, weeks: [Seating]) {
   require every at in past.size..weeks.size { weeks[at].crews == draft.weeks[at].crews }
 
   claim planned == past + draft.proposal()
-
-  unfold laid_out(past, draft.bays, crews_of(weeks))
-  prove every at, week in planned { week == (past + draft.proposal())[at] }
 }

@@ -4,8 +4,6 @@ part of costs
 pub proof fn adding_an_empty_week(weeks: [Week]) {
   claim of_plan(weeks + [[]]) == of_plan(weeks)
 
-  unfold of_plan(weeks + [[]])
-  unfold of_plan(weeks)
   sum_same(
     pairs(max_people),
     pair => of_pair(times_together(weeks + [[]], pair.0, pair.1)),
@@ -18,9 +16,6 @@ pub proof fn adding_a_crew(weeks: [Week], crews: [Crew], crew: Crew) {
   spec after = weeks + [crews + [crew]]
   claim of_plan(after) == of_plan(before) + of_crew(before, crew.members)
 
-  unfold of_plan(after)
-  unfold of_plan(before)
-  unfold of_crew(before, crew.members)
   sum_same(
     pairs(max_people),
     pair => of_pair(times_together(after, pair.0, pair.1)),
@@ -33,7 +28,6 @@ pub proof fn strangers_cost_least(weeks: [Week], crew: People) {
   claim of_crew(weeks, crew) >= of_strangers(crew.count_ones())
   claim if are_strangers(weeks, crew) { of_crew(weeks, crew) == of_strangers(crew.count_ones()) }
 
-  unfold of_crew(weeks, crew)
   people.size_counts_members(crew)
   first_meetings_cost_least(weeks, crew, max_people)
 }
@@ -47,9 +41,7 @@ proof fn first_meetings_cost_least(weeks: [Week], crew: People, count: Int) {
   claim of_pairs_in(weeks, crew, count) >= least
   claim if are_strangers(weeks, crew) { of_pairs_in(weeks, crew, count) == least }
 
-  if count == 0 {
-    unfold pairs(count)
-  } else {
+  if count > 0 {
     last = count - 1
     first_meetings_cost_least(weeks, crew, last)
     one_more_person(weeks, crew, last)
@@ -82,8 +74,6 @@ proof fn one_more_person(weeks: [Week], crew: People, last: Int) {
   claim of_pairs_in(weeks, crew, last + 1)
     == of_pairs_in(weeks, crew, last)
       + range_list(0, last).sum(other => of_crewmates(weeks, crew, last, other))
-
-  unfold pairs(last + 1)
 }
 
 // Any one week adds just its crews' costs to that of the others.
@@ -94,8 +84,6 @@ pub proof fn taking_out_a_week(weeks: [Week], at: Int) {
 
   claim of_plan(weeks) == of_plan(others) + weeks[at].sum(crew => of_crew(others, crew.members))
 
-  unfold of_plan(weeks)
-  unfold of_plan(others + [weeks[at]])
   sum_same(
     pairs(max_people),
     pair => of_pair(times_together(weeks, pair.0, pair.1)),
@@ -136,9 +124,6 @@ pub proof fn joining_a_crew(weeks: [Week], crew: People, person: Person) {
   claim of_crew(weeks, crew | only(person))
     == of_crew(weeks, crew) + score(weeks, person, crew) + of_joining(crew.count_ones())
 
-  unfold of_crew(weeks, crew | only(person))
-  unfold of_crew(weeks, crew)
-  unfold score(weeks, person, crew)
   people.size_counts_members(crew)
   people.sizes_with_and_without(crew, person)
   joining_among(weeks, crew, crew | only(person), person, max_people)
@@ -172,10 +157,7 @@ proof fn joining_among(weeks: [Week], crew: People, larger: People, person: Pers
     == of_pairs_in(weeks, crew, count)
       + if person < count { of_meeting_crew(weeks, person, crew, count) } else { 0 }
 
-  if count == 0 {
-    unfold pairs(count)
-    return
-  }
+  if count == 0 { return }
 
   last = count - 1
   joining_among(weeks, crew, larger, person, last)
@@ -187,9 +169,7 @@ proof fn joining_among(weeks: [Week], crew: People, larger: People, person: Pers
   if last == person {
     prove before == 0
     prove after == of_meeting_crew(weeks, person, crew, last)
-  } else if last < person {
-    prove after == before
-  } else {
+  } else if last > person {
     sum_differs_at(
       range_list(0, last),
       person,
@@ -204,8 +184,6 @@ pub proof fn scoring_one_more(weeks: [Week], person: Int, crew: People, comer: P
   claim score(weeks, person, crew | only(comer))
     == score(weeks, person, crew) + pair_score(weeks, person, comer)
 
-  unfold score(weeks, person, crew | only(comer))
-  unfold score(weeks, person, crew)
   sum_differs_at(
     range_list(0, max_people),
     comer,
@@ -234,7 +212,6 @@ pub proof fn replacing_a_member(weeks: [Week], crew: People, goer: Person, comer
 
   stayers = crew & ~only(goer)
   prove crew == stayers | only(goer) and after == stayers | only(comer)
-  prove not has_bit(stayers, goer) and not has_bit(stayers, comer)
   joining_a_crew(weeks, stayers, goer)
   joining_a_crew(weeks, stayers, comer)
   plan.meetings_are_mutual(weeks, goer, comer)
@@ -254,7 +231,6 @@ pub proof fn layers_give_score(counts: Meetings, weeks: [Week], person: Person, 
     == (1 + first_meeting_reward) * (counts.met[person] & crew).count_ones()
       + meetings.repeats_with(counts.repeats, person, crew)
 
-  unfold score(weeks, person, crew)
   counts.adding_up_a_crew(person, crew)
   sum_same(
     range_list(0, max_people),

@@ -40,14 +40,8 @@ proof fn one_more_bay(before: WeekCosts, after: WeekCosts, bays: [Bay]) {
     }
   } by {
     others = crews[..last]
-    here = crews[last].members.count_ones()
-    prove crews == others + [crews[last]]
-    prove head_count(crews) == head_count(others) + here and head_count(others) >= 0
-    prove as_strangers(crews) == as_strangers(others) + costs.of_strangers(here)
-    prove as_strangers(others) <= alone_cost * head_count(others)
     prove plan.fits_bays(bays[..last], others)
     prove before[head_count(others)] <= as_strangers(others)
-    prove allows_for_bay(before, bays[last].size, head_count(crews), after[head_count(crews)])
   }
 }
 
@@ -56,7 +50,6 @@ proof fn no_week_costs_less(earlier: [Week], crews: [Crew]) {
 
   if crews.last() is some(last) {
     others = crews[..crews.size - 1]
-    prove crews == others + [last]
     no_week_costs_less(earlier, others)
     costs.adding_a_crew(earlier, others, last)
     costs.strangers_cost_least(earlier + [others], last.members)
@@ -72,16 +65,10 @@ proof fn no_plan_costs_less(ideal: Ideal, weeks: [Week], other: [Week], count: I
   claim costs.of_plan(other[..ideal.past.size + count])
     >= costs.of_plan(ideal.past) + least_for(ideal.week_costs, weeks[..count])
 
-  if count == 0 {
-    prove other[..ideal.past.size] == ideal.past
-  } else {
+  if count > 0 {
     week = ideal.past.size + count - 1
     no_plan_costs_less(ideal, weeks, other, count - 1)
-    prove other[..=week] == other[..week] + [other[week]]
-    prove (ideal.past + weeks)[week] == weeks[count - 1]
     no_week_costs_less(other[..week], other[week])
     plan.crews_add_up(ideal.term.present[week], other[week])
-    plan.crews_add_up(ideal.term.present[week], weeks[count - 1])
-    prove ideal.week_costs[head_count(other[week])] <= as_strangers(other[week])
   }
 }

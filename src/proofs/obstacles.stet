@@ -35,13 +35,6 @@ proof fn due_stations_are_done(
   }
 
   claim does_within(term, planned, due, weeks)
-
-  prove every each in due {
-    visits_within(planned, each.person, each.workshop, weeks.start, weeks.end)
-  } by {
-    prove plan.is_done(each, planned)
-    prove every week in 0..past.size { planned[week] == past[week] }
-  }
 }
 
 // The workshop of each crew that the person is in, from week `start` up to week `end`.
@@ -62,10 +55,7 @@ proof fn route_has_each_visit(planned: [Week], person: Int, workshop: Int, start
   decreases end - start
   claim route(planned, person, start, end).has(workshop)
 
-  if plan.works_in(planned[end - 1], person, workshop) {
-    filter_is(planned[end - 1], crew => has_bit(crew.members, person))
-    prove stops(planned[end - 1], person).has(workshop)
-  } else {
+  if not plan.works_in(planned[end - 1], person, workshop) {
     route_has_each_visit(planned, person, workshop, start, end - 1)
   }
 }
@@ -84,8 +74,6 @@ proof fn route_has_one_stop_a_week(
 
   if end > start {
     route_has_one_stop_a_week(term, planned, person, start, end - 1)
-    prove stops(planned[end - 1], person).size == plan.crews_with(planned[end - 1], person)
-    prove plan.is_one_place_each(term.present[end - 1], planned[end - 1])
   }
 }
 
@@ -150,14 +138,12 @@ proof fn visitors_need_places(
   decreases end - start
   claim visitors.count_ones() <= places_in(term.bays, workshop) * (end - start)
 
-  if end == start {
-    people.size_counts_members(visitors)
-  } else if end > planned.size {
+  if end == start { return }
+  if end > planned.size {
     visitors_need_places(term, planned, workshop, visitors, start, end - 1)
   } else {
     here = staff(planned[end - 1], workshop)
     staff_fit_places(term.bays, planned[end - 1], workshop)
     visitors_need_places(term, planned, workshop, visitors & ~here, start, end - 1)
-    people.sizes_of_overlap(visitors, here)
   }
 }

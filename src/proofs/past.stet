@@ -13,15 +13,7 @@ proof fn lines_rejoin(text: Str) {
   decreases text.size
   claim text.split_inclusive('\n').join("") == text
 
-  if text.find('\n') is some(at) {
-    prove text.split_inclusive('\n') == [text[..=at]] + text[at + 1..].split_inclusive('\n')
-    lines_rejoin(text[at + 1..])
-    joining_a_first_line(text[..=at], text[at + 1..].split_inclusive('\n'))
-  }
-}
-
-proof fn joining_a_first_line(first: [u8], rest: [[u8]]) {
-  claim ([first] + rest).join("") == first + rest.join("")
+  if text.find('\n') is some(at) { lines_rejoin(text[at + 1..]) }
 }
 
 proof fn joining_fewer_lines(file_lines: [[u8]], count: Int) {

@@ -33,12 +33,7 @@ proof fn weighing_the_rest(counts: Meetings, at: Int, person: Person, crew: Peop
     == (1 + first_meeting_reward) * (counts.met[person] & crew).count_ones()
       + meetings.repeats_with(counts.repeats, person, crew)
 
-  if at > 0 {
-    weighing_the_rest(counts, at - 1, person, crew)
-    prove counts.repeats[at - 1..][1..] == counts.repeats[at..]
-  }
-
-  cases at
+  if at > 0 { weighing_the_rest(counts, at - 1, person, crew) }
 }
 
 pub proof fn weighing_a_pair(counts: Meetings, weeks: [Week], person: Person, other: Person) {
@@ -49,7 +44,6 @@ pub proof fn weighing_a_pair(counts: Meetings, weeks: [Week], person: Person, ot
   weighing_a_crew(counts, weeks, person, only(other))
   a_crew_of_one(counts, counts.repeats.size + 1, person, other)
   costs.scoring_one_more(weeks, person, 0, other)
-  costs.bounding_a_score(weeks, person, 0, 0)
 }
 
 proof fn a_crew_of_one(counts: Meetings, depth: Int, person: Person, other: Person) {
@@ -86,10 +80,6 @@ pub proof fn Scores.crews_are_small(self, board: Board, bay: Size) {
   crew = board.open_crews()[bay]
   prove every person: Person {
     if has_bit(crew, person) { board.is_present(person) }
-  }
-
-  prove every person: Person {
-    if has_bit(crew, person) { has_bit(board.everyone, person) }
   }
 
   people.a_part_is_no_larger(crew, board.everyone)
@@ -138,7 +128,6 @@ proof fn taking_a_byte(before: People, shift: Int, after: People, most: Int, fir
     has_bit(after, person) == (has_bit(before, person) and person >= shift + 8)
   }
 
-  people.sizes_with_and_without(before, lowest)
   people.a_part_is_no_larger(after, before & ~only(lowest))
 }
 
@@ -168,8 +157,6 @@ proof fn splitting_a_word(word: People, byte: Int) {
   claim word.count_ones() == byte_of(word, byte).count_ones() + (word & higher).count_ones()
 
   people.sizes_of_overlap(word, higher)
-  prove word & ~higher == u64(byte_of(word, byte)) <<% (8 * byte)
-  prove every bits: u8 { (u64(bits) <<% (8 * byte)).count_ones() == bits.count_ones() }
 }
 
 proof fn counting_a_byte(
@@ -190,15 +177,11 @@ proof fn counting_a_byte(
   }
 
   claim are_overlaps(more, words, crew, after)
-
-  unfold is_split(before, byte, members, after)
 }
 
 proof fn nobody_is_left(rest: People, most: Int, first: Int, end: Int) {
   require is_done_in(rest, most, first, end), most == 0 or first == end
   claim rest == 0
-
-  prove rest == 0 or has_bit(rest, rest.trailing_zeros())
 }
 
 proof fn weighing_a_layer(
@@ -215,8 +198,5 @@ proof fn weighing_a_layer(
     more[person] == total[person] +% weights[at] *% overlaps[person]
   }
 
-  claim every person: Person { more[person] == weighed(counts, at + 1, person, crew) % 256 } by {
-    prove overlaps[person] == (layer(counts, at)[person] & crew).count_ones()
-    cases at
-  }
+  claim every person: Person { more[person] == weighed(counts, at + 1, person, crew) % 256 }
 }

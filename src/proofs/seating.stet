@@ -12,16 +12,6 @@ proof fn own_crews_give_crewmates(seating: Seating, crewmates: Layer) {
   prove every a: Person, b: Person {
     Int(has_bit(crewmates[a], b))
       == seating.crews.count(crew => a != b and has_bit(crew, a) and has_bit(crew, b))
-  } by {
-    prove is_placed(seating.present, seating.crews, a, seating.bay_of[a])
-    if has_bit(seating.present, a) {
-      count_differs_at(
-        seating.crews,
-        seating.bay_of[a],
-        crew => a != b and has_bit(crew, a) and has_bit(crew, b),
-        _ => false,
-      )
-    }
   }
 }
 
@@ -73,7 +63,6 @@ proof fn two_xors_trade(seating: Seating, person: Person, partner: Person) {
     prove has_bit(crew, person) == (bay == seating.bay_of[person])
     prove has_bit(crew, partner) == (bay == seating.bay_of[partner])
     prove crew ^ both ^ both == crew and crew ^ both == crew ^ only(person) ^ only(partner)
-    cases has_bit(crew, person), has_bit(crew, partner)
   }
 }
 
@@ -88,11 +77,9 @@ proof fn two_xors_transfer(seating: Seating, person: Person, to: Size) {
   prove every bay, crew in seating.crews {
     after[bay] == transferred(seating.crews, person, to)[bay]
   } by {
-    prove has_bit(crew, person) == (bay == seating.bay_of[person])
     prove crew ^ only(person) ^ only(person) == crew
     prove crew | only(person) == if has_bit(crew, person) { crew } else { crew ^ only(person) }
     prove crew & ~only(person) == if has_bit(crew, person) { crew ^ only(person) } else { crew }
-    cases has_bit(crew, person), bay == to
   }
 }
 
@@ -104,7 +91,6 @@ pub proof fn Seating.crews_are_disjoint(self, bay: Size, other: Size) {
   if shared != 0 {
     prove has_bit(@crews[bay], shared.trailing_zeros())
       and has_bit(@crews[other], shared.trailing_zeros())
-    prove is_placed(@present, @crews, shared.trailing_zeros(), @bay_of[shared.trailing_zeros()])
   }
 }
 
@@ -155,6 +141,5 @@ pub proof fn Seating.transferring_back(self, person: Person, to: Size) {
 
   prove every bay, crew in @crews { back[bay] == crew } by {
     prove has_bit(crew, person) == (bay == @bay_of[person])
-    cases has_bit(crew, person), bay == to
   }
 }

@@ -30,20 +30,6 @@ proof fn Move.weighing(self, counts: Meetings, weeks: [Week]) {
     == (1 + first_meeting_reward) * @gain_in(counts.met) + @gain_from(counts.repeats, 0)
 
   costs.layers_give_score(counts, weeks, @person, @left)
-  costs.layers_give_score(counts, weeks, @person, @joined)
-}
-
-proof fn one_count_for_two(group: People, both: People, left: People) {
-  claim ((group & both) ^ left).count_ones()
-    == (group & (both & ~left)).count_ones()
-      - (group & (both & left)).count_ones()
-      + left.count_ones()
-
-  (gained, kept) = (group & (both & ~left), left & ~(group & both))
-  prove (group & both) ^ left == gained | kept and gained & kept == 0
-  prove left & (group & both) == group & (both & left)
-  people.sizes_of_overlap(gained, kept)
-  people.sizes_of_overlap(left, group & both)
 }
 
 proof fn Board.costing_crews(self, crews: [People]) {
@@ -53,10 +39,7 @@ proof fn Board.costing_crews(self, crews: [People]) {
 
   changed = laid_out(@past, @bays, @crews().with_item_at(@week, crews))
   unfold laid_out(@past, @bays, @crews().with_item_at(@week, crews))
-  unfold laid_out(@past, @bays, @crews())
   prove every at in 0..@weeks.size { at == @week or changed[at] == @planned()[at] }
-  prove changed.without(@week) == @other_weeks()
-  prove changed[@week] == as_week(@bays, crews)
   costing_a_week(changed, @week, crews)
 }
 
@@ -67,12 +50,7 @@ proof fn costing_a_week(planned: [Week], week: Int, crews: [People]) {
     == costs.of_plan(planned.without(week))
       + crews.sum(crew => of_crew(planned.without(week), crew))
 
-  prove every person: Person { plan.crews_with(planned[week], person) <= 1 } by {
-    prove plan.crews_with(planned[week], person) == crews.count(crew => has_bit(crew, person))
-    if crews.find_where(crew => has_bit(crew, person)) is some(bay) {
-      count_differs_at(crews, bay, crew => has_bit(crew, person), _ => false)
-    }
-  }
+  prove every person: Person { plan.crews_with(planned[week], person) <= 1 }
 
   costs.taking_out_a_week(planned, week)
 }
@@ -136,10 +114,7 @@ proof fn leaving_out_a_member(weeks: [Week], person: Person, crew: People, membe
     == score(weeks, person, crew)
       - if person == member { 0 } else { costs.pair_score(weeks, person, member) }
 
-  prove crew == (crew & ~only(member)) | only(member)
-
   costs.scoring_one_more(weeks, person, crew & ~only(member), member)
-  plan.meetings_are_mutual(weeks, person, member)
 }
 
 proof fn Board.weighing_a_trade(self, person: Person, partner: Person) {

@@ -45,7 +45,6 @@ proof fn own_bay_is_known(depth: Int, scores: Scores, board: Board, person: u8) 
   claim knows_own_bay(scores, board, person)
 
   prove scores.know_crew(board, board.bay_of(person))
-  prove has_bit(board.open_crews()[board.bay_of(person)], person)
 }
 
 proof fn own_bays_are_known(depth: Int, scores: Scores, board: Board, tries: Tries) {
@@ -86,14 +85,7 @@ proof fn finding_partners(
     prove has_bit(board.everyone, partner)
     prove partner < board.everyone.bit_width()
     prove found[lane] == rows.byte_of(word, partner / 8)
-    testing_a_bit(word, partner)
   }
-}
-
-proof fn testing_a_bit(word: u64, person: Person) {
-  claim (rows.byte_of(word, person / 8) & bit_in_byte[person] != 0) == has_bit(word, person)
-
-  prove bit_in_byte[person] == u8(1) << (person % 8)
 }
 
 // This is how much all of `size_costs` are raised by.
@@ -259,7 +251,6 @@ proof fn a_transfer_fits(
   prove swept.lead_joined[lane] == scores.with_crew[to][person]
   a_score_fits(depth, scores, board, from, person)
   a_score_fits(depth, scores, board, to, person)
-  people.sizes_with_and_without(board.open_crews()[from], person)
   costing_a_size(scores.crew_sizes[from] - 1)
   costing_a_size(scores.crew_sizes[to])
 
@@ -314,7 +305,6 @@ proof fn no_score_wraps(
   prove every other: Person {
     scores.with_crew[left][other] +% change[other] == score(weeks, other, after.open_crews()[left])
   } by {
-    a_score_fits(depth, scores, before, left, other)
     a_new_score_fits(depth, scores, before, person, partner, other)
   }
 
@@ -322,7 +312,6 @@ proof fn no_score_wraps(
     scores.with_crew[joined][other] -% change[other]
       == score(weeks, other, after.open_crews()[joined])
   } by {
-    a_score_fits(depth, scores, before, joined, other)
     a_new_score_fits(depth, scores, before, partner, person, other)
   }
 }
@@ -396,13 +385,6 @@ proof fn scores_follow_trade(
     prove crew == seating.exchanged(earlier, person, partner)
     prove has_bit(earlier, person) == (bay == left) and has_bit(earlier, partner) == (bay == joined)
     prove has_bit(crew, person) == (bay == joined) and has_bit(crew, partner) == (bay == left)
-    prove every other: Person {
-      other == person or other == partner or has_bit(crew, other) == has_bit(earlier, other)
-    }
-
-    prove every other: Person {
-      if has_bit(crew, other) { now.bay_of[other] == bay }
-    }
 
     prove is_row_for(now.with_crew[bay], after, bay)
   }
@@ -439,8 +421,4 @@ proof fn leads_follow_trade(
 
   unfold before.has_leads(was, tries)
   unfold after.has_leads(now, tries)
-  prove every lane: Lane { in_left[lane] == lead_at(tries, now.with_crew[left], lane) }
-  prove every lane: Lane {
-    in_joined[lane] == lead_at(tries, now.with_crew[joined], lane)
-  }
 }
