@@ -51,12 +51,13 @@ claim before plan_file.write(term, so_far, _) {
       or (not past.read called and so_far == Past {}))
 }
 
-// The past is the whole of the old plan's weeks before --from.
+// The past is read from all of the file PLAN, and has as many weeks as come before --from.
 claim before past.read(term, text, count) {
   (last term_file.parse returned parsed and parsed == term)
-    and (last io.read_text returned contents and contents == text)
     and any cli.read<Options>(_, _, _, _, _) returned options {
-      options.command is :replan(_, _, replan) and count == replan.from - 1
+      options.command is :replan(_, file, replan)
+        and count == replan.from - 1
+        and any io.read_text(path, _) returned contents { path == file.path() and contents == text }
     }
 }
 
