@@ -68,19 +68,48 @@ early if it reaches a plan with no new repeats that can't be beaten (src/ideal.s
 
 ## What's proved, checked and tested
 
+The proofs are about the term as it was read, and about runs that finish. They don't rule out a
+panic.
+
 **Checked on every run.** In each newly planned week, everyone present is in exactly one crew, nobody
 who is away is in any, no crew is over its size, and no pair marked apart shares a crew. Every
-required station whose weeks haven't all passed is done. It's proved that no plan is turned into text
-unless it has passed this check.
+required station whose weeks haven't all passed is done. It's proved that the check accepts just the
+plans that keep these rules, and that no plan is printed unless it has passed.
 
-**Proved.** The past text that's kept is the start of the old plan's file, and the new plan's text
-starts with it, byte for byte. The layered masks that are built from a list of weeks give each
-pair's exact number of shared crews, however many weeks there are.
+**Proved of what you read.**
+- The output is the past, then the new weeks, then the summary, and nothing else.
+- Each new week lists just the crews that were checked, with their workshops and their members'
+  names, and those who are away.
+- The past that's printed is the old plan's file, byte for byte, up to its end, its summary or the
+  heading of the week to plan again. The past that's counted comes from those same lines, with one
+  crew for each crew's line. It has each person who was present in one crew, and nobody else in any.
+- Every number in the summary, each repeat that it lists and each "Missed" line follows from the
+  crews, past and new, however many weeks there are. No repeat or missed station is left out.
+- If it says "no plan is possible", then no plan keeps the rules.
 
-**Only tested.** Reading the two files, including where the past ends; wording and printing the
-crews and the summary; the scoring of swaps, and the counts that the search keeps for it; the
-reasons given for having no plan; and that the search finds a plan, and a good one. Scores are
-compared with a plain recount, and small terms with trying every plan. The annealing has to give
+**Proved of the search.** A plan's *cost* weighs new pairs, repeats and crews of one (src/costs.stet).
+- The layered masks always give each pair's exact number of meetings, in all the weeks but the one
+  that's being worked on.
+- A swap's score is just what it would add to the whole plan's cost. That's also so in a sweep, whose
+  sums of bytes are never wrong through overflow. A sweep needs each try's allowance to be 30 or
+  less, which is checked as the search runs.
+- A chain or a move of two that's taken back leaves the crews as they were, and the annealing never
+  returns a costlier plan than it was given.
+- The test for stopping early only passes a plan that keeps the rules if no other such plan costs
+  less.
+
+**Only tested.**
+- Reading the term file. In an old plan, telling a heading, a comment and a crew's line apart, and
+  finding the workshop and the people that a line names.
+- The wording of the reasons for having no plan, and the exit codes.
+- That the search finds a plan, and a good one: mending broken rules, which swaps it tries and
+  accepts, and that those keep pairs apart and stations done. A slip in that last would fail the
+  check, and stop the program.
+
+Generated terms are planned and replanned, and a separate model checks the printed text
+(src/coordinator.tests). Small terms are compared with trying every plan. The annealing has to give
 just the same plan as a plain version of it (src/plain_anneal.tests), on real and generated terms.
 test/full_size.py checks a year for 64 apprentices, and its replan, from the printed text, and
 test/load.py times some terms and checks that their plans haven't changed.
+
+`stet prove --list-claims` lists the claims. Their lemmas are in src/proofs/.
