@@ -96,3 +96,8 @@ test "any name that a term accepts reads back from its plan as itself" (extra: T
   weeks = planner.make_plan(term, [], Effort { swaps_per_week: 1, seed: 1 })
   expect read(term, plan_file.write(term, Past {}, weeks), 1).weeks == weeks
 }
+
+test "a crew that's written on two lines isn't counted as two crews" {
+  expect mistake_in(two_weeks.replace("W1: P2", "W0: P2"))
+    == "3: this crew is on line 2 too. Put it on one line, or give each crew its own number"
+}
