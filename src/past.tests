@@ -101,3 +101,28 @@ test "a crew that's written on two lines isn't counted as two crews" {
   expect mistake_in(two_weeks.replace("W1: P2", "W0: P2"))
     == "3: this crew is on line 2 too. Put it on one line, or give each crew its own number"
 }
+
+// Ways to write the label of each of four crews.
+const spellings: List<List<Text>> = [
+  ["W0", "w0", "W0, crew 1", "W0,"],
+  ["W0, crew 2", "w0 ,Crew  2 ", "W0, crew2"],
+  ["W1", "W1, CREW 1"],
+  ["W1, crew 2", "w1,\tcrew 2"],
+]
+
+test "two people are counted as meeting just if their lines name the same crew" (_seed: u8) {
+  crews = List.filled_by(2 + Sim.below(3), _ => Sim.below(spellings.size))
+  var week = ""
+  for person, crew in crews { week.add("{sim.one_of(spellings[crew])}: P{person}\n") }
+  past = read(school(2, crews.size, 2, "4, 4"), "Week 1\n{week}Week 2\n{week}", 2) catch _ {
+    expect Set.of(crews).size < crews.size
+    return
+  }
+
+  meetings = plan.count_meetings(past.weeks)
+  for a, crew in crews {
+    for b in 0..a {
+      expect meetings.count(a, b) == if crew == crews[b] { 2 } else { 0 }
+    }
+  }
+}
