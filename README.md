@@ -51,7 +51,8 @@ Change the term file, and say which week to start from. Keep a leaver on the lis
 Send the output to a new file, since `> plan.txt` would empty the old plan before it's read.
 
 Weeks 1 and 2 are printed just as they were, and their pairings and stations count. If they went
-differently, edit them first. They have to agree with the term file on who was away.
+differently, edit them first. They have to agree with the term file on who was away, and each
+crew has to be on one line. A crew with no number is taken to be crew 1.
 
 ## How it works
 

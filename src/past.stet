@@ -44,6 +44,7 @@ pub fn read(term: Term, text: Str, count: Size) -> Past {
     fail FileError { line: none, message: "it has no week {weeks.size + 1}" }
   }
 
+  check_labels(file_lines[..kept])
   for week, crews in weeks { check_attendance(term, week, crews) }
   proof first_lines_start_text(text, kept)
   Past { text: file_lines[..kept].join(""), weeks }
@@ -111,7 +112,7 @@ fn add_line(term: Term, edit weeks: List<Week>, content: Str) {
   }
 }
 
-// A crew's number is only there for the reader, so a workshop can gain or lose crews in mid-term.
+// A crew's number needn't be in the term file, so a workshop can gain or lose crews in mid-term.
 fn read_crew(term: Term, content: Str) -> Crew {
   (label, some(names)) = content.cut(':')
     else fail Mistake { message: `expected a line like "Welding: Ada, Ben"` }
@@ -130,6 +131,30 @@ fn add_crew(term: Term, edit crews: Week, crew: Crew) {
   }
 
   crews.push(crew)
+}
+
+// Two lines with the same label might be one crew or two, so nobody knows who met.
+fn check_labels(file_lines: [Str]) {
+  var line_of = Map<(Text, Text), Int>()
+  for at, line in file_lines {
+    content = content_of(line)
+    if is_week_heading(content) { line_of.clear() }
+    (label, some(_)) = content.cut(':') else continue
+    key = label_key(label)
+    if line_of.get(key) is some(first) {
+      advice = "Put it on one line, or give each crew its own number"
+      fail FileError { line: at + 1, message: "this crew is on line {first} too. {advice}" }
+    }
+
+    line_of[key] = at + 1
+  }
+}
+
+// Returns the workshop and the crew, as they're compared. A crew with no number is the first.
+fn label_key(label: Str) -> (Text, Text) {
+  (workshop, crew) = label.cut(',')
+  number = unicode.name_key(crew else "").words().list().join("")
+  (unicode.name_key(workshop), if number.is_empty() { "crew1" } else { number })
 }
 
 // If the two files disagree on who was there, then nobody knows who met, so neither is believed.
