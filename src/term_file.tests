@@ -86,3 +86,8 @@ test "a damaged file is read or refused, without a panic" (position: u8, new_byt
   if new_byte is some(byte) { input[index] = byte } else { input.truncate(index) }
   _ = parse(input.utf8_lossy()) catch _ { return }
 }
+
+test "a comment doesn't swallow a rule that follows a lone carriage return" {
+  expect mistake_in("# They fell out\rapart: Ada, Ben")
+    == "4: this line has an unusual line break in it. Lines have to end with LF or CR LF"
+}
