@@ -126,3 +126,14 @@ test "two people are counted as meeting just if their lines name the same crew" 
     }
   }
 }
+
+test "no kind of line break lets a comment carry later weeks into the past" {
+  line_break = each(samples.line_breaks)
+  first = "Week 1\nW0: P0, P1, P2 # rain" + line_break
+  past = read(school(2, 3, 1, "3"), first + "Week 2{line_break}W0: P0, P1, P2", 1) catch _ {
+    expect not line_break.has('\n')
+    return
+  }
+
+  expect past.text == first
+}

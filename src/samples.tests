@@ -3,6 +3,18 @@ import sim
 import ./term { Term }
 import ./term_file
 
+// All that Unicode counts as ending a line.
+pub const line_breaks: List<Text> = [
+  "\n",
+  "\r\n",
+  "\r",
+  "\u{b}",
+  "\u{c}",
+  "\u{85}",
+  "\u{2028}",
+  "\u{2029}",
+]
+
 // Returns the text of a term with apprentices P0, P1 and so on, and workshops W0, W1 and so on that
 // all have the same crew sizes.
 pub fn school_text(weeks: Size, apprentices: Size, workshops: Size, sizes: Str) -> Text {

@@ -1,3 +1,5 @@
+import ./samples
+
 const base = "weeks: 4\napprentices: Ada, Ben, Zoë Li\nworkshop Forge: 2, 1\n"
 
 // Returns what's wrong with one more line.
@@ -90,4 +92,23 @@ test "a damaged file is read or refused, without a panic" (position: u8, new_byt
 test "a comment doesn't swallow a rule that follows a lone carriage return" {
   expect mistake_in("# They fell out\rapart: Ada, Ben")
     == "4: this line has an unusual line break in it. Lines have to end with LF or CR LF"
+}
+
+test "no kind of line break or comment loses a line" {
+  line = each(
+    "apprentices: Cy",
+    "workshop Lathe: 2",
+    "apart: Ada, Ben",
+    "absent Ada: 2",
+    "leaves Ada: after week 2",
+    "required Forge: Ben",
+  )
+
+  (before, line_break) = (each("", "# A note", "absent Ben: 1 # ill"), each(samples.line_breaks))
+  term = parse(base + before + line_break + line + line_break) catch _ {
+    expect before != "" and not line_break.has('\n')
+    return
+  }
+
+  expect term == parse(base + before + "\n" + line)
 }
