@@ -34,4 +34,5 @@
   term file with a size of 0, so that past weeks can still name it.
 - Names match whatever their case. They can't have a comma, a colon, a `#` or a control character,
   and no apprentice can be called "everyone".
+- Lines end with LF or CR LF. Any other line break inside a line is refused, even in a comment.
 - Only memory limits the number of weeks and workshops, and the time grows with the weeks.

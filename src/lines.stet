@@ -12,6 +12,15 @@ pub data FileError { line: Int?, message: Text }
 // Returns the line without its comment, or any space around it.
 pub fn content(line: Str) -> Str { unicode.trim(line.cut('#').0) }
 
+// An editor may show what follows one of these as a new line, so a comment mustn't swallow it.
+pub fn check_is_one_line(line: Str, number: Int) {
+  inner = unicode.trim(line).char_list()
+  if inner.any(c => c is '\r' | '\u{b}' | '\u{c}' | '\u{85}' | '\u{2028}' | '\u{2029}') {
+    message = "this line has an unusual line break in it. Lines have to end with LF or CR LF"
+    fail FileError { line: number, message }
+  }
+}
+
 // Splits a list at its commas. It may end with one.
 pub fn items(list: Str) -> List<Str> {
   var found = list.split(',').map(item => unicode.trim(item))

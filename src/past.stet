@@ -33,6 +33,7 @@ pub fn read(term: Term, text: Str, count: Size) -> Past {
 
     content = content_of(file_lines[kept])
     if content == summary.heading or (is_week_heading(content) and weeks.size == count) { break }
+    lines.check_is_one_line(file_lines[kept], kept + 1)
     add_line(term, edit weeks, content) catch mistake {
       fail FileError { line: kept + 1, message: mistake.message }
     }

@@ -24,6 +24,7 @@ type Reader { term: Term = Term {}, last_weeks: Map<Int, Size> = Map() }
 pub fn parse(text: Str) -> Term {
   var entries = List<Entry>()
   for index, line in text.lines() {
+    lines.check_is_one_line(line, index + 1)
     content = lines.content(line)
     if content.is_empty() { continue }
     entry = read_entry(index + 1, content) catch mistake {
