@@ -144,7 +144,7 @@ test "a full rotation is replanned when someone leaves near its end" with scenar
 // Returns none if the search gave up, as it may on a tight term.
 fn checked_plan(course: Course, command: Str) -> Text? {
   write_file("term", course.file())
-  result = run_command("{command} --swaps 5000")
+  result = run_command(command)
   if result.exit_code != 0 {
     expect result.exit_code == 1 and result.stdout == ""
     expect result.stderr.starts_with("partners: no plan was found.")
@@ -161,11 +161,14 @@ test "generated terms are planned and replanned by the coordinator's own rules" 
     var has_replanned = false
     for _ in 0..10 {
       var course = coordinator.any_course()
-      first = checked_plan(course, "plan term --seed {seed}") else continue
+      first = checked_plan(course, "plan term --seed {seed} --swaps 5000") else continue
       write_file("old", first)
       from = 1 + Sim.below(course.weeks)
       course.add_leaver(sim.one_of(course.names), from - 1)
-      second = checked_plan(course, "replan term old --from {from}") else continue
+
+      // The old plan still keeps the rules without the leaver, so no search is too short.
+      second = checked_plan(course, "replan term old --from {from} --swaps {sim.one_of([1, 5000])}")
+        else panic("someone's leaving has left the rest with no plan")
       expect second.split_text("\n\n").list()[..from - 1]
         == first.split_text("\n\n").list()[..from - 1]
       has_replanned = true
