@@ -54,6 +54,9 @@ Weeks 1 and 2 are printed just as they were, and their pairings and stations cou
 differently, edit them first. They have to agree with the term file on who was away, and each
 crew has to be on one line. A crew with no number is taken to be crew 1.
 
+The other weeks are planned afresh. If that finds no plan, the search starts again from their old
+crews. So if those kept the rules, and someone has only left, there's always a new plan.
+
 ## How it works
 
 Each apprentice has one word with a bit for everyone they've met. Repeats are counted in binary, in

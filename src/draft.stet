@@ -23,9 +23,9 @@ pub type Draft {
   pub readonly apart: [People; max_people],
 }
 
-// Deals everyone into crews at random. Each week after the past needs a place for all who are
-// there.
-pub fn Draft.new(term: Term, past: [Week], edit rng: Rng) -> Draft {
+// Keeps as much of the old plan's crews as fits, and deals everyone else into crews at random. Each
+// week after the past needs a place for all who are there.
+pub fn Draft.new(term: Term, past: [Week], edit rng: Rng, old_plan: [Week] = []) -> Draft {
   var draft = Draft {
     bays: term.bays,
     first_week: past.size,
@@ -34,14 +34,39 @@ pub fn Draft.new(term: Term, past: [Week], edit rng: Rng) -> Draft {
     apart: term.apart,
   }
 
-  for week in past.size..term.week_count() { draft.deal(week, edit rng) }
+  largest_first =
+    List.filled_by(term.bays.size, bay => Size(bay)).sorted_by(bay => -term.bays[bay].size)
+  for week in past.size..term.week_count() {
+    draft.weeks[week].crews = List.filled(term.bays.size, u64(0))
+    unseated = draft.keep_crews(week, old_plan.get(week) else [], largest_first)
+    draft.deal(week, unseated, edit rng)
+  }
+
   draft
 }
 
-fn Draft.deal(edit self, week: Size, edit rng: Rng) {
-  var waiting = people.members(@weeks[week].present)
+// Gives the largest crews their workshop's largest bays, so they all fit if there's any way that
+// they can. Returns those who still need a place.
+fn Draft.keep_crews(edit self, week: Size, crews: Week, largest_first: [Size]) -> People {
+  present = @weeks[week].present
+  var unseated = present
+  for crew in crews.sorted_by(each => -(each.members & present).count_ones()) {
+    bay = largest_first.first_where(at => {
+      @bays[at].workshop == crew.workshop and @weeks[week].crews[at] == 0
+    }) else continue
+
+    for person in people.members(crew.members & unseated).first_items(@bays[bay].size) {
+      @seat(week, person, bay)
+      unseated &= ~only(person)
+    }
+  }
+
+  unseated
+}
+
+fn Draft.deal(edit self, week: Size, unseated: People, edit rng: Rng) {
+  var waiting = people.members(unseated)
   rng.shuffle(edit waiting)
-  @weeks[week].crews = List.filled(@bays.size, u64(0))
   var bay = 0
   for person in waiting {
     while not @has_room(week, bay) { bay += 1 }

@@ -59,3 +59,17 @@ test "a swap's score is just what making it changes" (seed: u16) {
       == Set.of(plan.outstanding(term, after[..1]).filter(each => not plan.is_met(each, after)))
   }
 }
+
+test "any old plan gives a draft with everyone in one crew, and none too large" (
+  old_crews: List<List<(u8, u8)>>,
+) {
+  term = term_file.parse(term_text)
+  old_plan: List<Week> = old_crews.map(week => {
+    week.map(crew => Crew { workshop: crew.0 % 3, members: crew.1 })
+  })
+
+  var rng = random.new(1)
+  for week, crews in Draft.new(term, [], edit rng, old_plan).new_weeks() {
+    expect plan.places_everyone_once(term.present[week], crews) and plan.fits_workshops(term, crews)
+  }
+}

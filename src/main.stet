@@ -7,6 +7,7 @@ import io
 import system
 import ./lines { FileError }
 import ./past { Past }
+import ./plan { Week }
 import ./plan_file
 import ./planner { Effort, NoPlan }
 import ./term { Term }
@@ -106,13 +107,17 @@ fn run(options: Options) -> Text {
         }
       }
 
-      plan_rest(term, read_file(plan_path, text => past.read(term, text, kept)), effort)
+      (so_far, old_plan) = read_file(plan_path, text => {
+        (past.read(term, text, kept), past.read_outline(term, text))
+      })
+
+      plan_rest(term, so_far, effort, old_plan)
     }
   }
 }
 
-fn plan_rest(term: Term, so_far: Past, effort: Effort) -> Text {
-  plan_file.write(term, so_far, planner.make_plan(term, so_far.weeks, effort))
+fn plan_rest(term: Term, so_far: Past, effort: Effort, old_plan: [Week] = []) -> Text {
+  plan_file.write(term, so_far, planner.make_plan(term, so_far.weeks, effort, old_plan))
 }
 
 fn read_term(file: cli.File) -> Term { read_file(file, text => term_file.parse(text)) }

@@ -51,6 +51,22 @@ pub fn read(term: Term, text: Str, count: Size) -> Past {
   Past { text: file_lines[..kept].join(""), weeks }
 }
 
+// Returns every week of the old plan, as a place for a search to start from. Lines that make no
+// sense are passed over, since those after the past needn't be right.
+pub fn read_outline(term: Term, text: Str) -> List<Week> {
+  var weeks = List<Week>()
+  for line in text.lines() {
+    content = content_of(line)
+    if is_week_heading(content) {
+      weeks.push([])
+    } else if not weeks.is_empty() and crew_on(term, content) is some(crew) {
+      weeks[weeks.size - 1].push(crew)
+    }
+  }
+
+  weeks
+}
+
 // The text is all of the file's lines up to the end of its past, and the weeks are just what those
 // same lines say.
 pub spec fn Past.is_read_from(self, term: Term, file: Str, count: Int) -> Bool {
@@ -87,7 +103,6 @@ spec fn with_line(term: Term, weeks: [[Crew]], content: Str) -> [[Crew]]? {
   weeks.with_item_at(weeks.size - 1, latest + [try crew_on(term, content)])
 }
 
-// This is for the claims, which can't call code that may fail.
 fn crew_on(term: Term, content: Str) -> Crew? {
   read_crew(term, content) catch _ { return none }
 }

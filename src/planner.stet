@@ -15,8 +15,8 @@ pub type NoPlan =
   | impossible(Text)       // why no plan can exist
   | not_found(List<Text>)  // what was still wrong with the nearest miss
 
-// Returns the whole term, past included.
-pub fn make_plan(term: Term, past: [Week], effort: Effort) -> List<Week> {
+// Returns the whole term, past included. `old_plan` is only a hint, and may break any rule.
+pub fn make_plan(term: Term, past: [Week], effort: Effort, old_plan: [Week] = []) -> List<Week> {
   require past.size <= term.week_count()
   claim if succeeds { plan.is_valid(term, past, result) }
 
@@ -42,7 +42,7 @@ pub fn make_plan(term: Term, past: [Week], effort: Effort) -> List<Week> {
   }
 
   if obstacles.find(term, past) is some(reason) { fail NoPlan.impossible(reason) }
-  proposed = past + search(term, past, effort)
+  proposed = past + search(term, past, effort, old_plan)
   if not plan.is_valid(term, past, proposed) { panic("the search's plan breaks a rule") }
   prove every week in past.size..term.week_count() {
     is_harmless(term, term.present[week], proposed[week])
@@ -53,9 +53,16 @@ pub fn make_plan(term: Term, past: [Week], effort: Effort) -> List<Week> {
   proposed
 }
 
-fn search(term: Term, past: [Week], effort: Effort) -> List<Week> {
+fn search(term: Term, past: [Week], effort: Effort, old_plan: [Week]) -> List<Week> {
   var rng = random.new(effort.seed), working = Draft.new(term, past, edit rng)
-  faults = repair.repair(edit working, effort.swaps_per_week, edit rng)
+  var faults = repair.repair(edit working, effort.swaps_per_week, edit rng)
+
+  // The past may leave very few ways to finish the term, but the old plan had found one.
+  if not faults.is_empty() and old_plan.size > past.size {
+    working = Draft.new(term, past, edit rng, old_plan)
+    faults = repair.repair(edit working, effort.swaps_per_week, edit rng)
+  }
+
   if not faults.is_empty() {
     fail NoPlan.not_found(faults.map(fault => describe(term, fault)))
   }
