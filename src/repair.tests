@@ -42,3 +42,25 @@ test "a full rotation is found among many pairs kept apart" {
 
   expect faults_left(school(4, 16, 4, "4", rules), 1, 2_000_000).is_empty()
 }
+
+// W2 is full of people who need it, so P11 has to be in W0, with P4 in W1 and P7 in W0.
+test "a week with only a few rules isn't given up on" {
+  term = school(
+    1,
+    12,
+    3,
+    "4",
+    """
+      apart: P1, P10
+      apart: P4, P11
+      apart: P4, P7
+      apart: P1, P11
+      apart: P5, P7
+      required W0: P10
+      required W1: P0, P1, P3
+      required W2: P2, P5, P6, P8
+      """,
+  )
+
+  expect faults_left(term, each(0..20), 2_000_000).is_empty()
+}
