@@ -64,3 +64,21 @@ test "a week with only a few rules isn't given up on" {
 
   expect faults_left(term, each(0..20), 2_000_000).is_empty()
 }
+
+// Each person needs both workshops of a hidden plan, so few others keep the rules.
+test "the last two weeks of a rotation are found whenever they exist" {
+  seed = each(0..200)
+  var rng = random.new(seed)
+  (workshops, size) = (rng.between(3, 6), rng.between(2, 4))
+  var first = List.filled_by(workshops * size, place => place / size), second = copy first
+  rng.shuffle(edit first)
+  rng.shuffle(edit second)
+  var rules = ""
+  for a in 0..first.size {
+    rules.add("required W{first[a]}: P{a}\nrequired W{second[a]}: P{a}\n")
+    b = rng.below(first.size)
+    if first[a] != first[b] and second[a] != second[b] { rules.add("apart: P{a}, P{b}\n") }
+  }
+
+  expect faults_left(school(2, first.size, workshops, "{size}", rules), seed, 2_000_000).is_empty()
+}
