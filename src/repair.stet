@@ -14,6 +14,12 @@ const samples_per_fault = 32
 const setback_chances = [0.03, 0.3, 0.2, 0.1]
 const rounds_per_spell = 500
 
+// The best swaps can go round the same few drafts for good. So once every rate has had a spell, a
+// swap is now and then made without being scored. Some dead ends take several such swaps close
+// together, while a large term only settles if they're rare, so these rates take turns too.
+const blind_chances = [0.01, 0.2, 0.002, 0.05]
+const rounds_per_cycle = rounds_per_spell * setback_chances.size
+
 pub data Clash { week: Size, person: Person, other: Person }
 pub type Fault = together(Clash) | missed(Requirement)
 
@@ -25,7 +31,15 @@ pub fn repair(edit draft: Draft, tries_per_week: Int, edit rng: Rng) -> List<Fau
   var faults = find_faults(draft), fewest = copy faults, round = 0
   while not faults.is_empty() and tries_left > 0 {
     setback_chance = setback_chances[round / rounds_per_spell % setback_chances.size]
-    for fault in faults { mend(edit draft, fault, setback_chance, edit rng) }
+    cycle = round / rounds_per_cycle
+    for fault in faults {
+      if cycle > 0 and rng.chance(blind_chances[(cycle - 1) % blind_chances.size]) {
+        if propose(draft, fault, edit rng) is some(swap) { draft.apply(swap) }
+      } else {
+        mend(edit draft, fault, setback_chance, edit rng)
+      }
+    }
+
     round += 1
 
     // Looking over a week for faults takes about as long as a try.
