@@ -68,6 +68,10 @@ test "with workshops to spare, crews are filled so that more people meet" {
   expect pair_counts(improved(school(3, 18, 12, "3"), seed: each(1..4))) == List.filled(54, 1)
 }
 
+test "a hall that holds the whole class is used, though it's listed last" {
+  expect pair_counts(improved(school(1, 32, 4, "8", "workshop Hall: 32"))).size == 32 * 31 / 2
+}
+
 test "even a very short search moves people to free places" {
   expect pair_counts(improved(school(1, 4, 2, "3"), swaps: 500)).size == 2
 }
