@@ -72,6 +72,15 @@ test "a hall that holds the whole class is used, though it's listed last" {
   expect pair_counts(improved(school(1, 32, 4, "8", "workshop Hall: 32"))).size == 32 * 31 / 2
 }
 
+test "as many meet in a week as the workshops allow, in whatever order they're listed" (seed: u8) {
+  sizes = List.filled_by(4 + Sim.below(8), _ => 2 + Sim.below(15))
+  ascending = sizes.sorted()
+  best_crews = ascending.last_items(1 + Sim.below(4))
+  workshops = List.filled_by(sizes.size, at => "workshop W{at}: {sizes[at]}\n").join("")
+  weeks = improved(school(1, best_crews.sum(), 0, "", workshops), seed: seed)
+  expect pair_counts(weeks).size == best_crews.sum(size => size * (size - 1) / 2)
+}
+
 test "even a very short search moves people to free places" {
   expect pair_counts(improved(school(1, 4, 2, "3"), swaps: 500)).size == 2
 }
