@@ -39,7 +39,7 @@ pub fn Draft.new(term: Term, past: [Week], edit rng: Rng, old_plan: [Week] = [])
   for week in past.size..term.week_count() {
     draft.weeks[week].crews = List.filled(term.bays.size, u64(0))
     unseated = draft.keep_crews(week, old_plan.get(week) else [], largest_first)
-    draft.deal(week, unseated, edit rng)
+    draft.deal(week, unseated, largest_first, edit rng)
   }
 
   draft
@@ -64,13 +64,15 @@ fn Draft.keep_crews(edit self, week: Size, crews: Week, largest_first: [Size]) -
   unseated
 }
 
-fn Draft.deal(edit self, week: Size, unseated: People, edit rng: Rng) {
+// The largest bays are filled first. The search can split a crew that has too many repeats, but it
+// seldom gathers people from full bays into a larger one, since the first to go lose crewmates.
+fn Draft.deal(edit self, week: Size, unseated: People, largest_first: [Size], edit rng: Rng) {
   var waiting = people.members(unseated)
   rng.shuffle(edit waiting)
-  var bay = 0
+  var at = 0
   for person in waiting {
-    while not @has_room(week, bay) { bay += 1 }
-    @seat(week, person, bay)
+    while not @has_room(week, largest_first[at]) { at += 1 }
+    @seat(week, person, largest_first[at])
   }
 }
 

@@ -1,6 +1,6 @@
 #!/usr/bin/env python3
 """Times the built program on three everyday terms and some unusual ones, and checks that each plan
-is the one that it has always printed. To see the times, run this in an empty folder, with PROGRAM
+is the one whose digest is recorded. To see the times, run this in an empty folder, with PROGRAM
 set to the program's path.
 """
 import hashlib
@@ -34,15 +34,15 @@ def run(label, digest, *arguments):
 EVERYDAY = [
     ("64 over 40 weeks", term(40, 64, ["4, 4"] * 8, 8, 21, 20), 11, "75c0c4b1120a", "7864c4114e15"),
     ("64 over 16 weeks", term(16, 64, ["4, 4"] * 8, 8, 21, 20), 5, "a7637bfa627c", "ab3949308178"),
-    ("24 over 12 weeks", term(12, 24, [3, 4, 5, 5, 6, 8], 2, 0, 3), 5, "0e3fe0258a94", "3a33be7cbf8f"),
+    ("24 over 12 weeks", term(12, 24, [3, 4, 5, 5, 6, 8], 2, 0, 3), 5, "f47c477bb7c1", "f087b8d8f8cd"),
 ]
 
 UNUSUAL = [
     ("two people for a week", term(1, 2, [2], 0, 0, 0), "04448443a2d1"),
-    ("crews of 20", term(30, 64, [16, 16, 20, 20], 2, 21, 5), "f18b1181d451"),
+    ("crews of 20", term(30, 64, [16, 16, 20, 20], 2, 21, 5), "056e0b285fbf"),
     ("a full rotation", term(16, 64, [4] * 16, 16, 0, 5), "91d9936f1d63"),
     ("80 bays", term(10, 64, ["2, 2, 2, 2"] * 20, 3, 10, 5), "bd4d636690dc"),
-    ("150 weeks", term(150, 8, [4, 5], 2, 3, 1), "cda31146d639"),
+    ("150 weeks", term(150, 8, [4, 5], 2, 3, 1), "fe644996d978"),
 ]
 
 for label, text, week, planned, replanned in EVERYDAY:
