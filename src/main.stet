@@ -52,6 +52,14 @@ claim before plan_file.write(term, so_far, _) {
       or (not past.read called and so_far == Past {}))
 }
 
+// The term is read from all of the file TERM.
+claim before term_file.parse(text) {
+  any cli.read<Options>(_, _, _, _, _) returned options {
+    options.command is :plan(file) | :replan(file, _, _)
+      and any io.read_text(path, _) returned contents { path == file.path() and contents == text }
+  }
+}
+
 // The past is read from all of the file PLAN, and has as many weeks as come before --from.
 claim before past.read(term, text, count) {
   (last term_file.parse returned parsed and parsed == term)

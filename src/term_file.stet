@@ -1,7 +1,7 @@
 // Reads a term file, whose lines look like "workshop Welding: 4, 4". README.md has the format.
 import unicode
 import ./lines { FileError, Mistake, items, read_number, read_people, read_person }
-import ./people { People, each_member, max_people, only }
+import ./people { People, Person, has, max_people, only }
 import ./term { Bay, Requirement, Term, Weeks }
 
 // A line's first word. Lines are applied in this order, so they can be written in any.
@@ -125,8 +125,19 @@ fn check_name(name: Str) {
 }
 
 fn Reader.keep_apart(edit self, group: People) {
+  // Every two of the group are marked, no other pair is, and no earlier line's mark is lost.
+  claim if succeeds {
+    every a: Person, b: Person {
+      has_bit(@term.apart[a], b)
+        == (has_bit((old self).term.apart[a], b)
+          or (a != b and has_bit(group, a) and has_bit(group, b)))
+    }
+  }
+
   if group.count_ones() < 2 { fail malformed(:apart) }
-  each_member(group, person => @term.apart[person] |= group & ~only(person))
+  for person in 0..max_people {
+    if has(group, person) { @term.apart[person] |= group & ~only(person) }
+  }
 }
 
 fn Reader.add_absences(edit self, name: Str, list: Str) {
