@@ -9,6 +9,13 @@
   smaller, or empty.
 - **What if the past breaks today's rules?** It's kept, since a pair may have been marked apart, or
   a workshop made smaller, after those weeks happened.
+- **Should a new classmate always come before fewer repeats?** Today they're weighed together, as
+  below. So with places to spare, someone who joins late in a long term is put in small crews, and
+  meets fewer people than they could, to save the others from more repeats.
+- **Should a station that can no longer be done stop a replan?** It does if it has weeks still to
+  run, as when its apprentice is absent for all of them. It could be listed as "Missed" instead.
+- **Is there a longest term?** None is set. Each week takes about 2 KB, so a slip such as
+  `weeks: 20270108` uses up memory, where a limit would refuse it at once.
 
 ## Rules that must always hold
 1. Every apprentice who is present is in exactly one crew each week, and nobody who is away is in any.
@@ -21,14 +28,14 @@
 7. If no plan is found that keeps these rules, none is printed, and the coordinator is told why.
 
 ## Other rules that a user would notice
-- The search weighs three wishes: new pairs count most, each repeat counts for more the more often
-  that pair has met, and leaving someone alone in a crew counts as losing four new pairs. So with
-  places to spare, crews are full while there are classmates to meet, and smaller after that.
+- The search weighs three wishes: a new pair gains 4, a repeat loses 1 for each time that the pair
+  has met before, and leaving someone alone in a crew loses 16. So with places to spare, crews are
+  full while most classmates have yet to meet, and smaller after that.
 - Empty crews aren't printed. Those who are away, leavers included, are listed in a comment.
 - "Repeated pairings" counts every meeting after a pair's first. The summary covers the whole term,
   and everyone on the list, including leavers and pairs kept apart.
 - A station whose weeks had all passed before a replan, and that wasn't done, is listed as "Missed"
-  in the summary. One that still has weeks to run but can't be done stops the replan.
+  in the summary.
 - `--from` may be one more than the last week, which plans nothing and counts the plan afresh.
 - Someone who joins late is marked absent for the weeks before. A workshop that closes stays in the
   term file with a size of 0, so that past weeks can still name it.

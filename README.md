@@ -23,7 +23,8 @@ plan.txt then looks like this:
 The same input gives the same plan, and `--seed N` gives another. `--swaps N` sets how many swaps
 are tried for each week, which is two million by default. Forty weeks for 64 apprentices take
 about 0.7 seconds and 1.2 MB on a processor with AVX-512, and three or four times as long with only
-AVX2. The exit code is 1 if there's no plan, 2 for bad input, and 3 if output was lost.
+AVX2. The exit code is 1 if there's no plan, 2 for bad input, 3 if output was lost, 141 if its
+reader closed the pipe, and 102 if memory ran out.
 
 ## The term file
 
@@ -81,6 +82,7 @@ required station whose weeks haven't all passed is done. It's proved that the ch
 plans that keep these rules, and that no plan is printed unless it has passed.
 
 **Proved of what you read.**
+- The term is read from the whole of the file that the command names.
 - The output is the past, then the new weeks, then the summary, and nothing else.
 - Each new week lists just the crews that were checked, with their workshops and their members'
   names, and those who are away.
@@ -103,8 +105,10 @@ plans that keep these rules, and that no plan is printed unless it has passed.
   less.
 
 **Only tested.**
-- Reading the term file. In an old plan, telling a heading, a comment and a crew's line apart, and
-  finding the workshop and the people that a line names.
+- Reading the term file's lines, though an `apart` group is proved to mark just its own pairs. In an
+  old plan, telling a heading, a comment and a crew's line apart, finding the workshop and the people
+  that a line names, and refusing a crew that's on two lines.
+- That a replan always succeeds if someone has only left.
 - The wording of the reasons for having no plan, and the exit codes.
 - That the search finds a plan, and a good one: mending broken rules, which swaps it tries and
   accepts, and that those keep pairs apart and stations done. A slip in that last would fail the
