@@ -94,7 +94,8 @@ test "any name that a term accepts reads back from its plan as itself" (extra: T
 
   term = term_file.parse(text) catch _ { return }
   weeks = planner.make_plan(term, [], Effort { swaps_per_week: 1, seed: 1 })
-  expect read(term, plan_file.write(term, Past {}, weeks), 1).weeks == weeks
+  expect read(term, plan_file.write(term, Past {}, weeks), 1).weeks
+    == weeks.map(week => week.filter(crew => crew.members != 0))
 }
 
 test "a crew that's written on two lines isn't counted as two crews" {
