@@ -75,6 +75,21 @@ test "bad input exits with 2" with scenarios {
   })
 }
 
+const too_long = "a term can have at most 520 weeks"
+
+test "a term can have 520 weeks, but no more" with scenarios {
+  with_term("weeks: 520\napprentices: Ada, Ben\nworkshop Welding: 1\n", () => {
+    expect run_command("plan term")
+      == refusal(1, "no plan is possible: week 1 has 2 apprentices, but only 1 place")
+
+    write_file("term", "weeks: 521\napprentices: Ada, Ben\nworkshop Welding: 1\n")
+    expect run_command("plan term") == refusal(2, "term:1: {too_long}")
+
+    write_file("term", "weeks: 99999999999\napprentices: Ada, Ben\nworkshop Welding: 2\n")
+    expect run_command("plan term") == refusal(2, "term:1: {too_long}")
+  })
+}
+
 test "a reader that goes away ends the tool with 141" with scenarios {
   with_term(forced_term, () => {
     process = start_command("plan term --swaps 1000")
