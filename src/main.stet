@@ -70,6 +70,9 @@ claim before past.read(term, text, count) {
     }
 }
 
+// Nothing is planned for a term of over 520 weeks.
+claim before planner.make_plan(term, _, _, _) { term.week_count() <= 520 }
+
 claim never uses Stdout except [print_plan, cli.read, cli.report]
 
 fn main() -> u8 {

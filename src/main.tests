@@ -90,6 +90,34 @@ test "a term can have 520 weeks, but no more" with scenarios {
   })
 }
 
+// These run from 521 to far more than an Int holds.
+fn any_large_number() -> Text {
+  "{521 + Sim.below(479)}" + List.filled_by(Sim.below(24), _ => "{Sim.below(10)}").join("")
+}
+
+test "both commands refuse any longer term, by its line" (is_replan: Bool) with scenarios {
+  with_term("apprentices: A, B\nworkshop Forge: 2\nweeks: {any_large_number()}", () => {
+    write_file("old", "Week 1\n  Forge: A, B\n")
+    command = if is_replan { "replan term old --from 2" } else { "plan term" }
+    expect run_command(command) == refusal(2, "term:3: {too_long}")
+  })
+}
+
+test "no other number in a term can crash it" (seed: u8) with scenarios {
+  number = any_large_number()
+  (line, is_sound) = sim.one_of([
+    ("workshop Hall: {number}, {number}", number.to_int() is some(size) and size <= 1 << 56),
+    ("absent A: 1-{number}", false),
+    ("leaves A: after week {number}", false),
+    ("required Forge, weeks 1-{number}: A", false),
+  ])
+
+  with_term("weeks: 2\napprentices: A, B\nworkshop Forge: 2\n{line}", () => {
+    result = run_command("plan term --swaps 100 --seed {seed}")
+    expect result.exit_code == if is_sound { 0 } else { 2 }
+  })
+}
+
 test "a reader that goes away ends the tool with 141" with scenarios {
   with_term(forced_term, () => {
     process = start_command("plan term --swaps 1000")

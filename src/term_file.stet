@@ -22,6 +22,8 @@ type Entry { line: Int, keyword: Keyword, subject: Str, value: Str }
 type Reader { term: Term = Term {}, last_weeks: Map<Int, Size> = Map() }
 
 pub fn parse(text: Str) -> Term {
+  claim if succeeds { result.week_count() <= 520 }
+
   var entries = List<Entry>()
   for index, line in text.lines() {
     lines.check_is_one_line(line, index + 1)
