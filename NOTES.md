@@ -14,8 +14,6 @@
   meets fewer people than they could, to save the others from more repeats.
 - **Should a station that can no longer be done stop a replan?** It does if it has weeks still to
   run, as when its apprentice is absent for all of them. It could be listed as "Missed" instead.
-- **Is there a longest term?** None is set. Each week takes about 2 KB, so a slip such as
-  `weeks: 20270108` uses up memory, where a limit would refuse it at once.
 
 ## Rules that must always hold
 1. Every apprentice who is present is in exactly one crew each week, and nobody who is away is in any.
@@ -26,6 +24,7 @@
 5. Replanning leaves past weeks untouched.
 6. Pairings are counted exactly, in past weeks and in new ones.
 7. If no plan is found that keeps these rules, none is printed, and the coordinator is told why.
+8. A term of over 520 weeks is refused before any planning.
 
 ## Other rules that a user would notice
 - The search weighs three wishes: a new pair gains 4, a repeat loses 1 for each time that the pair
@@ -42,4 +41,4 @@
 - Names match whatever their case. They can't have a comma, a colon, a `#` or a control character,
   and no apprentice can be called "everyone".
 - Lines end with LF or CR LF. Any other line break inside a line is refused, even in a comment.
-- Only memory limits the number of weeks and workshops, and the time grows with the weeks.
+- Only memory limits the number of workshops, and the time grows with the weeks.

@@ -32,7 +32,7 @@ Lines can come in any order, and `#` starts a comment. The first three kinds are
 
 | Line | Meaning |
 |-|-|
-| `weeks: 10` | The length of the term |
+| `weeks: 10` | The length of the term, which can be up to 520 |
 | `apprentices: Ada, Ben, Cho Li` | The class, on as many lines as you like |
 | `workshop Welding: 4, 3` | A workshop with two crews, of up to 4 and up to 3 |
 | `required Welding: Ada, Ben` | Each works there at least once. You can also write `everyone`, or `everyone except Ada` |
@@ -83,6 +83,7 @@ plans that keep these rules, and that no plan is printed unless it has passed.
 
 **Proved of what you read.**
 - The term is read from the whole of the file that the command names.
+- Nothing is planned for a term of over 520 weeks.
 - The output is the past, then the new weeks, then the summary, and nothing else.
 - Each new week lists just the crews that were checked, with their workshops and their members'
   names, and those who are away.

@@ -29,13 +29,17 @@ pub fn items(list: Str) -> List<Str> {
 }
 
 pub fn read_number(text: Str) -> Size {
+  read_size(text) else fail Mistake { message: "{unicode.trim(text)} is too large" }
+}
+
+// Returns none for a number that's too large to be a size.
+pub fn read_size(text: Str) -> Size? {
   digits = unicode.trim(text)
   if digits.is_empty() or not digits.bytes.all(byte => byte.is_digit()) {
     fail Mistake { message: "expected a number, but found \"{digits}\"" }
   }
 
-  if digits.parse_digits(10) is some(number) and Size.of(number) is some(size) { return size }
-  fail Mistake { message: "{digits} is too large" }
+  Size.of(try digits.parse_digits(10))
 }
 
 pub fn read_person(term: Term, name: Str) -> Person {

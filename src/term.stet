@@ -2,6 +2,8 @@
 import unicode
 import ./people { People, Person, max_people }
 
+pub const max_weeks = 520  // This limit comes from the owner.
+
 // A workshop's room for one crew of up to `size`.
 pub data Bay { workshop: Size, size: Size }
 

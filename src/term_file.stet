@@ -2,7 +2,7 @@
 import unicode
 import ./lines { FileError, Mistake, items, read_number, read_people, read_person }
 import ./people { People, Person, has, max_people, only }
-import ./term { Bay, Requirement, Term, Weeks }
+import ./term { Bay, Requirement, Term, Weeks, max_weeks }
 
 // A line's first word. Lines are applied in this order, so they can be written in any.
 table Keyword | has_subject: Bool | example: Str {
@@ -20,6 +20,7 @@ type Entry { line: Int, keyword: Keyword, subject: Str, value: Str }
 
 // `last_weeks` has the week after which each leaver goes.
 type Reader { term: Term = Term {}, last_weeks: Map<Int, Size> = Map() }
+  claim @term.present.size <= max_weeks
 
 pub fn parse(text: Str) -> Term {
   claim if succeeds { result.week_count() <= 520 }
@@ -74,7 +75,7 @@ fn malformed(keyword: Keyword) -> Mistake {
 
 fn Reader.apply(edit self, entry: Entry) {
   match entry.keyword {
-    :weeks => @set_weeks(read_number(entry.value))
+    :weeks => @set_weeks(entry.value)
     :apprentices => for name in items(entry.value) { @add_apprentice(name) }
     :workshop => @add_workshop(entry.subject, entry.value)
     :apart => @keep_apart(read_people(@term, entry.value))
@@ -84,7 +85,10 @@ fn Reader.apply(edit self, entry: Entry) {
   }
 }
 
-fn Reader.set_weeks(edit self, count: Size) {
+fn Reader.set_weeks(edit self, number: Str) {
+  too_long = Mistake { message: "a term can have at most {max_weeks} weeks" }
+  count = lines.read_size(number) else fail too_long
+  if count > max_weeks { fail too_long }
   if @term.week_count() > 0 {
     fail Mistake { message: "the number of weeks is given twice" }
   }
