@@ -35,7 +35,7 @@ Lines can come in any order, and `#` starts a comment. The first three kinds are
 | `weeks: 10` | The length of the term, which can be up to 520 |
 | `apprentices: Ada, Ben, Cho Li` | The class, on as many lines as you like |
 | `workshop Welding: 4, 3` | A workshop with two crews, of up to 4 and up to 3 |
-| `required Welding: Ada, Ben` | Each works there at least once. You can also write `everyone`, or `everyone except Ada` |
+| `required Welding: Ada, Ben` | Each works there at least once. You can also write `everyone`, or `everyone except Ada, Ben` |
 | `required Welding, weeks 1-4: Ada` | The same, within those weeks, or with `week 3` in just that one |
 | `absent Ada: 3, 5-6` | Weeks away |
 | `leaves Ada: after week 4` | Away from then on, and let off any station whose weeks run later |
@@ -106,9 +106,11 @@ plans that keep these rules, and that no plan is printed unless it has passed.
   less.
 
 **Only tested.**
-- Reading the term file's lines, though an `apart` group is proved to mark just its own pairs. In an
-  old plan, telling a heading, a comment and a crew's line apart, finding the workshop and the people
-  that a line names, and refusing a crew that's on two lines.
+- Reading the term file's lines, including splitting a list and matching a name. Given those, it's
+  proved that an `apart` group marks just its own pairs, that `everyone except` lets off just those
+  who are named, and that a group's station goes to just those of them who don't leave first.
+- In an old plan, telling a heading, a comment and a crew's line apart, finding the workshop and the
+  people that a line names, and refusing a crew that's on two lines.
 - That a replan always succeeds if someone has only left.
 - The wording of the reasons for having no plan, and the exit codes.
 - That the search finds a plan, and a good one: mending broken rules, which swaps it tries and

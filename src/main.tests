@@ -48,6 +48,32 @@ test "a plan is printed week by week" with scenarios {
   })
 }
 
+test "everyone except lets off all who are named" with scenarios {
+  term = """
+    weeks: 1
+    apprentices: Ada, Ben, Cho, Dev
+    workshop Welding: 2
+    workshop Joinery: 2
+    required Welding: everyone except Ben, Cho
+    """
+
+  with_term(term, () => {
+    expect run_command("plan term") == CommandResult {
+      stdout: """
+        Week 1
+          Welding: Ada, Dev
+          Joinery: Ben, Cho
+
+        Summary
+          Pairs who work together: 2 of 6
+          Classmates each works with: 1 of 3
+          Repeated pairings: 0
+
+        """,
+    }
+  })
+}
+
 test "a term with no plan prints none, and exits with 1" with scenarios {
   with_term(forced_term + "required Forge: Ben\n", () => {
     expect run_command("plan term") == refusal(

@@ -174,7 +174,18 @@ fn Reader.add_requirements(edit self, subject: Str, who: Str) {
     weeks = @read_weeks(numbers)
   }
 
-  for person in people.members(@read_group(who)) {
+  @require_of(@read_group(who), workshop, weeks)
+}
+
+fn Reader.require_of(edit self, group: People, workshop: Size, weeks: Weeks) {
+  // The station is added for all of the group who don't leave first, and for nobody else. No
+  // earlier line's station is lost.
+  claim @adds_station(old self, people.members_of(group), workshop, weeks)
+
+  members = people.members(group)
+  for at, person in members {
+    invariant @adds_station(old self, members[..at], workshop, weeks)
+
     leaves_first = @last_weeks.get(person) is some(last_week) and last_week < weeks.end
     if not leaves_first {
       @term.requirements.push_unique(Requirement { person, workshop, weeks })
@@ -182,8 +193,40 @@ fn Reader.add_requirements(edit self, subject: Str, who: Str) {
   }
 }
 
+spec fn Reader.adds_station(
+  self,
+  before: Reader,
+  group: [Int],
+  workshop: Int,
+  weeks: Weeks,
+) -> Bool {
+  every each: Requirement {
+    stays = (before.last_weeks.get(each.person) else weeks.end) >= weeks.end
+    @term.requirements.has(each)
+      == (before.term.requirements.has(each)
+        or (each.workshop == workshop and each.weeks == weeks and group.has(each.person) and stays))
+  }
+}
+
 // Reads "Ada, Ben", "everyone" or "everyone except Ada, Ben".
 fn Reader.read_group(self, who: Str) -> People {
+  // All who are named after "except" are let off, and nobody else is.
+  claim if succeeds {
+    every person: Person {
+      is_on_list = person < @term.apprentices.size
+      has_bit(result, person)
+        == if who.lower_ascii() == "everyone" {
+          is_on_list
+        } else if who.lower_ascii().starts_with("everyone except ") {
+          is_on_list and not any name in items(who["everyone except ".size..]) {
+            @term.find_apprentice(name) == person
+          }
+        } else {
+          any name in items(who) { @term.find_apprentice(name) == person }
+        }
+    }
+  }
+
   if not is_everyone(who) { return read_people(@term, who) }
   @term.everyone() & ~read_people(@term, who[min(who.size, everyone_except.size)..])
 }

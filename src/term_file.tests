@@ -1,3 +1,4 @@
+import sim
 import ./samples
 
 const base = "weeks: 4\napprentices: Ada, Ben, Zoë Li\nworkshop Forge: 2, 1\n"
@@ -38,6 +39,50 @@ test "a leaver is away from then on, and keeps only the stations that were due b
 
   expect term.present == [0b111, 0b111, 0b101, 0b101]
   expect term.requirements.map(each => (each.person, each.weeks.end)) == [(0, 4), (2, 4), (1, 2)]
+}
+
+// Returns the people's names as a coordinator might list them, in any order, case and spacing.
+fn any_listing(group: [Int]) -> Text {
+  var names = List<Text>()
+  for person in group {
+    name = sim.one_of(["P{person}", "p{person}", " P{person} "])
+    names.insert(Sim.below(names.size + 1), name)
+  }
+
+  names.join(sim.one_of([",", ", "])) + sim.one_of(["", ","])
+}
+
+test "required lines cover just those whom they should" (_seed: u8) {
+  size = sim.one_of([1 + Sim.below(6), 1 + Sim.below(64), 64])
+  class = List.filled_by(size, person => Int(person))
+  last_weeks = class.map(_ => sim.one_of([3, 3, Sim.below(3)]))
+  var rules = "", expected = Set<(Int, Int, Int)>()
+  for person, last in last_weeks {
+    if last < 3 { rules.add("leaves P{person}: after week {last}\n") }
+  }
+
+  for _ in 0..1 + Sim.below(4) {
+    (workshop, end) = (Sim.below(2), 1 + Sim.below(3))
+    named = Set.of(List.filled_by(1 + Sim.below(2 * size), _ => Sim.below(size))).keys()
+    (who, covered) = match Sim.below(3) {
+      0 => (any_listing(named), named)
+      1 => (sim.one_of(["everyone", "EVERYONE"]), class)
+      else => (
+        sim.one_of(["everyone except ", "Everyone Except "]) + any_listing(named),
+        class.filter(person => not named.has(person)),
+      )
+    }
+
+    when = if end == 3 { "" } else { ", weeks 1-{end}" }
+    rules.add("required W{workshop}{when}: {who}\n")
+    for person in covered {
+      if last_weeks[person] >= end { expected.add((person, workshop, end)) }
+    }
+  }
+
+  found = samples.school(3, size, 2, "64", rules).requirements
+  expect found.map(each => (Int(each.person), Int(each.workshop), Int(each.weeks.end))).sorted()
+    == expected.keys().sorted()
 }
 
 test "a file from Windows reads the same" {
