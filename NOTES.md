@@ -1,19 +1,9 @@
 # Notes
 
 ## Open questions about the spec
-- **What is a required station?** It's taken to be a workshop that an apprentice has to work in at
-  least once, either in the whole term or in a given run of weeks. A run of one week pins them
-  there. It isn't taken to mean a workshop that has to be staffed.
-- **How do crews relate to workshops?** A workshop has room for one or more crews, each with its own
-  size. Apprentices meet only those in their own crew. A size is a maximum, so a crew may be
-  smaller, or empty.
-- **What if the past breaks today's rules?** It's kept, since a pair may have been marked apart, or
-  a workshop made smaller, after those weeks happened.
 - **Should a new classmate always come before fewer repeats?** Today they're weighed together, as
   below. So with places to spare, someone who joins late in a long term is put in small crews, and
   meets fewer people than they could, to save the others from more repeats.
-- **Should a station that can no longer be done stop a replan?** It does if it has weeks still to
-  run, as when its apprentice is absent for all of them. It could be listed as "Missed" instead.
 
 ## Rules that must always hold
 1. Every apprentice who is present is in exactly one crew each week, and nobody who is away is in any.
@@ -30,6 +20,15 @@
 - The search weighs three wishes: a new pair gains 4, a repeat loses 1 for each time that the pair
   has met before, and leaving someone alone in a crew loses 16. So with places to spare, crews are
   full while most classmates have yet to meet, and smaller after that.
+- A required station is a workshop that an apprentice has to work in at least once, either in the
+  whole term or in a given run of weeks. It doesn't mean that the workshop has to be staffed.
+- A workshop has room for one or more crews, each with its own size. Apprentices meet only those in
+  their own crew. A size is a maximum, so a crew may be smaller, or empty.
+- A past that breaks today's rules is kept, since a pair may have been marked apart, or a workshop
+  made smaller, after those weeks happened.
+- A station that still has weeks to run, but can no longer be done, stops a replan. Letting someone
+  off is the coordinator's decision.
+- The search may find no plan for a term with very many pairs kept apart, and then says so.
 - Empty crews aren't printed. Those who are away, leavers included, are listed in a comment.
 - "Repeated pairings" counts every meeting after a pair's first. The summary covers the whole term,
   and everyone on the list, including leavers and pairs kept apart.
