@@ -1,0 +1,77 @@
+#!/usr/bin/env python3
+"""Checks that, with the default options, new classmates come first and repeats second."""
+import os
+import re
+import subprocess
+from pathlib import Path
+
+
+def run(term, *arguments):
+    Path("term").write_text(term)
+    return subprocess.run([os.environ["PROGRAM"], *arguments], check=True, text=True,
+                          stdout=subprocess.PIPE).stdout
+
+
+def weeks(*each):
+    return "".join(f"Week {number}\n" + "".join(f"  {line}\n" for line in lines) + "\n"
+                   for number, lines in enumerate(each, 1))
+
+
+SIX = "weeks: 4\napprentices: Ada, Ben, Cho, Dev, Eve, Finn\nworkshop Welding: 6\n"
+WITH_FINN = ["Welding: Ada, Ben, Cho, Dev, Eve, Finn"]
+WITHOUT_FINN = ["Welding: Ada, Ben, Cho, Dev, Eve", "# Away: Finn"]
+ALL_MEET = """Summary
+  Pairs who work together: 15 of 15
+  Classmates each works with: 5 of 5
+  Repeated pairings: 30
+    Ada with Ben (4 weeks), Cho (4 weeks), Dev (4 weeks), Eve (4 weeks)
+    Ben with Cho (4 weeks), Dev (4 weeks), Eve (4 weeks)
+    Cho with Dev (4 weeks), Eve (4 weeks)
+    Dev with Eve (4 weeks)
+"""
+
+# Someone who joins for the last week meets everyone.
+past = [WITHOUT_FINN] * 3
+Path("plan").write_text(weeks(*past))
+term = SIX + "workshop Joinery: 3\nabsent Finn: 1, 2, 3\n"
+assert run(term, "replan", "term", "plan", "--from", "4") == weeks(*past, WITH_FINN) + ALL_MEET
+
+# The same goes for someone who leaves after the first.
+term = SIX + "workshop Joinery: 3\nleaves Finn: after week 1\n"
+term += "".join(f"required Welding, week {week}: everyone\n" for week in (2, 3, 4))
+assert run(term, "plan", "term") == weeks(WITH_FINN, *past) + ALL_MEET
+
+# A pair that's kept apart still is.
+past = [[f"Welding: {three}", f"Joinery: {one}, Eve", "# Away: Finn"] for three, one in
+        [("Ada, Ben, Dev", "Cho"), ("Ada, Cho, Dev", "Ben"), ("Ben, Cho, Dev", "Ada")]]
+Path("plan").write_text(weeks(*past))
+term = SIX + "workshop Joinery: 2\nabsent Finn: 1, 2, 3\napart: Eve, Finn\n"
+assert run(term, "replan", "term", "plan", "--from", "4") == weeks(
+    *past, ["Welding: Ada, Ben, Cho, Finn", "Joinery: Dev, Eve"]) + """Summary
+  Pairs who work together: 13 of 15
+  Classmates each works with: 3 to 5 of 5
+  Repeated pairings: 6
+    Ada with Ben (2 weeks), Cho (2 weeks), Dev (2 weeks)
+    Ben with Cho (2 weeks), Dev (2 weeks)
+    Cho with Dev (2 weeks)
+"""
+
+# Nobody is left alone to save repeats.
+term = "weeks: 12\napprentices: Ada, Ben, Cho\nworkshop Welding: 3\nworkshop Joinery: 1\n"
+assert run(term, "plan", "term") == weeks(*[["Welding: Ada, Ben, Cho"]] * 12) + """Summary
+  Pairs who work together: 3 of 3
+  Classmates each works with: 2 of 2
+  Repeated pairings: 33
+    Ada with Ben (12 weeks), Cho (12 weeks)
+    Ben with Cho (12 weeks)
+"""
+
+# At full size, a late joiner has a full crew of strangers each week, and all the others meet.
+for size, workshops, absent, classmates in [(24, [6] * 6, 32, 20), (16, [5] * 5, 33, 12)]:
+    term = f"weeks: 36\nabsent P0: 1-{absent}\n"
+    term += "".join(f"apprentices: P{n}\n" for n in range(size))
+    term += "".join(f"workshop W{n}: {places}\n" for n, places in enumerate(workshops))
+    plan = run(term, "plan", "term")
+    assert f"works with: {classmates} to {size - 1} of" in plan, plan.split("Summary")[1][:100]
+    assert f"work together: {(size - 1) * (size - 2) // 2 + classmates} of" in plan
+    assert not re.search(r"^  W\d+: \w+$", plan, re.M), "someone is alone"
