@@ -28,7 +28,7 @@ pub spec fn of_meeting(earlier: Int) -> Int {
 }
 
 // Each pair among the first `count` people, once.
-spec fn pairs(count: Int) -> [(Int, Int)] {
+pub spec fn pairs(count: Int) -> [(Int, Int)] {
   opaque
 
   claim every pair in result { 0 <= pair.1 < pair.0 < count }

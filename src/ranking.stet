@@ -1,0 +1,33 @@
+// Which of two plans is better, in the owner's words, and why the search's cost says the same.
+import ./costs { pairs, pairs_among }
+import ./people { max_people }
+import ./plan { Week, times_together }
+
+// More pairs come first. Only if those tie do lighter repeats count.
+pub spec fn outranks(weeks: [Week], other: [Week]) -> Bool {
+  net_pairs(weeks) > net_pairs(other)
+    or (net_pairs(weeks) == net_pairs(other) and repeat_weight(weeks) < repeat_weight(other))
+}
+
+// Each crew of one counts as four pairs lost.
+spec fn net_pairs(weeks: [Week]) -> Int {
+  pairs(max_people).count(pair => times_together(weeks, pair.0, pair.1) > 0)
+    - 4 * weeks.sum(week => week.count(crew => crew.members.count_ones() == 1))
+}
+
+// A pair's second meeting weighs 1, their third weighs 2, and so on.
+spec fn repeat_weight(weeks: [Week]) -> Int {
+  pairs(max_people).sum(pair => pairs_among(times_together(weeks, pair.0, pair.1)))
+}
+
+spec fn could_be_a_term(weeks: [Week]) -> Bool {
+  weeks.size <= 520 and every week in weeks { plan.has_nobody_twice(week) }
+}
+
+pub proof fn cost_follows_ranking(weeks: [Week], other: [Week]) {
+  require could_be_a_term(weeks), could_be_a_term(other)
+  claim (costs.of_plan(weeks) < costs.of_plan(other)) == outranks(weeks, other)
+
+  // However many repeats a plan saves, they never make up for a pair or for someone left alone.
+  claim if net_pairs(weeks) < net_pairs(other) { costs.of_plan(weeks) > costs.of_plan(other) }
+}

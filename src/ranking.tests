@@ -1,0 +1,82 @@
+import sim
+import ./people { People }
+import ./plan { Crew }
+import ./planner { Effort }
+import ./samples { school }
+import ./term { Term }
+
+// A better plan has a higher rank.
+fn rank(weeks: [Week], size: Size) -> (Int, Int) {
+  crews = weeks.flat_map(week => week.map(crew => crew.members))
+  var met = -4 * crews.count(crew => crew.count_ones() == 1), repeats = 0
+  for a in 0..size {
+    for b in 0..a {
+      both = people.only(a) | people.only(b)
+      meetings = crews.count(crew => crew & both == both)
+      met += Int(meetings > 0)
+      repeats += meetings * (meetings - 1) / 2
+    }
+  }
+
+  (met, -repeats)
+}
+
+// Returns each way to put these people in the term's bays, without overfilling any.
+fn every_week(term: Term, present: People) -> List<Week> {
+  var weeks = [term.bays.map(bay => Crew { workshop: bay.workshop, members: 0 })] + List<Week>()
+  for person in people.members(present) {
+    var longer = List<Week>()
+    for week in weeks {
+      for at, bay in term.bays {
+        if week[at].members.count_ones() == bay.size { continue }
+        var changed = copy week
+        changed[at].members |= people.only(person)
+        longer.push(changed)
+      }
+    }
+
+    weeks = longer
+  }
+
+  weeks
+}
+
+// Tries every way to finish the plan. Returns none if none of them keeps the rules.
+fn best_rank(term: Term, past: [Week], so_far: [Week]) -> (Int, Int)? {
+  present = term.present.get(so_far.size) else {
+    if not plan.is_valid(term, past, so_far) { return none }
+    return rank(so_far, term.apprentices.size)
+  }
+
+  every_week(term, present).filter_map(week => best_rank(term, past, so_far + [week])).max()
+}
+
+// The past has the same few weeks over and over, so some pairs have many repeats and some none.
+test "a small term gets the best plan that there is" (seed: u8) {
+  (size, new_weeks, bays) = sim.one_of([(3, 3, 2), (4, 2, 3), (5, 2, 2), (6, 1, 3), (7, 1, 2)])
+  kept = sim.one_of([0, 1, 3, 8, 20])
+  first = 1 + Sim.below(size)
+  var rules = "workshop W0: {first}\nworkshop W1: {size - first + Sim.below(first + 1)}\n"
+  if bays == 3 { rules.add("workshop W2: {1 + Sim.below(size)}\n") }
+  if kept > 0 and Sim.below(3) > 0 { rules.add("absent P0: 1-{kept}\n") }
+  if Sim.below(3) == 0 { rules.add("apart: P{Sim.below(2)}, P2\n") }
+  if Sim.below(3) == 0 {
+    rules.add("required W1, weeks {kept + 1}-{kept + new_weeks}: P1\n")
+  }
+
+  term = school(kept + new_weeks, size, 0, "", rules)
+  usual = List.filled_by(1 + Sim.below(3), _ => sim.one_of(every_week(term, term.present[0])))
+  past = List.filled_by(kept, week => usual[week % usual.size])
+
+  best = best_rank(term, past, past) else return
+  expect rank(planner.make_plan(term, past, Effort { swaps_per_week: 100_000, seed }), size) == best
+}
+
+test "a late joiner has a full crew of strangers every week" (seed: u8) {
+  (weeks, joined, largest) = (15 + Sim.below(10), 1 + Sim.below(2), 4 + Sim.below(3))
+  size = joined * (largest - 1) + 1 + Sim.below(4)
+  rules = "workshop Hall: {largest}\nabsent P0: 1-{weeks - joined}"
+  term = school(weeks, size, size / 2, "{2 + Sim.below(largest - 1)}", rules)
+  planned = planner.make_plan(term, [], Effort { swaps_per_week: 20_000, seed })
+  expect rank(planned, size).0 == (size - 1) * (size - 2) / 2 + joined * (largest - 1)
+}
