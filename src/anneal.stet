@@ -6,7 +6,7 @@
 import random { Rng }
 import ./board { Board }
 import ./combinations
-import ./costs
+import ./costs { blended }
 import ./draft { Draft }
 import ./draws { Draws }
 import ./ideal { Ideal }
@@ -50,7 +50,7 @@ pub fn improve(
   rng: Rng,
 ) -> List<Week> {
   require draft.first_week == past.size, draft.weeks.size == term.week_count()
-  claim costs.of_plan(past + result) <= costs.of_plan(past + draft.proposal())
+  claim blended.of_plan(past + result) <= blended.of_plan(past + draft.proposal())
 
   if past.size == term.week_count() { return [] }
   board = Board.new(term, past, draft)
@@ -60,7 +60,7 @@ pub fn improve(
   ideal = Ideal(term, past)
   for stage in 0..stage_count {
     invariant search.has_exact_cost(past, first_cost)
-    invariant lowest_cost <= 0 and costs.of_plan(past + best) == first_cost + lowest_cost
+    invariant lowest_cost <= 0 and blended.of_plan(past + best) == first_cost + lowest_cost
 
     if ideal.is_reached_by(best) { break }
     temperature = hottest * (coldest / hottest).pow(F64(stage) / F64(stage_count - 1))

@@ -5,7 +5,7 @@
 // a swap changes just two words, and the counts catch up when another week is opened.
 part proofs/board, proofs/swaps
 
-import ./costs { alone_cost, first_meeting_reward, of_crew, score }
+import ./costs { Weighing }
 import ./draft { Draft }
 import ./meetings { Layer, Meetings }
 import ./people { People, Person, max_people, only }
@@ -17,6 +17,7 @@ import ./visits { Visits }
 // `weeks` covers the whole term, but those before `first_week` are past, and are left empty.
 pub type Board {
   pub readonly past: ProofOnly<List<Week>>,
+  pub weighing: Weighing = :blended,
   pub readonly everyone: People,
   pub readonly bays: List<Bay>,
   pub readonly apart: Layer,
@@ -179,8 +180,8 @@ pub inline fn Board.cost_of_transfer(self, person: Person, to: Size) -> Int {
   )
 
   scores
-    - first_meeting_reward * (joined.count_ones() - left.count_ones())
-    + alone_cost * (alone_after_joining(joined) - alone_after_joining(left))
+    - @weighing.reward * (joined.count_ones() - left.count_ones())
+    + @weighing.alone_cost * (alone_after_joining(joined) - alone_after_joining(left))
 }
 
 // Returns how many more of the group are in the crew that's joined than in the one that's left,
@@ -203,13 +204,13 @@ inline fn Board.weigh(
   second: ProofOnly<Move>,
 ) -> Int {
   proved require every layer: Layer { count(layer) == first.gain_in(layer) + second.gain_in(layer) }
-  claim result == first.score(@other_weeks()) + second.score(@other_weeks())
+  claim result == first.score(@weighing, @other_weeks()) + second.score(@weighing, @other_weeks())
 
   repeats = @meetings.repeats
-  var total = (1 + first_meeting_reward) * count(@meetings.met)
-  spec whole = first.score(@other_weeks()) + second.score(@other_weeks())
-  proof first.weighing(@meetings, @other_weeks())
-  proof second.weighing(@meetings, @other_weeks())
+  var total = (1 + @weighing.reward) * count(@meetings.met)
+  spec whole = first.score(@weighing, @other_weeks()) + second.score(@weighing, @other_weeks())
+  proof first.adding_up(@weighing, @meetings, @other_weeks())
+  proof second.adding_up(@weighing, @meetings, @other_weeks())
 
   // Most terms need no more than these three, which are quicker outside a loop.
   if repeats.size > 0 { total += count(repeats[0]) }
@@ -294,11 +295,11 @@ pub spec fn Board.planned(self) -> [Week] { laid_out(@past, @bays, @crews()) }
 
 pub spec fn Board.other_weeks(self) -> [Week] { @planned().without(@week) }
 
-pub spec fn Board.cost(self) -> Int { costs.of_plan(@planned()) }
+pub spec fn Board.cost(self) -> Int { @weighing.of_plan(@planned()) }
 
 // What the whole plan would cost with these crews in the open week.
 pub spec fn Board.cost_with(self, crews: [People]) -> Int {
-  costs.of_plan(laid_out(@past, @bays, @crews().with_item_at(@week, crews)))
+  @weighing.of_plan(laid_out(@past, @bays, @crews().with_item_at(@week, crews)))
 }
 
 // These are by week, and then by bay.
@@ -311,6 +312,7 @@ pub spec fn Board.is_present(self, person: Int) -> Bool { has_bit(@weeks[@week].
 // The two boards can differ only in who works where.
 pub spec fn Board.is_same_term(self, other: Board) -> Bool {
   @past == other.past
+    and @weighing == other.weighing
     and @bays == other.bays
     and @everyone == other.everyone
     and @weeks.size == other.weeks.size

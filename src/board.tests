@@ -20,13 +20,13 @@ const rules = """
   """
 
 // The plain version starts from nothing, and looks at one pair at a time.
-fn plain_cost(weeks: [Week]) -> Int {
+fn plain_cost(reward: Int, weeks: [Week]) -> Int {
   crews = weeks.flat_map(week => week.map(crew => crew.members))
-  var cost = alone_cost * crews.count(crew => crew.count_ones() == 1)
+  var cost = 4 * reward * crews.count(crew => crew.count_ones() == 1)
   for a in 0..8 {
     for b in 0..a {
       for earlier in 0..crews.count(crew => people.has(crew, a) and people.has(crew, b)) {
-        cost += if earlier == 0 { -first_meeting_reward } else { earlier }
+        cost += if earlier == 0 { -reward } else { earlier }
       }
     }
   }
@@ -39,6 +39,8 @@ test "a swap's score is just what making it changes" (seed: u16) {
   var rng = random.new(seed), working = Draft.new(term, past, edit rng)
   expect repair.repair(edit working, 100_000, edit rng).is_empty()
   var board = Board.new(term, past, working)
+  board.weighing = each(Weighing.all)
+  reward = board.weighing.reward
   for _ in 0..40 {
     if rng.chance(0.3) { board.open(rng.between(1, term.week_count() - 1)) }
     here = people.members(term.present[board.week])
@@ -56,7 +58,7 @@ test "a swap's score is just what making it changes" (seed: u16) {
     }
 
     after = past + changed.new_weeks()
-    expect cost == plain_cost(after) - plain_cost(past + board.new_weeks())
+    expect cost == plain_cost(reward, after) - plain_cost(reward, past + board.new_weeks())
     expect is_allowed == plan.is_valid(term, past, after)
     if is_allowed { board = changed }
   }

@@ -2,7 +2,6 @@
 part proofs/combinations
 
 import ./board { Board }
-import ./costs { first_meeting_reward }
 import ./draws { Draws }
 import ./people { People, Person, only }
 import ./rows { lanes_before }
@@ -104,8 +103,8 @@ inline fn cost_of_moving(board: Board, person: Person, left: People, joined: Peo
   // A meeting that's taken back only cost anything if it was a repeat.
   repeats
     + surplus(met & now, joined, left)
-    + (1 + first_meeting_reward) * ((met | now) & joined).count_ones()
-    - first_meeting_reward * (repeated & left).count_ones()
+    + (1 + board.weighing.reward) * ((met | now) & joined).count_ones()
+    - board.weighing.reward * (repeated & left).count_ones()
 }
 
 inline fn surplus(group: People, joined: People, left: People) -> Int {

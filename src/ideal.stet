@@ -4,7 +4,7 @@
 // meetings, in crews of the best sizes for the number of people there.
 part proofs/ideal
 
-import ./costs { alone_cost, first_meeting_reward }
+import ./costs { ranked }
 import ./meetings { Layer }
 import ./people { People, Person, has, max_people, only }
 import ./plan { Crew, Week, times_together }
@@ -69,26 +69,26 @@ fn least_with_bay(week_costs: WeekCosts, size: Size, count: Size) -> Int {
 }
 
 fn crew_cost(size: Size) -> Int {
-  claim result == costs.of_strangers(size)
+  claim result == ranked.of_strangers(size)
 
-  if size == 1 { alone_cost } else { -first_meeting_reward * (size * (size - 1) / 2) }
+  if size == 1 { ranked.alone_cost } else { -ranked.reward * (size * (size - 1) / 2) }
 }
 
 // `weeks` are those that follow the past.
 pub fn Ideal.is_reached_by(self, weeks: [Week]) -> Bool {
-  // The search never stops early at a plan if there's a cheaper one.
+  // The search never stops early at a plan if there's a better one.
   claim if result and plan.keeps_rules(@term, @past, @past + weeks) {
     every other: List<Week> {
       if plan.keeps_rules(@term, @past, other) {
-        costs.of_plan(@past + weeks) <= costs.of_plan(other)
+        ranked.of_plan(@past + weeks) <= ranked.of_plan(other)
       }
     }
   }
 
   var met = copy @met_before
   for at, week in weeks {
-    invariant costs.of_plan(@past + weeks[..at])
-      <= costs.of_plan(@past) + least_for(@week_costs, weeks[..at])
+    invariant ranked.of_plan(@past + weeks[..at])
+      <= ranked.of_plan(@past) + least_for(@week_costs, weeks[..at])
 
     cost = cost_without_repeats(edit met, week, proof_only(@past + weeks[..at])) else return false
     if cost > @week_costs[week.sum(crew => crew.members.count_ones())] { return false }
@@ -96,7 +96,7 @@ pub fn Ideal.is_reached_by(self, weeks: [Week]) -> Bool {
 
   prove every other: List<Week> {
     if plan.keeps_rules(@term, @past, @past + weeks) and plan.keeps_rules(@term, @past, other) {
-      costs.of_plan(@past) + least_for(@week_costs, weeks) <= costs.of_plan(other)
+      ranked.of_plan(@past) + least_for(@week_costs, weeks) <= ranked.of_plan(other)
     }
   } by {
     no_plan_costs_less(self, weeks, other, weeks.size)
@@ -110,22 +110,22 @@ fn cost_without_repeats(edit met: Layer, week: Week, earlier: ProofOnly<List<Wee
   proved require says_who_met(met, earlier)
   claim if result is some(cost) {
     says_who_met(met, earlier + [week])
-      and costs.of_plan(earlier + [week]) == costs.of_plan(earlier) + cost
+      and ranked.of_plan(earlier + [week]) == ranked.of_plan(earlier) + cost
   }
 
   var total = 0
-  proof costs.adding_an_empty_week(earlier)
+  proof ranked.adding_an_empty_week(earlier)
   for at, crew in week {
     spec so_far = earlier + [week[..at]]
 
     invariant says_who_met(met, so_far)
-    invariant costs.of_plan(so_far) == costs.of_plan(earlier) + total
+    invariant ranked.of_plan(so_far) == ranked.of_plan(earlier) + total
 
     if not introduce(edit met, crew.members) { return none }
     prove week[..=at] == week[..at] + [crew]
     prove costs.are_strangers(so_far, crew.members)
-    proof costs.adding_a_crew(earlier, week[..at], crew)
-    proof costs.strangers_cost_least(so_far, crew.members)
+    proof ranked.adding_a_crew(earlier, week[..at], crew)
+    proof ranked.strangers_cost_least(so_far, crew.members)
     total += crew_cost(crew.members.count_ones())
   }
 
@@ -163,5 +163,5 @@ spec fn are_least(week_costs: WeekCosts, bays: [Bay]) -> Bool {
 spec fn head_count(crews: [Crew]) -> Int { crews.sum(crew => crew.members.count_ones()) }
 
 spec fn as_strangers(crews: [Crew]) -> Int {
-  crews.sum(crew => costs.of_strangers(crew.members.count_ones()))
+  crews.sum(crew => ranked.of_strangers(crew.members.count_ones()))
 }

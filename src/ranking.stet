@@ -1,5 +1,5 @@
 // Which of two plans is better, in the owner's words, and why the search's cost says the same.
-import ./costs { pairs, pairs_among }
+import ./costs { pairs, pairs_among, ranked }
 import ./people { max_people }
 import ./plan { Week, times_together }
 
@@ -26,8 +26,8 @@ spec fn could_be_a_term(weeks: [Week]) -> Bool {
 
 pub proof fn cost_follows_ranking(weeks: [Week], other: [Week]) {
   require could_be_a_term(weeks), could_be_a_term(other)
-  claim (costs.of_plan(weeks) < costs.of_plan(other)) == outranks(weeks, other)
+  claim (ranked.of_plan(weeks) < ranked.of_plan(other)) == outranks(weeks, other)
 
   // However many repeats a plan saves, they never make up for a pair or for someone left alone.
-  claim if net_pairs(weeks) < net_pairs(other) { costs.of_plan(weeks) > costs.of_plan(other) }
+  claim if net_pairs(weeks) < net_pairs(other) { ranked.of_plan(weeks) > ranked.of_plan(other) }
 }

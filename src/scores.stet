@@ -6,7 +6,7 @@
 part proofs/scores
 
 import ./board { Board }
-import ./costs { first_meeting_reward, pair_score, score }
+import ./costs { blended }
 import ./meetings { Layer, Meetings }
 import ./people { People, Person, only }
 import ./plan { Week, are_counted }
@@ -15,14 +15,14 @@ import ./rows { Lane, Row, Sliced, add, blend, byte_of, each_lane, is_slice_of, 
 pub const max_layers = 5
 
 // What a bit in each layer costs, as in `Board.weigh`.
-pub const weights: [u8; max_layers] = [1 + first_meeting_reward, 1, 2, 4, 8]
+pub const weights: [u8; max_layers] = [1 + u8(blended.reward), 1, 2, 4, 8]
 
 // No score is higher than this. It leaves room in a byte for two of them and an allowance, or for
 // one with an allowance and the cost of a crew's size. The sweep's claims fail if it doesn't.
 pub const max_score = 105
 
 // No crew that Scores can hold is larger than this.
-pub const max_crew = max_score / (1 + first_meeting_reward)
+pub const max_crew = max_score / (1 + blended.reward)
 
 // With more bays than this, it's about as quick to score each try by itself.
 pub const max_bays = 32
@@ -53,18 +53,23 @@ pub fn Scores.new(board: Board) -> Scores {
 
 // Returns false if the board has too many bays, or its scores might not fit in bytes.
 pub inline fn Scores.can_hold(self, board: Board) -> Bool {
-  claim if result { are_small(board.other_weeks(), @largest_crew) }
+  claim if result {
+    board.weighing == blended and are_small(board.other_weeks(), @largest_crew)
+  }
 
   repeats = board.meetings.repeats.size
   proof few_layers_give_small_scores(board.meetings, board.other_weeks(), @largest_crew)
-  board.bays.size <= max_bays
+  board.weighing == blended
+    and board.bays.size <= max_bays
     and repeats < max_layers
-    and (first_meeting_reward + (1 << repeats)) * @largest_crew <= max_score
+    and (blended.reward + (1 << repeats)) * @largest_crew <= max_score
 }
 
 pub simd fn Scores.load<depth>(edit self, board: Board) {
   require board.meetings.repeats.size == depth - 1, board.bays.size <= max_bays
-  proved require @suit(board), are_small(board.other_weeks(), @largest_crew)
+  proved require @suit(board),
+    board.weighing == blended,
+    are_small(board.other_weeks(), @largest_crew)
   claim @are_right(depth, board)
 
   @loaded = proof_only(board.meetings)
@@ -109,7 +114,9 @@ inline fn Scores.score_crew<depth>(edit self, board: Board, bay: Lane) {
   crew = board.crew(bay)
   proof @crews_are_small(board, bay)
   total = @scores_with<depth>(crew)
-  prove every person: Person { total[person] == score(board.other_weeks(), person, crew) } by {
+  prove every person: Person {
+    total[person] == blended.score(board.other_weeks(), person, crew)
+  } by {
     weighing_a_crew(@loaded, board.other_weeks(), person, crew)
   }
 
@@ -186,8 +193,8 @@ pub inline fn change_of_crewmate<depth>(board: Board, goer: Person, comer: Perso
   claim every person: Person {
     holds(
       result[person],
-      pair_score(board.other_weeks(), person, comer)
-        - pair_score(board.other_weeks(), person, goer),
+      blended.pair_score(board.other_weeks(), person, comer)
+        - blended.pair_score(board.other_weeks(), person, goer),
     )
   }
 
@@ -197,7 +204,7 @@ pub inline fn change_of_crewmate<depth>(board: Board, goer: Person, comer: Perso
 inline fn scores_with_one<depth>(board: Board, other: Person) -> Row {
   proved require board.meetings.repeats.size == depth - 1
   claim every person: Person {
-    result[person] == pair_score(board.other_weeks(), person, other)
+    result[person] == blended.pair_score(board.other_weeks(), person, other)
   } by {
     weighing_a_pair(board.meetings, board.other_weeks(), other, person)
     plan.meetings_are_mutual(board.other_weeks(), other, person)
@@ -236,7 +243,9 @@ pub spec fn Scores.know_crew(self, board: Board, bay: Int) -> Bool {
 pub spec fn Scores.know(self, weeks: [Week], bay: Int, crew: People) -> Bool {
   0 <= bay < max_bays
     and @crew_sizes[bay] == crew.count_ones()
-    and (every person: Person { @with_crew[bay][person] == score(weeks, person, crew) })
+    and (every person: Person {
+      @with_crew[bay][person] == blended.score(weeks, person, crew)
+    })
     and every person: Person {
       if has_bit(crew, person) {
         @bay_of[person] == bay and @with_own_crew[person] == @with_crew[bay][person]
@@ -254,6 +263,7 @@ pub spec fn Scores.catch_up_from(self, before: Scores, board: Board, bay: Int) -
 // This stays true however the open week's crews change.
 pub spec fn Scores.are_loaded(self, depth: Int, board: Board) -> Bool {
   @suit(board)
+    and board.weighing == blended
     and board.bays.size <= max_bays
     and @have_layers(depth)
     and are_counted(@loaded, board.other_weeks())
@@ -274,7 +284,7 @@ pub spec fn Scores.have_layers(self, depth: Int) -> Bool {
 // No crew of up to this size could give anyone more than the highest score.
 pub spec fn are_small(weeks: [Week], largest_crew: Int) -> Bool {
   largest_crew <= max_crew and every person: Person, crew: People {
-    if crew.count_ones() <= largest_crew { 0 <= score(weeks, person, crew) <= max_score }
+    if crew.count_ones() <= largest_crew { 0 <= blended.score(weeks, person, crew) <= max_score }
   }
 }
 

@@ -8,7 +8,7 @@ part proofs/sweep
 
 import masks
 import ./board { Board }
-import ./costs { alone_cost, first_meeting_reward, pair_score, score }
+import ./costs { blended }
 import ./people { Person, has, only }
 import ./plan { Week }
 import ./rows {
@@ -28,7 +28,7 @@ const size_costs: Row = each_lane(size => {
   if size > max_crew {
     0
   } else {
-    u8(first_meeting_reward * (max_crew - size) + alone_cost * alone)
+    u8(blended.reward * (max_crew - size) + blended.alone_cost * alone)
   }
 })
 
@@ -158,7 +158,8 @@ inline fn pair_scores<depth>(scores: Scores, board: Board, tries: Tries) -> Row 
 
   claim every lane: Lane {
     if is_trade(tries, lane) {
-      result[lane] == pair_score(board.other_weeks(), tries.people[lane], tries.partners[lane])
+      result[lane]
+        == blended.pair_score(board.other_weeks(), tries.people[lane], tries.partners[lane])
     }
   } by {
     weighing_a_pair(scores.loaded, board.other_weeks(), tries.people[lane], tries.partners[lane])

@@ -15,7 +15,7 @@ spec fn introduces(before: Layer, after: Layer, crew: People, count: Int) -> Boo
 spec fn allows_for_bay(week_costs: WeekCosts, size: Int, count: Int, least: Int) -> Bool {
   every rest, cost in week_costs {
     if 0 <= count - rest <= size and cost != no_way {
-      least <= cost + costs.of_strangers(count - rest)
+      least <= cost + ranked.of_strangers(count - rest)
     }
   }
 }
@@ -46,15 +46,15 @@ proof fn one_more_bay(before: WeekCosts, after: WeekCosts, bays: [Bay]) {
 }
 
 proof fn no_week_costs_less(earlier: [Week], crews: [Crew]) {
-  claim costs.of_plan(earlier + [crews]) >= costs.of_plan(earlier) + as_strangers(crews)
+  claim ranked.of_plan(earlier + [crews]) >= ranked.of_plan(earlier) + as_strangers(crews)
 
   if crews.last() is some(last) {
     others = crews[..crews.size - 1]
     no_week_costs_less(earlier, others)
-    costs.adding_a_crew(earlier, others, last)
-    costs.strangers_cost_least(earlier + [others], last.members)
+    ranked.adding_a_crew(earlier, others, last)
+    ranked.strangers_cost_least(earlier + [others], last.members)
   } else {
-    costs.adding_an_empty_week(earlier)
+    ranked.adding_an_empty_week(earlier)
   }
 }
 
@@ -62,8 +62,8 @@ proof fn no_week_costs_less(earlier: [Week], crews: [Crew]) {
 proof fn no_plan_costs_less(ideal: Ideal, weeks: [Week], other: [Week], count: Int) {
   require plan.keeps_rules(ideal.term, ideal.past, ideal.past + weeks)
   require plan.keeps_rules(ideal.term, ideal.past, other), 0 <= count <= weeks.size
-  claim costs.of_plan(other[..ideal.past.size + count])
-    >= costs.of_plan(ideal.past) + least_for(ideal.week_costs, weeks[..count])
+  claim ranked.of_plan(other[..ideal.past.size + count])
+    >= ranked.of_plan(ideal.past) + least_for(ideal.week_costs, weeks[..count])
 
   if count > 0 {
     week = ideal.past.size + count - 1

@@ -20,9 +20,9 @@ pub spec fn weighed_pair(counts: Meetings, depth: Int, person: Person, other: In
 
 proof fn weighing_a_crew(counts: Meetings, weeks: [Week], person: Person, crew: People) {
   require are_counted(counts, weeks), counts.repeats.size < max_layers
-  claim weighed(counts, counts.repeats.size + 1, person, crew) == score(weeks, person, crew)
+  claim weighed(counts, counts.repeats.size + 1, person, crew) == blended.score(weeks, person, crew)
 
-  costs.layers_give_score(counts, weeks, person, crew)
+  blended.layers_give_score(counts, weeks, person, crew)
   weighing_the_rest(counts, counts.repeats.size, person, crew)
 }
 
@@ -30,7 +30,7 @@ proof fn weighing_the_rest(counts: Meetings, at: Int, person: Person, crew: Peop
   require 0 <= at <= counts.repeats.size < max_layers
   claim weighed(counts, at + 1, person, crew)
       + (1 << at) * meetings.repeats_with(counts.repeats[at..], person, crew)
-    == (1 + first_meeting_reward) * (counts.met[person] & crew).count_ones()
+    == (1 + blended.reward) * (counts.met[person] & crew).count_ones()
       + meetings.repeats_with(counts.repeats, person, crew)
 
   if at > 0 { weighing_the_rest(counts, at - 1, person, crew) }
@@ -39,11 +39,11 @@ proof fn weighing_the_rest(counts: Meetings, at: Int, person: Person, crew: Peop
 pub proof fn weighing_a_pair(counts: Meetings, weeks: [Week], person: Person, other: Person) {
   require are_counted(counts, weeks), counts.repeats.size < max_layers
   claim weighed_pair(counts, counts.repeats.size + 1, person, other)
-    == pair_score(weeks, person, other)
+    == blended.pair_score(weeks, person, other)
 
   weighing_a_crew(counts, weeks, person, only(other))
   a_crew_of_one(counts, counts.repeats.size + 1, person, other)
-  costs.scoring_one_more(weeks, person, 0, other)
+  blended.scoring_one_more(weeks, person, 0, other)
 }
 
 proof fn a_crew_of_one(counts: Meetings, depth: Int, person: Person, other: Person) {
@@ -59,17 +59,19 @@ proof fn a_crew_of_one(counts: Meetings, depth: Int, person: Person, other: Pers
 proof fn few_layers_give_small_scores(counts: Meetings, weeks: [Week], largest_crew: Size) {
   require are_counted(counts, weeks)
   claim if counts.repeats.size < max_layers
-      and (first_meeting_reward + (1 << counts.repeats.size)) * largest_crew <= max_score {
+      and (blended.reward + (1 << counts.repeats.size)) * largest_crew <= max_score {
     are_small(weeks, largest_crew)
   }
 
   if counts.repeats.size >= max_layers { return }
-  most = first_meeting_reward + (1 << counts.repeats.size)
+  most = blended.reward + (1 << counts.repeats.size)
   counts.layers_limit_counts()
   prove every person: Person, crew: People {
-    if crew.count_ones() <= largest_crew { 0 <= score(weeks, person, crew) <= most * largest_crew }
+    if crew.count_ones() <= largest_crew {
+      0 <= blended.score(weeks, person, crew) <= most * largest_crew
+    }
   } by {
-    costs.bounding_a_score(weeks, person, crew, most)
+    blended.bounding_a_score(weeks, person, crew, most)
   }
 }
 

@@ -24,7 +24,7 @@ pub spec fn Sweep.has_margins(self, crew_sizes: Row, tries: Tries, weeks: [Week]
   every lane: Lane {
     @allowed[lane] <= max_allowance
       and if is_trade(tries, lane) {
-        pair = pair_score(weeks, tries.people[lane], tries.partners[lane])
+        pair = blended.pair_score(weeks, tries.people[lane], tries.partners[lane])
         @handicaps[lane] == max_score and @margins[lane] == @allowed[lane] + max_score + 2 * pair
       } else {
         @handicaps[lane] == item(size_costs, item(crew_sizes, tries.bays[lane]))
@@ -89,11 +89,11 @@ proof fn finding_partners(
 }
 
 // This is how much all of `size_costs` are raised by.
-spec fn size_offset() -> Int { first_meeting_reward * max_crew + alone_cost }
+spec fn size_offset() -> Int { blended.reward * max_crew + blended.alone_cost }
 
 proof fn costing_a_size(size: Int) {
   require 0 <= size <= max_crew
-  claim size_costs[size] == costs.of_joining(size) + size_offset()
+  claim size_costs[size] == blended.of_joining(size) + size_offset()
 }
 
 // The bytes of one try's two sides, as `make_trades` adds them up.
@@ -152,7 +152,7 @@ proof fn a_score_fits(depth: Int, scores: Scores, board: Board, bay: Size, perso
 
   require scores.are_right(depth, board), bay < board.bays.size
 
-  claim scores.with_crew[bay][person] == score(board.other_weeks(), person, crew)
+  claim scores.with_crew[bay][person] == blended.score(board.other_weeks(), person, crew)
   claim scores.with_crew[bay][person] <= max_score
   claim scores.crew_sizes[bay] == crew.count_ones() and crew.count_ones() <= max_crew
 
@@ -171,19 +171,19 @@ proof fn a_new_score_fits(
 ) {
   spec weeks = board.other_weeks()
   spec crew = board.open_crews()[board.bay_of(goer)]
-  spec after = score(weeks, person, crew ^ only(goer) ^ only(comer))
+  spec after = blended.score(weeks, person, crew ^ only(goer) ^ only(comer))
 
   require scores.are_loaded(depth, board), board.is_present(goer), board.is_present(comer)
   require board.bay_of(goer) != board.bay_of(comer)
 
   claim after
-    == score(weeks, person, crew)
-      + pair_score(weeks, person, comer)
-      - pair_score(weeks, person, goer)
+    == blended.score(weeks, person, crew)
+      + blended.pair_score(weeks, person, comer)
+      - blended.pair_score(weeks, person, goer)
   claim 0 <= after <= max_score
 
   scores.crews_are_small(board, board.bay_of(goer))
-  costs.replacing_a_member(weeks, crew, goer, comer)
+  blended.replacing_a_member(weeks, crew, goer, comer)
   prove seating.exchanged(crew, goer, comer) == crew ^ only(goer) ^ only(comer)
 }
 
@@ -208,7 +208,7 @@ proof fn a_trade_fits(
   own_bay_is_known(depth, scores, board, partner)
   (from, to) = (board.bay_of(person), board.bay_of(partner))
   (with_left, with_joined) = (scores.with_crew[from], scores.with_crew[to])
-  pair = pair_score(board.other_weeks(), person, partner)
+  pair = blended.pair_score(board.other_weeks(), person, partner)
   unfold swept.has_leads(scores, tries)
   prove swept.lead_left[lane] == with_left[person] -% with_left[partner]
   prove swept.lead_joined[lane] == with_joined[person] -% with_joined[partner]
@@ -273,8 +273,9 @@ spec fn is_after_trade(before: Board, after: Board, person: Person, partner: Per
 }
 
 spec fn is_row_for(row: Row, board: Board, bay: Int) -> Bool {
-  board.open_crews().get(bay) is some(crew)
-    and every person: Person { row[person] == score(board.other_weeks(), person, crew) }
+  board.open_crews().get(bay) is some(crew) and every person: Person {
+    row[person] == blended.score(board.other_weeks(), person, crew)
+  }
 }
 
 proof fn no_score_wraps(
@@ -292,7 +293,10 @@ proof fn no_score_wraps(
 
   require scores.are_right(depth, before), is_after_trade(before, after, person, partner)
   require every other: Person {
-    holds(change[other], pair_score(weeks, other, partner) - pair_score(weeks, other, person))
+    holds(
+      change[other],
+      blended.pair_score(weeks, other, partner) - blended.pair_score(weeks, other, person),
+    )
   }
 
   claim is_row_for(add(scores.with_crew[left], change), after, left)
@@ -303,14 +307,15 @@ proof fn no_score_wraps(
   own_bay_is_known(depth, scores, before, u8(partner))
   before.weeks[before.week].trading(person, partner)
   prove every other: Person {
-    scores.with_crew[left][other] +% change[other] == score(weeks, other, after.open_crews()[left])
+    scores.with_crew[left][other] +% change[other]
+      == blended.score(weeks, other, after.open_crews()[left])
   } by {
     a_new_score_fits(depth, scores, before, person, partner, other)
   }
 
   prove every other: Person {
     scores.with_crew[joined][other] -% change[other]
-      == score(weeks, other, after.open_crews()[joined])
+      == blended.score(weeks, other, after.open_crews()[joined])
   } by {
     a_new_score_fits(depth, scores, before, partner, person, other)
   }
