@@ -1,9 +1,7 @@
 # Notes
 
 ## Open questions about the spec
-- **Should a new classmate always come before fewer repeats?** Today they're weighed together, as
-  below. So with places to spare, someone who joins late in a long term is put in small crews, and
-  meets fewer people than they could, to save the others from more repeats.
+None.
 
 ## Rules that must always hold
 1. Every apprentice who is present is in exactly one crew each week, and nobody who is away is in any.
@@ -15,11 +13,11 @@
 6. Pairings are counted exactly, in past weeks and in new ones.
 7. If no plan is found that keeps these rules, none is printed, and the coordinator is told why.
 8. A term of over 520 weeks is refused before any planning.
+9. A plan never gives up a new pair, or leaves someone alone, for the sake of fewer repeats. Plans
+   are judged by README.md's ranking, though the search may miss the best one for a hard term.
+   Gaining pairs never breaks a rule above.
 
 ## Other rules that a user would notice
-- The search weighs three wishes: a new pair gains 4, a repeat loses 1 for each time that the pair
-  has met before, and leaving someone alone in a crew loses 16. So with places to spare, crews are
-  full while most classmates have yet to meet, and smaller after that.
 - A required station is a workshop that an apprentice has to work in at least once, either in the
   whole term or in a given run of weeks. It doesn't mean that the workshop has to be staffed.
 - A workshop has room for one or more crews, each with its own size. Apprentices meet only those in

@@ -21,10 +21,20 @@ plan.txt then looks like this:
       Repeated pairings: 0
 
 The same input gives the same plan, and `--seed N` gives another. `--swaps N` sets how many swaps
-are tried for each week, which is two million by default. Forty weeks for 64 apprentices take
-about 0.7 seconds and 1.2 MB on a processor with AVX-512, and three or four times as long with only
-AVX2. The exit code is 1 if there's no plan, 2 for bad input, 3 if output was lost, 141 if its
-reader closed the pipe, and 102 if memory ran out.
+are tried for each week in the search's main pass, which is two million by default. Forty weeks for
+64 apprentices take about 0.7 seconds and 1.2 MB on a processor with AVX-512, and three or four
+times as long with only AVX2. The exit code is 1 if there's no plan, 2 for bad input, 3 if output
+was lost, 141 if its reader closed the pipe, and 102 if memory ran out.
+
+## Which plan is better
+
+Plans that keep the rules are ranked like this:
+1. More pairs who work together over the whole term, past included. Each crew of one counts as four
+   pairs lost.
+2. Only between plans that tie on that, the lighter repeats. A pair's second meeting weighs 1, their
+   third weighs 2, and so on.
+
+So no number of repeats outweighs one new pair, and nobody is left alone just to save repeats.
 
 ## The term file
 
@@ -62,14 +72,19 @@ crews. So if those kept the rules, and someone has only left, there's always a n
 
 Each apprentice has one word with a bit for everyone they've met. Repeats are counted in binary, in
 further layers of words (src/meetings.stet), so a swap is scored with a few ANDs and bit counts
-(src/board.stet). The search first mends broken rules (src/repair.stet), and then reduces repeats by
+(src/board.stet). The search first mends broken rules (src/repair.stet), and then improves the plan by
 simulated annealing (src/anneal.stet). It may miss the best plan, or fail to find one for a very
 tightly ruled term. It only says "no plan is possible" when counting weeks or places shows that.
 
-For speed, the ANDs and bit counts are done for the whole class at once (src/scores.stet), and tries
-are looked at 64 at a time (src/sweep.stet). A term with over 32 crews, very large crews or very
-many repeats has its tries scored one by one instead, which gives the same plan. The search stops
-early if it reaches a plan with no new repeats that can't be beaten (src/ideal.stet).
+The annealing makes several passes (src/passes.stet), and keeps the highest-ranked plan that any of
+them finds. The main one blends pairs and repeats into one small score. Unless it brings together all
+who could meet, and leaves nobody alone, three short ones follow that score by the ranking itself.
+
+For speed, the main pass's ANDs and bit counts are done for the whole class at once
+(src/scores.stet), and tries are looked at 64 at a time (src/sweep.stet). A term with over 32 crews,
+very large crews or very many repeats has its tries scored one by one instead, which gives the same
+plan. The search stops early if it reaches a plan with no new repeats that can't be beaten
+(src/ideal.stet).
 
 ## What's proved, checked and tested
 

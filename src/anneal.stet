@@ -1,15 +1,16 @@
 // The second half of the search, which lowers a draft's cost by simulated annealing. It starts from
 // a draft that keeps the rules, and never keeps a swap that breaks one.
 //
-// `try_one` says what a try does. For most terms, a sweep goes through the tries 64 at a time, and
-// the plan comes out just the same.
+// `try_one` says what a try does. For most terms, a sweep goes through the broad pass's tries 64 at
+// a time, and the plan comes out just the same.
 import random { Rng }
 import ./board { Board }
 import ./combinations
-import ./costs { blended }
+import ./costs { ranked }
 import ./draft { Draft }
 import ./draws { Draws }
-import ./ideal { Ideal }
+import ./ideal { Ideal, has_every_pair }
+import ./passes { Pass }
 import ./people { Person }
 import ./plan { Week }
 import ./rows { lane_count, lanes_before }
@@ -27,6 +28,7 @@ const stage_count = 100
 const batch_size = 250
 
 type Search {
+  pass: Pass,
   board: Board,
   draws: Draws,
   scores: Scores,
@@ -41,7 +43,7 @@ data Outcome { tries: Int = 1, change: Change = :nothing }
 
 type Change = nothing | two_crews(Size, Size) | more
 
-// Returns the weeks of the cheapest draft that any stage ended with.
+// Returns the weeks of the highest-ranked plan among the draft and those that the passes found.
 pub fn improve(
   term: Term,
   past: [Week],
@@ -50,26 +52,54 @@ pub fn improve(
   rng: Rng,
 ) -> List<Week> {
   require draft.first_week == past.size, draft.weeks.size == term.week_count()
-  claim blended.of_plan(past + result) <= blended.of_plan(past + draft.proposal())
+  claim ranked.of_plan(past + result) <= ranked.of_plan(past + draft.proposal())
 
   if past.size == term.week_count() { return [] }
-  board = Board.new(term, past, draft)
-  spec first_cost = board.cost()
-  var best = board.new_weeks(), lowest_cost = 0
-  var search = Search { scores: Scores.new(board), board, draws: Draws(rng) }
+  first = Board.new(term, past, draft)
+  var best = copy first, lowest_cost = ranked.measure(past + first.new_weeks())
   ideal = Ideal(term, past)
-  for stage in 0..stage_count {
-    invariant search.has_exact_cost(past, first_cost)
-    invariant lowest_cost <= 0 and blended.of_plan(past + best) == first_cost + lowest_cost
+  for pass in Pass.all {
+    invariant best.past == past and lowest_cost == ranked.of_plan(best.planned())
+    invariant lowest_cost <= ranked.of_plan(first.planned())
 
-    if ideal.is_reached_by(best) { break }
+    start = if pass.is_from_draft { first } else { best }
+    found =
+      cool(start, pass, ideal, pass.share_of(swaps_per_week, term.week_count() - past.size), rng)
+    weeks = found.new_weeks()
+    cost = ranked.measure(past + weeks)
+    if cost < lowest_cost { (best, lowest_cost) = (found, cost) }
+
+    // If the broad pass gave up no pairs, there are none to win back.
+    if pass is :broad and (ideal.is_reached_by(weeks) or has_every_pair(term, past, weeks)) {
+      break
+    }
+  }
+
+  best.new_weeks()
+}
+
+// Returns the cheapest board, by the pass's weighing, that any stage began or ended with.
+fn cool(start: Board, pass: Pass, ideal: Ideal, swaps_per_week: Int, rng: Rng) -> Board {
+  claim result.past == start.past
+  claim pass.weighing.of_plan(result.planned()) <= pass.weighing.of_plan(start.planned())
+
+  var best = copy start, lowest_cost = 0
+  best.weighing = pass.weighing
+  spec first_cost = best.cost()
+  var search = Search { pass, scores: Scores.new(best), board: best, draws: Draws(rng) }
+  for stage in 0..stage_count {
+    invariant search.has_exact_cost(best, first_cost)
+    invariant best.past == start.past and best.weighing == pass.weighing
+    invariant lowest_cost <= 0 and best.cost() == first_cost + lowest_cost
+
+    if ideal.is_reached_by(best.new_weeks()) { break }
     temperature = hottest * (coldest / hottest).pow(F64(stage) / F64(stage_count - 1))
     search.allowances = Allowances(temperature)
     var left = swaps_per_week.ceil_div(stage_count)
     while left > 0 {
       count = min(left, batch_size)
-      for week in past.size..term.week_count() {
-        invariant search.has_exact_cost(past, first_cost)
+      for week in start.first_week..start.weeks.size {
+        invariant search.has_exact_cost(best, first_cost)
 
         if search.board.weeks[week].present != 0 { search.try_swaps(week, count) }
       }
@@ -77,9 +107,7 @@ pub fn improve(
       left -= count
     }
 
-    if search.cost < lowest_cost {
-      (best, lowest_cost) = (search.board.new_weeks(), search.cost)
-    }
+    if search.cost < lowest_cost { (best, lowest_cost) = (search.board, search.cost) }
   }
 
   best
@@ -109,7 +137,8 @@ simd fn Search.try_swaps(edit self, week: Size, count: Int) {
 
 // Makes up to `limit` tries, and returns how many. It stops early if the scores must be reloaded.
 simd fn Search.try_blocks<depth>(edit self, limit: Int) -> Int {
-  proved require @is_ready(), scores.are_small(@board.other_weeks(), @scores.largest_crew)
+  proved require @is_ready(), @board.weighing == :blended
+  proved require scores.are_small(@board.other_weeks(), @scores.largest_crew)
   claim @is_ready() and @keeps_count(old self)
 
   @scores.load<depth>(@board)
@@ -186,16 +215,14 @@ inline fn Search.try_one(edit self) -> Outcome {
 
   word = @draws.next()
   person = @board.attendee(first_choice(word, @board.attendance()))
-  allowance = @allowances.of(word)
+  amount = @allowances.of(word)
   if tries.is_transfer(word) {
-    @try_transfer(
-      person,
-      second_choice(word, @board.bays.size),
-      allowance,
-      tries.may_move_two(word),
-    )
+    to = second_choice(word, @board.bays.size)
+    is_thinning = @board.bays[to].size <= @board.bays[@board.bay_of(person)].size
+    @try_transfer(person, to, @pass.allowance(amount, is_thinning), tries.may_move_two(word))
   } else {
-    @try_trade(person, @board.attendee(second_choice(word, @board.attendance())), allowance)
+    partner = @board.attendee(second_choice(word, @board.attendance()))
+    @try_trade(person, partner, @pass.allowance(amount, is_thinning: false))
   }
 }
 
@@ -254,12 +281,17 @@ inline fn Search.try_trade(edit self, person: Person, partner: Person, allowance
 spec fn Search.is_ready(self) -> Bool { @board.attendance() > 0 and @scores.suit(@board) }
 
 // The running cost is how much more the plan costs now than it did at first.
-spec fn Search.has_exact_cost(self, past: [Week], first_cost: Int) -> Bool {
-  @board.past == past and @scores.suit(@board) and @cost == @board.cost() - first_cost
+spec fn Search.has_exact_cost(self, first: Board, first_cost: Int) -> Bool {
+  @board.past == first.past
+    and @board.weighing == first.weighing
+    and @scores.suit(@board)
+    and @cost == @board.cost() - first_cost
 }
 
 spec fn Search.keeps_count(self, before: Search) -> Bool {
-  @board.past == before.board.past and @cost - before.cost == @board.cost() - before.board.cost()
+  @board.past == before.board.past
+    and @board.weighing == before.board.weighing
+    and @cost - before.cost == @board.cost() - before.board.cost()
 }
 
 spec fn Search.carries_on(self, before: Search) -> Bool {

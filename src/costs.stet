@@ -27,7 +27,25 @@ pub spec fn Weighing.of_plan(self, weeks: [Week]) -> Int {
     + pairs(max_people).sum(pair => @of_pair(times_together(weeks, pair.0, pair.1)))
 }
 
+// Works out a plan's cost afresh.
+pub fn Weighing.measure(self, weeks: [Week]) -> Int {
+  claim result == @of_plan(weeks)
+
+  counts = plan.count_meetings(weeks)
+  var total = 0
+  for person in 0..max_people {
+    for other in 0..person {
+      times = counts.count(person, other)
+      if times > 0 { total += times * (times - 1) / 2 - @reward }
+    }
+  }
+
+  total + @alone_cost * weeks.sum(week => week.count(crew => crew.members.count_ones() == 1))
+}
+
 spec fn Weighing.of_pair(self, meetings: Int) -> Int {
+  claim result == pairs_among(meetings) - if meetings > 0 { @reward } else { 0 }
+
   if meetings <= 0 { 0 } else { @of_pair(meetings - 1) + @of_meeting(meetings - 1) }
 }
 

@@ -105,6 +105,18 @@ pub fn Ideal.is_reached_by(self, weeks: [Week]) -> Bool {
   true
 }
 
+// Returns true if nobody is alone in the weeks that follow the past, and all who could meet do.
+pub fn has_every_pair(term: Term, past: [Week], weeks: [Week]) -> Bool {
+  met = plan.count_meetings(past + weeks).met
+  weeks.all(week => week.all(crew => crew.members.count_ones() != 1))
+    and term.present[past.size..].all(present => {
+      every person in 0..max_people {
+        not has(present, person)
+          or present & ~(only(person) | term.apart[person] | met[person]) == 0
+      }
+    })
+}
+
 // Notes the week's meetings, and returns its cost if they're all first ones.
 fn cost_without_repeats(edit met: Layer, week: Week, earlier: ProofOnly<List<Week>>) -> Int? {
   proved require says_who_met(met, earlier)

@@ -24,6 +24,20 @@ test "an ideal plan repeats no pair, from its own weeks or the past" {
   expect not Ideal(term, first).is_reached_by(first)
 }
 
+test "a plan has every pair if all who may meet do, and nobody new is left alone" {
+  (first, second) = (weeks_of([[0b0011, 0b1100, 0]]), weeks_of([[0b0101, 0, 0b1010]]))
+  expect not has_every_pair(school(2, 4, 3, "2"), first, second)
+  expect not has_every_pair(school(2, 4, 3, "2", "apart: P0, P3"), first, second)
+  expect has_every_pair(school(2, 4, 3, "2", "apart: P0, P3\napart: P1, P2"), first, second)
+  expect has_every_pair(school(2, 4, 3, "2", "absent P2: 2\nabsent P3: 2"), first, weeks_of([
+    [0b11, 0, 0],
+  ]))
+
+  (together, alone) = (weeks_of([[0b111, 0, 0]]), weeks_of([[0b011, 0b100, 0]]))
+  expect has_every_pair(school(2, 3, 3, "3"), alone, together)
+  expect not has_every_pair(school(2, 3, 3, "3"), together, alone)
+}
+
 test "the best sizes are found among more bays than there can be people" {
   sizes = List.filled_by(70, bay => if bay is 0 | 69 { "3" } else { "2" })
   ideal = Ideal(school(1, 6, 1, sizes.join(", ")), [])

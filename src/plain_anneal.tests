@@ -5,19 +5,62 @@ import ./draft { Draft, Swap }
 import ./people { People, Person, has, only }
 import ./plan { Week }
 
-type Search { draft: Draft, counts: [[Int; 64]; 64], rng: Rng }
+type Pass = broad | full_crews | pairs | repeats
+type Search { draft: Draft, counts: [[Int; 64]; 64], rng: Rng, pass: Pass }
+
+// In all but the broad pass, a new pair is worth more than any number of repeats.
+const priceless = 1_000_000_000_000
 
 pub fn improve(draft: Draft, past: [Week], swaps_per_week: Int, rng: Rng) -> List<Week> {
-  var search = Search { draft, counts: [[0; 64]; 64], rng }
-  for crew in (past + draft.new_weeks()).flatten() {
-    for person in people.members(crew.members) {
-      for other in people.members(crew.members & ~only(person)) {
-        search.counts[person][other] += 1
-      }
+  var best = copy draft
+  for pass in Pass.all {
+    divisor = if pass is :broad { 1 } else { min(50, 4 * (draft.weeks.size - past.size)) }
+    swaps = swaps_per_week.ceil_div(divisor)
+    found = cool(if pass is :broad | :full_crews { draft } else { best }, past, pass, swaps, rng)
+    if rank(past + found.new_weeks()) > rank(past + best.new_weeks()) { best = found }
+    if pass is :broad and has_every_pair(found, past) { break }
+  }
+
+  best.new_weeks()
+}
+
+// A better plan has a higher rank.
+fn rank(weeks: [Week]) -> (Int, Int) {
+  counts = count_pairs(weeks)
+  var met = -4 * weeks.sum(week => week.count(crew => crew.members.count_ones() == 1)), repeats = 0
+  for a in 0..64 {
+    for meetings in counts[a][..a] {
+      met += Int(meetings > 0)
+      repeats += meetings * (meetings - 1) / 2
     }
   }
 
-  var best = draft.new_weeks(), cost = 0, lowest_cost = 0
+  (met, -repeats)
+}
+
+fn count_pairs(weeks: [Week]) -> [[Int; 64]; 64] {
+  var counts = [[0; 64]; 64]
+  for crew in weeks.flatten() {
+    people.each_member(crew.members, person => {
+      people.each_member(crew.members & ~only(person), other => counts[person][other] += 1)
+    })
+  }
+
+  counts
+}
+
+fn has_every_pair(draft: Draft, past: [Week]) -> Bool {
+  counts = count_pairs(past + draft.new_weeks())
+  draft.weeks[past.size..].all(week => {
+    present = people.members(week.present)
+    week.crews.all(crew => crew.count_ones() != 1)
+      and present.all(a => present.all(b => a == b or counts[a][b] > 0 or has(draft.apart[a], b)))
+  })
+}
+
+fn cool(draft: Draft, past: [Week], pass: Pass, swaps_per_week: Int, rng: Rng) -> Draft {
+  var search = Search { draft, counts: count_pairs(past + draft.new_weeks()), rng, pass }
+  var best = copy draft, cost = 0, lowest_cost = 0
   for stage in 0..100 {
     temperature = 4.0 * (0.25 / 4.0).pow(F64(stage) / 99.0)
     var left = swaps_per_week.ceil_div(100)
@@ -29,7 +72,7 @@ pub fn improve(draft: Draft, past: [Week], swaps_per_week: Int, rng: Rng) -> Lis
       left -= 250
     }
 
-    if cost < lowest_cost { (best, lowest_cost) = (search.draft.new_weeks(), cost) }
+    if cost < lowest_cost { (best, lowest_cost) = (search.draft, cost) }
   }
 
   best
@@ -52,7 +95,15 @@ fn Search.try_swaps(edit self, week: Size, tries: Int, temperature: F64) -> Int 
 
     swap = proposed else continue
     chance = (F64(bits % 1024) + 0.5) / 1024.0
-    allowance = (-temperature * chance.ln()).floor().to_int() else panic("a chance is above 0")
+    amount = (-temperature * chance.ln()).floor().to_int() else panic("a chance is above 0")
+    from = @draft.weeks[week].bay_of[person]
+    is_thinning = swap.partner is none and @draft.bays[swap.to].size <= @draft.bays[from].size
+    allowance = match @pass {
+      :broad | :repeats => amount
+      :full_crews if is_thinning => -priceless / 2
+      else => amount / 4 * priceless + amount % 4
+    }
+
     if @cost_of(swap) > allowance {
       if kind == 0 {
         added += @try_move_of_two(swap, present[@rng.below(present.size)], allowance)
@@ -152,18 +203,22 @@ fn Search.cost_of(self, swap: Swap) -> Int {
   (left, joined) = @bystanders(swap)
   cost = @cost_of_moving(swap.person, left, joined)
   if swap.partner is some(partner) { return cost + @cost_of_moving(partner, joined, left) }
-  cost + 16 * (alone_after_joining(joined) - alone_after_joining(left))
+  cost + 4 * @reward() * (alone_after_joining(joined) - alone_after_joining(left))
 }
 
 fn Search.cost_of_moving(self, person: Person, left: People, joined: People) -> Int {
   var cost = 0
-  people.each_member(joined, other => cost += meeting_cost(@counts[person][other]))
-  people.each_member(left, other => cost -= meeting_cost(@counts[person][other] - 1))
+  people.each_member(joined, other => cost += @meeting_cost(@counts[person][other]))
+  people.each_member(left, other => cost -= @meeting_cost(@counts[person][other] - 1))
   cost
 }
 
-fn meeting_cost(earlier: Int) -> Int {
-  if earlier == 0 { -4 } else { earlier }
+fn Search.meeting_cost(self, earlier: Int) -> Int {
+  if earlier == 0 { -@reward() } else { earlier }
+}
+
+fn Search.reward(self) -> Int {
+  if @pass is :broad { 4 } else { priceless }
 }
 
 fn alone_after_joining(others: People) -> Int { Int(others == 0) - Int(others.count_ones() == 1) }

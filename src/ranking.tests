@@ -71,12 +71,3 @@ test "a small term gets the best plan that there is" (seed: u8) {
   best = best_rank(term, past, past) else return
   expect rank(planner.make_plan(term, past, Effort { swaps_per_week: 100_000, seed }), size) == best
 }
-
-test "a late joiner has a full crew of strangers every week" (seed: u8) {
-  (weeks, joined, largest) = (15 + Sim.below(10), 1 + Sim.below(2), 4 + Sim.below(3))
-  size = joined * (largest - 1) + 1 + Sim.below(4)
-  rules = "workshop Hall: {largest}\nabsent P0: 1-{weeks - joined}"
-  term = school(weeks, size, size / 2, "{2 + Sim.below(largest - 1)}", rules)
-  planned = planner.make_plan(term, [], Effort { swaps_per_week: 20_000, seed })
-  expect rank(planned, size).0 == (size - 1) * (size - 2) / 2 + joined * (largest - 1)
-}

@@ -3,6 +3,7 @@
 import os
 import re
 import subprocess
+from itertools import product
 from pathlib import Path
 
 
@@ -66,12 +67,26 @@ assert run(term, "plan", "term") == weeks(*[["Welding: Ada, Ben, Cho"]] * 12) + 
     Ben with Cho (12 weeks)
 """
 
-# At full size, a late joiner has a full crew of strangers each week, and all the others meet.
-for size, workshops, absent, classmates in [(24, [6] * 6, 32, 20), (16, [5] * 5, 33, 12)]:
-    term = f"weeks: 36\nabsent P0: 1-{absent}\n"
+
+def check_late_joiner(size, length, joined, workshops, classmates):
+    """She has a full crew of strangers each week, all the others meet, and nobody is alone."""
+    term = f"weeks: {length}\nabsent P0: 1-{length - joined}\n"
     term += "".join(f"apprentices: P{n}\n" for n in range(size))
     term += "".join(f"workshop W{n}: {places}\n" for n, places in enumerate(workshops))
     plan = run(term, "plan", "term")
-    assert f"works with: {classmates} to {size - 1} of" in plan, plan.split("Summary")[1][:100]
-    assert f"work together: {(size - 1) * (size - 2) // 2 + classmates} of" in plan
-    assert not re.search(r"^  W\d+: \w+$", plan, re.M), "someone is alone"
+    assert f"works with: {classmates} " in plan, term
+    assert f"work together: {(size - 1) * (size - 2) // 2 + classmates} of" in plan, term
+    assert not re.search(r"^  W\d+: \w+$", plan, re.M), term
+
+
+check_late_joiner(24, 36, 4, [6] * 6, classmates=20)
+check_late_joiner(16, 36, 3, [5] * 5, classmates=12)
+
+# Here she has to find the one hall among many smaller workshops.
+for joined, hall, spare in product((1, 2), (4, 5, 6), range(4)):
+    size = joined * (hall - 1) + 1 + spare
+    for small in (2, hall - 1):
+        # The hall has a free place only if filling it would leave someone alone.
+        outside = size - hall
+        crew = hall - (outside == 1 or (small == 2 and outside % 2 == 1))
+        check_late_joiner(size, 15, joined, [small] * (size // 2) + [hall], joined * (crew - 1))
