@@ -34,16 +34,24 @@ pub fn Weighing.measure(self, weeks: [Week]) -> Int {
   counts = plan.count_meetings(weeks)
   var total = 0
   for person in 0..max_people {
+    invariant total == pairs(person).sum(pair => @of_pair(times_together(weeks, pair.0, pair.1)))
+
+    spec before = total
     for other in 0..person {
+      invariant total
+        == before + range_list(0, other).sum(each => @of_pair(times_together(weeks, person, each)))
+
       times = counts.count(person, other)
       if times > 0 { total += times * (times - 1) / 2 - @reward }
     }
+
+    proof unfold pairs(person + 1)
   }
 
   total + @alone_cost * weeks.sum(week => week.count(crew => crew.members.count_ones() == 1))
 }
 
-spec fn Weighing.of_pair(self, meetings: Int) -> Int {
+pub spec fn Weighing.of_pair(self, meetings: Int) -> Int {
   claim result == pairs_among(meetings) - if meetings > 0 { @reward } else { 0 }
 
   if meetings <= 0 { 0 } else { @of_pair(meetings - 1) + @of_meeting(meetings - 1) }
@@ -58,6 +66,7 @@ pub spec fn pairs(count: Int) -> [(Int, Int)] {
   opaque
 
   claim every pair in result { 0 <= pair.1 < pair.0 < count }
+  claim result.size == pairs_among(count)
 
   if count <= 0 { return [] }
   pairs(count - 1) + range_list(0, count - 1).map(other => (count - 1, other))

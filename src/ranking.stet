@@ -30,4 +30,38 @@ pub proof fn cost_follows_ranking(weeks: [Week], other: [Week]) {
 
   // However many repeats a plan saves, they never make up for a pair or for someone left alone.
   claim if net_pairs(weeks) < net_pairs(other) { ranked.of_plan(weeks) > ranked.of_plan(other) }
+
+  splitting_a_cost(weeks)
+  splitting_a_cost(other)
+  repeats_weigh_less_than_a_pair(weeks)
+  repeats_weigh_less_than_a_pair(other)
+}
+
+proof fn splitting_a_cost(weeks: [Week]) {
+  claim ranked.of_plan(weeks) == repeat_weight(weeks) - ranked.reward * net_pairs(weeks)
+
+  unfold ranked.of_plan(weeks)
+  sum_same(
+    pairs(max_people),
+    pair => ranked.of_pair(times_together(weeks, pair.0, pair.1)),
+    pair => pairs_among(times_together(weeks, pair.0, pair.1))
+      - ranked.reward * Int(times_together(weeks, pair.0, pair.1) > 0),
+  )
+}
+
+proof fn repeats_weigh_less_than_a_pair(weeks: [Week]) {
+  require could_be_a_term(weeks)
+  claim 0 <= repeat_weight(weeks) < ranked.reward
+
+  prove every pair in pairs(max_people) {
+    pairs_among(times_together(weeks, pair.0, pair.1)) <= 520 * 519 / 2
+  } by {
+    prove every week in weeks { plan.crews_with_both(week, pair.0, pair.1) <= 1 } by {
+      prove plan.crews_with_both(week, pair.0, pair.1) <= plan.crews_with(week, pair.0)
+    }
+
+    prove times_together(weeks, pair.0, pair.1) <= 520
+  }
+
+  prove pairs(max_people).size == 2016
 }

@@ -42,7 +42,14 @@ proof fn one_more_bay(before: WeekCosts, after: WeekCosts, bays: [Bay]) {
     others = crews[..last]
     prove plan.fits_bays(bays[..last], others)
     prove before[head_count(others)] <= as_strangers(others)
+    costs_are_finite(others)
   }
+}
+
+proof fn costs_are_finite(crews: [Crew]) {
+  claim as_strangers(crews) <= ranked.alone_cost * head_count(crews)
+
+  if crews.size > 0 { costs_are_finite(crews[..crews.size - 1]) }
 }
 
 proof fn no_week_costs_less(earlier: [Week], crews: [Crew]) {
