@@ -72,13 +72,14 @@ crews. So if those kept the rules, and someone has only left, there's always a n
 
 Each apprentice has one word with a bit for everyone they've met. Repeats are counted in binary, in
 further layers of words (src/meetings.stet), so a swap is scored with a few ANDs and bit counts
-(src/board.stet). The search first mends broken rules (src/repair.stet), and then improves the plan by
-simulated annealing (src/anneal.stet). It may miss the best plan, or fail to find one for a very
+(src/board.stet). The search first mends broken rules (src/repair.stet), and then improves the plan
+by simulated annealing (src/anneal.stet). It may miss the best plan, or fail to find one for a very
 tightly ruled term. It only says "no plan is possible" when counting weeks or places shows that.
 
 The annealing makes several passes (src/passes.stet), and keeps the highest-ranked plan that any of
-them finds. The main one blends pairs and repeats into one small score. Unless it brings together all
-who could meet, and leaves nobody alone, three short ones follow that score by the ranking itself.
+them finds. The main one blends pairs and repeats into one small score. Unless it brings together
+all who could meet, and leaves nobody alone, three short ones follow that score by the ranking
+itself.
 
 For speed, the main pass's ANDs and bit counts are done for the whole class at once
 (src/scores.stet), and tries are looked at 64 at a time (src/sweep.stet). A term with over 32 crews,
@@ -110,15 +111,20 @@ plans that keep these rules, and that no plan is printed unless it has passed.
 - If it says "no plan is possible", then no plan keeps the rules.
 
 **Proved of the search.** A plan's *cost* weighs new pairs, repeats and crews of one (src/costs.stet).
+The main pass has a blended cost, and all else uses the ranked one.
+- Of two plans of up to 520 weeks, with nobody in two crews at once, one has the lower ranked cost
+  just if it's better by the ranking above (src/ranking.stet).
 - The layered masks always give each pair's exact number of meetings, in all the weeks but the one
   that's being worked on.
 - A swap's score is just what it would add to the whole plan's cost. That's also so in a sweep, whose
   sums of bytes are never wrong through overflow. A sweep needs each try's allowance to be 30 or
   less, which is checked as the search runs.
-- A chain or a move of two that's taken back leaves the crews as they were, and the annealing never
-  returns a costlier plan than it was given.
-- The test for stopping early only passes a plan that keeps the rules if no other such plan costs
-  less.
+- A chain or a move of two that's taken back leaves the crews as they were.
+- The annealing's plan never has a higher ranked cost than the one that it was given, or than any
+  pass's result. No pass's result costs more than its start, by that pass's own cost.
+- The test for stopping early only passes a plan that keeps the rules if no other such plan has a
+  lower ranked cost. The test for skipping the short passes only passes a plan if none that keeps
+  the rules has more pairs, with a crew of one counted as four lost.
 
 **Only tested.**
 - Reading the term file's lines, including splitting a list and matching a name. Given those, it's
@@ -130,12 +136,14 @@ plans that keep these rules, and that no plan is printed unless it has passed.
 - The wording of the reasons for having no plan, and the exit codes.
 - That the search finds a plan, and a good one: mending broken rules, which swaps it tries and
   accepts, and that those keep pairs apart and stations done. A slip in that last would fail the
-  check, and stop the program.
+  check, and stop the program. So it isn't proved that a plan is the best by the ranking.
 
 Generated terms are planned and replanned, and a separate model checks the printed text
-(src/coordinator.tests). Small terms are compared with trying every plan. The annealing has to give
-just the same plan as a plain version of it (src/plain_anneal.tests), on real and generated terms.
-test/full_size.py checks a year for 64 apprentices, and its replan, from the printed text, and
-test/load.py times some terms and checks that their plans haven't changed.
+(src/coordinator.tests). Small terms are compared with trying every plan, for whether there is one
+and for its rank (src/ranking.tests). The annealing has to give just the same plan as a plain
+version of it (src/plain_anneal.tests), on real and generated terms. test/full_size.py checks a year
+for 64 apprentices, and its replan, from the printed text, and test/load.py times some terms and
+checks that their plans haven't changed. test/ranking.py checks that late joiners meet all whom they
+can with the default options.
 
 `stet prove --list-claims` lists the claims. Their lemmas are in src/proofs/.

@@ -53,6 +53,9 @@ pub fn improve(
 ) -> List<Week> {
   require draft.first_week == past.size, draft.weeks.size == term.week_count()
   claim ranked.of_plan(past + result) <= ranked.of_plan(past + draft.proposal())
+  claim every cool(_, _, _, _, _) returned found {
+    ranked.of_plan(past + result) <= ranked.of_plan(found.planned())
+  }
 
   if past.size == term.week_count() { return [] }
   first = Board.new(term, past, draft)
@@ -61,6 +64,9 @@ pub fn improve(
   for pass in Pass.all {
     invariant best.past == past and lowest_cost == ranked.of_plan(best.planned())
     invariant lowest_cost <= ranked.of_plan(first.planned())
+    invariant every cool(_, _, _, _, _) returned earlier {
+      lowest_cost <= ranked.of_plan(earlier.planned())
+    }
 
     start = if pass.is_from_draft { first } else { best }
     found =

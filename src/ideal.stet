@@ -8,6 +8,7 @@ import ./costs { ranked }
 import ./meetings { Layer }
 import ./people { People, Person, has, max_people, only }
 import ./plan { Crew, Week, times_together }
+import ./ranking { net_pairs }
 import ./term { Bay, Term }
 
 // The least that a week can cost, by how many are there.
@@ -107,14 +108,36 @@ pub fn Ideal.is_reached_by(self, weeks: [Week]) -> Bool {
 
 // Returns true if nobody is alone in the weeks that follow the past, and all who could meet do.
 pub fn has_every_pair(term: Term, past: [Week], weeks: [Week]) -> Bool {
+  // The search never skips its ranked passes if some plan has more pairs, or fewer people alone.
+  claim every other: List<Week> {
+    if result and plan.keeps_rules(term, past, other) {
+      net_pairs(other) <= net_pairs(past + weeks)
+    }
+  } by {
+    no_plan_has_more_pairs(term, past, weeks, other)
+  }
+
+  if weeks.any(week => week.any(crew => crew.members.count_ones() == 1)) { return false }
   met = plan.count_meetings(past + weeks).met
-  weeks.all(week => week.all(crew => crew.members.count_ones() != 1))
-    and term.present[past.size..].all(present => {
-      every person in 0..max_people {
-        not has(present, person)
-          or present & ~(only(person) | term.apart[person] | met[person]) == 0
+  prove says_who_met(met, past + weeks)
+  every week in past.size..term.week_count() { have_all_met(term.present[week], term.apart, met) }
+}
+
+fn have_all_met(group: People, apart: Layer, met: Layer) -> Bool {
+  claim if result {
+    every a: Person, b: Person {
+      if a != b and has_bit(group, a) and has_bit(group, b) {
+        has_bit(apart[a], b) or has_bit(met[a], b)
       }
-    })
+    }
+  }
+
+  for person in 0..max_people {
+    strangers = group & ~(only(person) | apart[person] | met[person])
+    if has(group, person) and strangers != 0 { return false }
+  }
+
+  true
 }
 
 // Notes the week's meetings, and returns its cost if they're all first ones.

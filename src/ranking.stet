@@ -10,7 +10,7 @@ pub spec fn outranks(weeks: [Week], other: [Week]) -> Bool {
 }
 
 // Each crew of one counts as four pairs lost.
-spec fn net_pairs(weeks: [Week]) -> Int {
+pub spec fn net_pairs(weeks: [Week]) -> Int {
   pairs(max_people).count(pair => times_together(weeks, pair.0, pair.1) > 0)
     - 4 * weeks.sum(week => week.count(crew => crew.members.count_ones() == 1))
 }

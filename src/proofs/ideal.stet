@@ -79,3 +79,39 @@ proof fn no_plan_costs_less(ideal: Ideal, weeks: [Week], other: [Week], count: I
     plan.crews_add_up(ideal.term.present[week], other[week])
   }
 }
+
+proof fn no_plan_has_more_pairs(term: Term, past: [Week], weeks: [Week], other: [Week]) {
+  require plan.keeps_rules(term, past, other)
+  require every week in weeks {
+    every crew in week { crew.members.count_ones() != 1 }
+  }
+
+  require every week in past.size..term.present.size {
+    every a: Person, b: Person {
+      if a != b and has_bit(term.present[week], a) and has_bit(term.present[week], b) {
+        has_bit(term.apart[a], b) or times_together(past + weeks, a, b) > 0
+      }
+    }
+  }
+
+  claim net_pairs(other) <= net_pairs(past + weeks)
+
+  rest = other[past.size..]
+  prove other == past + rest
+  prove every a: Person, b: Person {
+    if times_together(past + weeks, a, b) == 0 { times_together(other, a, b) == 0 }
+  } by {
+    prove every at in 0..rest.size { plan.crews_with_both(rest[at], a, b) == 0 } by {
+      week = past.size + at
+      prove plan.is_seated(term.bays, term.present[week], other[week])
+      prove plan.crews_with(other[week], a) == Int(has_bit(term.present[week], a))
+      prove plan.crews_with(other[week], b) == Int(has_bit(term.present[week], b))
+    }
+
+    prove times_together(rest, a, b) == 0
+  }
+
+  prove costs.pairs(max_people).count(pair => times_together(other, pair.0, pair.1) > 0)
+    <= costs.pairs(max_people).count(pair => times_together(past + weeks, pair.0, pair.1) > 0)
+  prove weeks.sum(week => week.count(crew => crew.members.count_ones() == 1)) == 0
+}
