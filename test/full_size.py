@@ -77,5 +77,17 @@ replanned = run("replan", "term", "plan", "--from", "21")
 assert replanned.split("Week 21\n")[0] == plan.split("Week 21\n")[0]
 check(replanned)
 
+# The longest term that's allowed is planned and replanned too.
+Path("long").write_text("\n".join(["weeks: 520"] + lines[1:]))
+plan = run("plan", "long", "--swaps", "20000")
+Path("plan").write_text(plan)
+replanned = run("replan", "long", "plan", "--from", "500", "--swaps", "20000")
+assert replanned.split("Week 500\n")[0] == plan.split("Week 500\n")[0]
+WEEKS = 520
+for name in (NAMES[7], NAMES[63]):
+    away[name] |= set(range(21, WEEKS + 1))
+check(plan)
+check(replanned)
+
 quick = ["plan", "term", "--swaps", "20000"]
 assert run(*quick) == run(*quick) != run(*quick, "--seed", "2")
