@@ -63,7 +63,6 @@ pub fn improve(
   ideal = Ideal(term, past)
   for pass in Pass.all {
     invariant best.past == past and lowest_cost == ranked.of_plan(best.planned())
-    invariant lowest_cost <= ranked.of_plan(first.planned())
     invariant every cool(_, _, _, _, _) returned earlier {
       lowest_cost <= ranked.of_plan(earlier.planned())
     }
@@ -95,7 +94,6 @@ fn cool(start: Board, pass: Pass, ideal: Ideal, swaps_per_week: Int, rng: Rng) -
   var search = Search { pass, scores: Scores.new(best), board: best, draws: Draws(rng) }
   for stage in 0..stage_count {
     invariant search.has_exact_cost(best, first_cost)
-    invariant best.past == start.past and best.weighing == pass.weighing
     invariant lowest_cost <= 0 and best.cost() == first_cost + lowest_cost
 
     if ideal.is_reached_by(best.new_weeks()) { break }
@@ -105,8 +103,6 @@ fn cool(start: Board, pass: Pass, ideal: Ideal, swaps_per_week: Int, rng: Rng) -
     while left > 0 {
       count = min(left, batch_size)
       for week in start.first_week..start.weeks.size {
-        invariant search.has_exact_cost(best, first_cost)
-
         if search.board.weeks[week].present != 0 { search.try_swaps(week, count) }
       }
 

@@ -44,8 +44,6 @@ pub fn Weighing.measure(self, weeks: [Week]) -> Int {
       times = counts.count(person, other)
       if times > 0 { total += times * (times - 1) / 2 - @reward }
     }
-
-    proof unfold pairs(person + 1)
   }
 
   total + @alone_cost * weeks.sum(week => week.count(crew => crew.members.count_ones() == 1))

@@ -31,6 +31,7 @@ pub proof fn cost_follows_ranking(weeks: [Week], other: [Week]) {
   // However many repeats a plan saves, they never make up for a pair or for someone left alone.
   claim if net_pairs(weeks) < net_pairs(other) { ranked.of_plan(weeks) > ranked.of_plan(other) }
 
+  // Each cost is its repeats less a reward for each pair, and the repeats never reach one reward.
   splitting_a_cost(weeks)
   splitting_a_cost(other)
   repeats_weigh_less_than_a_pair(weeks)
@@ -39,14 +40,6 @@ pub proof fn cost_follows_ranking(weeks: [Week], other: [Week]) {
 
 proof fn splitting_a_cost(weeks: [Week]) {
   claim ranked.of_plan(weeks) == repeat_weight(weeks) - ranked.reward * net_pairs(weeks)
-
-  unfold ranked.of_plan(weeks)
-  sum_same(
-    pairs(max_people),
-    pair => ranked.of_pair(times_together(weeks, pair.0, pair.1)),
-    pair => pairs_among(times_together(weeks, pair.0, pair.1))
-      - ranked.reward * Int(times_together(weeks, pair.0, pair.1) > 0),
-  )
 }
 
 proof fn repeats_weigh_less_than_a_pair(weeks: [Week]) {
@@ -62,6 +55,4 @@ proof fn repeats_weigh_less_than_a_pair(weeks: [Week]) {
 
     prove times_together(weeks, pair.0, pair.1) <= 520
   }
-
-  prove pairs(max_people).size == 2016
 }

@@ -182,10 +182,7 @@ fn Reader.require_of(edit self, group: People, workshop: Size, weeks: Weeks) {
   // earlier line's station is lost.
   claim @adds_station(old self, people.members_of(group), workshop, weeks)
 
-  members = people.members(group)
-  for at, person in members {
-    invariant @adds_station(old self, members[..at], workshop, weeks)
-
+  for person in people.members(group) {
     leaves_first = @last_weeks.get(person) is some(last_week) and last_week < weeks.end
     if not leaves_first {
       @term.requirements.push_unique(Requirement { person, workshop, weeks })

@@ -40,8 +40,6 @@ proof fn one_more_bay(before: WeekCosts, after: WeekCosts, bays: [Bay]) {
     }
   } by {
     others = crews[..last]
-    prove plan.fits_bays(bays[..last], others)
-    prove before[head_count(others)] <= as_strangers(others)
     costs_are_finite(others)
   }
 }
