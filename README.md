@@ -144,6 +144,6 @@ and for its rank (src/ranking.tests). The annealing has to give just the same pl
 version of it (src/plain_anneal.tests), on real and generated terms. test/full_size.py checks a year
 for 64 apprentices, and its replan, from the printed text, and test/load.py times some terms and
 checks that their plans haven't changed. test/ranking.py checks that late joiners meet all whom they
-can with the default options.
+can with the default options, and slow/ranking.sh tries more of them.
 
 `stet prove --list-claims` lists the claims. Their lemmas are in src/proofs/.

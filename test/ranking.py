@@ -3,6 +3,7 @@
 import os
 import re
 import subprocess
+import sys
 from itertools import product
 from pathlib import Path
 
@@ -82,8 +83,9 @@ def check_late_joiner(size, length, joined, workshops, classmates):
 check_late_joiner(24, 36, 4, [6] * 6, classmates=20)
 check_late_joiner(16, 36, 3, [5] * 5, classmates=12)
 
-# Here she has to find the one hall among many smaller workshops.
-for joined, hall, spare in product((1, 2), (4, 5, 6), range(4)):
+# Here she has to find the one hall among many smaller workshops. slow/ranking.sh tries more.
+grid = product((1, 2), (4, 5, 6), range(4)) if "--all" in sys.argv else [(2, 5, 1), (2, 6, 3)]
+for joined, hall, spare in grid:
     size = joined * (hall - 1) + 1 + spare
     for small in (2, hall - 1):
         # The hall has a free place only if filling it would leave someone alone.
