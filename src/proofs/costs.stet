@@ -22,6 +22,14 @@ pub proof fn Weighing.adding_a_crew(self, weeks: [Week], crews: [Crew], crew: Cr
     pair => @of_pair(times_together(before, pair.0, pair.1))
       + @of_crewmates(before, crew.members, pair.0, pair.1),
   )
+
+  // These make the proof quicker.
+  unfold @of_plan(before)
+  unfold @of_plan(after)
+  unfold @of_crew(before, crew.members)
+  prove after.sum(week => week.count(each => each.members.count_ones() == 1))
+    == before.sum(week => week.count(each => each.members.count_ones() == 1))
+      + Int(crew.members.count_ones() == 1)
 }
 
 pub proof fn Weighing.strangers_cost_least(self, weeks: [Week], crew: People) {
