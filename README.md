@@ -22,7 +22,7 @@ plan.txt then looks like this:
 
 The same input gives the same plan, and `--seed N` gives another. `--swaps N` sets how many swaps
 are tried for each week in the search's main pass, which is two million by default. Forty weeks for
-64 apprentices take about 0.7 seconds and 1.2 MB on a processor with AVX-512, and three or four
+64 apprentices take about 0.7 seconds and 1.4 MB on a processor with AVX-512, and three or four
 times as long with only AVX2. The exit code is 1 if there's no plan, 2 for bad input, 3 if output
 was lost, 141 if its reader closed the pipe, and 102 if memory ran out.
 
