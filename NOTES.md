@@ -15,7 +15,14 @@ None.
 8. A term of over 520 weeks is refused before any planning.
 9. A plan never gives up a new pair, or leaves someone alone, for the sake of fewer repeats. Plans
    are judged by README.md's ranking, though the search may miss the best one for a hard term.
-   Gaining pairs never breaks a rule above.
+   Gaining pairs never breaks a rule above. With `--keep` or `--moves`, the moves count too, as
+   README.md says, and `--keep` leaves someone alone rather than make a move.
+10. With `--keep`, nobody is moved who could simply go back to their posted crew without breaking a
+    rule. If people have only left, and the posted plan kept the rules, nobody moves.
+11. `--keep` finds a plan whenever a plain replan does.
+12. With `--moves N`, no plan with more than N moves is ever printed. If `--keep`'s plan is within N,
+    the answer is at least as good.
+13. The list of moves gives every move and addition, and nothing else, and its count is exact.
 
 ## Other rules that a user would notice
 - A required station is a workshop that an apprentice has to work in at least once, either in the
@@ -35,6 +42,11 @@ None.
 - `--from` may be one more than the last week, which plans nothing and counts the plan afresh.
 - Someone who joins late is marked absent for the weeks before. A workshop that closes stays in the
   term file with a size of 0, so that past weeks can still name it.
+- In a posted week, `crew 2`, `Crew2` and `crew 02` are the same crew. A comma with nothing after it
+  is crew 1, as it is in a past week.
+- Posted weeks end at a heading that follows the term's last week and has a higher number. Nothing
+  after it is read. Any other heading there is out of order.
+- Someone who's added to a posted week can go in any crew, and that's never counted as a move.
 - Names match whatever their case. They can't have a comma, a colon, a `#` or a control character,
   and no apprentice can be called "everyone".
 - Lines end with LF or CR LF. Any other line break inside a line is refused, even in a comment.
