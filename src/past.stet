@@ -107,10 +107,12 @@ fn crew_on(term: Term, content: Str) -> Crew? {
   read_crew(term, content) catch _ { return none }
 }
 
-fn content_of(line: Str) -> Str { lines.content(line.trim_prefix("\u{feff}")) }
+pub fn content_of(line: Str) -> Str { lines.content(line.trim_prefix("\u{feff}")) }
 
 // A crew's line has a colon, even if its workshop is called "Week 2".
-fn is_week_heading(content: Str) -> Bool { content.starts_with("Week ") and not content.has(':') }
+pub fn is_week_heading(content: Str) -> Bool {
+  content.starts_with("Week ") and not content.has(':')
+}
 
 fn add_line(term: Term, edit weeks: List<Week>, content: Str) {
   claim if succeeds { with_line(term, old weeks, content) == some(weeks) }
@@ -120,16 +122,20 @@ fn add_line(term: Term, edit weeks: List<Week>, content: Str) {
 
   if content.is_empty() { return }
   if is_week_heading(content) or weeks.is_empty() {
-    next_heading = "Week {weeks.size + 1}"
-    if content != next_heading { fail Mistake { message: "expected \"{next_heading}\"" } }
+    check_heading(content, weeks.size)
     weeks.push([])
   } else {
     add_crew(term, edit weeks[weeks.size - 1], read_crew(term, content))
   }
 }
 
+pub fn check_heading(content: Str, week: Size) {
+  heading = "Week {week + 1}"
+  if content != heading { fail Mistake { message: "expected \"{heading}\"" } }
+}
+
 // A crew's number needn't be in the term file, so a workshop can gain or lose crews in mid-term.
-fn read_crew(term: Term, content: Str) -> Crew {
+pub fn read_crew(term: Term, content: Str) -> Crew {
   (label, some(names)) = content.cut(':')
     else fail Mistake { message: `expected a line like "Welding: Ada, Ben"` }
 
@@ -137,7 +143,7 @@ fn read_crew(term: Term, content: Str) -> Crew {
   Crew { workshop, members: lines.read_people(term, names) }
 }
 
-fn add_crew(term: Term, edit crews: Week, crew: Crew) {
+pub fn add_crew(term: Term, edit crews: Week, crew: Crew) {
   claim if succeeds { crews == old crews + [crew] }
   claim if succeeds and has_nobody_twice(old crews) { has_nobody_twice(crews) }
 
@@ -158,12 +164,15 @@ fn check_labels(file_lines: [Str]) {
     (label, some(_)) = content.cut(':') else continue
     key = label_key(label)
     if line_of.get(key) is some(first) {
-      advice = "Put it on one line, or give each crew its own number"
-      fail FileError { line: at + 1, message: "this crew is on line {first} too. {advice}" }
+      fail FileError { line: at + 1, message: on_two_lines(first) }
     }
 
     line_of[key] = at + 1
   }
+}
+
+pub fn on_two_lines(first: Int) -> Text {
+  "this crew is on line {first} too. Put it on one line, or give each crew its own number"
 }
 
 // Returns the workshop and the crew, as they're compared. A crew with no number is the first.
