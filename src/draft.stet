@@ -26,6 +26,34 @@ pub type Draft {
 // Keeps as much of the old plan's crews as fits, and deals everyone else into crews at random. Each
 // week after the past needs a place for all who are there.
 pub fn Draft.new(term: Term, past: [Week], edit rng: Rng, old_plan: [Week] = []) -> Draft {
+  var draft = Draft.empty(term, past)
+  largest_first = by_size(term.bays)
+  for week in past.size..term.week_count() {
+    unseated = draft.keep_crews(week, old_plan.get(week) else [], largest_first)
+    draft.deal(week, unseated, largest_first, edit rng)
+  }
+
+  draft
+}
+
+// Does the same, but keeps each crew in its own bay. `new_weeks` follow the past, and have a crew
+// for each bay. They needn't reach the end of the term.
+pub fn Draft.in_own_bays(term: Term, past: [Week], new_weeks: [Week], edit rng: Rng) -> Draft {
+  var draft = Draft.empty(term, past)
+  largest_first = by_size(term.bays)
+  for week in past.size..term.week_count() {
+    var unseated = term.present[week]
+    for bay, crew in new_weeks.get(week - past.size) else [] {
+      draft.fill(week, bay, crew.members, edit unseated)
+    }
+
+    draft.deal(week, unseated, largest_first, edit rng)
+  }
+
+  draft
+}
+
+fn Draft.empty(term: Term, past: [Week]) -> Draft {
   var draft = Draft {
     bays: term.bays,
     first_week: past.size,
@@ -34,15 +62,16 @@ pub fn Draft.new(term: Term, past: [Week], edit rng: Rng, old_plan: [Week] = [])
     apart: term.apart,
   }
 
-  largest_first =
-    List.filled_by(term.bays.size, bay => Size(bay)).sorted_by(bay => -term.bays[bay].size)
-  for week in past.size..term.week_count() {
-    draft.weeks[week].crews = List.filled(term.bays.size, u64(0))
-    unseated = draft.keep_crews(week, old_plan.get(week) else [], largest_first)
-    draft.deal(week, unseated, largest_first, edit rng)
+  for edit seating in draft.weeks[past.size..] {
+    seating.crews = List.filled(term.bays.size, u64(0))
   }
 
   draft
+}
+
+// Returns the bays' positions, largest first.
+fn by_size(bays: [Bay]) -> List<Size> {
+  List.filled_by(bays.size, bay => Size(bay)).sorted_by(bay => -bays[bay].size)
 }
 
 // Gives the largest crews their workshop's largest bays, so they all fit if there's any way that
@@ -55,13 +84,18 @@ fn Draft.keep_crews(edit self, week: Size, crews: Week, largest_first: [Size]) -
       @bays[at].workshop == crew.workshop and @weeks[week].crews[at] == 0
     }) else continue
 
-    for person in people.members(crew.members & unseated).first_items(@bays[bay].size) {
-      @seat(week, person, bay)
-      unseated &= ~only(person)
-    }
+    @fill(week, bay, crew.members, edit unseated)
   }
 
   unseated
+}
+
+// Seats as many of the crew as fit in an empty bay.
+fn Draft.fill(edit self, week: Size, bay: Size, crew: People, edit unseated: People) {
+  for person in people.members(crew & unseated).first_items(@bays[bay].size) {
+    @seat(week, person, bay)
+    unseated &= ~only(person)
+  }
 }
 
 // The largest bays are filled first. The search can split a crew that has too many repeats, but it

@@ -1,5 +1,5 @@
 // partners plan TERM
-// partners replan TERM PLAN --from WEEK
+// partners replan TERM PLAN --from WEEK [--keep]
 //
 // Reads the files, and prints the plan or what went wrong. Nothing is written but the output.
 import cli
@@ -10,6 +10,8 @@ import ./past { Past }
 import ./plan { Week }
 import ./plan_file
 import ./planner { Effort, NoPlan }
+import ./posted
+import ./replanner
 import ./term { Term }
 import ./term_file
 
@@ -28,6 +30,7 @@ type Command =
 
 data Replan {
   from: Positive,  // the first week to plan again
+  keep: Bool,      // move as few people as possible from their posted crews
 }
 
 type Positive = Int where it >= 1
@@ -46,7 +49,7 @@ const lost_output_code = 3
 data BadInput { message: Text }
 
 // A plan is written for the term that was read, and for the past that was read, or else for none.
-claim before plan_file.write(term, so_far, _) {
+claim before plan_file.write(term, so_far, _, _) {
   (last term_file.parse returned parsed and parsed == term)
     and ((last past.read returned kept and kept == so_far)
       or (not past.read called and so_far == Past {}))
@@ -118,11 +121,15 @@ fn run(options: Options) -> Text {
         }
       }
 
-      (so_far, old_plan) = read_file(plan_path, text => {
-        (past.read(term, text, kept), past.read_outline(term, text))
+      (so_far, old_plan, timetable) = read_file(plan_path, text => {
+        earlier = past.read(term, text, kept)
+        later = if replan.keep { some(posted.read(term, text, earlier)) } else { none }
+        (earlier, past.read_outline(term, text), later)
       })
 
-      plan_rest(term, so_far, effort, old_plan)
+      posted_weeks = timetable else return plan_rest(term, so_far, effort, old_plan)
+      weeks = replanner.keep(term, so_far.weeks, posted_weeks, effort, old_plan)
+      plan_file.write(term, so_far, weeks, posted_weeks)
     }
   }
 }

@@ -247,3 +247,94 @@ test "generated terms are planned and replanned by the coordinator's own rules" 
     expect has_replanned
   })
 }
+
+// Replans from week 2, with the given options.
+fn replanned(term: Str, old_plan: Str, options: Str) -> CommandResult {
+  write_file("term", term)
+  write_file("old", old_plan)
+  run_command("replan term old --from 2 --swaps 20000 {options}")
+}
+
+const six = "apprentices: Ada, Ben, Cho, Dev, Eve, Finn\n"
+const three_shops = "weeks: 3\n{six}workshop Welding: 3\nworkshop Joinery: 2\nworkshop Wiring: 2\n"
+
+const in_pairs = """
+  Week 1
+    Welding: Ada, Ben
+    Joinery: Cho, Dev
+    Wiring: Eve, Finn
+
+  Week 2
+    Welding: Ada, Cho
+    Joinery: Ben, Eve
+    Wiring: Dev, Finn
+
+  Week 3
+    Welding: Cho, Eve
+    Joinery: Ada, Dev
+    Wiring: Ben, Finn
+
+
+  """
+
+test "--keep just takes a leaver out, even if that leaves someone alone" with scenarios {
+  with_term("", () => {
+    expect replanned(three_shops + "leaves Finn: after week 1", in_pairs, "--keep")
+      == CommandResult {
+        stdout: in_pairs
+            .replace("Dev, Finn", "Dev\n  # Away: Finn")
+            .replace("Ben, Finn", "Ben\n  # Away: Finn")
+          + """
+            Summary
+              Pairs who work together: 7 of 15
+              Classmates each works with: 1 to 3 of 5
+              Repeated pairings: 0
+              Moves: 0
+
+            """,
+      }
+  })
+}
+
+test "a slip in a posted week is bad input, but a plain replan passes over it" with scenarios {
+  with_term("", () => {
+    slipped = in_pairs.replace("Ada, Dev", "Ada, Deb")
+    expect replanned(three_shops, slipped, "--keep")
+      == refusal(2, `old:13: "Deb" isn't one of the term's apprentices`)
+    expect replanned(three_shops, slipped, "").exit_code == 0
+  })
+}
+
+test "someone with no posted crew is added, and can force a move" with scenarios {
+  term = "weeks: 2\n{six}workshop Welding: 2\nworkshop Joinery: 4\n"
+    + "required Welding: Finn\nrequired Welding: Cho\nabsent Finn: 1\n"
+  first = "Week 1\n  Welding: Ada, Ben\n  Joinery: Cho, Dev, Eve\n\nWeek 2\n"
+  with_term("", () => {
+    expect replanned(term, first + "  Welding: Ada, Cho\n  Joinery: Ben, Dev, Eve\n", "--keep")
+      == CommandResult {
+        stdout: first + """
+            Welding: Cho, Finn
+            Joinery: Ada, Ben, Dev, Eve
+
+          Summary
+            Pairs who work together: 9 of 15
+            Classmates each works with: 1 to 4 of 5
+            Repeated pairings: 2
+              Ada with Ben (2 weeks)
+              Dev with Eve (2 weeks)
+            Moves: 1
+              Ada in week 2: from Welding to Joinery
+              Finn in week 2: added to Welding
+
+          """,
+      }
+  })
+}
+
+test "with nothing posted, --keep plans as a plain replan does" with scenarios {
+  with_term("", () => {
+    first_week = in_pairs.cut_text("Week 2").0
+    expect replanned(three_shops, first_week, "--keep").stdout
+      == replanned(three_shops, first_week, "").stdout + "  Moves: 0\n"
+  })
+}

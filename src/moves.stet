@@ -1,5 +1,5 @@
 // How a plan differs from the posted timetable. It's all worked out afresh from the finished crews.
-import ./people { Person, has }
+import ./people { Person, has, only }
 import ./plan { Week }
 import ./posted { Place, Posted }
 import ./term { Term }
@@ -7,6 +7,31 @@ import ./term { Term }
 pub fn place_of(term: Term, bay: Size) -> Place {
   workshop = term.bays[bay].workshop
   Place { workshop, number: term.bays[..=bay].count(each => each.workshop == workshop) }
+}
+
+// Returns none if the person has no posted crew that week, or if the term no longer has it.
+pub fn posted_bay(term: Term, posted: Posted, week: Size, person: Person) -> Size? {
+  place = try posted.place(week, person)
+  for bay in 0..term.bays.size {
+    if term.bays[bay].workshop == place.workshop and place_of(term, bay) == place { return bay }
+  }
+
+  none
+}
+
+// Returns the posted weeks, with just those who are present and whose crews the term still has.
+pub fn as_posted(term: Term, posted: Posted) -> List<Week> {
+  var weeks = List<Week>()
+  for week in posted.start..posted.end() {
+    var crews = List.filled(term.bays.size, u64(0))
+    for person in people.members(term.present[week]) {
+      if posted_bay(term, posted, week, person) is some(bay) { crews[bay] |= only(person) }
+    }
+
+    weeks.push(plan.in_workshops(term.bays, crews))
+  }
+
+  weeks
 }
 
 // Returns none if the person is away.

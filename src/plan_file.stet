@@ -1,11 +1,14 @@
 // A plan as it's printed.
+import ./moves
 import ./past { Past }
 import ./plan { Crew, Week }
+import ./posted { Posted }
 import ./summary
 import ./term { Term }
 
-// Returns the past as it was written, then the new weeks, and then the summary.
-pub fn write(term: Term, past: Past, weeks: [Week]) -> Text {
+// Returns the past as it was written, then the new weeks, and then the summary. That ends with the
+// moves, if there's a posted timetable to count them from.
+pub fn write(term: Term, past: Past, weeks: [Week], posted: Posted? = none) -> Text {
   proved require plan.is_valid(term, past.weeks, weeks)
   claim result.starts_with(past.text)
   claim result
@@ -16,7 +19,8 @@ pub fn write(term: Term, past: Past, weeks: [Week]) -> Text {
 
   var rest = if past.text.is_empty() or past.text.ends_with("\n") { "" } else { "\n" }
   for week in past.weeks.size..weeks.size { rest.add(write_week(term, week, weeks)) }
-  past.text + rest + summary.write(term, weeks)
+  ending = if posted is some(timetable) { moves.write(term, timetable, weeks) } else { "" }
+  past.text + rest + summary.write(term, weeks) + ending
 }
 
 // Empty crews are left out.
