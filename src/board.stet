@@ -231,7 +231,7 @@ inline fn Board.weigh(
 }
 
 // Returns how many more people are alone once someone has joined these.
-inline fn alone_after_joining(others: People) -> Int {
+pub inline fn alone_after_joining(others: People) -> Int {
   Int(others == 0) - Int(others.count_ones() == 1)
 }
 

@@ -149,7 +149,7 @@ pub inline fn Draft.rules_broken_by(self, swap: Swap) -> Int {
 }
 
 // Returns who stays put in the crew that the person leaves, and in the one that they join.
-inline fn Draft.bystanders(self, swap: Swap) -> (People, People) {
+pub inline fn Draft.bystanders(self, swap: Swap) -> (People, People) {
   seating = @weeks[swap.week]
   left = seating.crews[seating.bay_of[swap.person]] & ~only(swap.person)
   joined = seating.crews[swap.to]

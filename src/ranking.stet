@@ -16,8 +16,23 @@ pub spec fn net_pairs(weeks: [Week]) -> Int {
 }
 
 // A pair's second meeting weighs 1, their third weighs 2, and so on.
-spec fn repeat_weight(weeks: [Week]) -> Int {
+pub spec fn repeat_weight(weeks: [Week]) -> Int {
   pairs(max_people).sum(pair => pairs_among(times_together(weeks, pair.0, pair.1)))
+}
+
+// Returns a plan's net pairs, and the weight of its repeats.
+pub fn measure(weeks: [Week]) -> (Int, Int) {
+  counts = plan.count_meetings(weeks)
+  var met = 0, repeats = 0
+  for person in 0..max_people {
+    for other in 0..person {
+      times = counts.count(person, other)
+      met += Int(times > 0)
+      repeats += times * (times - 1) / 2
+    }
+  }
+
+  (met - 4 * weeks.sum(week => week.count(crew => crew.members.count_ones() == 1)), repeats)
 }
 
 spec fn could_be_a_term(weeks: [Week]) -> Bool {

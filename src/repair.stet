@@ -51,7 +51,7 @@ pub fn repair(edit draft: Draft, tries_per_week: Int, edit rng: Rng) -> List<Fau
   fewest
 }
 
-fn find_faults(draft: Draft) -> List<Fault> {
+pub fn find_faults(draft: Draft) -> List<Fault> {
   var faults = draft.stations.missed().map(requirement => Fault.missed(requirement))
   for week in draft.first_week..draft.weeks.size {
     people.each_member(draft.weeks[week].present, person => {

@@ -1,0 +1,122 @@
+// A draft that's held up against the posted timetable, and keeps its standing as swaps are made.
+//
+// A board is quicker, but it has to keep the rules, and can only score swaps in one week at a time.
+import random { Rng }
+import ./board { alone_after_joining }
+import ./draft { Draft, Swap }
+import ./moves
+import ./people { People, Person, each_member, max_people, only }
+import ./plan { Week }
+import ./posted { Posted }
+import ./repair
+import ./standing { Standing }
+import ./term { Term }
+
+// A person's home is the bay of their posted crew. Those who are astray are present but not at
+// home, either because they've been moved or because they have none.
+pub type Revision {
+  pub readonly draft: Draft,
+  pub readonly standing: Standing,
+  pub readonly homes: List<[Size?; max_people]>,  // by week
+  pub readonly astray: List<People>,              // likewise
+  times: List<[Int; max_people]>,                 // how often each pair meets
+}
+
+// `weeks` is the whole term. It may break the rules on pairs and stations, but no others.
+pub fn Revision.new(term: Term, posted: Posted, weeks: [Week], edit rng: Rng) -> Revision {
+  draft = Draft.in_own_bays(term, weeks[..posted.start], weeks[posted.start..], edit rng)
+  meetings = plan.count_meetings(weeks)
+  var revision = Revision {
+    standing: Standing {
+      ..Standing.of(term, posted, weeks),
+      broken: repair.find_faults(draft).size,
+    },
+    draft,
+    homes: List.filled(weeks.size, [none; max_people]),
+    astray: List.filled(weeks.size, u64(0)),
+    times: List.filled(max_people, [0; max_people]),
+  }
+
+  for person in 0..max_people {
+    for other in 0..max_people {
+      revision.times[person][other] = meetings.count(person, other)
+    }
+  }
+
+  for week in posted.start..weeks.size {
+    each_member(term.present[week], person => {
+      revision.homes[week][person] = moves.posted_bay(term, posted, week, person)
+      revision.note_if_astray(week, person)
+    })
+  }
+
+  revision
+}
+
+// Returns what the swap would add to the standing.
+pub fn Revision.effect_of(self, swap: Swap) -> Standing {
+  (left, joined) = @draft.bystanders(swap)
+  from = @draft.weeks[swap.week].bay_of[swap.person]
+  effect = Standing {
+    broken: @draft.rules_broken_by(swap),
+    moves: @moves_by(swap.week, swap.person, from, swap.to),
+  }.plus(@meetings_by(swap.person, left, joined))
+
+  partner = swap.partner else return effect.plus(Standing {
+    pairs: 4 * (alone_after_joining(left) - alone_after_joining(joined)),
+  })
+
+  effect
+    .plus(Standing { moves: @moves_by(swap.week, partner, swap.to, from) })
+    .plus(@meetings_by(partner, joined, left))
+}
+
+inline fn Revision.moves_by(self, week: Size, person: Person, from: Size, to: Size) -> Int {
+  home = @homes[week][person]
+  Int(home == from) - Int(home == to)
+}
+
+inline fn Revision.meetings_by(self, person: Person, left: People, joined: People) -> Standing {
+  times = @times[person]
+  var pairs = 0, repeats = 0
+  each_member(left, other => {
+    pairs -= Int(times[other] == 1)
+    repeats -= times[other] - 1
+  })
+
+  each_member(joined, other => {
+    pairs += Int(times[other] == 0)
+    repeats += times[other]
+  })
+
+  Standing { pairs, repeats }
+}
+
+// Makes the swap, and returns the one that takes it back.
+pub fn Revision.apply(edit self, swap: Swap) -> Swap {
+  (left, joined) = @draft.bystanders(swap)
+  from = @draft.weeks[swap.week].bay_of[swap.person]
+  @standing = @standing.plus(@effect_of(swap))
+  @draft.apply(swap)
+  @count_move(swap.week, swap.person, left, joined)
+  if swap.partner is some(partner) { @count_move(swap.week, partner, joined, left) }
+  Swap { ..swap, to: from }
+}
+
+fn Revision.count_move(edit self, week: Size, person: Person, left: People, joined: People) {
+  @count_meetings(person, left, -1)
+  @count_meetings(person, joined, 1)
+  @note_if_astray(week, person)
+}
+
+inline fn Revision.count_meetings(edit self, person: Person, others: People, change: Int) {
+  each_member(others, other => {
+    @times[person][other] += change
+    @times[other][person] += change
+  })
+}
+
+fn Revision.note_if_astray(edit self, week: Size, person: Person) {
+  is_home = @homes[week][person] == @draft.weeks[week].bay_of[person]
+  if is_home { @astray[week] &= ~only(person) } else { @astray[week] |= only(person) }
+}
