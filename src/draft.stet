@@ -11,6 +11,11 @@ import ./term { Bay, Term }
 // The person goes to another bay. Their partner, if they have one, comes back from it.
 pub data Swap { week: Size, person: Person, to: Size, partner: Person? }
 
+// A trade is the same whichever of the two is named first.
+pub fn Swap.is_same_as(self, other: Swap) -> Bool {
+  self == other or (@week == other.week and @person == other.partner and @partner == other.person)
+}
+
 // One week's crews by bay, and the bay of each person who's present.
 pub data Seating { present: People, crews: List<People>, bay_of: [Size; max_people] }
 

@@ -338,3 +338,72 @@ test "with nothing posted, --keep plans as a plain replan does" with scenarios {
       == replanned(three_shops, first_week, "").stdout + "  Moves: 0\n"
   })
 }
+
+const newly_apart = "weeks: 3\n{six}workshop Welding: 3\nworkshop Joinery: 3\n"
+  + "required Welding: Finn\nrequired Joinery: Ada\napart: Ada, Ben\n"
+
+const in_threes = """
+  Week 1
+    Welding: Ada, Ben, Cho
+    Joinery: Dev, Eve, Finn
+
+  Week 2
+    Welding: Ada, Cho, Dev
+    Joinery: Ben, Eve, Finn
+
+  Week 3
+    Welding: Ada, Ben, Finn
+    Joinery: Cho, Dev, Eve
+
+  """
+
+test "--keep mends two rules with one trade, and the ranking picks which" with scenarios {
+  with_term("", () => {
+    expect replanned(newly_apart, in_threes, "--keep") == CommandResult {
+      stdout: in_threes.cut_text("Week 3").0 + """
+        Week 3
+          Welding: Ben, Dev, Finn
+          Joinery: Ada, Cho, Eve
+
+        Summary
+          Pairs who work together: 13 of 15
+          Classmates each works with: 3 to 5 of 5
+          Repeated pairings: 5
+            Ada with Cho (3 weeks)
+            Ben with Finn (2 weeks)
+            Dev with Finn (2 weeks)
+            Eve with Finn (2 weeks)
+          Moves: 2
+            Ada in week 3: from Welding to Joinery
+            Dev in week 3: from Joinery to Welding
+
+        """,
+    }
+  })
+}
+
+test "those whose crew has gone are moved, even within their workshop" with scenarios {
+  term = "weeks: 2\n{six}workshop Welding: 3\nworkshop Joinery: 3\n"
+  first =
+    "Week 1\n  Welding, crew 1: Ada, Ben\n  Welding, crew 2: Cho, Dev\n  Joinery: Eve, Finn\n\n"
+  second =
+    "Week 2\n  Welding, crew 1: Ada, Eve\n  Welding, crew 2: Ben, Cho\n  Joinery: Dev, Finn\n"
+  with_term("", () => {
+    expect replanned(term, first + second, "--keep") == CommandResult {
+      stdout: first + """
+        Week 2
+          Welding: Ada, Cho, Eve
+          Joinery: Ben, Dev, Finn
+
+        Summary
+          Pairs who work together: 9 of 15
+          Classmates each works with: 3 of 5
+          Repeated pairings: 0
+          Moves: 2
+            Ben in week 2: from Welding, crew 2 to Joinery
+            Cho in week 2: from Welding, crew 2 to Welding
+
+        """,
+    }
+  })
+}

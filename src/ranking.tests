@@ -1,45 +1,8 @@
 import sim
-import ./people { People }
-import ./plan { Crew }
+import ./every_plan { every_week, rank }
 import ./planner { Effort }
 import ./samples { school }
 import ./term { Term }
-
-// A better plan has a higher rank.
-fn rank(weeks: [Week], size: Size) -> (Int, Int) {
-  crews = weeks.flat_map(week => week.map(crew => crew.members))
-  var met = -4 * crews.count(crew => crew.count_ones() == 1), repeats = 0
-  for a in 0..size {
-    for b in 0..a {
-      both = people.only(a) | people.only(b)
-      meetings = crews.count(crew => crew & both == both)
-      met += Int(meetings > 0)
-      repeats += meetings * (meetings - 1) / 2
-    }
-  }
-
-  (met, -repeats)
-}
-
-// Returns each way to put these people in the term's bays, without overfilling any.
-fn every_week(term: Term, present: People) -> List<Week> {
-  var weeks = [term.bays.map(bay => Crew { workshop: bay.workshop, members: 0 })] + List<Week>()
-  for person in people.members(present) {
-    var longer = List<Week>()
-    for week in weeks {
-      for at, bay in term.bays {
-        if week[at].members.count_ones() == bay.size { continue }
-        var changed = copy week
-        changed[at].members |= people.only(person)
-        longer.push(changed)
-      }
-    }
-
-    weeks = longer
-  }
-
-  weeks
-}
 
 // Tries every way to finish the plan. Returns none if none of them keeps the rules.
 fn best_rank(term: Term, past: [Week], so_far: [Week]) -> (Int, Int)? {

@@ -66,12 +66,7 @@ pub fn find_faults(draft: Draft) -> List<Fault> {
 
 fn mend(edit draft: Draft, fault: Fault, setback_chance: F64, edit rng: Rng) {
   // A swap that was made for an earlier fault may have mended this one too.
-  is_mended = match fault {
-    :together(clash) => not has(draft.clashes(clash.week, clash.person), clash.other)
-    :missed(requirement) => not draft.stations.is_missed(requirement)
-  }
-
-  if is_mended { return }
+  if is_mended(draft, fault) { return }
   var best: Swap? = none, least_broken = Int.max_value()
   for _ in 0..samples_per_fault {
     swap = propose(draft, fault, edit rng) else continue
@@ -82,7 +77,14 @@ fn mend(edit draft: Draft, fault: Fault, setback_chance: F64, edit rng: Rng) {
   if best is some(swap) and (least_broken <= 0 or rng.chance(setback_chance)) { draft.apply(swap) }
 }
 
-fn propose(draft: Draft, fault: Fault, edit rng: Rng) -> Swap? {
+pub fn is_mended(draft: Draft, fault: Fault) -> Bool {
+  match fault {
+    :together(clash) => not has(draft.clashes(clash.week, clash.person), clash.other)
+    :missed(requirement) => not draft.stations.is_missed(requirement)
+  }
+}
+
+pub fn propose(draft: Draft, fault: Fault, edit rng: Rng) -> Swap? {
   match fault {
     :together(clash) => {
       person = if rng.chance(0.5) { clash.person } else { clash.other }
@@ -101,7 +103,7 @@ fn propose(draft: Draft, fault: Fault, edit rng: Rng) -> Swap? {
 }
 
 // Returns a swap that takes the person to the bay, in place of any of its crew or to a free place.
-fn send(draft: Draft, week: Size, person: Person, bay: Size, edit rng: Rng) -> Swap? {
+pub fn send(draft: Draft, week: Size, person: Person, bay: Size, edit rng: Rng) -> Swap? {
   var crew = draft.weeks[week].crews[bay]
   if crew != 0 {
     choices = crew.count_ones() + Int(draft.has_room(week, bay))

@@ -22,3 +22,6 @@ pub inline fn Standing.plus(self, change: Standing) -> Standing {
     repeats: @repeats + change.repeats,
   }
 }
+
+// Of two plans, the one with the lower key is better.
+pub inline fn Standing.key(self) -> (Int, Int, Int, Int) { (@broken, @moves, -@pairs, @repeats) }

@@ -36,6 +36,12 @@ pub fn Stations.is_missed(self, requirement: Requirement) -> Bool {
   })
 }
 
+// Returns one of the person's requirements for the workshop that has had no visit, if any has.
+pub fn Stations.missed_by(self, person: Person, workshop: Size) -> Requirement? {
+  tally = try @tallies[slot(workshop, person)].first_where(each => each.visits == 0)
+  Requirement { person, workshop, weeks: tally.weeks }
+}
+
 pub fn Stations.missed(self) -> List<Requirement> {
   var found = List<Requirement>()
   for at, tallies in @tallies {

@@ -1,0 +1,146 @@
+// Revises a plan by simulated annealing, so that it keeps the rules with few moves.
+//
+// A swap that costs too much is now and then followed by a few more that try to make up for it. The
+// whole chain is then kept, or taken back.
+import random { Rng }
+import ./draft { Swap }
+import ./plan { Week }
+import ./planner { Effort }
+import ./posted { Posted }
+import ./proposals
+import ./repair { Fault }
+import ./revision { Revision }
+import ./rounds { Prices, Round }
+import ./standing { Standing }
+import ./term { Term }
+
+const stage_count = 100
+
+// This many swaps are tried in one week, or for one broken rule, before going on to the next.
+const batch_size = 50
+
+const chain_chance = 0.1
+const further_link_chance = 0.7
+const samples_per_link = 16
+
+type Search {
+  revision: Revision,
+  prices: Prices,
+  rng: Rng,
+  undos: List<Swap> = [],  // these would take back the chain that's being tried
+  best: List<Week>,
+  best_standing: Standing,
+  changed_weeks: Set<Size> = Set(),  // those in which the revision may differ from the best plan
+}
+
+// Returns the best plan that it sees, which may be `start`. Both cover the whole term, and may have
+// pairs together who should be apart, and stations that are missed.
+pub fn improve(term: Term, posted: Posted, start: [Week], effort: Effort) -> List<Week> {
+  require posted.start < start.size
+
+  // A try takes about twenty times as long as a sweep's, so each round gets a hundredth, or more
+  // when there are few weeks to plan.
+  tries_per_week = effort.swaps_per_week.ceil_div(min(100, 8 * (start.size - posted.start)))
+  var best = copy start, rng = random.new(effort.seed)
+  for round in Round.all {
+    revision = Revision(term, posted, best, edit rng)
+    var search = Search {
+      best_standing: revision.standing,
+      revision,
+      prices: round.prices(0.0),
+      rng,
+      best,
+    }
+
+    search.cool(round, tries_per_week)
+    (best, rng) = (search.best, search.rng)
+  }
+
+  best
+}
+
+fn Search.cool(edit self, round: Round, tries_per_week: Int) {
+  for stage in 0..stage_count {
+    @prices = round.prices(F64(stage) / F64(stage_count - 1))
+    var left = tries_per_week.ceil_div(stage_count)
+    while left > 0 {
+      count = min(left, batch_size)
+      for week in @revision.draft.first_week..@best.size { @try_week(week, count) }
+      if @revision.standing.broken > 0 { @try_faults(count) }
+      left -= count
+    }
+  }
+}
+
+fn Search.try_week(edit self, week: Size, count: Int) {
+  var left = count
+  while left > 0 and @revision.astray[week] != 0 {
+    left -= @try_swap(proposals.for_one_of(@revision, week, @revision.astray[week], edit @rng))
+  }
+}
+
+fn Search.try_faults(edit self, count: Int) {
+  for fault in repair.find_faults(@revision.draft) {
+    var left = count
+    while left > 0 and not repair.is_mended(@revision.draft, fault) {
+      left -= @try_swap(repair.propose(@revision.draft, fault, edit @rng))
+    }
+  }
+}
+
+// Returns how many swaps it looked at.
+fn Search.try_swap(edit self, proposed: Swap?) -> Int {
+  first = proposed else return 1
+  allowance = -@prices.temperature * (1.0 - @rng.float()).ln()
+  var added = @prices.of(@revision.effect_of(first)), tries = 1
+  if added > allowance and not @rng.chance(chain_chance) { return tries }
+
+  @undos.push(@revision.apply(first))
+  while added > allowance {
+    tries += samples_per_link
+    (swap, price) = @next_link() else break
+    @undos.push(@revision.apply(swap))
+    added += price
+    if not @rng.chance(further_link_chance) { break }
+  }
+
+  if added <= allowance { @keep_chain() } else { @take_back_chain() }
+  tries
+}
+
+// Returns the cheapest of some swaps that might make up for the chain so far, and its price.
+fn Search.next_link(edit self) -> (Swap, F64)? {
+  var fault: Fault? = none
+  for undo in reverse @undos { fault = fault else proposals.fault_after(@revision, undo) }
+
+  var cheapest: (Swap, F64)? = none
+  for _ in 0..samples_per_link {
+    proposed = if fault is some(broken) {
+      repair.propose(@revision.draft, broken, edit @rng)
+    } else {
+      proposals.near(@revision, @undos[@rng.below(@undos.size)], edit @rng)
+    }
+
+    swap = proposed else continue
+    if @undos.any(undo => undo.is_same_as(swap)) { continue }
+    price = @prices.of(@revision.effect_of(swap))
+    if cheapest is not some((_, lowest)) or price < lowest { cheapest = (swap, price) }
+  }
+
+  cheapest
+}
+
+fn Search.keep_chain(edit self) {
+  while @undos.pop() is some(undo) { @changed_weeks.add(undo.week) }
+  if @revision.standing.key() >= @best_standing.key() { return }
+  draft = @revision.draft
+  for week in @changed_weeks {
+    @best[week] = plan.in_workshops(draft.bays, draft.weeks[week].crews)
+  }
+
+  (@best_standing, @changed_weeks) = (@revision.standing, Set())
+}
+
+fn Search.take_back_chain(edit self) {
+  while @undos.pop() is some(undo) { _ = @revision.apply(undo) }
+}
