@@ -1,5 +1,5 @@
 // partners plan TERM
-// partners replan TERM PLAN --from WEEK [--keep]
+// partners replan TERM PLAN --from WEEK [--keep | --moves N]
 //
 // Reads the files, and prints the plan or what went wrong. Nothing is written but the output.
 import cli
@@ -11,7 +11,7 @@ import ./plan { Week }
 import ./plan_file
 import ./planner { Effort, NoPlan }
 import ./posted
-import ./replanner
+import ./replanner { TooManyMoves }
 import ./term { Term }
 import ./term_file
 
@@ -31,15 +31,17 @@ type Command =
 data Replan {
   from: Positive,  // the first week to plan again
   keep: Bool,      // move as few people as possible from their posted crews
-}
+  moves: Count?,   // move up to N people from their posted crews, to gain pairs
+} where not keep or moves is none, "give --keep or --moves, but not both"
 
 type Positive = Int where it >= 1
+type Count = Int where it >= 0
 
 Options is cli.Cli {
   command as "COMMAND", swaps as "--swaps N", seed as "--seed N"
 }
 
-Replan is cli.Cli { from as "--from WEEK" }
+Replan is cli.Cli { from as "--from WEEK", moves as "--moves N" }
 
 const no_plan_code = 1
 const bad_input_code = 2
@@ -89,6 +91,7 @@ fn main() -> u8 {
     return match error {
       BadInput(bad) => report(bad_input_code, bad.message)
       NoPlan(reason) => report(no_plan_code, explain(reason))
+      TooManyMoves(found) => report(no_plan_code, explain_moves(found))
     }
   }
 
@@ -123,12 +126,22 @@ fn run(options: Options) -> Text {
 
       (so_far, old_plan, timetable) = read_file(plan_path, text => {
         earlier = past.read(term, text, kept)
-        later = if replan.keep { some(posted.read(term, text, earlier)) } else { none }
+        later = if replan.keep or replan.moves is not none {
+          some(posted.read(term, text, earlier))
+        } else {
+          none
+        }
+
         (earlier, past.read_outline(term, text), later)
       })
 
       posted_weeks = timetable else return plan_rest(term, so_far, effort, old_plan)
-      weeks = replanner.keep(term, so_far.weeks, posted_weeks, effort, old_plan)
+      weeks = if replan.moves is some(limit) {
+        replanner.within(term, so_far.weeks, posted_weeks, limit, effort, old_plan)
+      } else {
+        replanner.keep(term, so_far.weeks, posted_weeks, effort, old_plan)
+      }
+
       plan_file.write(term, so_far, weeks, posted_weeks)
     }
   }
@@ -159,6 +172,10 @@ fn explain(reason: NoPlan) -> Text {
         + more
     }
   }
+}
+
+fn explain_moves(found: TooManyMoves) -> Text {
+  "no plan was found within {found.limit.with_noun("move")}. The fewest found was {found.fewest}"
 }
 
 fn report(exit_code: u8, message: Str) -> u8 {

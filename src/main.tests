@@ -407,3 +407,64 @@ test "those whose crew has gone are moved, even within their workshop" with scen
     }
   })
 }
+
+test "--moves spends only the moves that gain something" with scenarios {
+  with_term("", () => {
+    expect replanned(three_shops + "leaves Finn: after week 2", in_pairs, "--moves 2")
+      == CommandResult {
+        stdout: in_pairs.cut_text("Week 3").0 + """
+          Week 3
+            Welding: Ben, Cho, Eve
+            Joinery: Ada, Dev
+            # Away: Finn
+
+          Summary
+            Pairs who work together: 9 of 15
+            Classmates each works with: 2 to 4 of 5
+            Repeated pairings: 1
+              Ben with Eve (2 weeks)
+            Moves: 1
+              Ben in week 3: from Wiring to Welding
+
+          """,
+      }
+  })
+}
+
+test "too few moves print nothing, and the message gives the fewest found" with scenarios {
+  with_term("", () => {
+    expect replanned(newly_apart, in_threes, "--moves 1")
+      == refusal(1, "no plan was found within 1 move. The fewest found was 2")
+  })
+}
+
+test "a week that isn't posted takes no moves, and an old list of moves isn't read" with scenarios {
+  term = "weeks: 3\napprentices: Ada, Ben, Cho, Dev\nworkshop Welding: 2\nworkshop Joinery: 2\n"
+    + "required Joinery: Ada\n"
+  weeks = "Week 1\n  Welding: Ada, Ben\n  Joinery: Cho, Dev\n\n"
+    + "Week 2\n  Welding: Ada, Cho\n  Joinery: Ben, Dev\n\n"
+  ending = "Summary\n  Moves: 1\n    Ben in week 2: from Welding to Joinery\n"
+  with_term("", () => {
+    expect replanned(term, weeks + ending, each("--keep", "--moves 0")) == CommandResult {
+      stdout: weeks + """
+        Week 3
+          Welding: Ben, Cho
+          Joinery: Ada, Dev
+
+        Summary
+          Pairs who work together: 6 of 6
+          Classmates each works with: 3 of 3
+          Repeated pairings: 0
+          Moves: 0
+
+        """,
+    }
+  })
+}
+
+test "both options at once, or fewer than no moves, are bad input" with scenarios {
+  with_term("", () => {
+    result = replanned(three_shops, in_pairs, each("--keep --moves 0", "--moves -1", "--moves"))
+    expect result.exit_code == 2 and result.stdout == ""
+  })
+}

@@ -1,7 +1,7 @@
 // The swaps that are tried on a revision. Most people should stay put, so these look to the few who
 // are astray, and to whatever the latest swaps have upset.
 import random { Rng }
-import ./draft { Swap }
+import ./draft { Draft, Swap }
 import ./people { People, Person, has, max_people }
 import ./repair { Clash, Fault }
 import ./revision { Revision }
@@ -21,6 +21,15 @@ pub fn for_one_of(revision: Revision, week: Size, group: People, edit rng: Rng) 
     return repair.send(draft, week, person, bay, edit rng)
   }
 
+  anywhere(draft, week, person, edit rng)
+}
+
+// Returns a swap for anyone who's present.
+pub fn for_anyone(draft: Draft, week: Size, edit rng: Rng) -> Swap? {
+  anywhere(draft, week, one_of(draft.weeks[week].present, edit rng), edit rng)
+}
+
+inline fn anywhere(draft: Draft, week: Size, person: Person, edit rng: Rng) -> Swap? {
   if rng.chance(0.25) {
     return draft.transfer(week, person, rng.below(draft.bays.size))
   }

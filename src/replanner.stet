@@ -3,13 +3,14 @@
 import random
 import ./draft { Draft }
 import ./going_back
+import ./ideal { has_every_pair }
 import ./moves
 import ./obstacles
 import ./plan { Week }
 import ./planner { Effort, NoPlan }
 import ./posted { Posted }
 import ./revise
-import ./standing { Standing }
+import ./standing { Goal, Standing }
 import ./term { Term }
 
 // Returns the whole term, past included. `old_plan` is the hint that a plain replan would get.
@@ -30,31 +31,78 @@ pub fn keep(
   var rng = random.new(effort.seed)
   seated = past + Draft.in_own_bays(term, past, unchanged[past.size..], edit rng).new_weeks()
   start = with_unposted_planned(term, posted, seated, effort)
-  var found = revise.improve(term, posted, start, effort)
+  var found = revise.improve(term, posted, :fewest_moves, start, effort)
 
   // A plain replan's search pays no heed to moves, so it can mend some terms that this one can't.
   if not plan.is_valid(term, past, found) {
-    found = revise.improve(term, posted, planner.make_plan(term, past, effort, old_plan), effort)
+    plain = planner.make_plan(term, past, effort, old_plan)
+    found = revise.improve(term, posted, :fewest_moves, plain, effort)
   }
 
-  // If the posted weeks have changed, those after them may do better when they're planned again.
-  if found[..posted.end()] != start[..posted.end()] {
-    found = better_of(term, posted, found, with_unposted_planned(term, posted, found, effort))
-  }
-
-  proposed = going_back.send_all(term, posted, found)
+  finished = with_unposted_replanned(term, posted, :fewest_moves, start, found, effort)
+  proposed = going_back.send_all(term, posted, finished)
   if not plan.is_valid(term, past, proposed) { panic("the search's plan breaks a rule") }
   proposed
+}
+
+// `fewest` is how many moves `keep` needed.
+pub data TooManyMoves { limit: Int, fewest: Int }
+
+// Returns the whole term, with as many pairs as it can find for up to `limit` moves.
+pub fn within(
+  term: Term,
+  past: [Week],
+  posted: Posted,
+  limit: Int,
+  effort: Effort,
+  old_plan: [Week],
+) -> List<Week> {
+  require posted.start == past.size, posted.end() <= term.week_count()
+
+  kept = keep(term, past, posted, effort, old_plan)
+  fewest = moves.count(term, posted, kept)
+  if fewest > limit { fail TooManyMoves { limit, fewest } }
+
+  // There may be no moves to spend, or nothing to spend them on.
+  if fewest == limit or posted.weeks.is_empty() or has_every_pair(term, past, kept[past.size..]) {
+    return kept
+  }
+
+  // A plain replan is better at gaining pairs, if the limit lets it.
+  goal = Goal.most_pairs(limit)
+  plain = planner.make_plan(term, past, effort, old_plan) catch _ { copy kept }
+  start = better_of(term, posted, goal, kept, plain)
+  found = revise.improve(term, posted, goal, start, effort)
+  finished = with_unposted_replanned(term, posted, goal, start, found, effort)
+  proposed = better_of(term, posted, goal, kept, finished)
+  if not plan.is_valid(term, past, proposed) { panic("the search's plan breaks a rule") }
+  proposed
+}
+
+// If a search has changed the posted weeks, those after them may do better if they're planned
+// again.
+fn with_unposted_replanned(
+  term: Term,
+  posted: Posted,
+  goal: Goal,
+  start: [Week],
+  take found: List<Week>,
+  effort: Effort,
+) -> List<Week> {
+  if found[..posted.end()] == start[..posted.end()] { return found }
+  better_of(term, posted, goal, found, with_unposted_planned(term, posted, found, effort))
 }
 
 // Both plans have to keep the rules. The first wins a tie.
 fn better_of(
   term: Term,
   posted: Posted,
+  goal: Goal,
   take first: List<Week>,
   take second: List<Week>,
 ) -> List<Week> {
-  is_better = Standing.of(term, posted, second).key() < Standing.of(term, posted, first).key()
+  is_better =
+    goal.key(Standing.of(term, posted, second)) < goal.key(Standing.of(term, posted, first))
   if is_better { second } else { first }
 }
 

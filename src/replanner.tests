@@ -100,6 +100,22 @@ test "a small term gets the fewest moves that there are, and the best plan with 
   expect case.judge(weeks) == best
 }
 
+test "a small term gets the most pairs that its moves allow, or is told the fewest" (seed: u8) {
+  (case, limit) = (any_small_case(), Sim.below(7))
+  outcomes = case.outcomes(case.past)
+  fewest = outcomes.map(each => each.moves).min() else return
+  best = outcomes
+    .filter(each => each.moves <= limit)
+    .min_by(each => (-each.pairs, each.moves, each.repeats))
+  effort = Effort { swaps_per_week: 50_000, seed }
+  weeks = within(case.term, case.past, case.posted, limit, effort, []) catch TooManyMoves(refusal) {
+    expect best is none and refusal == TooManyMoves { limit, fewest }
+    return
+  }
+
+  expect case.judge(weeks) == best
+}
+
 // Every week is needed for a station, so a trade in one week has to be made up for in another.
 test "a pair who share every week of a full rotation are parted with two moves a week" {
   effort = Effort { swaps_per_week: 50_000, seed: each(1..4) }

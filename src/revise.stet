@@ -1,4 +1,4 @@
-// Revises a plan by simulated annealing, so that it keeps the rules with few moves.
+// Revises a plan by simulated annealing, so that it keeps the rules and comes closer to a goal.
 //
 // A swap that costs too much is now and then followed by a few more that try to make up for it. The
 // whole chain is then kept, or taken back.
@@ -11,7 +11,7 @@ import ./proposals
 import ./repair { Fault }
 import ./revision { Revision }
 import ./rounds { Prices, Round }
-import ./standing { Standing }
+import ./standing { Goal, Standing }
 import ./term { Term }
 
 const stage_count = 100
@@ -24,6 +24,7 @@ const further_link_chance = 0.7
 const samples_per_link = 16
 
 type Search {
+  goal: Goal,
   revision: Revision,
   prices: Prices,
   rng: Rng,
@@ -35,17 +36,24 @@ type Search {
 
 // Returns the best plan that it sees, which may be `start`. Both cover the whole term, and may have
 // pairs together who should be apart, and stations that are missed.
-pub fn improve(term: Term, posted: Posted, start: [Week], effort: Effort) -> List<Week> {
+pub fn improve(
+  term: Term,
+  posted: Posted,
+  goal: Goal,
+  start: [Week],
+  effort: Effort,
+) -> List<Week> {
   require posted.start < start.size
 
-  // A try takes about twenty times as long as a sweep's, so each round gets a hundredth, or more
-  // when there are few weeks to plan.
-  tries_per_week = effort.swaps_per_week.ceil_div(min(100, 8 * (start.size - posted.start)))
+  // A try takes about twenty times as long as a sweep's, so a round gets a small share. Up to a
+  // year, that comes to about the same number of tries however many weeks there are to plan.
+  tries_per_week = effort.swaps_per_week.ceil_div((3 * (start.size - posted.start)).clamp(8, 150))
   var best = copy start, rng = random.new(effort.seed)
-  for round in Round.all {
+  for round in rounds.for_goal(goal) {
     revision = Revision(term, posted, best, edit rng)
     var search = Search {
       best_standing: revision.standing,
+      goal,
       revision,
       prices: round.prices(0.0),
       rng,
@@ -65,17 +73,25 @@ fn Search.cool(edit self, round: Round, tries_per_week: Int) {
     var left = tries_per_week.ceil_div(stage_count)
     while left > 0 {
       count = min(left, batch_size)
-      for week in @revision.draft.first_week..@best.size { @try_week(week, count) }
+      for week in @revision.draft.first_week..@best.size { @try_week(week, count, round.focus) }
       if @revision.standing.broken > 0 { @try_faults(count) }
       left -= count
     }
   }
 }
 
-fn Search.try_week(edit self, week: Size, count: Int) {
+fn Search.try_week(edit self, week: Size, count: Int, focus: F64) {
   var left = count
-  while left > 0 and @revision.astray[week] != 0 {
-    left -= @try_swap(proposals.for_one_of(@revision, week, @revision.astray[week], edit @rng))
+  while left > 0 and @revision.draft.weeks[week].present != 0 {
+    astray = @revision.astray[week]
+    if astray == 0 and @goal is :fewest_moves { return }
+    left -= @try_swap(
+      if astray != 0 and @rng.chance(focus) {
+        proposals.for_one_of(@revision, week, astray, edit @rng)
+      } else {
+        proposals.for_anyone(@revision.draft, week, edit @rng)
+      }
+    )
   }
 }
 
@@ -92,7 +108,7 @@ fn Search.try_faults(edit self, count: Int) {
 fn Search.try_swap(edit self, proposed: Swap?) -> Int {
   first = proposed else return 1
   allowance = -@prices.temperature * (1.0 - @rng.float()).ln()
-  var added = @prices.of(@revision.effect_of(first)), tries = 1
+  var added = @price_of(first), tries = 1
   if added > allowance and not @rng.chance(chain_chance) { return tries }
 
   @undos.push(@revision.apply(first))
@@ -106,6 +122,12 @@ fn Search.try_swap(edit self, proposed: Swap?) -> Int {
 
   if added <= allowance { @keep_chain() } else { @take_back_chain() }
   tries
+}
+
+fn Search.price_of(self, swap: Swap) -> F64 {
+  (effect, moves) = (@revision.effect_of(swap), @revision.standing.moves)
+  excess = @goal.excess(moves + effect.moves) - @goal.excess(moves)
+  @prices.of(effect.plus(Standing { broken: excess }))
 }
 
 // Returns the cheapest of some swaps that might make up for the chain so far, and its price.
@@ -123,7 +145,7 @@ fn Search.next_link(edit self) -> (Swap, F64)? {
 
     swap = proposed else continue
     if @undos.any(undo => undo.is_same_as(swap)) { continue }
-    price = @prices.of(@revision.effect_of(swap))
+    price = @price_of(swap)
     if cheapest is not some((_, lowest)) or price < lowest { cheapest = (swap, price) }
   }
 
@@ -132,7 +154,7 @@ fn Search.next_link(edit self) -> (Swap, F64)? {
 
 fn Search.keep_chain(edit self) {
   while @undos.pop() is some(undo) { @changed_weeks.add(undo.week) }
-  if @revision.standing.key() >= @best_standing.key() { return }
+  if @goal.key(@revision.standing) >= @goal.key(@best_standing) { return }
   draft = @revision.draft
   for week in @changed_weeks {
     @best[week] = plan.in_workshops(draft.bays, draft.weeks[week].crews)

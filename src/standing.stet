@@ -23,5 +23,19 @@ pub inline fn Standing.plus(self, change: Standing) -> Standing {
   }
 }
 
-// Of two plans, the one with the lower key is better.
-pub inline fn Standing.key(self) -> (Int, Int, Int, Int) { (@broken, @moves, -@pairs, @repeats) }
+// What `--keep` wants, or what `--moves` does with its limit.
+pub type Goal = fewest_moves | most_pairs(Int)
+
+// Returns how many of the moves are over the limit.
+pub inline fn Goal.excess(self, move_count: Int) -> Int {
+  if self is :most_pairs(limit) { max(move_count - limit, 0) } else { 0 }
+}
+
+// Of two plans, the one with the lower key is better. A move over the limit is like a broken rule.
+pub inline fn Goal.key(self, standing: Standing) -> (Int, Int, Int, Int) {
+  broken = standing.broken + @excess(standing.moves)
+  match self {
+    :fewest_moves => (broken, standing.moves, -standing.pairs, standing.repeats)
+    :most_pairs(_) => (broken, -standing.pairs, standing.moves, standing.repeats)
+  }
+}
