@@ -7,6 +7,8 @@ data Station { name: Text, workshop: Text, first: Int, last: Int }
 data Room { label: Text, workshop: Text, size: Int }
 data Placement { week: Int, name: Text, room: Room }
 
+pub type Timetable { placements: List<Placement> }
+
 pub type Course {
   pub readonly weeks: Int,
   pub readonly names: List<Text>,
@@ -103,6 +105,31 @@ pub fn Course.add_leaver(edit self, name: Text, last_week: Int) {
   @write("leaves {name}: after week {last_week}")
 }
 
+// Reads a plan that this course was given.
+pub fn Course.timetable(self, printed: Str) -> Timetable {
+  blocks = printed.split_text("\n\n").list()
+  Timetable {
+    placements: List.filled_by(@weeks, at => @check_week(at + 1, blocks[at].lines())).flatten(),
+  }
+}
+
+// Changes the rules from the given week on. Those who were away are back, and there are new
+// absences, stations and pairs to keep apart. Together with the old rules, they may leave no plan.
+pub fn Course.upset(edit self, timetable: Timetable, from: Int) {
+  @lines.retain(line => not line.starts_with("absent "))
+  @away.retain(absence => absence.1 < from)
+  for _ in 0..Sim.below(3) {
+    @away.add((sim.one_of(@names), from + Sim.below(@weeks - from + 1)))
+  }
+
+  for (name, week) in copy @away { @write("absent {name}: {week}") }
+
+  hidden = timetable.placements.filter(each => each.week < from)
+    + @any_plan().filter(each => each.week >= from)
+  for _ in 0..Sim.below(min(4, hidden.size + 1)) { @add_station(sim.one_of(hidden)) }
+  for _ in 0..Sim.below(4) { @add_apart(hidden) }
+}
+
 // Returns how often each pair shared a crew, both ways round.
 fn meetings(plan: [Placement]) -> Map<(Text, Text), Int> {
   var counts = Map<(Text, Text), Int>()
@@ -123,15 +150,16 @@ pub fn Course.check(self, printed: Str) {
   plan = List.filled_by(@weeks, at => @check_week(at + 1, blocks[at].lines())).flatten()
   counts = meetings(plan)
   expect counts.all((pair, _) => not @apart.has(pair))
-  for station in @stations {
-    expect plan.any(each => {
-      each.name == station.name
-        and each.room.workshop == station.workshop
-        and station.first <= each.week <= station.last
-    })
-  }
-
+  expect @stations.all(station => is_done(station, plan))
   expect blocks[@weeks] == @summary(counts)
+}
+
+fn is_done(station: Station, plan: [Placement]) -> Bool {
+  plan.any(each => {
+    each.name == station.name
+      and each.room.workshop == station.workshop
+      and station.first <= each.week <= station.last
+  })
 }
 
 fn Course.check_week(self, week: Int, lines: [Str]) -> List<Placement> {
@@ -174,4 +202,40 @@ fn Course.summary(self, counts: Map<(Text, Text), Int>) -> Text {
   }
 
   text
+}
+
+// Checks a plan that ends with its moves from the timetable. Returns how many there are, and how
+// many of those could simply be taken back.
+pub fn Course.check_moves(self, printed: Str, before: Timetable) -> (Int, Int) {
+  (rest, some(ending)) = printed.cut_text("  Moves: ") else panic("a summary has its moves")
+  @check(rest)
+  plan = @timetable(rest).placements
+  var lines = "", count = 0, needless = 0
+  for name in @names {
+    for now in plan.filter(each => each.name == name) {
+      posted = before.placements.first_where(
+        each => each.name == name and each.week == now.week
+      ) else {
+        lines.add("    {name} in week {now.week}: added to {now.room.label}\n")
+        continue
+      }
+
+      if posted == now { continue }
+      lines.add("    {name} in week {now.week}: from {posted.room.label} to {now.room.label}\n")
+      count += 1
+      needless += Int(@allows(plan.filter(each => each != now), posted))
+    }
+  }
+
+  expect ending == "{count}\n{lines}"
+  (count, needless)
+}
+
+// Returns true if a plan that lacks just this placement would keep the rules with it.
+fn Course.allows(self, plan: List<Placement>, added: Placement) -> Bool {
+  crew = plan.filter(each => each.week == added.week and each.room == added.room)
+  whole = plan + [added]
+  crew.size < added.room.size
+    and crew.all(each => not @apart.has((each.name, added.name)))
+    and @stations.all(station => station.name != added.name or is_done(station, whole))
 }
