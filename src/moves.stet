@@ -12,8 +12,11 @@ pub fn place_of(term: Term, bay: Size) -> Place {
 // Returns none if the person has no posted crew that week, or if the term no longer has it.
 pub fn posted_bay(term: Term, posted: Posted, week: Size, person: Person) -> Size? {
   place = try posted.place(week, person)
-  for bay in 0..term.bays.size {
-    if term.bays[bay].workshop == place.workshop and place_of(term, bay) == place { return bay }
+  var number = 0
+  for at, bay in term.bays {
+    if bay.workshop != place.workshop { continue }
+    number += 1
+    if number == place.number { return at }
   }
 
   none
