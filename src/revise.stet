@@ -19,6 +19,9 @@ const stage_count = 100
 // This many swaps are tried in one week, or for one broken rule, before going on to the next.
 const batch_size = 50
 
+// About this many broken rules in each week can have a whole batch.
+const faults_per_week = 2
+
 const chain_chance = 0.1
 const further_link_chance = 0.7
 const samples_per_link = 16
@@ -95,9 +98,13 @@ fn Search.try_week(edit self, week: Size, count: Int, focus: F64) {
   }
 }
 
+// If there are very many, they share their tries, or a term that has no plan would take minutes.
 fn Search.try_faults(edit self, count: Int) {
-  for fault in repair.find_faults(@revision.draft) {
-    var left = count
+  faults = repair.find_faults(@revision.draft)
+  week_count = @best.size - @revision.draft.first_week
+  share = min(count, (count * week_count * faults_per_week).ceil_div(faults.size))
+  for fault in faults {
+    var left = share
     while left > 0 and not repair.is_mended(@revision.draft, fault) {
       left -= @try_swap(repair.propose(@revision.draft, fault, edit @rng))
     }
