@@ -75,6 +75,23 @@ claim before past.read(term, text, count) {
     }
 }
 
+// The posted weeks are read from the same file as the past, and follow it.
+claim before posted.read(term, text, so_far) {
+  last past.read(term, text, _) returned kept and kept == so_far
+}
+
+// The moves are listed just if either option is given, and are from the posted weeks as they were
+// read.
+claim before plan_file.write(_, _, _, timetable) {
+  any cli.read<Options>(_, _, _, _, _) returned options {
+    if options.command is :replan(_, _, replan) and (replan.keep or replan.moves is not none) {
+      last posted.read returned found and timetable == some(found)
+    } else {
+      timetable is none
+    }
+  }
+}
+
 // Nothing is planned for a term of over 520 weeks.
 claim before planner.make_plan(term, _, _, _) { term.week_count() <= 520 }
 

@@ -4,7 +4,9 @@ import ./plan { Week }
 import ./posted { Place, Posted }
 import ./term { Term }
 
-pub fn place_of(term: Term, bay: Size) -> Place {
+fn place_of(term: Term, bay: Size) -> Place {
+  claim is_at(term, bay, result)
+
   workshop = term.bays[bay].workshop
   Place { workshop, number: term.bays[..=bay].count(each => each.workshop == workshop) }
 }
@@ -39,10 +41,14 @@ pub fn as_posted(term: Term, posted: Posted) -> List<Week> {
 
 // Returns none if the person is away.
 pub fn bay_of(crews: Week, person: Person) -> Size? {
+  claim result == crews.find_where(crew => has_bit(crew.members, person))
+
   crews.find_where(crew => has(crew.members, person))
 }
 
 pub fn count(term: Term, posted: Posted, weeks: [Week]) -> Int {
+  claim result == move_count(term, posted, weeks)
+
   var total = 0
   for person in 0..term.apprentices.size {
     for week in posted.start..posted.end() {
@@ -54,6 +60,8 @@ pub fn count(term: Term, posted: Posted, weeks: [Week]) -> Int {
 }
 
 fn is_move(term: Term, posted: Posted, weeks: [Week], week: Size, person: Person) -> Bool {
+  claim result == is_moved(term, posted, weeks, week, person)
+
   from = posted.place(week, person) else return false
   bay = bay_of(weeks[week], person) else return false
   place_of(term, bay) != from
@@ -61,18 +69,24 @@ fn is_move(term: Term, posted: Posted, weeks: [Week], week: Size, person: Person
 
 // Returns the lines that end the summary.
 pub fn write(term: Term, posted: Posted, weeks: [Week]) -> Text {
+  claim result == moves_text(term, posted, weeks)
+
   var text = "  Moves: {count(term, posted, weeks)}\n"
   for person in 0..term.apprentices.size { text.add(write_person(term, posted, weeks, person)) }
   text
 }
 
 fn write_person(term: Term, posted: Posted, weeks: [Week], person: Person) -> Text {
+  claim result == person_text(term, posted, weeks, person)
+
   var text = ""
   for week in posted.start..posted.end() { text.add(write_line(term, posted, weeks, week, person)) }
   text
 }
 
 fn write_line(term: Term, posted: Posted, weeks: [Week], week: Size, person: Person) -> Text {
+  claim result == line_text(term, posted, weeks, week, person)
+
   bay = bay_of(weeks[week], person) else return ""
   to = place_of(term, bay)
   who = "    {term.apprentices[person]} in week {week + 1}: "
@@ -85,7 +99,68 @@ fn write_line(term: Term, posted: Posted, weeks: [Week], week: Size, person: Per
 }
 
 fn label(term: Term, place: Place) -> Text {
+  claim result == label_text(term, place.workshop, place.number)
+
   name = term.workshops[place.workshop]
   has_several = term.bays.count(bay => bay.workshop == place.workshop) > 1
   if has_several or place.number != 1 { "{name}, crew {place.number}" } else { name }
+}
+
+// A move is someone who had a crew in a posted week, and is now in another.
+pub spec fn is_moved(term: Term, posted: Posted, weeks: [Week], week: Int, person: Int) -> Bool {
+  posted.place_at(week, person) is some(from)
+    and bay_in(weeks, week, person) is some(bay)
+    and not is_at(term, bay, from)
+}
+
+pub spec fn move_count(term: Term, posted: Posted, weeks: [Week]) -> Int {
+  range_list(0, term.apprentices.size).sum(person => {
+    posted_weeks(posted).count(week => is_moved(term, posted, weeks, week, person))
+  })
+}
+
+spec fn posted_weeks(posted: Posted) -> [Int] {
+  range_list(posted.start, posted.start + posted.weeks.size)
+}
+
+pub spec fn bay_in(weeks: [Week], week: Int, person: Int) -> Int? {
+  crews = try weeks.get(week)
+  crews.find_where(crew => has_bit(crew.members, person))
+}
+
+pub spec fn is_at(term: Term, at: Int, place: Place) -> Bool {
+  term.bays.get(at) is some(bay)
+    and bay.workshop == place.workshop
+    and crew_number(term, at) == place.number
+}
+
+spec fn crew_number(term: Term, at: Int) -> Int {
+  bay = term.bays.get(at) else return 0
+  1 + term.bays[..at].count(other => other.workshop == bay.workshop)
+}
+
+// The count, and then a line for each move and each addition, by person and then by week.
+pub spec fn moves_text(term: Term, posted: Posted, weeks: [Week]) -> [u8] {
+  "  Moves: {move_count(term, posted, weeks)}\n" + range_list(0, term.apprentices.size)
+    .flat_map(person => person_text(term, posted, weeks, person))
+}
+
+spec fn person_text(term: Term, posted: Posted, weeks: [Week], person: Int) -> [u8] {
+  posted_weeks(posted).flat_map(week => line_text(term, posted, weeks, week, person))
+}
+
+spec fn line_text(term: Term, posted: Posted, weeks: [Week], week: Int, person: Int) -> [u8] {
+  at = bay_in(weeks, week, person) else return ""
+  who = "    " + term.name_of(person) + " in week {week + 1}: "
+  to = label_text(term, term.bays.get(at)?.workshop else 0, crew_number(term, at))
+  from = posted.place_at(week, person) else return who + "added to " + to + "\n"
+  if not is_moved(term, posted, weeks, week, person) { return "" }
+  who + "from " + label_text(term, from.workshop, from.number) + " to " + to + "\n"
+}
+
+// A crew's number is left out only if it's 1, and its workshop doesn't have several.
+spec fn label_text(term: Term, workshop: Int, number: Int) -> [u8] {
+  name = term.workshops.get(workshop) else ""
+  crew_count = term.bays.count(bay => bay.workshop == workshop)
+  if number == 1 and crew_count <= 1 { name } else { name + ", crew {number}" }
 }

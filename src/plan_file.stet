@@ -15,12 +15,18 @@ pub fn write(term: Term, past: Past, weeks: [Week], posted: Posted? = none) -> T
     == past.text
       + (if past.text.is_empty() or past.text.ends_with("\n") { "" } else { "\n" })
       + range_list(past.weeks.size, weeks.size).flat_map(week => week_text(term, weeks, week))
-      + summary.summary_text(term, weeks)
+      + ending_text(term, weeks, posted)
 
   var rest = if past.text.is_empty() or past.text.ends_with("\n") { "" } else { "\n" }
   for week in past.weeks.size..weeks.size { rest.add(write_week(term, week, weeks)) }
-  ending = if posted is some(timetable) { moves.write(term, timetable, weeks) } else { "" }
-  past.text + rest + summary.write(term, weeks) + ending
+  past.text + rest + write_ending(term, weeks, posted)
+}
+
+fn write_ending(term: Term, weeks: [Week], posted: Posted?) -> Text {
+  claim result == ending_text(term, weeks, posted)
+
+  timetable = posted else return summary.write(term, weeks)
+  summary.write(term, weeks) + moves.write(term, timetable, weeks)
 }
 
 // Empty crews are left out.
@@ -46,6 +52,13 @@ fn bay_label(term: Term, bay: Size) -> Text {
   name = term.workshops[workshop]
   if term.bays.count(each => each.workshop == workshop) == 1 { return name }
   "{name}, crew {term.bays[..=bay].count(each => each.workshop == workshop)}"
+}
+
+spec fn ending_text(term: Term, weeks: [Week], posted: Posted?) -> [u8] {
+  opaque
+
+  summary.summary_text(term, weeks)
+    + (if posted is some(timetable) { moves.moves_text(term, timetable, weeks) } else { "" })
 }
 
 // A week is its heading, a line for each crew that has anyone, those who are away and a blank line.

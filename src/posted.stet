@@ -18,8 +18,15 @@ pub data Posted { start: Size, weeks: List<[Place?; max_people]> = [] }
 pub fn Posted.end(self) -> Size { @start + @weeks.size }
 
 pub fn Posted.place(self, week: Size, person: Person) -> Place? {
+  claim result == @place_at(week, person)
+
   places = try @weeks.get(week - @start)
   places[person]
+}
+
+pub spec fn Posted.place_at(self, week: Int, person: Int) -> Place? {
+  places = try @weeks.get(week - @start)
+  try places.get(person)
 }
 
 // `crews` and `line_of` are for the latest week.

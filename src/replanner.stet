@@ -22,6 +22,7 @@ pub fn keep(
   old_plan: [Week],
 ) -> List<Week> {
   require posted.start == past.size, posted.end() <= term.week_count()
+  claim if succeeds { plan.is_valid(term, past, result) }
 
   unchanged = past + moves.as_posted(term, posted)
   if plan.is_valid(term, past, unchanged) { return unchanged }
@@ -58,6 +59,7 @@ pub fn within(
   old_plan: [Week],
 ) -> List<Week> {
   require posted.start == past.size, posted.end() <= term.week_count()
+  claim if succeeds { plan.is_valid(term, past, result) }
 
   kept = keep(term, past, posted, effort, old_plan)
   fewest = moves.count(term, posted, kept)
