@@ -6,6 +6,7 @@ import cli
 import io
 import system
 import ./lines { FileError }
+import ./moves
 import ./past { Past }
 import ./plan { Week }
 import ./plan_file
@@ -88,6 +89,15 @@ claim before plan_file.write(_, _, _, timetable) {
       last posted.read returned found and timetable == some(found)
     } else {
       timetable is none
+    }
+  }
+}
+
+// With --moves N, no plan with more than N moves is ever written.
+claim before plan_file.write(term, _, weeks, timetable) {
+  every cli.read<Options>(_, _, _, _, _) returned options {
+    if options.command is :replan(_, _, replan) and replan.moves is some(limit) {
+      timetable is some(posted_weeks) and moves.move_count(term, posted_weeks, weeks) <= limit
     }
   }
 }

@@ -22,10 +22,23 @@ pub spec fn repeat_weight(weeks: [Week]) -> Int {
 
 // Returns a plan's net pairs, and the weight of its repeats.
 pub fn measure(weeks: [Week]) -> (Int, Int) {
+  claim result.0 == net_pairs(weeks) and result.1 == repeat_weight(weeks)
+
   counts = plan.count_meetings(weeks)
   var met = 0, repeats = 0
   for person in 0..max_people {
+    invariant met == pairs(person).count(pair => times_together(weeks, pair.0, pair.1) > 0)
+    invariant repeats
+      == pairs(person).sum(pair => pairs_among(times_together(weeks, pair.0, pair.1)))
+
+    spec before = (met, repeats)
     for other in 0..person {
+      invariant met
+        == before.0 + range_list(0, other).count(each => times_together(weeks, person, each) > 0)
+      invariant repeats
+        == before.1
+          + range_list(0, other).sum(each => pairs_among(times_together(weeks, person, each)))
+
       times = counts.count(person, other)
       met += Int(times > 0)
       repeats += times * (times - 1) / 2

@@ -9,6 +9,7 @@ import ./obstacles
 import ./plan { Week }
 import ./planner { Effort, NoPlan }
 import ./posted { Posted }
+import ./ranking
 import ./revise
 import ./standing { Goal, Standing }
 import ./term { Term }
@@ -23,6 +24,16 @@ pub fn keep(
 ) -> List<Week> {
   require posted.start == past.size, posted.end() <= term.week_count()
   claim if succeeds { plan.is_valid(term, past, result) }
+
+  // It has no plan only if there's none, or if a plain replan has none either.
+  claim if fails {
+    planner.make_plan(term, past, effort, old_plan) failed _
+      or every weeks: List<Week> { not plan.keeps_rules(term, past, weeks) }
+  }
+
+  claim if fails NoPlan.impossible(_) {
+    every weeks: List<Week> { not plan.keeps_rules(term, past, weeks) }
+  }
 
   unchanged = past + moves.as_posted(term, posted)
   if plan.is_valid(term, past, unchanged) { return unchanged }
@@ -60,6 +71,17 @@ pub fn within(
 ) -> List<Week> {
   require posted.start == past.size, posted.end() <= term.week_count()
   claim if succeeds { plan.is_valid(term, past, result) }
+  claim if succeeds { moves.move_count(term, posted, result) <= limit }
+
+  // It's refused only if `keep`'s plan is over the limit, and is otherwise at least as good.
+  claim keep(term, past, posted, effort, old_plan) called
+  claim every keep(_, _, _, _, _) returned found {
+    if moves.move_count(term, posted, found) <= limit {
+      succeeds and not spends_better(term, posted, found, result)
+    } else {
+      fails TooManyMoves(refusal) and refusal.fewest == moves.move_count(term, posted, found)
+    }
+  }
 
   kept = keep(term, past, posted, effort, old_plan)
   fewest = moves.count(term, posted, kept)
@@ -103,6 +125,12 @@ fn better_of(
   take first: List<Week>,
   take second: List<Week>,
 ) -> List<Week> {
+  claim result == first or result == second
+  claim if goal is :most_pairs(limit) and moves.move_count(term, posted, first) <= limit {
+    moves.move_count(term, posted, result) <= limit
+      and not spends_better(term, posted, first, result)
+  }
+
   is_better =
     goal.key(Standing.of(term, posted, second)) < goal.key(Standing.of(term, posted, first))
   if is_better { second } else { first }
@@ -112,4 +140,14 @@ fn better_of(
 // without a change to the posted ones.
 fn with_unposted_planned(term: Term, posted: Posted, weeks: [Week], effort: Effort) -> List<Week> {
   planner.make_plan(term, weeks[..posted.end()], effort) catch _ { copy weeks }
+}
+
+// The order that `--moves` goes by: the most pairs, then the fewest moves, then the lighter
+// repeats.
+spec fn spends_better(term: Term, posted: Posted, weeks: [Week], other: [Week]) -> Bool {
+  gained = ranking.net_pairs(weeks) - ranking.net_pairs(other)
+  saved = moves.move_count(term, posted, other) - moves.move_count(term, posted, weeks)
+  if gained != 0 { return gained > 0 }
+  if saved != 0 { return saved > 0 }
+  ranking.repeat_weight(weeks) < ranking.repeat_weight(other)
 }

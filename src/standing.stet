@@ -10,6 +10,9 @@ pub data Standing { broken: Int = 0, moves: Int = 0, pairs: Int = 0, repeats: In
 
 // Works it out afresh, but for the broken rules, which it leaves at 0.
 pub fn Standing.of(term: Term, posted: Posted, weeks: [Week]) -> Standing {
+  claim result.broken == 0 and result.moves == moves.move_count(term, posted, weeks)
+  claim result.pairs == ranking.net_pairs(weeks) and result.repeats == ranking.repeat_weight(weeks)
+
   (pairs, repeats) = ranking.measure(weeks)
   Standing { moves: moves.count(term, posted, weeks), pairs, repeats }
 }
