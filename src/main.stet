@@ -5,6 +5,7 @@
 import cli
 import io
 import system
+import ./going_back
 import ./lines { FileError }
 import ./moves
 import ./past { Past }
@@ -98,6 +99,15 @@ claim before plan_file.write(term, _, weeks, timetable) {
   every cli.read<Options>(_, _, _, _, _) returned options {
     if options.command is :replan(_, _, replan) and replan.moves is some(limit) {
       timetable is some(posted_weeks) and moves.move_count(term, posted_weeks, weeks) <= limit
+    }
+  }
+}
+
+// With --keep, no plan is written in which someone could simply go back to their posted crew.
+claim before plan_file.write(term, _, weeks, timetable) {
+  every cli.read<Options>(_, _, _, _, _) returned options {
+    if options.command is :replan(_, _, replan) and replan.keep {
+      timetable is some(posted_weeks) and going_back.has_no_needless_move(term, posted_weeks, weeks)
     }
   }
 }

@@ -1,6 +1,6 @@
 // How a plan differs from the posted timetable. It's all worked out afresh from the finished crews.
-import ./people { Person, has, only }
-import ./plan { Week }
+import ./people { Person, has, max_people, only }
+import ./plan { Crew, Week }
 import ./posted { Place, Posted }
 import ./term { Term }
 
@@ -13,12 +13,26 @@ fn place_of(term: Term, bay: Size) -> Place {
 
 // Returns none if the person has no posted crew that week, or if the term no longer has it.
 pub fn posted_bay(term: Term, posted: Posted, week: Size, person: Person) -> Size? {
+  claim if result is some(bay) { bay < term.bays.size }
+  claim every bay in 0..term.bays.size {
+    (result == bay) == is_posted_in(term, posted, week, person, bay)
+  }
+
   place = try posted.place(week, person)
   var number = 0
   for at, bay in term.bays {
+    invariant number == term.bays[..at].count(other => other.workshop == place.workshop)
+    invariant every earlier in 0..at { not is_at(term, earlier, place) }
+
     if bay.workshop != place.workshop { continue }
     number += 1
-    if number == place.number { return at }
+    if number == place.number {
+      prove every later in at + 1..term.bays.size { not is_at(term, later, place) } by {
+        numbers_rise(term, at, later)
+      }
+
+      return at
+    }
   }
 
   none
@@ -26,17 +40,42 @@ pub fn posted_bay(term: Term, posted: Posted, week: Size, person: Person) -> Siz
 
 // Returns the posted weeks, with just those who are present and whose crews the term still has.
 pub fn as_posted(term: Term, posted: Posted) -> List<Week> {
+  claim result.size == posted.weeks.size
+  claim every at, crews in result { is_as_posted(term, posted, posted.start + at, crews) }
+
   var weeks = List<Week>()
   for week in posted.start..posted.end() {
-    var crews = List.filled(term.bays.size, u64(0))
-    for person in people.members(term.present[week]) {
-      if posted_bay(term, posted, week, person) is some(bay) { crews[bay] |= only(person) }
-    }
+    invariant weeks.size == week - posted.start
+    invariant every at, crews in weeks { is_as_posted(term, posted, posted.start + at, crews) }
 
-    weeks.push(plan.in_workshops(term.bays, crews))
+    weeks.push(week_as_posted(term, posted, week))
   }
 
   weeks
+}
+
+fn week_as_posted(term: Term, posted: Posted, week: Size) -> Week {
+  claim is_as_posted(term, posted, week, result)
+
+  present = term.present[week]
+  var crews = List.filled(term.bays.size, u64(0))
+  for person in 0..max_people {
+    invariant crews.size == term.bays.size
+    invariant every bay, crew in crews {
+      every each: Person {
+        has_bit(crew, each)
+          == (each < person
+            and has_bit(present, each)
+            and is_posted_in(term, posted, week, each, bay))
+      }
+    }
+
+    if has(present, person) and posted_bay(term, posted, week, person) is some(bay) {
+      crews[bay] |= only(person)
+    }
+  }
+
+  plan.in_workshops(term.bays, crews)
 }
 
 // Returns none if the person is away.
@@ -132,6 +171,30 @@ pub spec fn is_at(term: Term, at: Int, place: Place) -> Bool {
   term.bays.get(at) is some(bay)
     and bay.workshop == place.workshop
     and crew_number(term, at) == place.number
+}
+
+pub spec fn is_posted_in(term: Term, posted: Posted, week: Int, person: Int, bay: Int) -> Bool {
+  posted.place_at(week, person) is some(place) and is_at(term, bay, place)
+}
+
+// Each bay has just those who were posted there, and aren't away.
+pub spec fn is_as_posted(term: Term, posted: Posted, week: Int, crews: [Crew]) -> Bool {
+  present = term.present.get(week) else 0
+  crews.size == term.bays.size and every bay, crew in crews {
+    crew.workshop == term.bays[bay].workshop and every person: Person {
+      has_bit(crew.members, person)
+        == (has_bit(present, person) and is_posted_in(term, posted, week, person, bay))
+    }
+  }
+}
+
+proof fn numbers_rise(term: Term, at: Int, later: Int) {
+  require 0 <= at < later < term.bays.size
+  claim if term.bays[at].workshop == term.bays[later].workshop {
+    crew_number(term, at) < crew_number(term, later)
+  }
+
+  prove term.bays[..later] == term.bays[..at] + [term.bays[at]] + term.bays[at + 1..later]
 }
 
 spec fn crew_number(term: Term, at: Int) -> Int {

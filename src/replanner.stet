@@ -24,6 +24,12 @@ pub fn keep(
 ) -> List<Week> {
   require posted.start == past.size, posted.end() <= term.week_count()
   claim if succeeds { plan.is_valid(term, past, result) }
+  claim if succeeds { going_back.has_no_needless_move(term, posted, result) }
+
+  // If it's enough to take out those who are away, then nobody moves.
+  claim if plan.keeps_rules(term, past, past + moves.as_posted(term, posted)) {
+    succeeds and going_back.has_no_move(term, posted, result)
+  }
 
   // It has no plan only if there's none, or if a plain replan has none either.
   claim if fails {
