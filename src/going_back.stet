@@ -12,11 +12,8 @@ pub fn send_all(term: Term, posted: Posted, take proposed: List<Week>) -> List<W
 
   var weeks = proposed
   loop {
-    invariant if has_no_move(term, posted, old proposed) { weeks == old proposed }
-
     var has_changed = false
     for week in posted.start..posted.end() {
-      invariant if has_no_move(term, posted, old proposed) { weeks == old proposed }
       invariant has_changed or every done in posted.start..week {
         every person in 0..term.apprentices.size {
           not could_go_back(term, posted, weeks, done, person)
@@ -42,11 +39,6 @@ fn send_in_week(term: Term, posted: Posted, edit weeks: List<Week>, week: Size) 
 
   var has_changed = false
   for person in 0..term.apprentices.size {
-    invariant has_changed or weeks == old weeks
-    invariant has_changed
-      or every done in 0..person { not could_go_back(term, posted, weeks, week, done) }
-    invariant if has_no_move(term, posted, old weeks) { not has_changed }
-
     if send(term, posted, edit weeks, week, person) { has_changed = true }
   }
 

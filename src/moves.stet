@@ -22,7 +22,6 @@ pub fn posted_bay(term: Term, posted: Posted, week: Size, person: Person) -> Siz
   var number = 0
   for at, bay in term.bays {
     invariant number == term.bays[..at].count(other => other.workshop == place.workshop)
-    invariant every earlier in 0..at { not is_at(term, earlier, place) }
 
     if bay.workshop != place.workshop { continue }
     number += 1
@@ -43,15 +42,7 @@ pub fn as_posted(term: Term, posted: Posted) -> List<Week> {
   claim result.size == posted.weeks.size
   claim every at, crews in result { is_as_posted(term, posted, posted.start + at, crews) }
 
-  var weeks = List<Week>()
-  for week in posted.start..posted.end() {
-    invariant weeks.size == week - posted.start
-    invariant every at, crews in weeks { is_as_posted(term, posted, posted.start + at, crews) }
-
-    weeks.push(week_as_posted(term, posted, week))
-  }
-
-  weeks
+  List.filled_by(posted.weeks.size, at => week_as_posted(term, posted, posted.start + at))
 }
 
 fn week_as_posted(term: Term, posted: Posted, week: Size) -> Week {
@@ -60,7 +51,6 @@ fn week_as_posted(term: Term, posted: Posted, week: Size) -> Week {
   present = term.present[week]
   var crews = List.filled(term.bays.size, u64(0))
   for person in 0..max_people {
-    invariant crews.size == term.bays.size
     invariant every bay, crew in crews {
       every each: Person {
         has_bit(crew, each)
@@ -193,8 +183,6 @@ proof fn numbers_rise(term: Term, at: Int, later: Int) {
   claim if term.bays[at].workshop == term.bays[later].workshop {
     crew_number(term, at) < crew_number(term, later)
   }
-
-  prove term.bays[..later] == term.bays[..at] + [term.bays[at]] + term.bays[at + 1..later]
 }
 
 spec fn crew_number(term: Term, at: Int) -> Int {
