@@ -1,7 +1,9 @@
 # Notes
 
 ## Open questions about the spec
-None.
+- Parting one more pair in a full year should cost `--keep` at most two moves for each week that they
+  shared. That can't be done if their one shared week was the only visit to a station for both, in
+  a workshop with one crew. Rule 4 is kept there, which takes four moves. Is that what's wanted?
 
 ## Rules that must always hold
 1. Every apprentice who is present is in exactly one crew each week, and nobody who is away is in any.
@@ -46,6 +48,7 @@ None.
   is crew 1, as it is in a past week.
 - Posted weeks end at a heading that follows the term's last week and has a higher number. Nothing
   after it is read. Any other heading there is out of order.
+- A posted crew's number can be up to 2^56, like any number in the term file.
 - Someone who's added to a posted week can go in any crew, and that's never counted as a move.
 - Names match whatever their case. They can't have a comma, a colon, a `#` or a control character,
   and no apprentice can be called "everyone".

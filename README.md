@@ -68,6 +68,36 @@ crew has to be on one line. A crew with no number is taken to be crew 1.
 The other weeks are planned afresh. If that finds no plan, the search starts again from their old
 crews. So if those kept the rules, and someone has only left, there's always a new plan.
 
+### Keeping the posted timetable
+
+Planning afresh changes nearly everyone's crews. If people are planning around them, give one of
+these two options:
+
+| Option | What it wants |
+|-|-|
+| `--keep` | The fewest moves, even if that leaves someone alone. The ranking above breaks ties |
+| `--moves N` | With at most N moves: the most pairs, with a crew of one as four lost, then the fewest moves, and then the lighter repeats |
+
+The old plan's weeks from `--from` up to its summary are *posted*. A *move* is one apprentice, in one
+posted week, put in another crew than their posted one, even in the same workshop. Someone who is now
+away is just taken out, and someone with no posted crew is *added* to one. Weeks that the old plan
+doesn't reach are planned as usual, and those beyond the term's end are ignored.
+
+All the rules still hold, so a new `apart` line, a station that's still owed, or a crew that has
+shrunk or gone can force moves. If no plan within N is found, the exit code is 1, and the message
+gives the fewest moves found. The summary ends with who has to be told:
+
+      Moves: 1
+        Ada in week 2: from Welding, crew 2 to Joinery
+        Finn in week 2: added to Welding
+
+Posted weeks are read as strictly as past ones, and only `crew` and a number from 1 can follow a
+workshop's comma. But they may break today's rules, and needn't agree with the term file on who is
+away.
+
+In a year for 64, `--keep` parts a pair in about 0.1 seconds, and takes about a second if every week
+has to change. `--moves` takes up to about three. More `--swaps` can save moves in a tight term.
+
 ## How it works
 
 Each apprentice has one word with a bit for everyone they've met. Repeats are counted in binary, in
@@ -87,6 +117,12 @@ very large crews or very many repeats has its tries scored one by one instead, w
 plan. The search stops early if it reaches a plan with no new repeats that can't be beaten
 (src/ideal.stet).
 
+`--keep` and `--moves` have a search of their own (src/revise.stet), which starts from the posted
+crews. It anneals in several rounds, each with its own prices for broken rules, moves, pairs and
+repeats (src/rounds.stet). If `--keep`'s rounds can't mend the rules, they start again from a plain
+replan. At the end, anyone who can go back to their posted crew is sent there (src/going_back.stet).
+`--moves` starts from `--keep`'s plan, or from a plain replan if that's within N and better.
+
 ## What's proved, checked and tested
 
 The proofs are about the term as it was read, and about runs that finish. They don't rule out a
@@ -100,7 +136,8 @@ plans that keep these rules, and that no plan is printed unless it has passed.
 **Proved of what you read.**
 - The term is read from the whole of the file that the command names.
 - Nothing is planned for a term of over 520 weeks.
-- The output is the past, then the new weeks, then the summary, and nothing else.
+- The output is the past, then the new weeks, then the summary, and nothing else. The summary ends
+  with the moves just if `--keep` or `--moves` was given.
 - Each new week lists just the crews that were checked, with their workshops and their members'
   names, and those who are away.
 - The past that's printed is the old plan's file, byte for byte, up to its end, its summary or the
@@ -110,8 +147,19 @@ plans that keep these rules, and that no plan is printed unless it has passed.
   crews, past and new, however many weeks there are. No repeat or missed station is left out.
 - If it says "no plan is possible", then no plan keeps the rules.
 
-**Proved of the search.** A plan's *cost* weighs new pairs, repeats and crews of one (src/costs.stet).
-The main pass has a blended cost, and all else uses the ranked one.
+**Proved of `--keep` and `--moves`,** for the posted weeks as they were read.
+- The list has every move and addition, in order, and nothing else, and its count is exact.
+- With `--keep`, nobody is moved who could simply go back to their posted crew without breaking a
+  rule.
+- If the rest of the term is all posted, and keeps the rules once those who are away are taken out,
+  then `--keep` moves nobody.
+- `--keep` has no plan only if there's none, or if a plain replan finds none either.
+- With `--moves N`, no plan with more than N moves is printed. If `--keep`'s plan is within N, there
+  is an answer, and it's at least as good by `--moves`'s order.
+
+**Proved of the search.** This is the one that plans weeks afresh. A plan's *cost* weighs new pairs,
+repeats and crews of one (src/costs.stet). The main pass has a blended cost, and all else uses the
+ranked one.
 - Of two plans of up to 520 weeks, with nobody in two crews at once, one has the lower ranked cost
   just if it's better by the ranking above (src/ranking.stet).
 - The layered masks always give each pair's exact number of meetings, in all the weeks but the one
@@ -132,7 +180,11 @@ The main pass has a blended cost, and all else uses the ranked one.
   who are named, and that a group's station goes to just those of them who don't leave first.
 - In an old plan, telling a heading, a comment and a crew's line apart, finding the workshop and the
   people that a line names, and refusing a crew that's on two lines.
-- That a replan always succeeds if someone has only left.
+- Reading the posted weeks, and refusing a slip in them.
+- That a replan always succeeds if someone has only left, and that their leaving alone breaks no
+  rule, so that `--keep` moves nobody.
+- That `--keep` finds the fewest moves, and `--moves` the most pairs. Either may miss the best plan
+  for a hard term.
 - The wording of the reasons for having no plan, and the exit codes.
 - That the search finds a plan, and a good one: mending broken rules, which swaps it tries and
   accepts, and that those keep pairs apart and stations done. A slip in that last would fail the
@@ -145,5 +197,9 @@ version of it (src/plain_anneal.tests), on real and generated terms. test/full_s
 for 64 apprentices, and its replan, from the printed text, and test/load.py times some terms and
 checks that their plans haven't changed. test/ranking.py checks that late joiners meet all whom they
 can with the default options, and slow/ranking.sh tries more of them.
+
+The model checks the moves of generated replans too, and small ones are compared with trying every
+plan (src/replanner.tests). test/posted.py replans a year for 64, and 520 weeks, around their
+timetables.
 
 `stet prove --list-claims` lists the claims. Their lemmas are in src/proofs/.
