@@ -1,9 +1,7 @@
 # Notes
 
 ## Open questions about the spec
-- Parting one more pair in a full year should cost `--keep` at most two moves for each week that they
-  shared. That can't be done if their one shared week was the only visit to a station for both, in
-  a workshop with one crew. Rule 4 is kept there, which takes four moves. Is that what's wanted?
+None.
 
 ## Rules that must always hold
 1. Every apprentice who is present is in exactly one crew each week, and nobody who is away is in any.
@@ -25,6 +23,8 @@
 12. With `--moves N`, no plan with more than N moves is ever printed. If `--keep`'s plan is within N,
     the answer is at least as good.
 13. The list of moves gives every move and addition, and nothing else, and its count is exact.
+14. Nobody is ever planned into a workshop for a week in which it's closed.
+15. A term with no `closed` line gets the same answers as before there were closures, and as fast.
 
 ## Other rules that a user would notice
 - A required station is a workshop that an apprentice has to work in at least once, either in the
@@ -32,18 +32,24 @@
 - A workshop has room for one or more crews, each with its own size. Apprentices meet only those in
   their own crew. A size is a maximum, so a crew may be smaller, or empty.
 - A past that breaks today's rules is kept, since a pair may have been marked apart, or a workshop
-  made smaller, after those weeks happened.
+  made smaller or closed, after those weeks happened. Its pairings and stations count, and it's
+  given no `# Closed` line that it didn't have.
 - A station that still has weeks to run, but can no longer be done, stops a replan. Letting someone
   off is the coordinator's decision.
+- A closure lets nobody off a station. It has to be done while the workshop is open, and there's no
+  plan if it can't be, or if the open workshops have too few places.
+- Parting a pair costs `--keep` four moves, and not two, if their one shared week was the only visit
+  to a station for both, in a workshop with one crew.
 - The search may find no plan for a term with very many pairs kept apart, and then says so.
-- Empty crews aren't printed. Those who are away, leavers included, are listed in a comment.
+- Empty crews aren't printed. Those who are away, leavers included, are listed in a comment. So is
+  each workshop that a `closed` line shuts that week, even if it would have been empty anyway.
 - "Repeated pairings" counts every meeting after a pair's first. The summary covers the whole term,
   and everyone on the list, including leavers and pairs kept apart.
 - A station whose weeks had all passed before a replan, and that wasn't done, is listed as "Missed"
   in the summary.
 - `--from` may be one more than the last week, which plans nothing and counts the plan afresh.
-- Someone who joins late is marked absent for the weeks before. A workshop that closes stays in the
-  term file with a size of 0, so that past weeks can still name it.
+- Someone who joins late is marked absent for the weeks before. A workshop that closes for good stays
+  in the term file, with a size of 0 or a `closed` line, so that past weeks can still name it.
 - In a posted week, `crew 2`, `Crew2` and `crew 02` are the same crew. A comma with nothing after it
   is crew 1, as it is in a past week.
 - Posted weeks end at a heading that follows the term's last week and has a higher number. Nothing
