@@ -134,6 +134,7 @@ test "no other number in a term can crash it" (seed: u8) with scenarios {
   (line, is_sound) = sim.one_of([
     ("workshop Hall: {number}, {number}", number.to_int() is some(size) and size <= 1 << 56),
     ("absent A: 1-{number}", false),
+    ("closed Forge: 1-{number}", false),
     ("leaves A: after week {number}", false),
     ("required Forge, weeks 1-{number}: A", false),
   ])
@@ -526,5 +527,17 @@ test "generated terms are replanned around their timetables by the coordinator's
     write_file("old", spent.stdout)
     expect run_command("{replan} --keep").stdout
       == spent.stdout.cut_text("  Moves: ").0 + "  Moves: 0\n"
+  })
+}
+
+test "closing a single crew, or a week outside the term, is bad input" with scenarios {
+  term = "weeks: 3\napprentices: Ada, Ben\nworkshop Welding: 2, 2\nworkshop Joinery: 2\n"
+    + "closed Joinery: 1\n"
+  with_term(term + "closed Welding, crew 2: 3\n", () => {
+    expect run_command("plan term")
+      == refusal(2, `term:6: expected one whole workshop, but found "Welding, crew 2"`)
+
+    write_file("term", term + "closed Welding: 3-4\n")
+    expect run_command("plan term") == refusal(2, "term:6: there's no week 4 in a term of 3 weeks")
   })
 }

@@ -19,6 +19,9 @@ pub fn Weeks.label(self) -> Text {
 // The person has to work in the workshop in at least one of the weeks.
 pub data Requirement { person: Person, workshop: Size, weeks: Weeks }
 
+// None of the workshop's crews runs in that week.
+pub data Closure { workshop: Int, week: Int }
+
 pub data Term {
   apprentices: List<Text> = [],
   workshops: List<Text> = [],
@@ -26,9 +29,14 @@ pub data Term {
   present: List<People> = [],                     // who is in school, for each week of the term
   apart: [People; max_people] = [0; max_people],  // who each person has to be kept from
   requirements: List<Requirement> = [],
+  closures: Set<Closure> = Set(),
 }
 
 pub fn Term.week_count(self) -> Size { @present.size }
+
+pub fn Term.is_closed(self, workshop: Int, week: Int) -> Bool {
+  @closures.has(Closure { workshop, week })
+}
 
 pub fn Term.everyone(self) -> People {
   claim every person: Person { has_bit(result, person) == (person < @apprentices.size) }

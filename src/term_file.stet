@@ -2,7 +2,7 @@
 import unicode
 import ./lines { FileError, Mistake, items, read_number, read_people, read_person }
 import ./people { People, Person, has, max_people, only }
-import ./term { Bay, Requirement, Term, Weeks, max_weeks }
+import ./term { Bay, Closure, Requirement, Term, Weeks, max_weeks }
 
 // A line's first word. Lines are applied in this order, so they can be written in any.
 table Keyword | has_subject: Bool | example: Str {
@@ -13,6 +13,7 @@ table Keyword | has_subject: Bool | example: Str {
   absent      | true              | "absent Ada: 3, 5-6"
   leaves      | true              | "leaves Ada: after week 4"
   required    | true              | "required Welding, weeks 1-4: Ada, Ben"
+  closed      | true              | "closed Welding: 3, 5-6"
 }
 
 // A line of the form "keyword subject: value".
@@ -82,6 +83,7 @@ fn Reader.apply(edit self, entry: Entry) {
     :absent => @add_absences(entry.subject, entry.value)
     :leaves => @add_leaver(entry.subject, entry.value)
     :required => @add_requirements(entry.subject, entry.value)
+    :closed => @add_closures(entry.subject, entry.value)
   }
 }
 
@@ -203,6 +205,26 @@ spec fn Reader.adds_station(
       == (before.term.requirements.has(each)
         or (each.workshop == workshop and each.weeks == weeks and group.has(each.person) and stays))
   }
+}
+
+fn Reader.add_closures(edit self, name: Str, list: Str) {
+  if name.has(',') {
+    fail Mistake { message: "expected one whole workshop, but found \"{name}\"" }
+  }
+
+  workshop = lines.read_workshop(@term, name)
+  for item in items(list) { @close(workshop, @read_weeks(item)) }
+}
+
+fn Reader.close(edit self, workshop: Size, weeks: Weeks) {
+  // Just that workshop is closed, for just those weeks, and no earlier closure is lost.
+  claim every each: Closure {
+    @term.closures.has(each)
+      == ((old self).term.closures.has(each)
+        or (each.workshop == workshop and weeks.start <= each.week < weeks.end))
+  }
+
+  for week in weeks.start..weeks.end { @term.closures.add(Closure { workshop, week }) }
 }
 
 // Reads "Ada, Ben", "everyone" or "everyone except Ada, Ben".

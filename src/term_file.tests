@@ -41,6 +41,23 @@ test "a leaver is away from then on, and keeps only the stations that were due b
   expect term.requirements.map(each => (each.person, each.weeks.end)) == [(0, 4), (2, 4), (1, 2)]
 }
 
+test "closed lines can be anywhere, in any case, and can overlap" {
+  term = parse("Closed LATHE: 1-2, 2,\n{base}closed forge: 4\nworkshop Lathe: 3\nclosed Lathe: 2-3")
+  (workshop, week) = (each(0..2), each(0..4))
+  expect term.is_closed(workshop, week) == if workshop == 0 { week == 3 } else { week < 3 }
+}
+
+test "a closed line has to name one whole workshop, and weeks of the term" {
+  expect mistake_in("closed Mill: 1") == `4: "Mill" isn't one of the term's workshops`
+  expect mistake_in("closed Forge, crew 2: 1")
+    == `4: expected one whole workshop, but found "Forge, crew 2"`
+  expect mistake_in("closed Forge: 0") == "4: there's no week 0 in a term of 4 weeks"
+  expect mistake_in("closed Forge: 1, 4-5") == "4: there's no week 5 in a term of 4 weeks"
+  expect mistake_in("closed Forge: 3-2") == "4: weeks 3-2 run backward"
+  expect mistake_in(each("closed Forge:", "closed Forge", "closed: 1"))
+    == `4: expected a line like "closed Welding: 3, 5-6"`
+}
+
 // Returns the people's names as a coordinator might list them, in any order, case and spacing.
 fn any_listing(group: [Int]) -> Text {
   var names = List<Text>()
@@ -127,7 +144,7 @@ test "a term needs weeks, apprentices and a workshop" {
 }
 
 test "a damaged file is read or refused, without a panic" (position: u8, new_byte: u8?) {
-  rules = "apart: Ada, Ben\nabsent Ben: 1-2\nleaves Ada: after week 3\n"
+  rules = "apart: Ada, Ben\nabsent Ben: 1-2\nleaves Ada: after week 3\nclosed Forge: 3-4\n"
   var input = concat([base, rules, "required Forge, weeks 1-2: everyone except Ben\n"])
   index = Int(position) % input.size
   if new_byte is some(byte) { input[index] = byte } else { input.truncate(index) }
@@ -147,6 +164,7 @@ test "no kind of line break or comment loses a line" {
     "absent Ada: 2",
     "leaves Ada: after week 2",
     "required Forge: Ben",
+    "closed Forge: 2",
   )
 
   (before, line_break) = (each("", "# A note", "absent Ben: 1 # ill"), each(samples.line_breaks))
