@@ -81,6 +81,11 @@ test "as many meet in a week as the workshops allow, in whatever order they're l
   expect pair_counts(weeks).size == best_crews.sum(size => size * (size - 1) / 2)
 }
 
+test "a hall is used in just the weeks that it's open" {
+  weeks = improved(school(3, 12, 3, "4", "workshop Hall: 12\nclosed Hall: 1, 3"), seed: each(1..4))
+  expect weeks.map(week => week[3].members) == [0, 0xfff, 0]
+}
+
 test "even a very short search moves people to free places" {
   expect pair_counts(improved(school(1, 4, 2, "3"), swaps: 500)).size == 2
 }

@@ -20,6 +20,7 @@ pub type Board {
   pub weighing: Weighing = :blended,
   pub readonly everyone: People,
   pub readonly bays: List<Bay>,
+  pub readonly closed: List<List<Bool>>,  // the bays that can't be used, by week and then by bay
   pub readonly apart: Layer,
   pub readonly first_week: Size,
   pub readonly weeks: List<Seating>,
@@ -89,6 +90,7 @@ pub fn Board.new(term: Term, past: [Week], take draft: Draft) -> Board {
     past: proof_only(past),
     everyone,
     bays: draft.bays,
+    closed: draft.closed,
     apart: term.apart,
     first_week: past.size,
     weeks,
@@ -145,7 +147,7 @@ pub inline fn Board.crewmates(self, person: Person) -> People {
 
 // Returns true if the bay isn't the person's own, and has a free place.
 pub inline fn Board.has_room_for(self, person: Person, bay: Size) -> Bool {
-  bay != @bay_of(person) and @crew(bay).count_ones() < @bays[bay].size
+  bay != @bay_of(person) and @crew(bay).count_ones() < @bays[bay].size and not @closed[@week][bay]
 }
 
 // Returns how much it would add to the cost if two people in different crews traded places.
@@ -314,6 +316,7 @@ pub spec fn Board.is_same_term(self, other: Board) -> Bool {
   @past == other.past
     and @weighing == other.weighing
     and @bays == other.bays
+    and @closed == other.closed
     and @everyone == other.everyone
     and @weeks.size == other.weeks.size
     and every at, each in @weeks { each.present == other.weeks[at].present }

@@ -14,6 +14,7 @@ const rules = """
   apart: P0, P1, P2
   apart: P3, P7
   absent P4: 2-3
+  closed Mill: 6
   required Forge: everyone
   required Mill, weeks 2-4: P0, P1
   required Mill, weeks 4-5: P0

@@ -1,7 +1,7 @@
 // A plan that's being repaired, with all that's needed to tell which rules a swap would break.
 //
-// A draft always has everyone who's present in one crew, and no crew too large. It may have pairs
-// together who should be apart, and stations that are missed.
+// A draft always has everyone who's present in one crew, no crew too large, and nobody in a bay
+// that's closed. It may have pairs together who should be apart, and stations that are missed.
 import random { Rng }
 import ./people { People, Person, has, max_people, only }
 import ./plan { Week }
@@ -22,6 +22,7 @@ pub data Seating { present: People, crews: List<People>, bay_of: [Size; max_peop
 // `weeks` covers the whole term, but those before `first_week` are past, and are left empty.
 pub type Draft {
   pub readonly bays: List<Bay>,
+  pub readonly closed: List<List<Bool>>,  // by week, and then by bay
   pub readonly first_week: Size,
   pub readonly weeks: List<Seating>,
   pub readonly stations: Stations,
@@ -61,6 +62,7 @@ pub fn Draft.in_own_bays(term: Term, past: [Week], new_weeks: [Week], edit rng: 
 fn Draft.empty(term: Term, past: [Week]) -> Draft {
   var draft = Draft {
     bays: term.bays,
+    closed: List.filled_by(term.week_count(), week => term.closed_bays(week)),
     first_week: past.size,
     weeks: term.present.map(present => Seating { present, crews: [], bay_of: [0; max_people] }),
     stations: Stations.new(term.workshops.size, plan.outstanding(term, past)),
@@ -97,6 +99,7 @@ fn Draft.keep_crews(edit self, week: Size, crews: Week, largest_first: [Size]) -
 
 // Seats as many of the crew as fit in an empty bay.
 fn Draft.fill(edit self, week: Size, bay: Size, crew: People, edit unseated: People) {
+  if @closed[week][bay] { return }
   for person in people.members(crew & unseated).first_items(@bays[bay].size) {
     @seat(week, person, bay)
     unseated &= ~only(person)
@@ -116,7 +119,7 @@ fn Draft.deal(edit self, week: Size, unseated: People, largest_first: [Size], ed
 }
 
 pub inline fn Draft.has_room(self, week: Size, bay: Size) -> Bool {
-  @weeks[week].crews[bay].count_ones() < @bays[bay].size
+  @weeks[week].crews[bay].count_ones() < @bays[bay].size and not @closed[week][bay]
 }
 
 pub inline fn Draft.workshop_of(self, week: Size, person: Person) -> Size {

@@ -10,6 +10,7 @@ const term_text = """
   apart: A, B, C
   apart: D, H
   absent E: 2-3
+  closed Mill: 3, 6
   required Forge: everyone
   required Mill, weeks 2-4: A, B
   required Mill, weeks 4-5: A
@@ -54,7 +55,7 @@ test "a swap's score is just what making it changes" (seed: u16) {
     after = past + draft.new_weeks()
     expect broken == plain_broken(term, after) - plain_broken(term, before)
     expect plan.places_everyone_once(term.present[week], after[week])
-    expect plan.fits_workshops(term, after[week])
+    expect plan.fits_workshops(term, after[week]) and plan.keeps_closures(term, week, after[week])
     expect Set.of(draft.stations.missed())
       == Set.of(plan.outstanding(term, after[..1]).filter(each => not plan.is_met(each, after)))
   }
@@ -71,5 +72,6 @@ test "any old plan gives a draft with everyone in one crew, and none too large" 
   var rng = random.new(1)
   for week, crews in Draft.new(term, [], edit rng, old_plan).new_weeks() {
     expect plan.places_everyone_once(term.present[week], crews) and plan.fits_workshops(term, crews)
+    expect plan.keeps_closures(term, week, crews)
   }
 }

@@ -54,6 +54,7 @@ fn send(term: Term, posted: Posted, edit weeks: List<Week>, week: Size, person: 
   from = moves.bay_of(weeks[week], person) else return false
   to = moves.posted_bay(term, posted, week, person) else return false
   if from == to { return false }
+  if term.is_closed(term.bays[to].workshop, week) { return false }
   crews = moved_to(weeks[week], person, to)
   if not (plan.fits_workshops(term, crews) and plan.keeps_pairs_apart(term, crews)) { return false }
 

@@ -29,3 +29,7 @@ test "one of two visits to a station is enough" {
     [0b0010, 0b0101, 0b1000],
   ]) == [[0b0011, 0b0100, 0b1000], [0b0010, 0b0101, 0b1000]]
 }
+
+test "nobody goes back to a workshop that's closed" {
+  expect sent_back("closed W2: 1", one_week, [[0b0011, 0b1100, 0]]) == [[0b0011, 0b1100, 0]]
+}

@@ -11,8 +11,13 @@ pub fn find(term: Term, past: [Week]) -> Text? {
     every planned: List<Week> { not plan.keeps_rules(term, past, planned) }
   }
 
-  places = term.bays.sum(bay => min(bay.size, max_people))
   for week in past.size..term.week_count() {
+    places = term.bays.sum(bay => if term.is_closed(bay.workshop, week) {
+      0
+    } else {
+      min(bay.size, max_people)
+    })
+
     present = term.present[week].count_ones()
     if present > places {
       prove every planned: List<Week> { not plan.keeps_rules(term, past, planned) } by {

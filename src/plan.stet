@@ -34,6 +34,7 @@ pub fn is_valid(term: Term, past: [Week], plan: [Week]) -> Bool {
     and every week in past.size..plan.size {
       places_everyone_once(term.present[week], plan[week])
         and fits_workshops(term, plan[week])
+        and keeps_closures(term, week, plan[week])
         and keeps_pairs_apart(term, plan[week])
     }
     and term.requirements.all(requirement => {
@@ -53,6 +54,12 @@ pub fn fits_workshops(term: Term, crews: [Crew]) -> Bool {
   crews.size == term.bays.size and every at, bay in term.bays {
     crews[at].workshop == bay.workshop and crews[at].members.count_ones() <= bay.size
   }
+}
+
+pub fn keeps_closures(term: Term, week: Size, crews: [Crew]) -> Bool {
+  claim result == has_no_closed_crew(term, week, crews)
+
+  crews.all(crew => crew.members == 0 or not term.is_closed(crew.workshop, week))
 }
 
 pub fn keeps_pairs_apart(term: Term, crews: [Crew]) -> Bool {
@@ -99,6 +106,7 @@ pub spec fn keeps_rules(term: Term, past: [Week], plan: [Week]) -> Bool {
     and past.is_prefix_of(plan)
     and every week in past.size..plan.size {
       is_seated(term.bays, term.present[week], plan[week])
+        and has_no_closed_crew(term, week, plan[week])
         and every crew in plan[week] { has_no_clash(term, crew.members) }
     }
     and every each in term.requirements { each.weeks.end <= past.size or is_done(each, plan) }
@@ -111,6 +119,12 @@ pub spec fn is_seated(bays: [Bay], present: People, crews: [Crew]) -> Bool {
 pub spec fn fits_bays(bays: [Bay], crews: [Crew]) -> Bool {
   crews.size == bays.size and every at, crew in crews {
     crew.workshop == bays[at].workshop and crew.members.count_ones() <= bays[at].size
+  }
+}
+
+pub spec fn has_no_closed_crew(term: Term, week: Int, crews: [Crew]) -> Bool {
+  every crew in crews {
+    if term.is_closed(crew.workshop, week) { crew.members == 0 }
   }
 }
 

@@ -38,6 +38,14 @@ test "a workshop may not be overfull, or have an extra crew" {
   expect not accepts([], [first, second + [Crew { workshop: 0, members: 0 }]])
 }
 
+test "nobody may be in a workshop while it's closed, but in the past" {
+  closing = term_file.parse(term_text.replace("apart: Ada, Ben", "closed Forge: 2"))
+  (both, lathe_only) = (week(0b1100, 0b0011), week(0, 0b0111))
+  expect is_valid(closing, [], [both, lathe_only])
+  expect not is_valid(closing, [], [both, second])
+  expect is_valid(closing, [both, second], [both, second])
+}
+
 test "a pair that's marked apart may not share a crew" {
   expect not accepts([], [first, week(0b0100, 0b0011)])
 }

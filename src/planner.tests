@@ -17,6 +17,12 @@ test "what counting rules out is explained" {
     == "W1 has 4 places in weeks 2-3, but is required for 5 apprentices"
 }
 
+test "a closed workshop has no places, but only in those weeks" {
+  term = school(3, 4, 2, "1, 2", "closed W0: 1-2\nabsent P0: 1")
+  expect obstacle(term) == "week 2 has 4 apprentices, but only 3 places"
+  expect obstacle(term, [[], []]) == "nothing"
+}
+
 test "past weeks use up time, and their visits count" {
   past: List<Week> = [[Crew { workshop: 0, members: 0b11 }]]
   expect obstacle(school(2, 2, 3, "2", "required W0: P0\nrequired W1: P0"), past) == "nothing"
@@ -39,6 +45,7 @@ type WeekNumber = Int where 1 <= it <= 2
 type Rule =
   | apart(Apprentice, Apprentice)
   | absent(Apprentice, WeekNumber)
+  | closed(Workshop, WeekNumber)
   | required(Apprentice, Workshop)
   | pinned(Apprentice, Workshop, WeekNumber)
 
@@ -46,6 +53,7 @@ fn rule_line(rule: Rule) -> Text {
   match rule {
     :apart(a, b) => if a == b { "" } else { "apart: P{a}, P{b}" }
     :absent(a, week) => "absent P{a}: {week}"
+    :closed(workshop, week) => "closed W{workshop}: {week}"
     :required(a, workshop) => "required W{workshop}: P{a}"
     :pinned(a, workshop, week) => "required W{workshop}, week {week}: P{a}"
   }

@@ -38,6 +38,11 @@ pub fn Term.is_closed(self, workshop: Int, week: Int) -> Bool {
   @closures.has(Closure { workshop, week })
 }
 
+// Returns whether each bay is closed in that week.
+pub fn Term.closed_bays(self, week: Size) -> List<Bool> {
+  @bays.map(bay => @is_closed(bay.workshop, week))
+}
+
 pub fn Term.everyone(self) -> People {
   claim every person: Person { has_bit(result, person) == (person < @apprentices.size) }
 
