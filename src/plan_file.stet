@@ -40,9 +40,17 @@ fn write_week(term: Term, week: Size, weeks: [Week]) -> Text {
     }
   }
 
+  text.add(write_closed(term, week))
   away = term.everyone() & ~term.present[week]
   if away != 0 { text.add("  # Away: {term.names(away)}\n") }
   text + "\n"
+}
+
+fn write_closed(term: Term, week: Size) -> Text {
+  claim result == closed_line(term, week)
+
+  closed = term.closed_names(week)
+  if closed.is_empty() { "" } else { "  # Closed: {closed.join(", ")}\n" }
 }
 
 fn bay_label(term: Term, bay: Size) -> Text {
@@ -61,12 +69,14 @@ spec fn ending_text(term: Term, weeks: [Week], posted: Posted?) -> [u8] {
     + (if posted is some(timetable) { moves.moves_text(term, timetable, weeks) } else { "" })
 }
 
-// A week is its heading, a line for each crew that has anyone, those who are away and a blank line.
+// A week is its heading, a line for each crew that has anyone, the workshops that are closed, those
+// who are away and a blank line.
 spec fn week_text(term: Term, weeks: [Week], week: Int) -> [u8] {
   crews = weeks.get(week) else []
   away = term.everyone() & ~(term.present.get(week) else 0)
   "Week {week + 1}\n"
     + range_list(0, crews.size).flat_map(bay => crew_line(term, crews, bay))
+    + closed_line(term, week)
     + (if away == 0 { "" } else { "  # Away: " + term.listing(away) + "\n" })
     + "\n"
 }
@@ -75,6 +85,11 @@ spec fn crew_line(term: Term, crews: [Crew], bay: Int) -> [u8] {
   crew = crews.get(bay) else return ""
   if crew.members == 0 { return "" }
   "  " + label_text(term, bay) + ": " + term.listing(crew.members) + "\n"
+}
+
+spec fn closed_line(term: Term, week: Int) -> [u8] {
+  closed = term.closed_in(week)
+  if closed.is_empty() { "" } else { "  # Closed: " + closed.join(", ") + "\n" }
 }
 
 // A workshop's crews are numbered from 1, if it has room for several.

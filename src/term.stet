@@ -43,6 +43,24 @@ pub fn Term.closed_bays(self, week: Size) -> List<Bool> {
   @bays.map(bay => @is_closed(bay.workshop, week))
 }
 
+pub fn Term.closed_names(self, week: Size) -> List<Text> {
+  claim result == @closed_in(week)
+
+  var names = List<Text>()
+  for workshop, name in @workshops {
+    if @is_closed(workshop, week) { names.push(name) }
+  }
+
+  names
+}
+
+// Each closed workshop's name once, and no other, in the order of the term's list.
+pub spec fn Term.closed_in(self, week: Int) -> [[u8]] {
+  range_list(0, @workshops.size)
+    .filter(workshop => @is_closed(workshop, week))
+    .map(workshop => @workshops.get(workshop) else "")
+}
+
 pub fn Term.everyone(self) -> People {
   claim every person: Person { has_bit(result, person) == (person < @apprentices.size) }
 
