@@ -24,7 +24,9 @@ pub fn find(term: Term, past: [Week]) -> Text? {
         week_needs_places(term, term.present[week], planned[week])
       }
 
-      return "week {week + 1} has {present.with_noun("apprentice")}, but only {places.with_noun("place")}"
+      closed = term.closed_names(week)
+      why = if closed.is_empty() { "" } else { " (closed: {closed.join(", ")})" }
+      return "week {week + 1} has {present.with_noun("apprentice")}, but only {places.with_noun("place")}{why}"
     }
   }
 
@@ -48,6 +50,10 @@ pub fn find(term: Term, past: [Week]) -> Text? {
     for workshop in 0..term.workshops.size {
       if too_few_places(term, workshop, due, weeks) is some(reason) { return reason }
     }
+  }
+
+  for each in outstanding {
+    if no_open_week(term, past, each) is some(reason) { return reason }
   }
 
   none
@@ -92,16 +98,41 @@ fn too_few_places(term: Term, workshop: Size, due: [Requirement], weeks: Weeks) 
     if each.workshop == workshop { visitors |= only(each.person) }
   }
 
+  if visitors == 0 { return none }
+  var open_weeks = 0
+  for week in weeks.start..weeks.end { open_weeks += Int(not term.is_closed(workshop, week)) }
+
   each_week =
     term.bays.sum(bay => if bay.workshop == workshop { min(bay.size, max_people) } else { 0 })
-  places = each_week * (weeks.end - weeks.start)
+  places = each_week * open_weeks
   if visitors.count_ones() <= places { return none }
   prove every planned: List<Week> { not does_within(term, planned, due, weeks) } by {
     visitors_need_places(term, planned, workshop, visitors, weeks.start, weeks.end)
   }
 
   supply = "{term.workshops[workshop]} has {places.with_noun("place")} in {weeks.label()}"
-  "{supply}, but is required for {visitors.count_ones().with_noun("apprentice")}"
+  closed = weeks.end - weeks.start - open_weeks
+  why = if closed == 0 { "" } else { " (closed for {closed.with_noun("week")})" }
+  "{supply}{why}, but is required for {visitors.count_ones().with_noun("apprentice")}"
+}
+
+// `owed` is a station that the past didn't see to.
+fn no_open_week(term: Term, past: [Week], owed: Requirement) -> Text? {
+  proved require term.requirements.has(owed),
+    owed.weeks.end > past.size,
+    not plan.is_done(owed, past)
+  claim if result is not none {
+    every planned: List<Week> { not plan.keeps_rules(term, past, planned) }
+  }
+
+  Requirement { person, workshop, weeks } = owed
+  left = Weeks { start: max(weeks.start, past.size), end: weeks.end }
+  for week in left.start..left.end {
+    if has(term.present[week], person) and not term.is_closed(workshop, week) { return none }
+  }
+
+  need = "{term.apprentices[person]} needs {term.workshops[workshop]} in {left.label()}"
+  "{need}, but is away whenever it's open"
 }
 
 // In those weeks, the plan has a place for everyone, and sees to every station that's due.

@@ -19,8 +19,19 @@ test "what counting rules out is explained" {
 
 test "a closed workshop has no places, but only in those weeks" {
   term = school(3, 4, 2, "1, 2", "closed W0: 1-2\nabsent P0: 1")
-  expect obstacle(term) == "week 2 has 4 apprentices, but only 3 places"
+  expect obstacle(term) == "week 2 has 4 apprentices, but only 3 places (closed: W0)"
   expect obstacle(term, [[], []]) == "nothing"
+}
+
+test "a closure lets nobody off a station" {
+  expect obstacle(school(3, 4, 3, "2", "required W1: everyone\nclosed W1: 1, 3"))
+    == "W1 has 2 places in weeks 1-3 (closed for 2 weeks), but is required for 4 apprentices"
+  expect obstacle(school(3, 4, 3, "2", "required W1, week 2: P3\nclosed W1: 2"))
+    == "W1 has 0 places in week 2 (closed for 1 week), but is required for 1 apprentice"
+
+  term = school(3, 4, 3, "2", "required W1: P3\nclosed W1: 2\nabsent P3: 3")
+  expect obstacle(term) == "nothing"
+  expect obstacle(term, [[]]) == "P3 needs W1 in weeks 2-3, but is away whenever it's open"
 }
 
 test "past weeks use up time, and their visits count" {
