@@ -99,14 +99,16 @@ fn matches_plain(term: Term, kept: Size, swaps: Int, seed: Int) -> Bool {
   if not repair.repair(edit working, 2000, edit rng).is_empty() { return false }
   expected = plain_anneal.improve(working, past, swaps, rng)
   expect improve(term, past, working, swaps, rng) == expected
+  expect plan.is_valid(term, past, past + expected)
   true
 }
 
 test "real terms get the plain search's plan" {
   rules = "absent P0: 2\nabsent P1: 2-3\nabsent P9: 3\napart: P2, P3, P4\napart: P5, P23\n"
-  term = match each(0..3) {
+  term = match each(0..4) {
     0 => school(20, 64, 8, "4, 4", full_rotation(8) + rules)
     1 => school(9, 64, 8, "4, 4", full_rotation(6) + rules)
+    2 => school(12, 64, 9, "4, 4", full_rotation(6) + rules + "closed W1: 3, 5-6\nclosed W8: 12")
     else => school(12, 24, 3, "3, 8", full_rotation(2) + rules)
   }
 

@@ -14,6 +14,7 @@ pub type Course {
   pub readonly names: List<Text>,
   rooms: List<Room> = [],
   away: Set<(Text, Int)> = Set(),
+  closed: Set<(Text, Int)> = Set(),
   apart: Set<(Text, Text)> = Set(),
   stations: List<Station> = [],
   lines: List<Text> = [],
@@ -33,6 +34,7 @@ pub fn any_course() -> Course {
   course.write("apprentices: {course.names.join(", ")}")
   places = size + Sim.below(4)
   while course.rooms.sum(room => room.size) < places { course.add_workshop() }
+  for _ in 0..sim.one_of([0, 1, 4]) { course.add_closure(1) }
   for _ in 0..Sim.below(size + 1) { course.add_absence() }
   hidden = course.any_plan()
   for _ in 0..Sim.below(hidden.size + 1) { course.add_station(sim.one_of(hidden)) }
@@ -55,6 +57,22 @@ fn Course.add_workshop(edit self) {
   @write("workshop {workshop}: {sizes.map(size => "{size}").join(", ")}")
 }
 
+// Closes a workshop for a week or two, from the given week or later, and builds more if need be.
+fn Course.add_closure(edit self, from: Int) {
+  (workshop, first) = (sim.one_of(@rooms).workshop, from + Sim.below(@weeks - from + 1))
+  last = min(first + Sim.below(2), @weeks)
+  for week in first..=last {
+    @closed.add((workshop, week))
+    while @open_rooms(week).sum(room => room.size) < @names.size { @add_workshop() }
+  }
+
+  @write("closed {workshop.upper_ascii()}: {first}" + if last > first { "-{last}" } else { "" })
+}
+
+fn Course.open_rooms(self, week: Int) -> List<Room> {
+  @rooms.filter(room => not @closed.has((room.workshop, week)))
+}
+
 fn Course.add_absence(edit self) {
   (name, first) = (sim.one_of(@names), 1 + Sim.below(@weeks))
   last = min(first + Sim.below(2), @weeks)
@@ -65,7 +83,7 @@ fn Course.add_absence(edit self) {
 fn Course.any_plan(self) -> List<Placement> {
   var plan = List<Placement>()
   for week in 1..=@weeks {
-    var free = @rooms.flat_map(room => List.filled_by(room.size, _ => room))
+    var free = @open_rooms(week).flat_map(room => List.filled_by(room.size, _ => room))
     for name in @present(week) {
       plan.push(Placement { week, name, room: free.swap_remove(Sim.below(free.size)) })
     }
@@ -113,8 +131,9 @@ pub fn Course.timetable(self, printed: Str) -> Timetable {
   }
 }
 
-// Changes the rules from the given week on. Those who were away are back, and there are new
-// absences, stations and pairs to keep apart. Together with the old rules, they may leave no plan.
+// Changes the rules from the given week on. Those who were away are back, closed workshops are
+// open, and there are new absences, closures, stations and pairs to keep apart. Together with the
+// old rules, they may leave no plan.
 pub fn Course.upset(edit self, timetable: Timetable, from: Int) {
   @lines.retain(line => not line.starts_with("absent "))
   @away.retain(absence => absence.1 < from)
@@ -123,6 +142,11 @@ pub fn Course.upset(edit self, timetable: Timetable, from: Int) {
   }
 
   for (name, week) in copy @away { @write("absent {name}: {week}") }
+
+  @lines.retain(line => not line.starts_with("closed "))
+  @closed.retain(closure => closure.1 < from)
+  for (workshop, week) in copy @closed { @write("closed {workshop}: {week}") }
+  for _ in 0..Sim.below(3) { @add_closure(from) }
 
   hidden = timetable.placements.filter(each => each.week < from)
     + @any_plan().filter(each => each.week >= from)
@@ -164,7 +188,7 @@ fn is_done(station: Station, plan: [Placement]) -> Bool {
 
 fn Course.check_week(self, week: Int, lines: [Str]) -> List<Placement> {
   expect lines[0] == "Week {week}"
-  var placed = List<Placement>(), away = ""
+  var placed = List<Placement>(), closed = "", away = ""
   for line in lines[1..] {
     (label, some(names)) = line.trim().cut_text(": ") else panic("a crew's line has a colon")
     if label == "# Away" {
@@ -172,13 +196,23 @@ fn Course.check_week(self, week: Int, lines: [Str]) -> List<Placement> {
       continue
     }
 
-    room = @rooms.first_where(each => each.label == label) else panic("there's no such crew")
+    if label == "# Closed" {
+      expect away == ""
+      closed = names
+      continue
+    }
+
+    expect closed == ""
+    room = @open_rooms(week).first_where(each => each.label == label)
+      else panic("no such crew runs that week")
     for name in names.split_text(", ") { placed.push(Placement { week, name, room }) }
     expect placed.count(each => each.room == room) <= room.size
   }
 
   expect placed.map(each => each.name).sorted() == @present(week).sorted()
   expect away == @names.filter(name => @away.has((name, week))).join(", ")
+  workshops = @lines.filter_map(line => line.cut(':').0.strip_prefix("workshop "))
+  expect closed == workshops.filter(workshop => @closed.has((workshop, week))).join(", ")
   placed
 }
 
@@ -236,6 +270,7 @@ fn Course.allows(self, plan: List<Placement>, added: Placement) -> Bool {
   crew = plan.filter(each => each.week == added.week and each.room == added.room)
   whole = plan + [added]
   crew.size < added.room.size
+    and not @closed.has((added.room.workshop, added.week))
     and crew.all(each => not @apart.has((each.name, added.name)))
     and @stations.all(station => station.name != added.name or is_done(station, whole))
 }

@@ -1,5 +1,5 @@
 // Helpers for tests that try every plan of a small term.
-import ./people { People }
+import ./people
 import ./plan { Crew, Week }
 import ./term { Term }
 
@@ -19,14 +19,15 @@ pub fn rank(weeks: [Week], size: Size) -> (Int, Int) {
   (met, -repeats)
 }
 
-// Returns each way to put these people in the term's bays, without overfilling any.
-pub fn every_week(term: Term, present: People) -> List<Week> {
+// Returns each way to put that week's people in the bays that are open, without overfilling any.
+pub fn every_week(term: Term, number: Size) -> List<Week> {
   var weeks = [term.bays.map(bay => Crew { workshop: bay.workshop, members: 0 })] + List<Week>()
-  for person in people.members(present) {
+  for person in people.members(term.present[number]) {
     var longer = List<Week>()
     for week in weeks {
       for at, bay in term.bays {
         if week[at].members.count_ones() == bay.size { continue }
+        if term.is_closed(bay.workshop, number) { continue }
         var changed = copy week
         changed[at].members |= people.only(person)
         longer.push(changed)

@@ -6,12 +6,12 @@ import ./term { Term }
 
 // Tries every way to finish the plan. Returns none if none of them keeps the rules.
 fn best_rank(term: Term, past: [Week], so_far: [Week]) -> (Int, Int)? {
-  present = term.present.get(so_far.size) else {
+  if so_far.size == term.week_count() {
     if not plan.is_valid(term, past, so_far) { return none }
     return rank(so_far, term.apprentices.size)
   }
 
-  every_week(term, present).filter_map(week => best_rank(term, past, so_far + [week])).max()
+  every_week(term, so_far.size).filter_map(week => best_rank(term, past, so_far + [week])).max()
 }
 
 // The past has the same few weeks over and over, so some pairs have many repeats and some none.
@@ -27,10 +27,15 @@ test "a small term gets the best plan that there is" (seed: u8) {
     rules.add("required W1, weeks {kept + 1}-{kept + new_weeks}: P1\n")
   }
 
-  term = school(kept + new_weeks, size, 0, "", rules)
-  usual = List.filled_by(1 + Sim.below(3), _ => sim.one_of(every_week(term, term.present[0])))
+  before = school(kept + new_weeks, size, 0, "", rules)
+  usual = List.filled_by(1 + Sim.below(3), _ => sim.one_of(every_week(before, 0)))
   past = List.filled_by(kept, week => usual[week % usual.size])
 
-  best = best_rank(term, past, past) else return
-  expect rank(planner.make_plan(term, past, Effort { swaps_per_week: 100_000, seed }), size) == best
+  // It's tried as it is, and then with a workshop closed for a week.
+  closure = "closed W{Sim.below(bays)}: {kept + 1 + Sim.below(new_weeks)}"
+  for term in [before, school(kept + new_weeks, size, 0, "", rules + closure)] {
+    best = best_rank(term, past, past) else continue
+    expect rank(planner.make_plan(term, past, Effort { swaps_per_week: 100_000, seed }), size)
+      == best
+  }
 }

@@ -28,11 +28,11 @@ fn Case.judge(self, weeks: [Week]) -> Outcome {
 
 // Tries every way to finish the plan.
 fn Case.outcomes(self, so_far: [Week]) -> List<Outcome> {
-  present = @term.present.get(so_far.size) else {
+  if so_far.size == @term.week_count() {
     return if plan.is_valid(@term, @past, so_far) { [@judge(so_far)] } else { [] }
   }
 
-  every_week(@term, present).flat_map(week => @outcomes(so_far + [week]))
+  every_week(@term, so_far.size).flat_map(week => @outcomes(so_far + [week]))
 }
 
 fn case_of(old_term: Term, old_weeks: [Week], term: Term, kept: Size) -> Case {
@@ -53,17 +53,23 @@ fn case_of(old_term: Term, old_weeks: [Week], term: Term, kept: Size) -> Case {
   }
 }
 
-// Someone may have left or joined, a crew may have changed size, there may be new rules, and the
-// old plan may stop short.
+// Someone may have left or joined, a crew may have changed size, a workshop may be closed, there
+// may be new rules, and the old plan may stop short.
 fn any_small_case() -> Case {
   (size, new_weeks, bays) = sim.one_of([(3, 3, 2), (4, 2, 3), (5, 2, 2), (6, 1, 3), (7, 1, 2)])
   kept = sim.one_of([0, 1, 3])
   weeks = kept + new_weeks
   sizes = List.filled_by(bays, _ => size.ceil_div(bays) + Sim.below(2))
   var old_rules = "", rules = ""
+  has_closure = Sim.below(3) == 0
+  extra = if has_closure { size.ceil_div(bays - 1) - size.ceil_div(bays) } else { 0 }
   for bay, room in sizes {
     old_rules.add("workshop W{bay}: {room}\n")
-    rules.add("workshop W{bay}: {room + sim.one_of([-1, 0, 0, 1])}\n")
+    rules.add("workshop W{bay}: {room + extra + sim.one_of([-1, 0, 0, 1])}\n")
+  }
+
+  if has_closure {
+    rules.add("closed W{Sim.below(bays)}: {weeks - Sim.below(new_weeks)}\n")
   }
 
   if Sim.below(3) == 0 { old_rules.add("absent P0: {weeks}\n") }
@@ -75,7 +81,7 @@ fn any_small_case() -> Case {
 
   old_term = school(weeks, size, 0, "", old_rules)
   old_weeks = List.filled_by(weeks - sim.one_of([0, 0, 1]), week => {
-    sim.one_of(every_week(old_term, old_term.present[week]))
+    sim.one_of(every_week(old_term, week))
   })
 
   case_of(old_term, old_weeks, school(weeks, size, 0, "", rules), kept)

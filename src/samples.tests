@@ -46,12 +46,19 @@ pub fn any_term() -> Term {
   size = sim.one_of([1 + Sim.below(8), 1 + Sim.below(24), 1 + Sim.below(64), 64])
   largest = sim.one_of([1, 2, 3, 4, 4, 8, 20, 100])
   wanted = size + sim.one_of([0, 0, 1, 4, size, 2 * size])
-  var rules = "", places = 0, workshops = 0
+  var rules = "", places = 0, workshops = 0, spare = List.filled(weeks, wanted - size)
   while places < wanted {
     sizes = List.filled_by(1 + Sim.below(3), _ => sim.one_of([largest, Sim.below(largest + 1)]))
     rules.add("workshop W{workshops}: {sizes.map(each => "{each}").join(", ")}\n")
     if sizes.sum() * weeks >= size and workshops < weeks - 1 and Sim.below(3) > 0 {
       rules.add("required W{workshops}: everyone\n")
+    }
+
+    for week, edit unused in spare {
+      if sizes.sum() <= unused and Sim.below(4) == 0 {
+        rules.add("closed W{workshops}: {week + 1}\n")
+        unused -= sizes.sum()
+      }
     }
 
     places += sizes.sum()
