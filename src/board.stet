@@ -32,9 +32,9 @@ pub type Board {
   pub readonly visits: Visits,  // likewise
 }
   claim @past.size == @first_week and @first_week <= @week < @weeks.size
-  claim @crewmates.size == @weeks.size
+  claim @crewmates.size == @weeks.size and @closed.size == @weeks.size
   claim every at in @first_week..@weeks.size {
-    has_room(@bays, @weeks[at].crews) and @weeks[at].present & ~@everyone == 0
+    has_room(@bays, @closed[at], @weeks[at].crews) and @weeks[at].present & ~@everyone == 0
   }
   claim every at in @first_week..@weeks.size {
     are_crewmates(@crewmates[at], @weeks[at].crews) or (at == @week and @has_changed)
@@ -45,6 +45,7 @@ pub type Board {
 // The draft has to keep every rule. Its last week is left open.
 pub fn Board.new(term: Term, past: [Week], take draft: Draft) -> Board {
   require draft.first_week == past.size, past.size < draft.weeks.size
+  require draft.closed.size == draft.weeks.size
   claim result.past == past and result.planned() == past + draft.proposal()
 
   (everyone, last) = (term.everyone(), draft.weeks.size - 1)
@@ -53,11 +54,11 @@ pub fn Board.new(term: Term, past: [Week], take draft: Draft) -> Board {
     invariant weeks.size == week
     invariant every at in past.size..week { weeks[at].crews == draft.weeks[at].crews }
     invariant every at in past.size..week {
-      has_room(draft.bays, weeks[at].crews) and weeks[at].present & ~everyone == 0
+      has_room(draft.bays, draft.closed[at], weeks[at].crews) and weeks[at].present & ~everyone == 0
     }
 
     drafted = draft.weeks[week]
-    if not fits(draft.bays, drafted.crews) or drafted.present & ~everyone != 0 {
+    if not fits(draft.bays, draft.closed[week], drafted.crews) or drafted.present & ~everyone != 0 {
       panic("a draft fits its term")
     }
 
@@ -102,10 +103,12 @@ pub fn Board.new(term: Term, past: [Week], take draft: Draft) -> Board {
   }
 }
 
-fn fits(bays: [Bay], crews: [People]) -> Bool {
-  claim result == has_room(bays, crews)
+fn fits(bays: [Bay], closed: [Bool], crews: [People]) -> Bool {
+  claim result == has_room(bays, closed, crews)
 
-  crews.size == bays.size and every at, crew in crews { crew.count_ones() <= bays[at].size }
+  crews.size == bays.size and closed.size == bays.size and every at, crew in crews {
+    crew.count_ones() <= bays[at].size and (crew == 0 or not closed[at])
+  }
 }
 
 // Closes the week that's open, and opens this one.
@@ -145,7 +148,7 @@ pub inline fn Board.crewmates(self, person: Person) -> People {
   @crew(@bay_of(person)) & ~only(person)
 }
 
-// Returns true if the bay isn't the person's own, and has a free place.
+// Returns true if the bay isn't the person's own, and is open and has a free place.
 pub inline fn Board.has_room_for(self, person: Person, bay: Size) -> Bool {
   bay != @bay_of(person) and @crew(bay).count_ones() < @bays[bay].size and not @closed[@week][bay]
 }
@@ -341,6 +344,8 @@ spec fn laid_out(past: [Week], bays: [Bay], crews: [[People]]) -> [Week] {
   })
 }
 
-spec fn has_room(bays: [Bay], crews: [People]) -> Bool {
-  crews.size == bays.size and every at, bay in bays { crews[at].count_ones() <= bay.size }
+spec fn has_room(bays: [Bay], closed: [Bool], crews: [People]) -> Bool {
+  crews.size == bays.size and closed.size == bays.size and every at, bay in bays {
+    crews[at].count_ones() <= if closed[at] { 0 } else { bay.size }
+  }
 }

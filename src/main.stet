@@ -9,12 +9,13 @@ import ./going_back
 import ./lines { FileError }
 import ./moves
 import ./past { Past }
+import ./people { Person }
 import ./plan { Week }
 import ./plan_file
 import ./planner { Effort, NoPlan }
 import ./posted
 import ./replanner { TooManyMoves }
-import ./term { Term }
+import ./term { Closure, Term }
 import ./term_file
 
 // Rotates apprentices through crews and workshops, so that they work with as many classmates as
@@ -108,6 +109,17 @@ claim before plan_file.write(term, _, weeks, timetable) {
   every cli.read<Options>(_, _, _, _, _) returned options {
     if options.command is :replan(_, _, replan) and replan.keep {
       timetable is some(posted_weeks) and going_back.has_no_needless_move(term, posted_weeks, weeks)
+    }
+  }
+}
+
+// No plan is written that has anyone in a workshop while it's closed, other than in its past.
+claim before plan_file.write(term, so_far, weeks, _) {
+  every week in so_far.weeks.size..weeks.size {
+    every person: Person, closure: Closure {
+      if term.closures.has(closure) and closure.week == week {
+        not plan.works_in(weeks[week], person, closure.workshop)
+      }
     }
   }
 }

@@ -21,7 +21,7 @@ pub fn find(term: Term, past: [Week]) -> Text? {
     present = term.present[week].count_ones()
     if present > places {
       prove every planned: List<Week> { not plan.keeps_rules(term, past, planned) } by {
-        week_needs_places(term, term.present[week], planned[week])
+        week_needs_places(term, week, term.present[week], planned[week])
       }
 
       closed = term.closed_names(week)
@@ -100,7 +100,11 @@ fn too_few_places(term: Term, workshop: Size, due: [Requirement], weeks: Weeks) 
 
   if visitors == 0 { return none }
   var open_weeks = 0
-  for week in weeks.start..weeks.end { open_weeks += Int(not term.is_closed(workshop, week)) }
+  for week in weeks.start..weeks.end {
+    invariant open_weeks == weeks_open(term, workshop, weeks.start, week)
+
+    open_weeks += Int(not term.is_closed(workshop, week))
+  }
 
   each_week =
     term.bays.sum(bay => if bay.workshop == workshop { min(bay.size, max_people) } else { 0 })
@@ -144,7 +148,10 @@ spec fn does_within(term: Term, planned: [Week], due: [Requirement], weeks: Week
 
 spec fn is_seated_within(term: Term, planned: [Week], start: Int, end: Int) -> Bool {
   planned.size == term.present.size and every week, crews in planned {
-    if start <= week < end { plan.is_seated(term.bays, term.present[week], crews) }
+    if start <= week < end {
+      plan.is_seated(term.bays, term.present[week], crews)
+        and plan.has_no_closed_crew(term, week, crews)
+    }
   }
 }
 
@@ -158,4 +165,12 @@ spec fn places_in(bays: [Bay], workshop: Int) -> Int {
   claim result >= 0
 
   bays.sum(bay => if bay.workshop == workshop { min(bay.size, max_people) } else { 0 })
+}
+
+spec fn weeks_open(term: Term, workshop: Int, start: Int, end: Int) -> Int {
+  range_list(start, end).count(week => not term.is_closed(workshop, week))
+}
+
+spec fn open_places(term: Term, week: Int, bays: [Bay]) -> Int {
+  bays.sum(bay => if term.is_closed(bay.workshop, week) { 0 } else { min(bay.size, max_people) })
 }

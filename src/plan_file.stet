@@ -72,6 +72,8 @@ spec fn ending_text(term: Term, weeks: [Week], posted: Posted?) -> [u8] {
 // A week is its heading, a line for each crew that has anyone, the workshops that are closed, those
 // who are away and a blank line.
 spec fn week_text(term: Term, weeks: [Week], week: Int) -> [u8] {
+  opaque
+
   crews = weeks.get(week) else []
   away = term.everyone() & ~(term.present.get(week) else 0)
   "Week {week + 1}\n"

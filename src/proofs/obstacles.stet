@@ -1,20 +1,20 @@
 // The counting behind each obstacle: what any plan that keeps the rules must have room for.
 part of obstacles
 
-proof fn week_needs_places(term: Term, present: People, crews: [Crew]) {
-  require plan.is_seated(term.bays, present, crews)
-  claim present.count_ones() <= term.bays.sum(bay => min(bay.size, max_people))
+proof fn week_needs_places(term: Term, week: Int, present: People, crews: [Crew]) {
+  require plan.is_seated(term.bays, present, crews), plan.has_no_closed_crew(term, week, crews)
+  claim present.count_ones() <= open_places(term, week, term.bays)
 
   plan.crews_add_up(present, crews)
-  crews_fit_places(term.bays, crews)
+  crews_fit_places(term, week, term.bays, crews)
 }
 
-proof fn crews_fit_places(bays: [Bay], crews: [Crew]) {
-  require plan.fits_bays(bays, crews)
-  claim crews.sum(crew => crew.members.count_ones()) <= bays.sum(bay => min(bay.size, max_people))
+proof fn crews_fit_places(term: Term, week: Int, bays: [Bay], crews: [Crew]) {
+  require plan.fits_bays(bays, crews), plan.has_no_closed_crew(term, week, crews)
+  claim crews.sum(crew => crew.members.count_ones()) <= open_places(term, week, bays)
 
   if bays.size > 0 {
-    crews_fit_places(bays[..bays.size - 1], crews[..bays.size - 1])
+    crews_fit_places(term, week, bays[..bays.size - 1], crews[..bays.size - 1])
   }
 }
 
@@ -121,7 +121,8 @@ proof fn staff_fit_places(bays: [Bay], crews: [Crew], workshop: Int) {
   }
 }
 
-// Each week takes no more than its places off the list of those who are waiting.
+// Each week that it's open, a workshop takes no more than its places off the list of those who are
+// waiting.
 proof fn visitors_need_places(
   term: Term,
   planned: [Week],
@@ -136,10 +137,11 @@ proof fn visitors_need_places(
   }
 
   decreases end - start
-  claim visitors.count_ones() <= places_in(term.bays, workshop) * (end - start)
+  claim visitors.count_ones()
+    <= places_in(term.bays, workshop) * weeks_open(term, workshop, start, end)
 
   if end == start { return }
-  if end > planned.size {
+  if end > planned.size or term.is_closed(workshop, end - 1) {
     visitors_need_places(term, planned, workshop, visitors, start, end - 1)
   } else {
     here = staff(planned[end - 1], workshop)
