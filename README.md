@@ -50,6 +50,16 @@ Lines can come in any order, and `#` starts a comment. The first three kinds are
 | `absent Ada: 3, 5-6` | Weeks away |
 | `leaves Ada: after week 4` | Away from then on, and let off any station whose weeks run later |
 | `apart: Ada, Ben` | They never share a crew. With more names, no two of them do |
+| `closed Welding: 3, 5-6` | Weeks in which none of the workshop's crews runs. It can't name a single crew |
+
+A week that's planned with a closure says so, after its crews:
+
+    Week 3
+      Joinery: Ada, Ben
+      # Closed: Welding, Wiring
+      # Away: Cho
+
+In an old plan, that line is only a comment.
 
 ## Replanning
 
@@ -83,9 +93,9 @@ posted week, put in another crew than their posted one, even in the same worksho
 away is just taken out, and someone with no posted crew is *added* to one. Weeks that the old plan
 doesn't reach are planned as usual, and those beyond the term's end are ignored.
 
-All the rules still hold, so a new `apart` line, a station that's still owed, or a crew that has
-shrunk or gone can force moves. If no plan within N is found, the exit code is 1, and the message
-gives the fewest moves found. The summary ends with who has to be told:
+All the rules still hold, so a new `apart` line, a station that's still owed, a closure, or a crew
+that has shrunk or gone can force moves. If no plan within N is found, the exit code is 1, and the
+message gives the fewest moves found. The summary ends with who has to be told:
 
       Moves: 1
         Ada in week 2: from Welding, crew 2 to Joinery
@@ -129,9 +139,10 @@ The proofs are about the term as it was read, and about runs that finish. They d
 panic.
 
 **Checked on every run.** In each newly planned week, everyone present is in exactly one crew, nobody
-who is away is in any, no crew is over its size, and no pair marked apart shares a crew. Every
-required station whose weeks haven't all passed is done. It's proved that the check accepts just the
-plans that keep these rules, and that no plan is printed unless it has passed.
+who is away is in any, no crew is over its size, nobody is in a workshop that's closed, and no pair
+marked apart shares a crew. Every required station whose weeks haven't all passed is done. It's
+proved that the check accepts just the plans that keep these rules, and that no plan is printed
+unless it has passed.
 
 **Proved of what you read.**
 - The term is read from the whole of the file that the command names.
@@ -139,7 +150,7 @@ plans that keep these rules, and that no plan is printed unless it has passed.
 - The output is the past, then the new weeks, then the summary, and nothing else. The summary ends
   with the moves just if `--keep` or `--moves` was given.
 - Each new week lists just the crews that were checked, with their workshops and their members'
-  names, and those who are away.
+  names, then just the workshops that are closed, in the term's order, and those who are away.
 - The past that's printed is the old plan's file, byte for byte, up to its end, its summary or the
   heading of the week to plan again. The past that's counted comes from those same lines, with one
   crew for each crew's line. It has each person who was present in one crew, and nobody else in any.
@@ -177,7 +188,8 @@ ranked one.
 **Only tested.**
 - Reading the term file's lines, including splitting a list and matching a name. Given those, it's
   proved that an `apart` group marks just its own pairs, that `everyone except` lets off just those
-  who are named, and that a group's station goes to just those of them who don't leave first.
+  who are named, that a group's station goes to just those of them who don't leave first, and that
+  closing a workshop for a run of weeks closes just those, and undoes no other closure.
 - In an old plan, telling a heading, a comment and a crew's line apart, finding the workshop and the
   people that a line names, and refusing a crew that's on two lines.
 - Reading the posted weeks, and refusing a slip in them.
@@ -201,5 +213,8 @@ can with the default options, and slow/ranking.sh tries more of them.
 The model checks the moves of generated replans too, and small ones are compared with trying every
 plan (src/replanner.tests). test/posted.py replans a year for 64, and 520 weeks, around their
 timetables.
+
+The generated terms have closures too, and test/closed.py closes workshops in a year for 64, and in
+520 weeks.
 
 `stet prove --list-claims` lists the claims. Their lemmas are in src/proofs/.
