@@ -3,6 +3,9 @@ import ./samples { full_rotation, school }
 
 const brief = Effort { swaps_per_week: 5000, seed: 1 }
 
+// In a term of two weeks, this is enough for the repair to get to its blind swaps.
+const patient = Effort { swaps_per_week: 200_000, seed: 1 }
+
 fn obstacle(term: Term, past: List<Week> = []) -> Text {
   _ = make_plan(term, past, brief) catch :impossible(reason) { return reason }
   "nothing"
@@ -95,10 +98,17 @@ test "a small term is planned exactly when it has a plan" (
 ) {
   lines = rules.map(rule_line).join("\n")
   term = school(2, 4, 0, "", "workshop W0: {a}\nworkshop W1: {b}\n{lines}")
-  _ = make_plan(term, [], Effort { ..brief, seed }) catch _ {
+  _ = make_plan(term, [], Effort { ..patient, seed }) catch _ {
     expect not has_any_plan(term)
     return
   }
 
   expect has_any_plan(term)
+}
+
+// With only 5,000 swaps, nearly half of all seeds give up on this one.
+test "a small term with a dead end is planned" {
+  rules = "apart: P1, P0\napart: P1, P2\nabsent P3: 1\nrequired W1: P1\nrequired W0: P0, P1, P3"
+  term = school(2, 4, 2, "2", rules)
+  expect plan.is_valid(term, [], make_plan(term, [], Effort { ..patient, seed: each(1..10) }))
 }
