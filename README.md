@@ -136,7 +136,7 @@ replan. At the end, anyone who can go back to their posted crew is sent there (s
 ## What's proved, checked and tested
 
 The proofs are about the term as it was read, and about runs that finish. They don't rule out a
-panic.
+panic. Nothing proves that a plan is the best by the ranking, or close to it.
 
 **Checked on every run.** In each newly planned week, everyone present is in exactly one crew, nobody
 who is away is in any, no crew is over its size, nobody is in a workshop that's closed, and no pair
@@ -156,34 +156,41 @@ unless it has passed.
   crew for each crew's line. It has each person who was present in one crew, and nobody else in any.
 - Every number in the summary, each repeat that it lists and each "Missed" line follows from the
   crews, past and new, however many weeks there are. No repeat or missed station is left out.
-- If it says "no plan is possible", then no plan keeps the rules.
+- If it says "no plan is possible", then no plan keeps the rules. In a replan, that means no plan
+  with the same past.
 
 **Proved of `--keep` and `--moves`,** for the posted weeks as they were read.
 - The list has every move and addition, in order, and nothing else, and its count is exact.
 - With `--keep`, nobody is moved who could simply go back to their posted crew without breaking a
   rule.
+- With `--moves N`, no plan with more than N moves is printed.
+
+**Proved of the searches.** It's only tested that the command gives each search your options, such
+as the N of `--moves`, and prints the plan that the search found.
+
+For `--keep` and `--moves`:
 - If the rest of the term is all posted, and keeps the rules once those who are away are taken out,
   then `--keep` moves nobody.
-- `--keep` has no plan only if there's none, or if a plain replan finds none either.
-- With `--moves N`, no plan with more than N moves is printed. If `--keep`'s plan is within N, there
-  is an answer, and it's at least as good by `--moves`'s order.
+- `--keep` finds a plan whenever a plain replan does.
+- If `--keep`'s plan has at most N moves, then `--moves N` finds a plan too, and it's at least as
+  good by `--moves`'s order.
 
-**Proved of the search.** This is the one that plans weeks afresh. A plan's *cost* weighs new pairs,
-repeats and crews of one (src/costs.stet). The main pass has a blended cost, and all else uses the
-ranked one.
-- Of two plans of up to 520 weeks, with nobody in two crews at once, one has the lower ranked cost
-  just if it's better by the ranking above (src/ranking.stet).
+The search that plans weeks afresh gives each plan a *cost*, which weighs new pairs, repeats and
+crews of one (src/costs.stet). The main pass uses a quick *blended* cost, and all else a *ranked*
+one.
+- The ranked cost puts plans in exactly the order of the ranking above (src/ranking.stet).
 - The layered masks always give each pair's exact number of meetings, in all the weeks but the one
   that's being worked on.
-- A swap's score is just what it would add to the whole plan's cost. That's also so in a sweep, whose
-  sums of bytes are never wrong through overflow. A sweep needs each try's allowance to be 30 or
-  less, which is checked as the search runs.
-- A chain or a move of two that's taken back leaves the crews as they were.
-- The annealing's plan never has a higher ranked cost than the one that it was given, or than any
-  pass's result. No pass's result costs more than its start, by that pass's own cost.
-- The test for stopping early only passes a plan that keeps the rules if no other such plan has a
-  lower ranked cost. The test for skipping the short passes only passes a plan if none that keeps
-  the rules has more pairs, with a crew of one counted as four lost.
+- A swap's score is just what it would add to the whole plan's cost. That's also so when 64 are
+  scored at once, in bytes. Those can't overflow so long as no try is allowed to add more than 30 to
+  the cost, which is checked as the search runs.
+- Trying several swaps together, and taking them back, leaves the crews as they were.
+- The annealing's plan ranks at least as high as the one that it started from, and as every pass's
+  result. No pass's result costs more than its start, by that pass's own cost.
+- A plan that's judged unbeatable, so that the search stops early, really is: no plan that keeps the
+  rules ranks higher.
+- When a plan is judged to have every pair, so that the short passes are skipped, no plan that keeps
+  the rules has more, with a crew of one counted as four lost.
 
 **Only tested.**
 - Reading the term file's lines, including splitting a list and matching a name. Given those, it's
@@ -199,8 +206,8 @@ ranked one.
   for a hard term.
 - The wording of the reasons for having no plan, and the exit codes.
 - That the search finds a plan, and a good one: mending broken rules, which swaps it tries and
-  accepts, and that those keep pairs apart and stations done. A slip in that last would fail the
-  check, and stop the program. So it isn't proved that a plan is the best by the ranking.
+  accepts, and that those keep pairs apart and stations done. A swap that broke a rule would fail
+  the check, and stop the program.
 
 Generated terms are planned and replanned, and a separate model checks the printed text
 (src/coordinator.tests). Small terms are compared with trying every plan, for whether there is one
