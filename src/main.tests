@@ -768,3 +768,91 @@ test "a past week is kept and counted, though its workshop is now marked closed"
     expect replanned(term, before_closure, "--keep") == CommandResult { stdout: after_closure }
   })
 }
+
+test "a class that can go through a full rotation together does" with scenarios {
+  term = """
+    weeks: 3
+    apprentices: Ada, Ben, Cho
+    workshop Welding: 4
+    workshop Joinery: 4
+    workshop Wiring: 4
+    required Welding: everyone
+    required Joinery: everyone
+    required Wiring: everyone
+    required Welding, week 1: Ada
+    required Wiring, week 2: Ada
+    """
+
+  with_term(term, () => {
+    expect run_command("plan term --swaps 20000 --seed {each(1..4)}") == CommandResult {
+      stdout: """
+        Week 1
+          Welding: Ada, Ben, Cho
+
+        Week 2
+          Wiring: Ada, Ben, Cho
+
+        Week 3
+          Joinery: Ada, Ben, Cho
+
+        Summary
+          Pairs who work together: 3 of 3
+          Classmates each works with: 2 of 2
+          Repeated pairings: 6
+            Ada with Ben (3 weeks), Cho (3 weeks)
+            Ben with Cho (3 weeks)
+
+        """,
+    }
+  })
+}
+
+test "a leaver's place in a full rotation leaves nobody alone" with scenarios {
+  term = """
+    weeks: 4
+    apprentices: Ada, Ben, Cho, Dev, Eve, Finn
+    workshop Welding: 3
+    workshop Joinery: 3
+    workshop Wiring: 3
+    workshop Plumbing: 3
+    required Welding: everyone
+    required Joinery: everyone
+    required Wiring: everyone
+    required Plumbing: everyone
+    required Plumbing, week 4: Dev
+    required Welding, week 2: Dev
+    required Wiring, week 2: Ben
+    leaves Finn: after week 1
+    """
+
+  first = "Week 1\n  Welding: Ada, Ben, Cho\n  Joinery: Dev, Eve, Finn\n\n"
+  with_term("", () => {
+    expect replanned(term, first, "--seed {each(1..4)}") == CommandResult {
+      stdout: first + """
+        Week 2
+          Welding: Dev, Eve
+          Wiring: Ada, Ben, Cho
+          # Away: Finn
+
+        Week 3
+          Wiring: Dev, Eve
+          Plumbing: Ada, Ben, Cho
+          # Away: Finn
+
+        Week 4
+          Joinery: Ada, Ben, Cho
+          Plumbing: Dev, Eve
+          # Away: Finn
+
+        Summary
+          Pairs who work together: 6 of 15
+          Classmates each works with: 2 of 5
+          Repeated pairings: 12
+            Ada with Ben (4 weeks), Cho (4 weeks)
+            Ben with Cho (4 weeks)
+            Dev with Eve (4 weeks)
+
+        """,
+    }
+  })
+}
