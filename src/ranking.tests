@@ -1,7 +1,8 @@
 import sim
 import ./every_plan { every_week, rank }
+import ./people
 import ./planner { Effort }
-import ./samples { school }
+import ./samples { full_rotation, school }
 import ./term { Term }
 
 // Tries every way to finish the plan. Returns none if none of them keeps the rules.
@@ -38,4 +39,28 @@ test "a small term gets the best plan that there is" (seed: u8) {
     expect rank(planner.make_plan(term, past, Effort { swaps_per_week: 100_000, seed }), size)
       == best
   }
+}
+
+// The term is built around a hidden plan, in which each group goes round the workshops together.
+// Its first weeks may be the past.
+test "a full rotation gets as many pairs as if its groups had simply stayed together" (seed: u8) {
+  workshops = 2 + Sim.below(5)
+  sizes = List.filled_by(1 + Sim.below(min(workshops, 4)), _ => 2 + Sim.below(3))
+  places = (sizes.max() else panic("there's a group")) + Sim.below(3)
+  term = school(workshops, sizes.sum(), workshops, "{places}", full_rotation(workshops))
+  hidden = List.filled_by(workshops, week => {
+    var crews = List.filled(workshops, u64(0))
+    for group, size in sizes {
+      for person in sizes[..group].sum()..sizes[..group].sum() + size {
+        crews[(group + week) % workshops] |= people.only(person)
+      }
+    }
+
+    plan.in_workshops(term.bays, crews)
+  })
+
+  expect plan.is_valid(term, [], hidden)
+  past = hidden[..sim.one_of([0, 0, 1, 2])]
+  weeks = planner.make_plan(term, past, Effort { swaps_per_week: 20_000, seed })
+  expect rank(weeks, sizes.sum()).0 >= rank(hidden, sizes.sum()).0
 }
