@@ -134,7 +134,8 @@ fn Search.try_swap(edit self, proposed: Swap?) -> Int {
 fn Search.price_of(self, swap: Swap) -> F64 {
   (effect, moves) = (@revision.effect_of(swap), @revision.standing.moves)
   excess = @goal.excess(moves + effect.moves) - @goal.excess(moves)
-  @prices.of(effect.plus(Standing { broken: excess }))
+  repeats = if @prices.repeat == 0.0 { 0 } else { @revision.repeats_added_by(swap) }
+  @prices.of(effect.plus(Standing { broken: excess, repeats }))
 }
 
 // Returns the cheapest of some swaps that might make up for the chain so far, and its price.

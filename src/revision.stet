@@ -4,6 +4,7 @@
 import random { Rng }
 import ./board { alone_after_joining }
 import ./draft { Draft, Swap }
+import ./meetings { Layer }
 import ./moves
 import ./people { People, Person, each_member, max_people, only }
 import ./plan { Week }
@@ -20,6 +21,8 @@ pub type Revision {
   pub readonly homes: List<[Size?; max_people]>,  // by week
   pub readonly astray: List<People>,              // likewise
   times: List<[Int; max_people]>,                 // how often each pair meets
+  strangers: Layer = [0; max_people],             // the pairs who never do
+  met_once: Layer = [0; max_people],              // and those who do just once
 }
 
 // `weeks` is the whole term. It may break the rules on pairs and stations, but no others.
@@ -39,7 +42,9 @@ pub fn Revision.new(term: Term, posted: Posted, weeks: [Week], edit rng: Rng) ->
 
   for person in 0..max_people {
     for other in 0..max_people {
-      revision.times[person][other] = meetings.count(person, other)
+      if other != person {
+        revision.set_times(person, other, meetings.count(person, other))
+      }
     }
   }
 
@@ -53,22 +58,32 @@ pub fn Revision.new(term: Term, posted: Posted, weeks: [Week], edit rng: Rng) ->
   revision
 }
 
-// Returns what the swap would add to the standing.
-pub fn Revision.effect_of(self, swap: Swap) -> Standing {
+// Returns what the swap would add to the standing, but for the repeats, which it leaves at 0.
+pub inline fn Revision.effect_of(self, swap: Swap) -> Standing {
   (left, joined) = @draft.bystanders(swap)
   from = @draft.weeks[swap.week].bay_of[swap.person]
   effect = Standing {
     broken: @draft.rules_broken_by(swap),
     moves: @moves_by(swap.week, swap.person, from, swap.to),
-  }.plus(@meetings_by(swap.person, left, joined))
+    pairs: @pairs_by(swap.person, left, joined),
+  }
 
   partner = swap.partner else return effect.plus(Standing {
     pairs: 4 * (alone_after_joining(left) - alone_after_joining(joined)),
   })
 
-  effect
-    .plus(Standing { moves: @moves_by(swap.week, partner, swap.to, from) })
-    .plus(@meetings_by(partner, joined, left))
+  effect.plus(Standing {
+    moves: @moves_by(swap.week, partner, swap.to, from),
+    pairs: @pairs_by(partner, joined, left),
+  })
+}
+
+// This takes much longer than the rest of a swap's effect, and few tries need it.
+pub fn Revision.repeats_added_by(self, swap: Swap) -> Int {
+  (left, joined) = @draft.bystanders(swap)
+  added = @repeats_by(swap.person, left, joined)
+  partner = swap.partner else return added
+  added + @repeats_by(partner, joined, left)
 }
 
 inline fn Revision.moves_by(self, week: Size, person: Person, from: Size, to: Size) -> Int {
@@ -76,20 +91,16 @@ inline fn Revision.moves_by(self, week: Size, person: Person, from: Size, to: Si
   Int(home == from) - Int(home == to)
 }
 
-inline fn Revision.meetings_by(self, person: Person, left: People, joined: People) -> Standing {
+inline fn Revision.pairs_by(self, person: Person, left: People, joined: People) -> Int {
+  (@strangers[person] & joined).count_ones() - (@met_once[person] & left).count_ones()
+}
+
+inline fn Revision.repeats_by(self, person: Person, left: People, joined: People) -> Int {
   times = @times[person]
-  var pairs = 0, repeats = 0
-  each_member(left, other => {
-    pairs -= Int(times[other] == 1)
-    repeats -= times[other] - 1
-  })
-
-  each_member(joined, other => {
-    pairs += Int(times[other] == 0)
-    repeats += times[other]
-  })
-
-  Standing { pairs, repeats }
+  var repeats = 0
+  each_member(left, other => repeats -= times[other] - 1)
+  each_member(joined, other => repeats += times[other])
+  repeats
 }
 
 // Makes the swap, and returns the one that takes it back.
@@ -111,12 +122,24 @@ fn Revision.count_move(edit self, week: Size, person: Person, left: People, join
 
 inline fn Revision.count_meetings(edit self, person: Person, others: People, change: Int) {
   each_member(others, other => {
-    @times[person][other] += change
-    @times[other][person] += change
+    times = @times[person][other]
+    @standing.repeats += change * min(times, times + change)
+    @set_times(person, other, times + change)
+    @set_times(other, person, times + change)
   })
+}
+
+inline fn Revision.set_times(edit self, person: Person, other: Person, times: Int) {
+  @times[person][other] = times
+  @strangers[person] = with_member_if(times == 0, @strangers[person], other)
+  @met_once[person] = with_member_if(times == 1, @met_once[person], other)
+}
+
+inline fn with_member_if(is_member: Bool, group: People, person: Person) -> People {
+  (group & ~only(person)) | (u64(Int(is_member)) << person)
 }
 
 fn Revision.note_if_astray(edit self, week: Size, person: Person) {
   is_home = @homes[week][person] == @draft.weeks[week].bay_of[person]
-  if is_home { @astray[week] &= ~only(person) } else { @astray[week] |= only(person) }
+  @astray[week] = with_member_if(not is_home, @astray[week], person)
 }

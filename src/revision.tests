@@ -44,7 +44,10 @@ test "a revision that has made some swaps is just like one that's built afresh" 
 
     swap = proposed else continue
     before = revision.draft.new_weeks()
+    effect = Standing { ..revision.effect_of(swap), repeats: revision.repeats_added_by(swap) }
+    foreseen = revision.standing.plus(effect)
     undo = revision.apply(swap)
+    expect revision.standing == foreseen
     if rng.chance(0.25) {
       _ = revision.apply(undo)
       expect revision.draft.new_weeks() == before
@@ -53,5 +56,6 @@ test "a revision that has made some swaps is just like one that's built afresh" 
     afresh = Revision(term, timetable, so_far.weeks + revision.draft.new_weeks(), edit rng)
     expect (revision.standing, revision.astray) == (afresh.standing, afresh.astray)
     expect revision.times == afresh.times
+    expect (revision.strangers, revision.met_once) == (afresh.strangers, afresh.met_once)
   }
 }
