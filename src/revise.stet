@@ -9,10 +9,10 @@ import ./planner { Effort }
 import ./posted { Posted }
 import ./proposals
 import ./repair { Fault }
-import ./revision { Revision }
 import ./rounds { Prices, Round }
 import ./standing { Goal, Standing }
 import ./term { Term }
+import ./walk { Walk }
 
 const stage_count = 100
 
@@ -26,16 +26,7 @@ const chain_chance = 0.1
 const further_link_chance = 0.7
 const samples_per_link = 16
 
-type Search {
-  goal: Goal,
-  revision: Revision,
-  prices: Prices,
-  rng: Rng,
-  undos: List<Swap> = [],  // these would take back the chain that's being tried
-  best: List<Week>,
-  best_standing: Standing,
-  changed_weeks: Set<Size> = Set(),  // those in which the revision may differ from the best plan
-}
+type Search { walk: Walk, prices: Prices, rng: Rng }
 
 // Returns the best plan that it sees, which may be `start`. Both cover the whole term, and may have
 // pairs together who should be apart, and stations that are missed.
@@ -53,18 +44,10 @@ pub fn improve(
   tries_per_week = effort.swaps_per_week.ceil_div((3 * (start.size - posted.start)).clamp(8, 150))
   var best = copy start, rng = random.new(effort.seed)
   for round in rounds.for_goal(goal) {
-    revision = Revision(term, posted, best, edit rng)
-    var search = Search {
-      best_standing: revision.standing,
-      goal,
-      revision,
-      prices: round.prices(0.0),
-      rng,
-      best,
-    }
-
+    walk = Walk(term, posted, goal, best, edit rng)
+    var search = Search { walk, prices: round.prices(0.0), rng }
     search.cool(round, tries_per_week)
-    (best, rng) = (search.best, search.rng)
+    (best, rng) = (search.walk.best, search.rng)
   }
 
   best
@@ -76,8 +59,11 @@ fn Search.cool(edit self, round: Round, tries_per_week: Int) {
     var left = tries_per_week.ceil_div(stage_count)
     while left > 0 {
       count = min(left, batch_size)
-      for week in @revision.draft.first_week..@best.size { @try_week(week, count, round.focus) }
-      if @revision.standing.broken > 0 { @try_faults(count) }
+      for week in @walk.revision.draft.first_week..@walk.best.size {
+        @try_week(week, count, round.focus)
+      }
+
+      if @walk.revision.standing.broken > 0 { @try_faults(count) }
       left -= count
     }
   }
@@ -85,14 +71,14 @@ fn Search.cool(edit self, round: Round, tries_per_week: Int) {
 
 fn Search.try_week(edit self, week: Size, count: Int, focus: F64) {
   var left = count
-  while left > 0 and @revision.draft.weeks[week].present != 0 {
-    astray = @revision.astray[week]
-    if astray == 0 and @goal is :fewest_moves { return }
+  while left > 0 and @walk.revision.draft.weeks[week].present != 0 {
+    astray = @walk.revision.astray[week]
+    if astray == 0 and @walk.goal is :fewest_moves { return }
     left -= @try_swap(
       if astray != 0 and @rng.chance(focus) {
-        proposals.for_one_of(@revision, week, astray, edit @rng)
+        proposals.for_one_of(@walk.revision, week, astray, edit @rng)
       } else {
-        proposals.for_anyone(@revision.draft, week, edit @rng)
+        proposals.for_anyone(@walk.revision.draft, week, edit @rng)
       }
     )
   }
@@ -100,13 +86,13 @@ fn Search.try_week(edit self, week: Size, count: Int, focus: F64) {
 
 // If there are very many, they share their tries, or a term that has no plan would take minutes.
 fn Search.try_faults(edit self, count: Int) {
-  faults = repair.find_faults(@revision.draft)
-  week_count = @best.size - @revision.draft.first_week
+  faults = repair.find_faults(@walk.revision.draft)
+  week_count = @walk.best.size - @walk.revision.draft.first_week
   share = min(count, (count * week_count * faults_per_week).ceil_div(faults.size))
   for fault in faults {
     var left = share
-    while left > 0 and not repair.is_mended(@revision.draft, fault) {
-      left -= @try_swap(repair.propose(@revision.draft, fault, edit @rng))
+    while left > 0 and not repair.is_mended(@walk.revision.draft, fault) {
+      left -= @try_swap(repair.propose(@walk.revision.draft, fault, edit @rng))
     }
   }
 }
@@ -118,59 +104,46 @@ fn Search.try_swap(edit self, proposed: Swap?) -> Int {
   var added = @price_of(first), tries = 1
   if added > allowance and not @rng.chance(chain_chance) { return tries }
 
-  @undos.push(@revision.apply(first))
+  @walk.add_link(first)
   while added > allowance {
     tries += samples_per_link
     (swap, price) = @next_link() else break
-    @undos.push(@revision.apply(swap))
+    @walk.add_link(swap)
     added += price
     if not @rng.chance(further_link_chance) { break }
   }
 
-  if added <= allowance { @keep_chain() } else { @take_back_chain() }
+  if added <= allowance { @walk.keep_chain() } else { @walk.take_back_chain() }
   tries
 }
 
 fn Search.price_of(self, swap: Swap) -> F64 {
-  (effect, moves) = (@revision.effect_of(swap), @revision.standing.moves)
-  excess = @goal.excess(moves + effect.moves) - @goal.excess(moves)
-  repeats = if @prices.repeat == 0.0 { 0 } else { @revision.repeats_added_by(swap) }
+  (effect, moves) = (@walk.revision.effect_of(swap), @walk.revision.standing.moves)
+  excess = @walk.goal.excess(moves + effect.moves) - @walk.goal.excess(moves)
+  repeats = if @prices.repeat == 0.0 { 0 } else { @walk.revision.repeats_added_by(swap) }
   @prices.of(effect.plus(Standing { broken: excess, repeats }))
 }
 
 // Returns the cheapest of some swaps that might make up for the chain so far, and its price.
 fn Search.next_link(edit self) -> (Swap, F64)? {
   var fault: Fault? = none
-  for undo in reverse @undos { fault = fault else proposals.fault_after(@revision, undo) }
+  for undo in reverse @walk.undos {
+    fault = fault else proposals.fault_after(@walk.revision, undo)
+  }
 
   var cheapest: (Swap, F64)? = none
   for _ in 0..samples_per_link {
     proposed = if fault is some(broken) {
-      repair.propose(@revision.draft, broken, edit @rng)
+      repair.propose(@walk.revision.draft, broken, edit @rng)
     } else {
-      proposals.near(@revision, @undos[@rng.below(@undos.size)], edit @rng)
+      proposals.near(@walk.revision, @walk.undos[@rng.below(@walk.undos.size)], edit @rng)
     }
 
     swap = proposed else continue
-    if @undos.any(undo => undo.is_same_as(swap)) { continue }
+    if @walk.undos.any(undo => undo.is_same_as(swap)) { continue }
     price = @price_of(swap)
     if cheapest is not some((_, lowest)) or price < lowest { cheapest = (swap, price) }
   }
 
   cheapest
-}
-
-fn Search.keep_chain(edit self) {
-  while @undos.pop() is some(undo) { @changed_weeks.add(undo.week) }
-  if @goal.key(@revision.standing) >= @goal.key(@best_standing) { return }
-  draft = @revision.draft
-  for week in @changed_weeks {
-    @best[week] = plan.in_workshops(draft.bays, draft.weeks[week].crews)
-  }
-
-  (@best_standing, @changed_weeks) = (@revision.standing, Set())
-}
-
-fn Search.take_back_chain(edit self) {
-  while @undos.pop() is some(undo) { _ = @revision.apply(undo) }
 }

@@ -1,0 +1,40 @@
+// A revision that's changed by chains of swaps, and the best plan that it has been.
+import random { Rng }
+import ./draft { Swap }
+import ./plan { Week }
+import ./posted { Posted }
+import ./revision { Revision }
+import ./standing { Goal, Standing }
+import ./term { Term }
+
+pub type Walk {
+  pub readonly goal: Goal,
+  pub readonly revision: Revision,
+  pub readonly undos: List<Swap> = [],  // these would take back the chain that's being tried
+  pub readonly best: List<Week>,
+  best_standing: Standing,
+  changed_weeks: Set<Size> = Set(),  // those in which the revision may differ from the best plan
+}
+
+// `start` is the whole term. It may break the rules on pairs and stations, but no others.
+pub fn Walk.new(term: Term, posted: Posted, goal: Goal, start: [Week], edit rng: Rng) -> Walk {
+  revision = Revision(term, posted, start, edit rng)
+  Walk { goal, best: copy start, best_standing: revision.standing, revision }
+}
+
+pub fn Walk.add_link(edit self, swap: Swap) { @undos.push(@revision.apply(swap)) }
+
+pub fn Walk.keep_chain(edit self) {
+  while @undos.pop() is some(undo) { @changed_weeks.add(undo.week) }
+  if @goal.key(@revision.standing) >= @goal.key(@best_standing) { return }
+  draft = @revision.draft
+  for week in @changed_weeks {
+    @best[week] = plan.in_workshops(draft.bays, draft.weeks[week].crews)
+  }
+
+  (@best_standing, @changed_weeks) = (@revision.standing, Set())
+}
+
+pub fn Walk.take_back_chain(edit self) {
+  while @undos.pop() is some(undo) { _ = @revision.apply(undo) }
+}
