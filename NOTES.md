@@ -24,7 +24,6 @@ None.
     the answer is at least as good.
 13. The list of moves gives every move and addition, and nothing else, and its count is exact.
 14. Nobody is ever planned into a workshop for a week in which it's closed.
-15. A term with no `closed` line gets the same answers as before there were closures, and as fast.
 
 ## Other rules that a user would notice
 - A required station is a workshop that an apprentice has to work in at least once, either in the

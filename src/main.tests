@@ -826,33 +826,35 @@ test "a leaver's place in a full rotation leaves nobody alone" with scenarios {
     """
 
   first = "Week 1\n  Welding: Ada, Ben, Cho\n  Joinery: Dev, Eve, Finn\n\n"
-  with_term("", () => {
-    expect replanned(term, first, "--seed {each(1..4)}") == CommandResult {
-      stdout: first + """
-        Week 2
-          Welding: Dev, Eve
-          Wiring: Ada, Ben, Cho
-          # Away: Finn
+  with_term(term, () => {
+    write_file("old", first)
+    expect run_command("replan term old --from 2 --swaps 200000 --seed {each(1..4)}")
+      == CommandResult {
+        stdout: first + """
+          Week 2
+            Welding: Dev, Eve
+            Wiring: Ada, Ben, Cho
+            # Away: Finn
 
-        Week 3
-          Wiring: Dev, Eve
-          Plumbing: Ada, Ben, Cho
-          # Away: Finn
+          Week 3
+            Wiring: Dev, Eve
+            Plumbing: Ada, Ben, Cho
+            # Away: Finn
 
-        Week 4
-          Joinery: Ada, Ben, Cho
-          Plumbing: Dev, Eve
-          # Away: Finn
+          Week 4
+            Joinery: Ada, Ben, Cho
+            Plumbing: Dev, Eve
+            # Away: Finn
 
-        Summary
-          Pairs who work together: 6 of 15
-          Classmates each works with: 2 of 5
-          Repeated pairings: 12
-            Ada with Ben (4 weeks), Cho (4 weeks)
-            Ben with Cho (4 weeks)
-            Dev with Eve (4 weeks)
+          Summary
+            Pairs who work together: 6 of 15
+            Classmates each works with: 2 of 5
+            Repeated pairings: 12
+              Ada with Ben (4 weeks), Cho (4 weeks)
+              Ben with Cho (4 weeks)
+              Dev with Eve (4 weeks)
 
-        """,
-    }
+          """,
+      }
   })
 }

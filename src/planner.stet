@@ -6,6 +6,7 @@ import ./draft { Draft }
 import ./obstacles
 import ./people { People, Person }
 import ./plan { Crew, Week }
+import ./regroup
 import ./repair { Fault }
 import ./term { Term }
 
@@ -42,7 +43,7 @@ pub fn make_plan(term: Term, past: [Week], effort: Effort, old_plan: [Week] = []
   }
 
   if obstacles.find(term, past) is some(reason) { fail NoPlan.impossible(reason) }
-  proposed = past + search(term, past, effort, old_plan)
+  proposed = search(term, past, effort, old_plan)
   if not plan.is_valid(term, past, proposed) { panic("the search's plan breaks a rule") }
   prove every week in past.size..term.week_count() {
     is_harmless(term, term.present[week], proposed[week])
@@ -53,6 +54,7 @@ pub fn make_plan(term: Term, past: [Week], effort: Effort, old_plan: [Week] = []
   proposed
 }
 
+// Returns the whole term.
 fn search(term: Term, past: [Week], effort: Effort, old_plan: [Week]) -> List<Week> {
   var rng = random.new(effort.seed), working = Draft.new(term, past, edit rng)
   var faults = repair.repair(edit working, effort.swaps_per_week, edit rng)
@@ -67,7 +69,8 @@ fn search(term: Term, past: [Week], effort: Effort, old_plan: [Week]) -> List<We
     fail NoPlan.not_found(faults.map(fault => describe(term, fault)))
   }
 
-  anneal.improve(term, past, working, effort.swaps_per_week, rng)
+  annealed = past + anneal.improve(term, past, working, effort.swaps_per_week, rng)
+  regroup.improve(term, past.size, annealed, effort.swaps_per_week, rng)
 }
 
 fn describe(term: Term, fault: Fault) -> Text {

@@ -69,7 +69,7 @@ fn fault_of(revision: Revision, week: Size, person: Person, left: Size) -> Fault
 }
 
 // A large group is quicker to hit by chance than to count through.
-inline fn one_of(group: People, edit rng: Rng) -> Person {
+pub inline fn one_of(group: People, edit rng: Rng) -> Person {
   while group.count_ones() >= max_people / 2 {
     person = rng.below(max_people)
     if has(group, person) { return person }

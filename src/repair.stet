@@ -93,13 +93,17 @@ pub fn propose(draft: Draft, fault: Fault, edit rng: Rng) -> Swap? {
     :missed(requirement) => {
       week = rng.between(max(requirement.weeks.start, draft.first_week), requirement.weeks.end - 1)
       if not has(draft.weeks[week].present, requirement.person) { return none }
-
-      // Each workshop's bays are next to each other.
-      first = draft.bays.partition_point(bay => bay.workshop < requirement.workshop)
-      end = draft.bays.partition_point(bay => bay.workshop <= requirement.workshop)
-      send(draft, week, requirement.person, rng.between(first, end - 1), edit rng)
+      send_to_station(draft, week, requirement, edit rng)
     }
   }
+}
+
+// Returns a swap that takes the person to any of the workshop's bays. They're there in that week.
+pub fn send_to_station(draft: Draft, week: Size, station: Requirement, edit rng: Rng) -> Swap? {
+  // Each workshop's bays are next to each other.
+  first = draft.bays.partition_point(bay => bay.workshop < station.workshop)
+  end = draft.bays.partition_point(bay => bay.workshop <= station.workshop)
+  send(draft, week, station.person, rng.between(first, end - 1), edit rng)
 }
 
 // Returns a swap that takes the person to the bay, in place of any of its crew or to a free place.

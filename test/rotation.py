@@ -38,8 +38,7 @@ for size, workshops, places, possible in [
         assert alone(plan) == 0 and pairs(plan) >= 0.95 * possible, (size, seed, plan)
 
 # Two leavers make spare places in a rotation that had none.
-term = rotation(8, 4, 2)
-Path("plan").write_text(run(term, "plan", "term"))
-term += "leaves P0: after week 1\nleaves P7: after week 1\n"
+Path("plan").write_text("Week 1\nW0: P0, P7\nW1: P1, P2\nW2: P3, P4\nW3: P5, P6\n")
+term = rotation(8, 4, 2) + "leaves P0: after week 1\nleaves P7: after week 1\n"
 plan = run(term, "replan", "term", "plan", "--from", "2")
 assert (alone(plan), pairs(plan)) == (0, 13), plan

@@ -1,0 +1,140 @@
+// The last part of the search, which looks for plans that the annealing can't reach, because every
+// way to them breaks a rule. In a full rotation, say, nobody can change workshop in just one week.
+//
+// It anneals too, but each try is a chain. The first swap may do harm, and each later one mends
+// what an earlier one did (links.stet). A chain is only kept if it ends with every rule kept.
+import random { Rng }
+import ./costs { ranked }
+import ./draft { Swap }
+import ./ideal { Ideal, has_every_pair }
+import ./links
+import ./plan { Week }
+import ./posted { Posted }
+import ./ranking
+import ./term { Term }
+import ./walk { Walk }
+
+// Each round cools the best plan so far, and gets `eighths` of the tries. The temperature is about
+// how many pairs a chain may lose, and still be kept. A small term has to be hot enough to break up
+// its crews, but a large one gains most when it's cooler. The last round may lose no pairs, and its
+// temperature is for the weight of the repeats.
+table Round | hottest: F64 | coldest: F64 | eighths: Int {
+  wide      | 3.0          | 0.3          | 2
+  close     | 0.8          | 0.15         | 6
+  repeats   | 1.6          | 0.3          | 1
+}
+
+const stage_count = 100
+
+// A chain is given up once it has lost this many pairs more than it may.
+const slack = 6.0
+const longest_chain = 32
+
+// Making a link and taking it back takes about as long as scoring this many swaps.
+const tries_per_link = 8
+
+type Search { round: Round, walk: Walk, rng: Rng, tries: Int = 0 }
+
+// `start` is the whole term, and keeps the rules.
+pub fn improve(
+  term: Term,
+  first_week: Size,
+  start: [Week],
+  swaps_per_week: Int,
+  rng: Rng,
+) -> List<Week> {
+  claim ranked.of_plan(result) <= ranked.of_plan(start)
+
+  (past, weeks) = (start[..first_week], start[first_week..])
+  if plan.outstanding(term, past).is_empty()
+      or has_every_pair(term, past, weeks)
+      or Ideal(term, past).is_reached_by(weeks) {
+    return copy start
+  }
+
+  // Most terms have little to gain, so they only get brief rounds, which add about a tenth to the
+  // time. There are more tries for each week when there are few weeks.
+  brief = swaps_per_week.ceil_div(min(200, 16 * weeks.size))
+  var found = run_rounds(term, first_week, start, brief, rng)
+  if (ranking.measure(found).0 > ranking.measure(start).0 or is_loose_rotation(term, past, weeks))
+      and not has_every_pair(term, past, found[first_week..]) {
+    long = swaps_per_week.ceil_div((weeks.size / 2).clamp(2, 16))
+    found = run_rounds(term, first_week, found, long, rng)
+  }
+
+  if ranked.measure(found) < ranked.measure(start) { found } else { copy start }
+}
+
+// Returns true if there are spare places, but nearly every week is needed for a station.
+fn is_loose_rotation(term: Term, past: [Week], weeks: [Week]) -> Bool {
+  attendances = term.present[past.size..].sum(present => present.count_ones())
+  10 * plan.outstanding(term, past).size >= 9 * attendances
+    and weeks.any(crews => any at, crew in crews { crew.members.count_ones() < term.bays[at].size })
+}
+
+// Returns the highest-ranked plan that it sees.
+fn run_rounds(
+  term: Term,
+  first_week: Size,
+  start: [Week],
+  tries_per_week: Int,
+  first_rng: Rng,
+) -> List<Week> {
+  var best = copy start, rng = copy first_rng
+  for round in Round.all {
+    // With nothing posted there are no moves, so this goal is just the ranking.
+    walk = Walk(term, Posted { start: first_week }, :most_pairs(0), best, edit rng)
+    var search = Search { round, walk, rng }
+    search.cool(tries_per_week.ceil_div(8) * round.eighths, start.size - first_week)
+    (best, rng) = (search.walk.best, search.rng)
+  }
+
+  best
+}
+
+fn Search.cool(edit self, tries_per_week: Int, week_count: Size) {
+  for stage in 0..stage_count {
+    cooled = (@round.coldest / @round.hottest).pow(F64(stage) / F64(stage_count - 1))
+    @tries = 0
+    while @tries < i128(tries_per_week.ceil_div(stage_count)) * week_count {
+      @try_chain(@round.hottest * cooled)
+    }
+  }
+}
+
+fn Search.try_chain(edit self, temperature: F64) {
+  @tries += 1
+  var swap = links.first(@walk.revision.draft, edit @rng) else return
+  luck = -temperature * (1.0 - @rng.float()).ln()
+  (before, effect) = (@walk.revision.standing, @walk.revision.effect_of(swap))
+  fewest_pairs = F64(before.pairs) - (if @round is :repeats { 0.0 } else { luck })
+
+  // If it loses too many pairs and does no other harm, no link could make up for it.
+  if F64(before.pairs + effect.pairs) < fewest_pairs
+      and effect.broken == 0
+      and not links.leaves_one_alone(@walk.revision.draft, swap) {
+    return
+  }
+
+  while @walk.undos.size < longest_chain and not @is_hopeless(swap, fewest_pairs) {
+    @walk.add_link(swap)
+    @tries += tries_per_link
+    after = @walk.revision.standing
+    if after.broken == 0 and F64(after.pairs) >= fewest_pairs {
+      is_heavier = after.pairs == before.pairs and F64(after.repeats - before.repeats) > luck
+      if @round is :repeats and is_heavier { break }
+      @walk.keep_chain()
+      return
+    }
+
+    need = links.need_after(@walk, edit @rng) else break
+    @tries += links.sample_count
+    swap = links.cheapest(@walk, need, temperature, edit @rng) else break
+  }
+
+  @walk.take_back_chain()
+}
+
+fn Search.is_hopeless(self, swap: Swap, fewest_pairs: F64) -> Bool {
+  F64(@walk.revision.standing.pairs + @walk.revision.effect_of(swap).pairs) < fewest_pairs - slack
+}
