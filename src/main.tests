@@ -858,3 +858,77 @@ test "a leaver's place in a full rotation leaves nobody alone" with scenarios {
       }
   })
 }
+
+const kept_apart = """
+  apprentices: Ada, Ben, Cho, Dev, Eve, Finn, Gus, Hana, Ivo, Jo
+  workshop Welding: 9
+  workshop Joinery: 2
+  apart: Ada, Ben
+  apart: Ada, Cho
+  apart: Cho, Dev
+
+  """
+
+test "with two crews, those who are kept apart take turns in the small one" with scenarios {
+  plan = "plan term --swaps 20000 --seed {each(1..4)}"
+  with_term(kept_apart + "weeks: 2\nrequired Joinery, week 1: Ada", () => {
+    expect run_command(plan) == CommandResult {
+      stdout: """
+        Week 1
+          Welding: Ben, Cho, Eve, Finn, Gus, Hana, Ivo, Jo
+          Joinery: Ada, Dev
+
+        Week 2
+          Welding: Ada, Dev, Eve, Finn, Gus, Hana, Ivo, Jo
+          Joinery: Ben, Cho
+
+        Summary
+          Pairs who work together: 41 of 45
+          Classmates each works with: 7 to 9 of 9
+          Repeated pairings: 17
+            Ada with Dev (2 weeks)
+            Ben with Cho (2 weeks)
+            Eve with Finn (2 weeks), Gus (2 weeks), Hana (2 weeks), Ivo (2 weeks), Jo (2 weeks)
+            Finn with Gus (2 weeks), Hana (2 weeks), Ivo (2 weeks), Jo (2 weeks)
+            Gus with Hana (2 weeks), Ivo (2 weeks), Jo (2 weeks)
+            Hana with Ivo (2 weeks), Jo (2 weeks)
+            Ivo with Jo (2 weeks)
+
+        """,
+    }
+
+    write_file("term", kept_apart + "weeks: 4")
+    printed = run_command(plan).stdout
+    expect (printed.count("Joinery: Ada, Dev\n"), printed.count("Joinery: Ben, Cho\n")) == (2, 2)
+    expect printed.contains("Pairs who work together: 41 of 45\n")
+  })
+}
+
+test "of the only two plans that keep pairs apart, the one with nobody alone is chosen"
+    with scenarios {
+  term = """
+    weeks: 1
+    apprentices: Ada, Ben, Cho, Dev
+    workshop Welding: 4
+    workshop Joinery: 2
+    required Welding: Cho
+    apart: Ada, Ben
+    apart: Ada, Dev
+    """
+
+  with_term(term, () => {
+    expect run_command("plan term --swaps 20000 --seed {each(1..4)}") == CommandResult {
+      stdout: """
+        Week 1
+          Welding: Ada, Cho
+          Joinery: Ben, Dev
+
+        Summary
+          Pairs who work together: 2 of 6
+          Classmates each works with: 1 of 3
+          Repeated pairings: 0
+
+        """,
+    }
+  })
+}
