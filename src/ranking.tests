@@ -12,7 +12,10 @@ fn best_rank(term: Term, past: [Week], so_far: [Week]) -> (Int, Int)? {
     return rank(so_far, term.apprentices.size)
   }
 
-  every_week(term, so_far.size).filter_map(week => best_rank(term, past, so_far + [week])).max()
+  every_week(term, so_far.size)
+    .filter(week => plan.keeps_pairs_apart(term, week))
+    .filter_map(week => best_rank(term, past, so_far + [week]))
+    .max()
 }
 
 // The past has the same few weeks over and over, so some pairs have many repeats and some none.
@@ -63,4 +66,31 @@ test "a full rotation gets as many pairs as if its groups had simply stayed toge
   past = hidden[..sim.one_of([0, 0, 1, 2])]
   weeks = planner.make_plan(term, past, Effort { swaps_per_week: 20_000, seed })
   expect rank(weeks, sizes.sum()).0 >= rank(hidden, sizes.sum()).0
+}
+
+// The rules are made to suit a hidden week, so there's always a plan. The pairs apart link several
+// people together, and a third workshop may be open in place of the first.
+test "a small term gets the best plan that there is, whoever is kept apart" (seed: u8) {
+  (size, weeks) = sim.one_of([(7, 2), (4, 1), (5, 3), (6, 1), (6, 2), (8, 1), (8, 2)])
+  linked = min(size, 4 + Sim.below(3))
+  sides =
+    List.filled_by(size, person => if person < 4 { person % 2 } else { Int(Sim.below(4) == 0) })
+  var rules = ""
+  for side in 0..2 {
+    rules.add("workshop W{side}: {sides.count(each => each == side) + Sim.below(3)}\n")
+  }
+
+  for person in 1..linked {
+    others = List.filled_by(person, other => other).filter(other => sides[other] != sides[person])
+    rules.add("apart: P{person}, P{sim.one_of(others)}\n")
+  }
+
+  if Sim.below(3) == 0 { rules.add("required W{sides[size - 1]}: P{size - 1}\n") }
+  if weeks == 2 and Sim.below(3) == 0 {
+    rules.add("workshop W2: {size}\nclosed W2: 1\nclosed W0: 2\n")
+  }
+
+  term = school(weeks, size, 0, "", rules)
+  found = planner.make_plan(term, [], Effort { swaps_per_week: 100_000, seed })
+  expect rank(found, size) == best_rank(term, [], [])
 }
