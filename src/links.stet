@@ -5,7 +5,7 @@ import random { Rng }
 import ./draft { Draft, Swap }
 import ./people { Person, has }
 import ./proposals { one_of }
-import ./repair
+import ./repair { Clash }
 import ./term { Requirement }
 import ./walk { Walk }
 
@@ -17,6 +17,7 @@ const broken_price = 6.0
 // What a chain has to see to next. A swap is given as the one that would take it back.
 pub type Need =
   | visit(Size, Requirement)  // in this week
+  | parting(Clash)            // its other person has to go
   | left_alone(Swap)
   | arrived_alone(Swap)
 
@@ -44,7 +45,7 @@ pub fn need_after(walk: Walk, edit rng: Rng) -> Need? {
     fault = proposals.fault_after(walk.revision, undo) else continue
     return match fault {
       :missed(station) => Need.visit(try week_for(walk, station, undo.week, edit rng), station)
-      :together(_) => none
+      :together(clash) => Need.parting(clash)
     }
   }
 
@@ -95,6 +96,8 @@ pub fn cheapest(walk: Walk, need: Need, temperature: F64, edit rng: Rng) -> Swap
 inline fn propose(draft: Draft, need: Need, edit rng: Rng) -> Swap? {
   match need {
     :visit(week, station) => repair.send_to_station(draft, week, station, edit rng)
+    :parting(clash) =>
+      repair.send(draft, clash.week, clash.other, rng.below(draft.bays.size), edit rng)
 
     // They go too, often to the same crew.
     :left_alone(undo) => {

@@ -91,6 +91,6 @@ test "a small term gets the best plan that there is, whoever is kept apart" (see
   }
 
   term = school(weeks, size, 0, "", rules)
-  found = planner.make_plan(term, [], Effort { swaps_per_week: 100_000, seed })
+  found = planner.make_plan(term, [], Effort { swaps_per_week: 400_000, seed })
   expect rank(found, size) == best_rank(term, [], [])
 }

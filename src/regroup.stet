@@ -1,5 +1,6 @@
 // The last part of the search, which looks for plans that the annealing can't reach, because every
 // way to them breaks a rule. In a full rotation, say, nobody can change workshop in just one week.
+// With two crews, someone who's kept from two classmates can't change crew unless both of them do.
 //
 // It anneals too, but each try is a chain. The first swap may do harm, and each later one mends
 // what an earlier one did (links.stet). A chain is only kept if it ends with every rule kept.
@@ -46,11 +47,8 @@ pub fn improve(
   claim ranked.of_plan(result) <= ranked.of_plan(start)
 
   (past, weeks) = (start[..first_week], start[first_week..])
-  if plan.outstanding(term, past).is_empty()
-      or has_every_pair(term, past, weeks)
-      or Ideal(term, past).is_reached_by(weeks) {
-    return copy start
-  }
+  has_rules = not plan.outstanding(term, past).is_empty() or term.apart.any(others => others != 0)
+  if not has_rules or Ideal(term, past).is_reached_by(weeks) { return copy start }
 
   // Most terms have little to gain, so they only get brief rounds, which add about a tenth to the
   // time. There are more tries for each week when there are few weeks.
@@ -82,6 +80,10 @@ fn run_rounds(
 ) -> List<Week> {
   var best = copy start, rng = copy first_rng
   for round in Round.all {
+    if round is not :repeats and has_every_pair(term, best[..first_week], best[first_week..]) {
+      continue
+    }
+
     // With nothing posted there are no moves, so this goal is just the ranking.
     walk = Walk(term, Posted { start: first_week }, :most_pairs(0), best, edit rng)
     var search = Search { round, walk, rng }
@@ -135,6 +137,10 @@ fn Search.try_chain(edit self, temperature: F64) {
   @walk.take_back_chain()
 }
 
+// Those who are kept apart may have to change crews by the dozen before anything is gained, so
+// moving one of them is never hopeless.
 fn Search.is_hopeless(self, swap: Swap, fewest_pairs: F64) -> Bool {
-  F64(@walk.revision.standing.pairs + @walk.revision.effect_of(swap).pairs) < fewest_pairs - slack
+  revision = @walk.revision
+  F64(revision.standing.pairs + revision.effect_of(swap).pairs) < fewest_pairs - slack
+    and revision.draft.apart[swap.person] == 0
 }
