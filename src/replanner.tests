@@ -3,6 +3,7 @@ import ./every_plan { every_week, rank }
 import ./past
 import ./samples { full_rotation, school }
 import ./people
+import ./proposals
 
 // An old plan, and a term that has changed since.
 data Case { term: Term, past: List<Week>, posted: Posted, old_weeks: List<Week> }
@@ -135,4 +136,27 @@ test "a pair who share every week of a full rotation are parted with two moves a
   rules = full_rotation(4) + "apart: P0, P4"
   case = case_of(old_term, old_weeks, school(4, 16, 4, "4", rules), 0)
   expect case.judge(keep(case.term, [], case.posted, effort, [])).moves == 8
+}
+
+// The timetable is a plan in which everyone meets, after a few trades at random. So there's a way
+// to have every pair with no more moves than it takes to undo those.
+test "however high its limit, --moves makes no more moves than are known to be enough" (seed: u8) {
+  (weeks, crews, size) = sim.one_of([(4, 3, 3), (5, 4, 4), (7, 4, 3), (9, 5, 4), (9, 6, 3)])
+  term = school(weeks, crews * size, crews, "{size}")
+  effort = Effort { swaps_per_week: 50_000, seed }
+  hidden = planner.make_plan(term, [], Effort { ..effort, seed: Int(seed) + 1000 })
+  if not has_every_pair(term, [], hidden) { return }
+
+  var rng = random.new(seed), damaged = Draft.in_own_bays(term, [], hidden, edit rng)
+  for _ in 0..1 + Sim.below(3) {
+    if proposals.for_anyone(damaged, Sim.below(weeks), edit rng) is some(swap) {
+      damaged.apply(swap)
+    }
+  }
+
+  case = case_of(term, damaged.new_weeks(), term, 0)
+  known = case.judge(hidden)
+  limit = known.moves + sim.one_of([1000, 0, 10, 40])
+  found = case.judge(within(term, [], case.posted, limit, effort, []))
+  expect found.pairs == known.pairs and found.moves <= known.moves
 }
