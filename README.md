@@ -138,7 +138,9 @@ Then it adds about half a second, or more for over 32 weeks.
 crews. It anneals in several rounds, each with its own prices for broken rules, moves, pairs and
 repeats (src/rounds.stet). If `--keep`'s rounds can't mend the rules, they start again from a plain
 replan. At the end, anyone who can go back to their posted crew is sent there (src/going_back.stet).
-`--moves` starts from `--keep`'s plan, or from a plain replan if that's within N and better.
+`--moves` starts from `--keep`'s plan, and first spends a few moves at a time on bringing strangers
+together. Only if that leaves pairs to gain does it go on to spend freely, from a plain replan if
+that's within N and better.
 
 ## What's proved, checked and tested
 

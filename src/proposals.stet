@@ -24,6 +24,15 @@ pub fn for_one_of(revision: Revision, week: Size, group: People, edit rng: Rng) 
   anywhere(draft, week, person, edit rng)
 }
 
+// Returns a swap that takes one of the group, which isn't empty, to the crew of someone whom they
+// never meet.
+pub fn to_a_stranger(revision: Revision, week: Size, group: People, edit rng: Rng) -> Swap? {
+  (draft, person) = (revision.draft, one_of(group, edit rng))
+  strangers = revision.strangers_of(week, person)
+  if strangers == 0 { return none }
+  repair.send(draft, week, person, draft.weeks[week].bay_of[one_of(strangers, edit rng)], edit rng)
+}
+
 // Returns a swap for anyone who's present.
 pub fn for_anyone(draft: Draft, week: Size, edit rng: Rng) -> Swap? {
   anywhere(draft, week, one_of(draft.weeks[week].present, edit rng), edit rng)

@@ -11,6 +11,7 @@ import ./planner { Effort, NoPlan }
 import ./posted { Posted }
 import ./ranking
 import ./revise
+import ./rounds
 import ./standing { Goal, Standing }
 import ./term { Term }
 
@@ -49,12 +50,12 @@ pub fn keep(
   var rng = random.new(effort.seed)
   seated = past + Draft.in_own_bays(term, past, unchanged[past.size..], edit rng).new_weeks()
   start = with_unposted_planned(term, posted, seated, effort)
-  var found = revise.improve(term, posted, :fewest_moves, start, effort)
+  var found = revise.improve(term, posted, :fewest_moves, rounds.for_keeping, start, effort)
 
   // A plain replan's search pays no heed to moves, so it can mend some terms that this one can't.
   if not plan.is_valid(term, past, found) {
     plain = planner.make_plan(term, past, effort, old_plan)
-    found = revise.improve(term, posted, :fewest_moves, plain, effort)
+    found = revise.improve(term, posted, :fewest_moves, rounds.for_keeping, plain, effort)
   }
 
   finished = with_unposted_replanned(term, posted, :fewest_moves, start, found, effort)
@@ -98,12 +99,19 @@ pub fn within(
     return kept
   }
 
-  // A plain replan is better at gaining pairs, if the limit lets it.
+  // No round wins back many moves once they're made, so the pairs that take only a few come first.
+  // A plan with many more then has to gain a pair to replace that one.
   goal = Goal.most_pairs(limit)
-  plain = planner.make_plan(term, past, effort, old_plan) catch _ { copy kept }
-  start = better_of(term, posted, goal, kept, plain)
-  found = revise.improve(term, posted, goal, start, effort)
-  finished = with_unposted_replanned(term, posted, goal, start, found, effort)
+  var found = revise.improve(term, posted, goal, rounds.for_easy_pairs, kept, effort)
+  if not has_every_pair(term, past, found[past.size..]) {
+    // A plain replan is better at gaining pairs, if the limit lets it.
+    plain = planner.make_plan(term, past, effort, old_plan) catch _ { copy kept }
+    start = better_of(term, posted, goal, found, plain)
+    found = revise.improve(term, posted, goal, rounds.for_hard_pairs, start, effort)
+  }
+
+  found = revise.improve(term, posted, goal, rounds.for_ties, found, effort)
+  finished = with_unposted_replanned(term, posted, goal, kept, found, effort)
   proposed = better_of(term, posted, goal, kept, finished)
   if not plan.is_valid(term, past, proposed) { panic("the search's plan breaks a rule") }
   proposed

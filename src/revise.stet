@@ -4,6 +4,7 @@
 // whole chain is then kept, or taken back.
 import random { Rng }
 import ./draft { Swap }
+import ./moves
 import ./plan { Week }
 import ./planner { Effort }
 import ./posted { Posted }
@@ -22,11 +23,10 @@ const batch_size = 50
 // About this many broken rules in each week can have a whole batch.
 const faults_per_week = 2
 
-const chain_chance = 0.1
 const further_link_chance = 0.7
 const samples_per_link = 16
 
-type Search { walk: Walk, prices: Prices, rng: Rng }
+type Search { round: Round, walk: Walk, prices: Prices, rng: Rng }
 
 // Returns the best plan that it sees, which may be `start`. Both cover the whole term, and may have
 // pairs together who should be apart, and stations that are missed.
@@ -34,6 +34,7 @@ pub fn improve(
   term: Term,
   posted: Posted,
   goal: Goal,
+  schedule: [Round],
   start: [Week],
   effort: Effort,
 ) -> List<Week> {
@@ -43,25 +44,23 @@ pub fn improve(
   // year, that comes to about the same number of tries however many weeks there are to plan.
   tries_per_week = effort.swaps_per_week.ceil_div((3 * (start.size - posted.start)).clamp(8, 150))
   var best = copy start, rng = random.new(effort.seed)
-  for round in rounds.for_goal(goal) {
-    walk = Walk(term, posted, goal, best, edit rng)
-    var search = Search { walk, prices: round.prices(0.0), rng }
-    search.cool(round, tries_per_week)
+  for round in schedule {
+    walk = Walk(term, posted, round.narrow(goal, moves.count(term, posted, best)), best, edit rng)
+    var search = Search { round, walk, prices: round.prices(0.0), rng }
+    search.cool(tries_per_week)
     (best, rng) = (search.walk.best, search.rng)
   }
 
   best
 }
 
-fn Search.cool(edit self, round: Round, tries_per_week: Int) {
+fn Search.cool(edit self, tries_per_week: Int) {
   for stage in 0..stage_count {
-    @prices = round.prices(F64(stage) / F64(stage_count - 1))
+    @prices = @round.prices(F64(stage) / F64(stage_count - 1))
     var left = tries_per_week.ceil_div(stage_count)
     while left > 0 {
       count = min(left, batch_size)
-      for week in @walk.revision.draft.first_week..@walk.best.size {
-        @try_week(week, count, round.focus)
-      }
+      for week in @walk.revision.draft.first_week..@walk.best.size { @try_week(week, count) }
 
       if @walk.revision.standing.broken > 0 { @try_faults(count) }
       left -= count
@@ -69,13 +68,17 @@ fn Search.cool(edit self, round: Round, tries_per_week: Int) {
   }
 }
 
-fn Search.try_week(edit self, week: Size, count: Int, focus: F64) {
+fn Search.try_week(edit self, week: Size, count: Int) {
+  seekers = if @round.aim > 0.0 { @walk.revision.with_strangers(week) } else { 0 }
   var left = count
   while left > 0 and @walk.revision.draft.weeks[week].present != 0 {
     astray = @walk.revision.astray[week]
-    if astray == 0 and @walk.goal is :fewest_moves { return }
+    is_focus_idle = astray == 0 and @round.focus == 1.0
+    if is_focus_idle and seekers == 0 { return }
     left -= @try_swap(
-      if astray != 0 and @rng.chance(focus) {
+      if seekers != 0 and (is_focus_idle or @rng.chance(@round.aim)) {
+        proposals.to_a_stranger(@walk.revision, week, seekers, edit @rng)
+      } else if astray != 0 and @rng.chance(@round.focus) {
         proposals.for_one_of(@walk.revision, week, astray, edit @rng)
       } else {
         proposals.for_anyone(@walk.revision.draft, week, edit @rng)
@@ -102,7 +105,7 @@ fn Search.try_swap(edit self, proposed: Swap?) -> Int {
   first = proposed else return 1
   allowance = -@prices.temperature * (1.0 - @rng.float()).ln()
   var added = @price_of(first), tries = 1
-  if added > allowance and not @rng.chance(chain_chance) { return tries }
+  if added > allowance and not @rng.chance(@round.chain_chance()) { return tries }
 
   @walk.add_link(first)
   while added > allowance {
@@ -118,8 +121,8 @@ fn Search.try_swap(edit self, proposed: Swap?) -> Int {
 }
 
 fn Search.price_of(self, swap: Swap) -> F64 {
-  (effect, moves) = (@walk.revision.effect_of(swap), @walk.revision.standing.moves)
-  excess = @walk.goal.excess(moves + effect.moves) - @walk.goal.excess(moves)
+  (effect, count) = (@walk.revision.effect_of(swap), @walk.revision.standing.moves)
+  excess = @walk.goal.excess(count + effect.moves) - @walk.goal.excess(count)
   repeats = if @prices.repeat == 0.0 { 0 } else { @walk.revision.repeats_added_by(swap) }
   @prices.of(effect.plus(Standing { broken: excess, repeats }))
 }

@@ -58,6 +58,21 @@ pub fn Revision.new(term: Term, posted: Posted, weeks: [Week], edit rng: Rng) ->
   revision
 }
 
+// Returns those whom the person never meets, but could in that week.
+pub inline fn Revision.strangers_of(self, week: Size, person: Person) -> People {
+  @strangers[person] & @draft.weeks[week].present & ~@draft.apart[person]
+}
+
+// Returns those who could meet a stranger in that week.
+pub fn Revision.with_strangers(self, week: Size) -> People {
+  var found: People = 0
+  each_member(@draft.weeks[week].present, person => {
+    found = with_member_if(@strangers_of(week, person) != 0, found, person)
+  })
+
+  found
+}
+
 // Returns what the swap would add to the standing, but for the repeats, which it leaves at 0.
 pub inline fn Revision.effect_of(self, swap: Swap) -> Standing {
   (left, joined) = @draft.bystanders(swap)
