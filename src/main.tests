@@ -932,3 +932,41 @@ test "of the only two plans that keep pairs apart, the one with nobody alone is 
     }
   })
 }
+
+const two_shops =
+  "weeks: 3\napprentices: Ada, Ben, Cho, Dev\nworkshop Welding: 2\nworkshop Joinery: 2\n"
+
+const with_ben = "  Welding: Ada, Ben\n  Joinery: Cho, Dev\n\n"
+const with_cho = "  Welding: Ada, Cho\n  Joinery: Ben, Dev\n\n"
+const with_dev = "  Welding: Ada, Dev\n  Joinery: Ben, Cho\n\n"
+
+const all_met = """
+  Summary
+    Pairs who work together: 6 of 6
+    Classmates each works with: 3 of 3
+    Repeated pairings: 0
+
+  """
+
+const round_robin = "Week 1\n{with_ben}Week 2\n{with_cho}Week 3\n{with_dev}{all_met}"
+
+fn given_twice(week: Int, first: Int, second: Int) -> CommandResult {
+  refusal(2, "old:{second}: week {week} is on line {first} too. Keep just one copy of it")
+}
+
+test "a file with two plans is bad input" with scenarios {
+  with_term(two_shops, () => {
+    write_file(
+      "old",
+      round_robin + "Week 1\n{with_ben}Week 2\n{with_dev}Week 3\n{with_cho}{all_met}",
+    )
+    expect run_command("replan term old --from 3") == given_twice(1, 1, 17)
+  })
+}
+
+test "a second copy of the last past week is bad input" with scenarios {
+  with_term(two_shops, () => {
+    write_file("old", round_robin.replace("Week 3", "Week 2\n{with_dev}Week 3"))
+    expect run_command("replan term old --from 3") == given_twice(2, 5, 9)
+  })
+}
