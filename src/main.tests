@@ -970,3 +970,56 @@ test "a second copy of the last past week is bad input" with scenarios {
     expect run_command("replan term old --from 3") == given_twice(2, 5, 9)
   })
 }
+
+// The old plan may stop short, or run on past the term. Copies of weeks then go in anywhere after
+// the originals, spelled in any way, and so do lines that only look like headings.
+test "a replan is refused just if it would have to choose between two copies of a week" (_seed: u8)
+    with scenarios {
+  with_term(two_shops, () => {
+    for _ in 0..10 {
+      length = 1 + Sim.below(4)
+      (from, option) = (1 + Sim.below(min(length, 3) + 1), sim.one_of(["", "--keep", "--moves 2"]))
+      used = if option == "" { from - 1 } else { min(length, 3) }
+      var blocks: List<(Int?, Text)> =
+        List.filled_by(length, at => (some(at + 1), "Week {at + 1}\n{with_ben}"))
+      blocks.push((none, all_met))
+      write_file("old", blocks.map(block => block.1).join(""))
+      replan = "replan term old --from {from} --swaps 100 {option}"
+      var expected = run_command(replan)
+      expect expected.exit_code == 0
+
+      for _ in 0..1 + Sim.below(3) {
+        week = 1 + Sim.below(4)
+        heading = sim.one_of(["Week {week}", "  Week {week} # again", "\u{feff}Week 0{week}\r"])
+        original = blocks.find_where(block => block.0 == week) else blocks.size - 1
+        at = if week <= used {
+          original + 1 + Sim.below(blocks.size - original)
+        } else {
+          blocks.size
+        }
+
+        blocks.insert(at, (week, "{heading}\n{with_cho}"))
+        blocks.push(
+          (none, sim.one_of(["# Week 1\n", "  Week 1 with Ada (2 weeks)\n", "Week 1: Ada\n"]))
+        )
+      }
+
+      var line_of = Map<Int, Int>(), line = 1
+      for (heading, text) in blocks {
+        if heading is some(week) and week <= used {
+          if line_of.get(week) is some(first) {
+            expected = given_twice(week, first, line)
+            break
+          }
+
+          line_of[week] = line
+        }
+
+        line += text.count("\n")
+      }
+
+      write_file("old", blocks.map(block => block.1).join(""))
+      expect run_command(replan) == expected
+    }
+  })
+}
