@@ -24,6 +24,7 @@ None.
     the answer is at least as good.
 13. The list of moves gives every move and addition, and nothing else, and its count is exact.
 14. Nobody is ever planned into a workshop for a week in which it's closed.
+15. A replan never chooses between two copies of a week that it uses.
 
 ## Other rules that a user would notice
 - A required station is a workshop that an apprentice has to work in at least once, either in the
@@ -51,8 +52,10 @@ None.
   in the term file, with a size of 0 or a `closed` line, so that past weeks can still name it.
 - In a posted week, `crew 2`, `Crew2` and `crew 02` are the same crew. A comma with nothing after it
   is crew 1, as it is in a past week.
-- Posted weeks end at a heading that follows the term's last week and has a higher number. Nothing
-  after it is read. Any other heading there is out of order.
+- Posted weeks end at a heading that follows the term's last week and has a higher number. What
+  follows is only searched for second copies. Any other heading there is out of order.
+- A second copy's heading is `Week` and the number, with nothing after it but a comment. So `Week 02`
+  is one, and `Week 2 again` isn't. It's reported before any other slip in the old plan.
 - A posted crew's number can be up to 2^56, like any number in the term file.
 - Someone who's added to a posted week can go in any crew, and that's never counted as a move.
 - Names match whatever their case. They can't have a comma, a colon, a `#` or a control character,

@@ -69,7 +69,10 @@ Change the term file, and say which week to start from. Keep a leaver on the lis
     echo 'leaves Dev: after week 2' >> term.txt
     out/partners replan term.txt plan.txt --from 3 > new-plan.txt
 
-Send the output to a new file, since `> plan.txt` would empty the old plan before it's read.
+Send the output to a new file, since `> plan.txt` would empty the old plan before it's read, and
+`>> plan.txt` would leave two plans in it. It's bad input if a week that the replan uses has its
+heading twice, anywhere in the file. Those are the past weeks, and with `--keep` or `--moves`, the
+posted ones.
 
 Weeks 1 and 2 are printed just as they were, and their pairings and stations count. If they went
 differently, edit them first. They have to agree with the term file on who was away, and each
@@ -161,8 +164,9 @@ unless it has passed.
 - Each new week lists just the crews that were checked, with their workshops and their members'
   names, then just the workshops that are closed, in the term's order, and those who are away.
 - The past that's printed is the old plan's file, byte for byte, up to its end, its summary or the
-  heading of the week to plan again. The past that's counted comes from those same lines, with one
+  next heading after the past weeks'. The past that's counted comes from those same lines, with one
   crew for each crew's line. It has each person who was present in one crew, and nobody else in any.
+- No past is read from a file that has the heading of one of its weeks twice.
 - Every number in the summary, each repeat that it lists and each "Missed" line follows from the
   crews, past and new, however many weeks there are. No repeat or missed station is left out.
 - If it says "no plan is possible", then no plan keeps the rules. In a replan, that means no plan
@@ -206,9 +210,10 @@ one.
   proved that an `apart` group marks just its own pairs, that `everyone except` lets off just those
   who are named, that a group's station goes to just those of them who don't leave first, and that
   closing a workshop for a run of weeks closes just those, and undoes no other closure.
-- In an old plan, telling a heading, a comment and a crew's line apart, finding the workshop and the
-  people that a line names, and refusing a crew that's on two lines.
-- Reading the posted weeks, and refusing a slip in them.
+- In an old plan, telling a heading, a comment and a crew's line apart, reading a heading's
+  number, finding the workshop and the people that a line names, and refusing a crew that's on two
+  lines.
+- Reading the posted weeks, and refusing a slip in them or a second copy of one.
 - That a replan always succeeds if someone has only left, and that their leaving alone breaks no
   rule, so that `--keep` moves nobody.
 - That `--keep` finds the fewest moves, and `--moves` the most pairs. Either may miss the best plan

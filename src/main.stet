@@ -5,6 +5,7 @@
 import cli
 import io
 import system
+import ./copies
 import ./going_back
 import ./lines { FileError }
 import ./moves
@@ -76,6 +77,11 @@ claim before past.read(term, text, count) {
         and count == replan.from - 1
         and any io.read_text(path, _) returned contents { path == file.path() and contents == text }
     }
+}
+
+// No past is read from a file that has two copies of one of its weeks.
+claim before past.read(_, text, count) {
+  any copies.check(checked, used) returned _ { checked == text and used >= count }
 }
 
 // The posted weeks are read from the same file as the past, and follow it.
@@ -174,13 +180,10 @@ fn run(options: Options) -> Text {
       }
 
       (so_far, old_plan, timetable) = read_file(plan_path, text => {
+        uses_posted = replan.keep or replan.moves is not none
+        copies.check(text, if uses_posted { max(kept, posted.last_week(term, text)) } else { kept })
         earlier = past.read(term, text, kept)
-        later = if replan.keep or replan.moves is not none {
-          some(posted.read(term, text, earlier))
-        } else {
-          none
-        }
-
+        later = if uses_posted { some(posted.read(term, text, earlier)) } else { none }
         (earlier, past.read_outline(term, text), later)
       })
 

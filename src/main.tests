@@ -1023,3 +1023,23 @@ test "a replan is refused just if it would have to choose between two copies of 
     }
   })
 }
+
+// The first plan still has Dev in week 2, but that's not what the coordinator has to mend.
+test "a second plan is reported before anything that's wrong with the first" with scenarios {
+  with_term(two_shops + "leaves Dev: after week 1", () => {
+    write_file("old", round_robin)
+    write_file("old", round_robin + run_command("replan term old --from 2 --swaps 100").stdout)
+    expect run_command("replan term old --from 3 " + each("", "--keep")) == given_twice(1, 1, 17)
+  })
+}
+
+test "a printed plan has no week twice, even if people and workshops are named after them"
+    with scenarios {
+  with_term("weeks: 2\napprentices: Week 1, Week 2\nworkshop Week 1: 2\n", () => {
+    printed = run_command("plan term --swaps 100").stdout
+    write_file("old", printed)
+    expect printed.contains("\n    Week 1 with Week 2 (2 weeks)\n")
+    expect run_command("replan term old --from 3") == CommandResult { stdout: printed }
+    expect run_command("replan term old --from 1 --keep").stdout == printed + "  Moves: 0\n"
+  })
+}

@@ -1,6 +1,7 @@
 // The weeks of an old plan that follow its past. People are planning around them, though they may
 // break today's rules, and needn't agree with the term file on who is away.
 import unicode
+import ./copies
 import ./lines { FileError, Mistake }
 import ./past { Past }
 import ./people { Person, max_people }
@@ -47,6 +48,19 @@ pub fn read(term: Term, text: Str, so_far: Past) -> Posted {
   }
 
   reader.posted
+}
+
+// Returns the number of the last week that's past or posted. It goes by the headings alone, so that
+// a second copy of a week can be reported before any slip in the first.
+pub fn last_week(term: Term, text: Str) -> Size {
+  var last: Size = 0
+  for line in text.split_inclusive('\n') {
+    content = past.content_of(line)
+    if content == summary.heading or is_later_heading(term, content) { break }
+    if copies.week_on(line) is some(week) { last = max(last, week) }
+  }
+
+  last
 }
 
 fn is_later_heading(term: Term, content: Str) -> Bool {
