@@ -1043,3 +1043,20 @@ test "a printed plan has no week twice, even if people and workshops are named a
     expect run_command("replan term old --from 1 --keep").stdout == printed + "  Moves: 0\n"
   })
 }
+
+test "a replan's refusal gives the weeks that are left for the station" with scenarios {
+  term = """
+    weeks: 4
+    apprentices: Ada, Ben, Cho, Dev
+    workshop Welding: 2
+    workshop Wiring: 2
+    required Welding: Cho
+    required Wiring, weeks 1-2: Ada
+    absent Ada: 2, 3, 4
+    """
+
+  with_term("", () => {
+    expect replanned(term, "Week 1\n  Welding: Ada, Ben\n  Wiring: Cho, Dev\n", "")
+      == refusal(1, "no plan is possible: Ada needs Wiring in week 2, but is there for 0 weeks")
+  })
+}
