@@ -1,5 +1,7 @@
+import ./people
 import ./plan { Crew }
 import ./samples { full_rotation, school }
+import ./term { Requirement, Weeks }
 
 const brief = Effort { swaps_per_week: 5000, seed: 1 }
 
@@ -111,4 +113,67 @@ test "a small term with a dead end is planned" {
   rules = "apart: P1, P0\napart: P1, P2\nabsent P3: 1\nrequired W1: P1\nrequired W0: P0, P1, P3"
   term = school(2, 4, 2, "2", rules)
   expect plan.is_valid(term, [], make_plan(term, [], Effort { ..patient, seed: each(1..10) }))
+}
+
+// Returns all that could rightly be said of some of the stations that are owed, each of which is
+// given with just the weeks that it has left.
+fn fair_reasons(term: Term, owed: [Requirement]) -> List<Text> {
+  var reasons = List<Text>()
+  for choice in 1..1 << owed.size {
+    group = people.members(u64(choice)).map(at => owed[at])
+    (starts, ends) =
+      (group.map(each => each.weeks.start).sorted(), group.map(each => each.weeks.end).sorted())
+    weeks = Weeks { start: starts[0], end: ends[group.size - 1] }
+    (person, workshop) = (group[0].person, group[0].workshop)
+    workshops = Set.of(group.map(each => "W{each.workshop}")).keys()
+    visitors = Set.of(group.map(each => each.person)).size
+    if visitors == 1 {
+      there = term.present[weeks.start..weeks.end].count(present => people.has(present, person))
+      reasons.push(
+        "P{person} needs {workshops.join(", ")} in {weeks.label()}, but is there for {there.with_noun("week")}"
+      )
+    }
+
+    if workshops.size == 1 {
+      places = term.bays[workshop].size * (weeks.end - weeks.start)
+      reasons.push(
+        "W{workshop} has {places.with_noun("place")} in {weeks.label()}, but is required for {visitors.with_noun("apprentice")}"
+      )
+    }
+
+    if group.size == 1 { reasons.push("P{person} at W{workshop} in {weeks.label()}") }
+  }
+
+  reasons
+}
+
+// In the past, nobody went to a station.
+test "a reason gives just the weeks that are left for the stations that it speaks of" (seed: u8) {
+  var rng = random.new(seed)
+  for _ in 0..40 {
+    var rules = "workshop Hall: 3\n"
+    for _ in 0..3 + rng.below(4) {
+      first = 1 + rng.below(4)
+      rules.add(
+        "required W{rng.below(2)}, weeks {first}-{first + rng.below(5 - first)}: P{rng.below(3)}\n"
+      )
+    }
+
+    for _ in 0..rng.below(6) { rules.add("absent P{rng.below(3)}: {1 + rng.below(4)}\n") }
+    (term, past) = (school(4, 3, 2, "1", rules), List.filled_by(rng.below(4), _ => List<Crew>()))
+    owed = term.requirements.filter(each => each.weeks.end > past.size).map(each => Requirement {
+      ..each,
+      weeks: Weeks { start: max(each.weeks.start, past.size), end: each.weeks.end },
+    })
+
+    _ = make_plan(term, past, Effort { swaps_per_week: 200, seed }) catch refusal {
+      given: List<Text> = match refusal {
+        :impossible(reason) => [reason]
+        :not_found(faults) => faults
+      }
+
+      for reason in given { expect fair_reasons(term, owed).has(reason) }
+      continue
+    }
+  }
 }
