@@ -32,7 +32,7 @@ pub fn find(term: Term, past: [Week]) -> Text? {
 
   outstanding = plan.outstanding(term, past)
   for asked in Set.of(outstanding.map(each => each.weeks)) {
-    weeks = Weeks { start: max(asked.start, past.size), end: asked.end }
+    weeks = asked.from(past.size)
     due = outstanding.filter(each => {
       weeks.start <= max(each.weeks.start, past.size) and each.weeks.end <= weeks.end
     })
@@ -71,15 +71,19 @@ fn too_few_weeks(term: Term, person: Person, due: [Requirement], weeks: Weeks) -
     if each.person == person { needed.push_unique(each.workshop) }
   }
 
-  available = term.present[weeks.start..weeks.end].count(present => has(present, person))
-  if needed.size <= available { return none }
+  if needed.size <= count_present(term, person, weeks) { return none }
   prove every planned: List<Week> { not does_within(term, planned, due, weeks) } by {
     stations_need_weeks(term, planned, person, needed, weeks)
   }
 
   stations = needed.map(workshop => term.workshops[workshop]).join(", ")
-  need = "{term.apprentices[person]} needs {stations} in {weeks.label()}"
-  "{need}, but is there for {available.with_noun("week")}"
+  left = span(due.filter(each => each.person == person)).from(weeks.start)
+  need = "{term.apprentices[person]} needs {stations} in {left.label()}"
+  "{need}, but is there for {count_present(term, person, left).with_noun("week")}"
+}
+
+fn count_present(term: Term, person: Person, weeks: Weeks) -> Size {
+  term.present[weeks.start..weeks.end].count(present => has(present, person))
 }
 
 fn too_few_places(term: Term, workshop: Size, due: [Requirement], weeks: Weeks) -> Text? {
@@ -99,6 +103,25 @@ fn too_few_places(term: Term, workshop: Size, due: [Requirement], weeks: Weeks) 
   }
 
   if visitors == 0 { return none }
+  each_week =
+    term.bays.sum(bay => if bay.workshop == workshop { min(bay.size, max_people) } else { 0 })
+  if visitors.count_ones() <= each_week * count_open(term, workshop, weeks) { return none }
+  prove every planned: List<Week> { not does_within(term, planned, due, weeks) } by {
+    visitors_need_places(term, planned, workshop, visitors, weeks.start, weeks.end)
+  }
+
+  left = span(due.filter(each => each.workshop == workshop)).from(weeks.start)
+  open_weeks = count_open(term, workshop, left)
+  places = each_week * open_weeks
+  supply = "{term.workshops[workshop]} has {places.with_noun("place")} in {left.label()}"
+  closed = left.end - left.start - open_weeks
+  why = if closed == 0 { "" } else { " (closed for {closed.with_noun("week")})" }
+  "{supply}{why}, but is required for {visitors.count_ones().with_noun("apprentice")}"
+}
+
+fn count_open(term: Term, workshop: Size, weeks: Weeks) -> Int {
+  claim result == weeks_open(term, workshop, weeks.start, weeks.end)
+
   var open_weeks = 0
   for week in weeks.start..weeks.end {
     invariant open_weeks == weeks_open(term, workshop, weeks.start, week)
@@ -106,18 +129,15 @@ fn too_few_places(term: Term, workshop: Size, due: [Requirement], weeks: Weeks) 
     open_weeks += Int(not term.is_closed(workshop, week))
   }
 
-  each_week =
-    term.bays.sum(bay => if bay.workshop == workshop { min(bay.size, max_people) } else { 0 })
-  places = each_week * open_weeks
-  if visitors.count_ones() <= places { return none }
-  prove every planned: List<Week> { not does_within(term, planned, due, weeks) } by {
-    visitors_need_places(term, planned, workshop, visitors, weeks.start, weeks.end)
-  }
+  open_weeks
+}
 
-  supply = "{term.workshops[workshop]} has {places.with_noun("place")} in {weeks.label()}"
-  closed = weeks.end - weeks.start - open_weeks
-  why = if closed == 0 { "" } else { " (closed for {closed.with_noun("week")})" }
-  "{supply}{why}, but is required for {visitors.count_ones().with_noun("apprentice")}"
+// Returns the weeks from the stations' first to their last. A reason gives these, since the weeks
+// that were counted to find it may be those of someone else's station.
+fn span(stations: [Requirement]) -> Weeks {
+  start = stations.map(each => each.weeks.start).min() else panic("a reason has a station")
+  end = stations.map(each => each.weeks.end).max() else panic("a reason has a station")
+  Weeks { start, end }
 }
 
 // `owed` is a station that the past didn't see to.
@@ -130,7 +150,7 @@ fn no_open_week(term: Term, past: [Week], owed: Requirement) -> Text? {
   }
 
   Requirement { person, workshop, weeks } = owed
-  left = Weeks { start: max(weeks.start, past.size), end: weeks.end }
+  left = weeks.from(past.size)
   for week in left.start..left.end {
     if has(term.present[week], person) and not term.is_closed(workshop, week) { return none }
   }

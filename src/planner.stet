@@ -8,7 +8,7 @@ import ./people { People, Person }
 import ./plan { Crew, Week }
 import ./regroup
 import ./repair { Fault }
-import ./term { Term }
+import ./term { Requirement, Term }
 
 pub data Effort { swaps_per_week: Int, seed: Int }
 
@@ -66,20 +66,20 @@ fn search(term: Term, past: [Week], effort: Effort, old_plan: [Week]) -> List<We
   }
 
   if not faults.is_empty() {
-    fail NoPlan.not_found(faults.map(fault => describe(term, fault)))
+    fail NoPlan.not_found(faults.map(fault => describe(term, past.size, fault)))
   }
 
   annealed = past + anneal.improve(term, past, working, effort.swaps_per_week, rng)
   regroup.improve(term, past.size, annealed, effort.swaps_per_week, rng)
 }
 
-fn describe(term: Term, fault: Fault) -> Text {
+fn describe(term: Term, first_week: Size, fault: Fault) -> Text {
   match fault {
     :together(clash) => {
       pair = "{term.apprentices[clash.person]} and {term.apprentices[clash.other]}"
       "{pair} apart in week {clash.week + 1}"
     }
-    :missed(requirement) => term.describe(requirement)
+    :missed(owed) => term.describe(Requirement { ..owed, weeks: owed.weeks.from(first_week) })
   }
 }
 

@@ -12,6 +12,9 @@ pub data Weeks { start: Size, end: Size } where start < end
 
 pub inline fn Weeks.has(self, week: Size) -> Bool { @start <= week < @end }
 
+// Returns those that remain once the weeks before `first` have passed. Some have to.
+pub fn Weeks.from(self, first: Size) -> Weeks { Weeks { start: max(@start, first), end: @end } }
+
 pub fn Weeks.label(self) -> Text {
   if @end == @start + 1 { "week {@end}" } else { "weeks {@start + 1}-{@end}" }
 }
