@@ -135,7 +135,8 @@ workshop in just one week, and with two crews, several people who are kept apart
 change at once. So a last search tries chains of swaps (src/regroup.stet), in which each mends a rule
 that an earlier one broke, or gives company to someone whom it left alone (src/links.stet). It's
 brief unless it gains pairs, or the term has spare places and needs nearly every week for a station.
-Then it adds about half a second, or more for over 32 weeks.
+Then it runs for longer, borrows three of `--moves`'s rounds, and adds most of a second, or more for
+over 32 weeks.
 
 `--keep` and `--moves` have a search of their own (src/revise.stet), which starts from the posted
 crews. It anneals in several rounds, each with its own prices for broken rules, moves, pairs and

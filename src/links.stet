@@ -3,16 +3,17 @@
 // else.
 import random { Rng }
 import ./draft { Draft, Swap }
-import ./people { Person, has }
+import ./people { Person, has, only }
 import ./proposals { one_of }
 import ./repair { Clash }
+import ./revision { Revision }
 import ./term { Requirement }
 import ./walk { Walk }
 
 pub const sample_count = 10
 
 // Mending a broken rule is reckoned to cost this many pairs.
-const broken_price = 6.0
+const broken_price = 4.0
 
 // What a chain has to see to next. A swap is given as the one that would take it back.
 pub type Need =
@@ -21,11 +22,16 @@ pub type Need =
   | left_alone(Swap)
   | arrived_alone(Swap)
 
-pub inline fn first(draft: Draft, edit rng: Rng) -> Swap? {
+pub inline fn first(revision: Revision, edit rng: Rng) -> Swap? {
+  draft = revision.draft
   week = rng.between(draft.first_week, draft.weeks.size - 1)
   present = draft.weeks[week].present
   if present == 0 { return none }
   person = one_of(present, edit rng)
+  if revision.strangers_of(week, person) != 0 and rng.chance(0.3) {
+    return proposals.to_a_stranger(revision, week, only(person), edit rng)
+  }
+
   if rng.chance(0.5) {
     return draft.transfer(week, person, rng.below(draft.bays.size))
   }

@@ -70,7 +70,7 @@ fn search(term: Term, past: [Week], effort: Effort, old_plan: [Week]) -> List<We
   }
 
   annealed = past + anneal.improve(term, past, working, effort.swaps_per_week, rng)
-  regroup.improve(term, past.size, annealed, effort.swaps_per_week, rng)
+  regroup.improve(term, past.size, annealed, effort, rng)
 }
 
 fn describe(term: Term, first_week: Size, fault: Fault) -> Text {

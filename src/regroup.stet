@@ -10,8 +10,12 @@ import ./draft { Swap }
 import ./ideal { Ideal, has_every_pair }
 import ./links
 import ./plan { Week }
+import ./planner { Effort }
 import ./posted { Posted }
 import ./ranking
+import ./revise
+import ./rounds
+import ./standing { Goal }
 import ./term { Term }
 import ./walk { Walk }
 
@@ -20,19 +24,22 @@ import ./walk { Walk }
 // its crews, but a large one gains most when it's cooler. The last round may lose no pairs, and its
 // temperature is for the weight of the repeats.
 table Round | hottest: F64 | coldest: F64 | eighths: Int {
-  wide      | 3.0          | 0.3          | 2
-  close     | 0.8          | 0.15         | 6
+  wide      | 3.0          | 0.5          | 2
+  close     | 0.6          | 0.3          | 4
   repeats   | 1.6          | 0.3          | 1
 }
 
 const stage_count = 100
 
 // A chain is given up once it has lost this many pairs more than it may.
-const slack = 6.0
+const slack = 10.0
 const longest_chain = 32
 
 // Making a link and taking it back takes about as long as scoring this many swaps.
 const tries_per_link = 8
+
+// With nothing posted there are no moves, so this goal is just the ranking.
+const by_ranking = Goal.most_pairs(0)
 
 type Search { round: Round, walk: Walk, rng: Rng, tries: Int = 0 }
 
@@ -41,7 +48,7 @@ pub fn improve(
   term: Term,
   first_week: Size,
   start: [Week],
-  swaps_per_week: Int,
+  effort: Effort,
   rng: Rng,
 ) -> List<Week> {
   claim ranked.of_plan(result) <= ranked.of_plan(start)
@@ -52,14 +59,19 @@ pub fn improve(
 
   // Most terms have little to gain, so they only get brief rounds, which add about a tenth to the
   // time. There are more tries for each week when there are few weeks.
-  brief = swaps_per_week.ceil_div(min(200, 16 * weeks.size))
-  var found = run_rounds(term, first_week, start, brief, rng)
+  var tries = effort.swaps_per_week.ceil_div(min(200, 16 * weeks.size))
+  unposted = Posted { start: first_week }
+  var found = run_rounds(term, unposted, [:wide, :close], start, tries, rng)
   if (ranking.measure(found).0 > ranking.measure(start).0 or is_loose_rotation(term, past, weeks))
       and not has_every_pair(term, past, found[first_week..]) {
-    long = swaps_per_week.ceil_div((weeks.size / 2).clamp(2, 16))
-    found = run_rounds(term, first_week, found, long, rng)
+    tries = effort.swaps_per_week.ceil_div((weeks.size / 2).clamp(2, 16))
+    found = run_rounds(term, unposted, [:wide, :close], found, tries, rng)
+
+    // These rounds leave rules broken for a while, which packs large crews better than chains do.
+    found = revise.improve(term, unposted, by_ranking, rounds.for_regrouping, found, effort)
   }
 
+  found = run_rounds(term, unposted, [:repeats], found, tries, rng)
   if ranked.measure(found) < ranked.measure(start) { found } else { copy start }
 }
 
@@ -73,21 +85,19 @@ fn is_loose_rotation(term: Term, past: [Week], weeks: [Week]) -> Bool {
 // Returns the highest-ranked plan that it sees.
 fn run_rounds(
   term: Term,
-  first_week: Size,
+  unposted: Posted,
+  schedule: [Round],
   start: [Week],
   tries_per_week: Int,
   first_rng: Rng,
 ) -> List<Week> {
   var best = copy start, rng = copy first_rng
-  for round in Round.all {
-    if round is not :repeats and has_every_pair(term, best[..first_week], best[first_week..]) {
-      continue
-    }
-
-    // With nothing posted there are no moves, so this goal is just the ranking.
-    walk = Walk(term, Posted { start: first_week }, :most_pairs(0), best, edit rng)
+  for round in schedule {
+    (past, weeks) = (best[..unposted.start], best[unposted.start..])
+    if round is not :repeats and has_every_pair(term, past, weeks) { continue }
+    walk = Walk(term, unposted, by_ranking, best, edit rng)
     var search = Search { round, walk, rng }
-    search.cool(tries_per_week.ceil_div(8) * round.eighths, start.size - first_week)
+    search.cool(tries_per_week.ceil_div(8) * round.eighths, weeks.size)
     (best, rng) = (search.walk.best, search.rng)
   }
 
@@ -106,7 +116,7 @@ fn Search.cool(edit self, tries_per_week: Int, week_count: Size) {
 
 fn Search.try_chain(edit self, temperature: F64) {
   @tries += 1
-  var swap = links.first(@walk.revision.draft, edit @rng) else return
+  var swap = links.first(@walk.revision, edit @rng) else return
   luck = -temperature * (1.0 - @rng.float()).ln()
   (before, effect) = (@walk.revision.standing, @walk.revision.effect_of(swap))
   fewest_pairs = F64(before.pairs) - (if @round is :repeats { 0.0 } else { luck })

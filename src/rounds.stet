@@ -47,6 +47,7 @@ pub const for_keeping: List<Round> = [
 
 pub const for_easy_pairs: List<Round> = [:gain_nearby, :gain_further, :gain_furthest, :gain_widely]
 pub const for_hard_pairs: List<Round> = [:gain_freely, :gain_thriftily]
+pub const for_regrouping: List<Round> = [:gain_freely, :gain_thriftily, :gain_further]
 pub const for_ties: List<Round> = [:regain_cheaply, :gained_moves, :gained_repeats]
 
 // Returns the goal that the round works to, if it starts with so many moves.

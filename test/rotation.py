@@ -5,6 +5,7 @@ import os
 import re
 import subprocess
 import sys
+from itertools import product
 from pathlib import Path
 
 SEEDS = range(1, 21) if "--all" in sys.argv else (1, 2)
@@ -42,3 +43,13 @@ Path("plan").write_text("Week 1\nW0: P0, P7\nW1: P1, P2\nW2: P3, P4\nW3: P5, P6\
 term = rotation(8, 4, 2) + "leaves P0: after week 1\nleaves P7: after week 1\n"
 plan = run(term, "replan", "term", "plan", "--from", "2")
 assert (alone(plan), pairs(plan)) == (0, 13), plan
+
+# slow/easy_terms.sh tries more shapes, and compares each with what --moves can make of its plan.
+SHAPES = product((7, 13, 24, 41, 64), (3, 6, 10), (3, 5, 9, 24, "4, 4")) if "--all" in sys.argv else []
+for seed, (size, workshops, places) in enumerate(SHAPES):
+    if size < workshops * sum(map(int, str(places).split(","))):
+        term = rotation(size, workshops, places)
+        plan = run(term, "plan", "term", "--seed", str(seed))
+        Path("plan").write_text(plan)
+        possible = run(term, "replan", "term", "plan", "--from", "1", "--moves", "10000")
+        assert alone(plan) == 0 and pairs(plan) >= 0.95 * pairs(possible), (seed, term, plan)
