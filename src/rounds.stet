@@ -18,8 +18,9 @@ pub table Round | hottest: F64 | coldest: F64 | aim: F64 | focus: F64 | broken: 
   kept_pairs     | 1.0  | 0.05 | 0.0 | 1.0  | 1.0e7  | 1.0e4  | 1.0    | 0.0 | none
   kept_repeats   | 2.0  | 0.2  | 0.0 | 1.0  | 1.0e13 | 1.0e10 | 1.0e6  | 1.0 | none
 
-  // These gain the pairs that come easily. The first three each look further than the last, and the
-  // fourth is hot enough to break up a crew.
+  // These gain the pairs that come easily. The first only keeps moves that gain about a pair each,
+  // the next three each look further than the last, and the fifth is hot enough to break up a crew.
+  gain_cheaply   | 2.0  | 0.4  | 0.5 | 1.0  | 3.0    | 1.0    | 1.3    | 0.0 | 8
   gain_nearby    | 1.5  | 1.0  | 0.8 | 1.0  | 8.0    | 1.0    | 6.0    | 0.0 | 8
   gain_further   | 3.0  | 1.0  | 0.9 | 1.0  | 6.0    | 1.0    | 10.0   | 0.0 | 12
   gain_furthest  | 3.0  | 1.0  | 0.9 | 1.0  | 6.0    | 1.0    | 10.0   | 0.0 | 24
@@ -45,7 +46,14 @@ pub const for_keeping: List<Round> = [
   :kept_repeats,
 ]
 
-pub const for_easy_pairs: List<Round> = [:gain_nearby, :gain_further, :gain_furthest, :gain_widely]
+pub const for_easy_pairs: List<Round> = [
+  :gain_cheaply,
+  :gain_nearby,
+  :gain_further,
+  :gain_furthest,
+  :gain_widely,
+]
+
 pub const for_hard_pairs: List<Round> = [:gain_freely, :gain_thriftily]
 pub const for_regrouping: List<Round> = [:gain_freely, :gain_thriftily, :gain_further]
 pub const for_ties: List<Round> = [:regain_cheaply, :gained_moves, :gained_repeats]
