@@ -40,8 +40,8 @@ None.
   plan if it can't be, or if the open workshops have too few places.
 - Parting a pair costs `--keep` four moves, and not two, if their one shared week was the only visit
   to a station for both, in a workshop with one crew.
-- A reason for having no plan gives the weeks from the first to the last that remain for the stations
-  that it speaks of, and counts only those. That goes for a nearest miss too.
+- A reason for having no plan gives the weeks from the first to the last that remain for the
+  stations that it speaks of, and counts only those. That goes for a nearest miss too.
 - The search may find no plan for a term with very many pairs kept apart, and then says so.
 - Empty crews aren't printed. Those who are away, leavers included, are listed in a comment. So is
   each workshop that a `closed` line shuts that week, even if it would have been empty anyway.

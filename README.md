@@ -132,19 +132,19 @@ plan. The search stops early if it reaches a plan with no new repeats that can't
 
 Some plans can't be reached by swaps that each keep the rules. In a full rotation, nobody can change
 workshop in just one week, and with two crews, several people who are kept apart may all have to
-change at once. So a last search tries chains of swaps (src/regroup.stet), in which each mends a rule
-that an earlier one broke, or gives company to someone whom it left alone (src/links.stet). It's
-brief unless it gains pairs, or the term has spare places and needs nearly every week for a station.
-Then it runs for longer, borrows three of `--moves`'s rounds, and adds most of a second, or more for
-over 32 weeks.
+change at once. So a last search tries chains of swaps (src/regroup.stet), in which each mends a
+rule that an earlier one broke, or gives company to someone whom it left alone (src/links.stet).
+It's brief unless it gains pairs, or the term has spare places and needs nearly every week for a
+station. Then it runs for longer, borrows three of `--moves`'s rounds, and adds most of a second, or
+more for over 32 weeks.
 
 `--keep` and `--moves` have a search of their own (src/revise.stet), which starts from the posted
 crews. It anneals in several rounds, each with its own prices for broken rules, moves, pairs and
 repeats (src/rounds.stet). If `--keep`'s rounds can't mend the rules, they start again from a plain
 replan. At the end, anyone who can go back to their posted crew is sent there (src/going_back.stet).
 `--moves` starts from `--keep`'s plan, and first spends a few moves at a time on bringing strangers
-together. Only if that leaves pairs to gain does it go on to spend freely, from a plain replan if
-that's within N and better.
+together. Only if that leaves pairs to gain does it go on to spend freely. It turns to a plain
+replan last, if that's within N and better still.
 
 ## What's proved, checked and tested
 
@@ -201,6 +201,8 @@ one.
 - Trying several swaps together, and taking them back, leaves the crews as they were.
 - The annealing's plan ranks at least as high as the one that it started from, and as every pass's
   result. No pass's result costs more than its start, by that pass's own cost.
+- The plan that the chains end with ranks at least as high as the one that they started from. That's
+  checked on every call.
 - A plan that's judged unbeatable, so that the search stops early, really is: no plan that keeps the
   rules ranks higher.
 - When a plan is judged to have every pair, so that the short passes are skipped, no plan that keeps
@@ -218,8 +220,8 @@ one.
 - That a replan always succeeds if someone has only left, and that their leaving alone breaks no
   rule, so that `--keep` moves nobody.
 - That `--keep` finds the fewest moves, and `--moves` the most pairs. Either may miss the best plan
-  for a hard term.
-- The wording of the reasons for having no plan, and the exit codes.
+  for a hard term, and then a higher limit can give a worse plan than a lower one.
+- The wording of the reasons for having no plan, including their weeks, and the exit codes.
 - That the search finds a plan, and a good one: mending broken rules, which swaps it tries and
   accepts, and that those keep pairs apart and stations done. A swap that broke a rule would fail
   the check, and stop the program.
@@ -235,6 +237,12 @@ can with the default options, and slow/ranking.sh tries more of them.
 The model checks the moves of generated replans too, and small ones are compared with trying every
 plan (src/replanner.tests). test/posted.py replans a year for 64, and 520 weeks, around their
 timetables.
+
+Full rotations are built around a hidden plan, and have to get at least its pairs, and small terms
+with several pairs apart have to get the best plan (src/ranking.tests). A timetable that a few moves
+are known to mend has to get no more, whatever the limit (src/replanner.tests). test/rotation.py and
+test/generous.py check larger terms of those kinds with the default options, and slow/easy_terms.sh
+tries more seeds and shapes.
 
 The generated terms have closures too, and test/closed.py closes workshops in a year for 64, and in
 520 weeks.

@@ -100,21 +100,36 @@ pub fn within(
   }
 
   // No round wins back many moves once they're made, so the pairs that take only a few come first.
-  // A plan with many more then has to gain a pair to replace that one.
   goal = Goal.most_pairs(limit)
-  var found = revise.improve(term, posted, goal, rounds.for_easy_pairs, kept, effort)
+  nearby = revise.improve(term, posted, goal, rounds.for_easy_pairs, kept, effort)
+  var found = with_moves_spent(term, posted, goal, nearby, effort)
+
+  // A plain replan is better at gaining pairs, if the limit lets it. But it moves nearly everyone,
+  // so it has to beat all that can be made of the timetable.
   if not has_every_pair(term, past, found[past.size..]) {
-    // A plain replan is better at gaining pairs, if the limit lets it.
     plain = planner.make_plan(term, past, effort, old_plan) catch _ { copy kept }
-    start = better_of(term, posted, goal, found, plain)
-    found = revise.improve(term, posted, goal, rounds.for_hard_pairs, start, effort)
+    if better_of(term, posted, goal, found, plain) != found {
+      found = with_moves_spent(term, posted, goal, plain, effort)
+    }
   }
 
-  found = revise.improve(term, posted, goal, rounds.for_ties, found, effort)
   finished = with_unposted_replanned(term, posted, goal, kept, found, effort)
   proposed = better_of(term, posted, goal, kept, finished)
   if not plan.is_valid(term, past, proposed) { panic("the search's plan breaks a rule") }
   proposed
+}
+
+// Goes after the pairs that are still missing, and then breaks ties.
+fn with_moves_spent(
+  term: Term,
+  posted: Posted,
+  goal: Goal,
+  start: [Week],
+  effort: Effort,
+) -> List<Week> {
+  has_all = has_every_pair(term, start[..posted.start], start[posted.start..])
+  schedule = if has_all { rounds.for_ties } else { rounds.for_hard_pairs + rounds.for_ties }
+  revise.improve(term, posted, goal, schedule, start, effort)
 }
 
 // If a search has changed the posted weeks, those after them may do better if they're planned

@@ -45,8 +45,8 @@ plan = run(term, "replan", "term", "plan", "--from", "2")
 assert (alone(plan), pairs(plan)) == (0, 13), plan
 
 # slow/easy_terms.sh tries more shapes, and compares each with what --moves can make of its plan.
-SHAPES = product((7, 13, 24, 41, 64), (3, 6, 10), (3, 5, 9, 24, "4, 4")) if "--all" in sys.argv else []
-for seed, (size, workshops, places) in enumerate(SHAPES):
+SHAPES = product((7, 13, 24, 41, 64), (3, 6, 10), (3, 5, 9, 24, "4, 4"))
+for seed, (size, workshops, places) in enumerate(SHAPES if "--all" in sys.argv else []):
     if size < workshops * sum(map(int, str(places).split(","))):
         term = rotation(size, workshops, places)
         plan = run(term, "plan", "term", "--seed", str(seed))
