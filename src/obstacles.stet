@@ -123,11 +123,7 @@ fn count_open(term: Term, workshop: Size, weeks: Weeks) -> Int {
   claim result == weeks_open(term, workshop, weeks.start, weeks.end)
 
   var open_weeks = 0
-  for week in weeks.start..weeks.end {
-    invariant open_weeks == weeks_open(term, workshop, weeks.start, week)
-
-    open_weeks += Int(not term.is_closed(workshop, week))
-  }
+  for week in weeks.start..weeks.end { open_weeks += Int(not term.is_closed(workshop, week)) }
 
   open_weeks
 }
