@@ -56,8 +56,8 @@ None.
   is crew 1, as it is in a past week.
 - Posted weeks end at a heading that follows the term's last week and has a higher number. What
   follows is only searched for second copies. Any other heading there is out of order.
-- A second copy's heading is `Week` and the number, with nothing after it but a comment. So `Week 02`
-  is one, and `Week 2 again` isn't. It's reported before any other slip in the old plan.
+- A second copy's heading is `Week` and the number, with nothing after it but a comment. So
+  `Week 02` is one, and `Week 2 again` isn't. It's reported before any other slip in the old plan.
 - A posted crew's number can be up to 2^56, like any number in the term file.
 - Someone who's added to a posted week can go in any crew, and that's never counted as a move.
 - Names match whatever their case. They can't have a comma, a colon, a `#` or a control character,

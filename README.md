@@ -165,7 +165,7 @@ unless it has passed.
 - Each new week lists just the crews that were checked, with their workshops and their members'
   names, then just the workshops that are closed, in the term's order, and those who are away.
 - The past that's printed is the old plan's file, byte for byte, up to its end, its summary or the
-  next heading after the past weeks'. The past that's counted comes from those same lines, with one
+  first heading that's beyond it. The past that's counted comes from those same lines, with one
   crew for each crew's line. It has each person who was present in one crew, and nobody else in any.
 - No past is read from a file that has the heading of one of its weeks twice.
 - Every number in the summary, each repeat that it lists and each "Missed" line follows from the
