@@ -34,9 +34,17 @@ const forced_plan = """
 
   """
 
-fn with_term(text: Str, scene: fn()) {
-  scenarios.run(main, autostart: false, files: [("term", text)], scene)
+// The machine starts with the file "term".
+fn with_term(term: Str, scene: fn()) {
+  scenarios.run(main, autostart: false, files: [("term", term)], scene)
 }
+
+// The machine starts with the files "term" and "old".
+fn with_term_and_plan(term: Str, old_plan: Str, scene: fn()) {
+  scenarios.run(main, autostart: false, files: [("term", term), ("old", old_plan)], scene)
+}
+
+fn with_no_files(scene: fn()) { scenarios.run(main, autostart: false, scene) }
 
 fn refusal(exit_code: u8, message: Str) -> CommandResult {
   CommandResult { exit_code, stderr: "partners: {message}\n" }
@@ -122,8 +130,8 @@ fn any_large_number() -> Text {
 }
 
 test "both commands refuse any longer term, by its line" (is_replan: Bool) with scenarios {
-  with_term("apprentices: A, B\nworkshop Forge: 2\nweeks: {any_large_number()}", () => {
-    write_file("old", "Week 1\n  Forge: A, B\n")
+  term = "apprentices: A, B\nworkshop Forge: 2\nweeks: {any_large_number()}"
+  with_term_and_plan(term, "Week 1\n  Forge: A, B\n", () => {
     command = if is_replan { "replan term old --from 2" } else { "plan term" }
     expect run_command(command) == refusal(2, "term:3: {too_long}")
   })
@@ -157,8 +165,8 @@ test "a reader that goes away ends the tool with 141" with scenarios {
 const edited_week = "# As it happened\nWeek 1\n  forge: Cy, Ben, Ada  # the Lathe was broken"
 
 test "a replan keeps the past as it was written, and counts it" with scenarios {
-  with_term(forced_term + "leaves Ben: after week 1\n", () => {
-    write_file("old", edited_week + each("", "\n", "\nWeek 2\n  Forge: Ben\nSummary\n"))
+  old_plan = edited_week + each("", "\n", "\nWeek 2\n  Forge: Ben\nSummary\n")
+  with_term_and_plan(forced_term + "leaves Ben: after week 1\n", old_plan, () => {
     expect run_command("replan term old --from 2 --swaps 1000") == CommandResult {
       stdout: edited_week + """
 
@@ -178,8 +186,7 @@ test "a replan keeps the past as it was written, and counts it" with scenarios {
 }
 
 test "a replan can start anywhere from week 1 to just after the last" with scenarios {
-  with_term(forced_term, () => {
-    write_file("old", forced_plan)
+  with_term_and_plan(forced_term, forced_plan, () => {
     for from in 1..=3 {
       expect run_command("replan term old --from {from} --swaps 1000")
         == CommandResult { stdout: forced_plan }
@@ -194,18 +201,15 @@ test "a replan can start anywhere from week 1 to just after the last" with scena
 
 test "a full rotation is replanned when someone leaves near its end" with scenarios {
   rules = "apart: P0, P1, P2\napart: P3, P4, P5\nleaves P9: after week 3\n"
-  with_term(school_text(5, 10, 5, "2") + full_rotation(5) + rules, () => {
-    write_file(
-      "old",
-      """
-        Week 1\nW0: P0, P4\nW1: P5, P9\nW2: P1, P8\nW3: P6, P7\nW4: P2, P3
-        Week 2\nW0: P2, P9\nW1: P0, P8\nW2: P4, P7\nW3: P1, P3\nW4: P5, P6
-        Week 3\nW0: P1, P7\nW1: P2, P6\nW2: P3, P9\nW3: P0, P5\nW4: P4, P8
-        Week 4\nW0: P3, P6\nW1: P1, P4\nW2: P2, P5\nW3: P8, P9\nW4: P0, P7
-        Week 5\nW0: P5, P8\nW1: P3, P7\nW2: P0, P6\nW3: P2, P4\nW4: P1, P9
-        """,
-    )
+  old_plan = """
+    Week 1\nW0: P0, P4\nW1: P5, P9\nW2: P1, P8\nW3: P6, P7\nW4: P2, P3
+    Week 2\nW0: P2, P9\nW1: P0, P8\nW2: P4, P7\nW3: P1, P3\nW4: P5, P6
+    Week 3\nW0: P1, P7\nW1: P2, P6\nW2: P3, P9\nW3: P0, P5\nW4: P4, P8
+    Week 4\nW0: P3, P6\nW1: P1, P4\nW2: P2, P5\nW3: P8, P9\nW4: P0, P7
+    Week 5\nW0: P5, P8\nW1: P3, P7\nW2: P0, P6\nW3: P2, P4\nW4: P1, P9
+    """
 
+  with_term_and_plan(school_text(5, 10, 5, "2") + full_rotation(5) + rules, old_plan, () => {
     result = run_command("replan term old --from 4 --swaps 20000")
     expect result.stderr == "" and result.exit_code == 0
   })
@@ -227,7 +231,7 @@ fn checked_plan(course: Course, command: Str) -> Text? {
 
 test "generated terms are planned and replanned by the coordinator's own rules" (seed: u8)
     with scenarios {
-  with_term("", () => {
+  with_no_files(() => {
     var has_replanned = false
     for _ in 0..10 {
       var course = coordinator.any_course()
@@ -247,13 +251,6 @@ test "generated terms are planned and replanned by the coordinator's own rules" 
 
     expect has_replanned
   })
-}
-
-// Replans from week 2, with the given options.
-fn replanned(term: Str, old_plan: Str, options: Str) -> CommandResult {
-  write_file("term", term)
-  write_file("old", old_plan)
-  run_command("replan term old --from 2 --swaps 20000 {options}")
 }
 
 const six = "apprentices: Ada, Ben, Cho, Dev, Eve, Finn\n"
@@ -279,30 +276,29 @@ const in_pairs = """
   """
 
 test "--keep just takes a leaver out, even if that leaves someone alone" with scenarios {
-  with_term("", () => {
-    expect replanned(three_shops + "leaves Finn: after week 1", in_pairs, "--keep")
-      == CommandResult {
-        stdout: in_pairs
-            .replace("Dev, Finn", "Dev\n  # Away: Finn")
-            .replace("Ben, Finn", "Ben\n  # Away: Finn")
-          + """
-            Summary
-              Pairs who work together: 7 of 15
-              Classmates each works with: 1 to 3 of 5
-              Repeated pairings: 0
-              Moves: 0
+  with_term_and_plan(three_shops + "leaves Finn: after week 1", in_pairs, () => {
+    expect run_command("replan term old --from 2 --swaps 20000 --keep") == CommandResult {
+      stdout: in_pairs
+          .replace("Dev, Finn", "Dev\n  # Away: Finn")
+          .replace("Ben, Finn", "Ben\n  # Away: Finn")
+        + """
+          Summary
+            Pairs who work together: 7 of 15
+            Classmates each works with: 1 to 3 of 5
+            Repeated pairings: 0
+            Moves: 0
 
-            """,
-      }
+          """,
+    }
   })
 }
 
 test "a slip in a posted week is bad input, but a plain replan passes over it" with scenarios {
-  with_term("", () => {
-    slipped = in_pairs.replace("Ada, Dev", "Ada, Deb")
-    expect replanned(three_shops, slipped, "--keep")
+  slipped = in_pairs.replace("Ada, Dev", "Ada, Deb")
+  with_term_and_plan(three_shops, slipped, () => {
+    expect run_command("replan term old --from 2 --swaps 20000 --keep")
       == refusal(2, `old:13: "Deb" isn't one of the term's apprentices`)
-    expect replanned(three_shops, slipped, "").exit_code == 0
+    expect run_command("replan term old --from 2 --swaps 20000").exit_code == 0
   })
 }
 
@@ -310,33 +306,33 @@ test "someone with no posted crew is added, and can force a move" with scenarios
   term = "weeks: 2\n{six}workshop Welding: 2\nworkshop Joinery: 4\n"
     + "required Welding: Finn\nrequired Welding: Cho\nabsent Finn: 1\n"
   first = "Week 1\n  Welding: Ada, Ben\n  Joinery: Cho, Dev, Eve\n\nWeek 2\n"
-  with_term("", () => {
-    expect replanned(term, first + "  Welding: Ada, Cho\n  Joinery: Ben, Dev, Eve\n", "--keep")
-      == CommandResult {
-        stdout: first + """
-            Welding: Cho, Finn
-            Joinery: Ada, Ben, Dev, Eve
+  second = "  Welding: Ada, Cho\n  Joinery: Ben, Dev, Eve\n"
+  with_term_and_plan(term, first + second, () => {
+    expect run_command("replan term old --from 2 --swaps 20000 --keep") == CommandResult {
+      stdout: first + """
+          Welding: Cho, Finn
+          Joinery: Ada, Ben, Dev, Eve
 
-          Summary
-            Pairs who work together: 9 of 15
-            Classmates each works with: 1 to 4 of 5
-            Repeated pairings: 2
-              Ada with Ben (2 weeks)
-              Dev with Eve (2 weeks)
-            Moves: 1
-              Ada in week 2: from Welding to Joinery
-              Finn in week 2: added to Welding
+        Summary
+          Pairs who work together: 9 of 15
+          Classmates each works with: 1 to 4 of 5
+          Repeated pairings: 2
+            Ada with Ben (2 weeks)
+            Dev with Eve (2 weeks)
+          Moves: 1
+            Ada in week 2: from Welding to Joinery
+            Finn in week 2: added to Welding
 
-          """,
-      }
+        """,
+    }
   })
 }
 
 test "with nothing posted, --keep plans as a plain replan does" with scenarios {
-  with_term("", () => {
-    first_week = in_pairs.cut_text("Week 2").0
-    expect replanned(three_shops, first_week, "--keep").stdout
-      == replanned(three_shops, first_week, "").stdout + "  Moves: 0\n"
+  first_week = in_pairs.cut_text("Week 2").0
+  with_term_and_plan(three_shops, first_week, () => {
+    expect run_command("replan term old --from 2 --swaps 20000 --keep").stdout
+      == run_command("replan term old --from 2 --swaps 20000").stdout + "  Moves: 0\n"
   })
 }
 
@@ -359,8 +355,8 @@ const in_threes = """
   """
 
 test "--keep mends two rules with one trade, and the ranking picks which" with scenarios {
-  with_term("", () => {
-    expect replanned(newly_apart, in_threes, "--keep") == CommandResult {
+  with_term_and_plan(newly_apart, in_threes, () => {
+    expect run_command("replan term old --from 2 --swaps 20000 --keep") == CommandResult {
       stdout: in_threes.cut_text("Week 3").0 + """
         Week 3
           Welding: Ben, Dev, Finn
@@ -389,8 +385,8 @@ test "those whose crew has gone are moved, even within their workshop" with scen
     "Week 1\n  Welding, crew 1: Ada, Ben\n  Welding, crew 2: Cho, Dev\n  Joinery: Eve, Finn\n\n"
   second =
     "Week 2\n  Welding, crew 1: Ada, Eve\n  Welding, crew 2: Ben, Cho\n  Joinery: Dev, Finn\n"
-  with_term("", () => {
-    expect replanned(term, first + second, "--keep") == CommandResult {
+  with_term_and_plan(term, first + second, () => {
+    expect run_command("replan term old --from 2 --swaps 20000 --keep") == CommandResult {
       stdout: first + """
         Week 2
           Welding: Ada, Cho, Eve
@@ -410,31 +406,30 @@ test "those whose crew has gone are moved, even within their workshop" with scen
 }
 
 test "--moves spends only the moves that gain something" with scenarios {
-  with_term("", () => {
-    expect replanned(three_shops + "leaves Finn: after week 2", in_pairs, "--moves 2")
-      == CommandResult {
-        stdout: in_pairs.cut_text("Week 3").0 + """
-          Week 3
-            Welding: Ben, Cho, Eve
-            Joinery: Ada, Dev
-            # Away: Finn
+  with_term_and_plan(three_shops + "leaves Finn: after week 2", in_pairs, () => {
+    expect run_command("replan term old --from 2 --swaps 20000 --moves 2") == CommandResult {
+      stdout: in_pairs.cut_text("Week 3").0 + """
+        Week 3
+          Welding: Ben, Cho, Eve
+          Joinery: Ada, Dev
+          # Away: Finn
 
-          Summary
-            Pairs who work together: 9 of 15
-            Classmates each works with: 2 to 4 of 5
-            Repeated pairings: 1
-              Ben with Eve (2 weeks)
-            Moves: 1
-              Ben in week 3: from Wiring to Welding
+        Summary
+          Pairs who work together: 9 of 15
+          Classmates each works with: 2 to 4 of 5
+          Repeated pairings: 1
+            Ben with Eve (2 weeks)
+          Moves: 1
+            Ben in week 3: from Wiring to Welding
 
-          """,
-      }
+        """,
+    }
   })
 }
 
 test "too few moves print nothing, and the message gives the fewest found" with scenarios {
-  with_term("", () => {
-    expect replanned(newly_apart, in_threes, "--moves 1")
+  with_term_and_plan(newly_apart, in_threes, () => {
+    expect run_command("replan term old --from 2 --swaps 20000 --moves 1")
       == refusal(1, "no plan was found within 1 move. The fewest found was 2")
   })
 }
@@ -445,27 +440,30 @@ test "a week that isn't posted takes no moves, and an old list of moves isn't re
   weeks = "Week 1\n  Welding: Ada, Ben\n  Joinery: Cho, Dev\n\n"
     + "Week 2\n  Welding: Ada, Cho\n  Joinery: Ben, Dev\n\n"
   ending = "Summary\n  Moves: 1\n    Ben in week 2: from Welding to Joinery\n"
-  with_term("", () => {
-    expect replanned(term, weeks + ending, each("--keep", "--moves 0")) == CommandResult {
-      stdout: weeks + """
-        Week 3
-          Welding: Ben, Cho
-          Joinery: Ada, Dev
+  with_term_and_plan(term, weeks + ending, () => {
+    expect run_command("replan term old --from 2 --swaps 20000 " + each("--keep", "--moves 0"))
+      == CommandResult {
+        stdout: weeks + """
+          Week 3
+            Welding: Ben, Cho
+            Joinery: Ada, Dev
 
-        Summary
-          Pairs who work together: 6 of 6
-          Classmates each works with: 3 of 3
-          Repeated pairings: 0
-          Moves: 0
+          Summary
+            Pairs who work together: 6 of 6
+            Classmates each works with: 3 of 3
+            Repeated pairings: 0
+            Moves: 0
 
-        """,
-    }
+          """,
+      }
   })
 }
 
 test "both options at once, or fewer than no moves, are bad input" with scenarios {
-  with_term("", () => {
-    result = replanned(three_shops, in_pairs, each("--keep --moves 0", "--moves -1", "--moves"))
+  with_term_and_plan(three_shops, in_pairs, () => {
+    result = run_command(
+      "replan term old --from 2 --swaps 20000 " + each("--keep --moves 0", "--moves -1", "--moves")
+    )
     expect result.exit_code == 2 and result.stdout == ""
   })
 }
@@ -482,7 +480,7 @@ fn any_posted_course() -> (Course, Text) {
 
 test "if people have only left, --keep moves nobody, however short its search" (seed: u8)
     with scenarios {
-  with_term("", () => {
+  with_no_files(() => {
     var (course, printed) = any_posted_course()
     (timetable, from) = (course.timetable(printed), 1 + Sim.below(course.weeks))
     for name in Set.of(List.filled_by(1 + Sim.below(3), _ => sim.one_of(course.names))) {
@@ -498,7 +496,7 @@ test "if people have only left, --keep moves nobody, however short its search" (
 test "generated terms are replanned around their timetables by the coordinator's own rules" (
   seed: u8,
 ) with scenarios {
-  with_term("", () => {
+  with_no_files(() => {
     var (course, printed) = any_posted_course()
     (timetable, from) = (course.timetable(printed), 1 + Sim.below(course.weeks))
     course.upset(timetable, from)
@@ -678,8 +676,8 @@ test "a replan keeps a past closure's line, and heeds a new one" with scenarios 
 
   first = "Week 1\n  Joinery: Ada, Ben\n  Wiring: Cho, Dev\n  # Closed: Welding\n\n"
   second = "Week 2\n  Joinery: Ada, Cho\n  Wiring: Ben, Dev\n\nSummary\n"
-  with_term("", () => {
-    expect replanned(term, first + second, "") == CommandResult {
+  with_term_and_plan(term, first + second, () => {
+    expect run_command("replan term old --from 2 --swaps 20000") == CommandResult {
       stdout: first + """
         Week 2
           Welding: Ada, Ben, Cho
@@ -746,26 +744,27 @@ const after_closure = """
 
 test "those who were posted to a closed workshop are moved, and that's counted" with scenarios {
   term = small_welding + "closed Welding: 2\n"
-  with_term("", () => {
-    expect replanned(term, before_closure, each("--keep", "--moves 2"))
+  with_term_and_plan(term, before_closure, () => {
+    expect run_command("replan term old --from 2 --swaps 20000 " + each("--keep", "--moves 2"))
       == CommandResult { stdout: after_closure }
-    expect replanned(term, before_closure, "--moves 1")
+    expect run_command("replan term old --from 2 --swaps 20000 --moves 1")
       == refusal(1, "no plan was found within 1 move. The fewest found was 2")
   })
 }
 
 test "an old plan's # Closed is only a comment" with scenarios {
   unmarked = after_closure.replace("  # Closed: Welding\n", "").cut_text("  Moves: ").0
-  with_term("", () => {
-    expect replanned(small_welding, after_closure, "--keep")
+  with_term_and_plan(small_welding, after_closure, () => {
+    expect run_command("replan term old --from 2 --swaps 20000 --keep")
       == CommandResult { stdout: unmarked + "  Moves: 0\n" }
   })
 }
 
 test "a past week is kept and counted, though its workshop is now marked closed" with scenarios {
   term = small_welding + "closed Welding: 1-2\nrequired Welding: Ben\n"
-  with_term("", () => {
-    expect replanned(term, before_closure, "--keep") == CommandResult { stdout: after_closure }
+  with_term_and_plan(term, before_closure, () => {
+    expect run_command("replan term old --from 2 --swaps 20000 --keep")
+      == CommandResult { stdout: after_closure }
   })
 }
 
@@ -826,8 +825,7 @@ test "a leaver's place in a full rotation leaves nobody alone" with scenarios {
     """
 
   first = "Week 1\n  Welding: Ada, Ben, Cho\n  Joinery: Dev, Eve, Finn\n\n"
-  with_term(term, () => {
-    write_file("old", first)
+  with_term_and_plan(term, first, () => {
     expect run_command("replan term old --from 2 --swaps 200000 --seed {each(1..4)}")
       == CommandResult {
         stdout: first + """
@@ -955,18 +953,15 @@ fn given_twice(week: Int, first: Int, second: Int) -> CommandResult {
 }
 
 test "a file with two plans is bad input" with scenarios {
-  with_term(two_shops, () => {
-    write_file(
-      "old",
-      round_robin + "Week 1\n{with_ben}Week 2\n{with_dev}Week 3\n{with_cho}{all_met}",
-    )
+  second_plan = "Week 1\n{with_ben}Week 2\n{with_dev}Week 3\n{with_cho}{all_met}"
+  with_term_and_plan(two_shops, round_robin + second_plan, () => {
     expect run_command("replan term old --from 3") == given_twice(1, 1, 17)
   })
 }
 
 test "a second copy of the last past week is bad input" with scenarios {
-  with_term(two_shops, () => {
-    write_file("old", round_robin.replace("Week 3", "Week 2\n{with_dev}Week 3"))
+  old_plan = round_robin.replace("Week 3", "Week 2\n{with_dev}Week 3")
+  with_term_and_plan(two_shops, old_plan, () => {
     expect run_command("replan term old --from 3") == given_twice(2, 5, 9)
   })
 }
@@ -1026,8 +1021,7 @@ test "a replan is refused just if it would have to choose between two copies of 
 
 // The first plan still has Dev in week 2, but that's not what the coordinator has to mend.
 test "a second plan is reported before anything that's wrong with the first" with scenarios {
-  with_term(two_shops + "leaves Dev: after week 1", () => {
-    write_file("old", round_robin)
+  with_term_and_plan(two_shops + "leaves Dev: after week 1", round_robin, () => {
     write_file("old", round_robin + run_command("replan term old --from 2 --swaps 100").stdout)
     expect run_command("replan term old --from 3 " + each("", "--keep")) == given_twice(1, 1, 17)
   })
@@ -1055,8 +1049,8 @@ test "a replan's refusal gives the weeks that are left for the station" with sce
     absent Ada: 2, 3, 4
     """
 
-  with_term("", () => {
-    expect replanned(term, "Week 1\n  Welding: Ada, Ben\n  Wiring: Cho, Dev\n", "")
+  with_term_and_plan(term, "Week 1\n  Welding: Ada, Ben\n  Wiring: Cho, Dev\n", () => {
+    expect run_command("replan term old --from 2 --swaps 20000")
       == refusal(1, "no plan is possible: Ada needs Wiring in week 2, but is there for 0 weeks")
   })
 }
