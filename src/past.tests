@@ -103,6 +103,13 @@ test "a crew that's written on two lines isn't counted as two crews" {
     == "3: this crew is on line 2 too. Put it on one line, or give each crew its own number"
 }
 
+test "a past week's heading is exact, but any words can follow a label's comma" {
+  heading = each("Week 02", "Week  2", "Week 2 again")
+  expect mistake_in(two_weeks.replace("Week 2", heading)) == `5: expected "Week 2"`
+  expect mistake_in(two_weeks.replace("W1: P2", each("W0, crew 01: P2", "W0, upstairs: P2")))
+    == "nothing"
+}
+
 // Ways to write the label of each of four crews.
 const spellings: List<List<Text>> = [
   ["W0", "w0", "W0, crew 1", "W0,"],

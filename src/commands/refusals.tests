@@ -25,6 +25,38 @@ test "a term with no plan prints none, and exits with 1" with scenarios {
   })
 }
 
+test "a refusal says when closures have left a station too few places" with scenarios {
+  term = """
+    weeks: 3
+    apprentices: Ada, Ben, Cho, Dev
+    workshop Welding: 2
+    workshop Joinery: 4
+    required Welding: Ada
+    required Welding: Ben
+    required Welding: Cho
+    required Welding: Dev
+    closed Welding: 1, 3
+    """
+
+  with_term(term, () => {
+    expect run_command("plan term") == refusal(
+      1,
+      "no plan is possible: Welding has 2 places in weeks 1-3 (closed for 2 weeks), "
+        + "but is required for 4 apprentices",
+    )
+  })
+}
+
+test "a search that finds no plan gives its nearest miss" with scenarios {
+  with_term("weeks: 1\napprentices: Ada, Ben, Cho\nworkshop Welding: 3\napart: Ada, Cho\n", () => {
+    expect run_command("plan term") == refusal(
+      1,
+      "no plan was found. Ease a rule, or try more --swaps. "
+        + "The nearest miss didn't have: Ada and Cho apart in week 1",
+    )
+  })
+}
+
 test "a replan's refusal gives the weeks that are left for the station" with scenarios {
   term = """
     weeks: 4
