@@ -1,24 +1,6 @@
 import random
-import ./plan { Crew }
 import ./repair
-import ./samples { school }
-
-const past: List<Week> = [
-  [Crew { workshop: 0, members: 0x0f }, Crew { workshop: 1, members: 0xf0 }],
-]
-
-const rules = """
-  workshop Forge: 3, 2
-  workshop Lathe: 4
-  workshop Mill: 1
-  apart: P0, P1, P2
-  apart: P3, P7
-  absent P4: 2-3
-  closed Mill: 6
-  required Forge: everyone
-  required Mill, weeks 2-4: P0, P1
-  required Mill, weeks 4-5: P0
-  """
+import ./samples { strict_past, strict_term }
 
 // The plain version starts from nothing, and looks at one pair at a time.
 fn plain_cost(reward: Int, weeks: [Week]) -> Int {
@@ -36,7 +18,7 @@ fn plain_cost(reward: Int, weeks: [Week]) -> Int {
 }
 
 test "a swap's score is just what making it changes" (seed: u16) {
-  term = school(each(6, 12), 8, 0, "", rules)
+  (term, past) = (strict_term(each(6, 12)), strict_past)
   var rng = random.new(seed), working = Draft.new(term, past, edit rng)
   expect repair.repair(edit working, 100_000, edit rng).is_empty()
   var board = Board.new(term, past, working)

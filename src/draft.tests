@@ -1,24 +1,19 @@
 import ./plan { Crew }
-import ./term_file
+import ./samples { strict_past, strict_term }
 
-const term_text = """
-  weeks: 6
-  apprentices: A, B, C, D, E, F, G, H
-  workshop Forge: 3, 2
-  workshop Lathe: 4
-  workshop Mill: 1
-  apart: A, B, C
-  apart: D, H
-  absent E: 2-3
-  closed Mill: 3, 6
-  required Forge: everyone
-  required Mill, weeks 2-4: A, B
-  required Mill, weeks 4-5: A
-  """
+fn sample_term() -> Term { strict_term(6, "closed Mill: 3") }
 
-const past: List<Week> = [
-  [Crew { workshop: 0, members: 0x0f }, Crew { workshop: 1, members: 0xf0 }],
-]
+// Draws a trade or a transfer in any week after the past. Returns none if it can't be made.
+pub fn any_swap(draft: Draft, edit rng: Rng) -> Swap? {
+  week = rng.between(draft.first_week, draft.weeks.size - 1)
+  here = people.members(draft.weeks[week].present)
+  person = here[rng.below(here.size)]
+  if rng.chance(0.5) {
+    draft.trade(week, person, here[rng.below(here.size)])
+  } else {
+    draft.transfer(week, person, rng.below(draft.bays.size))
+  }
+}
 
 // The plain version starts from nothing, and looks at one pair at a time.
 fn plain_broken(term: Term, weeks: [Week]) -> Int {
@@ -36,19 +31,11 @@ fn plain_broken(term: Term, weeks: [Week]) -> Int {
 }
 
 test "a swap's score is just what making it changes" (seed: u16) {
-  term = term_file.parse(term_text)
+  (term, past) = (sample_term(), strict_past)
   var rng = random.new(seed), draft = Draft.new(term, past, edit rng)
   for _ in 0..40 {
-    week = rng.between(1, 5)
-    here = people.members(term.present[week])
-    person = here[rng.below(here.size)]
-    proposed = if rng.chance(0.5) {
-      draft.trade(week, person, here[rng.below(here.size)])
-    } else {
-      draft.transfer(week, person, rng.below(term.bays.size))
-    }
-
-    swap = proposed else continue
+    swap = any_swap(draft, edit rng) else continue
+    week = swap.week
     before = past + draft.new_weeks()
     broken = draft.rules_broken_by(swap)
     draft.apply(swap)
@@ -64,7 +51,7 @@ test "a swap's score is just what making it changes" (seed: u16) {
 test "any old plan gives a draft with everyone in one crew, and none too large" (
   old_crews: List<List<(u8, u8)>>,
 ) {
-  term = term_file.parse(term_text)
+  term = sample_term()
   old_plan: List<Week> = old_crews.map(week => {
     week.map(crew => Crew { workshop: crew.0 % 3, members: crew.1 })
   })

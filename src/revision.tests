@@ -1,3 +1,4 @@
+import ./draft { any_swap }
 import ./past
 import ./samples { school }
 
@@ -33,16 +34,7 @@ test "a revision that has made some swaps is just like one that's built afresh" 
   var revision = Revision(term, timetable, so_far.weeks + seated.new_weeks(), edit rng)
   expect revision.standing.moves == 2
   for _ in 0..20 {
-    week = rng.between(1, 3)
-    here = people.members(term.present[week])
-    person = here[rng.below(here.size)]
-    proposed = if rng.chance(0.5) {
-      revision.draft.trade(week, person, here[rng.below(here.size)])
-    } else {
-      revision.draft.transfer(week, person, rng.below(term.bays.size))
-    }
-
-    swap = proposed else continue
+    swap = any_swap(revision.draft, edit rng) else continue
     before = revision.draft.new_weeks()
     effect = Standing { ..revision.effect_of(swap), repeats: revision.repeats_added_by(swap) }
     foreseen = revision.standing.plus(effect)

@@ -1,5 +1,7 @@
-// Terms for the tests.
+// Terms and weeks for the tests.
 import sim
+import ./people { People }
+import ./plan { Crew, Week }
 import ./term { Term }
 import ./term_file
 
@@ -38,6 +40,34 @@ pub fn school(
 pub fn full_rotation(workshops: Size) -> Text {
   List.filled_by(workshops, n => "required W{n}: everyone\n").join("")
 }
+
+// Returns a week with one crew in each of the first two workshops.
+pub fn two_crews(first: People, second: People) -> Week {
+  [Crew { workshop: 0, members: first }, Crew { workshop: 1, members: second }]
+}
+
+// Returns a term for eight with every kind of rule, so that many swaps break one. It needs at least
+// six weeks.
+pub fn strict_term(weeks: Size, more_rules: Str = "") -> Term {
+  rules = """
+    workshop Forge: 3, 2
+    workshop Lathe: 4
+    workshop Mill: 1
+    apart: P0, P1, P2
+    apart: P3, P7
+    absent P4: 2-3
+    closed Mill: 6
+    required Forge: everyone
+    required Mill, weeks 2-4: P0, P1
+    required Mill, weeks 4-5: P0
+
+    """
+
+  school(weeks, 8, 0, "", rules + more_rules)
+}
+
+// A first week for that term, in which half of the class did the Forge.
+pub const strict_past: List<Week> = [two_crews(0x0f, 0xf0)]
 
 // Returns a term of any shape: with one person or 64, tiny crews or huge ones, more than 64 weeks
 // or bays, and every kind of rule. It has enough places, but may have no plan.
