@@ -1,7 +1,7 @@
 // Refuses an old plan that gives a week twice, since nobody knows which copy is right. This looks
 // at the whole file, where the readers stop at the end of their weeks.
 import ./lines { FileError }
-import ./past
+import ./old_lines { Line }
 
 // Only weeks 1 to `used` count.
 pub fn check(text: Str, used: Int) {
@@ -13,7 +13,7 @@ pub fn check(text: Str, used: Int) {
       and every at in 0..line - 1 { not is_repeat(file_lines, at, used) }
   }
 
-  headings = text.split_inclusive('\n').map(line => week_on(line))
+  headings = text.split_inclusive('\n').map(line => Line.of(line).week_number())
   for at, heading in headings {
     if heading is some(week) and 1 <= week <= used and headings[..at].find(heading) is some(first) {
       message = "week {week} is on line {first + 1} too. Keep just one copy of it"
@@ -22,16 +22,9 @@ pub fn check(text: Str, used: Int) {
   }
 }
 
-// Returns the week that the line is the heading of. Nothing can follow the number but a comment,
-// since a summary's line may begin with an apprentice who's called "Week 2".
-pub fn week_on(line: Str) -> Size? {
-  number = try past.content_of(line).strip_prefix("Week ")
-  lines.read_size(number) catch _ { none }
-}
-
 spec fn is_repeat(file_lines: [Str], at: Int, used: Int) -> Bool {
   file_lines.get(at) is some(line)
-    and week_on(line) is some(week)
+    and Line.of(line).week_number() is some(week)
     and 1 <= week <= used
-    and any earlier in 0..at { week_on(file_lines[earlier]) == week }
+    and any earlier in 0..at { Line.of(file_lines[earlier]).week_number() == week }
 }

@@ -24,6 +24,15 @@ pub spec fn as_week(bays: [Bay], crews: [People]) -> [Crew] {
   })
 }
 
+// Returns everyone who is in any of the crews.
+pub fn attendance(crews: Week) -> People {
+  claim every person: Person { has_bit(result, person) == (crews_with(crews, person) > 0) }
+
+  var placed: People = 0
+  for crew in crews { placed |= crew.members }
+  placed
+}
+
 // Returns true if `plan` covers the term, starts with `past`, and keeps every rule from then on.
 pub fn is_valid(term: Term, past: [Week], plan: [Week]) -> Bool {
   claim result == keeps_rules(term, past, plan)
