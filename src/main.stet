@@ -9,6 +9,7 @@ import ./copies
 import ./going_back
 import ./lines { FileError }
 import ./moves
+import ./old_plan
 import ./past { Past }
 import ./people { Person }
 import ./plan { Week }
@@ -170,37 +171,33 @@ fn run(options: Options) -> Text {
 
   match options.command {
     :plan(term_path) => plan_rest(read_term(term_path), Past {}, effort)
-    :replan(term_path, plan_path, replan) => {
-      term = read_term(term_path)
-      kept = replan.from - 1
-      if kept > term.week_count() {
-        fail BadInput {
-          message: "--from {replan.from} is past the term's {term.week_count().with_noun("week")}",
-        }
-      }
-
-      (so_far, old_plan, timetable) = read_file(plan_path, text => {
-        uses_posted = replan.keep or replan.moves is not none
-        copies.check(text, if uses_posted { max(kept, posted.last_week(term, text)) } else { kept })
-        earlier = past.read(term, text, kept)
-        later = if uses_posted { some(posted.read(term, text, earlier)) } else { none }
-        (earlier, past.read_outline(term, text), later)
-      })
-
-      posted_weeks = timetable else return plan_rest(term, so_far, effort, old_plan)
-      weeks = if replan.moves is some(limit) {
-        replanner.within(term, so_far.weeks, posted_weeks, limit, effort, old_plan)
-      } else {
-        replanner.keep(term, so_far.weeks, posted_weeks, effort, old_plan)
-      }
-
-      plan_file.write(term, so_far, weeks, posted_weeks)
-    }
+    :replan(term_path, plan_path, replan) => replan_rest(term_path, plan_path, replan, effort)
   }
 }
 
-fn plan_rest(term: Term, so_far: Past, effort: Effort, old_plan: [Week] = []) -> Text {
-  plan_file.write(term, so_far, planner.make_plan(term, so_far.weeks, effort, old_plan))
+fn replan_rest(term_path: cli.File, plan_path: cli.File, replan: Replan, effort: Effort) -> Text {
+  term = read_term(term_path)
+  kept = replan.from - 1
+  if kept > term.week_count() {
+    fail BadInput {
+      message: "--from {replan.from} is past the term's {term.week_count().with_noun("week")}",
+    }
+  }
+
+  uses_posted = replan.keep or replan.moves is not none
+  earlier = read_file(plan_path, text => old_plan.read(term, text, kept, uses_posted))
+  timetable = earlier.posted else return plan_rest(term, earlier.past, effort, earlier.outline)
+  weeks = if replan.moves is some(limit) {
+    replanner.within(term, earlier.past.weeks, timetable, limit, effort, earlier.outline)
+  } else {
+    replanner.keep(term, earlier.past.weeks, timetable, effort, earlier.outline)
+  }
+
+  plan_file.write(term, earlier.past, weeks, timetable)
+}
+
+fn plan_rest(term: Term, so_far: Past, effort: Effort, outline: [Week] = []) -> Text {
+  plan_file.write(term, so_far, planner.make_plan(term, so_far.weeks, effort, outline))
 }
 
 fn read_term(file: cli.File) -> Term { read_file(file, text => term_file.parse(text)) }

@@ -49,22 +49,6 @@ pub fn read(term: Term, text: Str, count: Size) -> Past {
   Past { text: file_lines[..kept].join(""), weeks }
 }
 
-// Returns every week of the old plan, as a place for a search to start from. Lines that make no
-// sense are passed over, since those after the past needn't be right.
-pub fn read_outline(term: Term, text: Str) -> List<Week> {
-  var weeks = List<Week>()
-  for written in text.lines() {
-    line = Line.of(written)
-    if line is :heading(_) {
-      weeks.push([])
-    } else if not weeks.is_empty() and line.crew_in(term) is some(crew) {
-      weeks[weeks.size - 1].push(crew)
-    }
-  }
-
-  weeks
-}
-
 // The text is all of the file's lines up to the end of its past, and the weeks are just what those
 // same lines say.
 pub spec fn Past.is_read_from(self, term: Term, file: Str, count: Int) -> Bool {
