@@ -1,15 +1,9 @@
 // How a plan differs from the posted timetable. It's all worked out afresh from the finished crews.
 import ./people { Person, has, max_people, only }
+import ./places { crew_number, is_at, label_text }
 import ./plan { Crew, Week }
-import ./posted { Place, Posted }
+import ./posted { Posted }
 import ./term { Term }
-
-fn place_of(term: Term, bay: Size) -> Place {
-  claim is_at(term, bay, result)
-
-  workshop = term.bays[bay].workshop
-  Place { workshop, number: term.bays[..=bay].count(each => each.workshop == workshop) }
-}
 
 // Returns none if the person has no posted crew that week, or if the term no longer has it.
 pub fn posted_bay(term: Term, posted: Posted, week: Size, person: Person) -> Size? {
@@ -93,7 +87,7 @@ fn is_move(term: Term, posted: Posted, weeks: [Week], week: Size, person: Person
 
   from = posted.place(week, person) else return false
   bay = bay_of(weeks[week], person) else return false
-  place_of(term, bay) != from
+  places.of_bay(term, bay) != from
 }
 
 // Returns the lines that end the summary.
@@ -117,22 +111,14 @@ fn write_line(term: Term, posted: Posted, weeks: [Week], week: Size, person: Per
   claim result == line_text(term, posted, weeks, week, person)
 
   bay = bay_of(weeks[week], person) else return ""
-  to = place_of(term, bay)
+  to = places.of_bay(term, bay)
   who = "    {term.apprentices[person]} in week {week + 1}: "
-  from = posted.place(week, person) else return who + "added to " + label(term, to) + "\n"
+  from = posted.place(week, person) else return who + "added to " + to.label(term) + "\n"
   if from == to {
     ""
   } else {
-    who + "from " + label(term, from) + " to " + label(term, to) + "\n"
+    who + "from " + from.label(term) + " to " + to.label(term) + "\n"
   }
-}
-
-fn label(term: Term, place: Place) -> Text {
-  claim result == label_text(term, place.workshop, place.number)
-
-  name = term.workshops[place.workshop]
-  has_several = term.bays.count(bay => bay.workshop == place.workshop) > 1
-  if has_several or place.number != 1 { "{name}, crew {place.number}" } else { name }
 }
 
 // A move is someone who had a crew in a posted week, and is now in another.
@@ -157,12 +143,6 @@ pub spec fn bay_in(weeks: [Week], week: Int, person: Int) -> Int? {
   crews.find_where(crew => has_bit(crew.members, person))
 }
 
-pub spec fn is_at(term: Term, at: Int, place: Place) -> Bool {
-  term.bays.get(at) is some(bay)
-    and bay.workshop == place.workshop
-    and crew_number(term, at) == place.number
-}
-
 pub spec fn is_posted_in(term: Term, posted: Posted, week: Int, person: Int, bay: Int) -> Bool {
   posted.place_at(week, person) is some(place) and is_at(term, bay, place)
 }
@@ -185,11 +165,6 @@ proof fn numbers_rise(term: Term, at: Int, later: Int) {
   }
 }
 
-spec fn crew_number(term: Term, at: Int) -> Int {
-  bay = term.bays.get(at) else return 0
-  1 + term.bays[..at].count(other => other.workshop == bay.workshop)
-}
-
 // The count, and then a line for each move and each addition, by person and then by week.
 pub spec fn moves_text(term: Term, posted: Posted, weeks: [Week]) -> [u8] {
   "  Moves: {move_count(term, posted, weeks)}\n" + range_list(0, term.apprentices.size)
@@ -207,11 +182,4 @@ spec fn line_text(term: Term, posted: Posted, weeks: [Week], week: Int, person: 
   from = posted.place_at(week, person) else return who + "added to " + to + "\n"
   if not is_moved(term, posted, weeks, week, person) { return "" }
   who + "from " + label_text(term, from.workshop, from.number) + " to " + to + "\n"
-}
-
-// A crew's number is left out only if it's 1, and its workshop doesn't have several.
-spec fn label_text(term: Term, workshop: Int, number: Int) -> [u8] {
-  name = term.workshops.get(workshop) else ""
-  crew_count = term.bays.count(bay => bay.workshop == workshop)
-  if number == 1 and crew_count <= 1 { name } else { name + ", crew {number}" }
 }

@@ -1,6 +1,7 @@
 // A plan as it's printed.
 import ./moves
 import ./past { Past }
+import ./places
 import ./plan { Crew, Week }
 import ./posted { Posted }
 import ./summary
@@ -56,10 +57,7 @@ fn write_closed(term: Term, week: Size) -> Text {
 fn bay_label(term: Term, bay: Size) -> Text {
   claim result == label_text(term, bay)
 
-  workshop = term.bays[bay].workshop
-  name = term.workshops[workshop]
-  if term.bays.count(each => each.workshop == workshop) == 1 { return name }
-  "{name}, crew {term.bays[..=bay].count(each => each.workshop == workshop)}"
+  places.of_bay(term, bay).label(term)
 }
 
 spec fn ending_text(term: Term, weeks: [Week], posted: Posted?) -> [u8] {

@@ -4,12 +4,9 @@ import ./lines { FileError, Mistake }
 import ./old_lines { Line }
 import ./past { Past }
 import ./people { Person, max_people }
+import ./places { Place }
 import ./plan { Week }
 import ./term { Term }
-
-// A crew as the timetable names it, counting from 1 in each workshop. The term may no longer have
-// it.
-pub data Place { workshop: Size, number: Size }
 
 // Each of `weeks` has everyone's place, if they have one. The first of them is week `start`.
 pub data Posted { start: Size, weeks: List<[Place?; max_people]> = [] }
