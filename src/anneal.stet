@@ -13,6 +13,7 @@ import ./ideal { Ideal, has_every_pair }
 import ./passes { Pass }
 import ./people { Person }
 import ./plan { Week }
+import ./ranking
 import ./rows { lane_count, lanes_before }
 import ./scores { Scores }
 import ./sweep { Sweep }
@@ -59,7 +60,7 @@ pub fn improve(
 
   if past.size == term.week_count() { return [] }
   first = Board.new(term, past, draft)
-  var best = copy first, lowest_cost = ranked.measure(past + first.new_weeks())
+  var best = copy first, lowest_cost = ranking.measure(past + first.new_weeks()).cost()
   ideal = Ideal(term, past)
   for pass in Pass.all {
     invariant best.past == past and lowest_cost == ranked.of_plan(best.planned())
@@ -71,7 +72,7 @@ pub fn improve(
     found =
       cool(start, pass, ideal, pass.share_of(swaps_per_week, term.week_count() - past.size), rng)
     weeks = found.new_weeks()
-    cost = ranked.measure(past + weeks)
+    cost = ranking.measure(past + weeks).cost()
     if cost < lowest_cost { (best, lowest_cost) = (found, cost) }
 
     // If the broad pass gave up no pairs, there are none to win back.

@@ -186,7 +186,7 @@ pub inline fn Board.cost_of_transfer(self, person: Person, to: Size) -> Int {
 
   scores
     - @weighing.reward * (joined.count_ones() - left.count_ones())
-    + @weighing.alone_cost * (alone_after_joining(joined) - alone_after_joining(left))
+    + @weighing.alone_cost() * (alone_after_joining(joined) - alone_after_joining(left))
 }
 
 // Returns how many more of the group are in the crew that's joined than in the one that's left,

@@ -1,52 +1,35 @@
-// What the search tries to lower, written plainly for the claims on its scores.
+// What the annealing tries to lower, written plainly for the claims on its scores.
 part proofs/costs
 
 import ./meetings { Meetings }
 import ./people { People, Person, max_people, only }
 import ./plan { Crew, Week, times_together }
 
+// A crew of one counts as this many pairs lost.
+pub const pairs_lost_alone = 4
+
 // A pair's first meeting takes `reward` off the cost, and each later one adds the number of times
-// that they'd met before, which spreads out the repeats that can't be avoided. Each crew of one
-// adds `alone_cost`, which is four rewards.
+// that they'd met before, which spreads out the repeats that can't be avoided.
 //
 // The ranked weighing orders plans just as the coordinator does (ranking.stet), since its reward is
 // more than all the repeats that a term could have. The blended one only approximates that, but
 // its scores fit in bytes, so it can be searched much faster.
-pub table Weighing | reward: Int | alone_cost: Int {
-  ranked           | 1 << 30     | 4 << 30
-  blended          | 4           | 16
+pub table Weighing | reward: Int {
+  ranked           | 1 << 30
+  blended          | 4
 }
 
 pub const ranked = Weighing.ranked
 pub const blended = Weighing.blended
 
+// Returns what each crew of one adds to the cost.
+pub inline fn Weighing.alone_cost(self) -> Int { pairs_lost_alone * @reward }
+
 pub spec fn Weighing.of_plan(self, weeks: [Week]) -> Int {
   opaque
 
-  @alone_cost * weeks.sum(week => week.count(crew => crew.members.count_ones() == 1))
+  @alone_cost() * weeks.sum(week => week.count(crew => crew.members.count_ones() == 1))
     + pairs(max_people).sum(pair => @of_pair(times_together(weeks, pair.0, pair.1)))
-}
-
-// Works out a plan's cost afresh.
-pub fn Weighing.measure(self, weeks: [Week]) -> Int {
-  claim result == @of_plan(weeks)
-
-  counts = plan.count_meetings(weeks)
-  var total = 0
-  for person in 0..max_people {
-    invariant total == pairs(person).sum(pair => @of_pair(times_together(weeks, pair.0, pair.1)))
-
-    spec before = total
-    for other in 0..person {
-      invariant total
-        == before + range_list(0, other).sum(each => @of_pair(times_together(weeks, person, each)))
-
-      times = counts.count(person, other)
-      if times > 0 { total += times * (times - 1) / 2 - @reward }
-    }
-  }
-
-  total + @alone_cost * weeks.sum(week => week.count(crew => crew.members.count_ones() == 1))
 }
 
 pub spec fn Weighing.of_pair(self, meetings: Int) -> Int {
@@ -74,7 +57,7 @@ pub spec fn pairs(count: Int) -> [(Int, Int)] {
 pub spec fn Weighing.of_crew(self, weeks: [Week], crew: People) -> Int {
   opaque
 
-  @alone_cost * Int(crew.count_ones() == 1) + @of_pairs_in(weeks, crew, max_people)
+  @alone_cost() * Int(crew.count_ones() == 1) + @of_pairs_in(weeks, crew, max_people)
 }
 
 spec fn Weighing.of_pairs_in(self, weeks: [Week], crew: People, count: Int) -> Int {
@@ -87,7 +70,7 @@ spec fn Weighing.of_crewmates(self, weeks: [Week], crew: People, a: Int, b: Int)
 
 // What a crew of this size costs if none of them have met.
 pub spec fn Weighing.of_strangers(self, size: Int) -> Int {
-  @alone_cost * Int(size == 1) - @reward * pairs_among(size)
+  @alone_cost() * Int(size == 1) - @reward * pairs_among(size)
 }
 
 pub spec fn pairs_among(size: Int) -> Int {
@@ -122,7 +105,7 @@ spec fn Weighing.score_among(self, weeks: [Week], person: Int, crew: People, cou
 
 // What it costs to join a crew of this size, apart from one's score with it.
 pub spec fn Weighing.of_joining(self, size: Int) -> Int {
-  @alone_cost * (Int(size == 0) - Int(size == 1)) - @reward * size
+  @alone_cost() * (Int(size == 0) - Int(size == 1)) - @reward * size
 }
 
 // What it adds if the person, who's in `left`, trades places with their partner, who's in `joined`.

@@ -72,7 +72,7 @@ fn least_with_bay(week_costs: WeekCosts, size: Size, count: Size) -> Int {
 fn crew_cost(size: Size) -> Int {
   claim result == ranked.of_strangers(size)
 
-  if size == 1 { ranked.alone_cost } else { -ranked.reward * (size * (size - 1) / 2) }
+  if size == 1 { ranked.alone_cost() } else { -ranked.reward * (size * (size - 1) / 2) }
 }
 
 // `weeks` are those that follow the past.

@@ -1,5 +1,5 @@
 // Which of two plans is better, in the owner's words, and why the search's cost says the same.
-import ./costs { pairs, pairs_among, ranked }
+import ./costs { pairs, pairs_among, pairs_lost_alone, ranked }
 import ./people { max_people }
 import ./plan { Week, times_together }
 
@@ -20,9 +20,16 @@ pub spec fn repeat_weight(weeks: [Week]) -> Int {
   pairs(max_people).sum(pair => pairs_among(times_together(weeks, pair.0, pair.1)))
 }
 
-// Returns a plan's net pairs, and the weight of its repeats.
-pub fn measure(weeks: [Week]) -> (Int, Int) {
-  claim result.0 == net_pairs(weeks) and result.1 == repeat_weight(weeks)
+// A plan's net pairs, and the weight of its repeats.
+pub data Rank { pairs: Int, repeats: Int }
+
+// The better of two plans has the lower cost.
+pub fn Rank.cost(self) -> Int { @repeats - ranked.reward * @pairs }
+
+// Works out a plan's rank afresh.
+pub fn measure(weeks: [Week]) -> Rank {
+  claim result.pairs == net_pairs(weeks) and result.repeats == repeat_weight(weeks)
+  claim result.cost() == ranked.of_plan(weeks)
 
   counts = plan.count_meetings(weeks)
   var met = 0, repeats = 0
@@ -45,7 +52,9 @@ pub fn measure(weeks: [Week]) -> (Int, Int) {
     }
   }
 
-  (met - 4 * weeks.sum(week => week.count(crew => crew.members.count_ones() == 1)), repeats)
+  alone = weeks.sum(week => week.count(crew => crew.members.count_ones() == 1))
+  proof splitting_a_cost(weeks)
+  Rank { pairs: met - pairs_lost_alone * alone, repeats }
 }
 
 spec fn could_be_a_term(weeks: [Week]) -> Bool {

@@ -62,7 +62,8 @@ pub fn improve(
   var tries = effort.swaps_per_week.ceil_div(min(200, 16 * weeks.size))
   unposted = Posted { start: first_week }
   var found = run_rounds(term, unposted, [:wide, :close], start, tries, rng)
-  if (ranking.measure(found).0 > ranking.measure(start).0 or is_loose_rotation(term, past, weeks))
+  before = ranking.measure(start)
+  if (ranking.measure(found).pairs > before.pairs or is_loose_rotation(term, past, weeks))
       and not has_every_pair(term, past, found[first_week..]) {
     tries = effort.swaps_per_week.ceil_div((weeks.size / 2).clamp(2, 16))
     found = run_rounds(term, unposted, [:wide, :close], found, tries, rng)
@@ -72,7 +73,7 @@ pub fn improve(
   }
 
   found = run_rounds(term, unposted, [:repeats], found, tries, rng)
-  if ranked.measure(found) < ranked.measure(start) { found } else { copy start }
+  if ranking.measure(found).cost() < before.cost() { found } else { copy start }
 }
 
 // Returns true if there are spare places, but nearly every week is needed for a station.

@@ -3,6 +3,7 @@
 // A board is quicker, but it has to keep the rules, and can only score swaps in one week at a time.
 import random { Rng }
 import ./board { alone_after_joining }
+import ./costs { pairs_lost_alone }
 import ./draft { Draft, Swap }
 import ./meetings { Layer }
 import ./moves
@@ -84,7 +85,7 @@ pub inline fn Revision.effect_of(self, swap: Swap) -> Standing {
   }
 
   partner = swap.partner else return effect.plus(Standing {
-    pairs: 4 * (alone_after_joining(left) - alone_after_joining(joined)),
+    pairs: pairs_lost_alone * (alone_after_joining(left) - alone_after_joining(joined)),
   })
 
   effect.plus(Standing {

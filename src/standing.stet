@@ -5,7 +5,7 @@ import ./posted { Posted }
 import ./ranking
 import ./term { Term }
 
-// This also serves for the difference that a swap makes. A crew of one takes four off `pairs`.
+// This also serves for the difference that a swap makes. `pairs` and `repeats` are a Rank's.
 pub data Standing { broken: Int = 0, moves: Int = 0, pairs: Int = 0, repeats: Int = 0 }
 
 // Works it out afresh, but for the broken rules, which it leaves at 0.
@@ -13,8 +13,8 @@ pub fn Standing.of(term: Term, posted: Posted, weeks: [Week]) -> Standing {
   claim result.broken == 0 and result.moves == moves.move_count(term, posted, weeks)
   claim result.pairs == ranking.net_pairs(weeks) and result.repeats == ranking.repeat_weight(weeks)
 
-  (pairs, repeats) = ranking.measure(weeks)
-  Standing { moves: moves.count(term, posted, weeks), pairs, repeats }
+  rank = ranking.measure(weeks)
+  Standing { moves: moves.count(term, posted, weeks), pairs: rank.pairs, repeats: rank.repeats }
 }
 
 pub inline fn Standing.plus(self, change: Standing) -> Standing {

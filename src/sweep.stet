@@ -28,7 +28,7 @@ const size_costs: Row = each_lane(size => {
   if size > max_crew {
     0
   } else {
-    u8(blended.reward * (max_crew - size) + blended.alone_cost * alone)
+    u8(blended.reward * (max_crew - size) + blended.alone_cost() * alone)
   }
 })
 

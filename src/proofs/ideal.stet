@@ -45,7 +45,7 @@ proof fn one_more_bay(before: WeekCosts, after: WeekCosts, bays: [Bay]) {
 }
 
 proof fn costs_are_finite(crews: [Crew]) {
-  claim as_strangers(crews) <= ranked.alone_cost * head_count(crews)
+  claim as_strangers(crews) <= ranked.alone_cost() * head_count(crews)
 
   if crews.size > 0 { costs_are_finite(crews[..crews.size - 1]) }
 }

@@ -89,7 +89,7 @@ proof fn finding_partners(
 }
 
 // This is how much all of `size_costs` are raised by.
-spec fn size_offset() -> Int { blended.reward * max_crew + blended.alone_cost }
+spec fn size_offset() -> Int { blended.reward * max_crew + blended.alone_cost() }
 
 proof fn costing_a_size(size: Int) {
   require 0 <= size <= max_crew
