@@ -272,11 +272,11 @@ inline fn Search.try_trade(edit self, person: Person, partner: Person, allowance
     return Outcome { change: :two_crews(from, to) }
   }
 
-  // Each link counts as a try. Otherwise a term that's all long chains would take minutes.
-  chain = combinations.try_chain(edit @board, person, partner, allowance, edit @draws)
-  @cost += chain.added
+  // Each leg counts as a try. Otherwise a term that's all long circuits would take minutes.
+  circuit = combinations.try_circuit(edit @board, person, partner, allowance, edit @draws)
+  @cost += circuit.added
   Outcome {
-    tries: 1 + chain.links,
+    tries: 1 + circuit.legs,
     change: if @board.bay_of(person) == from { :nothing } else { :more },
   }
 }

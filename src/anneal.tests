@@ -52,14 +52,14 @@ test "a week with nobody there, or one person, is planned too" {
   expect weeks.map(week => week[0].members) == [0, 0b10]
 }
 
-// Here any single swap between workshops loses someone a station. Without chains, about 150 pairs
+// Here any single swap between workshops loses someone a station. Without circuits, about 150 pairs
 // meet.
 test "people still mix when every week is needed for a station" {
   term = school(6, 24, 6, "4", full_rotation(6))
   expect pair_counts(improved(term, seed: each(1..4))).size >= 190
 }
 
-test "chains keep to absences, pinned weeks and pairs kept apart" (seed: u8) {
+test "circuits keep to absences, pinned weeks and pairs kept apart" (seed: u8) {
   rules = "absent P0: 2\nabsent P1: 5\napart: P2, P3, P4\nrequired W0, weeks 1-2: P0, P5\n"
   _ = improved(school(5, 10, 4, "3", full_rotation(4) + rules), swaps: 5000, seed: seed)
 }

@@ -7,71 +7,72 @@ import ./people { People, Person, only }
 import ./rows { lanes_before }
 import ./seating { traded }
 
-// A chain looks for its links among this many weeks around its first.
-const chain_reach = 64
+// A circuit looks for its legs among this many weeks around its first.
+const circuit_reach = 64
 
-// `added` is what a chain added to the cost, and `links` is how many trades it lined up.
-pub data Outcome { added: Int = 0, links: Int = 0 }
+// `added` is what a circuit added to the cost, and `legs` is how many trades it lined up.
+pub data Circuit { added: Int = 0, legs: Int = 0 }
 
 // Makes a trade that would cost someone a required station, and makes up for it in other weeks.
+// Together those trades are a *circuit*, and each is one of its legs.
 //
 // Say that Ada gives Ben her week in Welding, and gets his in Plumbing. Then she takes Ben's place
 // in another week when he has Welding, which costs her some other workshop, and so on until the one
 // that she gives up is Plumbing. Each then has the same workshops as before, in a different order.
 //
 // The first trade is in the open week. It has to be between workshops, and keep pairs apart.
-// Nothing changes if the chain would add more than the allowance to the cost, or would break a
+// Nothing changes if the circuit would add more than the allowance to the cost, or would break a
 // rule.
-pub simd fn try_chain(
+pub simd fn try_circuit(
   edit board: Board,
   person: Person,
   partner: Person,
   allowance: Int,
   edit draws: Draws,
-) -> Outcome {
+) -> Circuit {
   proved require board.is_present(person), board.is_present(partner)
   proved require board.bay_of(person) != board.bay_of(partner)
   claim moves_or_undoes(old board, board, person, result.added)
 
   gained = workshop_of(board, board.week, partner)
   var lost = workshop_of(board, board.week, person)
-  start = max(board.first_week, board.week - chain_reach / 2)
-  count = min(board.weeks.size - start, chain_reach)
+  start = max(board.first_week, board.week - circuit_reach / 2)
+  count = min(board.weeks.size - start, circuit_reach)
   both = only(person) | only(partner)
 
   // Weeks count from `start` here, and a set of them is a word.
-  var links = only(board.week - start), unused = lanes_before(count) & ~links
+  var legs = only(board.week - start), unused = lanes_before(count) & ~legs
   var week = draws.below(count)
   while lost != gained {
-    invariant are_both_there(board, person, partner, start, links)
+    invariant are_both_there(board, person, partner, start, legs)
 
-    // The next link is the first that will do after this week, going round.
+    // The next leg is the first that will do after this week, going round.
     found = unused & board.visits.weeks_with(lost, partner, person, start, count)
-    if found == 0 { return Outcome { links: links.count_ones() } }
+    if found == 0 { return Circuit { legs: legs.count_ones() } }
     later = found & (~u64(1) <<% week)
     week = (if later != 0 { later } else { found }).trailing_zeros()
     unused &= ~only(week)
     if (board.weeks[start + week].present & both) != both { continue }
     if causes_clash(board, start + week, person, partner) {
-      return Outcome { links: links.count_ones() }
+      return Circuit { legs: legs.count_ones() }
     }
 
-    links |= only(week)
+    legs |= only(week)
     lost = workshop_of(board, start + week, person)
   }
 
-  // The links' costs only add up exactly if no classmate is in two of them, so this is an estimate.
+  // The legs' costs only add up exactly if no classmate is in two of them, so this is an estimate.
   var estimate = 0
-  people.each_member(links, link => {
-    left = crewmates(board, start + link, person)
-    joined = crewmates(board, start + link, partner)
+  people.each_member(legs, leg => {
+    left = crewmates(board, start + leg, person)
+    joined = crewmates(board, start + leg, partner)
     estimate += cost_of_moving(board, person, left, joined)
       + cost_of_moving(board, partner, joined, left)
   })
 
-  if estimate > allowance { return Outcome { links: links.count_ones() } }
-  added = try_all(edit board, person, partner, start, links, allowance)
-  Outcome { added, links: links.count_ones() }
+  if estimate > allowance { return Circuit { legs: legs.count_ones() } }
+  added = try_all(edit board, person, partner, start, legs, allowance)
+  Circuit { added, legs: legs.count_ones() }
 }
 
 inline fn workshop_of(board: Board, week: Size, person: Person) -> Size {
@@ -111,26 +112,26 @@ inline fn surplus(group: People, joined: People, left: People) -> Int {
   (group & joined).count_ones() - (group & left).count_ones()
 }
 
-// Makes all of a chain's trades, or none if together they cost too much or miss a station. Returns
-// what that added to the cost.
+// Makes all of a circuit's trades, or none if together they cost too much or miss a station.
+// Returns what that added to the cost.
 simd fn try_all(
   edit board: Board,
   person: Person,
   partner: Person,
   start: Size,
-  links: u64,
+  legs: u64,
   allowance: Int,
 ) -> Int {
-  proved require are_both_there(board, person, partner, start, links)
-  proved require has_bit(links, board.week - start), board.bay_of(person) != board.bay_of(partner)
+  proved require are_both_there(board, person, partner, start, legs)
+  proved require has_bit(legs, board.week - start), board.bay_of(person) != board.bay_of(partner)
   claim moves_or_undoes(old board, board, person, result)
 
-  cost = trade_in_each(edit board, person, partner, start, links)
+  cost = trade_in_each(edit board, person, partner, start, legs)
   prove board.open_crews() == traded((old board).open_crews(), person, partner)
   prove has_bit(board.open_crews()[(old board).bay_of(partner)], person)
   if cost <= allowance and board.visits.are_all_made() { return cost }
-  _ = trade_in_each(edit board, person, partner, start, links)
-  proof trading_back((old board).crews(), person, partner, start, links)
+  _ = trade_in_each(edit board, person, partner, start, legs)
+  proof trading_back((old board).crews(), person, partner, start, legs)
   0
 }
 
@@ -140,25 +141,25 @@ inline fn trade_in_each(
   person: Person,
   partner: Person,
   start: Size,
-  links: u64,
+  legs: u64,
 ) -> Int {
-  proved require are_both_there(board, person, partner, start, links)
+  proved require are_both_there(board, person, partner, start, legs)
   claim board.is_same_week(old board) and result == board.cost() - (old board).cost()
-  claim board.crews() == traded_in((old board).crews(), person, partner, start, links)
+  claim board.crews() == traded_in((old board).crews(), person, partner, start, legs)
 
   home = board.week
-  var cost = 0, rest = links
+  var cost = 0, rest = legs
   while rest != 0 {
-    invariant board.is_same_term(old board) and rest & ~links == 0
-    invariant board.crews() == traded_in((old board).crews(), person, partner, start, links & ~rest)
+    invariant board.is_same_term(old board) and rest & ~legs == 0
+    invariant board.crews() == traded_in((old board).crews(), person, partner, start, legs & ~rest)
 
-    link = rest.trailing_zeros()
-    proof one_more_link((old board).crews(), person, partner, start, links, rest, link)
-    board.open(start + link)
-    if board.bay_of(person) == board.bay_of(partner) { panic("a link is between two workshops") }
+    leg = rest.trailing_zeros()
+    proof one_more_leg((old board).crews(), person, partner, start, legs, rest, leg)
+    board.open(start + leg)
+    if board.bay_of(person) == board.bay_of(partner) { panic("a leg is between two workshops") }
     cost += board.cost_of_trade(person, partner)
     board.trade(person, partner)
-    rest &= ~only(link)
+    rest &= ~only(leg)
   }
 
   board.open(home)
@@ -170,10 +171,10 @@ spec fn are_both_there(
   person: Person,
   partner: Person,
   start: Int,
-  links: u64,
+  legs: u64,
 ) -> Bool {
   every week, seating in board.weeks {
-    if has_bit(links, week - start) {
+    if has_bit(legs, week - start) {
       has_bit(seating.present, person) and has_bit(seating.present, partner)
     }
   }

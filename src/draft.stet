@@ -17,14 +17,14 @@ pub fn Swap.is_same_as(self, other: Swap) -> Bool {
 }
 
 // One week's crews by bay, and the bay of each person who's present.
-pub data Seating { present: People, crews: List<People>, bay_of: [Size; max_people] }
+pub data DraftWeek { present: People, crews: List<People>, bay_of: [Size; max_people] }
 
 // `weeks` covers the whole term, but those before `first_week` are past, and are left empty.
 pub type Draft {
   pub readonly bays: List<Bay>,
   pub readonly closed: List<List<Bool>>,  // by week, and then by bay
   pub readonly first_week: Size,
-  pub readonly weeks: List<Seating>,
+  pub readonly weeks: List<DraftWeek>,
   pub readonly stations: Stations,
   pub readonly apart: [People; max_people],
 }
@@ -64,13 +64,13 @@ fn Draft.empty(term: Term, past: [Week]) -> Draft {
     bays: term.bays,
     closed: List.filled_by(term.week_count(), week => term.closed_bays(week)),
     first_week: past.size,
-    weeks: term.present.map(present => Seating { present, crews: [], bay_of: [0; max_people] }),
+    weeks: term.present.map(present => DraftWeek { present, crews: [], bay_of: [0; max_people] }),
     stations: Stations.new(term.workshops.size, plan.outstanding(term, past)),
     apart: term.apart,
   }
 
-  for edit seating in draft.weeks[past.size..] {
-    seating.crews = List.filled(term.bays.size, u64(0))
+  for edit drafted in draft.weeks[past.size..] {
+    drafted.crews = List.filled(term.bays.size, u64(0))
   }
 
   draft
@@ -128,15 +128,15 @@ pub inline fn Draft.workshop_of(self, week: Size, person: Person) -> Size {
 
 // Returns the person's crewmates who should be apart from them.
 pub fn Draft.clashes(self, week: Size, person: Person) -> People {
-  seating = @weeks[week]
-  seating.crews[seating.bay_of[person]] & @apart[person]
+  drafted = @weeks[week]
+  drafted.crews[drafted.bay_of[person]] & @apart[person]
 }
 
 // Returns the swap in which two people trade places, unless they're in the same crew.
 pub inline fn Draft.trade(self, week: Size, person: Person, partner: Person) -> Swap? {
-  seating = @weeks[week]
-  to = seating.bay_of[partner]
-  if to == seating.bay_of[person] { none } else { Swap { week, person, to, partner } }
+  drafted = @weeks[week]
+  to = drafted.bay_of[partner]
+  if to == drafted.bay_of[person] { none } else { Swap { week, person, to, partner } }
 }
 
 // Returns the swap that takes the person to a free place in another bay, if there's one there.
@@ -158,9 +158,9 @@ pub inline fn Draft.rules_broken_by(self, swap: Swap) -> Int {
 
 // Returns who stays put in the crew that the person leaves, and in the one that they join.
 pub inline fn Draft.bystanders(self, swap: Swap) -> (People, People) {
-  seating = @weeks[swap.week]
-  left = seating.crews[seating.bay_of[swap.person]] & ~only(swap.person)
-  joined = seating.crews[swap.to]
+  drafted = @weeks[swap.week]
+  left = drafted.crews[drafted.bay_of[swap.person]] & ~only(swap.person)
+  joined = drafted.crews[swap.to]
   (left, if swap.partner is some(partner) { joined & ~only(partner) } else { joined })
 }
 
@@ -180,16 +180,16 @@ pub fn Draft.apply(edit self, swap: Swap) {
 }
 
 fn Draft.seat(edit self, week: Size, person: Person, bay: Size) {
-  edit seating = @weeks[week]
-  seating.crews[bay] |= only(person)
-  seating.bay_of[person] = bay
+  edit drafted = @weeks[week]
+  drafted.crews[bay] |= only(person)
+  drafted.bay_of[person] = bay
   @stations.add(week, person, @bays[bay].workshop, 1)
 }
 
 fn Draft.unseat(edit self, week: Size, person: Person) {
-  edit seating = @weeks[week]
-  bay = seating.bay_of[person]
-  seating.crews[bay] &= ~only(person)
+  edit drafted = @weeks[week]
+  bay = drafted.bay_of[person]
+  drafted.crews[bay] &= ~only(person)
   @stations.add(week, person, @bays[bay].workshop, -1)
 }
 
@@ -197,9 +197,9 @@ fn Draft.unseat(edit self, week: Size, person: Person) {
 pub fn Draft.new_weeks(self) -> List<Week> {
   claim result == @proposal()
 
-  @weeks[@first_week..].map(seating => plan.in_workshops(@bays, seating.crews))
+  @weeks[@first_week..].map(drafted => plan.in_workshops(@bays, drafted.crews))
 }
 
 pub spec fn Draft.proposal(self) -> [Week] {
-  @weeks[min(@first_week, @weeks.size)..].map(seating => plan.as_week(@bays, seating.crews))
+  @weeks[min(@first_week, @weeks.size)..].map(drafted => plan.as_week(@bays, drafted.crews))
 }

@@ -56,9 +56,9 @@ pub fn need_after(walk: Walk, edit rng: Rng) -> Need? {
   }
 
   for undo in reverse walk.undos {
-    seating = walk.revision.draft.weeks[undo.week]
-    if seating.crews[undo.to].count_ones() == 1 { return :left_alone(undo) }
-    if seating.crews[seating.bay_of[undo.person]].count_ones() == 1 { return :arrived_alone(undo) }
+    drafted = walk.revision.draft.weeks[undo.week]
+    if drafted.crews[undo.to].count_ones() == 1 { return :left_alone(undo) }
+    if drafted.crews[drafted.bay_of[undo.person]].count_ones() == 1 { return :arrived_alone(undo) }
   }
 
   none
@@ -107,18 +107,18 @@ inline fn propose(draft: Draft, need: Need, edit rng: Rng) -> Swap? {
 
     // They go too, often to the same crew.
     :left_alone(undo) => {
-      seating = draft.weeks[undo.week]
-      to = if rng.chance(0.25) { seating.bay_of[undo.person] } else { rng.below(draft.bays.size) }
-      draft.transfer(undo.week, seating.crews[undo.to].trailing_zeros(), to)
+      drafted = draft.weeks[undo.week]
+      to = if rng.chance(0.25) { drafted.bay_of[undo.person] } else { rng.below(draft.bays.size) }
+      draft.transfer(undo.week, drafted.crews[undo.to].trailing_zeros(), to)
     }
 
     // Someone joins them, often from the same crew.
     :arrived_alone(undo) => {
-      seating = draft.weeks[undo.week]
-      left = seating.crews[undo.to]
+      drafted = draft.weeks[undo.week]
+      left = drafted.crews[undo.to]
       companion =
-        one_of(if left != 0 and rng.chance(0.5) { left } else { seating.present }, edit rng)
-      draft.transfer(undo.week, companion, seating.bay_of[undo.person])
+        one_of(if left != 0 and rng.chance(0.5) { left } else { drafted.present }, edit rng)
+      draft.transfer(undo.week, companion, drafted.bay_of[undo.person])
     }
   }
 }

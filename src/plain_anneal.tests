@@ -111,12 +111,12 @@ fn Search.try_swaps(edit self, week: Size, tries: Int, temperature: F64) -> Int 
     } else if @draft.rules_broken_by(swap) == 0 {
       added += @try_all([swap], allowance)
     } else {
-      var links = List<Swap>()
-      if @find_chain(swap, edit links) and links.sum(link => @cost_of(link)) <= allowance {
-        added += @try_all(links, allowance)
+      var legs = List<Swap>()
+      if @find_circuit(swap, edit legs) and legs.sum(leg => @cost_of(leg)) <= allowance {
+        added += @try_all(legs, allowance)
       }
 
-      attempt += links.size
+      attempt += legs.size
     }
   }
 
@@ -125,8 +125,8 @@ fn Search.try_swaps(edit self, week: Size, tries: Int, temperature: F64) -> Int 
 
 fn scale(bits: u64, limit: Size) -> Int { Int(bits.mul_high(u64(limit))) }
 
-// Returns true if the links that it adds are a whole chain.
-fn Search.find_chain(edit self, first: Swap, edit links: List<Swap>) -> Bool {
+// Returns true if the legs that it adds are a whole circuit.
+fn Search.find_circuit(edit self, first: Swap, edit legs: List<Swap>) -> Bool {
   partner = first.partner else return false
   gained = @draft.workshop_of(first.week, partner)
   var lost = @draft.workshop_of(first.week, first.person)
@@ -135,7 +135,7 @@ fn Search.find_chain(edit self, first: Swap, edit links: List<Swap>) -> Bool {
   start = max(@draft.first_week, first.week - 32)
   end = min(@draft.weeks.size, start + 64)
   var week = @rng.between(start, end - 1), misses = 0
-  links.push(first)
+  legs.push(first)
   while lost != gained {
     if misses == end - start { return false }
     week = if week + 1 == end { start } else { week + 1 }
@@ -143,13 +143,13 @@ fn Search.find_chain(edit self, first: Swap, edit links: List<Swap>) -> Bool {
     present = @draft.weeks[week].present
     if not has(present, first.person) or not has(present, partner) { continue }
     if @draft.workshop_of(week, partner) != lost { continue }
-    if @draft.workshop_of(week, first.person) == lost or links.any(link => link.week == week) {
+    if @draft.workshop_of(week, first.person) == lost or legs.any(leg => leg.week == week) {
       continue
     }
 
-    link = @draft.trade(week, first.person, partner) else panic("they're in different workshops")
-    if @causes_clash(link) { return false }
-    links.push(link)
+    leg = @draft.trade(week, first.person, partner) else panic("they're in different workshops")
+    if @causes_clash(leg) { return false }
+    legs.push(leg)
     (lost, misses) = (@draft.workshop_of(week, first.person), 0)
   }
 
@@ -188,9 +188,9 @@ fn Search.try_all(edit self, swaps: [Swap], allowance: Int) -> Int {
 }
 
 fn Search.bystanders(self, swap: Swap) -> (People, People) {
-  seating = @draft.weeks[swap.week]
+  drafted = @draft.weeks[swap.week]
   movers = only(swap.person) | only(swap.partner else swap.person)
-  (seating.crews[seating.bay_of[swap.person]] & ~movers, seating.crews[swap.to] & ~movers)
+  (drafted.crews[drafted.bay_of[swap.person]] & ~movers, drafted.crews[swap.to] & ~movers)
 }
 
 fn Search.causes_clash(self, swap: Swap) -> Bool {

@@ -49,11 +49,11 @@ inline fn anywhere(draft: Draft, week: Size, person: Person, edit rng: Rng) -> S
 // Returns a swap that touches one of the two crews that `earlier` did.
 pub fn near(revision: Revision, earlier: Swap, edit rng: Rng) -> Swap? {
   (draft, week) = (revision.draft, earlier.week)
-  seating = draft.weeks[week]
-  bay = if rng.chance(0.5) { earlier.to } else { seating.bay_of[earlier.person] }
-  crew = seating.crews[bay]
+  drafted = draft.weeks[week]
+  bay = if rng.chance(0.5) { earlier.to } else { drafted.bay_of[earlier.person] }
+  crew = drafted.crews[bay]
   if crew == 0 or (draft.has_room(week, bay) and rng.chance(0.25)) {
-    return draft.transfer(week, one_of(seating.present, edit rng), bay)
+    return draft.transfer(week, one_of(drafted.present, edit rng), bay)
   }
 
   astray = crew & revision.astray[week]

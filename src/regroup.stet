@@ -19,11 +19,11 @@ import ./standing { Goal }
 import ./term { Term }
 import ./walk { Walk }
 
-// Each round cools the best plan so far, and gets `eighths` of the tries. The temperature is about
+// Each phase cools the best plan so far, and gets `eighths` of the tries. The temperature is about
 // how many pairs a chain may lose, and still be kept. A small term has to be hot enough to break up
-// its crews, but a large one gains most when it's cooler. The last round may lose no pairs, and its
+// its crews, but a large one gains most when it's cooler. The last phase may lose no pairs, and its
 // temperature is for the weight of the repeats.
-table Round | hottest: F64 | coldest: F64 | eighths: Int {
+table Phase | hottest: F64 | coldest: F64 | eighths: Int {
   wide      | 3.0          | 0.5          | 2
   close     | 0.6          | 0.3          | 4
   repeats   | 1.6          | 0.3          | 1
@@ -41,7 +41,7 @@ const tries_per_link = 8
 // With nothing posted there are no moves, so this goal is just the ranking.
 const by_ranking = Goal.most_pairs(0)
 
-type Search { round: Round, walk: Walk, rng: Rng, tries: Int = 0 }
+type Search { phase: Phase, walk: Walk, rng: Rng, tries: Int = 0 }
 
 // `start` is the whole term, and keeps the rules.
 pub fn improve(
@@ -57,22 +57,22 @@ pub fn improve(
   has_rules = not plan.outstanding(term, past).is_empty() or term.apart.any(others => others != 0)
   if not has_rules or Ideal(term, past).is_reached_by(weeks) { return copy start }
 
-  // Most terms have little to gain, so they only get brief rounds, which add about a tenth to the
+  // Most terms have little to gain, so they only get brief phases, which add about a tenth to the
   // time. There are more tries for each week when there are few weeks.
   var tries = effort.swaps_per_week.ceil_div(min(200, 16 * weeks.size))
   unposted = Posted { start: first_week }
-  var found = run_rounds(term, unposted, [:wide, :close], start, tries, rng)
+  var found = run_phases(term, unposted, [:wide, :close], start, tries, rng)
   before = ranking.measure(start)
   if (ranking.measure(found).pairs > before.pairs or is_loose_rotation(term, past, weeks))
       and not has_every_pair(term, past, found[first_week..]) {
     tries = effort.swaps_per_week.ceil_div((weeks.size / 2).clamp(2, 16))
-    found = run_rounds(term, unposted, [:wide, :close], found, tries, rng)
+    found = run_phases(term, unposted, [:wide, :close], found, tries, rng)
 
     // These rounds leave rules broken for a while, which packs large crews better than chains do.
     found = revise.improve(term, unposted, by_ranking, rounds.for_regrouping, found, effort)
   }
 
-  found = run_rounds(term, unposted, [:repeats], found, tries, rng)
+  found = run_phases(term, unposted, [:repeats], found, tries, rng)
   if ranking.measure(found).cost() < before.cost() { found } else { copy start }
 }
 
@@ -84,21 +84,21 @@ fn is_loose_rotation(term: Term, past: [Week], weeks: [Week]) -> Bool {
 }
 
 // Returns the highest-ranked plan that it sees.
-fn run_rounds(
+fn run_phases(
   term: Term,
   unposted: Posted,
-  schedule: [Round],
+  schedule: [Phase],
   start: [Week],
   tries_per_week: Int,
   first_rng: Rng,
 ) -> List<Week> {
   var best = copy start, rng = copy first_rng
-  for round in schedule {
+  for phase in schedule {
     (past, weeks) = (best[..unposted.start], best[unposted.start..])
-    if round is not :repeats and has_every_pair(term, past, weeks) { continue }
+    if phase is not :repeats and has_every_pair(term, past, weeks) { continue }
     walk = Walk(term, unposted, by_ranking, best, edit rng)
-    var search = Search { round, walk, rng }
-    search.cool(tries_per_week.ceil_div(8) * round.eighths, weeks.size)
+    var search = Search { phase, walk, rng }
+    search.cool(tries_per_week.ceil_div(8) * phase.eighths, weeks.size)
     (best, rng) = (search.walk.best, search.rng)
   }
 
@@ -107,10 +107,10 @@ fn run_rounds(
 
 fn Search.cool(edit self, tries_per_week: Int, week_count: Size) {
   for stage in 0..stage_count {
-    cooled = (@round.coldest / @round.hottest).pow(F64(stage) / F64(stage_count - 1))
+    cooled = (@phase.coldest / @phase.hottest).pow(F64(stage) / F64(stage_count - 1))
     @tries = 0
     while @tries < i128(tries_per_week.ceil_div(stage_count)) * week_count {
-      @try_chain(@round.hottest * cooled)
+      @try_chain(@phase.hottest * cooled)
     }
   }
 }
@@ -120,7 +120,7 @@ fn Search.try_chain(edit self, temperature: F64) {
   var swap = links.first(@walk.revision, edit @rng) else return
   luck = -temperature * (1.0 - @rng.float()).ln()
   (before, effect) = (@walk.revision.standing, @walk.revision.effect_of(swap))
-  fewest_pairs = F64(before.pairs) - (if @round is :repeats { 0.0 } else { luck })
+  fewest_pairs = F64(before.pairs) - (if @phase is :repeats { 0.0 } else { luck })
 
   // If it loses too many pairs and does no other harm, no link could make up for it.
   if F64(before.pairs + effect.pairs) < fewest_pairs
@@ -130,13 +130,13 @@ fn Search.try_chain(edit self, temperature: F64) {
   }
 
   while @walk.undos.size < longest_chain and not @is_hopeless(swap, fewest_pairs) {
-    @walk.add_link(swap)
+    @walk.make(swap)
     @tries += tries_per_link
     after = @walk.revision.standing
     if after.broken == 0 and F64(after.pairs) >= fewest_pairs {
       is_heavier = after.pairs == before.pairs and F64(after.repeats - before.repeats) > luck
-      if @round is :repeats and is_heavier { break }
-      @walk.keep_chain()
+      if @phase is :repeats and is_heavier { break }
+      @walk.keep_trial()
       return
     }
 
@@ -145,7 +145,7 @@ fn Search.try_chain(edit self, temperature: F64) {
     swap = links.cheapest(@walk, need, temperature, edit @rng) else break
   }
 
-  @walk.take_back_chain()
+  @walk.take_back_trial()
 }
 
 // Those who are kept apart may have to change crews by the dozen before anything is gained, so

@@ -8,10 +8,10 @@ import ./proposals
 // An old plan, and a term that has changed since.
 data Case { term: Term, past: List<Week>, posted: Posted, old_weeks: List<Week> }
 
-data Outcome { moves: Int, pairs: Int, repeats: Int }
+data Verdict { moves: Int, pairs: Int, repeats: Int }
 
 // Each workshop has one crew, so someone has moved just if they're in another workshop.
-fn Case.judge(self, weeks: [Week]) -> Outcome {
+fn Case.judge(self, weeks: [Week]) -> Verdict {
   var moved = 0
   for week in @past.size..@old_weeks.size {
     for before in @old_weeks[week] {
@@ -24,16 +24,16 @@ fn Case.judge(self, weeks: [Week]) -> Outcome {
   }
 
   (pairs, lightness) = rank(weeks, @term.apprentices.size)
-  Outcome { moves: moved, pairs, repeats: -lightness }
+  Verdict { moves: moved, pairs, repeats: -lightness }
 }
 
 // Tries every way to finish the plan.
-fn Case.outcomes(self, so_far: [Week]) -> List<Outcome> {
+fn Case.verdicts(self, so_far: [Week]) -> List<Verdict> {
   if so_far.size == @term.week_count() {
     return if plan.is_valid(@term, @past, so_far) { [@judge(so_far)] } else { [] }
   }
 
-  every_week(@term, so_far.size).flat_map(week => @outcomes(so_far + [week]))
+  every_week(@term, so_far.size).flat_map(week => @verdicts(so_far + [week]))
 }
 
 fn case_of(old_term: Term, old_weeks: [Week], term: Term, kept: Size) -> Case {
@@ -92,7 +92,7 @@ test "a small term gets the fewest moves that there are, and the best plan with 
   seed: u8,
 ) {
   case = any_small_case()
-  best = case.outcomes(case.past).min_by(each => (each.moves, -each.pairs, each.repeats))
+  best = case.verdicts(case.past).min_by(each => (each.moves, -each.pairs, each.repeats))
   weeks = keep(
     case.term,
     case.past,
@@ -109,9 +109,9 @@ test "a small term gets the fewest moves that there are, and the best plan with 
 
 test "a small term gets the most pairs that its moves allow, or is told the fewest" (seed: u8) {
   (case, limit) = (any_small_case(), Sim.below(7))
-  outcomes = case.outcomes(case.past)
-  fewest = outcomes.map(each => each.moves).min() else return
-  best = outcomes
+  verdicts = case.verdicts(case.past)
+  fewest = verdicts.map(each => each.moves).min() else return
+  best = verdicts
     .filter(each => each.moves <= limit)
     .min_by(each => (-each.pairs, each.moves, each.repeats))
   effort = Effort { swaps_per_week: 50_000, seed }

@@ -1,7 +1,7 @@
 // Revises a plan by simulated annealing, so that it keeps the rules and comes closer to a goal.
 //
-// A swap that costs too much is now and then followed by a few more that try to make up for it. The
-// whole chain is then kept, or taken back.
+// A swap that costs too much is now and then given a few *follow-ups*, which try to make up for it.
+// They're then all kept, or all taken back.
 import random { Rng }
 import ./draft { Swap }
 import ./moves
@@ -23,8 +23,8 @@ const batch_size = 50
 // About this many broken rules in each week can have a whole batch.
 const faults_per_week = 2
 
-const further_link_chance = 0.7
-const samples_per_link = 16
+const further_follow_up_chance = 0.7
+const samples_per_follow_up = 16
 
 type Search { round: Round, walk: Walk, prices: Prices, rng: Rng }
 
@@ -105,18 +105,18 @@ fn Search.try_swap(edit self, proposed: Swap?) -> Int {
   first = proposed else return 1
   allowance = -@prices.temperature * (1.0 - @rng.float()).ln()
   var added = @price_of(first), tries = 1
-  if added > allowance and not @rng.chance(@round.chain_chance()) { return tries }
+  if added > allowance and not @rng.chance(@round.follow_up_chance()) { return tries }
 
-  @walk.add_link(first)
+  @walk.make(first)
   while added > allowance {
-    tries += samples_per_link
-    (swap, price) = @next_link() else break
-    @walk.add_link(swap)
+    tries += samples_per_follow_up
+    (swap, price) = @next_follow_up() else break
+    @walk.make(swap)
     added += price
-    if not @rng.chance(further_link_chance) { break }
+    if not @rng.chance(further_follow_up_chance) { break }
   }
 
-  if added <= allowance { @walk.keep_chain() } else { @walk.take_back_chain() }
+  if added <= allowance { @walk.keep_trial() } else { @walk.take_back_trial() }
   tries
 }
 
@@ -127,15 +127,15 @@ fn Search.price_of(self, swap: Swap) -> F64 {
   @prices.of(effect.plus(Standing { broken: excess, repeats }))
 }
 
-// Returns the cheapest of some swaps that might make up for the chain so far, and its price.
-fn Search.next_link(edit self) -> (Swap, F64)? {
+// Returns the cheapest of some swaps that might make up for the trial so far, and its price.
+fn Search.next_follow_up(edit self) -> (Swap, F64)? {
   var fault: Fault? = none
   for undo in reverse @walk.undos {
     fault = fault else proposals.fault_after(@walk.revision, undo)
   }
 
   var cheapest: (Swap, F64)? = none
-  for _ in 0..samples_per_link {
+  for _ in 0..samples_per_follow_up {
     proposed = if fault is some(broken) {
       repair.propose(@walk.revision.draft, broken, edit @rng)
     } else {

@@ -67,8 +67,8 @@ pub fn Round.narrow(self, goal: Goal, move_count: Int) -> Goal {
   }
 }
 
-// A round that aims at strangers gets much further with single swaps than with chains.
-pub fn Round.chain_chance(self) -> F64 {
+// A round that aims at strangers gets much further with single swaps than with follow-ups.
+pub fn Round.follow_up_chance(self) -> F64 {
   if @aim > 0.0 { 0.02 } else { 0.1 }
 }
 

@@ -187,7 +187,7 @@ inline fn pair_scores<depth>(scores: Scores, board: Board, tries: Tries) -> Row 
 
 // The hot loop. Goes through the given tries in order, and makes the trades among them that are
 // within their allowances and keep the rules. It stops at any try that might lead to something
-// else: a transfer, a move of two or a chain.
+// else: a transfer, a move of two or a circuit.
 pub simd fn Sweep.make_trades<depth>(
   edit self,
   edit scores: Scores,

@@ -116,7 +116,7 @@ pub inline fn Visits.weeks_with(
 pub inline fn Visits.recount(edit self, week: Size, bays: [Bay], crews: [People]) {
   require bays.size == crews.size
 
-  if @groups.is_empty() { return }  // Only stations and their chains need `staff`.
+  if @groups.is_empty() { return }  // Only stations and their circuits need `staff`.
 
   // Each workshop's bays are next to each other.
   var workshop = 0, staff: People = 0

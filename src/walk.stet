@@ -1,4 +1,5 @@
-// A revision that's changed by chains of swaps, and the best plan that it has been.
+// A revision that's changed one *trial* at a time, and the best plan that it has been. A trial is
+// one or more swaps, which are all kept or all taken back.
 import random { Rng }
 import ./draft { Swap }
 import ./plan { Week }
@@ -10,7 +11,7 @@ import ./term { Term }
 pub type Walk {
   pub readonly goal: Goal,
   pub readonly revision: Revision,
-  pub readonly undos: List<Swap> = [],  // these would take back the chain that's being tried
+  pub readonly undos: List<Swap> = [],  // these would take back the trial that's under way
   pub readonly best: List<Week>,
   best_standing: Standing,
   changed_weeks: Set<Size> = Set(),  // those in which the revision may differ from the best plan
@@ -22,9 +23,9 @@ pub fn Walk.new(term: Term, posted: Posted, goal: Goal, start: [Week], edit rng:
   Walk { goal, best: copy start, best_standing: revision.standing, revision }
 }
 
-pub fn Walk.add_link(edit self, swap: Swap) { @undos.push(@revision.apply(swap)) }
+pub fn Walk.make(edit self, swap: Swap) { @undos.push(@revision.apply(swap)) }
 
-pub fn Walk.keep_chain(edit self) {
+pub fn Walk.keep_trial(edit self) {
   while @undos.pop() is some(undo) { @changed_weeks.add(undo.week) }
   if @goal.key(@revision.standing) >= @goal.key(@best_standing) { return }
   draft = @revision.draft
@@ -35,6 +36,6 @@ pub fn Walk.keep_chain(edit self) {
   (@best_standing, @changed_weeks) = (@revision.standing, Set())
 }
 
-pub fn Walk.take_back_chain(edit self) {
+pub fn Walk.take_back_trial(edit self) {
   while @undos.pop() is some(undo) { _ = @revision.apply(undo) }
 }
