@@ -69,8 +69,9 @@ fn search(term: Term, past: [Week], effort: Effort, old_plan: [Week]) -> List<We
     fail NoPlan.not_found(faults.map(fault => describe(term, past.size, fault)))
   }
 
-  annealed = past + anneal.improve(term, past, working, effort.swaps_per_week, rng)
-  regroup.improve(term, past.size, annealed, effort, rng)
+  annealed = anneal.improve(term, past, working, effort.swaps_per_week, rng)
+  if not regroup.could_help(term, past, annealed) { return past + annealed }
+  regroup.improve(term, past.size, past + annealed, effort, rng)
 }
 
 fn describe(term: Term, first_week: Size, fault: Fault) -> Text {

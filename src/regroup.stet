@@ -11,11 +11,10 @@ import ./ideal { Ideal, has_every_pair }
 import ./links
 import ./plan { Week }
 import ./planner { Effort }
-import ./posted { Posted }
 import ./ranking
 import ./revise
+import ./revision { Revision }
 import ./rounds
-import ./standing { Goal }
 import ./term { Term }
 import ./walk { Walk }
 
@@ -29,6 +28,16 @@ table Phase | hottest: F64 | coldest: F64 | eighths: Int {
   repeats   | 1.6          | 0.3          | 1
 }
 
+// Each week gets `--swaps` over some divisor as its tries. A short term can afford more for each
+// week, so the divisor grows with every fortnight that there is to plan, from `least` up to `most`.
+//
+// Most terms have little to gain, and the brief budget adds about a tenth to their time. The
+// thorough one adds most of a second, or more for over 32 weeks.
+table Budget | per_fortnight: Int | least: Int | most: Int {
+  brief      | 32                 | 16         | 200
+  thorough   | 1                  | 2          | 16
+}
+
 const stage_count = 100
 
 // A chain is given up once it has lost this many pairs more than it may.
@@ -38,11 +47,16 @@ const longest_chain = 32
 // Making a link and taking it back takes about as long as scoring this many swaps.
 const tries_per_link = 8
 
-// With nothing posted there are no moves, so this goal is just the ranking.
-const by_ranking = Goal.most_pairs(0)
-
 type Search { phase: Phase, walk: Walk, rng: Rng, tries: Int = 0 }
 
+// Returns false if there's no rule that could have held the annealing back, or no better plan.
+// `weeks` are those that follow the past.
+pub fn could_help(term: Term, past: [Week], weeks: [Week]) -> Bool {
+  has_rules = not plan.outstanding(term, past).is_empty() or term.apart.any(others => others != 0)
+  has_rules and not Ideal(term, past).is_reached_by(weeks)
+}
+
+// Looks briefly for more pairs, then thoroughly if that's worth it, and then for lighter repeats.
 // `start` is the whole term, and keeps the rules.
 pub fn improve(
   term: Term,
@@ -51,32 +65,32 @@ pub fn improve(
   effort: Effort,
   rng: Rng,
 ) -> List<Week> {
+  require first_week < start.size
   claim ranked.of_plan(result) <= ranked.of_plan(start)
 
-  (past, weeks) = (start[..first_week], start[first_week..])
-  has_rules = not plan.outstanding(term, past).is_empty() or term.apart.any(others => others != 0)
-  if not has_rules or Ideal(term, past).is_reached_by(weeks) { return copy start }
-
-  // Most terms have little to gain, so they only get brief phases, which add about a tenth to the
-  // time. There are more tries for each week when there are few weeks.
-  var tries = effort.swaps_per_week.ceil_div(min(200, 16 * weeks.size))
-  unposted = Posted { start: first_week }
-  var found = run_phases(term, unposted, [:wide, :close], start, tries, rng)
   before = ranking.measure(start)
-  if (ranking.measure(found).pairs > before.pairs or is_loose_rotation(term, past, weeks))
-      and not has_every_pair(term, past, found[first_week..]) {
-    tries = effort.swaps_per_week.ceil_div((weeks.size / 2).clamp(2, 16))
-    found = run_phases(term, unposted, [:wide, :close], found, tries, rng)
+  var budget = Budget.brief
+  var found = run_phases(term, first_week, [:wide, :close], start, budget, effort, rng)
+  has_gained = ranking.measure(found).pairs > before.pairs
+  is_promising = has_gained or is_loose_rotation(term, start[..first_week], start[first_week..])
+  if is_promising and not has_every_pair(term, found[..first_week], found[first_week..]) {
+    budget = :thorough
+    found = run_phases(term, first_week, [:wide, :close], found, budget, effort, rng)
 
     // These rounds leave rules broken for a while, which packs large crews better than chains do.
-    found = revise.improve(term, unposted, by_ranking, rounds.for_regrouping, found, effort)
+    found = revise.improve_rank(term, first_week, rounds.for_regrouping, found, effort)
   }
 
-  found = run_phases(term, unposted, [:repeats], found, tries, rng)
+  found = run_phases(term, first_week, [:repeats], found, budget, effort, rng)
   if ranking.measure(found).cost() < before.cost() { found } else { copy start }
 }
 
-// Returns true if there are spare places, but nearly every week is needed for a station.
+fn Budget.tries_per_week(self, effort: Effort, week_count: Size) -> Int {
+  effort.swaps_per_week.ceil_div((@per_fortnight * week_count / 2).clamp(@least, @most))
+}
+
+// Returns true if there are spare places, but nine in ten of people's weeks are needed for
+// stations.
 fn is_loose_rotation(term: Term, past: [Week], weeks: [Week]) -> Bool {
   attendances = term.present[past.size..].sum(present => present.count_ones())
   10 * plan.outstanding(term, past).size >= 9 * attendances
@@ -86,17 +100,19 @@ fn is_loose_rotation(term: Term, past: [Week], weeks: [Week]) -> Bool {
 // Returns the highest-ranked plan that it sees.
 fn run_phases(
   term: Term,
-  unposted: Posted,
+  first_week: Size,
   schedule: [Phase],
   start: [Week],
-  tries_per_week: Int,
+  budget: Budget,
+  effort: Effort,
   first_rng: Rng,
 ) -> List<Week> {
+  tries_per_week = budget.tries_per_week(effort, start.size - first_week)
   var best = copy start, rng = copy first_rng
   for phase in schedule {
-    (past, weeks) = (best[..unposted.start], best[unposted.start..])
+    (past, weeks) = (best[..first_week], best[first_week..])
     if phase is not :repeats and has_every_pair(term, past, weeks) { continue }
-    walk = Walk(term, unposted, by_ranking, best, edit rng)
+    walk = Walk(:best_rank, Revision(term, first_week, best, edit rng), best)
     var search = Search { phase, walk, rng }
     search.cool(tries_per_week.ceil_div(8) * phase.eighths, weeks.size)
     (best, rng) = (search.walk.best, search.rng)

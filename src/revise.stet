@@ -4,12 +4,12 @@
 // They're then all kept, or all taken back.
 import random { Rng }
 import ./draft { Swap }
-import ./moves
 import ./plan { Week }
 import ./planner { Effort }
 import ./posted { Posted }
 import ./proposals
 import ./repair { Fault }
+import ./revision { Revision }
 import ./rounds { Prices, Round }
 import ./standing { Goal, Standing }
 import ./term { Term }
@@ -40,18 +40,44 @@ pub fn improve(
 ) -> List<Week> {
   require posted.start < start.size
 
-  // A try takes about twenty times as long as a sweep's, so a round gets a small share. Up to a
-  // year, that comes to about the same number of tries however many weeks there are to plan.
-  tries_per_week = effort.swaps_per_week.ceil_div((3 * (start.size - posted.start)).clamp(8, 150))
   var best = copy start, rng = random.new(effort.seed)
   for round in schedule {
-    walk = Walk(term, posted, round.narrow(goal, moves.count(term, posted, best)), best, edit rng)
-    var search = Search { round, walk, prices: round.prices(0.0), rng }
-    search.cool(tries_per_week)
-    (best, rng) = (search.walk.best, search.rng)
+    revision = Revision.around(term, posted, best, edit rng)
+    walk = Walk(round.narrow(goal, revision.standing.moves), revision, best)
+    best = run_round(round, walk, effort, edit rng)
   }
 
   best
+}
+
+// Does the same for a plain plan, which has no timetable to keep to.
+pub fn improve_rank(
+  term: Term,
+  first_week: Size,
+  schedule: [Round],
+  start: [Week],
+  effort: Effort,
+) -> List<Week> {
+  require first_week < start.size
+
+  var best = copy start, rng = random.new(effort.seed)
+  for round in schedule {
+    walk = Walk(:best_rank, Revision(term, first_week, best, edit rng), best)
+    best = run_round(round, walk, effort, edit rng)
+  }
+
+  best
+}
+
+// Returns the best plan that the walk has been.
+fn run_round(round: Round, take walk: Walk, effort: Effort, edit rng: Rng) -> List<Week> {
+  // A try takes about twenty times as long as a sweep's, so a round gets a small share. Up to a
+  // year, that comes to about the same number of tries however many weeks there are to plan.
+  week_count = walk.best.size - walk.revision.draft.first_week
+  var search = Search { round, walk, prices: round.prices(0.0), rng }
+  search.cool(effort.swaps_per_week.ceil_div((3 * week_count).clamp(8, 150)))
+  rng = search.rng
+  search.walk.best
 }
 
 fn Search.cool(edit self, tries_per_week: Int) {

@@ -1,4 +1,5 @@
-// A draft that's held up against the posted timetable, and keeps its standing as swaps are made.
+// A draft that keeps its standing as swaps are made, for regroup.stet and revise.stet. It may be
+// held up against a posted timetable.
 //
 // A board is quicker, but it has to keep the rules, and can only score swaps in one week at a time.
 import random { Rng }
@@ -10,6 +11,7 @@ import ./moves
 import ./people { People, Person, each_member, max_people, only }
 import ./plan { Week }
 import ./posted { Posted }
+import ./ranking
 import ./repair
 import ./standing { Standing }
 import ./term { Term }
@@ -26,18 +28,17 @@ pub type Revision {
   met_once: Layer = [0; max_people],              // and those who do just once
 }
 
-// `weeks` is the whole term. It may break the rules on pairs and stations, but no others.
-pub fn Revision.new(term: Term, posted: Posted, weeks: [Week], edit rng: Rng) -> Revision {
-  draft = Draft.in_own_bays(term, weeks[..posted.start], weeks[posted.start..], edit rng)
-  meetings = plan.count_meetings(weeks)
+// `weeks` is the whole term. It may break the rules on pairs and stations, but no others. Nobody
+// has a home, so no swap is a move.
+pub fn Revision.new(term: Term, first_week: Size, weeks: [Week], edit rng: Rng) -> Revision {
+  draft = Draft.in_own_bays(term, weeks[..first_week], weeks[first_week..], edit rng)
+  (rank, meetings) = (ranking.measure(weeks), plan.count_meetings(weeks))
+  broken = repair.find_faults(draft).size
   var revision = Revision {
-    standing: Standing {
-      ..Standing.of(term, posted, weeks),
-      broken: repair.find_faults(draft).size,
-    },
+    standing: Standing { broken, pairs: rank.pairs, repeats: rank.repeats },
     draft,
     homes: List.filled(weeks.size, [none; max_people]),
-    astray: List.filled(weeks.size, u64(0)),
+    astray: List.filled(first_week, u64(0)) + term.present[first_week..],
     times: List.filled(max_people, [0; max_people]),
   }
 
@@ -49,6 +50,13 @@ pub fn Revision.new(term: Term, posted: Posted, weeks: [Week], edit rng: Rng) ->
     }
   }
 
+  revision
+}
+
+// Does the same, but gives people their homes, and counts the moves from them.
+pub fn Revision.around(term: Term, posted: Posted, weeks: [Week], edit rng: Rng) -> Revision {
+  var revision = Revision(term, posted.start, weeks, edit rng)
+  revision.standing.moves = moves.count(term, posted, weeks)
   for week in posted.start..weeks.size {
     each_member(term.present[week], person => {
       revision.homes[week][person] = moves.posted_bay(term, posted, week, person)

@@ -31,7 +31,7 @@ test "a revision that has made some swaps is just like one that's built afresh" 
   timetable = posted.read(term, old_plan, so_far)
   var rng = random.new(seed)
   seated = Draft.in_own_bays(term, so_far.weeks, moves.as_posted(term, timetable), edit rng)
-  var revision = Revision(term, timetable, so_far.weeks + seated.new_weeks(), edit rng)
+  var revision = Revision.around(term, timetable, so_far.weeks + seated.new_weeks(), edit rng)
   expect revision.standing.moves == 2
   for _ in 0..20 {
     swap = any_swap(revision.draft, edit rng) else continue
@@ -45,7 +45,7 @@ test "a revision that has made some swaps is just like one that's built afresh" 
       expect revision.draft.new_weeks() == before
     }
 
-    afresh = Revision(term, timetable, so_far.weeks + revision.draft.new_weeks(), edit rng)
+    afresh = Revision.around(term, timetable, so_far.weeks + revision.draft.new_weeks(), edit rng)
     expect (revision.standing, revision.astray) == (afresh.standing, afresh.astray)
     expect revision.times == afresh.times
     expect (revision.strangers, revision.met_once) == (afresh.strangers, afresh.met_once)

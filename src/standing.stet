@@ -1,4 +1,5 @@
-// All that a plan is judged by, when there's a posted timetable.
+// All that a revision is judged by, and the goals that put its parts in order. If no timetable is
+// posted, there are no moves.
 import ./moves
 import ./plan { Week }
 import ./posted { Posted }
@@ -26,8 +27,10 @@ pub inline fn Standing.plus(self, change: Standing) -> Standing {
   }
 }
 
-// What `--keep` wants, or what `--moves` does with its limit.
-pub type Goal = fewest_moves | most_pairs(Int)
+pub type Goal =
+  | best_rank        // what a plain plan wants
+  | fewest_moves     // what `--keep` wants
+  | most_pairs(Int)  // what `--moves` wants, with its limit
 
 // Returns how many of the moves are over the limit.
 pub inline fn Goal.excess(self, move_count: Int) -> Int {
@@ -38,6 +41,7 @@ pub inline fn Goal.excess(self, move_count: Int) -> Int {
 pub inline fn Goal.key(self, standing: Standing) -> (Int, Int, Int, Int) {
   broken = standing.broken + @excess(standing.moves)
   match self {
+    :best_rank => (broken, -standing.pairs, standing.repeats, 0)
     :fewest_moves => (broken, standing.moves, -standing.pairs, standing.repeats)
     :most_pairs(_) => (broken, -standing.pairs, standing.moves, standing.repeats)
   }

@@ -1,12 +1,9 @@
 // A revision that's changed one *trial* at a time, and the best plan that it has been. A trial is
 // one or more swaps, which are all kept or all taken back.
-import random { Rng }
 import ./draft { Swap }
 import ./plan { Week }
-import ./posted { Posted }
 import ./revision { Revision }
 import ./standing { Goal, Standing }
-import ./term { Term }
 
 pub type Walk {
   pub readonly goal: Goal,
@@ -17,9 +14,8 @@ pub type Walk {
   changed_weeks: Set<Size> = Set(),  // those in which the revision may differ from the best plan
 }
 
-// `start` is the whole term. It may break the rules on pairs and stations, but no others.
-pub fn Walk.new(term: Term, posted: Posted, goal: Goal, start: [Week], edit rng: Rng) -> Walk {
-  revision = Revision(term, posted, start, edit rng)
+// `start` is the plan that the revision was made from.
+pub fn Walk.new(goal: Goal, take revision: Revision, start: [Week]) -> Walk {
   Walk { goal, best: copy start, best_standing: revision.standing, revision }
 }
 
