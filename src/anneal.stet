@@ -1,4 +1,4 @@
-// The second half of the search, which lowers a draft's cost by simulated annealing. It starts from
+// The planner's second search, which lowers a draft's cost by simulated annealing. It starts from
 // a draft that keeps the rules, and never keeps a swap that breaks one.
 //
 // `try_one` says what a try does. For most terms, a sweep goes through the broad pass's tries 64 at

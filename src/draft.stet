@@ -1,4 +1,5 @@
-// A plan that's being repaired, with all that's needed to tell which rules a swap would break.
+// A plan that's being worked on, with all that's needed to tell which rules a swap would break.
+// Repair works on one directly, a revision has one inside it, and a board is built from one.
 //
 // A draft always has everyone who's present in one crew, no crew too large, and nobody in a bay
 // that's closed. It may have pairs together who should be apart, and stations that are missed.

@@ -14,9 +14,10 @@ import ./past { Past }
 import ./people { Person }
 import ./plan { Week }
 import ./plan_file
-import ./planner { Effort, NoPlan }
+import ./planner { NoPlan }
 import ./posted
 import ./replanner { TooManyMoves }
+import ./searches { Effort }
 import ./term { Closure, Term }
 import ./term_file
 

@@ -1,7 +1,8 @@
 import sim
 import ./plan_file
-import ./planner { Effort }
+import ./planner
 import ./samples { school }
+import ./searches { Effort }
 import ./term_file
 
 const two_weeks = "Week 1\n  W0: P0, P1\n  W1: P2\n\nWeek 2\n  W1, crew 2: P0, P1, P2\n\n"

@@ -1,5 +1,5 @@
-// Plans the weeks that follow the past. A search proposes them, and a plain check has the last
-// word.
+// Plans the weeks that follow the past. Three searches in turn propose them (searches.stet), and a
+// plain check has the last word.
 import random
 import ./anneal
 import ./draft { Draft }
@@ -8,9 +8,8 @@ import ./people { People, Person }
 import ./plan { Crew, Week }
 import ./regroup
 import ./repair { Fault }
+import ./searches { Effort }
 import ./term { Requirement, Term }
-
-pub data Effort { swaps_per_week: Int, seed: Int }
 
 pub type NoPlan =
   | impossible(Text)       // why no plan can exist
@@ -54,7 +53,7 @@ pub fn make_plan(term: Term, past: [Week], effort: Effort, old_plan: [Week] = []
   proposed
 }
 
-// Returns the whole term.
+// Repairs, anneals and regroups, and returns the whole term.
 fn search(term: Term, past: [Week], effort: Effort, old_plan: [Week]) -> List<Week> {
   var rng = random.new(effort.seed), working = Draft.new(term, past, edit rng)
   var faults = repair.repair(edit working, effort.swaps_per_week, edit rng)

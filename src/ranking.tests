@@ -1,8 +1,9 @@
 import sim
 import ./every_plan { every_week, rank }
 import ./people
-import ./planner { Effort }
+import ./planner
 import ./samples { full_rotation, school }
+import ./searches { Effort }
 import ./term { Term }
 
 // Tries every way to finish the plan. Returns none if none of them keeps the rules.

@@ -1,4 +1,4 @@
-// The last part of the search, which looks for plans that the annealing can't reach, because every
+// The planner's third search, which looks for plans that the annealing can't reach, because every
 // way to them breaks a rule. In a full rotation, say, nobody can change workshop in just one week.
 // With two crews, someone who's kept from two classmates can't change crew unless both of them do.
 //
@@ -10,11 +10,11 @@ import ./draft { Swap }
 import ./ideal { Ideal, has_every_pair }
 import ./links
 import ./plan { Week }
-import ./planner { Effort }
 import ./ranking
 import ./revise
 import ./revision { Revision }
 import ./rounds
+import ./searches { Effort }
 import ./term { Term }
 import ./walk { Walk }
 

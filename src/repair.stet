@@ -1,4 +1,5 @@
-// The first half of the search, which makes a draft keep the rules and pays no heed to repeats.
+// The planner's first search, which makes a draft keep the rules and pays no heed to pairs. The
+// later searches use its ways of finding and mending a fault too.
 //
 // It takes each broken rule in turn, samples some swaps that would mend it, and makes the best.
 // That often just passes the trouble to someone else, who passes it on until it meets some slack.
@@ -10,15 +11,16 @@ import ./term { Requirement }
 const samples_per_fault = 32
 
 // How often a swap is made though it breaks more rules than it mends, to get out of a dead end.
-// No one rate suits every term, so each is used in turn for a spell of rounds.
+// No one rate suits every term, so each is used in turn for a spell of laps, each of which
+// goes once through the faults.
 const setback_chances = [0.03, 0.3, 0.2, 0.1]
-const rounds_per_spell = 500
+const laps_per_spell = 500
 
 // The best swaps can go round the same few drafts for good. So once every rate has had a spell, a
 // swap is now and then made without being scored. Some dead ends take several such swaps close
 // together, while a large term only settles if they're rare, so these rates take turns too.
 const blind_chances = [0.01, 0.2, 0.002, 0.05]
-const rounds_per_cycle = rounds_per_spell * setback_chances.size
+const laps_per_cycle = laps_per_spell * setback_chances.size
 
 pub data Clash { week: Size, person: Person, other: Person }
 pub type Fault = together(Clash) | missed(Requirement)
@@ -28,10 +30,10 @@ pub type Fault = together(Clash) | missed(Requirement)
 pub fn repair(edit draft: Draft, tries_per_week: Int, edit rng: Rng) -> List<Fault> {
   week_count = draft.weeks.size - draft.first_week
   var tries_left = i128(tries_per_week) * week_count
-  var faults = find_faults(draft), fewest = copy faults, round = 0
+  var faults = find_faults(draft), fewest = copy faults, lap = 0
   while not faults.is_empty() and tries_left > 0 {
-    setback_chance = setback_chances[round / rounds_per_spell % setback_chances.size]
-    cycle = round / rounds_per_cycle
+    setback_chance = setback_chances[lap / laps_per_spell % setback_chances.size]
+    cycle = lap / laps_per_cycle
     for fault in faults {
       if cycle > 0 and rng.chance(blind_chances[(cycle - 1) % blind_chances.size]) {
         if propose(draft, fault, edit rng) is some(swap) { draft.apply(swap) }
@@ -40,7 +42,7 @@ pub fn repair(edit draft: Draft, tries_per_week: Int, edit rng: Rng) -> List<Fau
       }
     }
 
-    round += 1
+    lap += 1
 
     // Looking over a week for faults takes about as long as a try.
     tries_left -= faults.size * samples_per_fault + week_count

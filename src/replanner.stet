@@ -1,5 +1,5 @@
-// Plans the weeks that follow the past, with few moves from the posted timetable. A search proposes
-// them, and a plain check has the last word.
+// Plans the weeks that follow the past, with few moves from the posted timetable. The revising
+// search proposes them (searches.stet), and a plain check has the last word.
 import random
 import ./draft { Draft }
 import ./going_back
@@ -7,11 +7,12 @@ import ./ideal { has_every_pair }
 import ./moves
 import ./obstacles
 import ./plan { Week }
-import ./planner { Effort, NoPlan }
+import ./planner { NoPlan }
 import ./posted { Posted }
 import ./ranking
 import ./revise
 import ./rounds
+import ./searches { Effort }
 import ./standing { Goal, Standing }
 import ./term { Term }
 

@@ -1,16 +1,17 @@
 // Revises a plan by simulated annealing, so that it keeps the rules and comes closer to a goal.
+// This is the search for `--keep` and `--moves`, and regroup.stet runs a few of its rounds too.
 //
 // A swap that costs too much is now and then given a few *follow-ups*, which try to make up for it.
 // They're then all kept, or all taken back.
 import random { Rng }
 import ./draft { Swap }
 import ./plan { Week }
-import ./planner { Effort }
 import ./posted { Posted }
 import ./proposals
 import ./repair { Fault }
 import ./revision { Revision }
 import ./rounds { Prices, Round }
+import ./searches { Effort }
 import ./standing { Goal, Standing }
 import ./term { Term }
 import ./walk { Walk }

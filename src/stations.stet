@@ -1,4 +1,7 @@
-// Keeps count of the visits that satisfy each required station, as people are moved about.
+// A draft's count of the visits that satisfy each required station, as people are moved about.
+//
+// It's right after every swap in any week, and can say which stations are missed, as mending them
+// needs. A board misses none, and only asks who has to stay put, so it has the quicker visits.stet.
 import ./people { Person, max_people }
 import ./term { Requirement, Weeks }
 

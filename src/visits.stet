@@ -1,5 +1,8 @@
 // Who works in each workshop in each week, and so who has to stay there to get a required station.
 //
+// This is a board's count, which only catches up when a week is closed, so that a swap costs it
+// nothing. A draft has to know at once just which stations a swap misses, so it uses stations.stet.
+//
 // Requirements that differ only in their person are handled together, in one word, and eight such
 // words are handled side by side.
 import masks
