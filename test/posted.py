@@ -1,115 +1,63 @@
 #!/usr/bin/env python3
-"""Replans a year for 64 apprentices around its posted timetable, with the built program.
-
-The rules and the list of moves are checked from the printed text alone.
-"""
-import os
-import re
-import subprocess
-import time
+"""Replans terms for 64 apprentices around their posted timetables, and counts the moves."""
 from collections import Counter
 from itertools import combinations
-from pathlib import Path
 
-NAMES = [f"P{n}" for n in range(64)]
-STATIONS = [f"W{n}" for n in range(8)]
+from model import workshop_of
+from program import numbered, plan, replan, school
+
+NAMES = numbered(64)
+STATIONS = numbered(8, "W")
 FROM = 5
+LEAVER = f"leaves P7: after week {FROM - 1}\n"
 
 
 def term(weeks, workshops):
-    lines = [f"weeks: {weeks}", "apprentices: " + ", ".join(NAMES)]
-    lines += [f"workshop W{n}: {sizes}" for n, sizes in enumerate(workshops)]
-    lines += [f"required {shop}: everyone" for shop in STATIONS]
-    return "\n".join(lines) + "\n"
+    return school(weeks, NAMES, workshops, required=len(STATIONS))
 
 
-def run(text, *arguments):
-    Path("term").write_text(text)
-    start = time.perf_counter()
-    plan = subprocess.run([os.environ["PROGRAM"], *arguments], check=True, text=True,
-                          stdout=subprocess.PIPE).stdout
-    print(f"{time.perf_counter() - start:7.3f} s  {' '.join(arguments)}")
-    return plan
+def shared_weeks(posted, a, b):
+    return [week for week in posted.crews
+            if week >= FROM and posted.places[a, week] == posted.places[b, week]]
 
 
-def places(plan):
-    """Returns the label of each person's crew in each week."""
-    return {(name, week): label
-            for week, text in enumerate(plan.split("\n\n")[:-1], 1)
-            for label, names in re.findall(r"^  (W.*): (.*)$", text, re.M)
-            for name in names.split(", ")}
-
-
-def post(text, *options):
-    plan = run(text, "plan", "term", *options)
-    Path("plan").write_text(plan)
-    return places(plan)
-
-
-def shared_weeks(placed, a, b):
-    return [week for (name, week), label in placed.items()
-            if name == a and week >= FROM and placed.get((b, week)) == label]
-
-
-def visits(placed):
-    return Counter((name, label.split(",")[0]) for (name, _), label in placed.items())
-
-
-def replan(text, posted, *options, apart=(), leaver=None):
-    """Returns the number of moves, and the number of pairs who work together."""
-    text += "".join(f"apart: {a}, {b}\n" for a, b in apart)
-    text += f"leaves {leaver}: after week {FROM - 1}\n" if leaver else ""
-    plan = run(text, "replan", "term", "plan", "--from", str(FROM), *options)
-    placed = places(plan)
-    assert placed.keys() == {(name, week) for name, week in posted if name != leaver or week < FROM}
-    assert max(Counter((week, label) for (_, week), label in placed.items()).values()) == 4
-    assert not any(shared_weeks(placed, a, b) for a, b in apart)
-    visited = visits(placed)
-    assert all(visited[name, shop] for name in NAMES for shop in STATIONS if name != leaver)
-
-    moved = sorted((key for key in placed if placed[key] != posted[key]),
-                   key=lambda key: (NAMES.index(key[0]), key[1]))
-    assert all(week >= FROM for _, week in moved)
-    assert plan.endswith(f"  Moves: {len(moved)}\n" + "".join(
-        f"    {name} in week {week}: from {posted[name, week]} to {placed[name, week]}\n"
-        for name, week in moved))
-    return len(moved), int(re.search(r"work together: (\d+)", plan)[1])
+def moves_to_part(text, posted, a, b, *options):
+    return len(replan(text + f"apart: {a}, {b}\n", posted, FROM, *options).moves_from(posted))
 
 
 # When someone leaves, nobody moves, since there's no pair to gain.
 year = term(40, ["4, 4"] * 8)
-posted = post(year)
-for options in (["--keep"], ["--moves", "3000"]):
-    assert replan(year, posted, *options, leaver="P7")[0] == 0
+posted = plan(year)
+for options in (["--keep"], ["--moves", 3000]):
+    assert not replan(year + LEAVER, posted, FROM, *options).moves_from(posted)
 
 # Parting a pair takes two moves for each week that they shared.
 for pair in combinations(NAMES[:4], 2):
-    moves, pairs = replan(year, posted, "--keep", apart=[pair])
-    assert moves == 2 * len(shared_weeks(posted, *pair))
+    assert moves_to_part(year, posted, *pair, "--keep") == 2 * len(shared_weeks(posted, *pair))
 
 # With one crew in each workshop, one of the two has to go to another workshop. If it was the only
 # visit to a station for both, then making up for that takes two more moves.
 year = term(40, ["4"] * 16)
-posted = post(year)
-visited = visits(posted)
+posted = plan(year)
+visits = Counter((name, workshop_of(label)) for (name, _), label in posted.places.items())
 tied = {0: [], 1: [], 2: []}
 for pair in combinations(NAMES, 2):
     weeks = shared_weeks(posted, *pair)
-    if len(weeks) == 1 and (shop := posted[pair[0], weeks[0]]) in STATIONS:
-        tied[sum(visited[name, shop] == 1 for name in pair)].append(pair)
+    if len(weeks) == 1 and (shop := posted.places[pair[0], weeks[0]]) in STATIONS:
+        tied[sum(visits[name, shop] == 1 for name in pair)].append(pair)
 for count, needed in ((0, 2), (1, 2), (2, 4)):
-    assert replan(year, posted, "--keep", apart=[tied[count][0]])[0] == needed
+    assert moves_to_part(year, posted, *tied[count][0], "--keep") == needed
 
 # In a shorter term there are pairs to gain, and a few moves gain some.
 short = term(16, ["4, 4"] * 8)
-posted = post(short, "--swaps", "2000")
-_, kept_pairs = replan(short, posted, "--keep", leaver="P7")
-moves, pairs = replan(short, posted, "--moves", "20", leaver="P7")
-assert moves <= 20 and pairs >= kept_pairs + 15
+posted = plan(short, "--swaps", 2000)
+kept = replan(short + LEAVER, posted, FROM, "--keep")
+spent = replan(short + LEAVER, posted, FROM, "--moves", 20)
+assert len(spent.moves_from(posted)) <= 20 and spent.pairs >= kept.pairs + 15
 
 # The longest term that's allowed is replanned too.
 longest = term(520, ["4, 4"] * 8)
-posted = post(longest, "--swaps", "20000")
-for options in (["--keep"], ["--moves", "3000"]):
-    moves, _ = replan(longest, posted, *options, apart=[("P0", "P1")])
+posted = plan(longest, "--swaps", 20000)
+for options in (["--keep"], ["--moves", 3000]):
+    moves = moves_to_part(longest, posted, "P0", "P1", *options)
     assert moves == 2 * len(shared_weeks(posted, "P0", "P1"))
