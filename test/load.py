@@ -1,36 +1,28 @@
 #!/usr/bin/env python3
 """Times the built program on three everyday terms and some unusual ones, and checks that each plan
-is the one whose digest is recorded. To see the times, run this in an empty folder, with PROGRAM
-set to the program's path.
-"""
+is the one whose digest is recorded."""
 import hashlib
-import os
-import subprocess
-import time
-from pathlib import Path
+
+from program import numbered, plan, replan, school
 
 
 def term(weeks, size, workshops, required, away, apart):
-    names = [f"Apprentice {n}" for n in range(size)]
-    lines = [f"weeks: {weeks}", "apprentices: " + ", ".join(names)]
-    lines += [f"workshop W{n}: {sizes}" for n, sizes in enumerate(workshops)]
-    lines += [f"required W{n}: everyone" for n in range(required)]
+    """`required`, `away` and `apart` are how many stations, absences and pairs apart it has."""
+    names = numbered(size, "Apprentice ")
+    text = school(weeks, names, workshops, required)
     for n in range(away):
         first = 1 + (n * n + 5 * n) % (weeks - 1)
-        lines.append(f"absent {names[(3 * n + 2) % size]}: {first}-{first + n % 2}")
-    lines += [f"apart: {names[5 * n % size]}, {names[(11 * n + 3) % size]}" for n in range(apart)]
-    return "\n".join(lines) + "\n"
+        text += f"absent {names[(3 * n + 2) % size]}: {first}-{first + n % 2}\n"
+    for n in range(apart):
+        text += f"apart: {names[5 * n % size]}, {names[(11 * n + 3) % size]}\n"
+    return text
 
 
-def run(label, digest, *arguments):
-    start = time.perf_counter()
-    plan = subprocess.run([os.environ["PROGRAM"], *arguments], check=True,
-                          stdout=subprocess.PIPE).stdout
-    print(f"{time.perf_counter() - start:7.3f} s  {label}")
-    assert hashlib.sha256(plan).hexdigest()[:12] == digest, f"{label} has changed"
-    return plan
+def digest(printed):
+    return hashlib.sha256(printed.text.encode()).hexdigest()[:12]
 
 
+# Each has the week from which it's replanned after someone leaves, and the two plans' digests.
 EVERYDAY = [
     ("64 over 40 weeks", term(40, 64, ["4, 4"] * 8, 8, 21, 20), 11, "75c0c4b1120a", "7864c4114e15"),
     ("64 over 16 weeks", term(16, 64, ["4, 4"] * 8, 8, 21, 20), 5, "a7637bfa627c", "ab3949308178"),
@@ -46,11 +38,12 @@ UNUSUAL = [
 ]
 
 for label, text, week, planned, replanned in EVERYDAY:
-    Path("term").write_text(text)
-    Path("plan").write_bytes(run(label, planned, "plan", "term"))
-    Path("term").write_text(text + f"leaves Apprentice 7: after week {week - 1}\n")
-    run(f"{label}, from week {week}", replanned, "replan", "term", "plan", "--from", str(week))
+    print(label)
+    first = plan(text)
+    assert digest(first) == planned, f"{label} has changed"
+    second = replan(text + f"leaves Apprentice 7: after week {week - 1}\n", first, week)
+    assert digest(second) == replanned, f"{label} has changed, from week {week}"
 
 for label, text, planned in UNUSUAL:
-    Path("term").write_text(text)
-    run(label, planned, "plan", "term", "--swaps", "200000")
+    print(label)
+    assert digest(plan(text, "--swaps", 200000)) == planned, f"{label} has changed"

@@ -1,17 +1,10 @@
 #!/usr/bin/env python3
 """Checks that, with the default options, new classmates come first and repeats second."""
-import os
-import re
-import subprocess
 import sys
 from itertools import product
-from pathlib import Path
 
-
-def run(term, *arguments):
-    Path("term").write_text(term)
-    return subprocess.run([os.environ["PROGRAM"], *arguments], check=True, text=True,
-                          stdout=subprocess.PIPE).stdout
+from model import Plan
+from program import numbered, plan, replan, school
 
 
 def weeks(*each):
@@ -34,21 +27,19 @@ ALL_MEET = """Summary
 
 # Someone who joins for the last week meets everyone.
 past = [WITHOUT_FINN] * 3
-Path("plan").write_text(weeks(*past))
 term = SIX + "workshop Joinery: 3\nabsent Finn: 1, 2, 3\n"
-assert run(term, "replan", "term", "plan", "--from", "4") == weeks(*past, WITH_FINN) + ALL_MEET
+assert replan(term, Plan(weeks(*past)), 4).text == weeks(*past, WITH_FINN) + ALL_MEET
 
 # The same goes for someone who leaves after the first.
 term = SIX + "workshop Joinery: 3\nleaves Finn: after week 1\n"
 term += "".join(f"required Welding, week {week}: everyone\n" for week in (2, 3, 4))
-assert run(term, "plan", "term") == weeks(WITH_FINN, *past) + ALL_MEET
+assert plan(term).text == weeks(WITH_FINN, *past) + ALL_MEET
 
 # A pair that's kept apart still is.
 past = [[f"Welding: {three}", f"Joinery: {one}, Eve", "# Away: Finn"] for three, one in
         [("Ada, Ben, Dev", "Cho"), ("Ada, Cho, Dev", "Ben"), ("Ben, Cho, Dev", "Ada")]]
-Path("plan").write_text(weeks(*past))
 term = SIX + "workshop Joinery: 2\nabsent Finn: 1, 2, 3\napart: Eve, Finn\n"
-assert run(term, "replan", "term", "plan", "--from", "4") == weeks(
+assert replan(term, Plan(weeks(*past)), 4).text == weeks(
     *past, ["Welding: Ada, Ben, Cho, Finn", "Joinery: Dev, Eve"]) + """Summary
   Pairs who work together: 13 of 15
   Classmates each works with: 3 to 5 of 5
@@ -60,7 +51,7 @@ assert run(term, "replan", "term", "plan", "--from", "4") == weeks(
 
 # Nobody is left alone to save repeats.
 term = "weeks: 12\napprentices: Ada, Ben, Cho\nworkshop Welding: 3\nworkshop Joinery: 1\n"
-assert run(term, "plan", "term") == weeks(*[["Welding: Ada, Ben, Cho"]] * 12) + """Summary
+assert plan(term).text == weeks(*[["Welding: Ada, Ben, Cho"]] * 12) + """Summary
   Pairs who work together: 3 of 3
   Classmates each works with: 2 of 2
   Repeated pairings: 33
@@ -71,13 +62,10 @@ assert run(term, "plan", "term") == weeks(*[["Welding: Ada, Ben, Cho"]] * 12) + 
 
 def check_late_joiner(size, length, joined, workshops, classmates):
     """She has a full crew of strangers each week, all the others meet, and nobody is alone."""
-    term = f"weeks: {length}\nabsent P0: 1-{length - joined}\n"
-    term += "".join(f"apprentices: P{n}\n" for n in range(size))
-    term += "".join(f"workshop W{n}: {places}\n" for n, places in enumerate(workshops))
-    plan = run(term, "plan", "term")
-    assert f"works with: {classmates} " in plan, term
-    assert f"work together: {(size - 1) * (size - 2) // 2 + classmates} of" in plan, term
-    assert not re.search(r"^  W\d+: \w+$", plan, re.M), term
+    term = school(length, numbered(size), workshops) + f"absent P0: 1-{length - joined}\n"
+    found = plan(term)
+    assert f"works with: {classmates} " in found.summary, term
+    assert found.pairs == (size - 1) * (size - 2) // 2 + classmates and found.alone == 0, term
 
 
 check_late_joiner(24, 36, 4, [6] * 6, classmates=20)

@@ -1,13 +1,15 @@
 #!/usr/bin/env python3
-"""Checks that, with the default options, a generous --moves makes no more moves than it needs."""
-import os
-import re
-import subprocess
+"""Checks that, with the default options, --moves makes no more moves than it needs, however high
+its limit. Each term's timetable has every pair, until P1 turns out to be away for a week."""
 import sys
-from pathlib import Path
+
+from model import Plan
+from program import plan, replan
 
 SEEDS = range(1, 21) if "--all" in sys.argv else (1, 2, 3)
 
+# A timetable in which all of P1 to P32 meet, in eight crews of four. Each line is a week, with a
+# comma between its crews. It's written out so that the moves that mend it are known.
 THIRTEEN_WEEKS = """\
 9 14 25 27, 2 10 16 26, 6 24 28 31, 3 7 20 30, 8 11 12 15, 5 19 21 22, 1 4 13 32, 17 18 23 29
 11 12 19 31, 8 18 26 28, 6 9 10 32, 1 24 29 30, 5 16 21 23, 13 20 22 25, 3 14 17 27, 2 4 7 15
@@ -24,47 +26,42 @@ THIRTEEN_WEEKS = """\
 10 16 17 28, 1 8 24 25, 12 21 29 32, 4 14 26 30, 3 6 7 11, 2 9 20 27, 5 13 18 22, 15 19 23 31"""
 
 
-def run(term, *arguments):
-    Path("term").write_text(term)
-    return subprocess.run([os.environ["PROGRAM"], *map(str, arguments)], check=True, text=True,
-                          stdout=subprocess.PIPE).stdout
-
-
 def in_fours(size, weeks):
     term = f"weeks: {weeks}\n" + "".join(f"apprentices: P{n}\n" for n in range(1, size + 1))
-    return term + "workshop Welding: " + "4, " * (size // 4) + "\n"
+    return term + "workshop Welding: " + ", ".join(["4"] * (size // 4)) + "\n"
 
 
-def replan(term, week, limit, seed):
-    """P1 is now away in that week."""
-    return run(term + f"absent P1: {week}\n",
-               "replan", "term", "plan", "--from", week, "--moves", limit, "--seed", seed)
-
-
-def moves(plan):
-    return int(re.search(r"Moves: (\d+)", plan)[1])
-
-
-with open("plan", "w") as file:
-    for week, crews in enumerate(THIRTEEN_WEEKS.splitlines(), 1):
-        print(f"Week {week}", file=file)
+def timetable(lines):
+    text = ""
+    for week, crews in enumerate(lines.splitlines(), 1):
+        text += f"Week {week}\n"
         for number, crew in enumerate(crews.split(","), 1):
-            print(f"  Welding, crew {number}: P" + ", P".join(crew.split()), file=file)
+            text += f"  Welding, crew {number}: P" + ", P".join(crew.split()) + "\n"
+    return Plan(text)
 
+
+def without_p1(term, posted, week, limit, seed):
+    return replan(term + f"absent P1: {week}\n", posted, week, "--moves", limit, "--seed", seed)
+
+
+# The absence costs one pair, and two trades win it back.
+posted = timetable(THIRTEEN_WEEKS)
 for seed in SEEDS:
     for limit in (10, 500):
-        plan = replan(in_fours(32, 13), 2, limit, seed)
-        assert "work together: 496 of 496" in plan and plan.endswith("""\
+        mended = without_p1(in_fours(32, 13), posted, 2, limit, seed)
+        assert mended.pairs == 496 and mended.text.endswith("""\
   Moves: 4
     P8 in week 13: from Welding, crew 2 to Welding, crew 3
     P18 in week 2: from Welding, crew 2 to Welding, crew 4
     P24 in week 2: from Welding, crew 4 to Welding, crew 2
     P29 in week 13: from Welding, crew 3 to Welding, crew 2
-"""), (seed, limit, moves(plan))
+"""), (seed, limit, mended.summary)
 
+# For a full class, a generous limit takes no more moves than a modest one.
 term = in_fours(64, 26)
-Path("plan").write_text(run(term, "plan", "term"))
+posted = plan(term)
 for seed in SEEDS:
-    modest, generous = (replan(term, 4, limit, seed) for limit in (100, 2000))
-    assert all("work together: 2016 of 2016" in plan for plan in (modest, generous))
-    assert moves(generous) <= moves(modest) <= 12, (seed, moves(modest), moves(generous))
+    plans = [without_p1(term, posted, 4, limit, seed) for limit in (100, 2000)]
+    assert all(each.pairs == 2016 for each in plans)
+    modest, generous = (len(each.moves_from(posted)) for each in plans)
+    assert generous <= modest <= 12, (seed, modest, generous)
