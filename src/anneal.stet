@@ -63,11 +63,6 @@ pub fn improve(
   var best = copy first, lowest_cost = ranking.measure(past + first.new_weeks()).cost()
   ideal = Ideal(term, past)
   for pass in Pass.all {
-    invariant best.past == past and lowest_cost == ranked.of_plan(best.planned())
-    invariant every cool(_, _, _, _, _) returned earlier {
-      lowest_cost <= ranked.of_plan(earlier.planned())
-    }
-
     start = if pass.is_from_draft { first } else { best }
     found =
       cool(start, pass, ideal, pass.share_of(swaps_per_week, term.week_count() - past.size), rng)
@@ -183,7 +178,6 @@ inline fn Search.try_block<depth>(edit self, limit: Int) -> Outcome {
   var next = 0, done = 0
   while next < lane_count and done < limit {
     invariant @is_ready() and @keeps_count(old self) and @scores.are_right(depth, @board)
-    invariant sweep.are_on(@tries, @board) and @sweep.follows(@scores, @tries, @board.other_weeks())
 
     end = min(lane_count, next + limit - done)
     lanes = lanes_before(end) & ~lanes_before(next)

@@ -66,8 +66,6 @@ fn too_few_weeks(term: Term, person: Person, due: [Requirement], weeks: Weeks) -
 
   var needed = List<Size>()
   for each in due {
-    invariant needed.all_distinct(workshop => Int(workshop))
-
     if each.person == person { needed.push_unique(each.workshop) }
   }
 

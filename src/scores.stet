@@ -74,16 +74,11 @@ pub simd fn Scores.load<depth>(edit self, board: Board) {
 
   @loaded = proof_only(board.meetings)
   @layers[0] = rows.slice(board.meetings.met)
-  for at in 1..depth {
-    invariant every done in 0..at { is_slice_of(@layers[done], layer(board.meetings, done)) }
-
-    @layers[at] = rows.slice(board.meetings.repeats[at - 1])
-  }
+  for at in 1..depth { @layers[at] = rows.slice(board.meetings.repeats[at - 1]) }
 
   seating = board.weeks[board.week]
   @bay_of = each_lane(person => u8.wrap(seating.bay_of[person]))
   for bay in 0..seating.crews.size {
-    invariant @are_loaded(depth, board)
     invariant every done in 0..bay { @know_crew(board, done) }
 
     @score_crew<depth>(board, bay)

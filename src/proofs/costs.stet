@@ -25,8 +25,6 @@ pub proof fn Weighing.adding_a_crew(self, weeks: [Week], crews: [Crew], crew: Cr
 
   // These make the proof quicker.
   unfold @of_plan(before)
-  unfold @of_plan(after)
-  unfold @of_crew(before, crew.members)
   prove after.sum(week => week.count(each => each.members.count_ones() == 1))
     == before.sum(week => week.count(each => each.members.count_ones() == 1))
       + Int(crew.members.count_ones() == 1)

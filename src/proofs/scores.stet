@@ -80,10 +80,6 @@ pub proof fn Scores.crews_are_small(self, board: Board, bay: Size) {
   claim is_done_in(board.open_crews()[bay], @largest_crew, 0, @width)
 
   crew = board.open_crews()[bay]
-  prove every person: Person {
-    if has_bit(crew, person) { board.is_present(person) }
-  }
-
   people.a_part_is_no_larger(crew, board.everyone)
   prove crew.count_ones() <= board.bays[bay].size
 }

@@ -39,7 +39,6 @@ proof fn Board.costing_crews(self, crews: [People]) {
       + crews.sum(crew => @weighing.of_crew(@other_weeks(), crew))
 
   changed = laid_out(@past, @bays, @crews().with_item_at(@week, crews))
-  unfold laid_out(@past, @bays, @crews().with_item_at(@week, crews))
   prove every at in 0..@weeks.size { at == @week or changed[at] == @planned()[at] }
   costing_a_week(@weighing, changed, @week, crews)
 }

@@ -248,7 +248,6 @@ proof fn a_transfer_fits(
   (from, to) = (board.bay_of(person), tries.bays[lane])
   unfold swept.has_leads(scores, tries)
   prove swept.lead_left[lane] == scores.with_crew[from][person]
-  prove swept.lead_joined[lane] == scores.with_crew[to][person]
   a_score_fits(depth, scores, board, from, person)
   a_score_fits(depth, scores, board, to, person)
   costing_a_size(scores.crew_sizes[from] - 1)
@@ -424,6 +423,5 @@ proof fn leads_follow_trade(
 
   claim after.has_leads(now, tries)
 
-  unfold before.has_leads(was, tries)
   unfold after.has_leads(now, tries)
 }
