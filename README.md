@@ -1,44 +1,73 @@
 # partners
 
-Rotates up to 64 apprentices through crews and workshops, so that each works with as many classmates
-as possible. It prints each week's crews and the repeats that remain, and can replan the rest of a
-term after someone leaves.
+`partners` is a command for the coordinator of a trade school. It puts up to 64 apprentices into
+workshop crews for each week of a term, so that each of them works with as many classmates as
+possible. It keeps to her crew sizes, required stations, absences, closures and pairs to keep apart.
+If someone leaves, it can replan the rest of the term.
+
+## Planning a term
+
+First describe the term in a text file. This one is examples/autumn.txt:
+
+    # A four-week term for twelve apprentices.
+    weeks: 4
+    apprentices: Ada, Ben, Cho, Dev, Eve, Finn
+    apprentices: Gus, Hana, Ivo, Jo, Kai, Lena
+
+    workshop Welding: 3, 3   # two crews of up to three
+    workshop Joinery: 3
+    workshop Wiring: 3
+
+    required Welding: everyone
+    required Wiring, weeks 1-2: Ada, Kai
+    absent Finn: 2
+    apart: Ben, Gus
+
+Then build the program, and give it that file. Run these from the project's top folder:
 
     stet release -o out/partners
     out/partners plan examples/autumn.txt > plan.txt
 
-plan.txt then looks like this:
+The file plan.txt now has each week's crews, and a summary that would list any pairs who meet more
+than once:
 
     Week 1
       Welding, crew 1: Dev, Eve, Kai
       Welding, crew 2: Ada, Ivo, Lena
       Joinery: Ben, Cho, Finn
       Wiring: Gus, Hana, Jo
-    ...
+
+    Week 2
+      Welding, crew 1: Ben, Ivo, Jo
+      Welding, crew 2: Dev, Hana
+      Joinery: Eve, Gus, Lena
+      Wiring: Ada, Cho, Kai
+      # Away: Finn
+
+    Week 3
+      Welding, crew 1: Eve, Finn, Ivo
+      Welding, crew 2: Cho, Jo, Lena
+      Joinery: Ben, Hana, Kai
+      Wiring: Ada, Dev, Gus
+
+    Week 4
+      Welding, crew 1: Gus, Ivo, Kai
+      Welding, crew 2: Ben, Dev, Lena
+      Joinery: Cho, Eve, Hana
+      Wiring: Ada, Finn, Jo
+
     Summary
       Pairs who work together: 46 of 66
       Classmates each works with: 6 to 8 of 11
       Repeated pairings: 0
 
-The same input gives the same plan, and `--seed N` gives another. `--swaps N` sets how many swaps
-are tried for each week in the search's main pass, which is two million by default. Forty weeks for
-64 apprentices take about 0.7 seconds and 1.4 MB on a processor with AVX-512, and three or four
-times as long with only AVX2. The exit code is 1 if there's no plan, 2 for bad input, 3 if output
-was lost, 141 if its reader closed the pipe, and 102 if memory ran out.
-
-## Which plan is better
-
-Plans that keep the rules are ranked like this:
-1. More pairs who work together over the whole term, past included. Each crew of one counts as four
-   pairs lost.
-2. Only between plans that tie on that, the lighter repeats. A pair's second meeting weighs 1, their
-   third weighs 2, and so on.
-
-So no number of repeats outweighs one new pair, and nobody is left alone just to save repeats.
+The same input always gives the same plan, and you can ask for another with `--seed 2`. If the
+program finds no plan that keeps your rules, it prints none, and tells you why.
 
 ## The term file
 
-Lines can come in any order, and `#` starts a comment. The first three kinds are needed.
+Lines can come in any order, and `#` starts a comment. Every term needs the first three kinds. A
+workshop that someone is required to work in is called a *station*.
 
 | Line | Meaning |
 |-|-|
@@ -47,19 +76,30 @@ Lines can come in any order, and `#` starts a comment. The first three kinds are
 | `workshop Welding: 4, 3` | A workshop with two crews, of up to 4 and up to 3 |
 | `required Welding: Ada, Ben` | Each works there at least once. You can also write `everyone`, or `everyone except Ada, Ben` |
 | `required Welding, weeks 1-4: Ada` | The same, within those weeks, or with `week 3` in just that one |
-| `absent Ada: 3, 5-6` | Weeks away |
+| `absent Ada: 3, 5-6` | Weeks away. Someone who joins late is absent for the weeks before |
 | `leaves Ada: after week 4` | Away from then on, and let off any station whose weeks run later |
 | `apart: Ada, Ben` | They never share a crew. With more names, no two of them do |
 | `closed Welding: 3, 5-6` | Weeks in which none of the workshop's crews runs. It can't name a single crew |
 
-A week that's planned with a closure says so, after its crews:
+Apprentices only meet those in their own crew. A week that's planned with a closure says so,
+after its crews:
 
     Week 3
       Joinery: Ada, Ben
       # Closed: Welding, Wiring
       # Away: Cho
 
-In an old plan, that line is only a comment.
+When you replan, that line is only a comment.
+
+## Which plan is better
+
+Plans that keep the rules are ranked like this:
+1. The better plan has more pairs who work together over the whole term, past included. Each crew of
+   one counts as four pairs lost.
+2. If two plans tie on that, the better one has the lighter repeats. A pair's second meeting weighs
+   1, their third weighs 2, and so on.
+
+So no number of repeats outweighs one new pair, and nobody is left alone just to save repeats.
 
 ## Replanning
 
@@ -91,10 +131,10 @@ these two options:
 | `--keep` | The fewest moves, even if that leaves someone alone. The ranking above breaks ties |
 | `--moves N` | With at most N moves: the most pairs, with a crew of one as four lost, then the fewest moves, and then the lighter repeats |
 
-The old plan's weeks from `--from` up to its summary are *posted*. A *move* is one apprentice, in one
-posted week, put in another crew than their posted one, even in the same workshop. Someone who is now
-away is just taken out, and someone with no posted crew is *added* to one. Weeks that the old plan
-doesn't reach are planned as usual, and those beyond the term's end are ignored.
+The old plan's weeks from `--from` up to its summary are *posted*. A *move* is one apprentice, in
+one posted week, put in another crew than their posted one, even in the same workshop. Someone who
+is now away is just taken out, and someone with no posted crew is *added* to one. Weeks that the old
+plan doesn't reach are planned as usual, and those beyond the term's end are ignored.
 
 All the rules still hold, so a new `apart` line, a station that's still owed, a closure, or a crew
 that has shrunk or gone can force moves. If no plan within N is found, the exit code is 1, and the
@@ -108,53 +148,51 @@ Posted weeks are read as strictly as past ones, and only `crew` and a number fro
 workshop's comma. But they may break today's rules, and needn't agree with the term file on who is
 away.
 
-In a year for 64, `--keep` parts a pair in about 0.1 seconds, and takes about a second if every week
-has to change. `--moves` takes up to about three. More `--swaps` can save moves in a tight term.
+## Limits
+
+The program searches for a good plan, and can't try them all.
+- It may miss the best plan. A nearly full rotation, in which everyone needs every workshop and
+  there's hardly a place to spare, still depends on the seed. For example, 48 apprentices in seven
+  workshops of 7, for seven weeks, get from 817 to 889 pairs with seeds 1 to 4. So try a few seeds
+  for such a term.
+- It may find no plan for a very tightly ruled term, such as one with very many pairs kept apart. It
+  then says "no plan was found", and gives its nearest miss. It only says "no plan is possible" when
+  counting weeks or places shows that.
+- For a hard term, `--keep` may miss the fewest moves, and `--moves` the most pairs. A higher limit
+  can then give a worse plan than a lower one.
+
+`--swaps N` sets how many swaps the search's main pass tries for each week, which is two million by
+default. More of them take longer, but can find a plan or save moves in a tight term.
+
+The time grows with the weeks. Forty weeks for 64 apprentices take about 0.7 seconds and 1.4 MB on a
+processor with AVX-512, and three or four times as long with only AVX2. A full rotation with spare
+places takes most of a second more, or longer for over 32 weeks. In a year for 64, `--keep` parts a
+pair in about 0.1 seconds, and takes about a second if every week has to change. `--moves` takes up
+to about three.
+
+The exit code is 1 if there's no plan, 2 for bad input, 3 if output was lost, 141 if its reader
+closed the pipe, and 102 if memory ran out.
 
 ## How it works
 
-Each apprentice has one word with a bit for everyone they've met. Repeats are counted in binary, in
-further layers of words (src/meetings.stet), so a swap is scored with a few ANDs and bit counts
-(src/board.stet). The search first mends broken rules (src/repair.stet), and then improves the plan
-by simulated annealing (src/anneal.stet). It may miss the best plan, or fail to find one for a very
-tightly ruled term. It only says "no plan is possible" when counting weeks or places shows that.
+Each apprentice has one word with a bit for everyone they've met, and repeats are counted in further
+layers of words. So a swap is scored with a few ANDs and bit counts, and millions can be tried.
 
-The annealing makes several passes (src/passes.stet), and keeps the highest-ranked plan that any of
-them finds. The main one blends pairs and repeats into one small score. Unless it brings together
-all who could meet, and leaves nobody alone, three short ones follow that score by the ranking
-itself.
-
-For speed, the main pass's ANDs and bit counts are done for the whole class at once
-(src/scores.stet), and tries are looked at 64 at a time (src/sweep.stet). A term with over 32 crews,
-very large crews or very many repeats has its tries scored one by one instead, which gives the same
-plan. The search stops early if it reaches a plan with no new repeats that can't be beaten
-(src/ideal.stet).
-
-Some plans can't be reached by swaps that each keep the rules. In a full rotation, nobody can change
-workshop in just one week, and with two crews, several people who are kept apart may all have to
-change at once. So a last search tries chains of swaps (src/regroup.stet), in which each mends a
-rule that an earlier one broke, or gives company to someone whom it left alone (src/links.stet).
-It's brief unless it gains pairs, or the term has spare places and needs nearly every week for a
-station. Then it runs for longer, borrows three of `--moves`'s rounds, and adds most of a second, or
-more for over 32 weeks.
-
-`--keep` and `--moves` have a search of their own (src/revise.stet), which starts from the posted
-crews. It anneals in several rounds, each with its own prices for broken rules, moves, pairs and
-repeats (src/rounds.stet). If `--keep`'s rounds can't mend the rules, they start again from a plain
-replan. At the end, anyone who can go back to their posted crew is sent there (src/going_back.stet).
-`--moves` starts from `--keep`'s plan, and first spends a few moves at a time on bringing strangers
-together. Only if that leaves pairs to gain does it go on to spend freely. It turns to a plain
-replan last, if that's within N and better still.
+To plan weeks afresh, the program deals people into crews and runs three searches in turn. The first
+mends any broken rules. The second, which does most of the work, anneals the plan with swaps that
+keep the rules. The third tries chains of swaps that break a rule and then mend it. `--keep` and
+`--moves` use a fourth search, which starts from the posted crews. Whatever the searches find is
+checked before it's printed. src/searches.stet has a map of them.
 
 ## What's proved, checked and tested
 
 The proofs are about the term as it was read, and about runs that finish. They don't rule out a
 panic. Nothing proves that a plan is the best by the ranking, or close to it.
 
-**Checked on every run.** In each newly planned week, everyone present is in exactly one crew, nobody
-who is away is in any, no crew is over its size, nobody is in a workshop that's closed, and no pair
-marked apart shares a crew. Every required station whose weeks haven't all passed is done. It's
-proved that the check accepts just the plans that keep these rules, and that no plan is printed
+**Checked on every run.** In each newly planned week, everyone present is in exactly one crew,
+nobody who is away is in any, no crew is over its size, nobody is in a workshop that's closed, and
+no pair marked apart shares a crew. Every required station whose weeks haven't all passed is done.
+It's proved that the check accepts just the plans that keep these rules, and that no plan is printed
 unless it has passed.
 
 **Proved of what you read.**
@@ -189,24 +227,23 @@ For `--keep` and `--moves`:
 - If `--keep`'s plan has at most N moves, then `--moves N` finds a plan too, and it's at least as
   good by `--moves`'s order.
 
-The search that plans weeks afresh gives each plan a *cost*, which weighs new pairs, repeats and
-crews of one (src/costs.stet). The main pass uses a quick *blended* cost, and all else a *ranked*
-one.
-- The ranked cost puts plans in exactly the order of the ranking above (src/ranking.stet).
+For weeks that are planned afresh, the annealing makes several passes, and gives each plan a *cost*.
+Its main pass uses a quick approximate cost, and the others use a *ranked* one.
+- The ranked cost puts plans in exactly the order of the ranking above.
 - The layered masks always give each pair's exact number of meetings, in all the weeks but the one
   that's being worked on.
-- A swap's score is just what it would add to the whole plan's cost. That's also so when 64 are
-  scored at once, in bytes. Those can't overflow so long as no try is allowed to add more than 30 to
-  the cost, which is checked as the search runs.
-- Trying several swaps together, and taking them back, leaves the crews as they were.
+- In the annealing, a swap's score is just what it would add to the whole plan's cost. That's also
+  so when 64 are scored at once, in bytes. Those can't overflow so long as no try is allowed to add
+  more than 30 to the cost, which is checked as the search runs.
+- When the annealing tries several swaps together and takes them back, the crews are as they were.
 - The annealing's plan ranks at least as high as the one that it started from, and as every pass's
   result. No pass's result costs more than its start, by that pass's own cost.
 - The plan that the chains end with ranks at least as high as the one that they started from. That's
   checked on every call.
 - A plan that's judged unbeatable, so that the search stops early, really is: no plan that keeps the
   rules ranks higher.
-- When a plan is judged to have every pair, so that the short passes are skipped, no plan that keeps
-  the rules has more, with a crew of one counted as four lost.
+- When a plan is judged to have every pair, so that the search stops looking for more, no plan that
+  keeps the rules has more, with a crew of one counted as four lost.
 
 **Only tested.**
 - Reading the term file's lines, including splitting a list and matching a name. Given those, it's
@@ -219,32 +256,17 @@ one.
 - Reading the posted weeks, and refusing a slip in them or a second copy of one.
 - That a replan always succeeds if someone has only left, and that their leaving alone breaks no
   rule, so that `--keep` moves nobody.
-- That `--keep` finds the fewest moves, and `--moves` the most pairs. Either may miss the best plan
-  for a hard term, and then a higher limit can give a worse plan than a lower one.
+- That `--keep` finds the fewest moves, and `--moves` the most pairs.
 - The wording of the reasons for having no plan, including their weeks, and the exit codes.
 - That the search finds a plan, and a good one: mending broken rules, which swaps it tries and
   accepts, and that those keep pairs apart and stations done. A swap that broke a rule would fail
   the check, and stop the program.
 
-Generated terms are planned and replanned, and a separate model checks the printed text
-(src/coordinator.tests). Small terms are compared with trying every plan, for whether there is one
-and for its rank (src/ranking.tests). The annealing has to give just the same plan as a plain
-version of it (src/plain_anneal.tests), on real and generated terms. test/full_size.py checks a year
-for 64 apprentices, and its replan, from the printed text, and test/load.py times some terms and
-checks that their plans haven't changed. test/ranking.py checks that late joiners meet all whom they
-can with the default options, and slow/ranking.sh tries more of them.
+The tests run the whole command on written and generated terms, and a separate model checks the
+printed text (src/commands/). Small terms are compared with trying every plan, and the annealing has
+to give just the same plan as a plain version of it. The scripts in test/ run the built program on
+terms of up to 64 apprentices and 520 weeks. They check its plans against the rules, and against
+plans that are known to be good, and those in slow/ try more seeds and shapes.
 
-The model checks the moves of generated replans too, and small ones are compared with trying every
-plan (src/replanner.tests). test/posted.py replans a year for 64, and 520 weeks, around their
-timetables.
-
-Full rotations are built around a hidden plan, and have to get at least its pairs, and small terms
-with several pairs apart have to get the best plan (src/ranking.tests). A timetable that a few moves
-are known to mend has to get no more, whatever the limit (src/replanner.tests). test/rotation.py and
-test/generous.py check larger terms of those kinds with the default options, and slow/easy_terms.sh
-tries more seeds and shapes.
-
-The generated terms have closures too, and test/closed.py closes workshops in a year for 64, and in
-520 weeks.
-
-`stet prove --list-claims` lists the claims. Their lemmas are in src/proofs/.
+`stet prove --thorough` proves the claims, and `stet prove --list-claims` lists them.
+`stet test --thorough --scripts` runs all of the tests but those in slow/.
